@@ -1,0 +1,63 @@
+// What the volunteer is working on. This module knows nothing about the screen.
+
+// A deleted message, and the place to put it back.
+data Deleted { position: Size, text: Text }
+
+pub type App {
+  pub readonly messages: List<Text>,
+  pub readonly selected: Size = 0,
+  deleted: List<Deleted> = [],
+}
+  // There's always a message to type into.
+  claim @selected < @messages.size
+
+pub fn App.new() -> App { App { messages: [""] } }
+
+pub fn App.is_untouched(self) -> Bool {
+  @messages.size == 1 and @text().is_blank() and not @can_undelete()
+}
+
+pub fn App.text(self) -> Str { @messages[@selected] }
+
+pub fn App.set_text(edit self, text: Str) { @messages[@selected] = text }
+
+pub fn App.select(edit self, position: Size) {
+  require position < @messages.size
+
+  @selected = position
+}
+
+// Starts a message after the selected one, unless that's still blank.
+pub fn App.add_message(edit self) {
+  if @text().is_blank() { return }
+  @messages.insert(@selected + 1, "")
+  @selected += 1
+}
+
+pub fn App.delete_message(edit self) {
+  text = @messages.remove(@selected)
+  if not text.is_blank() { @deleted.push(Deleted { position: @selected, text }) }
+  if @messages.is_empty() { @messages.push("") }
+  @selected = min(@selected, @messages.size - 1)
+}
+
+pub fn App.can_undelete(self) -> Bool { not @deleted.is_empty() }
+
+pub fn App.undelete(edit self) {
+  last = @deleted.pop() else return
+  if @messages.size == 1 and @messages[0].is_blank() { @messages.clear() }
+  @selected = min(last.position, @messages.size)
+  @messages.insert(@selected, last.text)
+}
+
+pub fn App.move_up(edit self) {
+  if @selected == 0 { return }
+  @messages.swap(@selected - 1, @selected)
+  @selected -= 1
+}
+
+pub fn App.move_down(edit self) {
+  if @selected + 1 == @messages.size { return }
+  @messages.swap(@selected, @selected + 1)
+  @selected += 1
+}

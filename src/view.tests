@@ -1,0 +1,39 @@
+// A Session runs the view with no terminal.
+
+type Desk { app: App, session: ui.Session }
+
+fn Desk.new() -> Desk { Desk { app: App.new(), session: ui.Session.new((80, 24)) } }
+
+// Types the keys, and returns the text on the screen.
+fn Desk.press(edit self, keys: Str) -> Text {
+  @session.send_keys(keys, uses_alt: false)
+  edit state = @app
+  @session.render((edit provider) => with ui.View = edit provider { show(edit state) }).text()
+}
+
+fn Desk.texts(self) -> List<Text> { @app.messages }
+
+test "a new exercise starts in the editor, where letters aren't commands" {
+  var desk = Desk.new()
+  expect desk.press("").contains("Type a message")
+  expect desk.press("quiet and done").contains("1. quiet and done")
+  expect not desk.session.has_quit()
+  _ = desk.press("\rq")
+  expect desk.session.has_quit()
+}
+
+test "messages can be added, edited and moved" {
+  var desk = Desk.new()
+  _ = desk.press("first\rnsecond\rnthird\r[[")
+  expect desk.texts() == ["third", "first", "second"]
+  _ = desk.press("[]\r!\r")
+  expect desk.texts() == ["first", "third!", "second"]
+}
+
+test "deleted messages come back where they were" {
+  var desk = Desk.new()
+  _ = desk.press("first\rnsecond\rddd")
+  expect desk.texts() == [""]
+  _ = desk.press("uuu")
+  expect desk.texts() == ["first", "second"]
+}
