@@ -1,0 +1,148 @@
+// Splits a message into words and runs of digits, and says how each one relates to its neighbours.
+import unicode
+import ./english
+
+// A word or a run of digits, as it was typed.
+pub data Token {
+  text: Text,
+  // What it's compared by, which is the same for "Rd" and "ROAD", or for "two" and "2".
+  key: Text,
+  // Its byte offset in the message.
+  offset: Size,
+  // The spaces and signs between it and its neighbours.
+  before: Text,
+  after: Text,
+}
+
+// Accents count, and so do numerals such as ½.
+pub fn is_letter_or_digit(char: Char) -> Bool {
+  char is 'a'..='z' | 'A'..='Z' | '0'..='9'
+    or Int(char) > 127 and unicode.category(char).label[0] is 'L' | 'M' | 'N'
+}
+
+pub fn tokenize(message: Str) -> List<Token> {
+  var tokens = List<Token>(), before = leading_signs(message)
+  var rest = message[before.size..]
+  while not rest.is_empty() {
+    text = rest[..token_size(rest)]
+    after = leading_signs(rest[text.size..])
+    tokens.push(Token { text, key: key_of(text), offset: message.size - rest.size, before, after })
+    before = after
+    rest = rest[text.size + after.size..]
+  }
+
+  tokens
+}
+
+fn leading_signs(text: Str) -> Str {
+  unicode.split_prefix_where(text, char => not is_letter_or_digit(char)).0
+}
+
+fn leading_letters(text: Str) -> Str {
+  unicode.split_prefix_where(text, char => is_letter_or_digit(char) and char is not '0'..='9').0
+}
+
+// Returns the size of the first token. "21st" and "O'Brien's" are one each, and "K12" is two.
+fn token_size(text: Str) -> Size {
+  digits = unicode.split_prefix_where(text, char => char is '0'..='9').0
+  if not digits.is_empty() {
+    suffix = leading_letters(text[digits.size..])
+    is_ordinal = suffix.lower_ascii() is "st" | "nd" | "rd" | "th"
+    return if is_ordinal { digits.size + suffix.size } else { digits.size }
+  }
+
+  var size = leading_letters(text).size
+  loop {
+    rest = text[size..].strip_prefix("'") else text[size..].strip_prefix("’") else return size
+    more = leading_letters(rest)
+    if more.is_empty() { return size }
+    size = text.size - rest.size + more.size
+  }
+}
+
+// Returns a word in lower case, with no accents or apostrophes.
+pub fn plain_form(word: Str) -> Text {
+  var plain = ""
+  for char in unicode.nfkd(unicode.lower(word)).chars {
+    if char is not '\'' | '’' | '\u{300}'..='\u{36f}' { plain.push_char(char) }
+  }
+
+  plain
+}
+
+fn key_of(word: Str) -> Text {
+  plain = plain_form(word)
+  if english.digit_named(plain) is some(digit) { return "{digit}" }
+  english.in_full(plain) else plain
+}
+
+fn are_digits(text: Str) -> Bool {
+  not text.is_empty() and text.bytes.all(byte => byte.is_digit())
+}
+
+pub fn Token.is_digits(self) -> Bool { are_digits(@text) }
+
+// Returns how many figures it stands for: 3 for "123", 1 for "five" and 0 for any other word.
+pub fn Token.figure_count(self) -> Size {
+  if are_digits(@key) { @key.size } else { 0 }
+}
+
+pub fn Token.is_number(self) -> Bool {
+  @figure_count() > 0 or english.number_rank(@key) is not none
+}
+
+pub fn Token.is_capitalized(self) -> Bool { unicode.is_upper(@text.char_list()[0]) }
+
+pub fn Token.is_capitals(self) -> Bool { @text.bytes.all(byte => byte is 'A'..='Z') }
+
+pub fn Token.is_single_letter(self) -> Bool { @text.size == 1 and @text[0].is_letter() }
+
+// Whether a full stop after it may just mark it as short, as in "Mt. Misery" or "J. Smith".
+fn Token.is_abbreviation(self) -> Bool {
+  @is_single_letter() or english.is_short_title(@text.lower_ascii())
+}
+
+// Whether the token at `at` is written as one with the one before, as in "K12", "north-east",
+// "2.5" and "4,000".
+pub fn is_glued(tokens: [Token], at: Size) -> Bool {
+  require 0 < at < tokens.size
+
+  previous = tokens[at - 1]
+  token = tokens[at]
+  are_both_digits = previous.is_digits() and token.is_digits()
+  match token.before[..] {
+    "" | "-" | "–" | "/" | "'" | "’" | "°" => true
+    "." => are_both_digits or previous.is_abbreviation()
+    ":" => are_both_digits
+    "," => are_both_digits and previous.text.size <= 3 and token.text.size == 3
+    else => false
+  }
+}
+
+// Whether punctuation ends a clause just before the token at `at`.
+pub fn starts_clause(tokens: [Token], at: Size) -> Bool {
+  require 0 < at < tokens.size
+
+  not is_glued(tokens, at) and tokens[at].before.chars.any(is_stop)
+}
+
+// Whether a name can go on into the token at `at`.
+pub fn can_continue_name(tokens: [Token], at: Size) -> Bool {
+  require 0 < at < tokens.size
+
+  not starts_clause(tokens, at)
+    or tokens[at - 1].is_abbreviation() and tokens[at].before.trim() == "."
+}
+
+fn is_stop(char: Char) -> Bool { char is ',' | '.' | ';' | ':' | '?' | '!' | '…' | '—' | '\n' }
+
+// Returns these neighbouring tokens as they were typed.
+pub fn as_typed(tokens: [Token]) -> Text {
+  var typed = ""
+  for at, token in tokens {
+    if at > 0 { typed.add(token.before) }
+    typed.add(token.text)
+  }
+
+  typed
+}
