@@ -20,10 +20,33 @@ pub fn is_letter_or_digit(char: Char) -> Bool {
     or Int(char) > 127 and unicode.category(char).label[0] is 'L' | 'M' | 'N'
 }
 
+pub spec fn has_only_signs(text: Str) -> Bool {
+  every char in text.chars { not is_letter_or_digit(char) }
+}
+
+// Whether the tokens are the whole message, in order, with only spaces and signs around them.
+pub spec fn make_up(tokens: [Token], message: Str) -> Bool {
+  if tokens.is_empty() { return has_only_signs(message) }
+  has_only_signs(tokens[0].before)
+    and (every token in tokens { has_only_signs(token.after) })
+    and tokens[0].before.bytes + joined(tokens) == message.bytes
+}
+
+spec fn joined(tokens: [Token]) -> [u8] {
+  tokens.flat_map(token => token.text.bytes + token.after.bytes)
+}
+
 pub fn tokenize(message: Str) -> List<Token> {
+  claim make_up(result, message)
+
   var tokens = List<Token>(), before = leading_signs(message)
   var rest = message[before.size..]
+  spec opening = before
   while not rest.is_empty() {
+    invariant opening.bytes + joined(tokens) + rest.bytes == message.bytes
+    invariant opening == if tokens.is_empty() { before } else { tokens[0].before }
+    invariant every token in tokens { has_only_signs(token.after) }
+
     text = rest[..token_size(rest)]
     after = leading_signs(rest[text.size..])
     tokens.push(Token { text, key: key_of(text), offset: message.size - rest.size, before, after })
@@ -34,8 +57,18 @@ pub fn tokenize(message: Str) -> List<Token> {
   tokens
 }
 
-fn leading_signs(text: Str) -> Str {
-  unicode.split_prefix_where(text, char => not is_letter_or_digit(char)).0
+fn leading_signs(text: Str) -> Text {
+  claim text.starts_with(result) and has_only_signs(result)
+
+  var signs = ""
+  for char in text.chars {
+    invariant signs.bytes + _rest.bytes == text.bytes and has_only_signs(signs)
+
+    if is_letter_or_digit(char) { break }
+    signs.push_char(char)
+  }
+
+  signs
 }
 
 fn leading_letters(text: Str) -> Str {
