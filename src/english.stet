@@ -50,3 +50,39 @@ pub table in_full(word: Str) -> Text? {
 pub fn is_short_title(word: Str) -> Bool {
   word is "mt" | "st" | "mr" | "mrs" | "ms" | "dr" | "no" | "nth" | "sth" | "capt" | "lt" | "ref"
 }
+
+// Whether it sounds like a digit, as the "to" in "Tanker 1 to base" does.
+pub fn sounds_like_digit(word: Str) -> Bool {
+  word is "oh" | "won" | "to" | "too" | "for" | "fore" | "ate"
+}
+
+const units = word_set("""
+  l litre litres liter liters m metre metres meter meters km kms kilometre kilometres kmh kph ha
+  hectare hectares acre acres kg kpa mm feet ft hours hrs minutes mins am pm degrees percent
+  """)
+
+pub fn is_unit(word: Str) -> Bool { units.has(word) }
+
+const road_types = word_set("""
+  road street avenue lane drive court crescent highway freeway track trail parade terrace place way
+  close grove rise boulevard circuit
+  """)
+
+pub fn is_road_type(word: Str) -> Bool { road_types.has(word) }
+
+const leading_words = word_set("""
+  a an the my our your their its at to from on in of for by with near into onto via off past along
+  towards toward behind between before after until and or but then if when is are was were has have
+  will
+  """)
+
+// Whether it leads into the words after it, as "the", "at" and "and" do.
+pub fn is_leading_word(word: Str) -> Bool { leading_words.has(word) }
+
+const other_small_words =
+  word_set("i im ill we you he she it they me us them this that be no not now so all")
+
+// Whether it's a word of grammar, which nobody would take for a name.
+pub fn is_small_word(word: Str) -> Bool { is_leading_word(word) or other_small_words.has(word) }
+
+fn word_set(words: Str) -> Set<Text> { Set.of(words.words().map(word => Text(word))) }

@@ -1,0 +1,47 @@
+// Says where one number stops and the next begins.
+import ./english
+import ./tokens { Token, is_glued, starts_clause }
+
+// Returns the position after the number that starts at `start`, such as "4,000", "2.5" or "twenty
+// five".
+pub fn number_end(tokens: [Token], start: Size) -> Size {
+  require start < tokens.size
+  claim start < result <= tokens.size
+
+  var end = start + 1
+  while end < tokens.size and continues_number(tokens, end) { end += 1 }
+  end
+}
+
+fn continues_number(tokens: [Token], at: Size) -> Bool {
+  previous = tokens[at - 1]
+  token = tokens[at]
+  if starts_clause(tokens, at) { return false }
+  if token.is_digits() { return previous.is_digits() and is_glued(tokens, at) }
+  if is_scale(token) { return true }
+  if previous.is_digits() { return false }
+
+  next = tokens.get(at + 1)
+  if token.key == "and" {
+    return is_scale(previous) and next is some(more) and more.is_number() and not more.is_digits()
+  }
+
+  if is_scale(previous) or previous.key == "and" { return token.is_number() }
+  if token.figure_count() == 0 { return false }
+  if english.number_rank(previous.key) is some(:tens) { return true }
+
+  // "One two three" is one number, but "two four thousand" is two.
+  previous.figure_count() > 0 and not (next is some(word) and is_scale(word))
+}
+
+fn is_scale(token: Token) -> Bool { english.number_rank(token.key) is some(:scale) }
+
+// Whether a listener could copy these neighbours as one number. Digits after a word such as "to"
+// are safe, since the reader says "figures" before them.
+pub fn could_run_together(first: Token, second: Token) -> Bool {
+  if first.is_number() {
+    return second.is_number() or english.sounds_like_digit(second.key)
+  }
+
+  english.sounds_like_digit(first.key) and second.is_number() and not second.is_digits()
+}
