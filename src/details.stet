@@ -1,0 +1,213 @@
+// Finds the details of a message: the parts that are said without a pause, and repeated back.
+import ./brigade { LocalWord }
+import ./english
+import ./map_references { reference_end }
+import ./numbers { number_end }
+import ./tokens { Token, can_continue_name, is_glued, starts_clause }
+
+// `bracketed` is whatever the writer put in [square brackets], and `name` is one that isn't listed.
+pub type Kind = call_sign | road | map_reference | bracketed | number | name
+
+// The tokens from `start` up to `end`.
+pub data Detail { kind: Kind, start: Size, end: Size }
+
+// Whether a pause before the token at `at` would fall inside it.
+pub fn Detail.is_split_at(self, at: Int) -> Bool { @start < at < @end }
+
+// A run of capitalized words is more likely a heading than one name if it's longer than this.
+const most_words_in_name = 4
+
+// Details may overlap. In "Mount Bell 1", a road mustn't hide the call sign "Bell 1".
+pub fn find_details(tokens: [Token], words: [LocalWord]) -> List<Detail> {
+  known = listed_names(tokens, words) + references(tokens) + bracketed(tokens)
+  known + other_details(tokens, known, words)
+}
+
+// Returns the details in order, with those that overlap made into one.
+pub fn merged(details: [Detail]) -> List<Detail> {
+  var wholes = List<Detail>()
+  for detail in details.sorted_by(each => (each.start, -each.end)) {
+    if edit wholes.last() is some(last) and detail.start < last.end {
+      last.end = max(last.end, detail.end)
+    } else {
+      wholes.push(detail)
+    }
+  }
+
+  wholes
+}
+
+fn listed_names(tokens: [Token], words: [LocalWord]) -> List<Detail> {
+  var found = List<Detail>()
+  for word in words {
+    match word.kind {
+      :road => found += mentions(tokens, word, :road)
+      :call_sign => found += mentions(tokens, word, :call_sign) + variants(tokens, word)
+      :standard_word => {}
+    }
+  }
+
+  found
+}
+
+// Whether the word is typed at `start`, whatever its capitals, abbreviations and spacing.
+pub fn is_typed_at(tokens: [Token], start: Size, word: LocalWord) -> Bool {
+  if start + word.tokens.size > tokens.size { return false }
+  for index, listed in word.tokens {
+    at = start + index
+    if tokens[at].key != listed.key { return false }
+    if index > 0
+        and not can_continue_name(tokens, at)
+        and tokens[at].before.trim() != listed.before.trim() {
+      return false
+    }
+  }
+
+  true
+}
+
+fn mentions(tokens: [Token], word: LocalWord, kind: Kind) -> List<Detail> {
+  var found = List<Detail>()
+  for start in 0..tokens.size {
+    if is_typed_at(tokens, start, word) {
+      found.push(Detail { kind, start, end: start + word.tokens.size })
+    }
+  }
+
+  found
+}
+
+// Finds a call sign where it's shortened or has another number, so that listing "Wattle Flat
+// Tanker 1" also protects "Tanker 7".
+fn variants(tokens: [Token], call_sign: LocalWord) -> List<Detail> {
+  var found = List<Detail>()
+  for first, listed in call_sign.tokens {
+    if listed.is_number() { continue }
+    for start, token in tokens {
+      if token.key == listed.key
+          and variant_end(tokens, start, call_sign.tokens[first..]) is some(end) {
+        found.push(Detail { kind: :call_sign, start, end })
+      }
+    }
+  }
+
+  found
+}
+
+// Follows the pattern as far as it matches, which has to be past a number.
+fn variant_end(tokens: [Token], start: Size, pattern: [Token]) -> Size? {
+  var at = start + 1, index = 1, has_number = false
+  while at < tokens.size and index < pattern.size and can_continue_name(tokens, at) {
+    if pattern[index].is_number() and could_replace(tokens[at], pattern[index]) {
+      (at, index, has_number) = (number_end(tokens, at), number_end(pattern, index), true)
+    } else if tokens[at].key == pattern[index].key {
+      (at, index) = (at + 1, index + 1)
+    } else {
+      break
+    }
+  }
+
+  if has_number { at } else { none }
+}
+
+// "Give the tanker 4000 litres" has no call sign in it.
+fn could_replace(typed: Token, listed: Token) -> Bool {
+  typed.is_number() and typed.figure_count() <= max(3, listed.figure_count())
+}
+
+fn references(tokens: [Token]) -> List<Detail> {
+  var found = List<Detail>(), announced_until = 0
+  for start, token in tokens {
+    if start >= announced_until and reference_end(tokens, start) is some(end) {
+      found.push(Detail { kind: :map_reference, start, end })
+
+      // In a bare "100 123 456", either pair could be the reference, so the search goes on inside.
+      if not token.is_digits() { announced_until = end }
+    }
+  }
+
+  found
+}
+
+fn bracketed(tokens: [Token]) -> List<Detail> {
+  var found = List<Detail>(), opened: Size? = none
+  for at, token in tokens {
+    if token.before.has('[') { opened = at }
+    if token.after.has(']') and opened.take() is some(start) {
+      found.push(Detail { kind: :bracketed, start, end: at + 1 })
+    }
+  }
+
+  found
+}
+
+// Finds the numbers and the unlisted names among the tokens that aren't in a known detail.
+fn other_details(tokens: [Token], known: [Detail], words: [LocalWord]) -> List<Detail> {
+  var is_free = List.filled(tokens.size, true)
+  for detail in known {
+    for at in detail.start..detail.end { is_free[at] = false }
+  }
+
+  var found = List<Detail>(), start = 0
+  while start < tokens.size {
+    var end = start + 1
+    if is_free[start] and tokens[start].is_number() {
+      end = amount_end(tokens, is_free, start)
+      found.push(Detail { kind: :number, start, end })
+    } else if is_free[start] and name_end(tokens, is_free, start, words) is some(after) {
+      end = after
+      found.push(Detail { kind: :name, start, end })
+    }
+
+    start = end
+  }
+
+  found
+}
+
+// A number keeps the word that it counts, as in "4000 litres" or "3 crew".
+fn amount_end(tokens: [Token], is_free: [Bool], start: Size) -> Size {
+  end = number_end(tokens, start)
+  next = tokens.get(end) else return end
+  is_counted = is_free[end]
+    and not starts_clause(tokens, end)
+    and not next.is_number()
+    and not english.sounds_like_digit(next.key)
+    and (is_glued(tokens, end)
+      or english.is_unit(next.key)
+      or not english.is_small_word(next.key) and not looks_like_name(next))
+  if not is_counted { return end }
+  if end + 1 < tokens.size and tokens[end + 1].before == "/" and not tokens[end + 1].is_number() {
+    return end + 2  // as in "40 km/h"
+  }
+
+  end + 1
+}
+
+fn name_end(tokens: [Token], is_free: [Bool], start: Size, words: [LocalWord]) -> Size? {
+  var end = start
+  while end < min(tokens.size, start + most_words_in_name)
+      and is_free[end]
+      and looks_like_name(tokens[end])
+      and (end == start or can_continue_name(tokens, end)) {
+    end += 1
+  }
+
+  if end == start or end == start + 1 and starts_sentence(tokens, start) { return none }
+  if words.any(word => word.tokens.size == end - start and is_typed_at(tokens, start, word)) {
+    return none  // It's a standard word with a capital.
+  }
+
+  end
+}
+
+fn looks_like_name(token: Token) -> Bool {
+  token.is_capitalized()
+    and not token.is_capitals()
+    and not token.is_number()
+    and not english.is_small_word(token.key)
+}
+
+fn starts_sentence(tokens: [Token], at: Size) -> Bool {
+  at == 0 or starts_clause(tokens, at) and not tokens[at].before.has(',')
+}

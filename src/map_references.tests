@@ -1,0 +1,83 @@
+import ./tokens { as_typed, tokenize }
+
+fn reference_in(message: Str) -> Text? {
+  found = tokenize(message)
+  for start in 0..found.size {
+    if reference_end(found, start) is some(end) { return as_typed(found[start..end]) }
+  }
+
+  none
+}
+
+const references: List<Text> = [
+  "grid 123456",
+  "grid 123 456",
+  "GRID 1234 5678",
+  "grid 123, 456",
+  "grid 123-456",
+  "Grid ref. 123 456",
+  "grid reference: 123 456",
+  "grid reference is 123 456",
+  "GR123456",
+  "map reference 123 456",
+  "map 6528 grid 123 456",
+  "map 6528 123 456",
+  "map 652 123 456",
+  "map 123 456",
+  "MGA94 55 345678 5812345",
+  "ref 6528 123 456",
+  "Melway 45 K12",
+  "melway 145 e 12",
+  "page 45, K12",
+  "45 K12",
+  "55H 0345678 5812345",
+  "55 H CU 123 456",
+  "zone 55 345678 5812345",
+  "MGA 55 345678 5812345",
+  "MGA94 zone 55 345678 5812345",
+  "easting 345678, northing 5812345",
+  "345678 E 5812345 N",
+  "123 456",
+  "1234 5678",
+  "37.8136, 144.9631",
+  "37.8 S, 144.9 E",
+  "lat -37.81 long 144.96",
+  `37°48'49"S 144°57'47"E`,
+  `37° 48' 49" S, 144° 57' 47" E`,
+  "grid 12 34 56",
+]
+
+test "a reference is taken whole, without the number after it" {
+  reference = each(references)
+  rest =
+    each("", ".", " now", " 4000 litres", ", 5 tankers", " 5 tankers", ". 100 sheep", ", grid 1")
+  expect reference_in("Go to {reference}{rest}") == reference
+}
+
+test "figures that are typed one by one, or mistyped, stay together" {
+  reference = each("grid 1 2 3 4 5 6", "grid one two three four five six", "grid 123 45")
+  expect reference_in("Go to {reference} now") == reference
+}
+
+test "ordinary numbers aren't references" {
+  message = each(
+    "Tanker 2 4000 litres",
+    "at 1400 4000 litres",
+    "houses 112, 114, 116",
+    "2.25 3.75",
+    "the grid is down",
+    "check the map. 2 crews",
+    "4000L 2 tankers",
+    "a long 200 metres",
+  )
+  expect reference_in(message) is none
+}
+
+test "a reference ends after it starts, and inside the message" (message: Text) {
+  found = tokenize("grid 1 {message}")
+  for start in 0..found.size {
+    if reference_end(found, start) is some(end) { expect start < end <= found.size }
+  }
+}
+
+expect reference_in("grid 123 456 400 sheep") == "grid 123 456"

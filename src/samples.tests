@@ -1,0 +1,38 @@
+// A brigade and messages for the tests to share.
+import ./brigade { Brigade }
+
+pub const brigade_text: Str = embed "../example/brigade.txt"
+
+pub fn wattle_flat() -> Brigade {
+  brigade.parse(brigade_text) catch mistake { panic("{mistake.describe()}") }
+}
+
+// Parts that generated messages are built from. They're few, so that they meet in every order.
+pub table Part       | text: Str                                 | is_unbreakable: Bool {
+  long_call_sign     | "Wattle Flat Tanker 12"                   | true
+  short_call_sign    | "tanker 2"                                | true
+  worded_call_sign   | "Pumper five"                             | true
+  lettered_call_sign | "Car 1 Alpha"                             | true
+  unlisted_call_sign | "Tanker 7"                                | true
+  grid               | "grid 123 456"                            | true
+  long_grid          | "55H 0345678 5812345"                     | true
+  bare_grid          | "804 917"                                 | true
+  directory          | "Melway 45 K12"                           | true
+  degrees            | "37.8136, 144.9631"                       | true
+  road               | "Bell Rd"                                 | false
+  long_road          | "Mt. Misery Road"                         | false
+  risky_road         | "Currawong Avenue"                        | false
+  person             | "Zoë O'Brien"                             | false
+  digit              | "3"                                       | false
+  amount             | "4,000 litres"                            | false
+  negative           | "-2.5°"                                   | false
+  time               | "14:30"                                   | false
+  worded_number      | "fifteen"                                 | false
+  to                 | "to"                                      | false
+  verb               | "proceed"                                 | false
+  clause             | "and then report on the state of the dam" | false
+  comma              | ","                                       | false
+  stop               | "."                                       | false
+}
+
+pub fn message_of(parts: [Part]) -> Text { parts.map(part => part.text).join(" ") }
