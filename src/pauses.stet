@@ -1,0 +1,148 @@
+// Cuts a message into pieces that are short enough to copy down.
+import ./details { Detail }
+import ./english
+import ./numbers { could_run_together }
+import ./tokens { Token, is_glued, starts_clause }
+
+// The most words and digits that a listener is given at once.
+pub const most_to_copy = 6
+
+// The tokens from `start` up to `end`.
+pub data Span { start: Size, end: Size }
+
+// How well a pause would suit the place between two tokens. Where there's a choice, a piece ends
+// where its length plus `bonus` is greatest.
+table Gap   | bonus: Int {
+  forbidden | 0
+  awkward   | -4
+  plain     | 0
+  natural   | 3
+  ideal     | 6
+  required  | 0
+}
+
+pub fn can_pause_at(tokens: [Token], details: [Detail], at: Size) -> Bool {
+  require 0 < at < tokens.size
+
+  not is_glued(tokens, at) and not details.any(detail => detail.is_split_at(at))
+}
+
+// Whether a pause is needed before the token at `at`, to keep two numbers apart.
+pub fn separates_numbers(tokens: [Token], details: [Detail], at: Size) -> Bool {
+  require 0 < at < tokens.size
+
+  can_pause_at(tokens, details, at) and could_run_together(tokens[at - 1], tokens[at])
+}
+
+fn gap_at(tokens: [Token], details: [Detail], wanted: [Size], at: Size) -> Gap {
+  require 0 < at <= tokens.size
+  claim (result is :forbidden) == (at < tokens.size and not can_pause_at(tokens, details, at))
+  claim if at == tokens.size or separates_numbers(tokens, details, at) { result is :required }
+
+  if at == tokens.size { return :required }
+  if not can_pause_at(tokens, details, at) { return :forbidden }
+  if separates_numbers(tokens, details, at) or starts_clause(tokens, at) or wanted.has(at) {
+    return :required
+  }
+
+  if english.is_leading_word(tokens[at - 1].key) or would_be_alone(tokens, details, at) {
+    return :awkward
+  }
+
+  starts_phrase = english.is_leading_word(tokens[at].key)
+  ends_detail = details.any(detail => detail.end == at)
+  if starts_phrase and ends_detail { return :ideal }
+  if starts_phrase or ends_detail { return :natural }
+  if tokens[at - 1].is_capitalized() and tokens[at].is_capitalized() { :awkward } else { :plain }
+}
+
+// Whether a piece that started at `start` could only be one word long.
+fn would_be_alone(tokens: [Token], details: [Detail], start: Size) -> Bool {
+  require start < tokens.size
+
+  next = start + 1
+  if next == tokens.size { return true }
+  can_pause_at(tokens, details, next)
+    and (starts_clause(tokens, next)
+      or amount_to_copy(tokens[start..shortest_end(tokens, details, next)]) > most_to_copy)
+}
+
+// Returns the first place after `start` where a piece may end.
+fn shortest_end(tokens: [Token], details: [Detail], start: Size) -> Size {
+  require start < tokens.size
+  claim start < result <= tokens.size
+  claim result == tokens.size or can_pause_at(tokens, details, result)
+  claim every at in start + 1..result { not can_pause_at(tokens, details, at) }
+
+  var end = start + 1
+  while end < tokens.size and not can_pause_at(tokens, details, end) {
+    invariant every at in start + 1..end { not can_pause_at(tokens, details, at) }
+
+    end += 1
+  }
+
+  end
+}
+
+fn amount_to_copy(tokens: [Token]) -> Int {
+  tokens.sum(token => if token.is_digits() { token.text.size } else { 1 })
+}
+
+pub spec fn is_good_piece(tokens: [Token], details: [Detail], piece: Span) -> Bool {
+  piece.start < piece.end <= tokens.size
+    // The pause after it isn't inside a detail.
+    and (piece.end == tokens.size
+      or every detail in details { not detail.start < piece.end < detail.end })
+    // It has no two numbers that could run together, unless they're parts of one thing.
+    and (every at in piece.start + 1..piece.end { not separates_numbers(tokens, details, at) })
+    // It's short, or else there was nowhere to pause.
+    and (amount_to_copy(tokens[piece.start..piece.end]) <= 6
+      or every at in piece.start + 1..piece.end { not can_pause_at(tokens, details, at) })
+}
+
+// Whether the pieces follow one another, from the first token up to `end`.
+pub spec fn run_up_to(pieces: [Span], end: Int) -> Bool {
+  (every index, piece in pieces {
+    piece.start == if index == 0 { 0 } else { pieces[index - 1].end }
+  }) and end == if pieces.is_empty() { 0 } else { pieces[pieces.size - 1].end }
+}
+
+// `wanted` has more places to pause at, where that's allowed.
+pub fn cut_into_pieces(tokens: [Token], details: [Detail], wanted: [Size]) -> List<Span> {
+  claim run_up_to(result, tokens.size)
+  claim every piece in result { is_good_piece(tokens, details, piece) }
+
+  var pieces = List<Span>(), start = 0
+  while start < tokens.size {
+    invariant run_up_to(pieces, start)
+    invariant every piece in pieces { is_good_piece(tokens, details, piece) }
+
+    end = piece_end(tokens, details, wanted, start)
+    pieces.push(Span { start, end })
+    start = end
+  }
+
+  pieces
+}
+
+// Returns the best place to pause before the piece gets too long, or else the first that's allowed.
+fn piece_end(tokens: [Token], details: [Detail], wanted: [Size], start: Size) -> Size {
+  require start < tokens.size
+  claim is_good_piece(tokens, details, Span { start, end: result })
+
+  var best = shortest_end(tokens, details, start)
+  var end = best, best_score = Int.min_value()
+  while amount_to_copy(tokens[start..end]) <= most_to_copy {
+    invariant start < end <= tokens.size
+    invariant is_good_piece(tokens, details, Span { start, end: best })
+    invariant every at in start + 1..end { not separates_numbers(tokens, details, at) }
+
+    gap = gap_at(tokens, details, wanted, end)
+    score = amount_to_copy(tokens[start..end]) + gap.bonus
+    if gap is :required { return end }
+    if gap is not :forbidden and score >= best_score { (best, best_score) = (end, score) }
+    end += 1
+  }
+
+  best
+}
