@@ -1,0 +1,185 @@
+// Turns tokens into the words that the reader says.
+import unicode
+import ./alphabet { Alphabet }
+import ./details { Detail }
+import ./english { Digit }
+import ./tokens { Token, is_glued }
+
+pub type Said =
+  | word(Text)  // said as it was typed
+  | digit(Digit)
+  | letters(Text)  // said with the spelling alphabet, as the K in K12 is
+  | extra(Extra)
+
+// What's said or shown besides the message's own letters and digits.
+pub type Extra =
+  | cue(Text)      // a word such as "figures" or "decimal"
+  | opening(Char)  // a sign that's shown before the next word
+  | closing(Char)  // a sign that's shown after the last one
+
+// What a listener writes down for these words.
+pub spec fn copied(words: [Said]) -> [u8] {
+  words.flat_map(said => match said {
+    :word(text) | :letters(text) => text.bytes
+    :digit(digit) => [u8('0' + digit)]
+    :extra(_) => []
+  })
+}
+
+pub spec fn typed(tokens: [Token]) -> [u8] { tokens.flat_map(token => token.text.bytes) }
+
+// Returns what's said for the tokens from `start` up to `end`.
+pub fn say(tokens: [Token], details: [Detail], start: Size, end: Size) -> List<Said> {
+  require start <= end <= tokens.size
+  claim copied(result) == typed(tokens[start..end])
+
+  var words = List<Said>()
+  for at in start..end {
+    invariant copied(words) == typed(tokens[start..at])
+
+    words += extras(lead_in(tokens, details, at))
+    words += say_token(tokens[at], is_code(tokens, details, at))
+    words += extras(lead_out(tokens, at))
+  }
+
+  words
+}
+
+fn extras(list: [Extra]) -> List<Said> {
+  claim copied(result).is_empty()
+
+  list.map(extra => Said.extra(extra))
+}
+
+// Digits are said one at a time, since "fifteen" and "fifty" sound alike.
+fn say_token(token: Token, is_code: Bool) -> List<Said> {
+  claim copied(result) == token.text.bytes
+
+  if not token.is_digits() {
+    return [if is_code { :letters(token.text) } else { :word(token.text) }]
+  }
+
+  token.text.bytes.map(byte => Said.digit(byte - '0'))
+}
+
+// Whether the token is the letters of a map reference or a call sign, and not a word.
+fn is_code(tokens: [Token], details: [Detail], at: Size) -> Bool {
+  token = tokens[at]
+  touches_digits =
+    token.before.is_empty() and at > 0 or token.after.is_empty() and at + 1 < tokens.size
+  (token.is_single_letter() or token.is_capitals() and token.text.size <= 3 and touches_digits)
+    and details.any(
+      detail => detail.kind is :call_sign | :map_reference and detail.start <= at < detail.end
+    )
+}
+
+fn lead_in(tokens: [Token], details: [Detail], at: Size) -> List<Extra> {
+  token = tokens[at]
+  signs = if at == 0 { token.before[..] } else { split_signs(tokens, at).1 }
+  var cues = List<Extra>()
+  if token.is_digits()
+      and (at == 0 or not is_glued(tokens, at))
+      and not details.any(detail => detail.is_split_at(at)) {
+    cues.push(:cue(if is_time(tokens, at) { "time" } else { "figures" }))
+  }
+
+  for sign in signs.chars {
+    if token.is_digits() and sign is '-' | '−' | '–' {
+      cues.push(:cue("minus"))
+    } else if token.is_digits() and sign == '.' {
+      cues.push(:cue("decimal"))
+    } else if name_of(sign) is some(name) {
+      cues.push(:cue(name))
+    } else if is_shown(sign) {
+      cues.push(:opening(sign))
+    }
+  }
+
+  cues
+}
+
+fn lead_out(tokens: [Token], at: Size) -> List<Extra> {
+  token = tokens[at]
+  is_last = at + 1 == tokens.size
+  signs = if is_last { token.after[..] } else { split_signs(tokens, at + 1).0 }
+  if not is_last and token.is_digits() and tokens[at + 1].is_digits() {
+    match token.after.trim() {
+      "-" | "–" => if not signs.is_empty() and signs.trim() == token.after.trim() {
+        return [:cue("dash")]
+      }
+      "." => if is_glued(tokens, at + 1) { return [:cue("decimal")] }
+      ":" => if is_glued(tokens, at + 1) {
+        return if is_time(tokens, at) { [] } else { [:cue("colon")] }
+      }
+      "," => if is_glued(tokens, at + 1) { return [] }
+      else => {}
+    }
+  }
+
+  if signs == "-" and not is_last { return [] }
+  signs.char_list().filter_map(sign => {
+    if name_of(sign) is some(name) {
+      Extra.cue(name)
+    } else if is_shown(sign) {
+      Extra.closing(sign)
+    } else {
+      none
+    }
+  })
+}
+
+// Splits the signs before a token into those that go with the one before it, and its own.
+fn split_signs(tokens: [Token], at: Size) -> (Str, Str) {
+  signs = tokens[at].before[..]
+
+  // The minus in "-37.8,-144.9" has no space before it.
+  if signs is ",-" | ":-" | "=-" { return (signs[..1], signs[1..]) }
+  (closing, opening) = unicode.split_suffix_where(signs, sign => not sign.is_space())
+  if closing.is_empty() { (signs, "") } else { (closing, opening) }
+}
+
+// Whether a time such as 14:30 starts here.
+fn is_time(tokens: [Token], at: Size) -> Bool {
+  [hours, minutes, ..] = tokens[at..] else return false
+  hours.after == ":"
+    and hours.text.size <= 2
+    and hours.text.to_int() is some(0..=24)
+    and minutes.text.size == 2
+    and minutes.text.to_int() is some(0..=59)
+}
+
+table name_of(sign: Char) -> Text? {
+  '%'  => "percent"
+  '°'  => "degrees"
+  '/'  => "slash"
+  '&'  => "and"
+  '+'  => "plus"
+  '@'  => "at"
+  '#'  => "number"
+  '='  => "equals"
+  '<'  => "less than"
+  '>'  => "more than"
+  '~'  => "about"
+  else => none
+}
+
+// Square brackets only tell the editor what to keep together.
+fn is_shown(sign: Char) -> Bool {
+  not sign.is_space() and not sign.is_unsafe_to_print() and sign is not '[' | ']'
+}
+
+pub fn to_text(words: [Said], alphabet: Alphabet) -> Text {
+  var text = "", needs_space = false
+  for said in words {
+    if needs_space and said is not :extra(:closing(_)) { text.push(' ') }
+    needs_space = said is not :extra(:opening(_))
+    text.add(match said {
+      :word(word) | :extra(:cue(word)) => word
+      :digit(digit) => alphabet.digit(digit)
+      :letters(letters) => letters.char_list().map(letter => alphabet.word_for(letter)).join(" ")
+      :extra(:opening(sign)) | :extra(:closing(sign)) => "{sign}"
+    })
+  }
+
+  text
+}

@@ -1,0 +1,31 @@
+import ./details { find_details }
+import ./samples { wattle_flat }
+import ./tokens { tokenize }
+
+fn spoken(message: Str) -> Text {
+  (found, local) = (tokenize(message), wattle_flat())
+  to_text(say(found, find_details(found, local.words), 0, found.size), local.alphabet)
+}
+
+// This brigade says "tree" for 3.
+expect spoken("Tanker 2, take 350 litres.") == "Tanker two, take figures tree five zero litres."
+expect spoken("grid 007 450") == "grid zero zero seven four five zero"
+expect spoken("Melway 45 K12") == "Melway four five Kilo one two"
+expect spoken("I need a 4WD on the 21st") == "I need a figures four WD on the 21st"
+
+test "a sign that changes a number's meaning is said" {
+  expect spoken("2.5 km") == "figures two decimal five km"
+  expect spoken(".5 km") == "figures decimal five km"
+  expect spoken("it is -2°") == "it is figures minus two degrees"
+  expect spoken("1 -2") == "figures one figures minus two"
+  expect spoken("-1,-2") == "figures minus one, figures minus two"
+  expect spoken("4-6 crew") == "figures four dash six crew"
+  expect spoken("4 - 6") == "figures four dash figures six"
+  expect spoken("1/2 full") == "figures one slash two full"
+  expect spoken("<5% & falling") == "figures less than five percent and falling"
+  expect spoken("1:250") == "figures one colon two five zero"
+}
+
+expect spoken("4,000 at 9:05") == "figures four zero zero zero at time nine zero five"
+expect spoken(`go north-east (to the "hut") [now]`) == `go north east (to the "hut") now`
+expect spoken("stop\x1b\x07 now") == "stop now"
