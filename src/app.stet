@@ -1,25 +1,40 @@
 // What the volunteer is working on. This module knows nothing about the screen.
+import ./brigade { Brigade }
+import ./reading { Reading }
+
+// The screen copies the App at each key, so what's large is frozen, and shared between the copies.
+pub data Message { text: Text, reading: Frozen<Reading> }
+
+fn Message.new(text: Str, brigade: Brigade) -> Message {
+  Message { text, reading: Frozen.of(Reading.of(text, brigade)) }
+}
 
 // A deleted message, and the place to put it back.
 data Deleted { position: Size, text: Text }
 
 pub type App {
-  pub readonly messages: List<Text>,
+  pub readonly brigade: Frozen<Brigade>,
+  pub readonly messages: List<Message>,
   pub readonly selected: Size = 0,
   deleted: List<Deleted> = [],
 }
   // There's always a message to type into.
   claim @selected < @messages.size
 
-pub fn App.new() -> App { App { messages: [""] } }
+pub fn App.new(take brigade: Brigade) -> App {
+  messages: List<Message> = [Message.new("", brigade)]
+  App { brigade: Frozen.of(brigade), messages }
+}
 
 pub fn App.is_untouched(self) -> Bool {
   @messages.size == 1 and @text().is_blank() and not @can_undelete()
 }
 
-pub fn App.text(self) -> Str { @messages[@selected] }
+pub fn App.text(self) -> Str { @messages[@selected].text }
 
-pub fn App.set_text(edit self, text: Str) { @messages[@selected] = text }
+pub fn App.reading(self) -> Frozen<Reading> { @messages[@selected].reading }
+
+pub fn App.set_text(edit self, text: Str) { @messages[@selected] = Message.new(text, @brigade) }
 
 pub fn App.select(edit self, position: Size) {
   require position < @messages.size
@@ -30,14 +45,14 @@ pub fn App.select(edit self, position: Size) {
 // Starts a message after the selected one, unless that's still blank.
 pub fn App.add_message(edit self) {
   if @text().is_blank() { return }
-  @messages.insert(@selected + 1, "")
+  @messages.insert(@selected + 1, Message.new("", @brigade))
   @selected += 1
 }
 
 pub fn App.delete_message(edit self) {
-  text = @messages.remove(@selected)
+  text = @messages.remove(@selected).text
   if not text.is_blank() { @deleted.push(Deleted { position: @selected, text }) }
-  if @messages.is_empty() { @messages.push("") }
+  if @messages.is_empty() { @messages.push(Message.new("", @brigade)) }
   @selected = min(@selected, @messages.size - 1)
 }
 
@@ -45,9 +60,9 @@ pub fn App.can_undelete(self) -> Bool { not @deleted.is_empty() }
 
 pub fn App.undelete(edit self) {
   last = @deleted.pop() else return
-  if @messages.size == 1 and @messages[0].is_blank() { @messages.clear() }
+  if @messages.size == 1 and @messages[0].text.is_blank() { @messages.clear() }
   @selected = min(last.position, @messages.size)
-  @messages.insert(@selected, last.text)
+  @messages.insert(@selected, Message.new(last.text, @brigade))
 }
 
 pub fn App.move_up(edit self) {

@@ -1,11 +1,22 @@
 // What the screen shows, and what each key does.
 import extra/term_ui as ui
+import extra/tui { Run, Style }
 import ./app { App }
+
+const muted = Style { dim: true }
+const heading = Style { bold: true }
 
 // This runs again after every key or timer, so change the state only inside a handler.
 pub fn show(edit app: App) {
-  message_list(edit app)
-  message_editor(edit app)
+  ui.row(height: :fill, () => {
+    ui.column(width: :fill, () => {
+      message_list(edit app)
+      message_editor(edit app)
+    })
+
+    spoken_version(app)
+  })
+
   if app.is_untouched() { ui.autofocus("editor") }
   ui.key_help()
 }
@@ -13,7 +24,7 @@ pub fn show(edit app: App) {
 fn message_list(edit app: App) {
   ui.panel("Messages", () => {
     selected = ui.list("messages", app.messages.size, app.selected, position => {
-      ui.label("{position + 1}. {app.messages[position]}")
+      ui.label("{position + 1}. {app.messages[position].text}")
     })
 
     app.select(selected)
@@ -39,4 +50,21 @@ fn message_editor(edit app: App) {
     if text != app.text() { app.set_text(text) }
     if is_entered or ui.is_pressed(:escape, help: "done") { ui.focus("messages") }
   })
+}
+
+fn spoken_version(app: App) {
+  ui.panel("Say", width: :fill, padding: (1, 0), () => ui.component("{app.selected}", () => {
+    ui.scroll("spoken", takes_focus: false, () => {
+      reading = app.reading()
+      for line in reading.lines(app.brigade.alphabet) {
+        ui.styled_text([Run { text: line }, Run { text: " /", style: muted }])
+      }
+
+      read_back = reading.read_back(app.brigade.alphabet)
+      if read_back.is_empty() { return }
+      ui.label("")
+      ui.label("To be repeated back", style: heading)
+      for item in read_back { ui.text("• {item}") }
+    })
+  }))
 }

@@ -1,8 +1,11 @@
 // A Session runs the view with no terminal.
+import ./samples { wattle_flat }
 
 type Desk { app: App, session: ui.Session }
 
-fn Desk.new() -> Desk { Desk { app: App.new(), session: ui.Session.new((80, 24)) } }
+fn Desk.new() -> Desk {
+  Desk { app: App.new(wattle_flat()), session: ui.Session.new((80, 24)) }
+}
 
 // Types the keys, and returns the text on the screen.
 fn Desk.press(edit self, keys: Str) -> Text {
@@ -11,7 +14,7 @@ fn Desk.press(edit self, keys: Str) -> Text {
   @session.render((edit provider) => with ui.View = edit provider { show(edit state) }).text()
 }
 
-fn Desk.texts(self) -> List<Text> { @app.messages }
+fn Desk.texts(self) -> List<Text> { @app.messages.map(message => message.text) }
 
 test "a new exercise starts in the editor, where letters aren't commands" {
   var desk = Desk.new()
@@ -36,4 +39,11 @@ test "deleted messages come back where they were" {
   expect desk.texts() == [""]
   _ = desk.press("uuu")
   expect desk.texts() == ["first", "second"]
+}
+
+test "the spoken version follows the typing" {
+  var desk = Desk.new()
+  expect desk.press("Tanker 2").contains("Tanker two /")
+  screen = desk.press(" 4000 L")
+  expect screen.contains("figures four zero zero zero L /") and screen.contains("• Tanker two")
 }

@@ -1,0 +1,35 @@
+fn heard(word: Str) -> Text { sounds_of(word).map(sound => sound.name).join(" ") }
+
+expect heard("bell") == "b dress l"
+expect heard("tanker") == "t trap ng k schwa"
+expect heard("currawong") == "k strut r schwa w schwa ng"
+expect heard("wattle") == "w lot t schwa l"
+expect heard("fifteen") == "f kit f t fleece n"
+expect heard("") == "" and heard("火") == ""
+
+test "words that are said alike have the same sounds, however they're spelled" {
+  (first, second) = each(
+    ("knight", "nite"),
+    ("phillips", "filips"),
+    ("reid", "reed"),
+    ("wright", "rite"),
+    ("shaw", "shore"),
+    ("byrne", "burn"),
+    ("clarke", "clark"),
+    ("baines", "banes"),
+    ("grey", "gray"),
+    ("cole", "coal"),
+    ("stephens", "stefens"),
+    ("eight", "ate"),
+    ("four", "for"),
+    ("two", "too"),
+    ("one", "won"),
+  )
+  expect heard(first) == heard(second)
+}
+
+test "every letter but a silent one has a sound" {
+  expect not sounds_of("{each("abcdefghijklmnopqrstuvwxyz".char_list())}").is_empty()
+}
+
+test "any word can be sounded out" (word: Text) { expect sounds_of(word).size <= 2 * word.size }

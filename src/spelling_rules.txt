@@ -1,0 +1,169 @@
+# How English letters sound, in an Australian accent. At each place in a word, the first rule that
+# fits is used. A rule has the letters in brackets, what has to be around them, and their sounds.
+#   ^ the word's start   $ its end   V a vowel   C anything but a vowel   E one of e, i and y
+#   ~ any letters that include a vowel   M one consonant and an ending that lengthens a vowel
+
+# Common words that break the rules
+^[one]$ w strut n
+^[won]$ w strut n
+^[two]$ t goose
+^[to]$ t goose
+^[do]$ d goose
+^[who]$ h goose
+^[you]$ y goose
+^[a]$ schwa
+^[the]$ th schwa
+^[are]$ start
+^[have]$ h trap v
+^[four] f north
+^[zero] z fleece r goat
+^[nine]t n price n
+^[fire] f price schwa
+^[ove]r goat v schwa
+^[going] g goat kit ng
+^[1st] f nurse s t
+^[2nd] s dress k schwa n d
+^[3rd] th nurse d
+
+# Consonants
+^[kn] n
+^[gn] n
+^[wr] r
+^[gh] g
+[gh]
+[wh] w
+[ph] f
+[tch] ch
+[sch] s k
+[chr] k r
+[ch] ch
+[sh] sh
+[th] th
+[tion] sh schwa n
+[sion] sh schwa n
+[ture] ch schwa
+[ck] k
+[cc]E k s
+[sc]E s
+[c]E s
+[c] k
+[qu] k w
+[q] k
+^[x] z
+[x] k s
+[dg] j
+[nge]$ n j
+[ng] ng
+[n]k ng
+[mb]$ m
+~[g]E j
+~[ham]$ schwa m
+C[le]$ schwa l
+~t[re]$ schwa
+V[h]C
+^[y] y
+
+# Vowels before an r
+[air] square
+[are]$ square
+[ear]$ fleece schwa
+[eer] fleece schwa
+[ere]$ fleece schwa
+[ire]$ price schwa
+[yre]$ price schwa
+[ier]$ price schwa
+[ore]$ north
+[oar] north
+[oor] north
+~[our]$ schwa
+[our]$ mouth schwa
+[our]C north
+[ear]C nurse
+[a]rr trap
+[e]rr dress
+[i]rr kit
+[o]rr lot
+[u]rr strut
+~[ar]$ schwa
+~[er]C schwa
+~[or]$ schwa
+w[ar]C north
+w[or]C nurse
+[ar]C start
+[or]C north
+[er]C nurse
+[ir]C nurse
+[ur]C nurse
+[yr]C nurse
+
+# Vowels that take several letters
+[eigh] face
+[augh] north
+[ough]t north
+[ough] goat
+[igh] price
+[eau] goat
+[ai] face
+[ay] face
+[au] north
+[aw]C north
+[ee] fleece
+[ea]d dress
+[ea] fleece
+[ei] fleece
+~[ey]$ fleece
+[ey] face
+[ew] goose
+~[ie]$ fleece
+[ie]$ price
+[ie] fleece
+[oa] goat
+[oe] goat
+[oi] choice
+[oy] choice
+[oo]k foot
+[oo]d foot
+[oo] goose
+[ou] mouth
+[ow]n mouth
+[ow]er mouth
+[ow] goat
+[ue] goose
+[ui] goose
+
+# Single vowels
+~[e]$
+~t[ed]$ schwa d
+~d[ed]$ schwa d
+~[e]d$
+~[e]s$
+~[i]ve$ kit
+[a]M face
+[e]M fleece
+[i]M price
+[y]M price
+[o]M goat
+[u]M goose
+[a]ll$ north
+[al]k north
+w[a] lot
+[o]ld goat
+[i]nd$ price
+[i]ld$ price
+[e]$ fleece
+[o]$ goat
+[u]$ goose
+~[y]$ fleece
+~[i]$ fleece
+[y]$ price
+[i]$ price
+~[a] schwa
+~[e] schwa
+~[o] schwa
+~[u] schwa
+[a] trap
+[e] dress
+[i] kit
+[y] kit
+[o] lot
+[u] strut
