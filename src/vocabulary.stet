@@ -1,0 +1,126 @@
+// How the brigade's words sound, and which of them a phrase could pass for.
+import ./brigade { Brigade, LocalWord }
+import ./english
+import ./likeness { Word, confusion }
+import ./sounds { sounds_of }
+import ./tokens { Token, plain_form }
+
+pub data Phrase { keys: List<Text>, voice: List<Word> }
+
+// Returns the words that the script would have the reader say for this token.
+pub fn voice_of(token: Token, brigade: Brigade) -> List<Word> {
+  if token.is_digits() {
+    return token.text.bytes.map(byte => {
+      Word { key: "{Char(byte)}", sounds: sounds_of_all(brigade.alphabet.digit(byte - '0')) }
+    })
+  }
+
+  saying = if token.figure_count() > 0 {
+    token.text
+  } else {
+    brigade.said_as.get(token.key) else token.key
+  }
+
+  [Word { key: token.key, sounds: sounds_of_all(saying) }]
+}
+
+fn sounds_of_all(words: Str) -> List<sounds.Sound> {
+  plain_form(words).split_in(separators).list().flat_map(sounds_of)
+}
+
+const separators = ascii_set(" -")
+
+fn phrase_of(tokens: [Token], brigade: Brigade) -> Phrase {
+  Phrase {
+    keys: tokens.map(token => token.key),
+    voice: tokens.flat_map(token => voice_of(token, brigade)),
+  }
+}
+
+// People say "Bell" for Bell Road, and "Tanker 1" for Wattle Flat Tanker 1.
+fn shortened(word: LocalWord) -> [Token]? {
+  match word.kind {
+    :road => if ends_in_road_type(word.tokens) {
+      word.tokens[..word.tokens.size - 1]
+    } else {
+      word.tokens[..]
+    }
+    :call_sign => {
+      number = try word.tokens.find_where(token => token.is_number())
+      if number >= 2 { word.tokens[number - 1..] } else { none }
+    }
+    :standard_word => none
+  }
+}
+
+pub fn ends_in_road_type(tokens: [Token]) -> Bool {
+  tokens.size >= 2 and english.is_road_type(tokens[tokens.size - 1].key)
+}
+
+data Forms { full: Phrase, short: Phrase? }
+
+// `forms` has an item for each of the brigade's words.
+pub type Vocabulary {
+  pub readonly brigade: Brigade,
+  forms: List<Forms>,
+  pub readonly most_tokens: Size,
+}
+
+pub fn Vocabulary.of(take brigade: Brigade) -> Vocabulary {
+  forms = brigade.words.map(word => Forms {
+    full: phrase_of(word.tokens, brigade),
+    short: shortened(word).map(short => phrase_of(short, brigade)),
+  })
+
+  most_tokens = brigade.words.map(word => word.tokens.size).max() else 0
+  Vocabulary { brigade, forms, most_tokens }
+}
+
+// Part of a message. `stem` is the same part without its "Road" or "Lane", if it ends in one.
+pub data Typed { phrase: Phrase, stem: [Word]?, is_name: Bool }
+
+// `word` is a position in the brigade's words.
+pub data Match { word: Size, difference: Size }
+
+// A word this long is seldom like a road's name by chance, as "well" is like "Bell".
+const distinctive_size = 6
+
+// Returns the brigade's words that a listener could hear in place of what was typed.
+pub fn Vocabulary.matches(self, typed: Typed) -> List<Match> {
+  keys = typed.phrase.keys
+  voice = typed.phrase.voice
+  could_be_name = typed.is_name
+    or voice.sum(word => word.sounds.size) >= distinctive_size
+    or @forms.any(forms => forms.short is some(short) and short.keys == keys)
+
+  var found = List<Match>()
+  for position, word in @brigade.words {
+    forms = @forms[position]
+    if is_same_word(keys, word) or forms.short is some(short) and short.keys == keys { continue }
+    if word.kind is :standard_word and is_plural(keys, forms.full.keys) { continue }
+
+    var closest = confusion(voice, forms.full.voice)
+    if closest is none and forms.short is some(short) {
+      if word.kind is :road and typed.stem is some(stem) {
+        closest = confusion(stem, short.voice)
+      } else if could_be_name or word.kind is :call_sign {
+        closest = confusion(voice, short.voice)
+      }
+    }
+
+    if closest is some(difference) { found.push(Match { word: position, difference }) }
+  }
+
+  found
+}
+
+pub fn is_same_word(keys: [Text], word: LocalWord) -> Bool {
+  keys.size == word.tokens.size and every at, key in keys { key == word.tokens[at].key }
+}
+
+fn is_plural(keys: [Text], singular: [Text]) -> Bool {
+  last = keys.size - 1
+  keys.size == singular.size
+    and keys[..last] == singular[..last]
+    and keys[last].strip_suffix("s") == singular[last]
+}

@@ -1,0 +1,58 @@
+import ./brigade
+import ./details { find_details }
+import ./samples { brigade_text }
+import ./tokens { tokenize }
+
+fn warnings_for(message: Str, list: Str = brigade_text) -> List<Text> {
+  (found, local) = (tokenize(message), Vocabulary.of(brigade.parse(list)))
+  find_warnings(found, find_details(found, local.brigade.words), local)
+    .map(warning => warning.describe(found))
+}
+
+test "a warning names the local word that could be heard instead" {
+  (message, warning) = each(
+    ("go to Bell Rd now", "Bell Rd could be heard as Dell Road (road)"),
+    ("GO TO MILL LANE", "MILL LANE could be heard as Mills Lane (road)"),
+    ("Currawong is blocked", "Currawong could be heard as Kurrajong Avenue (road)"),
+    ("use Beauchamp Road", "Beauchamp Road could be heard as Beecham Track (road)"),
+    ("Pumper 5, go ahead", "Pumper 5 could be heard as Pumper 9 (call sign)"),
+    ("Tanker 1 2 crew hurt", "Tanker 1 2 could be heard as Wattle Flat Tanker 12 (call sign)"),
+    ("Tanker 1 to base", "Tanker 1 to could be heard as Wattle Flat Tanker 12 (call sign)"),
+    ("we need a firm answer", "a firm could be heard as Affirm (standard word)"),
+    ("about fifteen sheep", "fifteen could be heard as Fifty (standard word)"),
+    ("ask for Rodger", "Rodger could be heard as Roger (standard word)"),
+  )
+  expect warnings_for(message) == [warning]
+}
+
+test "an unlisted name is compared too, and the likeliest word comes first" {
+  expect warnings_for("go to Del Lane")
+    == ["Del Lane could be heard as Dell Road (road) or Bell Road (road)"]
+}
+
+test "ordinary messages draw no warnings" {
+  message = each(
+    "",
+    "Firecom, this is Wattle Flat Tanker 1. All is well, and we will tell the owner. Over.",
+    "Tanker Two, go to Old Coach Rd, grid 123 456. Two spot fires are contained.",
+    "Wind is north west at 40 km/h. Keep the crew on the eastern flank until the dozer arrives.",
+    "Take 15 litres of fuel and 50 metres of hose to Stringybark Creek Road.",
+  )
+  expect warnings_for(message).is_empty()
+}
+
+test "a word is only risky if this brigade has one like it" {
+  expect warnings_for("go to Bell Road", "[roads]\nBell Road\nHill Road").is_empty()
+  expect warnings_for("go to Bell Road", "").is_empty()
+  expect warnings_for("Bell Road", "[roads]\nBell Road\nBell St")
+    == ["Bell Road could be heard as Bell St (road)"]
+}
+
+test "saying niner makes 5 and 9 safe" {
+  expect warnings_for(each("Pumper 5", "Pumper 9"), brigade_text + "[alphabet]\n9 = niner")
+    .is_empty()
+}
+
+test "the same word in two lists isn't a rival to itself" {
+  expect warnings_for("call Control", "[call signs]\nControl\n[standard words]\ncontrol").is_empty()
+}
