@@ -1,19 +1,20 @@
 // What the volunteer is working on. This module knows nothing about the screen.
 import ./brigade { Brigade }
 import ./reading { Reading }
+import ./vocabulary { Vocabulary }
 
 // The screen copies the App at each key, so what's large is frozen, and shared between the copies.
 pub data Message { text: Text, reading: Frozen<Reading> }
 
-fn Message.new(text: Str, brigade: Brigade) -> Message {
-  Message { text, reading: Frozen.of(Reading.of(text, brigade)) }
+fn Message.new(text: Str, vocabulary: Vocabulary) -> Message {
+  Message { text, reading: Frozen.of(Reading.of(text, vocabulary)) }
 }
 
 // A deleted message, and the place to put it back.
 data Deleted { position: Size, text: Text }
 
 pub type App {
-  pub readonly brigade: Frozen<Brigade>,
+  pub readonly vocabulary: Frozen<Vocabulary>,
   pub readonly messages: List<Message>,
   pub readonly selected: Size = 0,
   deleted: List<Deleted> = [],
@@ -22,8 +23,8 @@ pub type App {
   claim @selected < @messages.size
 
 pub fn App.new(take brigade: Brigade) -> App {
-  messages: List<Message> = [Message.new("", brigade)]
-  App { brigade: Frozen.of(brigade), messages }
+  vocabulary = Frozen.of(Vocabulary.of(brigade))
+  App { vocabulary, messages: [Message.new("", vocabulary)] }
 }
 
 pub fn App.is_untouched(self) -> Bool {
@@ -34,7 +35,7 @@ pub fn App.text(self) -> Str { @messages[@selected].text }
 
 pub fn App.reading(self) -> Frozen<Reading> { @messages[@selected].reading }
 
-pub fn App.set_text(edit self, text: Str) { @messages[@selected] = Message.new(text, @brigade) }
+pub fn App.set_text(edit self, text: Str) { @messages[@selected] = Message.new(text, @vocabulary) }
 
 pub fn App.select(edit self, position: Size) {
   require position < @messages.size
@@ -45,14 +46,14 @@ pub fn App.select(edit self, position: Size) {
 // Starts a message after the selected one, unless that's still blank.
 pub fn App.add_message(edit self) {
   if @text().is_blank() { return }
-  @messages.insert(@selected + 1, Message.new("", @brigade))
+  @messages.insert(@selected + 1, Message.new("", @vocabulary))
   @selected += 1
 }
 
 pub fn App.delete_message(edit self) {
   text = @messages.remove(@selected).text
   if not text.is_blank() { @deleted.push(Deleted { position: @selected, text }) }
-  if @messages.is_empty() { @messages.push(Message.new("", @brigade)) }
+  if @messages.is_empty() { @messages.push(Message.new("", @vocabulary)) }
   @selected = min(@selected, @messages.size - 1)
 }
 
@@ -62,7 +63,7 @@ pub fn App.undelete(edit self) {
   last = @deleted.pop() else return
   if @messages.size == 1 and @messages[0].text.is_blank() { @messages.clear() }
   @selected = min(last.position, @messages.size)
-  @messages.insert(@selected, Message.new(last.text, @brigade))
+  @messages.insert(@selected, Message.new(last.text, @vocabulary))
 }
 
 pub fn App.move_up(edit self) {

@@ -8,7 +8,7 @@ import terminal
 import extra/term_ui as ui
 import ./app { App }
 import ./brigade { Brigade }
-import ./view
+import ./view { Screen }
 
 // Edits messages that will be read over the radio.
 data Options is cli.Cli {}
@@ -17,11 +17,9 @@ data Options is cli.Cli {}
 const time_to_stop = 5s
 
 // Takes over the terminal, runs the view until it ends, and then puts the terminal back.
-fn run_on_screen(edit app: App) -> ui.Ending {
+fn run_on_screen(edit state: Screen) -> ui.Ending {
   (ending, received) = terminal.full_screen(time_to_stop, screen => with ScreenIo = screen.io() {
-    ui.run(edit app, (edit draft, edit provider) => with ui.View = edit provider {
-      view.show(edit draft)
-    })
+    ui.run(edit state, (edit draft, edit provider) => with ui.View = edit provider { draft.show() })
   })
 
   // If a signal stopped the program, it exits by that signal once main has returned.
@@ -31,8 +29,8 @@ fn run_on_screen(edit app: App) -> ui.Ending {
 
 fn main() -> u8 {
   _ = cli.read<Options>("radio") catch e { return cli.report(e) }
-  var app = App.new(Brigade {})
-  ending = run_on_screen(edit app) catch e {
+  var state = Screen.new(App.new(Brigade {}))
+  ending = run_on_screen(edit state) catch e {
     return io.report(1, "radio: can't use the terminal: {e}")
   }
 

@@ -1,12 +1,10 @@
 import ./samples { wattle_flat }
 
-fn lines_of(message: Str) -> List<Text> {
-  Reading.of(message, wattle_flat()).lines(Alphabet.standard())
-}
+fn reading_of(message: Str) -> Reading { Reading.of(message, Vocabulary.of(wattle_flat())) }
 
-fn read_back_of(message: Str) -> List<Text> {
-  Reading.of(message, wattle_flat()).read_back(Alphabet.standard())
-}
+fn lines_of(message: Str) -> List<Text> { reading_of(message).lines(Alphabet.standard()) }
+
+fn read_back_of(message: Str) -> List<Text> { reading_of(message).read_back(Alphabet.standard()) }
 
 expect lines_of("Tanker 2 4000 litres needed at grid 123 456.") == [
   "Tanker two",
@@ -21,3 +19,5 @@ test "each detail is repeated back once, with its sign and without the sentence'
 }
 
 expect lines_of("...").is_empty() and read_back_of("All is well.").is_empty()
+
+expect reading_of("Tanker 2 4000 litres, 3 to go, 4, 5").separations() == ["2 / 4000", "3 / to"]

@@ -1,70 +1,148 @@
 // What the screen shows, and what each key does.
 import extra/term_ui as ui
-import extra/tui { Run, Style }
-import ./app { App }
+import extra/tui { Editor, Run, Style, StyledRange }
+import ./app { App, Message }
+import ./reading { Reading }
 
 const muted = Style { dim: true }
 const heading = Style { bold: true }
+const recognized = Style { color: :cyan }
+const risky = Style { color: :yellow, bold: true, underline: true }
+const caution = Style { color: :yellow, bold: true }
+
+pub type Screen {
+  pub app: App,
+  // Holds the cursor and the undo steps for the selected message.
+  editor: Editor = Editor.new([]),
+  selected_warning: Size = 0,
+}
+
+pub fn Screen.new(take app: App) -> Screen { Screen { app } }
 
 // This runs again after every key or timer, so change the state only inside a handler.
-pub fn show(edit app: App) {
+pub fn Screen.show(edit self) {
   ui.row(height: :fill, () => {
     ui.column(width: :fill, () => {
-      message_list(edit app)
-      message_editor(edit app)
+      @message_list()
+      @message_editor()
+      @warning_list()
     })
 
-    spoken_version(app)
+    spoken_version(@app)
   })
 
-  if app.is_untouched() { ui.autofocus("editor") }
+  if @app.is_untouched() { ui.autofocus("editor") }
+  if ui.is_pressed(:char('q'), help: "quit") { ui.quit() }
   ui.key_help()
 }
 
-fn message_list(edit app: App) {
-  ui.panel("Messages", () => {
-    selected = ui.list("messages", app.messages.size, app.selected, position => {
-      ui.label("{position + 1}. {app.messages[position].text}")
+fn Screen.message_list(edit self) {
+  ui.panel("Messages", height: :percent(30), () => {
+    selected = ui.list("messages", @app.messages.size, @app.selected, position => {
+      message_row(position + 1, @app.messages[position])
     })
 
-    app.select(selected)
+    @app.select(selected)
 
     if ui.is_pressed(:enter, help: "edit") { ui.focus("editor") }
     if ui.is_pressed(:char('n'), help: "new") {
-      app.add_message()
+      @app.add_message()
       ui.focus("editor")
     }
 
-    if ui.is_pressed(:char('d'), help: "delete") { app.delete_message() }
-    if app.can_undelete() and ui.is_pressed(:char('u'), help: "undelete") { app.undelete() }
-    if ui.is_pressed(:char('[')) { app.move_up() }
-    if ui.is_pressed(:char(']')) { app.move_down() }
-    if ui.is_pressed(:char('q'), help: "quit") { ui.quit() }
+    if ui.is_pressed(:char('w'), help: "warnings") { ui.focus("warnings") }
+    if ui.is_pressed(:char('d'), help: "delete") { @app.delete_message() }
+    if @app.can_undelete() and ui.is_pressed(:char('u'), help: "undo") { @app.undelete() }
+    if ui.is_pressed(:char('[')) { @app.move_up() }
+    if ui.is_pressed(:char(']')) { @app.move_down() }
   })
 }
 
-fn message_editor(edit app: App) {
-  ui.panel("Message {app.selected + 1}", height: :fit, () => {
-    var text = copy app.text()
-    is_entered = ui.text_input("editor", edit text, placeholder: "Type a message", max_rows: 5)
-    if text != app.text() { app.set_text(text) }
+fn message_row(number: Int, message: Message) {
+  mark = if message.reading.warnings.is_empty() { " " } else { "!" }
+  ui.styled_text(
+    [
+      Run { text: mark, style: caution },
+      Run { text: " {number}. {message.text.replace("\n", " ")}" },
+    ],
+    wraps: false,
+  )
+}
+
+fn Screen.message_editor(edit self) {
+  // Another message has been selected.
+  if @editor.text() != @app.text() { @editor = Editor.with_text(@app.text(), []) }
+
+  ui.panel("Message {@app.selected + 1}", height: :fit, padding: (1, 0), () => {
+    marks = highlights(@app.reading())
+    is_entered = ui.command_input(
+      "editor",
+      edit @editor,
+      placeholder: "Type a message",
+      max_rows: 5,
+      highlight: (before, after) => if before + after == @app.text() { marks } else { [] },
+    )
+    if @editor.text() != @app.text() { @app.set_text(@editor.text()) }
     if is_entered or ui.is_pressed(:escape, help: "done") { ui.focus("messages") }
+    if ui.is_pressed(:tab, help: "warnings") { ui.focus("warnings") }
+  })
+}
+
+// Shows what's kept in one piece, and what's risky.
+fn highlights(reading: Reading) -> List<StyledRange> {
+  var ranges = List<StyledRange>()
+  for at, token in reading.tokens {
+    is_risky = reading.warnings.any(warning => warning.span.start <= at < warning.span.end)
+    if is_risky or reading.details.any(detail => detail.start <= at < detail.end) {
+      style = if is_risky { risky } else { recognized }
+      ranges.push(StyledRange { start: token.offset, end: token.offset + token.text.size, style })
+    }
+  }
+
+  ranges
+}
+
+fn Screen.warning_list(edit self) {
+  ui.panel("Warnings", height: :fill, padding: (1, 0), () => {
+    reading = @app.reading()
+    if reading.warnings.is_empty() {
+      ui.text("Nothing here is like another of the brigade's words.", style: muted)
+    }
+
+    @selected_warning = ui.list("warnings", reading.warnings.size, @selected_warning, position => {
+      ui.styled_text([
+        Run { text: "! ", style: caution },
+        Run { text: reading.warnings[position].describe(reading.tokens) },
+      ])
+    })
+
+    separations = reading.separations()
+    if not separations.is_empty() {
+      ui.label("Kept apart: {separations.join(", ")}", style: recognized)
+    }
+
+    if ui.is_pressed(:escape, help: "back") { ui.focus("messages") }
   })
 }
 
 fn spoken_version(app: App) {
-  ui.panel("Say", width: :fill, padding: (1, 0), () => ui.component("{app.selected}", () => {
-    ui.scroll("spoken", takes_focus: false, () => {
-      reading = app.reading()
-      for line in reading.lines(app.brigade.alphabet) {
-        ui.styled_text([Run { text: line }, Run { text: " /", style: muted }])
-      }
+  ui.panel(
+    "Say, pausing at each /",
+    width: :fill,
+    padding: (1, 0),
+    () => ui.component("{app.selected}", () => {
+      ui.scroll("spoken", () => {
+        (reading, alphabet) = (app.reading(), app.vocabulary.brigade.alphabet)
+        for line in reading.lines(alphabet) {
+          ui.styled_text([Run { text: line }, Run { text: "\u{a0}/", style: muted }])
+        }
 
-      read_back = reading.read_back(app.brigade.alphabet)
-      if read_back.is_empty() { return }
-      ui.label("")
-      ui.label("To be repeated back", style: heading)
-      for item in read_back { ui.text("• {item}") }
-    })
-  }))
+        read_back = reading.read_back(alphabet)
+        if read_back.is_empty() { return }
+        ui.label("")
+        ui.label("To be repeated back", style: heading)
+        for item in read_back { ui.text("• {item}") }
+      })
+    }),
+  )
 }

@@ -1,20 +1,23 @@
 // A Session runs the view with no terminal.
 import ./samples { wattle_flat }
 
-type Desk { app: App, session: ui.Session }
+type Desk { screen: Screen, session: ui.Session }
 
 fn Desk.new() -> Desk {
-  Desk { app: App.new(wattle_flat()), session: ui.Session.new((80, 24)) }
+  Desk { screen: Screen.new(App.new(wattle_flat())), session: ui.Session.new((80, 24)) }
 }
 
 // Types the keys, and returns the text on the screen.
 fn Desk.press(edit self, keys: Str) -> Text {
   @session.send_keys(keys, uses_alt: false)
-  edit state = @app
-  @session.render((edit provider) => with ui.View = edit provider { show(edit state) }).text()
+  edit screen = @screen
+  @session
+    .render((edit provider) => with ui.View = edit provider { screen.show() })
+    .text()
+    .replace("\u{a0}", " ")
 }
 
-fn Desk.texts(self) -> List<Text> { @app.messages.map(message => message.text) }
+fn Desk.texts(self) -> List<Text> { @screen.app.messages.map(message => message.text) }
 
 test "a new exercise starts in the editor, where letters aren't commands" {
   var desk = Desk.new()
@@ -46,4 +49,12 @@ test "the spoken version follows the typing" {
   expect desk.press("Tanker 2").contains("Tanker two /")
   screen = desk.press(" 4000 L")
   expect screen.contains("figures four zero zero zero L /") and screen.contains("• Tanker two")
+}
+
+test "warnings come and go with the typing" {
+  var desk = Desk.new()
+  screen = desk.press("Tanker 2 4000 L to Bell Road")
+  expect screen.contains("! Bell Road could be heard as Dell") and screen.contains("! 1. Tanker")
+  expect screen.contains("Kept apart: 2 / 4000")
+  expect not desk.press("\x17\x17Old Coach Road").contains("!")
 }
