@@ -6,8 +6,8 @@ import ./vocabulary { Vocabulary }
 // The screen copies the App at each key, so what's large is frozen, and shared between the copies.
 pub data Message { text: Text, reading: Frozen<Reading> }
 
-fn Message.new(text: Str, vocabulary: Vocabulary) -> Message {
-  Message { text, reading: Frozen.of(Reading.of(text, vocabulary)) }
+fn Message.new(text: Str, vocabulary: Vocabulary, accepted: [Text]) -> Message {
+  Message { text, reading: Frozen.of(Reading.of(text, vocabulary, accepted)) }
 }
 
 // A deleted message, and the place to put it back.
@@ -17,6 +17,8 @@ pub type App {
   pub readonly vocabulary: Frozen<Vocabulary>,
   pub readonly messages: List<Message>,
   pub readonly selected: Size = 0,
+  // The keys of the risks whose offers have been taken up.
+  pub readonly accepted: List<Text> = [],
   deleted: List<Deleted> = [],
 }
   // There's always a message to type into.
@@ -24,7 +26,7 @@ pub type App {
 
 pub fn App.new(take brigade: Brigade) -> App {
   vocabulary = Frozen.of(Vocabulary.of(brigade))
-  App { vocabulary, messages: [Message.new("", vocabulary)] }
+  App { vocabulary, messages: [Message.new("", vocabulary, [])] }
 }
 
 pub fn App.is_untouched(self) -> Bool {
@@ -35,7 +37,9 @@ pub fn App.text(self) -> Str { @messages[@selected].text }
 
 pub fn App.reading(self) -> Frozen<Reading> { @messages[@selected].reading }
 
-pub fn App.set_text(edit self, text: Str) { @messages[@selected] = Message.new(text, @vocabulary) }
+pub fn App.set_text(edit self, text: Str) {
+  @messages[@selected] = Message.new(text, @vocabulary, @accepted)
+}
 
 pub fn App.select(edit self, position: Size) {
   require position < @messages.size
@@ -46,14 +50,14 @@ pub fn App.select(edit self, position: Size) {
 // Starts a message after the selected one, unless that's still blank.
 pub fn App.add_message(edit self) {
   if @text().is_blank() { return }
-  @messages.insert(@selected + 1, Message.new("", @vocabulary))
+  @messages.insert(@selected + 1, Message.new("", @vocabulary, @accepted))
   @selected += 1
 }
 
 pub fn App.delete_message(edit self) {
   text = @messages.remove(@selected).text
   if not text.is_blank() { @deleted.push(Deleted { position: @selected, text }) }
-  if @messages.is_empty() { @messages.push(Message.new("", @vocabulary)) }
+  if @messages.is_empty() { @messages.push(Message.new("", @vocabulary, @accepted)) }
   @selected = min(@selected, @messages.size - 1)
 }
 
@@ -63,7 +67,7 @@ pub fn App.undelete(edit self) {
   last = @deleted.pop() else return
   if @messages.size == 1 and @messages[0].text.is_blank() { @messages.clear() }
   @selected = min(last.position, @messages.size)
-  @messages.insert(@selected, Message.new(last.text, @vocabulary))
+  @messages.insert(@selected, Message.new(last.text, @vocabulary, @accepted))
 }
 
 pub fn App.move_up(edit self) {
@@ -76,4 +80,20 @@ pub fn App.move_down(edit self) {
   if @selected + 1 == @messages.size { return }
   @messages.swap(@selected, @selected + 1)
   @selected += 1
+}
+
+// Takes up the offer for a risky phrase, or turns it down again, in every message.
+pub fn App.set_accepted(edit self, key: Str, is_accepted: Bool) {
+  @accepted.retain(other => other != key)
+  if is_accepted { @accepted.push(key) }
+  for edit message in @messages {
+    if message.reading.risks.any(risk => risk.key == key) {
+      message = Message.new(message.text, @vocabulary, @accepted)
+    }
+  }
+}
+
+// Takes up every offer in the selected message.
+pub fn App.accept_all(edit self) {
+  for risk in @reading().risks.filter(each => each.is_open()) { @set_accepted(risk.key, true) }
 }

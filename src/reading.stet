@@ -1,36 +1,81 @@
 // The spoken version of one message.
 import ./alphabet { Alphabet }
 import ./details { Detail, find_details, merged }
+import ./offers { Offer, offer_for, phrase_key, spelling }
 import ./pauses { Span, cut_into_pieces, separates_numbers }
 import ./speech { Said, say, to_text }
 import ./tokens { Token, is_stop, starts_clause, tokenize }
 import ./vocabulary { Vocabulary }
 import ./warnings { Warning, find_warnings }
 
-// What's said between two pauses.
-pub data Piece { span: Span, said: List<Said> }
+// What's said between two pauses. `clarifications` are the lines that then spell or repeat it.
+pub data Piece { span: Span, said: List<Said>, clarifications: List<Text> }
+
+// A warning, and what's offered for it.
+pub data Risk { warning: Warning, key: Text, offer: Offer, is_accepted: Bool }
+
+pub fn Risk.is_open(self) -> Bool { not @is_accepted and @offer is not :already_paused }
 
 pub data Reading {
   tokens: List<Token>,
   details: List<Detail>,
-  warnings: List<Warning>,
+  risks: List<Risk>,
   pieces: List<Piece>,
 }
 
-pub fn Reading.of(message: Str, vocabulary: Vocabulary) -> Reading {
+// `accepted` has the keys of the risks whose offers have been taken up.
+pub fn Reading.of(message: Str, vocabulary: Vocabulary, accepted: [Text]) -> Reading {
   tokens = tokenize(message)
   details = find_details(tokens, vocabulary.brigade.words)
-  warnings = find_warnings(tokens, details, vocabulary)
-  pieces = cut_into_pieces(tokens, details, []).map(span => {
-    Piece { span, said: say(tokens, details, span.start, span.end) }
+  risks = find_warnings(tokens, details, vocabulary).map(warning => {
+    (key, offer) = (phrase_key(warning, tokens), offer_for(warning, tokens, details))
+    Risk { warning, key, offer, is_accepted: accepted.has(key) and offer is not :already_paused }
   })
 
-  Reading { tokens, details, warnings, pieces }
+  taken = risks.filter(risk => risk.is_accepted)
+  pieces = cut_into_pieces(tokens, details, taken.map(risk => risk.warning.span.end)).map(span => {
+    ending_here = taken.filter(risk => span.start < risk.warning.span.end <= span.end)
+    Piece {
+      span,
+      said: say(tokens, details, span.start, span.end),
+      clarifications: clarify(tokens, details, ending_here, vocabulary.brigade.alphabet),
+    }
+  })
+
+  Reading { tokens, details, risks, pieces }
+}
+
+fn clarify(tokens: [Token], details: [Detail], risks: [Risk], alphabet: Alphabet) -> List<Text> {
+  var lines = List<Text>(), spelled = Set<Size>()
+  for risk in risks {
+    span = risk.warning.span
+    match risk.offer {
+      :spell(positions) => for at in positions {
+        if spelled.has(at) { continue }
+        spelled.add(at)
+        is_call_sign =
+          details.any(detail => detail.kind is :call_sign and detail.start <= at < detail.end)
+        lines += spelling(tokens[at].text, alphabet, is_call_sign)
+      }
+      :say_again => lines.push(
+        "I say again: {to_text(say_alone(tokens, details, span.start, span.end), alphabet)}"
+      )
+      :already_paused => {}
+    }
+  }
+
+  lines
 }
 
 // The reader pauses after each of these.
 pub fn Reading.lines(self, alphabet: Alphabet) -> List<Text> {
-  @pieces.map(piece => to_text(piece.said, alphabet))
+  var lines = List<Text>()
+  for piece in @pieces {
+    lines.push(to_text(piece.said, alphabet))
+    lines.extend(piece.clarifications)
+  }
+
+  lines
 }
 
 // Returns each pair of neighbours that a pause keeps from running together, as in "2 / 4000".
@@ -49,15 +94,15 @@ pub fn Reading.separations(self) -> List<Text> {
 pub fn Reading.read_back(self, alphabet: Alphabet) -> List<Text> {
   var items = List<Text>()
   for detail in merged(@details) {
-    items.push_unique(to_text(@say_alone(detail.start, detail.end), alphabet))
+    items.push_unique(to_text(say_alone(@tokens, @details, detail.start, detail.end), alphabet))
   }
 
   items
 }
 
 // Says part of the message, without the punctuation of the sentence around it.
-fn Reading.say_alone(self, start: Size, end: Size) -> List<Said> {
-  var said = say(@tokens, @details, start, end)
+fn say_alone(tokens: [Token], details: [Detail], start: Size, end: Size) -> List<Said> {
+  var said = say(tokens, details, start, end)
   said.retain(each => each is not :extra(:opening('"' | '“' | '\'' | '‘' | '(')))
   while said.last() is some(:extra(:closing(sign))) and is_punctuation(sign) { _ = said.pop() }
   said

@@ -1,8 +1,13 @@
+import ./brigade
 import ./samples { wattle_flat }
 
-fn reading_of(message: Str) -> Reading { Reading.of(message, Vocabulary.of(wattle_flat())) }
+fn reading_of(message: Str, accepted: [Text] = []) -> Reading {
+  Reading.of(message, Vocabulary.of(wattle_flat()), accepted)
+}
 
-fn lines_of(message: Str) -> List<Text> { reading_of(message).lines(Alphabet.standard()) }
+fn lines_of(message: Str, accepted: [Text] = []) -> List<Text> {
+  reading_of(message, accepted).lines(Alphabet.standard())
+}
 
 fn read_back_of(message: Str) -> List<Text> { reading_of(message).read_back(Alphabet.standard()) }
 
@@ -21,3 +26,22 @@ test "each detail is repeated back once, with its sign and without the sentence'
 expect lines_of("...").is_empty() and read_back_of("All is well.").is_empty()
 
 expect reading_of("Tanker 2 4000 litres, 3 to go, 4, 5").separations() == ["2 / 4000", "3 / to"]
+
+test "a name is spelled once it has been said, and only if that was accepted" {
+  expect lines_of("Bell Rd is cut") == ["Bell Rd is cut"]
+  expect lines_of("Bell Rd is cut", ["bell road"])
+    == ["Bell Rd", "I spell Bell: Bravo Echo Lima Lima", "is cut"]
+}
+
+test "it's spelled with the brigade's own alphabet" {
+  local = brigade.parse("[roads]\nBell Road\nDell Road\n[alphabet]\nB = Baker\nL = Love")
+  reading = Reading.of("Bell Road", Vocabulary.of(local), ["bell road"])
+  expect reading.lines(local.alphabet) == ["Bell Road", "I spell Bell: Baker Echo Love Love"]
+}
+
+expect lines_of("Pumper 5, go", ["pumper 5"]) == ["Pumper five,", "I say again: Pumper five", "go"]
+
+test "numbers that a pause keeps apart are never said again as one" {
+  expect not reading_of("Tanker 1 2 hurt").risks[0].is_open()
+  expect lines_of("Tanker 1 2 hurt", ["tanker 1 2"]) == ["Tanker one", "figures two hurt"]
+}

@@ -2,12 +2,13 @@
 import extra/term_ui as ui
 import extra/tui { Editor, Run, Style, StyledRange }
 import ./app { App, Message }
-import ./reading { Reading }
+import ./reading { Reading, Risk }
 
 const muted = Style { dim: true }
 const heading = Style { bold: true }
 const recognized = Style { color: :cyan }
 const risky = Style { color: :yellow, bold: true, underline: true }
+const settled = Style { color: :green }
 const caution = Style { color: :yellow, bold: true }
 
 pub type Screen {
@@ -59,7 +60,7 @@ fn Screen.message_list(edit self) {
 }
 
 fn message_row(number: Int, message: Message) {
-  mark = if message.reading.warnings.is_empty() { " " } else { "!" }
+  mark = if message.reading.risks.any(risk => risk.is_open()) { "!" } else { " " }
   ui.styled_text(
     [
       Run { text: mark, style: caution },
@@ -92,7 +93,9 @@ fn Screen.message_editor(edit self) {
 fn highlights(reading: Reading) -> List<StyledRange> {
   var ranges = List<StyledRange>()
   for at, token in reading.tokens {
-    is_risky = reading.warnings.any(warning => warning.span.start <= at < warning.span.end)
+    is_risky = reading.risks.any(
+      risk => risk.is_open() and risk.warning.span.start <= at < risk.warning.span.end
+    )
     if is_risky or reading.details.any(detail => detail.start <= at < detail.end) {
       style = if is_risky { risky } else { recognized }
       ranges.push(StyledRange { start: token.offset, end: token.offset + token.text.size, style })
@@ -105,15 +108,12 @@ fn highlights(reading: Reading) -> List<StyledRange> {
 fn Screen.warning_list(edit self) {
   ui.panel("Warnings", height: :fill, padding: (1, 0), () => {
     reading = @app.reading()
-    if reading.warnings.is_empty() {
+    if reading.risks.is_empty() {
       ui.text("Nothing here is like another of the brigade's words.", style: muted)
     }
 
-    @selected_warning = ui.list("warnings", reading.warnings.size, @selected_warning, position => {
-      ui.styled_text([
-        Run { text: "! ", style: caution },
-        Run { text: reading.warnings[position].describe(reading.tokens) },
-      ])
+    @selected_warning = ui.list("warnings", reading.risks.size, @selected_warning, position => {
+      warning_row(reading.risks[position], reading)
     })
 
     separations = reading.separations()
@@ -121,8 +121,28 @@ fn Screen.warning_list(edit self) {
       ui.label("Kept apart: {separations.join(", ")}", style: recognized)
     }
 
+    if reading.risks.get(@selected_warning) is some(risk) and risk.offer is not :already_paused {
+      help = if risk.is_accepted { "turn down" } else { "accept" }
+      if ui.is_pressed(:char(' '), help: help) or ui.is_pressed(:enter) {
+        @app.set_accepted(risk.key, not risk.is_accepted)
+      }
+    }
+
+    if ui.is_pressed(:char('a'), help: "accept all") { @app.accept_all() }
     if ui.is_pressed(:escape, help: "back") { ui.focus("messages") }
   })
+}
+
+fn warning_row(risk: Risk, reading: Reading) {
+  box = if risk.is_accepted { "[x]" } else { "[ ]" }
+  offer = match risk.offer {
+    :spell(positions) => "{box} Spell {positions.map(at => reading.tokens[at].text).join(" ")}"
+    :say_again => "{box} Say it twice"
+    :already_paused => "A pause keeps them apart"
+  }
+
+  ui.text(risk.warning.describe(reading.tokens))
+  ui.label("  {offer}", style: if risk.is_open() { caution } else { settled })
 }
 
 fn spoken_version(app: App) {

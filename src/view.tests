@@ -54,7 +54,24 @@ test "the spoken version follows the typing" {
 test "warnings come and go with the typing" {
   var desk = Desk.new()
   screen = desk.press("Tanker 2 4000 L to Bell Road")
-  expect screen.contains("! Bell Road could be heard as Dell") and screen.contains("! 1. Tanker")
+  expect screen.contains("Bell Road could be heard as Dell") and screen.contains("! 1. Tanker")
   expect screen.contains("Kept apart: 2 / 4000")
   expect not desk.press("\x17\x17Old Coach Road").contains("!")
+}
+
+test "an offer that's accepted applies to every message, until it's turned down" {
+  var desk = Desk.new()
+  expect desk.press("Bell Road is cut\rnavoid Bell Rd").contains("[ ] Spell Bell")
+  screen = desk.press("\t ")
+  expect screen.contains("[x] Spell Bell") and not screen.contains("!")
+  expect desk.press("\x1b").contains("I spell Bell")
+  expect desk.press("\x1b[A").contains("I spell Bell")
+  screen_after = desk.press("w ")
+  expect not screen_after.contains("I spell") and screen_after.contains("! 2. avoid")
+}
+
+test "one key accepts all of a message's offers" {
+  var desk = Desk.new()
+  screen = desk.press("Pumper 9 to Mill Lane\ta")
+  expect screen.contains("I say again: Pumper nine") and screen.contains("I spell Mill")
 }
