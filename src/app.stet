@@ -1,6 +1,7 @@
 // What the volunteer is working on. This module knows nothing about the screen.
 import ./brigade { Brigade }
 import ./reading { Reading }
+import ./script { script_text }
 import ./vocabulary { Vocabulary }
 
 // The screen copies the App at each key, so what's large is frozen, and shared between the copies.
@@ -96,4 +97,8 @@ pub fn App.set_accepted(edit self, key: Str, is_accepted: Bool) {
 // Takes up every offer in the selected message.
 pub fn App.accept_all(edit self) {
   for risk in @reading().risks.filter(each => each.is_open()) { @set_accepted(risk.key, true) }
+}
+
+pub fn App.script(self) -> Text {
+  script_text(@messages.map(message => message.reading), @vocabulary.brigade.alphabet)
 }

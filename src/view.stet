@@ -11,8 +11,11 @@ const risky = Style { color: :yellow, bold: true, underline: true }
 const settled = Style { color: :green }
 const caution = Style { color: :yellow, bold: true }
 
+type Page = messages | script(lines: Frozen<List<Text>>)
+
 pub type Screen {
   pub app: App,
+  page: Page = :messages,
   // Holds the cursor and the undo steps for the selected message.
   editor: Editor = Editor.new([]),
   selected_warning: Size = 0,
@@ -22,6 +25,30 @@ pub fn Screen.new(take app: App) -> Screen { Screen { app } }
 
 // This runs again after every key or timer, so change the state only inside a handler.
 pub fn Screen.show(edit self) {
+  match copy @page {
+    :messages => @messages_page()
+    :script(lines) => @script_page(lines)
+  }
+
+  if ui.is_pressed(:char('q'), help: "quit") { ui.quit() }
+  ui.key_help()
+}
+
+fn Screen.script_page(edit self, lines: [Text]) {
+  ui.panel("Reading script", padding: (1, 0), () => {
+    if lines.is_empty() { ui.label("There are no messages yet.", style: muted) }
+    ui.scroll_list("script", lines.size, position => {
+      line = lines[position]
+      said = line.trim_suffix("(pause)")
+      style = if line.starts_with("MESSAGE") { heading } else { Style {} }
+      ui.styled_text([Run { text: said, style }, Run { text: line[said.size..], style: muted }])
+    })
+  })
+
+  if ui.is_pressed(:escape, help: "back") or ui.is_pressed(:char('s')) { @page = :messages }
+}
+
+fn Screen.messages_page(edit self) {
   ui.row(height: :fill, () => {
     ui.column(width: :fill, () => {
       @message_list()
@@ -33,8 +60,9 @@ pub fn Screen.show(edit self) {
   })
 
   if @app.is_untouched() { ui.autofocus("editor") }
-  if ui.is_pressed(:char('q'), help: "quit") { ui.quit() }
-  ui.key_help()
+  if ui.is_pressed(:char('s'), help: "script") {
+    @page = :script(Frozen.of(@app.script().lines().map(line => Text(line))))
+  }
 }
 
 fn Screen.message_list(edit self) {

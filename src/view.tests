@@ -75,3 +75,13 @@ test "one key accepts all of a message's offers" {
   screen = desk.press("Pumper 9 to Mill Lane\ta")
   expect screen.contains("I say again: Pumper nine") and screen.contains("I spell Mill")
 }
+
+test "the script page has every message" {
+  var desk = Desk.new()
+  screen = desk.press("Tanker 1, go\rnTanker 2, stay\rs")
+  expect screen.contains("MESSAGE 2")
+    and screen.contains("(pause)")
+    and screen.contains("[ ] Tanker one")
+  expect desk.press("\x1b").contains("2. Tanker 2, stay")
+  expect desk.session.focused_name() == "messages"
+}
