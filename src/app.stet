@@ -1,5 +1,5 @@
 // What the volunteer is working on. This module knows nothing about the screen.
-import ./brigade { Brigade }
+import ./brigade { Brigade, Mistake }
 import ./reading { Reading }
 import ./script { script_text }
 import ./vocabulary { Vocabulary }
@@ -14,7 +14,12 @@ fn Message.new(text: Str, vocabulary: Vocabulary, accepted: [Text]) -> Message {
 // A deleted message, and the place to put it back.
 data Deleted { position: Size, text: Text }
 
+// Whether the brigade's list, as it's typed now, is the one that the messages were checked against.
+pub type ListState = in_use | edited | faulty(Mistake)
+
 pub type App {
+  pub readonly brigade_text: Text,
+  pub readonly list_state: ListState = :edited,
   pub readonly vocabulary: Frozen<Vocabulary>,
   pub readonly messages: List<Message>,
   pub readonly selected: Size = 0,
@@ -25,9 +30,31 @@ pub type App {
   // There's always a message to type into.
   claim @selected < @messages.size
 
-pub fn App.new(take brigade: Brigade) -> App {
-  vocabulary = Frozen.of(Vocabulary.of(brigade))
-  App { vocabulary, messages: [Message.new("", vocabulary, [])] }
+pub fn App.new(brigade_text: Str) -> App {
+  vocabulary = Frozen.of(Vocabulary.of(Brigade {}))
+  var app = App { brigade_text, vocabulary, messages: [Message.new("", vocabulary, [])] }
+  app.use_brigade_list()
+  app
+}
+
+pub fn App.set_brigade_text(edit self, text: Str) {
+  @brigade_text = text
+  @list_state = :edited
+  _ = brigade.parse(text) catch mistake { @list_state = :faulty(mistake) }
+}
+
+// Checks every message against the list, unless that has a mistake. It's too slow to do at each
+// key.
+pub fn App.use_brigade_list(edit self) {
+  if @list_state is not :edited { return }
+  parsed = brigade.parse(@brigade_text) catch mistake {
+    @list_state = :faulty(mistake)
+    return
+  }
+
+  @list_state = :in_use
+  @vocabulary = Frozen.of(Vocabulary.of(parsed))
+  for edit message in @messages { message = Message.new(message.text, @vocabulary, @accepted) }
 }
 
 pub fn App.is_untouched(self) -> Bool {

@@ -7,7 +7,7 @@ import screen_io { ScreenIo }
 import terminal
 import extra/term_ui as ui
 import ./app { App }
-import ./brigade { Brigade }
+import ./brigade
 import ./view { Screen }
 
 // Edits messages that will be read over the radio.
@@ -29,7 +29,7 @@ fn run_on_screen(edit state: Screen) -> ui.Ending {
 
 fn main() -> u8 {
   _ = cli.read<Options>("radio") catch e { return cli.report(e) }
-  var state = Screen.new(App.new(Brigade {}))
+  var state = Screen.new(App.new(brigade.template))
   ending = run_on_screen(edit state) catch e {
     return io.report(1, "radio: can't use the terminal: {e}")
   }

@@ -2,16 +2,11 @@
 import extra/term_ui as ui
 import extra/tui { Editor, Run, Style, StyledRange }
 import ./app { App, Message }
+import ./brigade_page { BrigadePage }
 import ./reading { Reading, Risk }
+import ./styles { caution, heading, muted, recognized, risky, settled }
 
-const muted = Style { dim: true }
-const heading = Style { bold: true }
-const recognized = Style { color: :cyan }
-const risky = Style { color: :yellow, bold: true, underline: true }
-const settled = Style { color: :green }
-const caution = Style { color: :yellow, bold: true }
-
-type Page = messages | script(lines: Frozen<List<Text>>)
+type Page = messages | script(lines: Frozen<List<Text>>) | brigade(BrigadePage)
 
 pub type Screen {
   pub app: App,
@@ -21,16 +16,21 @@ pub type Screen {
   selected_warning: Size = 0,
 }
 
-pub fn Screen.new(take app: App) -> Screen { Screen { app } }
+pub fn Screen.new(take app: App) -> Screen {
+  // Without the brigade's words, the script could split a call sign, so a mistake comes first.
+  page: Page = if app.list_state is :in_use { :messages } else { :brigade(BrigadePage.new(app)) }
+  Screen { app, page }
+}
 
 // This runs again after every key or timer, so change the state only inside a handler.
 pub fn Screen.show(edit self) {
-  match copy @page {
-    :messages => @messages_page()
-    :script(lines) => @script_page(lines)
+  if edit @page is :brigade(page) {
+    if page.show(edit @app) { @page = :messages }
+  } else {
+    if copy @page is :script(lines) { @script_page(lines) } else { @messages_page() }
+    if ui.is_pressed(:char('q'), help: "quit") { ui.quit() }
   }
 
-  if ui.is_pressed(:char('q'), help: "quit") { ui.quit() }
   ui.key_help()
 }
 
@@ -60,6 +60,7 @@ fn Screen.messages_page(edit self) {
   })
 
   if @app.is_untouched() { ui.autofocus("editor") }
+  if ui.is_pressed(:char('b'), help: "brigade") { @page = :brigade(BrigadePage.new(@app)) }
   if ui.is_pressed(:char('s'), help: "script") {
     @page = :script(Frozen.of(@app.script().lines().map(line => Text(line))))
   }

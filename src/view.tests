@@ -1,10 +1,11 @@
 // A Session runs the view with no terminal.
-import ./samples { wattle_flat }
+import ./brigade
+import ./samples { brigade_text }
 
 type Desk { screen: Screen, session: ui.Session }
 
-fn Desk.new() -> Desk {
-  Desk { screen: Screen.new(App.new(wattle_flat())), session: ui.Session.new((80, 24)) }
+fn Desk.new(list: Str = brigade_text) -> Desk {
+  Desk { screen: Screen.new(App.new(list)), session: ui.Session.new((80, 24)) }
 }
 
 // Types the keys, and returns the text on the screen.
@@ -84,4 +85,31 @@ test "the script page has every message" {
     and screen.contains("[ ] Tanker one")
   expect desk.press("\x1b").contains("2. Tanker 2, stay")
   expect desk.session.focused_name() == "messages"
+}
+
+test "a road that's added to the list is checked against the messages" {
+  var desk = Desk.new(brigade.template)
+  expect not desk.press("go to Bell Road\r").contains("could be heard")
+  expect desk.press("b").contains("[call signs]")
+  _ = desk.press("Dell Road\r")
+  expect desk.press("\x1b").contains("Bell Road could be heard as Dell")
+}
+
+test "a mistake in the list has to be mended before the messages are shown" {
+  var desk = Desk.new("[roads]\nBell Road\n[call signs\nTanker 1")
+  expect desk.press("").contains("line 3: the headings are")
+  expect not desk.press("\x1b").contains("Messages")
+  expect not desk.press("]").contains("line 3")
+  expect desk.press("\x1b").contains("Type a message")
+}
+
+test "no keys crash the screen, at any size" (choices: List<u8>, columns: u8, rows: u8) {
+  var desk = Desk.new()
+  _ = desk.press("Pumper 5 2 crew to Bell Road\r")
+  desk.session.resize((columns, rows % 50))
+  for choice in choices.first_items(30) {
+    events = desk.session.active_events()
+    desk.session.send_event(events[choice % events.size])
+    _ = desk.press("")
+  }
 }
