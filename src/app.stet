@@ -30,9 +30,11 @@ pub type App {
   // There's always a message to type into.
   claim @selected < @messages.size
 
-pub fn App.new(brigade_text: Str) -> App {
+pub fn App.new(brigade_text: Str, texts: [Text], take accepted: List<Text>) -> App {
   vocabulary = Frozen.of(Vocabulary.of(Brigade {}))
-  var app = App { brigade_text, vocabulary, messages: [Message.new("", vocabulary, [])] }
+  var messages = texts.map(text => Message.new(text, vocabulary, accepted))
+  if messages.is_empty() { messages.push(Message.new("", vocabulary, accepted)) }
+  var app = App { brigade_text, vocabulary, messages, accepted }
   app.use_brigade_list()
   app
 }

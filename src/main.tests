@@ -1,38 +1,134 @@
-// These tests run the real main on a fake terminal. Time is simulated, so waiting takes no time.
-import sockets { FakeSignals }
-import system { FakeEnv, FakeLog, FakeStdin, FakeStdout }
-import unix { FakeTerminal }
-
-with Env = FakeEnv.new(),
-  Log = FakeLog.new(),
-  Signals = FakeSignals.new(),
-  Stdin = FakeStdin { input: [], stays_open: true },
-  Stdout, Console = FakeStdout.new(),
-  Terminal = FakeTerminal.new()
-
-test "q quits, and the terminal is put back" {
-  // If the q were lost, the program would rightly keep running.
-  run_as_written()
-  Stdin.after(1s, "Hello\r")
-  Stdin.after(2s, "q")
-  expect main() == 0 and Terminal.mode is :normal
-  expect Stdout.out.contains("Messages")
+// These tests run the real main on a simulated machine, where waiting takes no time.
+import tasks
+import extra/tui
+import server/scenarios {
+  HostProcess, becomes_true, main_host, read_file, run_command, start_command, write_file,
 }
 
-test "Ctrl-C isn't a success" {
-  run_as_written()
-  Stdin.after(1s, "\x03")
-  expect main() == 130
+const roads = "[roads]\r\nBell Road\r\nDell Road\r\n"
+
+fn with_brigade(scene: fn()) {
+  scenarios.run(main, autostart: false, files: [("b/brigade.txt", roads)], scene)
 }
 
-test "the terminal is put back after SIGTERM" {
-  run_as_written()  // If the signal were lost, the program would rightly keep running.
-  Signals.after(1s, :term)
-  _ = main()
-  expect Terminal.mode is :normal and Signals.exit_signal == :term
+fn shows(editor: HostProcess, text: Str) -> Bool {
+  becomes_true(2s, () => {
+    var pane = tui.Pane.new(80, 24, 0)
+    _ = pane.push(editor.terminal_output().bytes)
+    pane.frame(0).text().contains(text)
+  })
 }
 
-test "it says so if there's no terminal" {
-  Terminal.attached = false
-  expect main() == 1 and Log.lines.any(line => line.contains("can't use the terminal"))
+fn open(arguments: Str = "b") -> HostProcess {
+  editor = start_command(arguments, has_terminal: true)
+  expect shows(editor, "┐") or shows(editor, "╮")
+  editor
+}
+
+fn exit_code_after(editor: HostProcess, keys: Str) -> Int? {
+  editor.type_text(keys)
+  editor.wait_for_exit(10s)
+}
+
+fn holds(path: Str, text: Str) -> Bool {
+  read_file(path) is some(contents) and contents.contains(text)
+}
+
+test "the messages and choices come back next time, and the script is written" with scenarios {
+  with_brigade(() => {
+    expect exit_code_after(open(), "Go to Bell Road\t q") == 0
+    expect holds("b/exercise-script.txt", "I spell Bell: Bravo Echo Lima Lima")
+    expect read_file("b/brigade.txt") == roads
+    expect shows(open(), "[x] Spell Bell")
+  })
+}
+
+test "a new folder gets a list, and each exercise has its own files" with scenarios {
+  with_brigade(() => {
+    expect exit_code_after(open("new spring"), "First\rq") == 0
+    expect exit_code_after(open("new autumn"), "Second\rq") == 0
+    expect holds("new/brigade.txt", "[call signs]")
+    expect holds("new/spring-script.txt", "First") and holds("new/autumn-script.txt", "Second")
+  })
+}
+
+test "Ctrl-C isn't a success, but loses nothing" with scenarios {
+  with_brigade(() => {
+    expect exit_code_after(open(), "Mill Lane\rbMills Lane\x03") == 130
+    expect holds("b/exercise-script.txt", "Mill Lane could be heard as Mills Lane")
+  })
+}
+
+test "a hangup loses nothing, and a kill only the last second" with scenarios {
+  with_brigade(() => {
+    editor = open()
+    editor.type_text("Stay put")
+    expect shows(editor, "1. Stay put")
+    if each(false, true) {
+      editor.signal(:hup)
+    } else {
+      _ = tasks.sleep(1s)
+      editor.signal(:kill)
+    }
+
+    _ = editor.wait_for_exit(10s)
+    expect shows(open(), "1. Stay put")
+  })
+}
+
+test "two editors can't have one folder open" with scenarios {
+  with_brigade(() => {
+    first = open()
+    second = start_command("b", has_terminal: true)
+    expect second.wait_for_exit(10s) == 1 and shows(second, "is open in another editor")
+    expect exit_code_after(first, "Mine\rq") == 0 and holds("b/exercise.json", "Mine")
+  })
+}
+
+test "a file that can't be read is left alone" with scenarios {
+  with_brigade(() => {
+    contents = each("shopping list", `{"messages": [], "newer": 1}`)
+    write_file("b/exercise.json", contents)
+    editor = start_command("b", has_terminal: true)
+    expect editor.wait_for_exit(10s) == 1 and shows(editor, "isn't an exercise")
+    expect read_file("b/exercise.json") == contents
+  })
+}
+
+test "a list that was changed elsewhere isn't overwritten" with scenarios {
+  with_brigade(() => {
+    editor = open()
+    write_file("b/brigade.txt", "[roads]\nTheirs Road\n")
+    editor.type_text("Hello\rbMine Road")
+    expect shows(editor, "Not saved")
+    expect exit_code_after(editor, "\x03") == 1 and shows(editor, "Mine Road")
+    expect read_file("b/brigade.txt") == "[roads]\nTheirs Road\n"
+      and holds("b/exercise.json", "Hello")
+  })
+}
+
+test "work that a full disk refuses is printed at the end" with scenarios {
+  with_brigade(() => {
+    editor = open()
+    main_host().edit_disk(disk => disk.free_bytes = 0)
+    editor.type_text("Precious")
+    expect shows(editor, "Not saved")
+    expect exit_code_after(editor, "\rq") == 1 and shows(editor, `"Precious"`)
+  })
+}
+
+test "no script is made from a list that has a mistake" with scenarios {
+  with_brigade(() => {
+    write_file("b/brigade.txt", "Tanker 1\n")
+    editor = open()
+    expect exit_code_after(editor, "\x11") == 1 and shows(editor, "no new script")
+    expect read_file("b/exercise-script.txt") is none
+  })
+}
+
+test "it says so if there's no terminal" with scenarios {
+  with_brigade(() => {
+    outcome = run_command("b")
+    expect outcome.exit_code == 1 and outcome.stderr.contains("can't use the terminal")
+  })
 }

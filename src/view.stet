@@ -4,12 +4,13 @@ import extra/tui { Editor, Run, Style, StyledRange }
 import ./app { App, Message }
 import ./brigade_page { BrigadePage }
 import ./reading { Reading, Risk }
-import ./styles { caution, heading, muted, recognized, risky, settled }
+import ./styles { caution, error, heading, muted, recognized, risky, settled }
 
 type Page = messages | script(lines: Frozen<List<Text>>) | brigade(BrigadePage)
 
 pub type Screen {
   pub app: App,
+  pub save_problems: List<Text> = [],
   page: Page = :messages,
   // Holds the cursor and the undo steps for the selected message.
   editor: Editor = Editor.new([]),
@@ -31,6 +32,7 @@ pub fn Screen.show(edit self) {
     if ui.is_pressed(:char('q'), help: "quit") { ui.quit() }
   }
 
+  for problem in @save_problems { ui.text("Not saved: {problem}", style: error) }
   ui.key_help()
 }
 

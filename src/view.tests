@@ -5,7 +5,7 @@ import ./samples { brigade_text }
 type Desk { screen: Screen, session: ui.Session }
 
 fn Desk.new(list: Str = brigade_text) -> Desk {
-  Desk { screen: Screen.new(App.new(list)), session: ui.Session.new((80, 24)) }
+  Desk { screen: Screen.new(App.new(list, [], [])), session: ui.Session.new((80, 24)) }
 }
 
 // Types the keys, and returns the text on the screen.
