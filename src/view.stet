@@ -116,7 +116,6 @@ fn Screen.message_editor(edit self) {
     )
     if @editor.text() != @app.text() { @app.set_text(@editor.text()) }
     if is_entered or ui.is_pressed(:escape, help: "done") { ui.focus("messages") }
-    if ui.is_pressed(:tab, help: "warnings") { ui.focus("warnings") }
   })
 }
 
@@ -137,7 +136,8 @@ fn highlights(reading: Reading) -> List<StyledRange> {
 }
 
 fn Screen.warning_list(edit self) {
-  ui.panel("Warnings", height: :fill, padding: (1, 0), () => {
+  title = if ui.has_focus("editor") { "Warnings (press Tab)" } else { "Warnings" }
+  ui.panel(title, height: :fill, padding: (1, 0), () => {
     reading = @app.reading()
     if reading.risks.is_empty() {
       ui.text("Nothing here is like another of the brigade's words.", style: muted)
