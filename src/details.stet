@@ -17,8 +17,23 @@ pub fn Detail.is_split_at(self, at: Int) -> Bool { @start < at < @end }
 // A run of capitalized words is more likely a heading than one name if it's longer than this.
 const most_words_in_name = 4
 
+// Whether each place where the word is typed is one of the details.
+pub spec fn has_mentions(details: [Detail], tokens: [Token], word: LocalWord) -> Bool {
+  every start in 0..tokens.size {
+    if is_typed_at(tokens, start, word) {
+      any detail in details {
+        detail.start == start and detail.end == start + word.tokens.size
+      }
+    }
+  }
+}
+
 // Details may overlap. In "Mount Bell 1", a road mustn't hide the call sign "Bell 1".
 pub fn find_details(tokens: [Token], words: [LocalWord]) -> List<Detail> {
+  claim every word in words {
+    if word.kind is :call_sign { has_mentions(result, tokens, word) }
+  }
+
   known = listed_names(tokens, words) + references(tokens) + bracketed(tokens)
   known + other_details(tokens, known, words)
 }
@@ -38,8 +53,16 @@ pub fn merged(details: [Detail]) -> List<Detail> {
 }
 
 fn listed_names(tokens: [Token], words: [LocalWord]) -> List<Detail> {
+  claim every word in words {
+    if word.kind is :call_sign { has_mentions(result, tokens, word) }
+  }
+
   var found = List<Detail>()
-  for word in words {
+  for index, word in words {
+    invariant every done in words[..index] {
+      if done.kind is :call_sign { has_mentions(found, tokens, done) }
+    }
+
     match word.kind {
       :road => found += mentions(tokens, word, :road)
       :call_sign => found += mentions(tokens, word, :call_sign) + variants(tokens, word)
@@ -67,8 +90,18 @@ pub fn is_typed_at(tokens: [Token], start: Size, word: LocalWord) -> Bool {
 }
 
 fn mentions(tokens: [Token], word: LocalWord, kind: Kind) -> List<Detail> {
+  claim has_mentions(result, tokens, word)
+
   var found = List<Detail>()
   for start in 0..tokens.size {
+    invariant every done in 0..start {
+      if is_typed_at(tokens, done, word) {
+        any detail in found {
+          detail.start == done and detail.end == done + word.tokens.size
+        }
+      }
+    }
+
     if is_typed_at(tokens, start, word) {
       found.push(Detail { kind, start, end: start + word.tokens.size })
     }

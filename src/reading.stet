@@ -1,10 +1,10 @@
 // The spoken version of one message.
 import ./alphabet { Alphabet }
-import ./details { Detail, find_details, merged }
+import ./details { Detail, find_details, is_typed_at, merged }
 import ./offers { Offer, offer_for, phrase_key, spelling }
-import ./pauses { Span, cut_into_pieces, separates_numbers }
-import ./speech { Said, say, to_text }
-import ./tokens { Token, is_stop, starts_clause, tokenize }
+import ./pauses { Span, cut_into_pieces, is_good_piece, separates_numbers }
+import ./speech { Said, copied, say, to_text, typed }
+import ./tokens { Token, is_stop, make_up, starts_clause, tokenize }
 import ./vocabulary { Vocabulary }
 import ./warnings { Warning, find_warnings }
 
@@ -25,6 +25,24 @@ pub data Reading {
 
 // `accepted` has the keys of the risks whose offers have been taken up.
 pub fn Reading.of(message: Str, vocabulary: Vocabulary, accepted: [Text]) -> Reading {
+  // Every letter and digit of the message is said once, in order. Clarifications come on top of
+  // that.
+  claim make_up(result.tokens, message)
+  claim result.pieces.flat_map(piece => copied(piece.said)) == typed(result.tokens)
+
+  // Each piece says its own tokens. It's short, has no numbers that run together, and doesn't end
+  // inside a detail.
+  claim every piece in result.pieces { is_sound(piece, result.tokens, result.details) }
+
+  // No piece ends inside one of the brigade's call signs.
+  claim every word in vocabulary.brigade.words {
+    every start in 0..result.tokens.size {
+      if word.kind is :call_sign and is_typed_at(result.tokens, start, word) {
+        every piece in result.pieces { not start < piece.span.end < start + word.tokens.size }
+      }
+    }
+  }
+
   tokens = tokenize(message)
   details = find_details(tokens, vocabulary.brigade.words)
   risks = find_warnings(tokens, details, vocabulary).map(warning => {
@@ -32,17 +50,41 @@ pub fn Reading.of(message: Str, vocabulary: Vocabulary, accepted: [Text]) -> Rea
     Risk { warning, key, offer, is_accepted: accepted.has(key) and offer is not :already_paused }
   })
 
-  taken = risks.filter(risk => risk.is_accepted)
-  pieces = cut_into_pieces(tokens, details, taken.map(risk => risk.warning.span.end)).map(span => {
-    ending_here = taken.filter(risk => span.start < risk.warning.span.end <= span.end)
-    Piece {
+  pieces =
+    lay_out(tokens, details, risks.filter(risk => risk.is_accepted), vocabulary.brigade.alphabet)
+  Reading { tokens, details, risks, pieces }
+}
+
+spec fn is_sound(piece: Piece, tokens: [Token], details: [Detail]) -> Bool {
+  is_good_piece(tokens, details, piece.span)
+    and copied(piece.said) == typed(tokens[piece.span.start..piece.span.end])
+}
+
+fn lay_out(
+  tokens: [Token],
+  details: [Detail],
+  accepted: [Risk],
+  alphabet: Alphabet,
+) -> List<Piece> {
+  claim result.flat_map(piece => copied(piece.said)) == typed(tokens)
+  claim every piece in result { is_sound(piece, tokens, details) }
+
+  spans = cut_into_pieces(tokens, details, accepted.map(risk => risk.warning.span.end))
+  var pieces = List<Piece>()
+  for index, span in spans {
+    invariant pieces.flat_map(piece => copied(piece.said))
+      == typed(tokens[..if index == 0 { 0 } else { spans[index - 1].end }])
+    invariant every piece in pieces { is_sound(piece, tokens, details) }
+
+    ending_here = accepted.filter(risk => span.start < risk.warning.span.end <= span.end)
+    pieces.push(Piece {
       span,
       said: say(tokens, details, span.start, span.end),
-      clarifications: clarify(tokens, details, ending_here, vocabulary.brigade.alphabet),
-    }
-  })
+      clarifications: clarify(tokens, details, ending_here, alphabet),
+    })
+  }
 
-  Reading { tokens, details, risks, pieces }
+  pieces
 }
 
 fn clarify(tokens: [Token], details: [Detail], risks: [Risk], alphabet: Alphabet) -> List<Text> {
