@@ -4,6 +4,7 @@ import ./details { Detail }
 import ./english
 import ./pauses { most_to_copy, separates_numbers }
 import ./tokens { Token, plain_form }
+import ./vocabulary { keys_of }
 import ./warnings { Warning }
 
 pub type Offer =
@@ -28,7 +29,7 @@ pub fn offer_for(warning: Warning, tokens: [Token], details: [Detail]) -> Offer 
 
 // Identifies the risky phrase, so that one choice covers it in every message.
 pub fn phrase_key(warning: Warning, tokens: [Token]) -> Text {
-  tokens[warning.span.start..warning.span.end].map(token => token.key).join(" ")
+  keys_of(tokens[warning.span.start..warning.span.end]).join(" ")
 }
 
 // Returns the lines that spell a word. A long one is given in groups, unless it's part of a call

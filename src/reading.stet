@@ -6,7 +6,7 @@ import ./pauses { Span, cut_into_pieces, is_good_piece, separates_numbers }
 import ./speech { Said, copied, say, to_text, typed }
 import ./tokens { Token, is_stop, make_up, starts_clause, tokenize }
 import ./vocabulary { Vocabulary }
-import ./warnings { Warning, find_warnings }
+import ./warnings { Warning, find_warnings, names_rivals }
 
 // What's said between two pauses. `clarifications` are the lines that then spell or repeat it.
 pub data Piece { span: Span, said: List<Said>, clarifications: List<Text> }
@@ -41,6 +41,10 @@ pub fn Reading.of(message: Str, vocabulary: Vocabulary, accepted: [Text]) -> Rea
         every piece in result.pieces { not start < piece.span.end < start + word.tokens.size }
       }
     }
+  }
+
+  claim every risk in result.risks {
+    names_rivals(risk.warning, result.tokens, vocabulary.brigade.words)
   }
 
   tokens = tokenize(message)

@@ -7,6 +7,8 @@ import ./tokens { Token, plain_form }
 
 pub data Phrase { keys: List<Text>, voice: List<Word> }
 
+pub fn keys_of(tokens: [Token]) -> List<Text> { tokens.map(token => token.key) }
+
 // Returns the words that the script would have the reader say for this token.
 pub fn voice_of(token: Token, brigade: Brigade) -> List<Word> {
   if token.is_digits() {
@@ -31,10 +33,7 @@ fn sounds_of_all(words: Str) -> List<sounds.Sound> {
 const separators = ascii_set(" -")
 
 fn phrase_of(tokens: [Token], brigade: Brigade) -> Phrase {
-  Phrase {
-    keys: tokens.map(token => token.key),
-    voice: tokens.flat_map(token => voice_of(token, brigade)),
-  }
+  Phrase { keys: keys_of(tokens), voice: tokens.flat_map(token => voice_of(token, brigade)) }
 }
 
 // People say "Bell" for Bell Road, and "Tanker 1" for Wattle Flat Tanker 1.
@@ -82,11 +81,17 @@ pub data Typed { phrase: Phrase, stem: [Word]?, is_name: Bool }
 // `word` is a position in the brigade's words.
 pub data Match { word: Size, difference: Size }
 
+pub spec fn is_rival(position: Int, keys: [Text], words: [LocalWord]) -> Bool {
+  0 <= position < words.size and keys != keys_of(words[position].tokens)
+}
+
 // A word this long is seldom like a road's name by chance, as "well" is like "Bell".
 const distinctive_size = 6
 
 // Returns the brigade's words that a listener could hear in place of what was typed.
 pub fn Vocabulary.matches(self, typed: Typed) -> List<Match> {
+  claim every each in result { is_rival(each.word, typed.phrase.keys, @brigade.words) }
+
   keys = typed.phrase.keys
   voice = typed.phrase.voice
   could_be_name = typed.is_name
@@ -95,6 +100,8 @@ pub fn Vocabulary.matches(self, typed: Typed) -> List<Match> {
 
   var found = List<Match>()
   for position, word in @brigade.words {
+    invariant every each in found { is_rival(each.word, keys, @brigade.words) }
+
     forms = @forms[position]
     if is_same_word(keys, word) or forms.short is some(short) and short.keys == keys { continue }
     if word.kind is :standard_word and is_plural(keys, forms.full.keys) { continue }
@@ -114,7 +121,9 @@ pub fn Vocabulary.matches(self, typed: Typed) -> List<Match> {
   found
 }
 
-pub fn is_same_word(keys: [Text], word: LocalWord) -> Bool {
+fn is_same_word(keys: [Text], word: LocalWord) -> Bool {
+  claim result == (keys == keys_of(word.tokens))
+
   keys.size == word.tokens.size and every at, key in keys { key == word.tokens[at].key }
 }
 

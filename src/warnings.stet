@@ -4,7 +4,9 @@ import ./details { Detail }
 import ./english
 import ./pauses { Span }
 import ./tokens { Token, as_typed, can_continue_name, is_glued }
-import ./vocabulary { Match, Phrase, Typed, Vocabulary, ends_in_road_type, voice_of }
+import ./vocabulary {
+  Match, Phrase, Typed, Vocabulary, ends_in_road_type, is_rival, keys_of, voice_of,
+}
 
 // `heard_as` has the likeliest word first.
 pub data Warning { span: Span, heard_as: List<LocalWord> }
@@ -16,15 +18,39 @@ pub fn Warning.describe(self, tokens: [Token]) -> Text {
 
 data Suspect { span: Span, found: Match }
 
+// Whether it names at least one word, and each is the brigade's and isn't the one that was typed.
+pub spec fn names_rivals(warning: Warning, tokens: [Token], words: [LocalWord]) -> Bool {
+  warning.span.start < warning.span.end <= tokens.size
+    and not warning.heard_as.is_empty()
+    and every rival in warning.heard_as {
+      words.has(rival)
+        and keys_of(rival.tokens) != keys_of(tokens[warning.span.start..warning.span.end])
+    }
+}
+
+spec fn has_rival(suspect: Suspect, tokens: [Token], words: [LocalWord]) -> Bool {
+  suspect.span.start < suspect.span.end <= tokens.size
+    and is_rival(suspect.found.word, keys_of(tokens[suspect.span.start..suspect.span.end]), words)
+}
+
 pub fn find_warnings(tokens: [Token], details: [Detail], vocabulary: Vocabulary) -> List<Warning> {
+  claim every warning in result { names_rivals(warning, tokens, vocabulary.brigade.words) }
+
   suspects = find_suspects(tokens, details, vocabulary)
   kept = suspects.filter(suspect => not suspects.any(other => other.outranks(suspect)))
-  kept.chunks_by(suspect => suspect.span).map(same_span => Warning {
-    span: same_span[0].span,
-    heard_as: same_span
-      .sorted_by(suspect => suspect.found.difference)
-      .map(suspect => vocabulary.brigade.words[suspect.found.word]),
-  })
+  var warnings = List<Warning>()
+  for suspect in kept.sorted_by(each => (each.span.start, each.span.end, each.found.difference)) {
+    invariant every warning in warnings { names_rivals(warning, tokens, vocabulary.brigade.words) }
+
+    rival = vocabulary.brigade.words[suspect.found.word]
+    if edit warnings.last() is some(last) and last.span == suspect.span {
+      last.heard_as.push(rival)
+    } else {
+      warnings.push(Warning { span: suspect.span, heard_as: [rival] })
+    }
+  }
+
+  warnings
 }
 
 // "Bill" and "Bill Road" are both like Bell Road, and that only needs saying once.
@@ -39,13 +65,19 @@ fn Suspect.rank(self) -> (Int, Int) { (@found.difference, @span.start - @span.en
 
 // Tries each run of words, since a listener can't hear where one word stops and the next begins.
 fn find_suspects(tokens: [Token], details: [Detail], vocabulary: Vocabulary) -> List<Suspect> {
+  claim every suspect in result { has_rival(suspect, tokens, vocabulary.brigade.words) }
+
   voices = tokens.map(token => voice_of(token, vocabulary.brigade))
   var suspects = List<Suspect>()
   for start in 0..tokens.size {
+    invariant every suspect in suspects { has_rival(suspect, tokens, vocabulary.brigade.words) }
+
     if not is_edge(tokens, details, start) { continue }
 
     // One more token than any listed word has lets "King Lake" be tried against "Kinglake".
     for end in start + 1..=min(tokens.size, start + vocabulary.most_tokens + 1) {
+      invariant every suspect in suspects { has_rival(suspect, tokens, vocabulary.brigade.words) }
+
       if is_in_reference(details, end - 1) { break }
       if end - 1 > start
           and not can_continue_name(tokens, end - 1)
@@ -59,7 +91,7 @@ fn find_suspects(tokens: [Token], details: [Detail], vocabulary: Vocabulary) -> 
       voice = voices[start..end].flat_map(each => each)
       has_stem = ends_in_road_type(words) and not are_small(words[..words.size - 1])
       typed = Typed {
-        phrase: Phrase { keys: words.map(token => token.key), voice },
+        phrase: Phrase { keys: keys_of(words), voice },
         stem: if has_stem { voice[..voice.size - 1] } else { none },
         is_name: details.any(
           detail => detail.kind is :name | :road | :call_sign
