@@ -34,7 +34,9 @@ pub fn find_details(tokens: [Token], words: [LocalWord]) -> List<Detail> {
     if word.kind is :call_sign { has_mentions(result, tokens, word) }
   }
 
-  known = listed_names(tokens, words) + references(tokens) + bracketed(tokens)
+  listed = listed_names(tokens, words)
+  similar = words.filter(word => word.kind is :call_sign).flat_map(word => variants(tokens, word))
+  known = listed + similar + references(tokens, listed) + bracketed(tokens)
   known + other_details(tokens, known, words)
 }
 
@@ -65,7 +67,7 @@ fn listed_names(tokens: [Token], words: [LocalWord]) -> List<Detail> {
 
     match word.kind {
       :road => found += mentions(tokens, word, :road)
-      :call_sign => found += mentions(tokens, word, :call_sign) + variants(tokens, word)
+      :call_sign => found += mentions(tokens, word, :call_sign)
       :standard_word => {}
     }
   }
@@ -135,6 +137,8 @@ fn variant_end(tokens: [Token], start: Size, pattern: [Token]) -> Size? {
       (at, index, has_number) = (number_end(tokens, at), number_end(pattern, index), true)
     } else if tokens[at].key == pattern[index].key {
       (at, index) = (at + 1, index + 1)
+    } else if not has_number and tokens[at].key is "no" | "number" {
+      at += 1
     } else {
       break
     }
@@ -148,9 +152,11 @@ fn could_replace(typed: Token, listed: Token) -> Bool {
   typed.is_number() and typed.figure_count() <= max(3, listed.figure_count())
 }
 
-fn references(tokens: [Token]) -> List<Detail> {
+fn references(tokens: [Token], listed: [Detail]) -> List<Detail> {
   var found = List<Detail>(), announced_until = 0
   for start, token in tokens {
+    // The 331 in "Helitak 331 123 456" is spoken for.
+    if token.is_digits() and listed.any(name => name.is_split_at(start)) { continue }
     if start >= announced_until and reference_end(tokens, start) is some(end) {
       found.push(Detail { kind: :map_reference, start, end })
 

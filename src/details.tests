@@ -25,6 +25,7 @@ test "a call sign is found however it's typed" {
     "tanker-1",
     "Tanker1",
     "Tanker 7",
+    "Tanker No. 2",
     "Tanker twenty one",
     "Car 1 Alpha",
     "car 2",
@@ -47,4 +48,10 @@ test "a road doesn't hide a call sign that overlaps it" {
 test "a call sign may have punctuation of its own" {
   words = brigade.parse("[call signs]\nControl, North").words
   expect details_in("call control, north", words) == ["call_sign: control, north"]
+}
+
+test "a listed call sign's number doesn't start a map reference" {
+  words = brigade.parse("[call signs]\nHelitak 331").words
+  expect details_in("Helitak 331 123 456", words)
+    == ["call_sign: Helitak 331", "map_reference: 123 456"]
 }

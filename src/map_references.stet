@@ -139,7 +139,7 @@ fn read(tokens: [Token], start: Size, expects_sheet: Bool) -> Reading {
         and is_compass_letter(token) {
       at += 1
       reading.end = at
-    } else if reading.groups.is_empty() and token.key is "is" | "number" {
+    } else if reading.groups.is_empty() and token.key is "is" | "at" | "number" | "square" {
       at += 1
     } else if cue_of(token.key) is some(cue)
         and (cue is :second_half or reading.groups.is_empty()) {
