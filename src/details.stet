@@ -11,6 +11,8 @@ pub type Kind = call_sign | road | map_reference | bracketed | number | name
 // The tokens from `start` up to `end`.
 pub data Detail { kind: Kind, start: Size, end: Size }
 
+pub fn Detail.has(self, at: Int) -> Bool { @start <= at < @end }
+
 // Whether a pause before the token at `at` would fall inside it.
 pub fn Detail.is_split_at(self, at: Int) -> Bool { @start < at < @end }
 

@@ -73,14 +73,18 @@ pub fn is_road_type(word: Str) -> Bool { road_types.has(word) }
 const leading_words = word_set("""
   a an the my our your their its at to from on in of for by with near into onto via off past along
   towards toward behind between before after until and or but then if when is are was were has have
-  will
+  will this i we they
   """)
 
 // Whether it leads into the words after it, as "the", "at" and "and" do.
 pub fn is_leading_word(word: Str) -> Bool { leading_words.has(word) }
 
-const other_small_words =
-  word_set("i im ill we you he she it they me us them this that be no not now so all")
+// As in "south west".
+pub fn are_one_direction(first: Str, second: Str) -> Bool {
+  first is "north" | "south" and second is "east" | "west"
+}
+
+const other_small_words = word_set("im ill you he she it me us them that be no not now so all")
 
 // Whether it's a word of grammar, which nobody would take for a name.
 pub fn is_small_word(word: Str) -> Bool { is_leading_word(word) or other_small_words.has(word) }

@@ -165,9 +165,12 @@ fn can_cross(tokens: [Token], at: Size) -> Bool {
   can_continue_name(tokens, at) or tokens[at].before.bytes.any(byte => byte is ',' | ':')
 }
 
-fn is_grid_letters(token: Token) -> Bool {
+pub fn is_grid_letters(token: Token) -> Bool {
   token.is_single_letter()
-    or token.text.size <= 3 and token.is_capitals() and not english.is_small_word(token.key)
+    or token.text.size <= 3
+      and token.is_capitals()
+      and not english.is_small_word(token.key)
+      and cue_of(token.key) is none
 }
 
 fn is_compass_letter(token: Token) -> Bool {

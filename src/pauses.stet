@@ -49,6 +49,7 @@ fn gap_at(tokens: [Token], details: [Detail], wanted: [Size], at: Size) -> Gap {
     return :awkward
   }
 
+  if english.are_one_direction(tokens[at - 1].key, tokens[at].key) { return :awkward }
   starts_phrase = english.is_leading_word(tokens[at].key)
   ends_detail = details.any(detail => detail.end == at)
   if starts_phrase and ends_detail { return :ideal }

@@ -38,3 +38,9 @@ test "no call sign or map reference is split, whatever is around it" (parts: Lis
     start = end
   }
 }
+
+expect pieces_of("wind change expected from the south west at dusk")
+  == "wind change expected | from the south west at dusk"
+
+expect pieces_of("Wattle Flat Control this is Wattle Flat Tanker 1")
+  == "Wattle Flat Control | this is Wattle Flat Tanker 1"

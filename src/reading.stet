@@ -3,8 +3,8 @@ import ./alphabet { Alphabet }
 import ./details { Detail, find_details, is_typed_at, merged }
 import ./offers { Offer, offer_for, phrase_key, spelling }
 import ./pauses { Span, cut_into_pieces, is_good_piece, separates_numbers }
-import ./speech { Said, copied, say, to_text, typed }
-import ./tokens { Token, is_stop, make_up, starts_clause, tokenize }
+import ./speech { Extra, Said, copied, say, to_text, typed }
+import ./tokens { Token, make_up, starts_clause, tokenize }
 import ./vocabulary { Vocabulary }
 import ./warnings { Warning, find_warnings, names_rivals }
 
@@ -99,8 +99,7 @@ fn clarify(tokens: [Token], details: [Detail], risks: [Risk], alphabet: Alphabet
       :spell(positions) => for at in positions {
         if spelled.has(at) { continue }
         spelled.add(at)
-        is_call_sign =
-          details.any(detail => detail.kind is :call_sign and detail.start <= at < detail.end)
+        is_call_sign = details.any(detail => detail.kind is :call_sign and detail.has(at))
         lines += spelling(tokens[at].text, alphabet, is_call_sign)
       }
       :say_again => lines.push(
@@ -150,10 +149,8 @@ pub fn Reading.read_back(self, alphabet: Alphabet) -> List<Text> {
 fn say_alone(tokens: [Token], details: [Detail], start: Size, end: Size) -> List<Said> {
   var said = say(tokens, details, start, end)
   said.retain(each => each is not :extra(:opening('"' | '“' | '\'' | '‘' | '(')))
-  while said.last() is some(:extra(:closing(sign))) and is_punctuation(sign) { _ = said.pop() }
+  while said.last() is some(:extra(extra)) and not is_part_of_number(extra) { _ = said.pop() }
   said
 }
 
-fn is_punctuation(sign: Char) -> Bool {
-  is_stop(sign) or sign is '"' | '”' | '\'' | '’' | ')' | '-' | '–'
-}
+fn is_part_of_number(extra: Extra) -> Bool { extra == :cue("percent") or extra == :cue("degrees") }

@@ -45,3 +45,5 @@ test "numbers that a pause keeps apart are never said again as one" {
   expect not reading_of("Tanker 1 2 hurt").risks[0].is_open()
   expect lines_of("Tanker 1 2 hurt", ["tanker 1 2"]) == ["Tanker one", "figures two hurt"]
 }
+
+expect read_back_of("Tanker 1/Tanker 2") == ["Tanker one", "Tanker two"]

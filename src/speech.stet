@@ -3,6 +3,7 @@ import unicode
 import ./alphabet { Alphabet }
 import ./details { Detail }
 import ./english { Digit }
+import ./map_references { is_grid_letters }
 import ./tokens { Token, is_glued }
 
 pub type Said =
@@ -67,10 +68,10 @@ fn is_code(tokens: [Token], details: [Detail], at: Size) -> Bool {
   token = tokens[at]
   touches_digits =
     token.before.is_empty() and at > 0 or token.after.is_empty() and at + 1 < tokens.size
-  (token.is_single_letter() or token.is_capitals() and token.text.size <= 3 and touches_digits)
-    and details.any(
-      detail => detail.kind is :call_sign | :map_reference and detail.start <= at < detail.end
-    )
+  is_in_call_sign = details.any(detail => detail.kind is :call_sign and detail.has(at))
+  is_in_reference = details.any(detail => detail.kind is :map_reference and detail.has(at))
+  is_grid_letters(token)
+    and (is_in_reference or is_in_call_sign and (token.is_single_letter() or touches_digits))
 }
 
 fn lead_in(tokens: [Token], details: [Detail], at: Size) -> List<Extra> {
@@ -117,6 +118,13 @@ fn lead_out(tokens: [Token], at: Size) -> List<Extra> {
   }
 
   if signs == "-" and not is_last { return [] }
+  if signs == "/"
+      and not is_last
+      and english.is_unit(token.key)
+      and not tokens[at + 1].is_digits() {
+    return [:cue("per")]
+  }
+
   signs.char_list().filter_map(sign => {
     if name_of(sign) is some(name) {
       Extra.cue(name)

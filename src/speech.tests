@@ -29,3 +29,5 @@ test "a sign that changes a number's meaning is said" {
 expect spoken("4,000 at 9:05") == "figures four zero zero zero at time nine zero five"
 expect spoken(`go north-east (to the "hut") [now]`) == `go north east (to the "hut") now`
 expect spoken("stop\x1b\x07 now") == "stop now"
+expect spoken("40 km/h") == "figures four zero km per h"
+expect spoken("MGA 55H CU 12 45") == "MGA five five Hotel Charlie Uniform one two four five"

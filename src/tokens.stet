@@ -167,7 +167,7 @@ pub fn can_continue_name(tokens: [Token], at: Size) -> Bool {
     or tokens[at - 1].is_abbreviation() and tokens[at].before.trim() == "."
 }
 
-pub fn is_stop(char: Char) -> Bool { char is ',' | '.' | ';' | ':' | '?' | '!' | '…' | '—' | '\n' }
+fn is_stop(char: Char) -> Bool { char is ',' | '.' | ';' | ':' | '?' | '!' | '…' | '—' | '\n' }
 
 // Returns these neighbouring tokens as they were typed.
 pub fn as_typed(tokens: [Token]) -> Text {

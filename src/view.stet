@@ -126,7 +126,7 @@ fn highlights(reading: Reading) -> List<StyledRange> {
     is_risky = reading.risks.any(
       risk => risk.is_open() and risk.warning.span.start <= at < risk.warning.span.end
     )
-    if is_risky or reading.details.any(detail => detail.start <= at < detail.end) {
+    if is_risky or reading.details.any(detail => detail.has(at)) {
       style = if is_risky { risky } else { recognized }
       ranges.push(StyledRange { start: token.offset, end: token.offset + token.text.size, style })
     }

@@ -104,7 +104,7 @@ pub fn Vocabulary.matches(self, typed: Typed) -> List<Match> {
 
     forms = @forms[position]
     if is_same_word(keys, word) or forms.short is some(short) and short.keys == keys { continue }
-    if word.kind is :standard_word and is_plural(keys, forms.full.keys) { continue }
+    if word.kind is :standard_word and is_form_of(keys, forms.full.keys) { continue }
 
     var closest = confusion(voice, forms.full.voice)
     if closest is none and forms.short is some(short) {
@@ -127,9 +127,8 @@ fn is_same_word(keys: [Text], word: LocalWord) -> Bool {
   keys.size == word.tokens.size and every at, key in keys { key == word.tokens[at].key }
 }
 
-fn is_plural(keys: [Text], singular: [Text]) -> Bool {
-  last = keys.size - 1
-  keys.size == singular.size
-    and keys[..last] == singular[..last]
-    and keys[last].strip_suffix("s") == singular[last]
+// "Stand by" is just Standby, and "fires" is just more than one Fire.
+fn is_form_of(keys: [Text], standard: [Text]) -> Bool {
+  (typed, listed) = (keys.join(""), standard.join(""))
+  typed == listed or typed == listed + "s"
 }

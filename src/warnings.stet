@@ -117,7 +117,7 @@ fn is_edge(tokens: [Token], details: [Detail], at: Size) -> Bool {
 }
 
 fn is_in_reference(details: [Detail], at: Size) -> Bool {
-  details.any(detail => detail.kind is :map_reference and detail.start <= at < detail.end)
+  details.any(detail => detail.kind is :map_reference and detail.has(at))
 }
 
 fn are_small(words: [Token]) -> Bool { words.all(token => english.is_small_word(token.key)) }

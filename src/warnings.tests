@@ -33,6 +33,7 @@ test "an unlisted name is compared too, and the likeliest word comes first" {
 test "ordinary messages draw no warnings" {
   message = each(
     "",
+    "Raise the redflag.",
     "Firecom, this is Wattle Flat Tanker 1. All is well, and we will tell the owner. Over.",
     "Tanker Two, go to Old Coach Rd, grid 123 456. Two spot fires are contained.",
     "Wind is north west at 40 km/h. Keep the crew on the eastern flank until the dozer arrives.",
