@@ -12,3 +12,20 @@
 4. Two numbers never run together.
 5. Each piece is short enough to copy down, unless it's one thing that can't be split.
 6. What I typed isn't lost, and a file that can't be read is never overwritten.
+
+## Other rules that a user would notice
+- Digits are said one at a time, after "figures", or "time" for 14:30. Numbers typed as words, and ordinals such as 21st, are left as typed.
+- Signs that change a number are said: decimal, minus, dash, slash, percent and the like.
+- A comma or a full stop brings a pause, unless it's inside a detail or follows an abbreviation in a name.
+- "To", "for" and other words that sound like digits are kept apart from the number before them.
+- After a six-figure reference, another number is separate. After a shorter one, or one typed in ones or twos, it may be taken as more of the reference, and a full stop prevents that.
+- Roads with like names are compared whatever their type, so Bell Road draws a warning about Bell Street.
+- Only the words that differ are spelled. If those are just a number or a road's type, the offer is to say it twice.
+- A spelling comes in groups of at most six letters, but a word of a call sign is spelled in one go.
+- Accepting an offer applies to that phrase in every message of the exercise, for as long as it draws a warning.
+- Call signs, roads, map references, numbers, capitalized names and anything in square brackets are repeated back, each once.
+- A message with no letters or digits is left out of the script, and the others keep their numbers.
+- While the brigade's list has a mistake, only its page is shown and the script isn't rewritten. Ctrl-Q quits from there.
+- One editor at a time can have a folder open. It reads the files when it starts, and won't overwrite a list or an exercise that was changed elsewhere since. The script is always overwritten.
+- Work is saved every half second and at the end, even after Ctrl-C. What can't be saved is printed at the end, and the exit code is 1.
+- Deleted messages can be brought back until the editor is closed.
