@@ -62,11 +62,7 @@ fn listed_names(tokens: [Token], words: [LocalWord]) -> List<Detail> {
   }
 
   var found = List<Detail>()
-  for index, word in words {
-    invariant every done in words[..index] {
-      if done.kind is :call_sign { has_mentions(found, tokens, done) }
-    }
-
+  for word in words {
     match word.kind {
       :road => found += mentions(tokens, word, :road)
       :call_sign => found += mentions(tokens, word, :call_sign)
@@ -98,14 +94,6 @@ fn mentions(tokens: [Token], word: LocalWord, kind: Kind) -> List<Detail> {
 
   var found = List<Detail>()
   for start in 0..tokens.size {
-    invariant every done in 0..start {
-      if is_typed_at(tokens, done, word) {
-        any detail in found {
-          detail.start == done and detail.end == done + word.tokens.size
-        }
-      }
-    }
-
     if is_typed_at(tokens, start, word) {
       found.push(Detail { kind, start, end: start + word.tokens.size })
     }

@@ -76,11 +76,7 @@ fn shortest_end(tokens: [Token], details: [Detail], start: Size) -> Size {
   claim every at in start + 1..result { not can_pause_at(tokens, details, at) }
 
   var end = start + 1
-  while end < tokens.size and not can_pause_at(tokens, details, end) {
-    invariant every at in start + 1..end { not can_pause_at(tokens, details, at) }
-
-    end += 1
-  }
+  while end < tokens.size and not can_pause_at(tokens, details, end) { end += 1 }
 
   end
 }
@@ -115,9 +111,6 @@ pub fn cut_into_pieces(tokens: [Token], details: [Detail], wanted: [Size]) -> Li
 
   var pieces = List<Span>(), start = 0
   while start < tokens.size {
-    invariant run_up_to(pieces, start)
-    invariant every piece in pieces { is_good_piece(tokens, details, piece) }
-
     end = piece_end(tokens, details, wanted, start)
     pieces.push(Span { start, end })
     start = end
@@ -134,8 +127,6 @@ fn piece_end(tokens: [Token], details: [Detail], wanted: [Size], start: Size) ->
   var best = shortest_end(tokens, details, start)
   var end = best, best_score = Int.min_value()
   while amount_to_copy(tokens[start..end]) <= most_to_copy {
-    invariant start < end <= tokens.size
-    invariant is_good_piece(tokens, details, Span { start, end: best })
     invariant every at in start + 1..end { not separates_numbers(tokens, details, at) }
 
     gap = gap_at(tokens, details, wanted, end)

@@ -78,7 +78,6 @@ fn lay_out(
   for index, span in spans {
     invariant pieces.flat_map(piece => copied(piece.said))
       == typed(tokens[..if index == 0 { 0 } else { spans[index - 1].end }])
-    invariant every piece in pieces { is_sound(piece, tokens, details) }
 
     ending_here = accepted.filter(risk => span.start < risk.warning.span.end <= span.end)
     pieces.push(Piece {

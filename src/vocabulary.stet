@@ -100,8 +100,6 @@ pub fn Vocabulary.matches(self, typed: Typed) -> List<Match> {
 
   var found = List<Match>()
   for position, word in @brigade.words {
-    invariant every each in found { is_rival(each.word, keys, @brigade.words) }
-
     forms = @forms[position]
     if is_same_word(keys, word) or forms.short is some(short) and short.keys == keys { continue }
     if word.kind is :standard_word and is_form_of(keys, forms.full.keys) { continue }

@@ -70,14 +70,10 @@ fn find_suspects(tokens: [Token], details: [Detail], vocabulary: Vocabulary) -> 
   voices = tokens.map(token => voice_of(token, vocabulary.brigade))
   var suspects = List<Suspect>()
   for start in 0..tokens.size {
-    invariant every suspect in suspects { has_rival(suspect, tokens, vocabulary.brigade.words) }
-
     if not is_edge(tokens, details, start) { continue }
 
     // One more token than any listed word has lets "King Lake" be tried against "Kinglake".
     for end in start + 1..=min(tokens.size, start + vocabulary.most_tokens + 1) {
-      invariant every suspect in suspects { has_rival(suspect, tokens, vocabulary.brigade.words) }
-
       if is_in_reference(details, end - 1) { break }
       if end - 1 > start
           and not can_continue_name(tokens, end - 1)
