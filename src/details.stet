@@ -73,8 +73,18 @@ fn listed_names(tokens: [Token], words: [LocalWord]) -> List<Detail> {
   found
 }
 
+spec fn is_exactly_at(tokens: [Token], start: Int, word: LocalWord) -> Bool {
+  0 <= start <= tokens.size - word.tokens.size and every index, listed in word.tokens {
+    tokens[start + index].key == listed.key
+      and (index == 0 or tokens[start + index].before == listed.before)
+  }
+}
+
 // Whether the word is typed at `start`, whatever its capitals, abbreviations and spacing.
 pub fn is_typed_at(tokens: [Token], start: Size, word: LocalWord) -> Bool {
+  claim if result { start + word.tokens.size <= tokens.size }
+  claim if is_exactly_at(tokens, start, word) { result }
+
   if start + word.tokens.size > tokens.size { return false }
   for index, listed in word.tokens {
     at = start + index

@@ -24,6 +24,7 @@ const references: List<Text> = [
   "map 6528 123 456",
   "map 652 123 456",
   "map 123 456",
+  "map 6528 GR 123456",
   "grid square AB 123 456",
   "grid is at 1234 5678",
   "MGA94 55 345678 5812345",

@@ -24,12 +24,20 @@ table Gap   | bonus: Int {
 pub fn can_pause_at(tokens: [Token], details: [Detail], at: Size) -> Bool {
   require 0 < at < tokens.size
 
+  claim result or is_glued(tokens, at) or any detail in details { detail.start < at < detail.end }
+
   not is_glued(tokens, at) and not details.any(detail => detail.is_split_at(at))
 }
 
 // Whether a pause is needed before the token at `at`, to keep two numbers apart.
 pub fn separates_numbers(tokens: [Token], details: [Detail], at: Size) -> Bool {
   require 0 < at < tokens.size
+
+  claim if can_pause_at(tokens, details, at)
+      and tokens[at - 1].is_number()
+      and tokens[at].is_number() {
+    result
+  }
 
   can_pause_at(tokens, details, at) and could_run_together(tokens[at - 1], tokens[at])
 }

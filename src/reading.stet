@@ -1,6 +1,7 @@
 // The spoken version of one message.
 import ./alphabet { Alphabet }
-import ./details { Detail, find_details, is_typed_at, merged }
+import ./brigade { LocalWord }
+import ./details { Detail, find_details, has_mentions, is_typed_at, merged }
 import ./offers { Offer, offer_for, phrase_key, spelling }
 import ./pauses { Span, cut_into_pieces, is_good_piece, separates_numbers }
 import ./speech { Extra, Said, copied, say, to_text, typed }
@@ -36,11 +37,7 @@ pub fn Reading.of(message: Str, vocabulary: Vocabulary, accepted: [Text]) -> Rea
 
   // No piece ends inside one of the brigade's call signs.
   claim every word in vocabulary.brigade.words {
-    every start in 0..result.tokens.size {
-      if word.kind is :call_sign and is_typed_at(result.tokens, start, word) {
-        every piece in result.pieces { not start < piece.span.end < start + word.tokens.size }
-      }
-    }
+    if word.kind is :call_sign { is_never_split(word, result.tokens, result.pieces) }
   }
 
   claim every risk in result.risks {
@@ -56,7 +53,26 @@ pub fn Reading.of(message: Str, vocabulary: Vocabulary, accepted: [Text]) -> Rea
 
   pieces =
     lay_out(tokens, details, risks.filter(risk => risk.is_accepted), vocabulary.brigade.alphabet)
+  prove every word in vocabulary.brigade.words {
+    if word.kind is :call_sign { is_never_split(word, tokens, pieces) }
+  } by {
+    mentions_stay_whole(word, tokens, details, pieces)
+  }
+
   Reading { tokens, details, risks, pieces }
+}
+
+spec fn is_never_split(word: LocalWord, tokens: [Token], pieces: [Piece]) -> Bool {
+  every start in 0..tokens.size {
+    if is_typed_at(tokens, start, word) {
+      every piece in pieces { not start < piece.span.end < start + word.tokens.size }
+    }
+  }
+}
+
+proof fn mentions_stay_whole(word: LocalWord, tokens: [Token], details: [Detail], pieces: [Piece]) {
+  require every piece in pieces { is_sound(piece, tokens, details) }
+  claim if has_mentions(details, tokens, word) { is_never_split(word, tokens, pieces) }
 }
 
 spec fn is_sound(piece: Piece, tokens: [Token], details: [Detail]) -> Bool {

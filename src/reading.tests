@@ -1,4 +1,3 @@
-import ./brigade
 import ./samples { wattle_flat }
 
 fn reading_of(message: Str, accepted: [Text] = []) -> Reading {
