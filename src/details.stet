@@ -1,7 +1,7 @@
 // Finds the details of a message: the parts that are said without a pause, and repeated back.
 import ./brigade { LocalWord }
 import ./english
-import ./map_references { reference_end }
+import ./map_references { is_announced, reference_end }
 import ./numbers { number_end }
 import ./tokens { Token, can_continue_name, is_glued, starts_clause }
 
@@ -157,11 +157,13 @@ fn references(tokens: [Token], listed: [Detail]) -> List<Detail> {
   for start, token in tokens {
     // The 331 in "Helitak 331 123 456" is spoken for.
     if token.is_digits() and listed.any(name => name.is_split_at(start)) { continue }
-    if start >= announced_until and reference_end(tokens, start) is some(end) {
-      found.push(Detail { kind: :map_reference, start, end })
 
-      // In a bare "100 123 456", either pair could be the reference, so the search goes on inside.
-      if not token.is_digits() { announced_until = end }
+    // Nor is "456 400" a pair in "grid 123 456 400 sheep". But in a bare "100 123 456", either pair
+    // could be the reference, so both count.
+    has_cue = is_announced(tokens, start)
+    if (has_cue or start >= announced_until) and reference_end(tokens, start) is some(end) {
+      found.push(Detail { kind: :map_reference, start, end })
+      if has_cue { announced_until = max(announced_until, end) }
     }
   }
 

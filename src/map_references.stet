@@ -25,11 +25,14 @@ const most_figures = 10
 pub fn reference_end(tokens: [Token], start: Size) -> Size? {
   require start < tokens.size
 
-  if cue_of(tokens[start].key) is some(:sheet | :position) or starts_with_sheet(tokens, start) {
-    return read(tokens, start, expects_sheet: true).end
-  }
+  if is_announced(tokens, start) { return read(tokens, start, expects_sheet: true).end }
 
   bare_pair_end(tokens, start)
+}
+
+// Whether what's at `start` says that a reference follows, and isn't just some figures.
+pub fn is_announced(tokens: [Token], start: Size) -> Bool {
+  cue_of(tokens[start].key) is some(:sheet | :position) or starts_with_sheet(tokens, start)
 }
 
 // Whether it starts as "45 K12" or "55H 0345678 5812345" does.
@@ -72,9 +75,7 @@ data Group { figures: Size, is_plain: Bool, is_longitude: Bool, follows_comma: B
 fn group_at(tokens: [Token], start: Size) -> Group {
   first = tokens[start]
   var end = if first.is_digits() { number_end(tokens, start) } else { start + 1 }
-  while end < tokens.size and tokens[end].is_digits() and is_angle_sign(tokens[end].before) {
-    end = number_end(tokens, end)
-  }
+  while end < tokens.size and is_minutes_or_seconds(tokens[end]) { end = number_end(tokens, end) }
 
   Group {
     figures: tokens[start..end].sum(token => token.figure_count()),
@@ -87,7 +88,9 @@ fn group_at(tokens: [Token], start: Size) -> Group {
   }
 }
 
-fn is_angle_sign(signs: Str) -> Bool { signs.trim() is "°" | "'" | "’" | "′" }
+fn is_minutes_or_seconds(token: Token) -> Bool {
+  token.is_digits() and token.text.size <= 2 and token.before.trim() is "°" | "'" | "’" | "′"
+}
 
 // An easting in metres has six figures and its northing has seven, so long groups needn't match.
 fn Group.pairs_with(self, next: Group) -> Bool {
@@ -106,6 +109,9 @@ fn Reading.takes(self, next: Group, lead: Lead) -> Bool {
   last = @groups.last()
     else return lead is not :sheet(_) or next.figures >= 3 or lead == :sheet(next.figures)
 
+  // A street directory's square, such as K12, has nothing after it.
+  if lead is :letter and last.figures <= 2 { return false }
+
   // A mistyped reference, such as "grid 123 45", stays together too.
   if not last.pairs_with(next) {
     could_be_unfinished = last.is_plain and not @is_complete() and not next.follows_comma
@@ -116,7 +122,7 @@ fn Reading.takes(self, next: Group, lead: Lead) -> Bool {
   @groups.size == 1 or not @groups[@groups.size - 2].pairs_with(last)
 }
 
-type Lead = word | sheet(figures: Size) | letters
+type Lead = word | sheet(figures: Size) | letter | letters
 
 fn read(tokens: [Token], start: Size, expects_sheet: Bool) -> Reading {
   var reading = Reading {}, lead = Lead.word, is_sheet_next = expects_sheet, at = start
@@ -149,7 +155,7 @@ fn read(tokens: [Token], start: Size, expects_sheet: Bool) -> Reading {
       at += 1
     } else if expects_sheet and is_grid_letters(token) and not reading.is_complete() {
       reading.groups.clear()
-      lead = :letters
+      lead = if token.is_single_letter() { :letter } else { :letters }
       is_sheet_next = false
       at += 1
     } else {
