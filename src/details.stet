@@ -1,7 +1,9 @@
 // Finds the details of a message: the parts that are said without a pause, and repeated back.
 import ./brigade { LocalWord }
 import ./english
-import ./map_references { is_announced, reference_end }
+import ./map_references {
+  degrees_end, is_announced, is_decimal_position, reference_end, usual_figures,
+}
 import ./numbers { number_end }
 import ./tokens { Token, can_continue_name, is_glued, starts_clause }
 
@@ -30,11 +32,22 @@ pub spec fn has_mentions(details: [Detail], tokens: [Token], word: LocalWord) ->
   }
 }
 
+// Whether each latitude is in one detail with its longitude.
+pub spec fn has_positions(details: [Detail], tokens: [Token]) -> Bool {
+  every start in 0..tokens.size {
+    if is_decimal_position(tokens, start) {
+      any detail in details { detail.start == start and detail.end >= start + 4 }
+    }
+  }
+}
+
 // Details may overlap. In "Mount Bell 1", a road mustn't hide the call sign "Bell 1".
 pub fn find_details(tokens: [Token], words: [LocalWord]) -> List<Detail> {
   claim every word in words {
     if word.kind is :call_sign { has_mentions(result, tokens, word) }
   }
+
+  claim has_positions(result, tokens)
 
   listed = listed_names(tokens, words)
   similar = words.filter(word => word.kind is :call_sign).flat_map(word => variants(tokens, word))
@@ -153,15 +166,24 @@ fn could_replace(typed: Token, listed: Token) -> Bool {
 }
 
 fn references(tokens: [Token], listed: [Detail]) -> List<Detail> {
+  claim has_positions(result, tokens)
+
   var found = List<Detail>(), announced_until = 0
   for start, token in tokens {
+    // A latitude and its longitude stay together, whatever else the latitude could belong to.
+    if degrees_end(tokens, start) is some(end) {
+      found.push(Detail { kind: :map_reference, start, end })
+      continue
+    }
+
     // The 331 in "Helitak 331 123 456" is spoken for.
     if token.is_digits() and listed.any(name => name.is_split_at(start)) { continue }
 
     // Nor is "456 400" a pair in "grid 123 456 400 sheep". But in a bare "100 123 456", either pair
-    // could be the reference, so both count.
+    // could be the reference, so both count. So does an easting in metres with its northing.
     has_cue = is_announced(tokens, start)
-    if (has_cue or start >= announced_until) and reference_end(tokens, start) is some(end) {
+    could_start = has_cue or start >= announced_until or token.figure_count() >= usual_figures
+    if could_start and reference_end(tokens, start) is some(end) {
       found.push(Detail { kind: :map_reference, start, end })
       if has_cue { announced_until = max(announced_until, end) }
     }

@@ -18,16 +18,81 @@ table cue_of(key: Str) -> Cue? {
 }
 
 // These give a position to a hundred metres, and to one.
-const usual_figures = 6
+pub const usual_figures = 6
 const most_figures = 10
 
 // Returns the position after the map reference that starts at `start`, if one does.
 pub fn reference_end(tokens: [Token], start: Size) -> Size? {
   require start < tokens.size
 
+  if degrees_end(tokens, start) is some(end) { return end }
   if is_announced(tokens, start) { return read(tokens, start, expects_sheet: true).end }
 
   bare_pair_end(tokens, start)
+}
+
+// Whether four runs of digits are written as "-37.81, 144.96" is, with or without its minus and its
+// comma.
+pub spec fn is_decimal_position(tokens: [Token], start: Int) -> Bool {
+  0 <= start <= tokens.size - 4
+    and (every at in start..start + 4 { tokens[at].is_digits() })
+    and tokens[start].before is "" | " " | "-" | " -"
+    and tokens[start].text.size == 2
+    and tokens[start + 1].before == "."
+    and tokens[start + 2].before is " " | ", "
+    and tokens[start + 2].text.size == 3
+    and tokens[start + 2].text[0] == '1'
+    and tokens[start + 3].before == "."
+}
+
+// Returns the position after a latitude and its longitude, such as "-37.81, 144.96".
+pub fn degrees_end(tokens: [Token], start: Size) -> Size? {
+  require start < tokens.size
+  claim if is_decimal_position(tokens, start) { result is some(end) and end >= start + 4 }
+
+  spec is_decimal = is_decimal_position(tokens, start)
+  prove if is_decimal { is_latitude(tokens, start) }
+  if not is_latitude(tokens, start) { return none }
+  middle = angle_end(tokens, start)
+  prove if is_decimal { middle == start + 2 }
+  prove if is_decimal { can_cross(tokens, middle) }
+  prove if is_decimal { is_longitude(tokens, middle) }
+  if middle == tokens.size or not can_cross(tokens, middle) or not is_longitude(tokens, middle) {
+    return none
+  }
+
+  angle_end(tokens, middle)
+}
+
+fn is_latitude(tokens: [Token], at: Size) -> Bool {
+  token = tokens[at]
+  token.is_digits()
+    and token.text.size <= 2
+    and (is_angle(tokens, at) or token.before.ends_with("-") and (at == 0 or token.before != "-"))
+    and not is_minutes_or_seconds(tokens, at)
+}
+
+fn is_longitude(tokens: [Token], at: Size) -> Bool {
+  token = tokens[at]
+  token.is_digits() and token.text.size == 3 and token.text[0] == '1' and is_angle(tokens, at)
+}
+
+fn is_angle(tokens: [Token], at: Size) -> Bool {
+  tokens[at].after.starts_with("°") or at + 1 < tokens.size and is_fraction(tokens, at + 1)
+}
+
+// Whether it comes after a decimal point.
+fn is_fraction(tokens: [Token], at: Size) -> Bool {
+  at > 0 and tokens[at].before == "." and tokens[at - 1].is_digits() and tokens[at].is_digits()
+}
+
+fn angle_end(tokens: [Token], start: Size) -> Size {
+  end = figures_end(tokens, start)
+  if end < tokens.size and can_cross(tokens, end) and is_compass_letter(tokens[end]) {
+    return end + 1
+  }
+
+  end
 }
 
 // Whether what's at `start` says that a reference follows, and isn't just some figures.
@@ -42,25 +107,26 @@ fn starts_with_sheet(tokens: [Token], start: Size) -> Bool {
     return false
   }
 
+  if is_minutes_or_seconds(tokens, start) or is_fraction(tokens, start) { return false }
+
   is_square = sheet.text.size <= 3 and letters.is_single_letter() and next.before.is_empty()
   is_australian_zone = sheet.text.to_int() is some(46..=59)
   is_square or is_australian_zone and (next.figure_count() >= 3 or is_grid_letters(next))
 }
 
-// With no word to announce it, a reference has to be a pair, such as "123 456" or "-37.81, 144.96".
+// With no word to announce it, a reference has to be a pair, such as "123 456".
 fn bare_pair_end(tokens: [Token], start: Size) -> Size? {
   if not tokens[start].is_digits() { return none }
   reading = read(tokens, start, expects_sheet: false)
   [first, second] = reading.groups else return none
   end = try reading.end
-  if second.is_longitude { return end }
-
   is_amount =
     tokens.get(end) is some(next) and english.is_unit(next.key) and not starts_clause(tokens, end)
   is_list = second.follows_comma and second.figures < 5
   if first.figures >= 3
       and first.is_plain
       and first.pairs_with(second)
+      and second.figures >= first.figures
       and not is_amount
       and not is_list {
     end
@@ -70,31 +136,51 @@ fn bare_pair_end(tokens: [Token], start: Size) -> Size? {
 }
 
 // Some figures that are written together, such as "123", "37.8136" or "37° 48'".
-data Group { figures: Size, is_plain: Bool, is_longitude: Bool, follows_comma: Bool, end: Size }
+data Group {
+  figures: Size,
+  is_plain: Bool,
+  is_latitude: Bool,
+  is_longitude: Bool,
+  follows_comma: Bool,
+  end: Size,
+}
 
 fn group_at(tokens: [Token], start: Size) -> Group {
-  first = tokens[start]
-  var end = if first.is_digits() { number_end(tokens, start) } else { start + 1 }
-  while end < tokens.size and is_minutes_or_seconds(tokens[end]) { end = number_end(tokens, end) }
-
+  end = figures_end(tokens, start)
   Group {
     figures: tokens[start..end].sum(token => token.figure_count()),
     is_plain: end == start + 1,
-    is_longitude: first.figure_count() == 3
-      and first.text.starts_with("1")
-      and (first.after.starts_with("°") or first.after == "." and end > start + 1),
-    follows_comma: first.before.has(','),
+    is_latitude: is_latitude(tokens, start),
+    is_longitude: is_longitude(tokens, start),
+    follows_comma: tokens[start].before.has(','),
     end,
   }
 }
 
-fn is_minutes_or_seconds(token: Token) -> Bool {
-  token.is_digits() and token.text.size <= 2 and token.before.trim() is "°" | "'" | "’" | "′"
+fn figures_end(tokens: [Token], start: Size) -> Size {
+  var end = if tokens[start].is_digits() { number_end(tokens, start) } else { start + 1 }
+  while end < tokens.size and is_minutes_or_seconds(tokens, end) { end = number_end(tokens, end) }
+  end
+}
+
+// Only whole degrees have minutes, so "2.5° 30 sheep" has none.
+fn is_minutes_or_seconds(tokens: [Token], at: Size) -> Bool {
+  token = tokens[at]
+  token.is_digits()
+    and token.text.size <= 2
+    and token.before.trim() is "°" | "'" | "’" | "′"
+    and at > 0
+    and tokens[at - 1].is_digits()
+    and not is_fraction(tokens, at - 1)
 }
 
 // An easting in metres has six figures and its northing has seven, so long groups needn't match.
+// Before anything shorter, six figures are a whole reference.
 fn Group.pairs_with(self, next: Group) -> Bool {
-  @figures == next.figures or min(@figures, next.figures) >= 5 or next.is_longitude
+  if next.is_longitude and @is_latitude { return true }
+  if @is_plain and @figures == usual_figures { return next.figures > usual_figures }
+  if @figures >= 5 and next.figures >= 5 { return next.is_plain or next.figures > usual_figures }
+  @figures == next.figures and @is_plain == next.is_plain
 }
 
 // How much of a reference has been read. `groups` has the figures since its last word or letters.
@@ -112,17 +198,24 @@ fn Reading.takes(self, next: Group, lead: Lead) -> Bool {
   // A street directory's square, such as K12, has nothing after it.
   if lead is :letter and last.figures <= 2 { return false }
 
+  // Nor has a whole northing or longitude.
+  if lead is :second_half and (last.figures >= 5 or last.is_longitude) { return false }
+
   // A mistyped reference, such as "grid 123 45", stays together too.
   if not last.pairs_with(next) {
-    could_be_unfinished = last.is_plain and not @is_complete() and not next.follows_comma
-    return could_be_unfinished and (lead is :word or next.figures >= 5)
+    could_be_minutes = last.figures <= 3  // as in "lat 37 48.81"
+    could_be_unfinished = last.is_plain
+      and (next.is_plain or could_be_minutes)
+      and not @is_complete()
+      and not next.follows_comma
+    return could_be_unfinished and (lead is :word | :second_half or next.figures >= 5)
   }
 
   if last.figures <= 2 { return @figures() < most_figures }
   @groups.size == 1 or not @groups[@groups.size - 2].pairs_with(last)
 }
 
-type Lead = word | sheet(figures: Size) | letter | letters
+type Lead = word | second_half | sheet(figures: Size) | letter | letters
 
 fn read(tokens: [Token], start: Size, expects_sheet: Bool) -> Reading {
   var reading = Reading {}, lead = Lead.word, is_sheet_next = expects_sheet, at = start
@@ -130,7 +223,8 @@ fn read(tokens: [Token], start: Size, expects_sheet: Bool) -> Reading {
     token = tokens[at]
     if token.figure_count() > 0 {
       group = group_at(tokens, at)
-      if not reading.takes(group, lead) { break }
+      starts_another = reading.end is not none and degrees_end(tokens, at) is not none
+      if starts_another or not reading.takes(group, lead) { break }
       if is_sheet_next and group.figures < usual_figures {
         lead = :sheet(group.figures)
       } else {
@@ -147,10 +241,11 @@ fn read(tokens: [Token], start: Size, expects_sheet: Bool) -> Reading {
       reading.end = at
     } else if reading.groups.is_empty() and token.key is "is" | "at" | "number" | "square" {
       at += 1
-    } else if cue_of(token.key) is some(cue)
+    } else if expects_sheet
+        and cue_of(token.key) is some(cue)
         and (cue is :second_half or reading.groups.is_empty()) {
       reading.groups.clear()
-      lead = :word
+      lead = if cue is :second_half { :second_half } else { :word }
       is_sheet_next = cue is :sheet
       at += 1
     } else if expects_sheet and is_grid_letters(token) and not reading.is_complete() {

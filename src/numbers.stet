@@ -7,6 +7,8 @@ import ./tokens { Token, is_glued, starts_clause }
 pub fn number_end(tokens: [Token], start: Size) -> Size {
   require start < tokens.size
   claim start < result <= tokens.size
+  claim every at in start + 1..result { continues_number(tokens, at) }
+  claim result == tokens.size or not continues_number(tokens, result)
 
   var end = start + 1
   while end < tokens.size and continues_number(tokens, end) { end += 1 }

@@ -71,3 +71,29 @@ test "one reference doesn't swallow the start of the next" {
 
 expect pieces_of("Melway 45 K12 20 sheep") == "Melway 45 K12 | 20 sheep"
 expect pieces_of("grid 123 456 400 sheep") == "grid 123 456 | 400 sheep"
+
+test "a latitude goes with its longitude, and not with the reference before it" {
+  expect pieces_of("map 4827 GR 000472 -35.6935, 149.2031")
+    == "map 4827 GR 000472 | 35.6935, 149.2031"
+  expect pieces_of("grid 12 34 37.8136, 144.9631") == "grid 12 34 | 37.8136, 144.9631"
+}
+
+test "a six-figure reference takes nothing more but a northing" {
+  expect pieces_of("grid 123456 345678 5812345") == "grid 123456 | 345678 5812345"
+  expect pieces_of("grid 123456 40000 litres") == "grid 123456 | 40000 litres"
+  expect pieces_of("grid 345678 5812345") == "grid 345678 5812345"
+}
+
+expect pieces_of("804 917 long grass") == "804 917 | long grass"
+
+expect pieces_of("lat -37.475 long 142.400 330567 5297375")
+  == "lat -37.475 long 142.400 | 330567 5297375"
+
+test "the seconds of a longitude aren't taken for a zone" {
+  expect pieces_of(`36° S, 144° 37' 49" E 45891 301642 5715034`).ends_with("301642 5715034")
+}
+
+test "a short reference doesn't take half of a later one" {
+  expect pieces_of("grid 6714 37.9° 458 910") == "grid 6714 | 37.9 | 458 910"
+  expect pieces_of("grid 6714 12345 345678 5812345").ends_with("345678 5812345")
+}

@@ -2,6 +2,7 @@
 import ./alphabet { Alphabet }
 import ./brigade { LocalWord }
 import ./details { Detail, find_details, has_mentions, is_typed_at, merged }
+import ./map_references { is_decimal_position }
 import ./offers { Offer, offer_for, phrase_key, spelling }
 import ./pauses { Span, cut_into_pieces, is_good_piece, separates_numbers }
 import ./speech { Extra, Said, copied, say, to_text, typed }
@@ -38,6 +39,13 @@ pub fn Reading.of(message: Str, vocabulary: Vocabulary, accepted: [Text]) -> Rea
   // No piece ends inside one of the brigade's call signs.
   claim every word in vocabulary.brigade.words {
     if word.kind is :call_sign { is_never_split(word, result.tokens, result.pieces) }
+  }
+
+  // Nor does one end between a latitude and its longitude, whatever is around them.
+  claim every start in 0..result.tokens.size {
+    if is_decimal_position(result.tokens, start) {
+      every piece in result.pieces { not start < piece.span.end < start + 4 }
+    }
   }
 
   claim every risk in result.risks {
