@@ -4,7 +4,7 @@ import ./english
 import ./map_references {
   degrees_end, is_announced, is_decimal_position, reference_end, usual_figures,
 }
-import ./numbers { number_end }
+import ./numbers { are_unbroken, is_break, number_end }
 import ./tokens { Token, can_continue_name, is_glued, starts_clause }
 
 // `bracketed` is whatever the writer put in [square brackets], and `name` is one that isn't listed.
@@ -41,6 +41,25 @@ pub spec fn has_positions(details: [Detail], tokens: [Token]) -> Bool {
   }
 }
 
+// Whether the writer put all of it in square brackets, or it's one of the brigade's names.
+pub spec fn is_certain(detail: Detail, tokens: [Token], words: [LocalWord]) -> Bool {
+  is_in_brackets(detail, tokens) or any word in words { is_mention(detail, tokens, word) }
+}
+
+spec fn is_in_brackets(detail: Detail, tokens: [Token]) -> Bool {
+  detail.start < detail.end <= tokens.size
+    and tokens[detail.start].before.has('[')
+    and tokens[detail.end - 1].after.has(']')
+}
+
+spec fn is_mention(detail: Detail, tokens: [Token], word: LocalWord) -> Bool {
+  is_typed_at(tokens, detail.start, word) and detail.end == detail.start + word.tokens.size
+}
+
+spec fn have_no_breaks(details: [Detail], tokens: [Token]) -> Bool {
+  every detail in details { are_unbroken(tokens, detail.start, detail.end) }
+}
+
 // Details may overlap. In "Mount Bell 1", a road mustn't hide the call sign "Bell 1".
 pub fn find_details(tokens: [Token], words: [LocalWord]) -> List<Detail> {
   claim every word in words {
@@ -48,6 +67,9 @@ pub fn find_details(tokens: [Token], words: [LocalWord]) -> List<Detail> {
   }
 
   claim has_positions(result, tokens)
+  claim every detail in result {
+    is_certain(detail, tokens, words) or are_unbroken(tokens, detail.start, detail.end)
+  }
 
   listed = listed_names(tokens, words)
   similar = words.filter(word => word.kind is :call_sign).flat_map(word => variants(tokens, word))
@@ -72,6 +94,10 @@ pub fn merged(details: [Detail]) -> List<Detail> {
 fn listed_names(tokens: [Token], words: [LocalWord]) -> List<Detail> {
   claim every word in words {
     if word.kind is :call_sign { has_mentions(result, tokens, word) }
+  }
+
+  claim every detail in result {
+    any word in words { is_mention(detail, tokens, word) }
   }
 
   var found = List<Detail>()
@@ -114,6 +140,7 @@ pub fn is_typed_at(tokens: [Token], start: Size, word: LocalWord) -> Bool {
 
 fn mentions(tokens: [Token], word: LocalWord, kind: Kind) -> List<Detail> {
   claim has_mentions(result, tokens, word)
+  claim every detail in result { is_mention(detail, tokens, word) }
 
   var found = List<Detail>()
   for start in 0..tokens.size {
@@ -128,6 +155,8 @@ fn mentions(tokens: [Token], word: LocalWord, kind: Kind) -> List<Detail> {
 // Finds a call sign where it's shortened or has another number, so that listing "Wattle Flat
 // Tanker 1" also protects "Tanker 7".
 fn variants(tokens: [Token], call_sign: LocalWord) -> List<Detail> {
+  claim have_no_breaks(result, tokens)
+
   var found = List<Detail>()
   for first, listed in call_sign.tokens {
     if listed.is_number() { continue }
@@ -144,8 +173,13 @@ fn variants(tokens: [Token], call_sign: LocalWord) -> List<Detail> {
 
 // Follows the pattern as far as it matches, which has to be past a number.
 fn variant_end(tokens: [Token], start: Size, pattern: [Token]) -> Size? {
+  claim if result is some(end) { are_unbroken(tokens, start, end) }
+
   var at = start + 1, index = 1, has_number = false
   while at < tokens.size and index < pattern.size and can_continue_name(tokens, at) {
+    invariant are_unbroken(tokens, start, at)
+
+    if is_break(tokens, at) { break }
     if pattern[index].is_number() and could_replace(tokens[at], pattern[index]) {
       (at, index, has_number) = (number_end(tokens, at), number_end(pattern, index), true)
     } else if tokens[at].key == pattern[index].key {
@@ -166,7 +200,7 @@ fn could_replace(typed: Token, listed: Token) -> Bool {
 }
 
 fn references(tokens: [Token], listed: [Detail]) -> List<Detail> {
-  claim has_positions(result, tokens)
+  claim has_positions(result, tokens) and have_no_breaks(result, tokens)
 
   var found = List<Detail>(), announced_until = 0
   for start, token in tokens {
@@ -193,6 +227,8 @@ fn references(tokens: [Token], listed: [Detail]) -> List<Detail> {
 }
 
 fn bracketed(tokens: [Token]) -> List<Detail> {
+  claim every detail in result { is_in_brackets(detail, tokens) }
+
   var found = List<Detail>(), opened: Size? = none
   for at, token in tokens {
     if token.before.has('[') { opened = at }
@@ -206,6 +242,8 @@ fn bracketed(tokens: [Token]) -> List<Detail> {
 
 // Finds the numbers and the unlisted names among the tokens that aren't in a known detail.
 fn other_details(tokens: [Token], known: [Detail], words: [LocalWord]) -> List<Detail> {
+  claim have_no_breaks(result, tokens)
+
   var is_free = List.filled(tokens.size, true)
   for detail in known {
     for at in detail.start..detail.end { is_free[at] = false }
@@ -230,6 +268,8 @@ fn other_details(tokens: [Token], known: [Detail], words: [LocalWord]) -> List<D
 
 // A number keeps the word that it counts, as in "4000 litres" or "3 crew".
 fn amount_end(tokens: [Token], is_free: [Bool], start: Size) -> Size {
+  claim are_unbroken(tokens, start, result)
+
   end = number_end(tokens, start)
   next = tokens.get(end) else return end
   is_counted = is_free[end]
@@ -248,6 +288,8 @@ fn amount_end(tokens: [Token], is_free: [Bool], start: Size) -> Size {
 }
 
 fn name_end(tokens: [Token], is_free: [Bool], start: Size, words: [LocalWord]) -> Size? {
+  claim if result is some(end) { are_unbroken(tokens, start, end) }
+
   var end = start
   while end < min(tokens.size, start + most_words_in_name)
       and is_free[end]

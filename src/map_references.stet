@@ -1,8 +1,8 @@
 // Recognizes map references. Where figures could be one reference or two numbers, they're taken as
 // a reference, since a pause inside one does more harm.
 import ./english
-import ./numbers { number_end }
-import ./tokens { Token, can_continue_name, starts_clause }
+import ./numbers { are_unbroken, is_break, number_end }
+import ./tokens { Token, can_continue_name, is_glued, starts_clause }
 
 // What a word says will come next: the number of a page or a zone, a position, or the second half
 // of a position.
@@ -24,6 +24,7 @@ const most_figures = 10
 // Returns the position after the map reference that starts at `start`, if one does.
 pub fn reference_end(tokens: [Token], start: Size) -> Size? {
   require start < tokens.size
+  claim if result is some(end) { are_unbroken(tokens, start, end) }
 
   if degrees_end(tokens, start) is some(end) { return end }
   if is_announced(tokens, start) { return read(tokens, start, expects_sheet: true).end }
@@ -49,12 +50,21 @@ pub spec fn is_decimal_position(tokens: [Token], start: Int) -> Bool {
 pub fn degrees_end(tokens: [Token], start: Size) -> Size? {
   require start < tokens.size
   claim if is_decimal_position(tokens, start) { result is some(end) and end >= start + 4 }
+  claim if result is some(end) { are_unbroken(tokens, start, end) }
 
   spec is_decimal = is_decimal_position(tokens, start)
   prove if is_decimal { is_latitude(tokens, start) }
   if not is_latitude(tokens, start) { return none }
   middle = angle_end(tokens, start)
-  prove if is_decimal { middle == start + 2 }
+
+  // The latitude is its first two tokens. These steps keep the proof quick.
+  prove if is_decimal { middle == start + 2 } by {
+    prove is_glued(tokens, start + 1) and not is_glued(tokens, start + 2)
+    prove not is_minutes_or_seconds(tokens, start + 2)
+    prove not is_compass_letter(tokens[start + 2])
+    prove number_end(tokens, start) == start + 2
+  }
+
   prove if is_decimal { can_cross(tokens, middle) }
   prove if is_decimal { is_longitude(tokens, middle) }
   if middle == tokens.size or not can_cross(tokens, middle) or not is_longitude(tokens, middle) {
@@ -158,8 +168,17 @@ fn group_at(tokens: [Token], start: Size) -> Group {
 }
 
 fn figures_end(tokens: [Token], start: Size) -> Size {
+  require start < tokens.size
+  claim start < result <= tokens.size and are_unbroken(tokens, start, result)
+  claim if tokens[start].is_digits() and number_end(tokens, start) returns first {
+    result == first or first < result and is_minutes_or_seconds(tokens, first)
+  }
+
   var end = if tokens[start].is_digits() { number_end(tokens, start) } else { start + 1 }
-  while end < tokens.size and is_minutes_or_seconds(tokens, end) { end = number_end(tokens, end) }
+  while end < tokens.size and is_minutes_or_seconds(tokens, end) and not is_break(tokens, end) {
+    end = number_end(tokens, end)
+  }
+
   end
 }
 
@@ -218,8 +237,13 @@ fn Reading.takes(self, next: Group, lead: Lead) -> Bool {
 type Lead = word | second_half | sheet(figures: Size) | letter | letters
 
 fn read(tokens: [Token], start: Size, expects_sheet: Bool) -> Reading {
+  claim if result.end is some(end) { are_unbroken(tokens, start, end) }
+
   var reading = Reading {}, lead = Lead.word, is_sheet_next = expects_sheet, at = start
   while at < tokens.size and (at == start or can_cross(tokens, at)) {
+    invariant are_unbroken(tokens, start, at)
+    invariant if reading.end is some(end) { end <= at }
+
     token = tokens[at]
     if token.figure_count() > 0 {
       group = group_at(tokens, at)
@@ -263,6 +287,7 @@ fn read(tokens: [Token], start: Size, expects_sheet: Bool) -> Reading {
 
 // A reference goes on after a comma or a colon, but not into the next sentence.
 fn can_cross(tokens: [Token], at: Size) -> Bool {
+  if is_break(tokens, at) { return false }
   can_continue_name(tokens, at) or tokens[at].before.bytes.any(byte => byte is ',' | ':')
 }
 

@@ -2,6 +2,36 @@
 import ./english
 import ./tokens { Token, is_glued, starts_clause }
 
+// Whether a time such as 14:30 starts here.
+pub fn is_time(tokens: [Token], at: Size) -> Bool {
+  [hours, minutes, ..] = tokens[at..] else return false
+  minutes.before == ":"
+    and hours.text.size <= 2
+    and hours.text.to_int() is some(0..=24)
+    and minutes.text.size == 2
+    and minutes.text.to_int() is some(0..=59)
+}
+
+// Whether the way that it's typed shows that one number ends and another starts at `at`. There's a
+// square bracket between them, or one is a time. No guess at a detail may go across that.
+pub fn is_break(tokens: [Token], at: Size) -> Bool {
+  require 0 < at < tokens.size
+
+  token = tokens[at]
+  (token.before.has('[')
+      or token.before.has(']')
+      or token.is_digits() and (is_time(tokens, at) or at >= 2 and is_time(tokens, at - 2)))
+    and tokens[at - 1].is_number()
+    and token.is_number()
+    and not is_glued(tokens, at)
+}
+
+pub spec fn are_unbroken(tokens: [Token], start: Int, end: Int) -> Bool {
+  every at in 1..tokens.size {
+    if start < at < end { not is_break(tokens, at) }
+  }
+}
+
 // Returns the position after the number that starts at `start`, such as "4,000", "2.5" or "twenty
 // five".
 pub fn number_end(tokens: [Token], start: Size) -> Size {
@@ -9,6 +39,7 @@ pub fn number_end(tokens: [Token], start: Size) -> Size {
   claim start < result <= tokens.size
   claim every at in start + 1..result { continues_number(tokens, at) }
   claim result == tokens.size or not continues_number(tokens, result)
+  claim are_unbroken(tokens, start, result)
 
   var end = start + 1
   while end < tokens.size and continues_number(tokens, end) { end += 1 }
@@ -18,7 +49,7 @@ pub fn number_end(tokens: [Token], start: Size) -> Size {
 fn continues_number(tokens: [Token], at: Size) -> Bool {
   previous = tokens[at - 1]
   token = tokens[at]
-  if starts_clause(tokens, at) { return false }
+  if starts_clause(tokens, at) or is_break(tokens, at) { return false }
   if token.is_digits() { return previous.is_digits() and is_glued(tokens, at) }
   if is_scale(token) { return true }
   if previous.is_digits() { return false }

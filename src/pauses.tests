@@ -97,3 +97,18 @@ test "a short reference doesn't take half of a later one" {
   expect pieces_of("grid 6714 37.9° 458 910") == "grid 6714 | 37.9 | 458 910"
   expect pieces_of("grid 6714 12345 345678 5812345").ends_with("345678 5812345")
 }
+
+test "a time is never part of the number beside it" {
+  expect pieces_of("at 123 456 9:15") == "at | 123 456 | 9:15"
+  expect pieces_of("grid 1234 14:30") == "grid 1234 | 14:30"
+  expect pieces_of("14:30 123 456") == "14:30 | 123 456"
+  expect pieces_of("10:15 10:45") == "10:15 | 10:45"
+  expect pieces_of("map at 14:30 400 sheep") == "map at 14:30 | 400 sheep"
+}
+
+test "a square bracket between two numbers keeps them apart" {
+  expect pieces_of("[post 578] 123 456") == "post 578 | 123 456"
+  expect pieces_of("123 456 [578 post]") == "123 456 | 578 post"
+  expect pieces_of("Tanker seven [two mile peg]") == "Tanker seven | two mile peg"
+  expect pieces_of("meet at grid [123 456]") == "meet at | grid [123 456"
+}

@@ -1,8 +1,9 @@
 // The spoken version of one message.
 import ./alphabet { Alphabet }
 import ./brigade { LocalWord }
-import ./details { Detail, find_details, has_mentions, is_typed_at, merged }
+import ./details { Detail, find_details, has_mentions, is_certain, is_typed_at, merged }
 import ./map_references { is_decimal_position }
+import ./numbers { is_break }
 import ./offers { Offer, offer_for, phrase_key, spelling }
 import ./pauses { Span, cut_into_pieces, is_good_piece, separates_numbers }
 import ./speech { Extra, Said, copied, say, to_text, typed }
@@ -45,6 +46,18 @@ pub fn Reading.of(message: Str, vocabulary: Vocabulary, accepted: [Text]) -> Rea
   claim every start in 0..result.tokens.size {
     if is_decimal_position(result.tokens, start) {
       every piece in result.pieces { not start < piece.span.end < start + 4 }
+    }
+  }
+
+  // However the details were guessed, a time or a square bracket between two numbers brings a
+  // pause, unless both are inside brackets or are part of one listed name.
+  claim every piece in result.pieces {
+    every at in piece.span.start + 1..piece.span.end {
+      if is_break(result.tokens, at) {
+        any detail in result.details {
+          detail.is_split_at(at) and is_certain(detail, result.tokens, vocabulary.brigade.words)
+        }
+      }
     }
   }
 

@@ -4,6 +4,7 @@ import ./alphabet { Alphabet }
 import ./details { Detail }
 import ./english { Digit }
 import ./map_references { is_grid_letters }
+import ./numbers { is_time }
 import ./tokens { Token, is_glued }
 
 pub type Said =
@@ -144,16 +145,6 @@ fn split_signs(tokens: [Token], at: Size) -> (Str, Str) {
   if signs is ",-" | ":-" | "=-" { return (signs[..1], signs[1..]) }
   (closing, opening) = unicode.split_suffix_where(signs, sign => not sign.is_space())
   if closing.is_empty() { (signs, "") } else { (closing, opening) }
-}
-
-// Whether a time such as 14:30 starts here.
-fn is_time(tokens: [Token], at: Size) -> Bool {
-  [hours, minutes, ..] = tokens[at..] else return false
-  hours.after == ":"
-    and hours.text.size <= 2
-    and hours.text.to_int() is some(0..=24)
-    and minutes.text.size == 2
-    and minutes.text.to_int() is some(0..=59)
 }
 
 table name_of(sign: Char) -> Text? {
