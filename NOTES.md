@@ -20,6 +20,7 @@
 - "To", "for" and other words that sound like digits are kept apart from the number before them.
 - After a six-figure reference that has a word such as "grid" before it, another number is separate, unless it's long enough to be a northing. After a shorter one, a bare one, or one typed in ones or twos, it may be taken as more of the reference, and a full stop prevents that.
 - A time is never part of the number or reference beside it, and a square bracket between two numbers separates them.
+- In `Pumper five two crew`, the call sign has the longest number that's listed for it. If none is listed, or the clause ends there, as in `Pumper five two, go`, it has all of the digits.
 - Roads with like names are compared whatever their type, so Bell Road draws a warning about Bell Street.
 - Only the words that differ are spelled. If those are just a number or a road's type, the offer is to say it twice.
 - A spelling comes in groups of at most six letters, but a word of a call sign is spelled in one go.

@@ -72,7 +72,8 @@ pub fn find_details(tokens: [Token], words: [LocalWord]) -> List<Detail> {
   }
 
   listed = listed_names(tokens, words)
-  similar = words.filter(word => word.kind is :call_sign).flat_map(word => variants(tokens, word))
+  call_signs = words.filter(word => word.kind is :call_sign)
+  similar = call_signs.flat_map(word => variants(tokens, word, call_signs))
   known = listed + similar + references(tokens, listed) + bracketed(tokens)
   known + other_details(tokens, known, words)
 }
@@ -154,7 +155,7 @@ fn mentions(tokens: [Token], word: LocalWord, kind: Kind) -> List<Detail> {
 
 // Finds a call sign where it's shortened or has another number, so that listing "Wattle Flat
 // Tanker 1" also protects "Tanker 7".
-fn variants(tokens: [Token], call_sign: LocalWord) -> List<Detail> {
+fn variants(tokens: [Token], call_sign: LocalWord, call_signs: [LocalWord]) -> List<Detail> {
   claim have_no_breaks(result, tokens)
 
   var found = List<Detail>()
@@ -162,7 +163,7 @@ fn variants(tokens: [Token], call_sign: LocalWord) -> List<Detail> {
     if listed.is_number() { continue }
     for start, token in tokens {
       if token.key == listed.key
-          and variant_end(tokens, start, call_sign.tokens[first..]) is some(end) {
+          and variant_end(tokens, start, call_sign.tokens[first..], call_signs) is some(end) {
         found.push(Detail { kind: :call_sign, start, end })
       }
     }
@@ -172,7 +173,7 @@ fn variants(tokens: [Token], call_sign: LocalWord) -> List<Detail> {
 }
 
 // Follows the pattern as far as it matches, which has to be past a number.
-fn variant_end(tokens: [Token], start: Size, pattern: [Token]) -> Size? {
+fn variant_end(tokens: [Token], start: Size, pattern: [Token], call_signs: [LocalWord]) -> Size? {
   claim if result is some(end) { are_unbroken(tokens, start, end) }
 
   var at = start + 1, index = 1, has_number = false
@@ -181,7 +182,9 @@ fn variant_end(tokens: [Token], start: Size, pattern: [Token]) -> Size? {
 
     if is_break(tokens, at) { break }
     if pattern[index].is_number() and could_replace(tokens[at], pattern[index]) {
-      (at, index, has_number) = (number_end(tokens, at), number_end(pattern, index), true)
+      index = number_end(pattern, index)
+      at = call_number_end(tokens, at, pattern[index..], call_signs)
+      has_number = true
     } else if tokens[at].key == pattern[index].key {
       (at, index) = (at + 1, index + 1)
     } else if not has_number and tokens[at].key is "no" | "number" {
@@ -193,6 +196,38 @@ fn variant_end(tokens: [Token], start: Size, pattern: [Token]) -> Size? {
 
   if has_number { at } else { none }
 }
+
+// Returns where a call sign's number ends. `rest` is what's listed after that.
+//
+// Digits that are typed as words have nothing between them to show this. So in "Pumper five two
+// crew" it's the longest number that's listed, but "Pumper five two, go" is for Pumper 52.
+fn call_number_end(tokens: [Token], start: Size, rest: [Token], call_signs: [LocalWord]) -> Size {
+  require 0 < start < tokens.size
+  claim start < result <= tokens.size and are_unbroken(tokens, start, result)
+
+  end = number_end(tokens, start)
+  if end == start + 1 or end == tokens.size or starts_clause(tokens, end) { return end }
+  if rest.first()?.key == tokens[end].key { return end }
+  if tokens[start..end].any(token => token.is_digits() or token.figure_count() == 0) { return end }
+  for shorter in reverse start + 1..=end {
+    if call_signs.any(listed => is_numbered(listed, tokens[start - 1], tokens[start..shorter])) {
+      return shorter
+    }
+  }
+
+  end
+}
+
+// Whether that number follows that word in the call sign.
+fn is_numbered(call_sign: LocalWord, word: Token, number: [Token]) -> Bool {
+  listed = call_sign.tokens
+  any at in 1..listed.size {
+    listed[at - 1].key == word.key
+      and figures_of(listed[at..number_end(listed, at)]) == figures_of(number)
+  }
+}
+
+fn figures_of(number: [Token]) -> Text { number.map(token => token.key).join("") }
 
 // "Give the tanker 4000 litres" has no call sign in it.
 fn could_replace(typed: Token, listed: Token) -> Bool {
@@ -271,10 +306,17 @@ fn amount_end(tokens: [Token], is_free: [Bool], start: Size) -> Size {
   claim are_unbroken(tokens, start, result)
 
   end = number_end(tokens, start)
+
+  // The five in "two Five Mile Road" is spoken for.
+  for at in start + 1..end {
+    if not is_free[at] and not is_glued(tokens, at) { return at }
+  }
+
   next = tokens.get(end) else return end
   is_counted = is_free[end]
     and not starts_clause(tokens, end)
     and not next.is_number()
+    and not next.starts_with_digit()
     and not english.sounds_like_digit(next.key)
     and (is_glued(tokens, end)
       or english.is_unit(next.key)

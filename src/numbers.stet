@@ -59,13 +59,20 @@ fn continues_number(tokens: [Token], at: Size) -> Bool {
     return is_scale(previous) and next is some(more) and more.is_number() and not more.is_digits()
   }
 
+  // "Two hundred three hundred" is two numbers.
+  if is_scale(previous) and next?.key == previous.key { return false }
   if is_scale(previous) or previous.key == "and" { return token.is_number() }
   if token.figure_count() == 0 { return false }
-  if english.number_rank(previous.key) is some(:tens) { return true }
+  if is_tens(previous) { return true }
+
+  // "Twenty five" has no room for another digit.
+  if at >= 2 and is_tens(tokens[at - 2]) and not starts_clause(tokens, at - 1) { return false }
 
   // "One two three" is one number, but "two four thousand" is two.
   previous.figure_count() > 0 and not (next is some(word) and is_scale(word))
 }
+
+fn is_tens(token: Token) -> Bool { english.number_rank(token.key) is some(:tens) }
 
 fn is_scale(token: Token) -> Bool { english.number_rank(token.key) is some(:scale) }
 
@@ -73,7 +80,7 @@ fn is_scale(token: Token) -> Bool { english.number_rank(token.key) is some(:scal
 // are safe, since the reader says "figures" before them.
 pub fn could_run_together(first: Token, second: Token) -> Bool {
   if first.is_number() {
-    return second.is_number() or english.sounds_like_digit(second.key)
+    return second.is_number() or second.starts_with_digit() or english.sounds_like_digit(second.key)
   }
 
   english.sounds_like_digit(first.key) and second.is_number() and not second.is_digits()

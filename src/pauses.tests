@@ -3,9 +3,9 @@ import ./details { find_details }
 import ./samples { Part, message_of, wattle_flat }
 import ./tokens { as_typed, tokenize }
 
-fn pieces_of(message: Str) -> Text {
+fn pieces_of(message: Str, words: [LocalWord] = wattle_flat().words) -> Text {
   found = tokenize(message)
-  pieces = cut_into_pieces(found, find_details(found, wattle_flat().words), [])
+  pieces = cut_into_pieces(found, find_details(found, words), [])
   pieces.map(piece => as_typed(found[piece.start..piece.end])).join(" | ")
 }
 
@@ -112,3 +112,26 @@ test "a square bracket between two numbers keeps them apart" {
   expect pieces_of("Tanker seven [two mile peg]") == "Tanker seven | two mile peg"
   expect pieces_of("meet at grid [123 456]") == "meet at | grid [123 456"
 }
+
+test "a listed call sign doesn't take the number after it, even in words" {
+  expect pieces_of("Pumper five two crew") == "Pumper five | two crew"
+  expect pieces_of("Tanker two two crew") == "Tanker two | two crew"
+  expect pieces_of("Tanker one two three crew") == "Tanker one two | three crew"
+}
+
+test "a call sign's own number stays whole when it's typed in words" {
+  expect pieces_of("Tanker one two go") == "Tanker one two go"
+  expect pieces_of("Tanker seven two go") == "Tanker seven two go"
+  expect pieces_of("Pumper five two, go") == "Pumper five two | go"
+  expect pieces_of("Car one two Alpha go") == "Car one two Alpha go"
+}
+
+test "a number in words doesn't take the next one" {
+  expect pieces_of("twenty five two crew") == "twenty five | two crew"
+  expect pieces_of("two hundred three hundred") == "two hundred | three hundred"
+  expect pieces_of("two thousand three hundred") == "two thousand three hundred"
+  expect pieces_of("two Five Mile Road", brigade.parse("[roads]\nFive Mile Road").words)
+    == "two | Five Mile Road"
+}
+
+expect pieces_of("4 21st Street") == "4 | 21st Street"

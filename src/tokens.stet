@@ -115,6 +115,9 @@ fn are_digits(text: Str) -> Bool {
 
 pub fn Token.is_digits(self) -> Bool { are_digits(@text) }
 
+// This is also true of an ordinal, such as 21st.
+pub fn Token.starts_with_digit(self) -> Bool { @text.get(0) is some('0'..='9') }
+
 // Returns how many figures it stands for: 3 for "123", 1 for "five" and 0 for any other word.
 pub fn Token.figure_count(self) -> Size {
   if are_digits(@key) { @key.size } else { 0 }
