@@ -19,6 +19,7 @@
 - A comma or a full stop brings a pause, unless it's inside a detail or follows an abbreviation in a name.
 - "To", "for" and other words that sound like digits are kept apart from the number before them.
 - After a six-figure reference that has a word such as "grid" before it, another number is separate, unless it's long enough to be a northing. After a shorter one, a bare one, or one typed in ones or twos, it may be taken as more of the reference, and a full stop prevents that.
+- Where two numbers have to share a piece, as a sheet's number and its reference do, "figures" is said between them. Groups of the same length in one reference, an easting and its northing, and a latitude and its longitude have nothing between them.
 - A time is never part of the number or reference beside it, and a square bracket between two numbers separates them.
 - In `Pumper five two crew`, the call sign has the longest number that's listed for it. If none is listed, or the clause ends there, as in `Pumper five two, go`, it has all of the digits.
 - Roads with like names are compared whatever their type, so Bell Road draws a warning about Bell Street.

@@ -46,11 +46,20 @@ table Form         | pattern: Str                    | is_unbreakable: Bool {
 
 data Written { form: Form, text: Text }
 
+// "12345 67890", "grid 1234 5678" and "grid 1234 5 6" are references in their own right. A writer
+// who means separate numbers has to put a full stop between them.
+fn ends_in_one_reference(forms: [Form]) -> Bool {
+  match forms {
+    [.., :large, :large] | [.., :short_grid, :long_bare_grid] => true
+    [.., :short_grid, :digit, :digit | :worded_count] => true
+    else => false
+  }
+}
+
 fn write(forms: [Form], edit rng: random.Rng) -> List<Written> {
   var parts = List<Written>()
-  for form in forms {
-    // "Grid 1234" and "5678" would just be a long grid reference, so a writer has to punctuate.
-    if edit parts.last() is some(last) and last.form is :short_grid and form is :long_bare_grid {
+  for at, form in forms {
+    if edit parts.last() is some(last) and ends_in_one_reference(forms[..=at]) {
       last.text.push('.')
     }
 
@@ -79,6 +88,32 @@ fn expect_clear(parts: [Written], local: Vocabulary) {
   }
 
   expect split == []
+
+  // Each digit is one word in the script, so a listener can count up to where a part ends.
+  var joined = List<Text>(), digit_count = 0
+  run_on = digits_said_in_a_row(reading.lines(local.brigade.alphabet))
+  for at, part in parts {
+    if at > 0 and run_on.has(digit_count) { joined.push("{part.text} in {message}") }
+    digit_count += tokenize(part.text).sum(token => token.figure_count())
+  }
+
+  expect joined == []
+}
+
+// Returns the position of each digit that follows another with no pause or word between them.
+fn digits_said_in_a_row(lines: [Text]) -> List<Int> {
+  var positions = List<Int>(), digit_count = 0
+  for line in lines {
+    var is_after_digit = false
+    for word in tokenize(line) {
+      is_digit = word.figure_count() > 0
+      if is_digit and is_after_digit { positions.push(digit_count) }
+      if is_digit { digit_count += 1 }
+      is_after_digit = is_digit
+    }
+  }
+
+  positions
 }
 
 fn call_signs() -> Vocabulary {

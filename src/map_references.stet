@@ -222,7 +222,7 @@ fn Reading.takes(self, next: Group, lead: Lead) -> Bool {
 
   // A mistyped reference, such as "grid 123 45", stays together too.
   if not last.pairs_with(next) {
-    could_be_minutes = last.figures <= 3  // as in "lat 37 48.81"
+    could_be_minutes = last.figures is 2 | 3 and next.is_latitude  // as in "lat 37 48.81"
     could_be_unfinished = last.is_plain
       and (next.is_plain or could_be_minutes)
       and not @is_complete()

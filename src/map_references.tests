@@ -45,6 +45,7 @@ const references: List<Text> = [
   "37.8136, 144.9631",
   "37.8 S, 144.9 E",
   "lat -37.81 long 144.96",
+  "lat 37 48.81 long 144 57.78",
   `37°48'49"S 144°57'47"E`,
   `37° 48' 49" S, 144° 57' 47" E`,
   "grid 12 34 56",

@@ -85,3 +85,15 @@ pub fn could_run_together(first: Token, second: Token) -> Bool {
 
   english.sounds_like_digit(first.key) and second.is_number() and not second.is_digits()
 }
+
+// Whether these neighbours are figures that can't be the two halves of a position. Halves have the
+// same length, except for an easting and a northing in metres, or a latitude and a longitude.
+pub fn are_unmatched(first: Token, second: Token) -> Bool {
+  (left, right) = (first.figure_count(), second.figure_count())
+  left > 0
+    and right > 0
+    and left != right
+    and second.before.trim() is "" | ","
+    and not (left == 6 and right == 7)
+    and not (first.before == "." and right == 3)
+}

@@ -93,7 +93,8 @@ test "the seconds of a longitude aren't taken for a zone" {
   expect pieces_of(`36° S, 144° 37' 49" E 45891 301642 5715034`).ends_with("301642 5715034")
 }
 
-test "a short reference doesn't take half of a later one" {
+test "a short reference doesn't take what can't be part of it" {
+  expect pieces_of("grid 6714 7 9,458") == "grid 6714 7 | 9,458"
   expect pieces_of("grid 6714 37.9° 458 910") == "grid 6714 | 37.9 | 458 910"
   expect pieces_of("grid 6714 12345 345678 5812345").ends_with("345678 5812345")
 }

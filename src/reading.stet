@@ -3,11 +3,13 @@ import ./alphabet { Alphabet }
 import ./brigade { LocalWord }
 import ./details { Detail, find_details, has_mentions, is_certain, is_typed_at, merged }
 import ./map_references { is_decimal_position }
-import ./numbers { is_break }
+import ./numbers { are_unmatched, is_break }
 import ./offers { Offer, offer_for, phrase_key, spelling }
 import ./pauses { Span, cut_into_pieces, is_good_piece, separates_numbers }
-import ./speech { Extra, Said, copied, say, to_text, typed }
-import ./tokens { Token, make_up, starts_clause, tokenize }
+import ./speech {
+  Extra, Said, copied, copied_apart, is_introduced, say, to_text, typed, typed_apart,
+}
+import ./tokens { Token, is_glued, make_up, starts_clause, tokenize }
 import ./vocabulary { Vocabulary }
 import ./warnings { Warning, find_warnings, names_rivals }
 
@@ -61,6 +63,15 @@ pub fn Reading.of(message: Str, vocabulary: Vocabulary, accepted: [Text]) -> Rea
     }
   }
 
+  // Where two numbers share a piece, "figures" or "time" is said between them.
+  claim every piece in result.pieces {
+    every at in piece.span.start + 1..piece.span.end {
+      if is_between_numbers(result.tokens, result.details, at) {
+        is_introduced(result.tokens, result.details, at)
+      }
+    }
+  }
+
   claim every risk in result.risks {
     names_rivals(risk.warning, result.tokens, vocabulary.brigade.words)
   }
@@ -83,6 +94,15 @@ pub fn Reading.of(message: Str, vocabulary: Vocabulary, accepted: [Text]) -> Rea
   Reading { tokens, details, risks, pieces }
 }
 
+// Whether there are two numbers here, going by their lengths or by a detail's edge between them.
+spec fn is_between_numbers(tokens: [Token], details: [Detail], at: Size) -> Bool {
+  if not 0 < at < tokens.size or is_glued(tokens, at) { return false }
+  if are_unmatched(tokens[at - 1], tokens[at]) { return true }
+  tokens[at - 1].is_number() and tokens[at].is_number() and any detail in details {
+    detail.start == at or detail.end == at and tokens[at].is_digits()
+  }
+}
+
 spec fn is_never_split(word: LocalWord, tokens: [Token], pieces: [Piece]) -> Bool {
   every start in 0..tokens.size {
     if is_typed_at(tokens, start, word) {
@@ -99,6 +119,7 @@ proof fn mentions_stay_whole(word: LocalWord, tokens: [Token], details: [Detail]
 spec fn is_sound(piece: Piece, tokens: [Token], details: [Detail]) -> Bool {
   is_good_piece(tokens, details, piece.span)
     and copied(piece.said) == typed(tokens[piece.span.start..piece.span.end])
+    and copied_apart(piece.said) == typed_apart(tokens, details, piece.span.start, piece.span.end)
 }
 
 fn lay_out(

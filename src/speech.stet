@@ -4,18 +4,20 @@ import ./alphabet { Alphabet }
 import ./details { Detail }
 import ./english { Digit }
 import ./map_references { is_grid_letters }
-import ./numbers { is_time }
+import ./numbers { are_unmatched, is_time }
 import ./tokens { Token, is_glued }
 
 pub type Said =
   | word(Text)  // said as it was typed
   | digit(Digit)
   | letters(Text)  // said with the spelling alphabet, as the K in K12 is
+  | figures        // said before a number
+  | time           // said instead of that before a time
   | extra(Extra)
 
 // What's said or shown besides the message's own letters and digits.
 pub type Extra =
-  | cue(Text)      // a word such as "figures" or "decimal"
+  | cue(Text)      // a word such as "decimal"
   | opening(Char)  // a sign that's shown before the next word
   | closing(Char)  // a sign that's shown after the last one
 
@@ -24,22 +26,64 @@ pub spec fn copied(words: [Said]) -> [u8] {
   words.flat_map(said => match said {
     :word(text) | :letters(text) => text.bytes
     :digit(digit) => [u8('0' + digit)]
-    :extra(_) => []
+    :figures | :time | :extra(_) => []
   })
 }
 
 pub spec fn typed(tokens: [Token]) -> [u8] { tokens.flat_map(token => token.text.bytes) }
 
+// The same, from a listener who leaves a space on hearing "figures" or "time".
+pub spec fn copied_apart(words: [Said]) -> [u8] {
+  words.flat_map(said => match said {
+    :word(text) | :letters(text) => text.bytes
+    :digit(digit) => [u8('0' + digit)]
+    :figures | :time => [u8(' ')]
+    :extra(_) => []
+  })
+}
+
+// The tokens from `start` up to `end`, with a space before each number that's introduced.
+pub spec fn typed_apart(tokens: [Token], details: [Detail], start: Int, end: Int) -> [u8] {
+  decreases end - start
+
+  if not 0 <= start < end <= tokens.size { return [] }
+  space: [u8] = if is_introduced(tokens, details, end - 1) { [' '] } else { [] }
+  typed_apart(tokens, details, start, end - 1) + space + tokens[end - 1].text.bytes
+}
+
+// Whether "figures" or "time" is said before the token at `at`. There can't be a pause in "map 6528
+// 123 456", or where details overlap, so there this is all that keeps the numbers apart.
+pub fn is_introduced(tokens: [Token], details: [Detail], at: Size) -> Bool {
+  require at < tokens.size
+
+  token = tokens[at]
+  if at > 0 and is_glued(tokens, at) { return false }
+  if not details.any(detail => detail.is_split_at(at)) { return token.is_digits() }
+  if at > 0 and are_unmatched(tokens[at - 1], token) { return true }
+
+  // Digits in words may just go on, as in "Tanker one two" where Tanker 1 is listed too.
+  at > 0
+    and tokens[at - 1].is_number()
+    and token.is_number()
+    and details.any(detail => detail.start == at or detail.end == at and token.is_digits())
+}
+
 // Returns what's said for the tokens from `start` up to `end`.
 pub fn say(tokens: [Token], details: [Detail], start: Size, end: Size) -> List<Said> {
   require start <= end <= tokens.size
   claim copied(result) == typed(tokens[start..end])
+  claim copied_apart(result) == typed_apart(tokens, details, start, end)
 
   var words = List<Said>()
   for at in start..end {
     invariant copied(words) == typed(tokens[start..at])
+    invariant copied_apart(words) == typed_apart(tokens, details, start, at)
 
-    words += extras(lead_in(tokens, details, at))
+    if is_introduced(tokens, details, at) {
+      words.push(if is_time(tokens, at) { :time } else { :figures })
+    }
+
+    words += extras(lead_in(tokens, at))
     words += say_token(tokens[at], is_code(tokens, details, at))
     words += extras(lead_out(tokens, at))
   }
@@ -48,14 +92,14 @@ pub fn say(tokens: [Token], details: [Detail], start: Size, end: Size) -> List<S
 }
 
 fn extras(list: [Extra]) -> List<Said> {
-  claim copied(result).is_empty()
+  claim copied(result).is_empty() and copied_apart(result).is_empty()
 
   list.map(extra => Said.extra(extra))
 }
 
 // Digits are said one at a time, since "fifteen" and "fifty" sound alike.
 fn say_token(token: Token, is_code: Bool) -> List<Said> {
-  claim copied(result) == token.text.bytes
+  claim copied(result) == token.text.bytes and copied_apart(result) == token.text.bytes
 
   if not token.is_digits() {
     return [if is_code { :letters(token.text) } else { :word(token.text) }]
@@ -75,16 +119,10 @@ fn is_code(tokens: [Token], details: [Detail], at: Size) -> Bool {
     and (is_in_reference or is_in_call_sign and (token.is_single_letter() or touches_digits))
 }
 
-fn lead_in(tokens: [Token], details: [Detail], at: Size) -> List<Extra> {
+fn lead_in(tokens: [Token], at: Size) -> List<Extra> {
   token = tokens[at]
   signs = if at == 0 { token.before[..] } else { split_signs(tokens, at).1 }
   var cues = List<Extra>()
-  if token.is_digits()
-      and (at == 0 or not is_glued(tokens, at))
-      and not details.any(detail => detail.is_split_at(at)) {
-    cues.push(:cue(if is_time(tokens, at) { "time" } else { "figures" }))
-  }
-
   for sign in signs.chars {
     if token.is_digits() and sign is '-' | '−' | '–' {
       cues.push(:cue("minus"))
@@ -174,6 +212,8 @@ pub fn to_text(words: [Said], alphabet: Alphabet) -> Text {
     needs_space = said is not :extra(:opening(_))
     text.add(match said {
       :word(word) | :extra(:cue(word)) => word
+      :figures => "figures"
+      :time => "time"
       :digit(digit) => alphabet.digit(digit)
       :letters(letters) => letters.char_list().map(letter => alphabet.word_for(letter)).join(" ")
       :extra(:opening(sign)) | :extra(:closing(sign)) => "{sign}"

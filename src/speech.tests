@@ -31,3 +31,17 @@ expect spoken(`go north-east (to the "hut") [now]`) == `go north east (to the "h
 expect spoken("stop\x1b\x07 now") == "stop now"
 expect spoken("40 km/h") == "figures four zero km per h"
 expect spoken("MGA 55H CU 12 45") == "MGA five five Hotel Charlie Uniform one two four five"
+
+test "where there can't be a pause, a word keeps the numbers apart" {
+  expect spoken("grid 1245 5") == "grid one two four five figures five"
+  expect spoken("map 6528 124 456") == "map six five two eight figures one two four four five six"
+  expect spoken("Tanker 100 124 456")
+    == "Tanker one zero zero figures one two four figures four five six"
+  expect spoken("804 917 400")
+    == "figures eight zero four figures nine one seven figures four zero zero"
+}
+
+test "nothing comes between the halves of a position" {
+  position = each("124 456", "345678 5812345", "-37.81, 144.96", `37° 48' S, 144° 57' E`)
+  expect spoken(position).count("figures") == 1
+}
