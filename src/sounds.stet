@@ -79,7 +79,8 @@ fn parse_rule(line: Str) -> Rule {
 
 // Takes one word in lower case. A letter outside the English alphabet has no sound.
 pub fn sounds_of(word: Str) -> List<Sound> {
-  letters = word.bytes
+  spelling = if word.strip_prefix("mc") is some(rest) { "mac{rest}" } else { Text(word) }
+  letters = spelling.bytes
   var sounds = List<Sound>(), at = 0
   while at < letters.size {
     if rules.first_where(rule => rule.fits(letters, at)) is some(rule) {
@@ -115,7 +116,8 @@ fn fits_before(pattern: [u8], letters: [u8]) -> Bool {
 
 fn fits_after(pattern: [u8], letters: [u8]) -> Bool {
   symbol = pattern.first() else return true
-  first = letters.first() else return symbol is '$' | 'C'
+  first = letters.first() else return symbol is '$' | '!' | 'C'
+  if symbol == '$' { return letters == "s".bytes }
   if symbol == 'M' {
     return not is_vowel_letter(first) and first != 'x' and is_lengthening(letters[1..])
   }
@@ -134,7 +136,7 @@ fn fits_symbol(symbol: u8, letter: u8) -> Bool {
 
 // As in "pine", "pines", "niner" and "pining".
 fn is_lengthening(ending: [u8]) -> Bool {
-  ending.utf8() is some("e" | "es" | "ed" | "er" | "ers" | "ey" | "ing" | "le")
+  ending.utf8() is some("e" | "es" | "ed" | "er" | "ers" | "ey" | "eys" | "ing" | "le" | "les")
 }
 
 fn is_vowel_letter(letter: u8) -> Bool { letter is 'a' | 'e' | 'i' | 'o' | 'u' | 'y' }

@@ -33,3 +33,12 @@ test "every letter but a silent one has a sound" {
 }
 
 test "any word can be sounded out" (word: Text) { expect sounds_of(word).size <= 2 * word.size }
+
+test "Mc and Mac are said alike, whatever follows" (rest: Text) {
+  expect sounds_of("mc{rest}") == sounds_of("mac{rest}")
+}
+
+test "a final s only adds its own sound" {
+  name = each("shore", "moore", "weir", "millar", "bailey", "riley", "hall", "kelly", "wattle")
+  expect heard("{name}s") == "{heard(name)} s"
+}

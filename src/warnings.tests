@@ -57,3 +57,42 @@ test "saying niner makes 5 and 9 safe" {
 test "the same word in two lists isn't a rival to itself" {
   expect warnings_for("call Control", "[call signs]\nControl\n[standard words]\ncontrol").is_empty()
 }
+
+// Each line has names that Australians say alike.
+const names_said_alike: Str = embed "names_said_alike.txt"
+
+test "roads that are said alike warn of each other, however they're spelled" {
+  var missed = List<Text>()
+  for line in names_said_alike.lines() {
+    names = line.words().list()
+    list = "[roads]\n" + names.map(name => "{name} Road").join("\n")
+    for typed in names {
+      warnings = warnings_for("go to {typed} Road", list).join("")
+      for other in names.filter(name => name != typed) {
+        if not warnings.contains("{other} Road (road)") { missed.push("{typed}/{other}") }
+      }
+    }
+  }
+
+  expect missed.join(" ") == ""
+}
+
+test "of those names, only the ones that are nearly alike warn of each other" {
+  names = names_said_alike.lines().filter_map(line => line.words().first())
+  local = Vocabulary.of(brigade.parse("[roads]\n" + names.map(name => "{name} Road").join("\n")))
+  var pairs = List<Text>()
+  for name in names {
+    found = tokenize("{name} Road")
+    for warning in find_warnings(found, find_details(found, local.brigade.words), local) {
+      for rival in warning.heard_as {
+        if name < rival.tokens[0].text { pairs.push("{name}/{rival.tokens[0].text}") }
+      }
+    }
+  }
+
+  expect pairs == [
+    "Stuart/Stuarts", "Pearce/Piers", "Pearces/Pearson", "Howes/Hughes", "Lowes/Rose",
+    "Holmes/Howes", "Reid/Reids", "Whites/Wrights", "Kane/Payne", "Flower/Flowers", "Hall/Halls",
+    "Horse/Shaws", "Horse/Hughes", "Horse/Howes",
+  ]
+}
