@@ -17,8 +17,23 @@ const most_allowed = 12
 const five = sounds_of("five")
 const nine = sounds_of("nine")
 
+// Whether they have the same sounds, word for word.
+pub spec fn are_said_alike(first: [Word], second: [Word]) -> Bool {
+  first.size == second.size and every at, word in first {
+    word.sounds == second[at].sounds and not word.sounds.is_empty()
+  }
+}
+
 // Returns how different the phrases sound, from 0 up, or none if they're safely different.
 pub fn confusion(first: [Word], second: [Word]) -> Size? {
+  claim if are_said_alike(first, second) { result == 0 }
+
+  if first.size == second.size and every at, word in first {
+    word.sounds == second[at].sounds and not word.sounds.is_empty()
+  } {
+    return 0
+  }
+
   (left, right) = without_shared_words(first, second)
   if left.is_empty() and right.is_empty() { return 0 }
   if left.is_empty() or right.is_empty() { return none }

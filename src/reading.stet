@@ -11,7 +11,7 @@ import ./speech {
 }
 import ./tokens { Token, is_glued, make_up, starts_clause, tokenize }
 import ./vocabulary { Vocabulary }
-import ./warnings { Warning, find_warnings, names_rivals }
+import ./warnings { Warning, find_warnings, is_risky, names_rivals, warns_of }
 
 // What's said between two pauses. `clarifications` are the lines that then spell or repeat it.
 pub data Piece { span: Span, said: List<Said>, clarifications: List<Text> }
@@ -74,6 +74,17 @@ pub fn Reading.of(message: Str, vocabulary: Vocabulary, accepted: [Text]) -> Rea
 
   claim every risk in result.risks {
     names_rivals(risk.warning, result.tokens, vocabulary.brigade.words)
+  }
+
+  // Each phrase that could pass for one of the brigade's words has a warning that names it.
+  claim every word in vocabulary.brigade.words {
+    every start in 0..result.tokens.size {
+      every end in 0..=result.tokens.size {
+        if is_risky(result.tokens, result.details, start, end, word, vocabulary.brigade) {
+          any risk in result.risks { warns_of(risk.warning, word, start, end) }
+        }
+      }
+    }
   }
 
   tokens = tokenize(message)

@@ -1,7 +1,7 @@
 // How the brigade's words sound, and which of them a phrase could pass for.
 import ./brigade { Brigade, LocalWord }
 import ./english
-import ./likeness { Word, confusion }
+import ./likeness { Word, are_said_alike, confusion }
 import ./sounds { sounds_of }
 import ./tokens { Token, plain_form }
 
@@ -32,7 +32,7 @@ fn sounds_of_all(words: Str) -> List<sounds.Sound> {
 
 const separators = ascii_set(" -")
 
-fn phrase_of(tokens: [Token], brigade: Brigade) -> Phrase {
+pub fn phrase_of(tokens: [Token], brigade: Brigade) -> Phrase {
   Phrase { keys: keys_of(tokens), voice: tokens.flat_map(token => voice_of(token, brigade)) }
 }
 
@@ -64,13 +64,18 @@ pub type Vocabulary {
   forms: List<Forms>,
   pub readonly most_tokens: Size,
 }
+  claim @forms == @brigade.words.map(word => forms_of(word, @brigade))
+  claim every word in @brigade.words { word.tokens.size <= @most_tokens }
 
-pub fn Vocabulary.of(take brigade: Brigade) -> Vocabulary {
-  forms = brigade.words.map(word => Forms {
+fn forms_of(word: LocalWord, brigade: Brigade) -> Forms {
+  Forms {
     full: phrase_of(word.tokens, brigade),
     short: shortened(word).map(short => phrase_of(short, brigade)),
-  })
+  }
+}
 
+pub fn Vocabulary.of(take brigade: Brigade) -> Vocabulary {
+  forms = brigade.words.map(word => forms_of(word, brigade))
   most_tokens = brigade.words.map(word => word.tokens.size).max() else 0
   Vocabulary { brigade, forms, most_tokens }
 }
@@ -85,12 +90,39 @@ pub spec fn is_rival(position: Int, keys: [Text], words: [LocalWord]) -> Bool {
   0 <= position < words.size and keys != keys_of(words[position].tokens)
 }
 
+// Returns how different the phrase sounds from the whole of this word, if it could pass for that
+// and isn't just a way to type it. The claims use this to say which warnings have to be given.
+pub fn confusion_with(phrase: Phrase, word: LocalWord, brigade: Brigade) -> Size? {
+  // Another road or call sign with the very same sounds always counts.
+  claim if word.kind is :road | :call_sign
+      and phrase.keys.size == word.tokens.size
+      and phrase.keys != keys_of(word.tokens)
+      and are_said_alike(phrase.voice, phrase_of(word.tokens, brigade).voice) {
+    result == 0
+  }
+
+  forms = forms_of(word, brigade)
+  if is_way_to_type(phrase.keys, word, forms) { return none }
+  confusion(phrase.voice, forms.full.voice)
+}
+
+fn is_way_to_type(keys: [Text], word: LocalWord, forms: Forms) -> Bool {
+  is_same_word(keys, word)
+    or forms.short is some(short) and short.keys == keys
+    or word.kind is :standard_word and is_form_of(keys, forms.full.keys)
+}
+
 // A word this long is seldom like a road's name by chance, as "well" is like "Bell".
 const distinctive_size = 6
 
 // Returns the brigade's words that a listener could hear in place of what was typed.
 pub fn Vocabulary.matches(self, typed: Typed) -> List<Match> {
   claim every each in result { is_rival(each.word, typed.phrase.keys, @brigade.words) }
+  claim every position, word in @brigade.words {
+    if confusion_with(typed.phrase, word, @brigade) is not none {
+      any each in result { each.word == position }
+    }
+  }
 
   keys = typed.phrase.keys
   voice = typed.phrase.voice
@@ -101,8 +133,7 @@ pub fn Vocabulary.matches(self, typed: Typed) -> List<Match> {
   var found = List<Match>()
   for position, word in @brigade.words {
     forms = @forms[position]
-    if is_same_word(keys, word) or forms.short is some(short) and short.keys == keys { continue }
-    if word.kind is :standard_word and is_form_of(keys, forms.full.keys) { continue }
+    if is_way_to_type(keys, word, forms) { continue }
 
     var closest = confusion(voice, forms.full.voice)
     if closest is none and forms.short is some(short) {

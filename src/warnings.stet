@@ -1,11 +1,13 @@
 // Finds the parts of a message that could pass for one of the brigade's words.
-import ./brigade { LocalWord }
+import ./brigade { Brigade, LocalWord }
 import ./details { Detail }
 import ./english
+import ./likeness { Word }
 import ./pauses { Span }
 import ./tokens { Token, as_typed, can_continue_name, is_glued }
 import ./vocabulary {
-  Match, Phrase, Typed, Vocabulary, ends_in_road_type, is_rival, keys_of, voice_of,
+  Match, Phrase, Typed, Vocabulary, confusion_with, ends_in_road_type, is_rival, keys_of, phrase_of,
+  voice_of,
 }
 
 // `heard_as` has the likeliest word first.
@@ -33,16 +35,71 @@ spec fn has_rival(suspect: Suspect, tokens: [Token], words: [LocalWord]) -> Bool
     and is_rival(suspect.found.word, keys_of(tokens[suspect.span.start..suspect.span.end]), words)
 }
 
+// Whether these tokens are a phrase that's worth comparing. It's within one clause, has nothing of
+// a map reference, isn't cut out of a number or a local name, and isn't just words such as "to
+// the".
+spec fn is_phrase(tokens: [Token], details: [Detail], start: Int, end: Int) -> Bool {
+  0 <= start < end <= tokens.size
+    and is_edge(tokens, details, start)
+    and is_edge(tokens, details, end)
+    and (every at in start..end { not is_in_reference(details, at) })
+    and (every at in start + 1..end {
+      can_continue_name(tokens, at) or not is_edge(tokens, details, at)
+    })
+    and not are_small(tokens[start..end])
+}
+
+pub spec fn is_risky(
+  tokens: [Token],
+  details: [Detail],
+  start: Int,
+  end: Int,
+  word: LocalWord,
+  brigade: Brigade,
+) -> Bool {
+  is_phrase(tokens, details, start, end)
+    and end - start <= word.tokens.size + 1
+    and confusion_of(tokens[start..end], word, brigade) is not none
+}
+
+fn confusion_of(typed: [Token], word: LocalWord, brigade: Brigade) -> Size? {
+  confusion_with(phrase_of(typed, brigade), word, brigade)
+}
+
+// Whether it names this word, for some of these tokens.
+pub spec fn warns_of(warning: Warning, word: LocalWord, start: Int, end: Int) -> Bool {
+  warning.span.start < end and start < warning.span.end and warning.heard_as.has(word)
+}
+
 pub fn find_warnings(tokens: [Token], details: [Detail], vocabulary: Vocabulary) -> List<Warning> {
   claim every warning in result { names_rivals(warning, tokens, vocabulary.brigade.words) }
+  claim every word in vocabulary.brigade.words {
+    every start in 0..tokens.size {
+      every end in 0..=tokens.size {
+        if is_risky(tokens, details, start, end, word, vocabulary.brigade) {
+          any warning in result { warns_of(warning, word, start, end) }
+        }
+      }
+    }
+  }
 
-  suspects = find_suspects(tokens, details, vocabulary)
-  kept = suspects.filter(suspect => not suspects.any(other => other.outranks(suspect)))
+  suspects = without_repeats(find_suspects(tokens, details, vocabulary))
+  grouped(suspects, tokens, vocabulary.brigade.words)
+}
+
+// Makes one warning for each phrase.
+fn grouped(suspects: [Suspect], tokens: [Token], words: [LocalWord]) -> List<Warning> {
+  proved require every suspect in suspects { has_rival(suspect, tokens, words) }
+  claim every warning in result { names_rivals(warning, tokens, words) }
+  claim every suspect in suspects { is_reported(suspect, result, words) }
+
+  in_order = suspects.sorted_by(each => (each.span.start, each.span.end, each.found.difference))
   var warnings = List<Warning>()
-  for suspect in kept.sorted_by(each => (each.span.start, each.span.end, each.found.difference)) {
-    invariant every warning in warnings { names_rivals(warning, tokens, vocabulary.brigade.words) }
+  for at, suspect in in_order {
+    invariant every warning in warnings { names_rivals(warning, tokens, words) }
+    invariant every done in in_order[..at] { is_reported(done, warnings, words) }
 
-    rival = vocabulary.brigade.words[suspect.found.word]
+    rival = words[suspect.found.word]
     if edit warnings.last() is some(last) and last.span == suspect.span {
       last.heard_as.push(rival)
     } else {
@@ -53,7 +110,33 @@ pub fn find_warnings(tokens: [Token], details: [Detail], vocabulary: Vocabulary)
   warnings
 }
 
-// "Bill" and "Bill Road" are both like Bell Road, and that only needs saying once.
+spec fn is_reported(suspect: Suspect, warnings: [Warning], words: [LocalWord]) -> Bool {
+  suspect.found.word < words.size and any warning in warnings {
+    warning.span == suspect.span and warning.heard_as.has(words[suspect.found.word])
+  }
+}
+
+// "Bill" and "Bill Road" are both like Bell Road, and that only needs saying once. A suspect only
+// gives way to one that's kept, or else a phrase could be left with no warning.
+fn without_repeats(suspects: [Suspect]) -> List<Suspect> {
+  claim every each in result { suspects.has(each) }
+  claim every suspect in suspects {
+    any each in result { each == suspect or each.outranks(suspect) }
+  }
+
+  in_order = suspects.sorted_by(each => each.rank())
+  var kept = List<Suspect>()
+  for at, suspect in in_order {
+    invariant every done in in_order[..at] {
+      any each in kept { each == done or each.outranks(done) }
+    }
+
+    if not kept.any(other => other.outranks(suspect)) { kept.push(suspect) }
+  }
+
+  kept
+}
+
 fn Suspect.outranks(self, other: Suspect) -> Bool {
   @found.word == other.found.word
     and @span.start < other.span.end
@@ -63,43 +146,117 @@ fn Suspect.outranks(self, other: Suspect) -> Bool {
 
 fn Suspect.rank(self) -> (Int, Int) { (@found.difference, @span.start - @span.end) }
 
+spec fn has_suspects(
+  suspects: [Suspect],
+  tokens: [Token],
+  details: [Detail],
+  start: Int,
+  end: Int,
+  brigade: Brigade,
+) -> Bool {
+  every position, word in brigade.words {
+    if is_risky(tokens, details, start, end, word, brigade) {
+      any each in suspects {
+        each.span.start == start and each.span.end == end and each.found.word == position
+      }
+    }
+  }
+}
+
 // Tries each run of words, since a listener can't hear where one word stops and the next begins.
 fn find_suspects(tokens: [Token], details: [Detail], vocabulary: Vocabulary) -> List<Suspect> {
   claim every suspect in result { has_rival(suspect, tokens, vocabulary.brigade.words) }
+  claim every start in 0..tokens.size {
+    every end in 0..=tokens.size {
+      has_suspects(result, tokens, details, start, end, vocabulary.brigade)
+    }
+  }
 
   voices = tokens.map(token => voice_of(token, vocabulary.brigade))
   var suspects = List<Suspect>()
   for start in 0..tokens.size {
-    if not is_edge(tokens, details, start) { continue }
-
-    // One more token than any listed word has lets "King Lake" be tried against "Kinglake".
-    for end in start + 1..=min(tokens.size, start + vocabulary.most_tokens + 1) {
-      if is_in_reference(details, end - 1) { break }
-      if end - 1 > start
-          and not can_continue_name(tokens, end - 1)
-          and is_edge(tokens, details, end - 1) {
-        break
-      }
-
-      words = tokens[start..end]
-      if not is_edge(tokens, details, end) or are_small(words) { continue }
-
-      voice = voices[start..end].flat_map(each => each)
-      has_stem = ends_in_road_type(words) and not are_small(words[..words.size - 1])
-      typed = Typed {
-        phrase: Phrase { keys: keys_of(words), voice },
-        stem: if has_stem { voice[..voice.size - 1] } else { none },
-        is_name: details.any(
-          detail => detail.kind is :name | :road | :call_sign
-            and detail.start <= start
-            and end <= detail.end
-        ),
-      }
-
-      for found in vocabulary.matches(typed) {
-        suspects.push(Suspect { span: Span { start, end }, found })
+    invariant every done in 0..start {
+      every end in 0..=tokens.size {
+        has_suspects(suspects, tokens, details, done, end, vocabulary.brigade)
       }
     }
+
+    suspects += suspects_from(start, tokens, voices, details, vocabulary)
+  }
+
+  suspects
+}
+
+// `voices` has an item for each token, so that none is sounded out twice.
+fn suspects_from(
+  start: Size,
+  tokens: [Token],
+  voices: [List<Word>],
+  details: [Detail],
+  vocabulary: Vocabulary,
+) -> List<Suspect> {
+  require start < tokens.size
+  proved require voices == tokens.map(token => voice_of(token, vocabulary.brigade))
+  claim every suspect in result { has_rival(suspect, tokens, vocabulary.brigade.words) }
+  claim every end in 0..=tokens.size {
+    has_suspects(result, tokens, details, start, end, vocabulary.brigade)
+  }
+
+  var suspects = List<Suspect>()
+  if not is_edge(tokens, details, start) { return suspects }
+
+  // One more token than any listed word has lets "King Lake" be tried against "Kinglake".
+  for last in start..min(tokens.size, start + vocabulary.most_tokens + 1) {
+    invariant every done in 0..=last {
+      has_suspects(suspects, tokens, details, start, done, vocabulary.brigade)
+    }
+
+    if is_in_reference(details, last) { break }
+    if last > start and not can_continue_name(tokens, last) and is_edge(tokens, details, last) {
+      break
+    }
+
+    end = last + 1
+    words = tokens[start..end]
+    if not is_edge(tokens, details, end) or are_small(words) { continue }
+
+    voice = voices[start..end].flat_map(each => each)
+    proof flat_map_same(
+      voices[start..end],
+      each => each,
+      words,
+      token => voice_of(token, vocabulary.brigade),
+    )
+    has_stem = ends_in_road_type(words) and not are_small(words[..words.size - 1])
+    typed = Typed {
+      phrase: Phrase { keys: keys_of(words), voice },
+      stem: if has_stem { voice[..voice.size - 1] } else { none },
+      is_name: details.any(
+        detail => detail.kind is :name | :road | :call_sign
+          and detail.start <= start
+          and end <= detail.end
+      ),
+    }
+
+    prove identical(typed.phrase, phrase_of(words, vocabulary.brigade))
+    matches = vocabulary.matches(typed)
+    found = matches.map(each => Suspect { span: Span { start, end }, found: each })
+    prove every position, word in vocabulary.brigade.words {
+      if is_risky(tokens, details, start, end, word, vocabulary.brigade) {
+        any each in found {
+          each.span.start == start and each.span.end == end and each.found.word == position
+        }
+      }
+    } by {
+      prove confusion_with(typed.phrase, word, vocabulary.brigade) is not none
+      prove any each in matches { each.word == position }
+      if matches.find_where(each => each.word == position) is some(index) {
+        prove found[index].found.word == position
+      }
+    }
+
+    prove has_suspects(found, tokens, details, start, end, vocabulary.brigade)
+    suspects += found
   }
 
   suspects

@@ -1,6 +1,6 @@
 import ./brigade
 import ./details { find_details }
-import ./samples { brigade_text }
+import ./samples { Part, brigade_text, message_of }
 import ./tokens { tokenize }
 
 fn warnings_for(message: Str, list: Str = brigade_text) -> List<Text> {
@@ -95,4 +95,12 @@ test "of those names, only the ones that are nearly alike warn of each other" {
     "Holmes/Howes", "Reid/Reids", "Whites/Wrights", "Kane/Payne", "Flower/Flowers", "Hall/Halls",
     "Horse/Shaws", "Horse/Hughes", "Horse/Howes",
   ]
+}
+
+type FewParts = List<Part> where it.size <= 4
+
+test "a risky name draws its warning, whatever is around it" (before: FewParts, after: FewParts) {
+  (name, rival) = each(("Mill Lane", "Mills Lane (road)"), ("Pumper 9", "Pumper 5 (call sign)"))
+  warnings = warnings_for("{message_of(before)} {name} {message_of(after)}")
+  expect warnings.any(warning => warning.contains(name) and warning.contains(rival))
 }
