@@ -2,10 +2,15 @@
 import ./brigade { Brigade, Mistake }
 import ./reading { Reading }
 import ./script { script_text }
+import ./speech { copied, typed }
+import ./tokens { make_up }
 import ./vocabulary { Vocabulary }
 
 // The screen copies the App at each key, so what's large is frozen, and shared between the copies.
-pub data Message { text: Text, reading: Frozen<Reading> }
+pub type Message { pub readonly text: Text, pub readonly reading: Frozen<Reading> }
+  // The reading that's kept is of the text as it is now.
+  claim make_up(@reading.tokens, @text)
+  claim @reading.pieces.flat_map(piece => copied(piece.said)) == typed(@reading.tokens)
 
 fn Message.new(text: Str, vocabulary: Vocabulary, accepted: [Text]) -> Message {
   Message { text, reading: Frozen.of(Reading.of(text, vocabulary, accepted)) }

@@ -7,7 +7,7 @@ import ./numbers { are_unmatched, is_break }
 import ./offers { Offer, offer_for, phrase_key, spelling }
 import ./pauses { Span, cut_into_pieces, is_good_piece, separates_numbers }
 import ./speech {
-  Extra, Said, copied, copied_apart, is_introduced, say, to_text, typed, typed_apart,
+  Extra, Said, copied, copied_apart, is_introduced, printed, say, to_text, typed, typed_apart,
 }
 import ./tokens { Token, is_glued, make_up, starts_clause, tokenize }
 import ./vocabulary { Vocabulary }
@@ -180,10 +180,19 @@ fn clarify(tokens: [Token], details: [Detail], risks: [Risk], alphabet: Alphabet
   lines
 }
 
+spec fn printed_lines(piece: Piece, alphabet: Alphabet) -> [[u8]] {
+  [printed(piece.said, alphabet)] + piece.clarifications.map(line => line.bytes)
+}
+
 // The reader pauses after each of these.
 pub fn Reading.lines(self, alphabet: Alphabet) -> List<Text> {
+  claim result.map(line => line.bytes) == @pieces.flat_map(piece => printed_lines(piece, alphabet))
+
   var lines = List<Text>()
-  for piece in @pieces {
+  for at, piece in @pieces {
+    invariant lines.map(line => line.bytes)
+      == @pieces[..at].flat_map(each => printed_lines(each, alphabet))
+
     lines.push(to_text(piece.said, alphabet))
     lines.extend(piece.clarifications)
   }

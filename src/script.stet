@@ -8,24 +8,54 @@ const pause_column = 48
 
 // A message keeps its number from the editor, even if a blank one before it is left out.
 pub fn script_text(readings: [Frozen<Reading>], alphabet: Alphabet) -> Text {
-  var sections = List<Text>()
-  for index, reading in readings {
-    if not reading.pieces.is_empty() { sections.push(section(index + 1, reading, alphabet)) }
+  claim every index, reading in readings {
+    if not reading.pieces.is_empty() { result.contains(section(index + 1, reading, alphabet)) }
   }
 
-  sections.join("\n")
+  var text = ""
+  for index, reading in readings {
+    if reading.pieces.is_empty() { continue }
+    if not text.is_empty() { text.push('\n') }
+    text.add(section(index + 1, reading, alphabet))
+  }
+
+  text
+}
+
+// Each line is indented and whole, and all but the last have only spaces and a pause mark after
+// them.
+spec fn rows(lines: [Text], count: Int) -> [u8] {
+  decreases count
+
+  if not 0 < count <= lines.size { return [] }
+  line = lines[count - 1]
+  ending = if count == lines.size {
+    "\n".bytes
+  } else {
+    repeated_byte(' ', max(pause_column - unicode.display_width(line), 0)) + " (pause)\n".bytes
+  }
+
+  rows(lines, count - 1) + "    ".bytes + line.bytes + ending
+}
+
+fn spoken_rows(lines: [Text]) -> Text {
+  claim result.bytes == rows(lines, lines.size)
+
+  var text = ""
+  for index, line in lines {
+    invariant text.bytes == rows(lines, index)
+
+    padding = " ".repeat(max(pause_column - unicode.display_width(line), 0))
+    text.add(if index + 1 == lines.size { "    {line}\n" } else { "    {line}{padding} (pause)\n" })
+  }
+
+  text
 }
 
 fn section(number: Int, reading: Reading, alphabet: Alphabet) -> Text {
-  var text = "MESSAGE {number}\n\n"
-  lines = reading.lines(alphabet)
-  for index, line in lines {
-    is_last = index + 1 == lines.size
-    text.add(
-      if is_last { "    {line}\n" } else { "    {unicode.pad_end(line, pause_column)} (pause)\n" }
-    )
-  }
+  claim result.starts_with("MESSAGE {number}\n\n{spoken_rows(reading.lines(alphabet))}")
 
+  var text = "MESSAGE {number}\n\n{spoken_rows(reading.lines(alphabet))}"
   read_back = reading.read_back(alphabet)
   if not read_back.is_empty() { text.add("\n  To be repeated back:\n") }
   for item in read_back { text.add("  [ ] {item}\n") }

@@ -1,6 +1,6 @@
 // Turns tokens into the words that the reader says.
 import unicode
-import ./alphabet { Alphabet }
+import ./alphabet { Alphabet, Letter }
 import ./details { Detail }
 import ./english { Digit }
 import ./map_references { is_grid_letters }
@@ -10,9 +10,9 @@ import ./tokens { Token, is_glued }
 pub type Said =
   | word(Text)  // said as it was typed
   | digit(Digit)
-  | letters(Text)  // said with the spelling alphabet, as the K in K12 is
-  | figures        // said before a number
-  | time           // said instead of that before a time
+  | letter(Letter)  // said with the spelling alphabet, as the K in K12 is
+  | figures         // said before a number
+  | time            // said instead of that before a time
   | extra(Extra)
 
 // What's said or shown besides the message's own letters and digits.
@@ -24,7 +24,8 @@ pub type Extra =
 // What a listener writes down for these words.
 pub spec fn copied(words: [Said]) -> [u8] {
   words.flat_map(said => match said {
-    :word(text) | :letters(text) => text.bytes
+    :word(text) => text.bytes
+    :letter(letter) => [letter]
     :digit(digit) => [u8('0' + digit)]
     :figures | :time | :extra(_) => []
   })
@@ -35,7 +36,8 @@ pub spec fn typed(tokens: [Token]) -> [u8] { tokens.flat_map(token => token.text
 // The same, from a listener who leaves a space on hearing "figures" or "time".
 pub spec fn copied_apart(words: [Said]) -> [u8] {
   words.flat_map(said => match said {
-    :word(text) | :letters(text) => text.bytes
+    :word(text) => text.bytes
+    :letter(letter) => [letter]
     :digit(digit) => [u8('0' + digit)]
     :figures | :time => [u8(' ')]
     :extra(_) => []
@@ -101,11 +103,8 @@ fn extras(list: [Extra]) -> List<Said> {
 fn say_token(token: Token, is_code: Bool) -> List<Said> {
   claim copied(result) == token.text.bytes and copied_apart(result) == token.text.bytes
 
-  if not token.is_digits() {
-    return [if is_code { :letters(token.text) } else { :word(token.text) }]
-  }
-
-  token.text.bytes.map(byte => Said.digit(byte - '0'))
+  if token.is_digits() { return token.text.bytes.map(byte => Said.digit(byte - '0')) }
+  if is_code { token.text.bytes.map(byte => Said.letter(byte)) } else { [:word(token.text)] }
 }
 
 // Whether the token is the letters of a map reference or a call sign, and not a word.
@@ -205,9 +204,30 @@ fn is_shown(sign: Char) -> Bool {
   not sign.is_space() and not sign.is_unsafe_to_print() and sign is not '[' | ']'
 }
 
+// What the reader sees: each word in turn, with a space before it unless a sign clings there.
+pub spec fn printed(words: [Said], alphabet: Alphabet) -> [u8] {
+  last = words.last() else return []
+  earlier = words[..words.size - 1]
+  clings = last is :extra(:closing(_)) or earlier.last() is none | some(:extra(:opening(_)))
+  space: [u8] = if clings { [] } else { [' '] }
+  printed(earlier, alphabet) + space + match last {
+    :word(text) | :extra(:cue(text)) => text.bytes
+    :digit(digit) => alphabet.name('0' + digit)
+    :letter(letter) => alphabet.name(letter)
+    :figures => "figures".bytes
+    :time => "time".bytes
+    :extra(:opening(sign)) | :extra(:closing(sign)) => "{sign}".bytes
+  }
+}
+
 pub fn to_text(words: [Said], alphabet: Alphabet) -> Text {
+  claim result.bytes == printed(words, alphabet)
+
   var text = "", needs_space = false
-  for said in words {
+  for at, said in words {
+    invariant text.bytes == printed(words[..at], alphabet)
+    invariant needs_space == (at > 0 and words[at - 1] is not :extra(:opening(_)))
+
     if needs_space and said is not :extra(:closing(_)) { text.push(' ') }
     needs_space = said is not :extra(:opening(_))
     text.add(match said {
@@ -215,7 +235,7 @@ pub fn to_text(words: [Said], alphabet: Alphabet) -> Text {
       :figures => "figures"
       :time => "time"
       :digit(digit) => alphabet.digit(digit)
-      :letters(letters) => letters.char_list().map(letter => alphabet.word_for(letter)).join(" ")
+      :letter(letter) => alphabet.letter(letter)
       :extra(:opening(sign)) | :extra(:closing(sign)) => "{sign}"
     })
   }
