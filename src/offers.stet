@@ -13,6 +13,11 @@ pub type Offer =
   | already_paused  // It's only risky as one phrase, and a pause breaks that up.
 
 pub fn offer_for(warning: Warning, tokens: [Token], details: [Detail]) -> Offer {
+  claim if result is :spell(positions) {
+    not positions.is_empty()
+      and every at in positions { warning.span.start <= at < warning.span.end }
+  }
+
   (start, end) = (warning.span.start, warning.span.end)
   if any at in start + 1..end { separates_numbers(tokens, details, at) } { return :already_paused }
 
@@ -32,19 +37,82 @@ pub fn phrase_key(warning: Warning, tokens: [Token]) -> Text {
   keys_of(tokens[warning.span.start..warning.span.end]).join(" ")
 }
 
+// Whether the lines, read one after another, are "I spell", the word, and then the brigade's name
+// for each of its letters in order. It says nothing of a word that has accents.
+pub spec fn spells(lines: [Text], word: Str, alphabet: Alphabet) -> Bool {
+  not is_unaccented(word)
+    or spaced(lines)
+      == " I spell ".bytes
+        + word.bytes
+        + ":".bytes
+        + word.bytes.flat_map(byte => " ".bytes + name_for(byte, alphabet))
+}
+
+spec fn is_unaccented(word: Str) -> Bool {
+  every byte in word.bytes { byte is 'a'..='z' | 'A'..='Z' | '0'..='9' | '\'' }
+}
+
+spec fn name_for(byte: u8, alphabet: Alphabet) -> [u8] {
+  if byte == '\'' { "apostrophe".bytes } else { alphabet.name(byte) }
+}
+
+spec fn spaced(texts: [Text]) -> [u8] { texts.flat_map(text => " ".bytes + text.bytes) }
+
 // Returns the lines that spell a word. A long one is given in groups, unless it's part of a call
 // sign.
 pub fn spelling(word: Str, alphabet: Alphabet, is_call_sign: Bool) -> List<Text> {
-  letters = word.char_list().flat_map(char => names_of(char, alphabet))
-  if letters.size <= most_to_copy or is_call_sign { return ["I spell {word}: {letters.join(" ")}"] }
+  claim spells(result, word, alphabet)
+  claim if is_call_sign { result.size == 1 }
 
-  group_count = letters.size.ceil_div(most_to_copy)
-  var lines: List<Text> = ["I spell {word}:"]
-  for group in letters.chunks(letters.size.ceil_div(group_count)) { lines.push(group.join(" ")) }
+  names = names_in(word, alphabet)
+  heading = "I spell {word}:"
+  if names.size <= most_to_copy or is_call_sign { return [on_one_line([heading] + names)] }
+
+  group_size = names.size.ceil_div(names.size.ceil_div(most_to_copy))
+  var lines: List<Text> = [heading], start = 0
+  while start < names.size {
+    invariant spaced(lines) == " I spell ".bytes + word.bytes + ":".bytes + spaced(names[..start])
+
+    end = min(start + group_size, names.size)
+    lines.push(on_one_line(names[start..end]))
+    start = end
+  }
+
   lines
 }
 
-fn names_of(char: Char, alphabet: Alphabet) -> List<Text> {
-  if char is '\'' | '’' { return ["apostrophe"] }
-  plain_form("{char}").char_list().map(letter => alphabet.word_for(letter))
+fn on_one_line(words: [Text]) -> Text {
+  require not words.is_empty()
+  claim " ".bytes + result.bytes == spaced(words)
+
+  var line = words[0]
+  for at in 1..words.size {
+    invariant " ".bytes + line.bytes == spaced(words[..at])
+
+    line.add(" {words[at]}")
+  }
+
+  line
 }
+
+fn names_in(word: Str, alphabet: Alphabet) -> List<Text> {
+  claim if is_unaccented(word) {
+    spaced(result) == word.bytes.flat_map(byte => " ".bytes + name_for(byte, alphabet))
+  }
+
+  if word.is_ascii() { return word.bytes.map(byte => name_of(Char(byte), alphabet)) }
+  word.char_list().flat_map(without_accent).map(char => name_of(char, alphabet))
+}
+
+fn without_accent(char: Char) -> List<Char> {
+  if char is '\'' | '’' { ['\''] } else { plain_form("{char}").char_list() }
+}
+
+fn name_of(char: Char, alphabet: Alphabet) -> Text {
+  if char == '\'' { "apostrophe" } else { alphabet.word_for(char) }
+}
+
+// A warning, and what's offered for it.
+pub data Risk { warning: Warning, key: Text, offer: Offer, is_accepted: Bool }
+
+pub fn Risk.is_open(self) -> Bool { not @is_accepted and @offer is not :already_paused }

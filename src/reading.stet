@@ -1,25 +1,21 @@
 // The spoken version of one message.
 import ./alphabet { Alphabet }
 import ./brigade { LocalWord }
+import ./clarifications { Clarification, clarify, is_faithful, printed_clarification, take_up }
 import ./details { Detail, find_details, has_mentions, is_certain, is_typed_at, merged }
 import ./map_references { is_decimal_position }
 import ./numbers { are_unmatched, is_break }
-import ./offers { Offer, offer_for, phrase_key, spelling }
+import ./offers { Risk, offer_for, phrase_key }
 import ./pauses { Span, cut_into_pieces, is_good_piece, separates_numbers }
 import ./speech {
-  Extra, Said, copied, copied_apart, is_introduced, printed, say, to_text, typed, typed_apart,
+  Said, copied, copied_apart, is_introduced, printed, say, say_alone, to_text, typed, typed_apart,
 }
 import ./tokens { Token, is_glued, make_up, starts_clause, tokenize }
 import ./vocabulary { Vocabulary }
-import ./warnings { Warning, find_warnings, is_risky, names_rivals, warns_of }
+import ./warnings { find_warnings, is_risky, names_rivals, warns_of }
 
-// What's said between two pauses. `clarifications` are the lines that then spell or repeat it.
-pub data Piece { span: Span, said: List<Said>, clarifications: List<Text> }
-
-// A warning, and what's offered for it.
-pub data Risk { warning: Warning, key: Text, offer: Offer, is_accepted: Bool }
-
-pub fn Risk.is_open(self) -> Bool { not @is_accepted and @offer is not :already_paused }
+// What's said between two pauses.
+pub data Piece { span: Span, said: List<Said>, clarifications: List<Clarification> }
 
 pub data Reading {
   tokens: List<Token>,
@@ -87,6 +83,17 @@ pub fn Reading.of(message: Str, vocabulary: Vocabulary, accepted: [Text]) -> Rea
     }
   }
 
+  // An offer that's accepted is carried out, with the letters and digits that were typed.
+  claim every risk in result.risks {
+    if risk.is_accepted { is_clarified(risk, result.pieces) }
+  }
+
+  claim every piece in result.pieces {
+    every each in piece.clarifications {
+      is_faithful(each, result.tokens, vocabulary.brigade.alphabet)
+    }
+  }
+
   tokens = tokenize(message)
   details = find_details(tokens, vocabulary.brigade.words)
   risks = find_warnings(tokens, details, vocabulary).map(warning => {
@@ -133,6 +140,14 @@ spec fn is_sound(piece: Piece, tokens: [Token], details: [Detail]) -> Bool {
     and copied_apart(piece.said) == typed_apart(tokens, details, piece.span.start, piece.span.end)
 }
 
+// Whether it's done straight after the piece in which the risky phrase ends.
+spec fn is_clarified(risk: Risk, pieces: [Piece]) -> Bool {
+  any piece in pieces {
+    piece.span.start < risk.warning.span.end <= piece.span.end
+      and take_up(piece.clarifications, risk)
+  }
+}
+
 fn lay_out(
   tokens: [Token],
   details: [Detail],
@@ -141,12 +156,24 @@ fn lay_out(
 ) -> List<Piece> {
   claim result.flat_map(piece => copied(piece.said)) == typed(tokens)
   claim every piece in result { is_sound(piece, tokens, details) }
+  claim every risk in accepted {
+    if 0 < risk.warning.span.end <= tokens.size { is_clarified(risk, result) }
+  }
+
+  claim every piece in result {
+    every each in piece.clarifications { is_faithful(each, tokens, alphabet) }
+  }
 
   spans = cut_into_pieces(tokens, details, accepted.map(risk => risk.warning.span.end))
   var pieces = List<Piece>()
   for index, span in spans {
     invariant pieces.flat_map(piece => copied(piece.said))
       == typed(tokens[..if index == 0 { 0 } else { spans[index - 1].end }])
+    invariant every risk in accepted {
+      if index > 0 and 0 < risk.warning.span.end <= spans[index - 1].end {
+        is_clarified(risk, pieces)
+      }
+    }
 
     ending_here = accepted.filter(risk => span.start < risk.warning.span.end <= span.end)
     pieces.push(Piece {
@@ -159,29 +186,17 @@ fn lay_out(
   pieces
 }
 
-fn clarify(tokens: [Token], details: [Detail], risks: [Risk], alphabet: Alphabet) -> List<Text> {
-  var lines = List<Text>(), spelled = Set<Size>()
-  for risk in risks {
-    span = risk.warning.span
-    match risk.offer {
-      :spell(positions) => for at in positions {
-        if spelled.has(at) { continue }
-        spelled.add(at)
-        is_call_sign = details.any(detail => detail.kind is :call_sign and detail.has(at))
-        lines += spelling(tokens[at].text, alphabet, is_call_sign)
-      }
-      :say_again => lines.push(
-        "I say again: {to_text(say_alone(tokens, details, span.start, span.end), alphabet)}"
-      )
-      :already_paused => {}
-    }
-  }
+fn Piece.lines(self, alphabet: Alphabet) -> List<Text> {
+  claim result.map(line => line.bytes) == printed_lines(self, alphabet)
 
+  var lines: List<Text> = [to_text(@said, alphabet)]
+  for clarification in @clarifications { lines += clarification.lines(alphabet) }
   lines
 }
 
 spec fn printed_lines(piece: Piece, alphabet: Alphabet) -> [[u8]] {
-  [printed(piece.said, alphabet)] + piece.clarifications.map(line => line.bytes)
+  [printed(piece.said, alphabet)]
+    + piece.clarifications.flat_map(each => printed_clarification(each, alphabet))
 }
 
 // The reader pauses after each of these.
@@ -193,8 +208,7 @@ pub fn Reading.lines(self, alphabet: Alphabet) -> List<Text> {
     invariant lines.map(line => line.bytes)
       == @pieces[..at].flat_map(each => printed_lines(each, alphabet))
 
-    lines.push(to_text(piece.said, alphabet))
-    lines.extend(piece.clarifications)
+    lines += piece.lines(alphabet)
   }
 
   lines
@@ -221,13 +235,3 @@ pub fn Reading.read_back(self, alphabet: Alphabet) -> List<Text> {
 
   items
 }
-
-// Says part of the message, without the punctuation of the sentence around it.
-fn say_alone(tokens: [Token], details: [Detail], start: Size, end: Size) -> List<Said> {
-  var said = say(tokens, details, start, end)
-  said.retain(each => each is not :extra(:opening('"' | '“' | '\'' | '‘' | '(')))
-  while said.last() is some(:extra(extra)) and not is_part_of_number(extra) { _ = said.pop() }
-  said
-}
-
-fn is_part_of_number(extra: Extra) -> Bool { extra == :cue("percent") or extra == :cue("degrees") }

@@ -22,26 +22,22 @@ pub type Extra =
   | closing(Char)  // a sign that's shown after the last one
 
 // What a listener writes down for these words.
-pub spec fn copied(words: [Said]) -> [u8] {
-  words.flat_map(said => match said {
+pub spec fn copied(words: [Said]) -> [u8] { words.flat_map(said => copy_of(said)) }
+
+pub spec fn copy_of(said: Said) -> [u8] {
+  match said {
     :word(text) => text.bytes
     :letter(letter) => [letter]
     :digit(digit) => [u8('0' + digit)]
     :figures | :time | :extra(_) => []
-  })
+  }
 }
 
 pub spec fn typed(tokens: [Token]) -> [u8] { tokens.flat_map(token => token.text.bytes) }
 
 // The same, from a listener who leaves a space on hearing "figures" or "time".
 pub spec fn copied_apart(words: [Said]) -> [u8] {
-  words.flat_map(said => match said {
-    :word(text) => text.bytes
-    :letter(letter) => [letter]
-    :digit(digit) => [u8('0' + digit)]
-    :figures | :time => [u8(' ')]
-    :extra(_) => []
-  })
+  words.flat_map(said => if said is :figures | :time { " ".bytes } else { copy_of(said) })
 }
 
 // The tokens from `start` up to `end`, with a space before each number that's introduced.
@@ -242,3 +238,24 @@ pub fn to_text(words: [Said], alphabet: Alphabet) -> Text {
 
   text
 }
+
+// Says part of the message, without the punctuation of the sentence around it.
+pub fn say_alone(tokens: [Token], details: [Detail], start: Size, end: Size) -> List<Said> {
+  require start <= end <= tokens.size
+  claim copied(result) == typed(tokens[start..end])
+
+  whole = say(tokens, details, start, end)
+  var said = whole.filter(each => not opens_quote(each))
+  proof filter_flat_map(whole, each => not opens_quote(each), each => copy_of(each))
+  while said.last() is some(:extra(extra)) and not is_part_of_number(extra) {
+    invariant copied(said) == typed(tokens[start..end])
+
+    _ = said.pop()
+  }
+
+  said
+}
+
+fn opens_quote(said: Said) -> Bool { said is :extra(:opening('"' | '“' | '\'' | '‘' | '(')) }
+
+fn is_part_of_number(extra: Extra) -> Bool { extra == :cue("percent") or extra == :cue("degrees") }

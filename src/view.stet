@@ -3,7 +3,8 @@ import extra/term_ui as ui
 import extra/tui { Editor, Run, Style, StyledRange }
 import ./app { App, Message }
 import ./brigade_page { BrigadePage }
-import ./reading { Reading, Risk }
+import ./offers { Risk }
+import ./reading { Reading }
 import ./styles { caution, error, heading, muted, recognized, risky, settled }
 
 type Page = messages | script(lines: Frozen<List<Text>>) | brigade(BrigadePage)
