@@ -26,7 +26,7 @@
 - Only the words that differ are spelled. If those are just a number or a road's type, the offer is to say it twice.
 - A spelling comes in groups of at most six letters, but a word of a call sign is spelled in one go.
 - Accepting an offer applies to that phrase in every message of the exercise, for as long as it draws a warning.
-- Call signs, roads, map references, numbers, capitalized names and anything in square brackets are repeated back, each once.
+- Call signs, roads, map references, numbers, capitalized names and anything in square brackets are repeated back, each once. So is an ordinal such as 21st, and a code such as ABC123 or ABC 123 keeps its letters.
 - A message with no letters or digits is left out of the script, and the others keep their numbers.
 - While the brigade's list has a mistake, only its page is shown and the script isn't rewritten. Ctrl-Q quits from there.
 - One editor at a time can have a folder open. It reads the files when it starts, and won't overwrite a list or an exercise that was changed elsewhere since. The script is always overwritten.

@@ -56,6 +56,10 @@ spec fn is_mention(detail: Detail, tokens: [Token], word: LocalWord) -> Bool {
   is_typed_at(tokens, detail.start, word) and detail.end == detail.start + word.tokens.size
 }
 
+pub spec fn is_covered(at: Int, details: [Detail]) -> Bool {
+  any detail in details { detail.start <= at < detail.end }
+}
+
 spec fn have_no_breaks(details: [Detail], tokens: [Token]) -> Bool {
   every detail in details { are_unbroken(tokens, detail.start, detail.end) }
 }
@@ -67,6 +71,10 @@ pub fn find_details(tokens: [Token], words: [LocalWord]) -> List<Detail> {
   }
 
   claim has_positions(result, tokens)
+  claim every at, token in tokens {
+    if token.is_numeric() { is_covered(at, result) }
+  }
+
   claim every detail in result {
     is_certain(detail, tokens, words) or are_unbroken(tokens, detail.start, detail.end)
   }
@@ -76,20 +84,6 @@ pub fn find_details(tokens: [Token], words: [LocalWord]) -> List<Detail> {
   similar = call_signs.flat_map(word => variants(tokens, word, call_signs))
   known = listed + similar + references(tokens, listed) + bracketed(tokens)
   known + other_details(tokens, known, words)
-}
-
-// Returns the details in order, with those that overlap made into one.
-pub fn merged(details: [Detail]) -> List<Detail> {
-  var wholes = List<Detail>()
-  for detail in details.sorted_by(each => (each.start, -each.end)) {
-    if edit wholes.last() is some(last) and detail.start < last.end {
-      last.end = max(last.end, detail.end)
-    } else {
-      wholes.push(detail)
-    }
-  }
-
-  wholes
 }
 
 fn listed_names(tokens: [Token], words: [LocalWord]) -> List<Detail> {
@@ -264,10 +258,12 @@ fn references(tokens: [Token], listed: [Detail]) -> List<Detail> {
 fn bracketed(tokens: [Token]) -> List<Detail> {
   claim every detail in result { is_in_brackets(detail, tokens) }
 
-  var found = List<Detail>(), opened: Size? = none
+  var found = List<Detail>(), opened = List<Size>()
   for at, token in tokens {
-    if token.before.has('[') { opened = at }
-    if token.after.has(']') and opened.take() is some(start) {
+    invariant every start in opened { start < at and tokens[start].before.has('[') }
+
+    if token.before.has('[') { opened.push(at) }
+    if token.after.has(']') and opened.pop() is some(start) {
       found.push(Detail { kind: :bracketed, start, end: at + 1 })
     }
   }
@@ -278,16 +274,29 @@ fn bracketed(tokens: [Token]) -> List<Detail> {
 // Finds the numbers and the unlisted names among the tokens that aren't in a known detail.
 fn other_details(tokens: [Token], known: [Detail], words: [LocalWord]) -> List<Detail> {
   claim have_no_breaks(result, tokens)
+  claim every at, token in tokens {
+    if token.is_numeric() { is_covered(at, known) or is_covered(at, result) }
+  }
 
   var is_free = List.filled(tokens.size, true)
   for detail in known {
-    for at in detail.start..detail.end { is_free[at] = false }
+    invariant every at, free in is_free { free or is_covered(at, known) }
+
+    for at in detail.start..detail.end {
+      invariant every other, free in is_free { free or is_covered(other, known) }
+
+      is_free[at] = false
+    }
   }
 
   var found = List<Detail>(), start = 0
   while start < tokens.size {
+    invariant every at, token in tokens {
+      if at < start and token.is_numeric() { is_covered(at, known) or is_covered(at, found) }
+    }
+
     var end = start + 1
-    if is_free[start] and tokens[start].is_number() {
+    if is_free[start] and tokens[start].is_numeric() {
       end = amount_end(tokens, is_free, start)
       found.push(Detail { kind: :number, start, end })
     } else if is_free[start] and name_end(tokens, is_free, start, words) is some(after) {
@@ -315,8 +324,7 @@ fn amount_end(tokens: [Token], is_free: [Bool], start: Size) -> Size {
   next = tokens.get(end) else return end
   is_counted = is_free[end]
     and not starts_clause(tokens, end)
-    and not next.is_number()
-    and not next.starts_with_digit()
+    and not next.is_numeric()
     and not english.sounds_like_digit(next.key)
     and (is_glued(tokens, end)
       or english.is_unit(next.key)

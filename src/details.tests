@@ -2,6 +2,20 @@ import ./brigade
 import ./samples { wattle_flat }
 import ./tokens { as_typed, tokenize }
 
+// Returns the details in order, with those that overlap made into one.
+fn merged(details: [Detail]) -> List<Detail> {
+  var wholes = List<Detail>()
+  for detail in details.sorted_by(each => (each.start, -each.end)) {
+    if edit wholes.last() is some(last) and detail.start < last.end {
+      last.end = max(last.end, detail.end)
+    } else {
+      wholes.push(detail)
+    }
+  }
+
+  wholes
+}
+
 fn details_in(message: Str, words: [LocalWord] = wattle_flat().words) -> List<Text> {
   found = tokenize(message)
   merged(find_details(found, words)).map(detail => {

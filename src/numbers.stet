@@ -80,7 +80,7 @@ fn is_scale(token: Token) -> Bool { english.number_rank(token.key) is some(:scal
 // are safe, since the reader says "figures" before them.
 pub fn could_run_together(first: Token, second: Token) -> Bool {
   if first.is_number() {
-    return second.is_number() or second.starts_with_digit() or english.sounds_like_digit(second.key)
+    return second.is_numeric() or english.sounds_like_digit(second.key)
   }
 
   english.sounds_like_digit(first.key) and second.is_number() and not second.is_digits()

@@ -2,13 +2,14 @@
 import ./alphabet { Alphabet }
 import ./brigade { LocalWord }
 import ./clarifications { Clarification, clarify, is_faithful, printed_clarification, take_up }
-import ./details { Detail, find_details, has_mentions, is_certain, is_typed_at, merged }
+import ./details { Detail, find_details, has_mentions, is_certain, is_typed_at }
 import ./map_references { is_decimal_position }
 import ./numbers { are_unmatched, is_break }
 import ./offers { Risk, offer_for, phrase_key }
 import ./pauses { Span, cut_into_pieces, is_good_piece, separates_numbers }
+import ./read_back { Repeat, are_in_order, find_repeats, is_repeated, is_whole }
 import ./speech {
-  Said, copied, copied_apart, is_introduced, printed, say, say_alone, to_text, typed, typed_apart,
+  Said, copied, copied_apart, is_introduced, printed, say, to_text, typed, typed_apart,
 }
 import ./tokens { Token, is_glued, make_up, starts_clause, tokenize }
 import ./vocabulary { Vocabulary }
@@ -22,6 +23,7 @@ pub data Reading {
   details: List<Detail>,
   risks: List<Risk>,
   pieces: List<Piece>,
+  repeats: List<Repeat>,
 }
 
 // `accepted` has the keys of the risks whose offers have been taken up.
@@ -94,6 +96,16 @@ pub fn Reading.of(message: Str, vocabulary: Vocabulary, accepted: [Text]) -> Rea
     }
   }
 
+  // Every number and every detail is repeated back, whole and in order.
+  claim every at, token in result.tokens {
+    if token.is_numeric() or result.details.any(detail => detail.has(at)) {
+      is_repeated(at, result.repeats)
+    }
+  }
+
+  claim every repeat in result.repeats { is_whole(repeat, result.tokens, result.details) }
+  claim are_in_order(result.repeats)
+
   tokens = tokenize(message)
   details = find_details(tokens, vocabulary.brigade.words)
   risks = find_warnings(tokens, details, vocabulary).map(warning => {
@@ -109,7 +121,8 @@ pub fn Reading.of(message: Str, vocabulary: Vocabulary, accepted: [Text]) -> Rea
     mentions_stay_whole(word, tokens, details, pieces)
   }
 
-  Reading { tokens, details, risks, pieces }
+  repeats = find_repeats(tokens, details)
+  Reading { tokens, details, risks, pieces, repeats }
 }
 
 // Whether there are two numbers here, going by their lengths or by a detail's edge between them.
@@ -228,10 +241,15 @@ pub fn Reading.separations(self) -> List<Text> {
 
 // Returns the details that the listener should repeat, in order, and each only once.
 pub fn Reading.read_back(self, alphabet: Alphabet) -> List<Text> {
-  var items = List<Text>()
-  for detail in merged(@details) {
-    items.push_unique(to_text(say_alone(@tokens, @details, detail.start, detail.end), alphabet))
+  claim every repeat in @repeats {
+    any item in result { item.bytes == printed(repeat.said, alphabet) }
   }
 
+  claim every item in result {
+    any repeat in @repeats { item.bytes == printed(repeat.said, alphabet) }
+  }
+
+  var items = List<Text>()
+  for repeat in @repeats { items.push_unique(to_text(repeat.said, alphabet)) }
   items
 }

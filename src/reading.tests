@@ -46,3 +46,15 @@ test "numbers that a pause keeps apart are never said again as one" {
 }
 
 expect read_back_of("Tanker 1/Tanker 2") == ["Tanker one", "Tanker two"]
+
+test "a code is repeated back with its letters" {
+  expect read_back_of(each("rego ABC123", "rego ABC-123")) == ["ABC one two three"]
+  expect read_back_of("rego ABC 123") == ["ABC figures one two three"]
+  expect read_back_of("rego 1AB2CD") == ["figures one AB two CD"]
+  expect read_back_of("take the B2") == ["B two"]
+  expect read_back_of("GO TO 5") == ["figures five"]
+  expect read_back_of("5 KM 3 crew") == ["figures five KM", "figures three crew"]
+}
+
+expect read_back_of("burnt on the 21st") == ["21st"]
+expect read_back_of("at [the old [7 mile] peg]") == ["the old seven mile peg"]

@@ -54,6 +54,7 @@ fn spoken_rows(lines: [Text]) -> Text {
 
 fn section(number: Int, reading: Reading, alphabet: Alphabet) -> Text {
   claim result.starts_with("MESSAGE {number}\n\n{spoken_rows(reading.lines(alphabet))}")
+  claim every item in reading.read_back(alphabet) { result.contains("  [ ] {item}\n") }
 
   var text = "MESSAGE {number}\n\n{spoken_rows(reading.lines(alphabet))}"
   read_back = reading.read_back(alphabet)

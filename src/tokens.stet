@@ -115,9 +115,6 @@ fn are_digits(text: Str) -> Bool {
 
 pub fn Token.is_digits(self) -> Bool { are_digits(@text) }
 
-// This is also true of an ordinal, such as 21st.
-pub fn Token.starts_with_digit(self) -> Bool { @text.get(0) is some('0'..='9') }
-
 // Returns how many figures it stands for: 3 for "123", 1 for "five" and 0 for any other word.
 pub fn Token.figure_count(self) -> Size {
   if are_digits(@key) { @key.size } else { 0 }
@@ -125,6 +122,13 @@ pub fn Token.figure_count(self) -> Size {
 
 pub fn Token.is_number(self) -> Bool {
   @figure_count() > 0 or english.number_rank(@key) is not none
+}
+
+// This is also true of an ordinal, such as 21st.
+pub fn Token.is_numeric(self) -> Bool {
+  claim if @text.get(0) is some('0'..='9') { result }
+
+  @is_number() or @text.get(0) is some('0'..='9')
 }
 
 pub fn Token.is_capitalized(self) -> Bool { unicode.is_upper(@text.char_list()[0]) }

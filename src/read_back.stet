@@ -1,0 +1,79 @@
+// Chooses what the listener is asked to repeat back.
+import ./details { Detail }
+import ./english
+import ./map_references { is_grid_letters }
+import ./pauses { Span }
+import ./speech { Said, copied, say_alone, typed }
+import ./tokens { Token }
+
+pub data Repeat { span: Span, said: List<Said> }
+
+// Whether it says its own tokens, and isn't cut out of a detail or of a code such as ABC123.
+pub spec fn is_whole(repeat: Repeat, tokens: [Token], details: [Detail]) -> Bool {
+  (start, end) = (repeat.span.start, repeat.span.end)
+  start < end <= tokens.size
+    and copied(repeat.said) == typed(tokens[start..end])
+    and (start == 0 or tokens[start].before != "")
+    and (end == tokens.size or tokens[end].before != "")
+    and every detail in details {
+      (start == 0 or not detail.is_split_at(start))
+        and (end == tokens.size or not detail.is_split_at(end))
+    }
+}
+
+pub spec fn is_repeated(at: Int, repeats: [Repeat]) -> Bool {
+  any repeat in repeats { repeat.span.start <= at < repeat.span.end }
+}
+
+pub spec fn are_in_order(repeats: [Repeat]) -> Bool {
+  every at in 1..repeats.size { repeats[at - 1].span.end <= repeats[at].span.start }
+}
+
+// Details that overlap are repeated as one.
+pub fn find_repeats(tokens: [Token], details: [Detail]) -> List<Repeat> {
+  claim every repeat in result { is_whole(repeat, tokens, details) }
+  claim are_in_order(result)
+  claim every at in 0..tokens.size {
+    if is_in_detail(details, at) { is_repeated(at, result) }
+  }
+
+  var repeats = List<Repeat>(), start = 0
+  while start < tokens.size {
+    invariant start == 0 or start == tokens.size or not goes_on(tokens, details, start)
+    invariant are_in_order(repeats) and every repeat in repeats { repeat.span.end <= start }
+    invariant every at in 0..start {
+      if is_in_detail(details, at) { is_repeated(at, repeats) }
+    }
+
+    var end = start + 1
+    while end < tokens.size and goes_on(tokens, details, end) { end += 1 }
+    if any at in start..end { is_in_detail(details, at) } {
+      repeats.push(Repeat {
+        span: Span { start, end },
+        said: say_alone(tokens, details, start, end),
+      })
+    }
+
+    start = end
+  }
+
+  repeats
+}
+
+fn is_in_detail(details: [Detail], at: Size) -> Bool { details.any(detail => detail.has(at)) }
+
+// Whether the token at `at` can't be repeated without the one before it.
+fn goes_on(tokens: [Token], details: [Detail], at: Size) -> Bool {
+  require 0 < at < tokens.size
+
+  (previous, token) = (tokens[at - 1], tokens[at])
+  if token.before.is_empty() or details.any(detail => detail.is_split_at(at)) { return true }
+
+  // A number plate may be typed as "ABC-123" or "ABC 123".
+  token.before is "-" | " "
+    and token.is_digits()
+    and previous.is_capitals()
+    and is_grid_letters(previous)
+    and not english.is_small_word(previous.key)
+    and not is_in_detail(details, at - 1)
+}
