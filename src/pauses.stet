@@ -2,9 +2,10 @@
 import ./details { Detail }
 import ./english
 import ./numbers { could_run_together }
+import ./speech { amount_to_copy, total_size }
 import ./tokens { Token, is_glued, starts_clause }
 
-// The most words and digits that a listener is given at once.
+// The most words, digits and spelled letters that a listener is given at once.
 pub const most_to_copy = 6
 
 // The tokens from `start` up to `end`.
@@ -73,7 +74,7 @@ fn would_be_alone(tokens: [Token], details: [Detail], start: Size) -> Bool {
   if next == tokens.size { return true }
   can_pause_at(tokens, details, next)
     and (starts_clause(tokens, next)
-      or amount_to_copy(tokens[start..shortest_end(tokens, details, next)]) > most_to_copy)
+      or amount_to_copy(tokens, details, start, shortest_end(tokens, details, next)) > most_to_copy)
 }
 
 // Returns the first place after `start` where a piece may end.
@@ -89,10 +90,6 @@ fn shortest_end(tokens: [Token], details: [Detail], start: Size) -> Size {
   end
 }
 
-fn amount_to_copy(tokens: [Token]) -> Int {
-  tokens.sum(token => if token.is_digits() { token.text.size } else { 1 })
-}
-
 pub spec fn is_good_piece(tokens: [Token], details: [Detail], piece: Span) -> Bool {
   piece.start < piece.end <= tokens.size
     // The pause after it isn't inside a detail.
@@ -101,7 +98,7 @@ pub spec fn is_good_piece(tokens: [Token], details: [Detail], piece: Span) -> Bo
     // It has no two numbers that could run together, unless they're parts of one thing.
     and (every at in piece.start + 1..piece.end { not separates_numbers(tokens, details, at) })
     // It's short, or else there was nowhere to pause.
-    and (amount_to_copy(tokens[piece.start..piece.end]) <= 6
+    and (total_size(tokens, details, piece.start, piece.end) <= 6
       or every at in piece.start + 1..piece.end { not can_pause_at(tokens, details, at) })
 }
 
@@ -134,11 +131,11 @@ fn piece_end(tokens: [Token], details: [Detail], wanted: [Size], start: Size) ->
 
   var best = shortest_end(tokens, details, start)
   var end = best, best_score = Int.min_value()
-  while amount_to_copy(tokens[start..end]) <= most_to_copy {
+  while amount_to_copy(tokens, details, start, end) <= most_to_copy {
     invariant every at in start + 1..end { not separates_numbers(tokens, details, at) }
 
     gap = gap_at(tokens, details, wanted, end)
-    score = amount_to_copy(tokens[start..end]) + gap.bonus
+    score = amount_to_copy(tokens, details, start, end) + gap.bonus
     if gap is :required { return end }
     if gap is not :forbidden and score >= best_score { (best, best_score) = (end, score) }
     end += 1

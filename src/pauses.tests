@@ -136,3 +136,7 @@ test "a number in words doesn't take the next one" {
 }
 
 expect pieces_of("4 21st Street") == "4 | 21st Street"
+
+test "each letter that's spelled counts towards a piece's length" {
+  expect pieces_of("go to grid AB 12") == "go | to grid AB 12"
+}

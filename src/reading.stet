@@ -4,12 +4,12 @@ import ./brigade { LocalWord }
 import ./clarifications { Clarification, clarify, is_faithful, printed_clarification, take_up }
 import ./details { Detail, find_details, has_mentions, is_certain, is_typed_at }
 import ./map_references { is_decimal_position }
-import ./numbers { are_unmatched, is_break }
+import ./numbers { are_unbroken, are_unmatched, is_break }
 import ./offers { Risk, offer_for, phrase_key }
-import ./pauses { Span, cut_into_pieces, is_good_piece, separates_numbers }
+import ./pauses { Span, can_pause_at, cut_into_pieces, is_good_piece, separates_numbers }
 import ./read_back { Repeat, are_in_order, find_repeats, is_repeated, is_whole }
 import ./speech {
-  Said, copied, copied_apart, is_introduced, printed, say, to_text, typed, typed_apart,
+  Said, copied, copied_apart, is_introduced, printed, say, things_in, to_text, typed, typed_apart,
 }
 import ./tokens { Token, is_glued, make_up, starts_clause, tokenize }
 import ./vocabulary { Vocabulary }
@@ -52,13 +52,7 @@ pub fn Reading.of(message: Str, vocabulary: Vocabulary, accepted: [Text]) -> Rea
   // However the details were guessed, a time or a square bracket between two numbers brings a
   // pause, unless both are inside brackets or are part of one listed name.
   claim every piece in result.pieces {
-    every at in piece.span.start + 1..piece.span.end {
-      if is_break(result.tokens, at) {
-        any detail in result.details {
-          detail.is_split_at(at) and is_certain(detail, result.tokens, vocabulary.brigade.words)
-        }
-      }
-    }
+    has_no_break(piece.span, result.tokens, result.details, vocabulary.brigade.words)
   }
 
   // Where two numbers share a piece, "figures" or "time" is said between them.
@@ -121,8 +115,31 @@ pub fn Reading.of(message: Str, vocabulary: Vocabulary, accepted: [Text]) -> Rea
     mentions_stay_whole(word, tokens, details, pieces)
   }
 
+  prove every piece in pieces {
+    has_no_break(piece.span, tokens, details, vocabulary.brigade.words)
+  } by {
+    breaks_get_pauses(piece.span, tokens, details, vocabulary.brigade.words)
+  }
+
   repeats = find_repeats(tokens, details)
   Reading { tokens, details, risks, pieces, repeats }
+}
+
+spec fn has_no_break(span: Span, tokens: [Token], details: [Detail], words: [LocalWord]) -> Bool {
+  every at in 1..tokens.size {
+    if span.start < at < span.end and is_break(tokens, at) {
+      any detail in details { detail.is_split_at(at) and is_certain(detail, tokens, words) }
+    }
+  }
+}
+
+proof fn breaks_get_pauses(span: Span, tokens: [Token], details: [Detail], words: [LocalWord]) {
+  require is_good_piece(tokens, details, span)
+  require every detail in details {
+    is_certain(detail, tokens, words) or are_unbroken(tokens, detail.start, detail.end)
+  }
+
+  claim has_no_break(span, tokens, details, words)
 }
 
 // Whether there are two numbers here, going by their lengths or by a detail's edge between them.
@@ -151,6 +168,8 @@ spec fn is_sound(piece: Piece, tokens: [Token], details: [Detail]) -> Bool {
   is_good_piece(tokens, details, piece.span)
     and copied(piece.said) == typed(tokens[piece.span.start..piece.span.end])
     and copied_apart(piece.said) == typed_apart(tokens, details, piece.span.start, piece.span.end)
+    and (things_in(piece.said) <= 6
+      or every at in piece.span.start + 1..piece.span.end { not can_pause_at(tokens, details, at) })
 }
 
 // Whether it's done straight after the piece in which the risky phrase ends.

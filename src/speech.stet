@@ -66,16 +66,44 @@ pub fn is_introduced(tokens: [Token], details: [Detail], at: Size) -> Bool {
     and details.any(detail => detail.start == at or detail.end == at and token.is_digits())
 }
 
+// How many things a listener has to write down.
+pub spec fn things_in(words: [Said]) -> Int {
+  words.count(said => said is :word(_) | :digit(_) | :letter(_))
+}
+
+// How many of those things these tokens will come to.
+pub spec fn total_size(tokens: [Token], details: [Detail], start: Int, end: Int) -> Int {
+  decreases end - start
+
+  if not 0 <= start < end <= tokens.size { return 0 }
+  total_size(tokens, details, start, end - 1) + size_of(tokens, details, end - 1)
+}
+
+pub fn amount_to_copy(tokens: [Token], details: [Detail], start: Size, end: Size) -> Int {
+  require start <= end <= tokens.size
+  claim result == total_size(tokens, details, start, end)
+
+  var amount = 0
+  for at in start..end { amount += size_of(tokens, details, at) }
+  amount
+}
+
+fn size_of(tokens: [Token], details: [Detail], at: Size) -> Size {
+  if tokens[at].is_digits() or is_code(tokens, details, at) { tokens[at].text.size } else { 1 }
+}
+
 // Returns what's said for the tokens from `start` up to `end`.
 pub fn say(tokens: [Token], details: [Detail], start: Size, end: Size) -> List<Said> {
   require start <= end <= tokens.size
   claim copied(result) == typed(tokens[start..end])
   claim copied_apart(result) == typed_apart(tokens, details, start, end)
+  claim things_in(result) == total_size(tokens, details, start, end)
 
   var words = List<Said>()
   for at in start..end {
     invariant copied(words) == typed(tokens[start..at])
     invariant copied_apart(words) == typed_apart(tokens, details, start, at)
+    invariant things_in(words) == total_size(tokens, details, start, at)
 
     if is_introduced(tokens, details, at) {
       words.push(if is_time(tokens, at) { :time } else { :figures })
@@ -90,7 +118,7 @@ pub fn say(tokens: [Token], details: [Detail], start: Size, end: Size) -> List<S
 }
 
 fn extras(list: [Extra]) -> List<Said> {
-  claim copied(result).is_empty() and copied_apart(result).is_empty()
+  claim copied(result).is_empty() and copied_apart(result).is_empty() and things_in(result) == 0
 
   list.map(extra => Said.extra(extra))
 }
@@ -98,6 +126,7 @@ fn extras(list: [Extra]) -> List<Said> {
 // Digits are said one at a time, since "fifteen" and "fifty" sound alike.
 fn say_token(token: Token, is_code: Bool) -> List<Said> {
   claim copied(result) == token.text.bytes and copied_apart(result) == token.text.bytes
+  claim things_in(result) == if token.is_digits() or is_code { token.text.size } else { 1 }
 
   if token.is_digits() { return token.text.bytes.map(byte => Said.digit(byte - '0')) }
   if is_code { token.text.bytes.map(byte => Said.letter(byte)) } else { [:word(token.text)] }
@@ -106,12 +135,13 @@ fn say_token(token: Token, is_code: Bool) -> List<Said> {
 // Whether the token is the letters of a map reference or a call sign, and not a word.
 fn is_code(tokens: [Token], details: [Detail], at: Size) -> Bool {
   token = tokens[at]
+  if not is_grid_letters(token) { return false }
+
   touches_digits =
     token.before.is_empty() and at > 0 or token.after.is_empty() and at + 1 < tokens.size
   is_in_call_sign = details.any(detail => detail.kind is :call_sign and detail.has(at))
   is_in_reference = details.any(detail => detail.kind is :map_reference and detail.has(at))
-  is_grid_letters(token)
-    and (is_in_reference or is_in_call_sign and (token.is_single_letter() or touches_digits))
+  is_in_reference or is_in_call_sign and (token.is_single_letter() or touches_digits)
 }
 
 fn lead_in(tokens: [Token], at: Size) -> List<Extra> {
