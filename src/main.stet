@@ -11,6 +11,11 @@ import extra/term_ui as ui
 import ./storage { Files, Saved }
 import ./view { Screen }
 
+// Files are only written by the storage module, which looks before it overwrites anything typed.
+claim never uses files except [io.make_folders, io.lock, io.read_text, io.update, io.save]
+claim never uses io.save except [Saved.catch_up]
+claim never uses io.update except [storage.Stored.replace]
+
 // Edits the messages for a radio exercise, and writes their reading script in FOLDER.
 data Options {
   folder: cli.File,             // where the brigade keeps its words and exercises

@@ -2,7 +2,8 @@
 import tasks
 import extra/tui
 import server/scenarios {
-  HostProcess, becomes_true, main_host, read_file, run_command, start_command, write_file,
+  HostProcess, becomes_true, main_host, power_loss, read_file, read_file_bytes, run_command,
+  start_command, write_file,
 }
 
 const roads = "[roads]\r\nBell Road\r\nDell Road\r\n"
@@ -130,5 +131,54 @@ test "it says so if there's no terminal" with scenarios {
   with_brigade(() => {
     outcome = run_command("b")
     expect outcome.exit_code == 1 and outcome.stderr.contains("can't use the terminal")
+  })
+}
+
+test "a list that appears meanwhile isn't overwritten, even if it can't be read" with scenarios {
+  with_brigade(() => {
+    // The full disk keeps the editor from writing a list of its own first.
+    write_file("new/notes.txt", "")
+    main_host().edit_disk(disk => disk.free_bytes = 0)
+    editor = open("new")
+    main_host().edit_disk(disk => disk.free_bytes = 1_000_000)
+    latin_1: List<u8> = concat(["[roads]\nCaf", [0xe9], " Road\n"])
+    write_file("new/brigade.txt", latin_1)
+    expect exit_code_after(editor, "Hello\rq") == 1
+    expect read_file_bytes("new/brigade.txt") == latin_1
+  })
+}
+
+test "whatever fails, earlier work survives, and a clean exit has saved the rest" with scenarios {
+  with_brigade(() => {
+    expect exit_code_after(open(), "Old message\rq") == 0
+    exit_code = simulate(() => {
+      editor = start_command("b", has_terminal: true)
+      editor.type_text("nNew")
+      _ = tasks.sleep(1s)
+      exit_code_after(editor, " message\rq")
+    })
+
+    if exit_code == 0 { power_loss() }
+    expect read_file("b/brigade.txt") == roads
+    reopened = open()
+    expect shows(reopened, "1. Old message")
+    if exit_code == 0 {
+      expect shows(reopened, "2. New message") and holds("b/exercise-script.txt", "New message")
+    }
+  })
+}
+
+test "one failed save doesn't stop the later ones" with scenarios {
+  with_brigade(() => {
+    editor = open()
+    simulate(only: [:error], () => {
+      for letter in "First".chars {
+        editor.type_text("{letter}")
+        _ = tasks.sleep(300ms)
+      }
+    })
+
+    expect exit_code_after(editor, " and last\rq") == 0
+    expect holds("b/exercise.json", "First and last")
   })
 }

@@ -21,9 +21,13 @@ fn exercise_of(app: App) -> Exercise {
   Exercise { messages: app.messages.map(message => message.text), accepted: app.accepted }
 }
 
-// A value as it was last loaded or saved, and the file's text at that time. Both are none if there
-// was no file.
-data Stored<T> { value: T?, text: Text? }
+// `value` is what the file is sure to hold, and `known` is each of the contents that this editor
+// has loaded or written and that the file might still have.
+data Stored<T: Owned> { value: T?, known: List<List<u8>> }
+
+fn stored<T: Owned>(take value: T?, text: Str?) -> Stored<T> {
+  Stored { value, known: if text is some(contents) { [copy contents.bytes] } else { [] } }
+}
 
 pub type Saved {
   brigade: Stored<Text>,
@@ -47,13 +51,7 @@ pub fn load(files: Files) -> (App, Saved) fails Unreadable {
 
   start = exercise else Exercise { messages: [] }
   app = App.new(list else brigade.template, start.messages, start.accepted)
-  (
-    app,
-    Saved {
-      brigade: Stored { value: list, text: brigade_text },
-      exercise: Stored { value: exercise, text: exercise_text },
-    },
-  )
+  (app, Saved { brigade: stored(list, brigade_text), exercise: stored(exercise, exercise_text) })
 }
 
 fn read(path: Path) -> Text? fails Unreadable {
@@ -66,6 +64,11 @@ fn read(path: Path) -> Text? fails Unreadable {
 // Writes each file that's out of date, and returns what went wrong. One failure doesn't stop the
 // rest.
 pub fn Saved.catch_up(edit self, files: Files, app: App) -> List<Text> {
+  // Only the script is overwritten without a look at what's there.
+  claim before io.save(path, contents, _) {
+    path == files.script and contents == app.script().bytes
+  }
+
   var problems = List<Text>()
   exercise = exercise_of(app)
   if @exercise.value != exercise {
@@ -105,13 +108,22 @@ fn encoded(exercise: Exercise) -> Text { "{json.pretty(json.encode(exercise))}\n
 
 // People edit these files by hand too, so this never overwrites a change that it hasn't seen.
 fn Stored.replace(edit self, path: Path, take value: T, text: Str) fails io.Error {
-  io.update(path, wait: 1s, found => {
-    if found is some(bytes) and bytes.utf8() != @text and bytes != text.bytes {
-      fail io.error(path, :changed)
-    }
+  io.update(path, wait: 1s, found => @prepare(found, text) else fail io.error(path, :changed))
+  self = stored(value, text)
+}
 
-    copy text.bytes
-  })
+// Returns what to write in place of what was found, or none if that's someone else's work.
+fn Stored.prepare(edit self, found: [u8]?, text: Str) -> List<u8>? {
+  claim (result is none)
+    == (found is some(bytes) and bytes != text.bytes and not (old @known).has(bytes))
+  claim if result is some(written) { written == text.bytes and @known.has(written) }
+  claim every each in @known { (old @known).has(each) or each == text.bytes }
 
-  self = Stored { value, text }
+  if found is some(bytes) and bytes != text.bytes and not @known.has(bytes) { return none }
+
+  // A save that fails may still have replaced the file, so from here it could hold either.
+  @value = none
+  @known.retain(each => found is some(bytes) and each == bytes)
+  @known.push(copy text.bytes)
+  copy text.bytes
 }
