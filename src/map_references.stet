@@ -198,7 +198,10 @@ fn is_minutes_or_seconds(tokens: [Token], at: Size) -> Bool {
 fn Group.pairs_with(self, next: Group) -> Bool {
   if next.is_longitude and @is_latitude { return true }
   if @is_plain and @figures == usual_figures { return next.figures > usual_figures }
-  if @figures >= 5 and next.figures >= 5 { return next.is_plain or next.figures > usual_figures }
+  if @figures >= 5 and next.figures >= 5 {
+    return next.is_plain or not @is_plain or next.figures > usual_figures
+  }
+
   @figures == next.figures and @is_plain == next.is_plain
 }
 
@@ -220,11 +223,17 @@ fn Reading.takes(self, next: Group, lead: Lead) -> Bool {
   // Nor has a whole northing or longitude.
   if lead is :second_half and (last.figures >= 5 or last.is_longitude) { return false }
 
+  // After a zone, six figures are only an easting.
+  has_zone = lead is :letter | :sheet(2)
+  if has_zone and @groups.size == 1 and last.figures == 6 and next.is_plain and next.figures >= 5 {
+    return true
+  }
+
   // A mistyped reference, such as "grid 123 45", stays together too.
   if not last.pairs_with(next) {
-    could_be_minutes = last.figures is 2 | 3 and next.is_latitude  // as in "lat 37 48.81"
+    could_have_fraction = last.figures is 2 | 3  // as in "lat 37 48.81"
     could_be_unfinished = last.is_plain
-      and (next.is_plain or could_be_minutes)
+      and (next.is_plain or could_have_fraction)
       and not @is_complete()
       and not next.follows_comma
     return could_be_unfinished and (lead is :word | :second_half or next.figures >= 5)

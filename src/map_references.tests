@@ -59,7 +59,15 @@ test "a reference is taken whole, without the number after it" {
 }
 
 test "figures that are typed one by one, or mistyped, stay together" {
-  reference = each("grid 1 2 3 4 5 6", "grid one two three four five six", "grid 123 45")
+  reference = each(
+    "grid 1 2 3 4 5 6",
+    "grid one two three four five six",
+    "grid 123 45",
+    "grid 123 456.7",
+    "zone 55 345678 581234",
+    "55H 345678 581234",
+    "lat 37.8136, 44.9631",
+  )
   expect reference_in("Go to {reference} now") == reference
 }
 
