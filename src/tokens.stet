@@ -39,6 +39,12 @@ spec fn joined(tokens: [Token]) -> [u8] {
 pub fn tokenize(message: Str) -> List<Token> {
   claim make_up(result, message)
 
+  // The claims about numbers go by `before` and by the key, so those have to be right too.
+  claim every at in 1..result.size { result[at].before == result[at - 1].after }
+  claim every token in result {
+    if token.is_digits() { token.figure_count() == token.text.size }
+  }
+
   var tokens = List<Token>(), before = leading_signs(message)
   var rest = message[before.size..]
   spec opening = before
@@ -46,6 +52,11 @@ pub fn tokenize(message: Str) -> List<Token> {
     invariant opening.bytes + joined(tokens) + rest.bytes == message.bytes
     invariant opening == if tokens.is_empty() { before } else { tokens[0].before }
     invariant every token in tokens { has_only_signs(token.after) }
+    invariant tokens.is_empty() or before == tokens[tokens.size - 1].after
+    invariant every at in 1..tokens.size { tokens[at].before == tokens[at - 1].after }
+    invariant every token in tokens {
+      if token.is_digits() { token.key == token.text }
+    }
 
     text = rest[..token_size(rest)]
     after = leading_signs(rest[text.size..])
@@ -104,6 +115,9 @@ pub fn plain_form(word: Str) -> Text {
 }
 
 fn key_of(word: Str) -> Text {
+  claim if are_digits(word) { result == word }
+
+  if are_digits(word) { return word }
   plain = plain_form(word)
   if english.digit_named(plain) is some(digit) { return "{digit}" }
   english.in_full(plain) else plain
