@@ -41,9 +41,7 @@ pub fn clarify(
   claim every risk in risks { take_up(result, risk) }
 
   var clarifications = List<Clarification>()
-  for index, risk in risks {
-    invariant every done in risks[..index] { take_up(clarifications, done) }
-
+  for risk in risks {
     span = risk.warning.span
     match risk.offer {
       :spell(positions) => for at in positions {

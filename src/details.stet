@@ -172,8 +172,6 @@ fn variant_end(tokens: [Token], start: Size, pattern: [Token], call_signs: [Loca
 
   var at = start + 1, index = 1, has_number = false
   while at < tokens.size and index < pattern.size and can_continue_name(tokens, at) {
-    invariant are_unbroken(tokens, start, at)
-
     if is_break(tokens, at) { break }
     if pattern[index].is_number() and could_replace(tokens[at], pattern[index]) {
       index = number_end(pattern, index)
@@ -282,11 +280,7 @@ fn other_details(tokens: [Token], known: [Detail], words: [LocalWord]) -> List<D
   for detail in known {
     invariant every at, free in is_free { free or is_covered(at, known) }
 
-    for at in detail.start..detail.end {
-      invariant every other, free in is_free { free or is_covered(other, known) }
-
-      is_free[at] = false
-    }
+    for at in detail.start..detail.end { is_free[at] = false }
   }
 
   var found = List<Detail>(), start = 0

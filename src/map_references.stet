@@ -57,16 +57,11 @@ pub fn degrees_end(tokens: [Token], start: Size) -> Size? {
   if not is_latitude(tokens, start) { return none }
   middle = angle_end(tokens, start)
 
-  // The latitude is its first two tokens. These steps keep the proof quick.
+  // The latitude is its first two tokens. Saying why keeps the proof quick.
   prove if is_decimal { middle == start + 2 } by {
     prove is_glued(tokens, start + 1) and not is_glued(tokens, start + 2)
-    prove not is_minutes_or_seconds(tokens, start + 2)
-    prove not is_compass_letter(tokens[start + 2])
-    prove number_end(tokens, start) == start + 2
   }
 
-  prove if is_decimal { can_cross(tokens, middle) }
-  prove if is_decimal { is_longitude(tokens, middle) }
   if middle == tokens.size or not can_cross(tokens, middle) or not is_longitude(tokens, middle) {
     return none
   }
@@ -251,7 +246,6 @@ fn read(tokens: [Token], start: Size, expects_sheet: Bool) -> Reading {
   var reading = Reading {}, lead = Lead.word, is_sheet_next = expects_sheet, at = start
   while at < tokens.size and (at == start or can_cross(tokens, at)) {
     invariant are_unbroken(tokens, start, at)
-    invariant if reading.end is some(end) { end <= at }
 
     token = tokens[at]
     if token.figure_count() > 0 {

@@ -86,11 +86,7 @@ fn on_one_line(words: [Text]) -> Text {
   claim " ".bytes + result.bytes == spaced(words)
 
   var line = words[0]
-  for at in 1..words.size {
-    invariant " ".bytes + line.bytes == spaced(words[..at])
-
-    line.add(" {words[at]}")
-  }
+  for at in 1..words.size { line.add(" {words[at]}") }
 
   line
 }

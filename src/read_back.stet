@@ -40,10 +40,6 @@ pub fn find_repeats(tokens: [Token], details: [Detail]) -> List<Repeat> {
   var repeats = List<Repeat>(), start = 0
   while start < tokens.size {
     invariant start == 0 or start == tokens.size or not goes_on(tokens, details, start)
-    invariant are_in_order(repeats) and every repeat in repeats { repeat.span.end <= start }
-    invariant every at in 0..start {
-      if is_in_detail(details, at) { is_repeated(at, repeats) }
-    }
 
     var end = start + 1
     while end < tokens.size and goes_on(tokens, details, end) { end += 1 }

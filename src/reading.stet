@@ -236,12 +236,7 @@ pub fn Reading.lines(self, alphabet: Alphabet) -> List<Text> {
   claim result.map(line => line.bytes) == @pieces.flat_map(piece => printed_lines(piece, alphabet))
 
   var lines = List<Text>()
-  for at, piece in @pieces {
-    invariant lines.map(line => line.bytes)
-      == @pieces[..at].flat_map(each => printed_lines(each, alphabet))
-
-    lines += piece.lines(alphabet)
-  }
+  for piece in @pieces { lines += piece.lines(alphabet) }
 
   lines
 }

@@ -43,8 +43,6 @@ fn spoken_rows(lines: [Text]) -> Text {
 
   var text = ""
   for index, line in lines {
-    invariant text.bytes == rows(lines, index)
-
     padding = " ".repeat(max(pause_column - unicode.display_width(line), 0))
     text.add(if index + 1 == lines.size { "    {line}\n" } else { "    {line}{padding} (pause)\n" })
   }

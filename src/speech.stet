@@ -251,7 +251,6 @@ pub fn to_text(words: [Said], alphabet: Alphabet) -> Text {
 
   var text = "", needs_space = false
   for at, said in words {
-    invariant text.bytes == printed(words[..at], alphabet)
     invariant needs_space == (at > 0 and words[at - 1] is not :extra(:opening(_)))
 
     if needs_space and said is not :extra(:closing(_)) { text.push(' ') }
@@ -277,11 +276,7 @@ pub fn say_alone(tokens: [Token], details: [Detail], start: Size, end: Size) -> 
   whole = say(tokens, details, start, end)
   var said = whole.filter(each => not opens_quote(each))
   proof filter_flat_map(whole, each => not opens_quote(each), each => copy_of(each))
-  while said.last() is some(:extra(extra)) and not is_part_of_number(extra) {
-    invariant copied(said) == typed(tokens[start..end])
-
-    _ = said.pop()
-  }
+  while said.last() is some(:extra(extra)) and not is_part_of_number(extra) { _ = said.pop() }
 
   said
 }

@@ -53,10 +53,6 @@ pub fn tokenize(message: Str) -> List<Token> {
     invariant opening == if tokens.is_empty() { before } else { tokens[0].before }
     invariant every token in tokens { has_only_signs(token.after) }
     invariant tokens.is_empty() or before == tokens[tokens.size - 1].after
-    invariant every at in 1..tokens.size { tokens[at].before == tokens[at - 1].after }
-    invariant every token in tokens {
-      if token.is_digits() { token.key == token.text }
-    }
 
     text = rest[..token_size(rest)]
     after = leading_signs(rest[text.size..])

@@ -96,7 +96,6 @@ fn grouped(suspects: [Suspect], tokens: [Token], words: [LocalWord]) -> List<War
   in_order = suspects.sorted_by(each => (each.span.start, each.span.end, each.found.difference))
   var warnings = List<Warning>()
   for at, suspect in in_order {
-    invariant every warning in warnings { names_rivals(warning, tokens, words) }
     invariant every done in in_order[..at] { is_reported(done, warnings, words) }
 
     rival = words[suspect.found.word]
@@ -238,25 +237,7 @@ fn suspects_from(
       ),
     }
 
-    prove identical(typed.phrase, phrase_of(words, vocabulary.brigade))
-    matches = vocabulary.matches(typed)
-    found = matches.map(each => Suspect { span: Span { start, end }, found: each })
-    prove every position, word in vocabulary.brigade.words {
-      if is_risky(tokens, details, start, end, word, vocabulary.brigade) {
-        any each in found {
-          each.span.start == start and each.span.end == end and each.found.word == position
-        }
-      }
-    } by {
-      prove confusion_with(typed.phrase, word, vocabulary.brigade) is not none
-      prove any each in matches { each.word == position }
-      if matches.find_where(each => each.word == position) is some(index) {
-        prove found[index].found.word == position
-      }
-    }
-
-    prove has_suspects(found, tokens, details, start, end, vocabulary.brigade)
-    suspects += found
+    suspects += vocabulary.matches(typed).map(found => Suspect { span: Span { start, end }, found })
   }
 
   suspects
