@@ -33,11 +33,11 @@ pub fn reference_end(tokens: [Token], start: Size) -> Size? {
 }
 
 // Whether four runs of digits are written as "-37.81, 144.96" is, with or without its minus and its
-// comma.
+// comma. After a sign such as °, the first two could be the minutes of an angle instead.
 pub spec fn is_decimal_position(tokens: [Token], start: Int) -> Bool {
   0 <= start <= tokens.size - 4
     and (every at in start..start + 4 { tokens[at].is_digits() })
-    and tokens[start].before is "" | " " | "-" | " -"
+    and tokens[start].before.trim() is not "°" | "'" | "’" | "′"
     and tokens[start].text.size == 2
     and tokens[start + 1].before == "."
     and tokens[start + 2].before is " " | ", "
