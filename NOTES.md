@@ -3,6 +3,7 @@
 ## Open questions about the spec
 - **How short is "short enough to copy down"?** We chose six things to write, where a word, a digit or a spelled letter is one. A map reference, call sign, name or number that's longer stays whole.
 - **What does a map reference look like?** The spec gives no format, so we accept the common Australian ones that README.md lists. Where figures could be one reference or two numbers, as in a bare `123 456`, they stay together.
+- **Which gives way when rules 2 and 4 disagree?** The spec says "never" only of rule 2, so where figures could belong to a reference there's no pause. "Figures" is said between them if anything shows that they're two numbers. Nothing does in `grid 1234 5678`, `12345 67890` or `Tanker seven two crew`, so a writer who means two numbers there has to put a full stop between them.
 - **How alike is "could pass for another"?** Sounds are guessed from spelling, and the threshold was set by judgment. Nobody has tried it over a real radio.
 
 ## Rules that must always hold
@@ -20,7 +21,7 @@
 - "To", "for" and other words that sound like digits are kept apart from the number before them.
 - After a six-figure reference that has a word such as "grid" before it, another number is separate, unless it's long enough to be a northing. After a shorter one, a bare one, or one typed in ones or twos, it may be taken as more of the reference, and a full stop prevents that.
 - Where two numbers have to share a piece, as a sheet's number and its reference do, "figures" is said between them. Groups of the same length in one reference, an easting and its northing, and a latitude and its longitude have nothing between them.
-- A time is never part of the number or reference beside it, and a square bracket between two numbers separates them.
+- A time is kept apart from the figures beside it, and a square bracket between two numbers separates them.
 - In `Pumper five two crew`, the call sign has the longest number that's listed for it. If none is listed, or the clause ends there, as in `Pumper five two, go`, it has all of the digits.
 - Roads with like names are compared whatever their type, so Bell Road draws a warning about Bell Street.
 - Only the words that differ are spelled. If those are just a number or a road's type, the offer is to say it twice.
