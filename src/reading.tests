@@ -1,4 +1,4 @@
-import ./samples { wattle_flat }
+import ./samples { brigade_text, wattle_flat }
 
 fn reading_of(message: Str, accepted: [Text] = []) -> Reading {
   Reading.of(message, Vocabulary.of(wattle_flat()), accepted)
@@ -58,3 +58,16 @@ test "a code is repeated back with its letters" {
 
 expect read_back_of("burnt on the 21st") == ["21st"]
 expect read_back_of("at [the old [7 mile] peg]") == ["the old seven mile peg"]
+
+// Returns what this brigade's reader says, with a bar for each pause.
+fn said_for(message: Str, list: Str = brigade_text) -> Text {
+  local = Vocabulary.of(brigade.parse(list))
+  Reading.of(message, local, []).lines(local.brigade.alphabet).join(" | ")
+}
+
+test "a number is kept apart from a word that the brigade says for a digit" {
+  expect said_for("Tanker 1 tree down") == "Tanker one | tree down"
+  expect said_for("1 tree") == "figures one | tree"
+  expect said_for("a tree two km up") == "a tree | two km up"
+  expect said_for("4-to-6 crew") == "figures four | to figures six crew"
+}
