@@ -49,6 +49,10 @@ pub spec fn Alphabet.name(self, symbol: Int) -> [u8] {
   if '0' <= symbol <= '9' { @words[26 + symbol - '0'].bytes } else { [] }
 }
 
+pub spec fn Alphabet.has_digit_word(self, word: Str) -> Bool {
+  any position in 26..36 { @words[position].equals_no_case_ascii(word) }
+}
+
 pub fn Alphabet.digit(self, digit: Digit) -> Text {
   claim result.bytes == @name('0' + digit)
 

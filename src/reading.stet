@@ -3,6 +3,7 @@ import ./alphabet { Alphabet }
 import ./brigade { LocalWord }
 import ./clarifications { Clarification, clarify, is_faithful, printed_clarification, take_up }
 import ./details { Detail, find_details, has_mentions, is_certain, is_typed_at }
+import ./english
 import ./map_references { is_decimal_position }
 import ./numbers { are_unbroken, are_unmatched, is_break }
 import ./offers { Risk, offer_for, phrase_key }
@@ -53,6 +54,15 @@ pub fn Reading.of(message: Str, vocabulary: Vocabulary, accepted: [Text]) -> Rea
   // pause, unless both are inside brackets or are part of one listed name.
   claim every piece in result.pieces {
     has_no_break(piece.span, result.tokens, result.details, vocabulary.brigade.words)
+  }
+
+  // A word that's heard as a digit only shares a piece with the number before it inside a detail.
+  claim every piece in result.pieces {
+    every at in piece.span.start + 1..piece.span.end {
+      if adds_digit(result.tokens, at, vocabulary.brigade.alphabet) {
+        any detail in result.details { detail.is_split_at(at) }
+      }
+    }
   }
 
   // Where two numbers share a piece, "figures" or "time" is said between them.
@@ -140,6 +150,14 @@ proof fn breaks_get_pauses(span: Span, tokens: [Token], details: [Detail], words
   }
 
   claim has_no_break(span, tokens, details, words)
+}
+
+// Whether a number is followed by a word such as "to", or by the brigade's word for a digit.
+spec fn adds_digit(tokens: [Token], at: Size, alphabet: Alphabet) -> Bool {
+  0 < at < tokens.size
+    and tokens[at - 1].is_number()
+    and not tokens[at].is_number()
+    and (english.sounds_like_digit(tokens[at].key) or alphabet.has_digit_word(tokens[at].text))
 }
 
 // Whether there are two numbers here, going by their lengths or by a detail's edge between them.

@@ -1,4 +1,4 @@
-import ./samples { brigade_text, wattle_flat }
+import ./samples { said_for, wattle_flat }
 
 fn reading_of(message: Str, accepted: [Text] = []) -> Reading {
   Reading.of(message, Vocabulary.of(wattle_flat()), accepted)
@@ -58,12 +58,6 @@ test "a code is repeated back with its letters" {
 
 expect read_back_of("burnt on the 21st") == ["21st"]
 expect read_back_of("at [the old [7 mile] peg]") == ["the old seven mile peg"]
-
-// Returns what this brigade's reader says, with a bar for each pause.
-fn said_for(message: Str, list: Str = brigade_text) -> Text {
-  local = Vocabulary.of(brigade.parse(list))
-  Reading.of(message, local, []).lines(local.brigade.alphabet).join(" | ")
-}
 
 test "a number is kept apart from a word that the brigade says for a digit" {
   expect said_for("Tanker 1 tree down") == "Tanker one | tree down"

@@ -1,10 +1,18 @@
 // A brigade and messages for the tests to share.
 import ./brigade { Brigade }
+import ./reading { Reading }
+import ./vocabulary { Vocabulary }
 
 pub const brigade_text: Str = embed "../example/brigade.txt"
 
 pub fn wattle_flat() -> Brigade {
   brigade.parse(brigade_text) catch mistake { panic("{mistake.describe()}") }
+}
+
+// Returns what this brigade's reader says, with a bar for each pause.
+pub fn said_for(message: Str, list: Str = brigade_text) -> Text {
+  local = Vocabulary.of(brigade.parse(list) catch mistake { panic("{mistake.describe()}") })
+  Reading.of(message, local, []).lines(local.brigade.alphabet).join(" | ")
 }
 
 // Parts that generated messages are built from. They're few, so that they meet in every order.
