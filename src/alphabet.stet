@@ -53,6 +53,17 @@ pub spec fn Alphabet.has_digit_word(self, word: Str) -> Bool {
   any position in 26..36 { @words[position].equals_no_case_ascii(word) }
 }
 
+// Returns the digit that the brigade says this word for.
+pub fn Alphabet.digit_for(self, word: Str) -> Digit? {
+  claim (result is not none) == @has_digit_word(word)
+
+  for position in 26..36 {
+    if @words[position].equals_no_case_ascii(word) { return Digit(position - 26) }
+  }
+
+  none
+}
+
 pub fn Alphabet.digit(self, digit: Digit) -> Text {
   claim result.bytes == @name('0' + digit)
 

@@ -319,7 +319,7 @@ fn amount_end(tokens: [Token], is_free: [Bool], start: Size) -> Size {
   is_counted = is_free[end]
     and not starts_clause(tokens, end)
     and not next.is_numeric()
-    and not english.sounds_like_digit(next.key)
+    and not next.sounds_like_digit()
     and (is_glued(tokens, end)
       or english.is_unit(next.key)
       or not english.is_small_word(next.key) and not looks_like_name(next))

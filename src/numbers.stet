@@ -79,11 +79,9 @@ fn is_scale(token: Token) -> Bool { english.number_rank(token.key) is some(:scal
 // Whether a listener could copy these neighbours as one number. Digits after a word such as "to"
 // are safe, since the reader says "figures" before them.
 pub fn could_run_together(first: Token, second: Token) -> Bool {
-  if first.is_number() {
-    return second.is_numeric() or english.sounds_like_digit(second.key)
-  }
+  if first.is_number() { return second.is_numeric() or second.sounds_like_digit() }
 
-  english.sounds_like_digit(first.key) and second.is_number() and not second.is_digits()
+  first.sounds_like_digit() and second.is_number() and not second.is_digits()
 }
 
 // Whether these neighbours are figures that can't be the two halves of a position. Halves have the

@@ -1,12 +1,15 @@
 // Splits a message into words and runs of digits, and says how each one relates to its neighbours.
 import unicode
-import ./english
+import ./alphabet { Alphabet }
+import ./english { Digit }
 
 // A word or a run of digits, as it was typed.
 pub data Token {
   text: Text,
   // What it's compared by, which is the same for "Rd" and "ROAD", or for "two" and "2".
   key: Text,
+  // The digit that the brigade says it for, though "tree" may still be just a tree.
+  digit: Digit?,
   // Its byte offset in the message.
   offset: Size,
   // The spaces and signs between it and its neighbours.
@@ -36,13 +39,17 @@ spec fn joined(tokens: [Token]) -> [u8] {
   tokens.flat_map(token => token.text.bytes + token.after.bytes)
 }
 
-pub fn tokenize(message: Str) -> List<Token> {
+pub fn tokenize(message: Str, alphabet: Alphabet = Alphabet.standard()) -> List<Token> {
   claim make_up(result, message)
 
   // The claims about numbers go by `before` and by the key, so those have to be right too.
   claim every at in 1..result.size { result[at].before == result[at - 1].after }
   claim every token in result {
     if token.is_digits() { token.figure_count() == token.text.size }
+  }
+
+  claim every token in result {
+    (token.digit is not none) == alphabet.has_digit_word(token.text)
   }
 
   var tokens = List<Token>(), before = leading_signs(message)
@@ -56,7 +63,15 @@ pub fn tokenize(message: Str) -> List<Token> {
 
     text = rest[..token_size(rest)]
     after = leading_signs(rest[text.size..])
-    tokens.push(Token { text, key: key_of(text), offset: message.size - rest.size, before, after })
+    tokens.push(Token {
+      text,
+      key: key_of(text),
+      digit: alphabet.digit_for(text),
+      offset: message.size - rest.size,
+      before,
+      after,
+    })
+
     before = after
     rest = rest[text.size + after.size..]
   }
@@ -141,6 +156,11 @@ pub fn Token.is_numeric(self) -> Bool {
   @is_number() or @text.get(0) is some('0'..='9')
 }
 
+// Whether it's an ordinary word that's heard as a digit, as the "to" in "Tanker 1 to base" is.
+pub fn Token.sounds_like_digit(self) -> Bool {
+  not @is_digits() and not @is_number() and (@digit is not none or english.sounds_like_digit(@key))
+}
+
 pub fn Token.is_capitalized(self) -> Bool { unicode.is_upper(@text.char_list()[0]) }
 
 pub fn Token.is_capitals(self) -> Bool { @text.bytes.all(byte => byte is 'A'..='Z') }
@@ -159,6 +179,11 @@ pub fn is_glued(tokens: [Token], at: Size) -> Bool {
 
   previous = tokens[at - 1]
   token = tokens[at]
+
+  // "4-to-6" isn't 426.
+  if previous.is_number() and token.sounds_like_digit() { return false }
+  if previous.sounds_like_digit() and token.is_number() { return false }
+
   are_both_digits = previous.is_digits() and token.is_digits()
   match token.before[..] {
     "" | "-" | "–" | "/" | "'" | "’" | "°" => true
