@@ -1,6 +1,7 @@
 // Puts a number beside something that could be copied as more of it.
 import ./english { Digit }
 import ./samples { said_for }
+import ./tokens { tokenize }
 
 type Letter = u8 where 'a' <= it <= 'z'
 type Letters = List<Letter> where it.size <= 6
@@ -21,4 +22,70 @@ test "whatever a brigade says for a digit, it isn't said next to a number" (
       expect said_for("{word}{sign}17", list).starts_with("{word} figures ")
     }
   }
+}
+
+const signs = "!\"#$%&'()*+,-./:;<=>?@[\\]^_\{}~–—’°×\u{2011}\u{2212}\u{2032}\u{2033}"
+
+// Whether a listener hears a pause or another word after the first `count` words of numbers.
+fn is_apart_after(count: Int, said: Str) -> Bool {
+  words = tokenize(said.replace("|", "pause"))
+  var heard = 0
+  for at, word in words {
+    if word.is_number() { heard += 1 }
+    if heard == count { return not words[at + 1].is_number() }
+  }
+
+  panic("a number wasn't said")
+}
+
+// As in "twenty-five", "4,000" and "14:30", or the halves of a reference.
+fn is_one_thing(first: Str, between: Str, second: Str) -> Bool {
+  first == "456" and second == "400" or match between {
+    "-" => first == "twenty" and second == "five"
+    "," => first is "1" | "14" and second == "400"
+    ":" => first is "1" | "14" | "Tanker 1" | "Tanker 14" and second == "30"
+    else => false
+  }
+}
+
+test "no sign between two numbers lets them run together, however it's spaced" {
+  first = each(
+    "1",
+    "14",
+    "456",
+    "two",
+    "twenty",
+    "fifteen",
+    "Tanker 1",
+    "Tanker 14",
+    "Tanker two",
+    "grid 123 456",
+  )
+  count = tokenize(first)
+    .sum(token => if token.is_digits() { token.text.size } else { Int(token.is_number()) })
+  var joined = List<Text>()
+  for second in ["6", "30", "400", "five", "forty"] {
+    for sign in signs.chars {
+      for between in ["{sign}", "{sign} ", " {sign}", " {sign} "] {
+        message = "{first}{between}{second}"
+        if tokenize(message).last()?.text != second { continue }  // "two'five" is one word.
+        if not is_one_thing(first, between, second)
+            and not is_apart_after(count, said_for(message, "[call signs]\nTanker 1")) {
+          joined.push(message)
+        }
+      }
+    }
+  }
+
+  expect joined.join("   ") == ""
+}
+
+test "a number in words that's finished doesn't take the next one" {
+  hundreds = each("", "one hundred ", "one hundred and ", "two thousand ", "two thousand and ")
+  tens = each("", "twenty ")
+  next = each("three", "thirteen", "thirty", "three hundred")
+
+  // "Two three" is how a writer says 23 a digit at a time.
+  if "{hundreds}{tens}{next}" == "three" { return }
+  expect said_for("{hundreds}{tens}two {next}").ends_with("two | {next}")
 }
