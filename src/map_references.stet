@@ -177,15 +177,30 @@ fn figures_end(tokens: [Token], start: Size) -> Size {
   end
 }
 
-// Only whole degrees have minutes, so "2.5° 30 sheep" has none.
+// Only whole degrees have minutes, so "2.5° 30 sheep" has none, and only those have seconds.
 fn is_minutes_or_seconds(tokens: [Token], at: Size) -> Bool {
   token = tokens[at]
   token.is_digits()
     and token.text.size <= 2
-    and token.before.trim() is "°" | "'" | "’" | "′"
     and at > 0
+    and (token.before.trim() == "°"
+      or token.before.trim() is "'" | "’" | "′" and tokens[at - 1].before.trim() == "°")
     and tokens[at - 1].is_digits()
     and not is_fraction(tokens, at - 1)
+}
+
+// Returns the mark after an angle's minutes or seconds, and what's said for it.
+pub fn angle_unit(tokens: [Token], at: Size) -> (Text, Text)? {
+  require at < tokens.size
+
+  whole = if is_fraction(tokens, at) { at - 1 } else { at }
+  if not is_minutes_or_seconds(tokens, whole) { return none }
+  mark = try tokens[at].after.chars.first()
+  if tokens[whole].before.trim() == "°" {
+    return if mark is '\'' | '’' | '′' { ("{mark}", "minutes") } else { none }
+  }
+
+  if mark is '"' | '”' | '\u{2033}' { ("{mark}", "seconds") } else { none }
 }
 
 // An easting in metres has six figures and its northing has seven, so long groups needn't match.

@@ -1,4 +1,5 @@
 // Says where one number stops and the next begins.
+import unicode
 import ./english
 import ./tokens { Token, is_glued, starts_clause }
 
@@ -52,7 +53,7 @@ fn continues_number(tokens: [Token], at: Size) -> Bool {
   if starts_clause(tokens, at) or is_break(tokens, at) { return false }
   if token.is_digits() { return previous.is_digits() and is_glued(tokens, at) }
   if is_scale(token) { return true }
-  if previous.is_digits() { return false }
+  if previous.is_digits() or not is_plain_gap(token.before) { return false }
 
   next = tokens.get(at + 1)
   if token.key == "and" {
@@ -65,11 +66,32 @@ fn continues_number(tokens: [Token], at: Size) -> Bool {
   if token.figure_count() == 0 { return false }
   if is_tens(previous) { return true }
 
-  // "Twenty five" has no room for another digit.
-  if at >= 2 and is_tens(tokens[at - 2]) and not starts_clause(tokens, at - 1) { return false }
+  if is_finished(tokens, at - 1) { return false }
 
   // "One two three" is one number, but "two four thousand" is two.
   previous.figure_count() > 0 and not (next is some(word) and is_scale(word))
+}
+
+// Whether it's all that comes between the words of one number.
+fn is_plain_gap(signs: Str) -> Bool { signs == "-" or unicode.trim(signs).is_empty() }
+
+// "Twenty five" and "a hundred and five" have no room for a digit after the one at `at`.
+fn is_finished(tokens: [Token], at: Size) -> Bool {
+  if at == 0 or starts_clause(tokens, at) { return false }
+  previous = tokens[at - 1]
+  is_tens(previous)
+    or is_scale(previous)
+    or previous.key == "and" and at >= 2 and is_scale(tokens[at - 2])
+}
+
+// Whether the hyphen before the token at `at` just joins the words of one number, as it does in
+// "twenty-five" and doesn't in "two-three".
+pub fn is_compound(tokens: [Token], at: Size) -> Bool {
+  require 0 < at < tokens.size
+
+  tokens[at].before == "-"
+    and continues_number(tokens, at)
+    and (tokens[at - 1].figure_count() == 0 or tokens[at].figure_count() == 0)
 }
 
 fn is_tens(token: Token) -> Bool { english.number_rank(token.key) is some(:tens) }

@@ -3,8 +3,8 @@ import unicode
 import ./alphabet { Alphabet, Letter }
 import ./details { Detail }
 import ./english { Digit }
-import ./map_references { is_grid_letters }
-import ./numbers { are_unmatched, is_time }
+import ./map_references { angle_unit, is_grid_letters }
+import ./numbers { are_unmatched, is_compound, is_time }
 import ./tokens { Token, is_glued }
 
 pub type Said =
@@ -57,7 +57,7 @@ pub fn is_introduced(tokens: [Token], details: [Detail], at: Size) -> Bool {
   token = tokens[at]
   if at > 0 and is_glued(tokens, at) { return false }
   if not details.any(detail => detail.is_split_at(at)) { return token.is_digits() }
-  if at > 0 and are_unmatched(tokens[at - 1], token) { return true }
+  if is_time(tokens, at) or at > 0 and are_unmatched(tokens[at - 1], token) { return true }
 
   // Digits in words may just go on, as in "Tanker one two" where Tanker 1 is listed too.
   at > 0
@@ -111,7 +111,7 @@ pub fn say(tokens: [Token], details: [Detail], start: Size, end: Size) -> List<S
 
     words += extras(lead_in(tokens, at))
     words += say_token(tokens[at], is_code(tokens, details, at))
-    words += extras(lead_out(tokens, at))
+    words += extras(lead_out(tokens, details, at))
   }
 
   words
@@ -163,21 +163,24 @@ fn lead_in(tokens: [Token], at: Size) -> List<Extra> {
   cues
 }
 
-fn lead_out(tokens: [Token], at: Size) -> List<Extra> {
+fn lead_out(tokens: [Token], details: [Detail], at: Size) -> List<Extra> {
   token = tokens[at]
   is_last = at + 1 == tokens.size
   signs = if is_last { token.after[..] } else { split_signs(tokens, at + 1).0 }
-  if not is_last and token.is_digits() and tokens[at + 1].is_digits() {
-    match token.after.trim() {
-      "-" | "–" => if not signs.is_empty() and signs.trim() == token.after.trim() {
-        return [:cue("dash")]
+  if angle_unit(tokens, at) is some((mark, unit)) {
+    return [Extra.cue(unit)] + closing_signs(signs[mark.size..])
+  }
+
+  if not is_last and token.is_number() and tokens[at + 1].is_number() {
+    if signs.trim() is "-" | "–" and not is_compound(tokens, at + 1) { return [:cue("dash")] }
+    if is_glued(tokens, at + 1) {
+      match signs {
+        "." => return [:cue("decimal")]
+        ":" => return if is_time(tokens, at) { [] } else { [:cue("colon")] }
+        "," => return if marks_thousands(tokens, details, at) { [] } else { [:cue("comma")] }
+        "'" | "’" => return [:cue("apostrophe")]
+        else => {}
       }
-      "." => if is_glued(tokens, at + 1) { return [:cue("decimal")] }
-      ":" => if is_glued(tokens, at + 1) {
-        return if is_time(tokens, at) { [] } else { [:cue("colon")] }
-      }
-      "," => if is_glued(tokens, at + 1) { return [] }
-      else => {}
     }
   }
 
@@ -189,6 +192,20 @@ fn lead_out(tokens: [Token], at: Size) -> List<Extra> {
     return [:cue("per")]
   }
 
+  closing_signs(signs)
+}
+
+// Whether the comma after these digits is sure to be like the one in "4,000". It may not be in
+// "Tanker 1,200" or "houses 112,114,116".
+fn marks_thousands(tokens: [Token], details: [Detail], at: Size) -> Bool {
+  require at + 1 < tokens.size
+
+  tokens[at].before != ","
+    and not (at + 2 < tokens.size and tokens[at + 2].before == "," and is_glued(tokens, at + 2))
+    and not details.any(detail => detail.kind is :call_sign | :map_reference and detail.has(at))
+}
+
+fn closing_signs(signs: Str) -> List<Extra> {
   signs.char_list().filter_map(sign => {
     if name_of(sign) is some(name) {
       Extra.cue(name)
@@ -283,4 +300,6 @@ pub fn say_alone(tokens: [Token], details: [Detail], start: Size, end: Size) -> 
 
 fn opens_quote(said: Said) -> Bool { said is :extra(:opening('"' | '“' | '\'' | '‘' | '(')) }
 
-fn is_part_of_number(extra: Extra) -> Bool { extra == :cue("percent") or extra == :cue("degrees") }
+fn is_part_of_number(extra: Extra) -> Bool {
+  extra is :cue(word) and word is "percent" | "degrees" | "minutes" | "seconds"
+}
