@@ -45,3 +45,12 @@ test "nothing comes between the halves of a position" {
   position = each("124 456", "345678 5812345", "-37.81, 144.96", `37° 48' S, 144° 57' E`)
   expect spoken(position).count("figures") == 1
 }
+
+test "a minus or a decimal point is said when it's the number's own, and only then" {
+  expect spoken("wait ...5 crew") == "wait figures ...five crew"
+  expect spoken("- 5 crew") == "figures -five crew"
+  expect spoken("wait --5 crew") == "wait figures --five crew"
+  expect spoken("temp(-5)") == "temp( figures minus five)"
+  expect spoken("go(.5 km)") == "go( figures decimal five km)"
+  expect spoken(".5-.75 km") == "figures decimal five dash figures decimal seven five km"
+}
