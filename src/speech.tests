@@ -54,3 +54,21 @@ test "a minus or a decimal point is said when it's the number's own, and only th
   expect spoken("go(.5 km)") == "go( figures decimal five km)"
   expect spoken(".5-.75 km") == "figures decimal five dash figures decimal seven five km"
 }
+
+// Each of these ends in a way that leaves no doubt about whose signs come next.
+const before_a_number = [
+  "", "go ", "go, ", "go. ", "go (", "go(", "go[", "go:", "go;", "go,", "go=", "go~", "go<", "go/",
+  "go... ", "go ... ", "- ", "-- ", ". ", "go - ", "go.\n- ", "go \"", "7 ", "7, ", "7 - ", "7/",
+]
+
+test "a listener hears a number's own signs, whatever punctuation comes before it" {
+  before = each(before_a_number)
+  (minus, point) = (each("", "-", "\u{2212}"), each("", "."))
+  said = spoken("{before}{minus}{point}5")
+  expect said.count("minus") == Int(minus != "") and said.count("decimal") == point.size
+}
+
+test "punctuation isn't said as a sign, even if it touches a number" {
+  said = spoken("{each("", "go", "go ", "7", "7 ")}{each("..", "...", "--", "---", "… ")}5")
+  expect not said.contains("minus") and not said.contains("decimal")
+}
