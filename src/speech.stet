@@ -146,13 +146,14 @@ fn is_code(tokens: [Token], details: [Detail], at: Size) -> Bool {
 
 fn lead_in(tokens: [Token], at: Size) -> List<Extra> {
   token = tokens[at]
-  signs = if at == 0 { token.before[..] } else { split_signs(tokens, at).1 }
+  signs = (if at == 0 { token.before[..] } else { split_signs(tokens, at).1 }).char_list()
   var cues = List<Extra>()
-  for sign in signs.chars {
-    if token.is_digits() and sign is '-' | '−' | '–' {
-      cues.push(:cue("minus"))
-    } else if token.is_digits() and sign == '.' {
-      cues.push(:cue("decimal"))
+  for index, sign in signs {
+    if token.is_digits() and (is_minus(sign) or sign == '.') {
+      // The dots in "...5" and the dash in "- 5" are punctuation, and mustn't look like signs.
+      is_doubled = signs.get(index - 1) == sign or signs.get(index + 1) == sign
+      if is_doubled or signs[index..].any(other => other.is_space()) { continue }
+      cues.push(:cue(if sign == '.' { "decimal" } else { "minus" }))
     } else if name_of(sign) is some(name) {
       cues.push(:cue(name))
     } else if is_shown(sign) {
@@ -162,6 +163,8 @@ fn lead_in(tokens: [Token], at: Size) -> List<Extra> {
 
   cues
 }
+
+fn is_minus(sign: Char) -> Bool { sign is '-' | '−' | '–' }
 
 fn lead_out(tokens: [Token], details: [Detail], at: Size) -> List<Extra> {
   token = tokens[at]
@@ -221,11 +224,23 @@ fn closing_signs(signs: Str) -> List<Extra> {
 fn split_signs(tokens: [Token], at: Size) -> (Str, Str) {
   signs = tokens[at].before[..]
 
-  // The minus in "-37.8,-144.9" has no space before it.
-  if signs is ",-" | ":-" | "=-" { return (signs[..1], signs[1..]) }
   (closing, opening) = unicode.split_suffix_where(signs, sign => not sign.is_space())
-  if closing.is_empty() { (signs, "") } else { (closing, opening) }
+  if not closing.is_empty() { return (closing, opening) }
+  if not tokens[at].is_digits() { return (signs, "") }
+
+  // With no space to go by, as in "-37.8,-144.9" and ".5-.75", it depends on what comes first.
+  pointless = signs.trim_suffix(".")
+  if pointless is "-" | "–" and signs != pointless { return (pointless, ".") }
+  (rest, minus) = unicode.split_suffix_where(pointless, is_minus)
+  if rest.bytes.last() is some(last) and before_signs.has(last) and minus.char_count() <= 1 {
+    return (rest, signs[rest.size..])
+  }
+
+  (signs, "")
 }
+
+// A minus or a point after one of these can only be the next number's.
+const before_signs = ascii_set("([,:;=~<>/")
 
 table name_of(sign: Char) -> Text? {
   '%'  => "percent"

@@ -47,9 +47,9 @@ test "nothing comes between the halves of a position" {
 }
 
 test "a minus or a decimal point is said when it's the number's own, and only then" {
-  expect spoken("wait ...5 crew") == "wait figures ...five crew"
-  expect spoken("- 5 crew") == "figures -five crew"
-  expect spoken("wait --5 crew") == "wait figures --five crew"
+  expect spoken("wait ...5 crew") == "wait figures five crew"
+  expect spoken("- 5 crew") == "figures five crew"
+  expect spoken("wait --5 crew") == "wait figures five crew"
   expect spoken("temp(-5)") == "temp( figures minus five)"
   expect spoken("go(.5 km)") == "go( figures decimal five km)"
   expect spoken(".5-.75 km") == "figures decimal five dash figures decimal seven five km"
