@@ -72,3 +72,9 @@ test "punctuation isn't said as a sign, even if it touches a number" {
   said = spoken("{each("", "go", "go ", "7", "7 ")}{each("..", "...", "--", "---", "… ")}5")
   expect not said.contains("minus") and not said.contains("decimal")
 }
+
+test "a size or a duration isn't spelled as a directory's square" {
+  expect spoken("a 4x4") == "a figures four x four"
+  expect spoken("5x20L") == "figures five x two zero L"
+  expect spoken("1h45") == "figures one h four five"
+}
