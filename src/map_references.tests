@@ -93,3 +93,24 @@ test "a reference ends after it starts, and inside the message" (message: Text) 
 }
 
 expect reference_in("grid 123 456 400 sheep") == "grid 123 456"
+
+type SmallNumber = Int where 1 <= it <= 999
+
+test "a sum or a measure isn't a reference, but a square is" (
+  first: SmallNumber,
+  second: SmallNumber,
+) {
+  for between in ["x", "X", " x", " X", "h", "m"] {
+    expect reference_in("bring {first % 45}{between}{second}") is none
+    expect reference_in("bring {first}{between}{second % 100}") is none
+  }
+
+  for square in [
+    "{first}K{second}",
+    "{first} K{second}",
+    "{first} k{second}",
+    "map {first}x{second}",
+  ] {
+    expect reference_in("go to {square}") == square
+  }
+}
