@@ -114,8 +114,12 @@ fn starts_with_sheet(tokens: [Token], start: Size) -> Bool {
 
   if is_minutes_or_seconds(tokens, start) or is_fraction(tokens, start) { return false }
 
+  // "4x4", "1h45" and "1m80" are sums and measures.
+  is_measure = letters.text is "h" | "m" and letters.before.is_empty() and next.before.is_empty()
+  if letters.key == "x" or is_measure and next.figure_count() < usual_figures { return false }
+
   is_square = sheet.text.size <= 3 and letters.is_single_letter() and next.before.is_empty()
-  is_australian_zone = sheet.text.to_int() is some(46..=59)
+  is_australian_zone = sheet.text.to_int() is some(46..=59) and letters.key != "m"
   is_square or is_australian_zone and (next.figure_count() >= 3 or is_grid_letters(next))
 }
 

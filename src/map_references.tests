@@ -101,8 +101,7 @@ test "a sum or a measure isn't a reference, but a square is" (
   second: SmallNumber,
 ) {
   for between in ["x", "X", " x", " X", "h", "m"] {
-    expect reference_in("bring {first % 45}{between}{second}") is none
-    expect reference_in("bring {first}{between}{second % 100}") is none
+    expect reference_in("bring {first}{between}{second}") is none
   }
 
   for square in [
@@ -114,3 +113,6 @@ test "a sum or a measure isn't a reference, but a square is" (
     expect reference_in("go to {square}") == square
   }
 }
+
+expect reference_in(each("50x200", "50 m 200")) is none
+expect reference_in("55h0345678 5812345") == "55h0345678 5812345"
