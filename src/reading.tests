@@ -1,4 +1,5 @@
-import ./samples { said_for, wattle_flat }
+import ./samples { brigade_text, said_for, wattle_flat }
+import ./tokens { as_typed }
 
 fn reading_of(message: Str, accepted: [Text] = []) -> Reading {
   Reading.of(message, Vocabulary.of(wattle_flat()), accepted)
@@ -79,3 +80,42 @@ test "something is said between numbers that only a sign keeps apart" {
 }
 
 expect said_for("one hundred and two three crew") == "one hundred and two | three crew"
+
+// Returns the pieces as they were typed, with a bar for each pause.
+fn pieces_of(message: Str, list: Str = brigade_text) -> Text {
+  reading = Reading.of(message, Vocabulary.of(brigade.parse(list)), [])
+  reading.pieces
+    .map(piece => as_typed(reading.tokens[piece.span.start..piece.span.end]))
+    .join(" | ")
+}
+
+test "a position stays whole when its halves are named" {
+  position = each(
+    "37.8136 south, 144.9631 east",
+    "lat -37.81 and long 144.96",
+    "lat. -37.81 lng. 144.96",
+    "long 144.96 lat -37.81",
+    "easting 123 and northing 456",
+    "E 345678 N 5812345",
+    "37 48 49 S 144 57 47 E",
+    "37 degrees 48 minutes south 144 degrees 57 minutes east",
+    "345 678 mE 5 812 345 mN",
+    "37.8136; 144.9631",
+  )
+  expect pieces_of("we are now at {position}") == "we are now at | {position}"
+}
+
+test "a reference stays whole when it's typed as it's said" {
+  reference = each(
+    "grid one oh three four oh six",
+    "grid one two tree four five six",
+    "grid one twenty three four fifty six",
+    "grid double one three four five six",
+    "Melway 45 Kilo 12",
+    "grid coordinates 123, 456",
+    "grid position 12 34 56",
+    "55H BE 123 456",
+    "55h cu 123 456",
+  )
+  expect pieces_of("we are now at {reference}").ends_with(reference)
+}
