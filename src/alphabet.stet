@@ -70,6 +70,10 @@ pub fn Alphabet.digit(self, digit: Digit) -> Text {
   @words[26 + digit]
 }
 
+pub fn Alphabet.has_letter_word(self, word: Str) -> Bool {
+  @words[..26].any(other => other.equals_no_case_ascii(word))
+}
+
 pub fn Alphabet.letter(self, letter: Letter) -> Text {
   claim result.bytes == @name(letter)
 

@@ -5,6 +5,7 @@ import ./map_references {
   degrees_end, is_announced, is_decimal_position, reference_end, usual_figures,
 }
 import ./numbers { are_unbroken, is_break, number_end }
+import ./positions { position_end }
 import ./tokens { Token, can_continue_name, is_glued, starts_clause }
 
 // `bracketed` is whatever the writer put in [square brackets], and `name` is one that isn't listed.
@@ -82,7 +83,8 @@ pub fn find_details(tokens: [Token], words: [LocalWord]) -> List<Detail> {
   listed = listed_names(tokens, words)
   call_signs = words.filter(word => word.kind is :call_sign)
   similar = call_signs.flat_map(word => variants(tokens, word, call_signs))
-  known = listed + similar + references(tokens, listed) + bracketed(tokens)
+  named = positions(tokens)
+  known = listed + similar + named + references(tokens, listed + named) + bracketed(tokens)
   known + other_details(tokens, known, words)
 }
 
@@ -226,7 +228,7 @@ fn could_replace(typed: Token, listed: Token) -> Bool {
   typed.is_number() and typed.figure_count() <= max(3, listed.figure_count())
 }
 
-fn references(tokens: [Token], listed: [Detail]) -> List<Detail> {
+fn references(tokens: [Token], settled: [Detail]) -> List<Detail> {
   claim has_positions(result, tokens) and have_no_breaks(result, tokens)
 
   var found = List<Detail>(), announced_until = 0
@@ -238,7 +240,7 @@ fn references(tokens: [Token], listed: [Detail]) -> List<Detail> {
     }
 
     // The 331 in "Helitak 331 123 456" is spoken for.
-    if token.is_digits() and listed.any(name => name.is_split_at(start)) { continue }
+    if token.is_digits() and settled.any(detail => detail.is_split_at(start)) { continue }
 
     // Nor is "456 400" a pair in "grid 123 456 400 sheep". But in a bare "100 123 456", either pair
     // could be the reference, so both count. So does an easting in metres with its northing.
@@ -247,6 +249,21 @@ fn references(tokens: [Token], listed: [Detail]) -> List<Detail> {
     if could_start and reference_end(tokens, start) is some(end) {
       found.push(Detail { kind: :map_reference, start, end })
       if has_cue { announced_until = max(announced_until, end) }
+    }
+  }
+
+  found
+}
+
+fn positions(tokens: [Token]) -> List<Detail> {
+  claim have_no_breaks(result, tokens)
+
+  var found = List<Detail>()
+  for start in 0..tokens.size {
+    // "E 456 N 450" isn't another one in "123 E 456 N 450 sheep".
+    if found.last() is some(last) and start < last.end { continue }
+    if position_end(tokens, start) is some(end) {
+      found.push(Detail { kind: :map_reference, start, end })
     }
   }
 

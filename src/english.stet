@@ -11,6 +11,21 @@ pub fn digit_named(word: Str) -> Digit? {
   Digit.of(try digit_names.find_where(name => name == word))
 }
 
+const teen_names: List<Text> = [
+  "ten", "eleven", "twelve", "thirteen", "fourteen", "fifteen", "sixteen", "seventeen", "eighteen",
+  "nineteen",
+]
+
+const tens_names: List<Text> = [
+  "twenty", "thirty", "forty", "fifty", "sixty", "seventy", "eighty", "ninety",
+]
+
+// Returns the number that a word from "ten" to "ninety" names.
+pub fn number_named(word: Str) -> Int? {
+  if teen_names.find_where(name => name == word) is some(position) { return 10 + position }
+  20 + 10 * try tens_names.find_where(name => name == word)
+}
+
 pub type NumberRank = teens | tens | scale
 
 // Classifies the number words above nine.

@@ -1,7 +1,8 @@
 // Recognizes map references. Where figures could be one reference or two numbers, they're taken as
 // a reference, since a pause inside one does more harm.
 import ./english
-import ./numbers { are_unbroken, is_break, number_end }
+import ./numbers { are_unbroken, figures_said, is_break, number_end }
+import ./positions { is_linked }
 import ./tokens { Token, can_continue_name, is_glued, starts_clause }
 
 // What a word says will come next: the number of a page or a zone, a position, or the second half
@@ -12,6 +13,7 @@ table cue_of(key: Str) -> Cue? {
   "map" or "page" or "sheet" or "zone" or "melway" or "melways" or "ubd" => :sheet
   "mga" or "mgrs" or "utm"               => :sheet
   "grid" or "reference" or "gr" or "mgr" => :position
+  "coordinates" or "coords"              => :position
   "easting" or "eastings" or "lat" or "latitude" => :position
   "northing" or "northings" or "long" or "lon" or "longitude" => :second_half
   else                                   => none
@@ -62,9 +64,8 @@ pub fn degrees_end(tokens: [Token], start: Size) -> Size? {
     prove is_glued(tokens, start + 1) and not is_glued(tokens, start + 2)
   }
 
-  if middle == tokens.size or not can_cross(tokens, middle) or not is_longitude(tokens, middle) {
-    return none
-  }
+  if middle == tokens.size or is_break(tokens, middle) { return none }
+  if not is_linked(tokens, middle) or not is_longitude(tokens, middle) { return none }
 
   angle_end(tokens, middle)
 }
@@ -119,8 +120,11 @@ fn starts_with_sheet(tokens: [Token], start: Size) -> Bool {
   if letters.key == "x" or is_measure and next.figure_count() < usual_figures { return false }
 
   is_square = sheet.text.size <= 3 and letters.is_single_letter() and next.before.is_empty()
-  is_australian_zone = sheet.text.to_int() is some(46..=59) and letters.key != "m"
-  is_square or is_australian_zone and (next.figure_count() >= 3 or is_grid_letters(next))
+  is_australian_zone = sheet.text.to_int() is some(46..=59)
+    and (not letters.is_single_letter() or letters.key is "f" | "g" | "h" | "j" | "k" | "l")
+  is_square
+    or is_australian_zone and (next.figure_count() >= 3 or is_grid_letters(next))
+    or is_zone_square(tokens, start + 2)
 }
 
 // With no word to announce it, a reference has to be a pair, such as "123 456".
@@ -157,7 +161,11 @@ data Group {
 fn group_at(tokens: [Token], start: Size) -> Group {
   end = figures_end(tokens, start)
   Group {
-    figures: tokens[start..end].sum(token => token.figure_count()),
+    figures: if tokens[start].is_digits() {
+      tokens[start..end].sum(token => token.figure_count())
+    } else {
+      figures_said(tokens, start).size
+    },
     is_plain: end == start + 1,
     is_latitude: is_latitude(tokens, start),
     is_longitude: is_longitude(tokens, start),
@@ -257,6 +265,14 @@ fn Reading.takes(self, next: Group, lead: Lead) -> Bool {
   @groups.size == 1 or not @groups[@groups.size - 2].pairs_with(last)
 }
 
+// Whether a word such as "oh" or "twenty" is more of a reference that's typed as it's said.
+fn Reading.takes_word(self, tokens: [Token], at: Size) -> Bool {
+  at > 0
+    and not tokens[at - 1].is_digits()
+    and not figures_said(tokens, at).is_empty()
+    and (not @is_complete() or @figures() % 2 == 1 or tokens[at].key == "oh")
+}
+
 type Lead = word | second_half | sheet(figures: Size) | letter | letters
 
 fn read(tokens: [Token], start: Size, expects_sheet: Bool) -> Reading {
@@ -267,7 +283,7 @@ fn read(tokens: [Token], start: Size, expects_sheet: Bool) -> Reading {
     invariant are_unbroken(tokens, start, at)
 
     token = tokens[at]
-    if token.figure_count() > 0 {
+    if token.figure_count() > 0 or expects_sheet and reading.takes_word(tokens, at) {
       group = group_at(tokens, at)
       starts_another = reading.end is not none and degrees_end(tokens, at) is not none
       if starts_another or not reading.takes(group, lead) { break }
@@ -285,7 +301,9 @@ fn read(tokens: [Token], start: Size, expects_sheet: Bool) -> Reading {
         and is_compass_letter(token) {
       at += 1
       reading.end = at
-    } else if reading.groups.is_empty() and token.key is "is" | "at" | "number" | "square" {
+    } else if reading.groups.is_empty()
+        and is_filler(token.key)
+        and not is_zone_square(tokens, at) {
       at += 1
     } else if expects_sheet
         and cue_of(token.key) is some(cue)
@@ -294,9 +312,11 @@ fn read(tokens: [Token], start: Size, expects_sheet: Bool) -> Reading {
       lead = if cue is :second_half { :second_half } else { :word }
       is_sheet_next = cue is :sheet
       at += 1
-    } else if expects_sheet and is_grid_letters(token) and not reading.is_complete() {
+    } else if expects_sheet
+        and (is_grid_letters(token) or token.names_letter or is_zone_square(tokens, at))
+        and not reading.is_complete() {
       reading.groups.clear()
-      lead = if token.is_single_letter() { :letter } else { :letters }
+      lead = if token.is_single_letter() or token.names_letter { :letter } else { :letters }
       is_sheet_next = false
       at += 1
     } else {
@@ -305,6 +325,11 @@ fn read(tokens: [Token], start: Size, expects_sheet: Bool) -> Reading {
   }
 
   reading
+}
+
+// These may come between a word such as "grid" and its figures.
+fn is_filler(key: Str) -> Bool {
+  key is "is" | "at" | "no" | "number" | "pg" | "position" | "square"
 }
 
 // A reference goes on after a comma or a colon, but not into the next sentence.
@@ -319,6 +344,24 @@ pub fn is_grid_letters(token: Token) -> Bool {
       and token.is_capitals()
       and not english.is_small_word(token.key)
       and cue_of(token.key) is none
+}
+
+// Whether it's the square in "55H BE 123 456" or "55h cu 123 456", which would otherwise be a word.
+// After "50L", it's likelier to be one.
+pub fn is_zone_square(tokens: [Token], at: Size) -> Bool {
+  if at < 2 { return false }
+  [zone, band, square, figures, ..] = tokens[at - 2..] else return false
+  zone.text.to_int() is some(46..=59)
+    and band.before.is_empty()
+    and band.key is "g" | "h" | "j" | "k"
+    and square.text.size == 2
+    and square.text.bytes.all(byte => byte.is_letter())
+    and (if square.is_capitals() {
+      band.is_capitals()
+    } else {
+      not english.is_small_word(square.key)
+    })
+    and figures.figure_count() >= 3
 }
 
 fn is_compass_letter(token: Token) -> Bool {

@@ -94,6 +94,23 @@ pub fn is_compound(tokens: [Token], at: Size) -> Bool {
     and (tokens[at - 1].figure_count() == 0 or tokens[at].figure_count() == 0)
 }
 
+// Returns the figures that the token at `at` could be said for, or none at all if it's just a word.
+// "Twenty" is 20, but it's 2 in "twenty five".
+pub fn figures_said(tokens: [Token], at: Size) -> Text {
+  require at < tokens.size
+
+  token = tokens[at]
+  if token.figure_count() > 0 { return token.key }
+  if token.digit is some(digit) { return "{digit}" }
+  if token.key == "oh" { return "0" }
+
+  has_digit_next =
+    tokens.get(at + 1) is some(next) and next.figure_count() == 1 and not next.is_digits()
+  if token.key == "double" and has_digit_next { return tokens[at + 1].key }
+  number = english.number_named(token.key) else return ""
+  if has_digit_next and continues_number(tokens, at + 1) { "{number / 10}" } else { "{number}" }
+}
+
 fn is_tens(token: Token) -> Bool { english.number_rank(token.key) is some(:tens) }
 
 fn is_scale(token: Token) -> Bool { english.number_rank(token.key) is some(:scale) }

@@ -3,7 +3,7 @@ import unicode
 import ./alphabet { Alphabet, Letter }
 import ./details { Detail }
 import ./english { Digit }
-import ./map_references { angle_unit, is_grid_letters }
+import ./map_references { angle_unit, is_grid_letters, is_zone_square }
 import ./numbers { are_unmatched, is_compound, is_time }
 import ./tokens { Token, is_glued }
 
@@ -135,7 +135,7 @@ fn say_token(token: Token, is_code: Bool) -> List<Said> {
 // Whether the token is the letters of a map reference or a call sign, and not a word.
 fn is_code(tokens: [Token], details: [Detail], at: Size) -> Bool {
   token = tokens[at]
-  if not is_grid_letters(token) { return false }
+  if not is_grid_letters(token) and not is_zone_square(tokens, at) { return false }
 
   touches_digits =
     token.before.is_empty() and at > 0 or token.after.is_empty() and at + 1 < tokens.size

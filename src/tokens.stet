@@ -10,6 +10,8 @@ pub data Token {
   key: Text,
   // The digit that the brigade says it for, though "tree" may still be just a tree.
   digit: Digit?,
+  // Whether it's the brigade's word for a letter, such as Kilo.
+  names_letter: Bool,
   // Its byte offset in the message.
   offset: Size,
   // The spaces and signs between it and its neighbours.
@@ -67,6 +69,7 @@ pub fn tokenize(message: Str, alphabet: Alphabet = Alphabet.standard()) -> List<
       text,
       key: key_of(text),
       digit: alphabet.digit_for(text),
+      names_letter: alphabet.has_letter_word(text),
       offset: message.size - rest.size,
       before,
       after,

@@ -42,7 +42,7 @@ spec fn is_phrase(tokens: [Token], details: [Detail], start: Int, end: Int) -> B
   0 <= start < end <= tokens.size
     and is_edge(tokens, details, start)
     and is_edge(tokens, details, end)
-    and (every at in start..end { not is_in_reference(details, at) })
+    and (every at in start..end { not is_in_reference(tokens, details, at) })
     and (every at in start + 1..end {
       can_continue_name(tokens, at) or not is_edge(tokens, details, at)
     })
@@ -210,7 +210,7 @@ fn suspects_from(
       has_suspects(suspects, tokens, details, start, done, vocabulary.brigade)
     }
 
-    if is_in_reference(details, last) { break }
+    if is_in_reference(tokens, details, last) { break }
     if last > start and not can_continue_name(tokens, last) and is_edge(tokens, details, last) {
       break
     }
@@ -250,8 +250,10 @@ fn is_edge(tokens: [Token], details: [Detail], at: Size) -> Bool {
   not details.any(detail => detail.kind is :road | :call_sign and detail.is_split_at(at))
 }
 
-fn is_in_reference(details: [Detail], at: Size) -> Bool {
+// A reference is said a figure at a time, apart from any word such as "fifteen" that was typed.
+fn is_in_reference(tokens: [Token], details: [Detail], at: Size) -> Bool {
   details.any(detail => detail.kind is :map_reference and detail.has(at))
+    and english.number_rank(tokens[at].key) is none
 }
 
 fn are_small(words: [Token]) -> Bool { words.all(token => english.is_small_word(token.key)) }

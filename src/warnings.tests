@@ -104,3 +104,5 @@ test "a risky name draws its warning, whatever is around it" (before: FewParts, 
   warnings = warnings_for("{message_of(before)} {name} {message_of(after)}")
   expect warnings.any(warning => warning.contains(name) and warning.contains(rival))
 }
+
+expect warnings_for("grid twelve fifteen") == ["fifteen could be heard as Fifty (standard word)"]
