@@ -119,3 +119,22 @@ test "a reference stays whole when it's typed as it's said" {
   )
   expect pieces_of("we are now at {reference}").ends_with(reference)
 }
+
+const aircraft = "[call signs]\nHelitak 331\nStrike Team 0812\n"
+
+test "a call sign stays whole when its number is typed as it's said" {
+  call_sign = each(
+    "Helitak three thirty one",
+    "Helitak 3 3 1",
+    "Helitak tree tree one",
+    "Strike Team 08 12",
+    "Tanker one oh five",
+  )
+  expect pieces_of("we will now send {call_sign}", brigade_text + aircraft).ends_with(call_sign)
+}
+
+test "so does one with another letter or brigade, or with no number" {
+  call_sign = each("Car 2 Bravo", "Dixons Creek Tanker 1", "wattle flat tanker")
+  expect pieces_of("we will now send {call_sign} home today").contains(call_sign)
+  expect read_back_of("send {call_sign}").size == 1
+}
