@@ -1,0 +1,58 @@
+// Draws call signs, types each in the ways that a writer might, and moves it along a message.
+import ./brigade
+import ./english { digit_names }
+import ./reading { Reading }
+import ./tokens { tokenize }
+import ./vocabulary { Vocabulary }
+
+// Wherever it falls in a piece, it has no pause in it, and is all that's repeated back.
+fn expect_whole(call_sign: Str, list: Str) {
+  local = Vocabulary.of(brigade.parse(list))
+  for start in 1..=7 {
+    end = start + tokenize(call_sign).size
+    reading = Reading.of("{"send ".repeat(start)}{call_sign} off back home today", local, [])
+    said = reading.lines(local.brigade.alphabet).join(" | ")
+    expect (said, reading.pieces.any(piece => start < piece.span.end < end)) == (said, false)
+    expect (said, reading.repeats.map(each => (each.span.start, each.span.end)))
+      == (said, [(start, end)])
+  }
+}
+
+type Number = Int where 100 <= it <= 999
+
+const tens = ["twenty", "thirty", "forty", "fifty", "sixty", "seventy", "eighty", "ninety"]
+
+test "a listed number is whole, however it's spaced or put into words" (number: Number) {
+  digits = [number / 100, number / 10 % 10, number % 10]
+  words = digits.map(digit => digit_names[digit])
+  var wordings: List<Text> = [
+    "{digits[0]} {digits[1]} {digits[2]}",
+    "{digits[0]} {digits[1]}{digits[2]}",
+    words.join(" "),
+    words.join("-"),
+    words.join(" ").replace("zero", "oh"),
+    words.join(" ").replace("three", "tree"),
+  ]
+  if digits[1] >= 2 {
+    wordings.push("{words[0]} {tens[digits[1] - 2]} {words[2]}".replace(" zero", ""))
+  }
+
+  if digits[0] == digits[1] { wordings.push("double {words[1]} {words[2]}") }
+  for wording in wordings {
+    expect_whole("Helitak {wording}", "[call signs]\nHelitak {number}\n[alphabet]\n3 = tree")
+  }
+}
+
+test "a call sign is whole with any of its parts changed or left out" {
+  place = each("Wattle Flat ", "wattle flat ", "", "Dixons Creek ", "Healesville ")
+  number = each("1", "7", "seven", "one oh five")
+  letter = each("", " Alpha", " bravo", "-B", " C")
+  expect_whole("{place}Tanker {number}{letter}", "[call signs]\nWattle Flat Tanker 1 Alpha")
+}
+
+test "so is one with no number at all" {
+  expect_whole(
+    each("Wattle Flat Tanker", "wattle flat tanker", "WATTLE FLAT TANKER"),
+    "[call signs]\nWattle Flat Tanker 1",
+  )
+}
