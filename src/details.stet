@@ -4,7 +4,7 @@ import ./english
 import ./map_references {
   degrees_end, is_announced, is_decimal_position, reference_end, usual_figures,
 }
-import ./numbers { are_unbroken, is_break, number_end }
+import ./numbers { are_unbroken, figures_said, is_break, number_end }
 import ./positions { position_end }
 import ./tokens { Token, can_continue_name, is_glued, starts_clause }
 
@@ -168,18 +168,20 @@ fn variants(tokens: [Token], call_sign: LocalWord, call_signs: [LocalWord]) -> L
   found
 }
 
-// Follows the pattern as far as it matches, which has to be past a number.
+// Follows the pattern as far as it matches, which has to be past a number, or all the way to one.
 fn variant_end(tokens: [Token], start: Size, pattern: [Token], call_signs: [LocalWord]) -> Size? {
   claim if result is some(end) { are_unbroken(tokens, start, end) }
 
   var at = start + 1, index = 1, has_number = false
   while at < tokens.size and index < pattern.size and can_continue_name(tokens, at) {
     if is_break(tokens, at) { break }
-    if pattern[index].is_number() and could_replace(tokens[at], pattern[index]) {
+    if pattern[index].is_number() and spread_number_end(tokens, at, call_signs) is some(end) {
+      (at, index, has_number) = (end, number_end(pattern, index), true)
+    } else if pattern[index].is_number() and could_replace(tokens[at], pattern[index]) {
       index = number_end(pattern, index)
       at = call_number_end(tokens, at, pattern[index..], call_signs)
       has_number = true
-    } else if tokens[at].key == pattern[index].key {
+    } else if tokens[at].key == pattern[index].key or has_number and is_call_letter(tokens[at]) {
       (at, index) = (at + 1, index + 1)
     } else if not has_number and tokens[at].key is "no" | "number" {
       at += 1
@@ -188,7 +190,44 @@ fn variant_end(tokens: [Token], start: Size, pattern: [Token], call_signs: [Loca
     }
   }
 
-  if has_number { at } else { none }
+  lacks_only_number = index >= 2 and index < pattern.size and pattern[index].is_number()
+  if has_number or lacks_only_number { at } else { none }
+}
+
+// Whether it could be the letter in "Car 1 Bravo" or "Car 1B".
+fn is_call_letter(token: Token) -> Bool {
+  token.names_letter
+    or token.is_single_letter()
+      and token.is_capitals()
+      and not english.is_unit(token.key)
+      and (token.before.is_empty() or not english.is_small_word(token.key))
+}
+
+// Returns where a listed number ends, if it's typed as several, as 331 is in "Helitak 3 3 1" and
+// "Helitak three thirty one". The shortest counts, so "Tanker 1 2 crew" is still for Tanker 1.
+fn spread_number_end(tokens: [Token], start: Size, call_signs: [LocalWord]) -> Size? {
+  require 0 < start < tokens.size
+  claim if result is some(end) {
+    start < end <= tokens.size and are_unbroken(tokens, start, end)
+  }
+
+  var figures = ""
+  for at in start..tokens.size {
+    invariant are_unbroken(tokens, start, at)
+
+    said = figures_said(tokens, at)
+    if said.is_empty() or at > start and (starts_clause(tokens, at) or is_break(tokens, at)) {
+      break
+    }
+
+    figures.add(said)
+    if call_signs.any(listed => is_numbered(listed, tokens[start - 1], figures)) {
+      is_spread = not tokens[start].is_number() or at >= number_end(tokens, start)
+      return if is_spread { number_end(tokens, at) } else { none }
+    }
+  }
+
+  none
 }
 
 // Returns where a call sign's number ends. `rest` is what's listed after that.
@@ -204,7 +243,9 @@ fn call_number_end(tokens: [Token], start: Size, rest: [Token], call_signs: [Loc
   if rest.first()?.key == tokens[end].key { return end }
   if tokens[start..end].any(token => token.is_digits() or token.figure_count() == 0) { return end }
   for shorter in reverse start + 1..=end {
-    if call_signs.any(listed => is_numbered(listed, tokens[start - 1], tokens[start..shorter])) {
+    if call_signs.any(
+      listed => is_numbered(listed, tokens[start - 1], figures_of(tokens[start..shorter]))
+    ) {
       return shorter
     }
   }
@@ -213,11 +254,10 @@ fn call_number_end(tokens: [Token], start: Size, rest: [Token], call_signs: [Loc
 }
 
 // Whether that number follows that word in the call sign.
-fn is_numbered(call_sign: LocalWord, word: Token, number: [Token]) -> Bool {
+fn is_numbered(call_sign: LocalWord, word: Token, figures: Str) -> Bool {
   listed = call_sign.tokens
   any at in 1..listed.size {
-    listed[at - 1].key == word.key
-      and figures_of(listed[at..number_end(listed, at)]) == figures_of(number)
+    listed[at - 1].key == word.key and figures_of(listed[at..number_end(listed, at)]) == figures
   }
 }
 
@@ -312,13 +352,23 @@ fn other_details(tokens: [Token], known: [Detail], words: [LocalWord]) -> List<D
       found.push(Detail { kind: :number, start, end })
     } else if is_free[start] and name_end(tokens, is_free, start, words) is some(after) {
       end = after
-      found.push(Detail { kind: :name, start, end })
+      is_joined = leads_call_sign(tokens, known, end)
+      found.push(Detail { kind: :name, start, end: if is_joined { end + 1 } else { end } })
     }
 
     start = end
   }
 
   found
+}
+
+// Whether a name that ends here says whose call sign follows, as in "Dixons Creek Tanker 1".
+fn leads_call_sign(tokens: [Token], known: [Detail], end: Size) -> Bool {
+  0 < end < tokens.size - 1
+    and not tokens[end].is_number()
+    and tokens[end + 1].is_number()
+    and not starts_clause(tokens, end)
+    and known.any(detail => detail.kind is :call_sign and detail.start == end)
 }
 
 // A number keeps the word that it counts, as in "4000 litres" or "3 crew".

@@ -56,6 +56,7 @@ fn continues_number(tokens: [Token], at: Size) -> Bool {
   if previous.is_digits() or not is_plain_gap(token.before) { return false }
 
   next = tokens.get(at + 1)
+  if is_oh_between_digits(tokens, at) or is_oh_between_digits(tokens, at - 1) { return true }
   if token.key == "and" {
     return is_scale(previous) and next is some(more) and more.is_number() and not more.is_digits()
   }
@@ -70,6 +71,15 @@ fn continues_number(tokens: [Token], at: Size) -> Bool {
 
   // "One two three" is one number, but "two four thousand" is two.
   previous.figure_count() > 0 and not (next is some(word) and is_scale(word))
+}
+
+// As in "one oh five".
+fn is_oh_between_digits(tokens: [Token], at: Size) -> Bool {
+  if at == 0 or tokens[at].key != "oh" { return false }
+  [previous, _, next, ..] = tokens[at - 1..] else return false
+  [previous, next].all(word => word.figure_count() == 1 and not word.is_digits())
+    and is_plain_gap(tokens[at].before)
+    and is_plain_gap(next.before)
 }
 
 // Whether it's all that comes between the words of one number.
