@@ -138,3 +138,14 @@ test "so does one with another letter or brigade, or with no number" {
   expect pieces_of("we will now send {call_sign} home today").contains(call_sign)
   expect read_back_of("send {call_sign}").size == 1
 }
+
+fn warnings_of(message: Str, list: Str = brigade_text) -> List<Text> {
+  reading = Reading.of(message, Vocabulary.of(brigade.parse(list)), [])
+  reading.risks.map(risk => risk.warning.describe(reading.tokens))
+}
+
+test "a name with 's after it is still that name" {
+  expect warnings_of("use Firecom's channel") == []
+  expect warnings_of("at Mill Lane's end") == ["Mill Lane's could be heard as Mills Lane (road)"]
+  expect pieces_of("go and get wattle flat control's own map now").contains("wattle flat control's")
+}
