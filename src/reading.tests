@@ -149,3 +149,27 @@ test "a name with 's after it is still that name" {
   expect warnings_of("at Mill Lane's end") == ["Mill Lane's could be heard as Mills Lane (road)"]
   expect pieces_of("go and get wattle flat control's own map now").contains("wattle flat control's")
 }
+
+test "putting 's after any listed name changes no pause, detail or warning" {
+  local = Vocabulary.of(wattle_flat())
+  for word in local.brigade.words {
+    if word.kind is :standard_word or word.tokens.last()?.is_digits() == true { continue }
+    for name in [word.name, word.name.lower_ascii(), word.name.replace(" Road", " Rd")] {
+      for count in 1..=6 {
+        lead = "see ".repeat(count)
+        plain = Reading.of("{lead}{name} own map now", local, [])
+        for ending in ["'s", "’s", "'S"] {
+          owning = Reading.of("{lead}{name}{ending} own map now", local, [])
+          expect (name, owning.details, owning.risks) == (name, plain.details, plain.risks)
+          expect owning.pieces.map(piece => piece.span) == plain.pieces.map(piece => piece.span)
+        }
+      }
+    }
+  }
+}
+
+test "but a name that's listed with its s stays a different name" {
+  expect warnings_of("call Wood's", "[call signs]\nWood\nWoods")
+    == ["Wood's could be heard as Wood (call sign)"]
+  expect warnings_of("go to Bell's Road") != warnings_of("go to Bell Road")
+}
