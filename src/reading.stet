@@ -110,7 +110,7 @@ pub fn Reading.of(message: Str, vocabulary: Vocabulary, accepted: [Text]) -> Rea
   claim every repeat in result.repeats { is_whole(repeat, result.tokens, result.details) }
   claim are_in_order(result.repeats)
 
-  tokens = tokenize(message, vocabulary.brigade.alphabet)
+  tokens = tokenize(message, vocabulary.brigade.alphabet, vocabulary.owners)
   details = find_details(tokens, vocabulary.brigade.words)
   risks = find_warnings(tokens, details, vocabulary).map(warning => {
     (key, offer) = (phrase_key(warning, tokens), offer_for(warning, tokens, details))

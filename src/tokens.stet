@@ -41,7 +41,12 @@ spec fn joined(tokens: [Token]) -> [u8] {
   tokens.flat_map(token => token.text.bytes + token.after.bytes)
 }
 
-pub fn tokenize(message: Str, alphabet: Alphabet = Alphabet.standard()) -> List<Token> {
+// `owners` has the keys of the words that are the same word with 's after them.
+pub fn tokenize(
+  message: Str,
+  alphabet: Alphabet = Alphabet.standard(),
+  owners: Set<Text> = Set(),
+) -> List<Token> {
   claim make_up(result, message)
 
   // The claims about numbers go by `before` and by the key, so those have to be right too.
@@ -67,7 +72,7 @@ pub fn tokenize(message: Str, alphabet: Alphabet = Alphabet.standard()) -> List<
     after = leading_signs(rest[text.size..])
     tokens.push(Token {
       text,
-      key: key_of(text),
+      key: key_of(text, owners),
       digit: alphabet.digit_for(text),
       names_letter: alphabet.has_letter_word(text),
       offset: message.size - rest.size,
@@ -128,10 +133,21 @@ pub fn plain_form(word: Str) -> Text {
   plain
 }
 
-fn key_of(word: Str) -> Text {
+fn key_of(word: Str, owners: Set<Text>) -> Text {
   claim if are_digits(word) { result == word }
 
   if are_digits(word) { return word }
+  if owner_of(word) is some(owner) and owners.has(owner) { return owner }
+  word_key(word)
+}
+
+// Returns the key of "Road" for "Road's".
+fn owner_of(word: Str) -> Text? {
+  rest = try (word.strip_suffix("s") else word.strip_suffix("S"))
+  word_key(try (rest.strip_suffix("'") else rest.strip_suffix("’")))
+}
+
+fn word_key(word: Str) -> Text {
   plain = plain_form(word)
   if english.digit_named(plain) is some(digit) { return "{digit}" }
   english.in_full(plain) else plain

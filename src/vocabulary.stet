@@ -63,6 +63,7 @@ pub type Vocabulary {
   pub readonly brigade: Brigade,
   forms: List<Forms>,
   pub readonly most_tokens: Size,
+  pub readonly owners: Set<Text>,
 }
   claim @forms == @brigade.words.map(word => forms_of(word, @brigade))
   claim every word in @brigade.words { word.tokens.size <= @most_tokens }
@@ -77,7 +78,21 @@ fn forms_of(word: LocalWord, brigade: Brigade) -> Forms {
 pub fn Vocabulary.of(take brigade: Brigade) -> Vocabulary {
   forms = brigade.words.map(word => forms_of(word, brigade))
   most_tokens = brigade.words.map(word => word.tokens.size).max() else 0
-  Vocabulary { brigade, forms, most_tokens }
+  owners = owners_in(brigade.words)
+  Vocabulary { brigade, forms, most_tokens, owners }
+}
+
+// Returns the last key of each road and call sign, since "Firecom's" is still Firecom. But "Wood's"
+// could be Woods, if that's listed too.
+fn owners_in(words: [LocalWord]) -> Set<Text> {
+  listed = Set.of(words.flat_map(word => keys_of(word.tokens)))
+  var owners = Set<Text>()
+  for word in words {
+    last = word.tokens[word.tokens.size - 1]
+    if word.kind is not :standard_word and not listed.has(last.key + "s") { owners.add(last.key) }
+  }
+
+  owners
 }
 
 // Part of a message. `stem` is the same part without its "Road" or "Lane", if it ends in one.
