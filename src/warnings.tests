@@ -106,3 +106,10 @@ test "a risky name draws its warning, whatever is around it" (before: FewParts, 
 }
 
 expect warnings_for("grid twelve fifteen") == ["fifteen could be heard as Fifty (standard word)"]
+
+test "a call sign that looks like a map reference still draws its warning" {
+  expect warnings_for("Zone 5, go ahead", "[call signs]\nZone 5\nZone 9")
+    == ["Zone 5 could be heard as Zone 9 (call sign)"]
+  expect warnings_for("Tanker five 55H 0345678 5812345", "[call signs]\nTanker 5\nTanker 9").size
+    == 1
+}
