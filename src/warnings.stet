@@ -35,18 +35,25 @@ spec fn has_rival(suspect: Suspect, tokens: [Token], words: [LocalWord]) -> Bool
     and is_rival(suspect.found.word, keys_of(tokens[suspect.span.start..suspect.span.end]), words)
 }
 
-// Whether these tokens are a phrase that's worth comparing. It's within one clause, has nothing of
-// a map reference, isn't cut out of a number or a local name, and isn't just words such as "to
-// the".
+// Whether these tokens are a phrase that's worth comparing. It's within one clause, has no
+// figures of a map reference, isn't cut out of a number or a local name, and isn't just words such
+// as "to the".
 spec fn is_phrase(tokens: [Token], details: [Detail], start: Int, end: Int) -> Bool {
   0 <= start < end <= tokens.size
     and is_edge(tokens, details, start)
     and is_edge(tokens, details, end)
-    and (every at in start..end { not is_in_reference(tokens, details, at) })
+    and (every at in start..end { is_open_to_mishearing(tokens, details, at) })
     and (every at in start + 1..end {
       can_continue_name(tokens, at) or not is_edge(tokens, details, at)
     })
     and not are_small(tokens[start..end])
+}
+
+// A guess at a map reference can't hide a road, a call sign or a word such as "fifteen".
+spec fn is_open_to_mishearing(tokens: [Token], details: [Detail], at: Size) -> Bool {
+  (every detail in details { not (detail.kind is :map_reference and detail.has(at)) })
+    or (any detail in details { detail.kind is :road | :call_sign and detail.has(at) })
+    or at < tokens.size and english.number_rank(tokens[at].key) is not none
 }
 
 pub spec fn is_risky(
