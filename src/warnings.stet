@@ -260,6 +260,7 @@ fn is_edge(tokens: [Token], details: [Detail], at: Size) -> Bool {
 // A reference is said a figure at a time, apart from any word such as "fifteen" that was typed.
 fn is_in_reference(tokens: [Token], details: [Detail], at: Size) -> Bool {
   details.any(detail => detail.kind is :map_reference and detail.has(at))
+    and not details.any(detail => detail.kind is :road | :call_sign and detail.has(at))
     and english.number_rank(tokens[at].key) is none
 }
 
