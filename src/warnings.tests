@@ -113,3 +113,18 @@ test "a call sign that looks like a map reference still draws its warning" {
   expect warnings_for("Tanker five 55H 0345678 5812345", "[call signs]\nTanker 5\nTanker 9").size
     == 1
 }
+
+test "a number is compared as the reader will say it" {
+  tankers = "[call signs]\nBox Hill Tanker 15\nBox Hill Tanker 50"
+  expect warnings_for("Tanker fifteen, go", tankers)
+    == ["Tanker fifteen could be heard as Box Hill Tanker 50 (call sign)"]
+  expect warnings_for("Tanker 15, go", tankers) == []
+
+  streets = "[roads]\n4th Street\n7th Street\nForth Street"
+  expect warnings_for("go to 4th Street", streets)
+    == ["4th Street could be heard as Forth Street (road)"]
+}
+
+test "so is a name that's under [said as], when it has an s" {
+  expect warnings_for("use Beauchamp's Road").join("").contains("Beecham Track")
+}
