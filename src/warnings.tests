@@ -128,3 +128,56 @@ test "a number is compared as the reader will say it" {
 test "so is a name that's under [said as], when it has an s" {
   expect warnings_for("use Beauchamp's Road").join("").contains("Beecham Track")
 }
+
+const teens = ["thirteen", "fourteen", "fifteen", "sixteen", "seventeen", "eighteen", "nineteen"]
+const tens = ["thirty", "forty", "fifty", "sixty", "seventy", "eighty", "ninety"]
+
+test "each teen in a name warns of its ten, and the other way round, but never of itself" {
+  at = each(0..teens.size)
+  (heading, name) =
+    each(("call signs", "Tanker *"), ("call signs", "Helitak 3*"), ("roads", "* Mile Road"))
+  (teen, ten) = (name.replace("*", "{13 + at}"), name.replace("*", "{30 + 10 * at}"))
+  for (word, same, rival) in [(teens[at], teen, ten), (tens[at], ten, teen)] {
+    typed = name.replace("3", "three ").replace("*", word)
+    warnings = warnings_for("see {typed}", "[{heading}]\n{teen}\n{ten}").join("")
+    expect warnings.contains("{rival} (") and not warnings.contains("{same} (")
+  }
+}
+
+const ordinals = [
+  ("1st", "First"),
+  ("2nd", "Second"),
+  ("3rd", "Third"),
+  ("4th", "Fourth"),
+  ("5th", "Fifth"),
+  ("6th", "Sixth"),
+  ("7th", "Seventh"),
+  ("8th", "Eighth"),
+  ("9th", "Ninth"),
+  ("10th", "Tenth"),
+  ("11th", "Eleventh"),
+  ("12th", "Twelfth"),
+  ("13th", "Thirteenth"),
+  ("15th", "Fifteenth"),
+  ("20th", "Twentieth"),
+  ("30th", "Thirtieth"),
+  ("50th", "Fiftieth"),
+  ("21st", "Twentyfirst"),
+]
+
+test "an ordinal draws the same warnings in figures as in words" {
+  in_figures = "[roads]\n" + ordinals.map(each => "{each.0} Street").join("\n")
+  for (figures, word) in ordinals {
+    expect warnings_for("{figures} Street", in_figures)
+        .map(each => each.replace("{figures} Street c", "c"))
+      == warnings_for("{word} Street", in_figures).map(each => each.replace("{word} Street c", "c"))
+  }
+
+  expect warnings_for("15th Street", in_figures).join("").contains("50th")
+}
+
+test "how a name is said carries over to each of its endings" {
+  (ending, rival) = each(("", "Chumly"), ("s", "Chumlys"), ("'s", "Chumlys"))
+  list = "[roads]\n{rival} Road\n[said as]\nCholmondeley = chumly"
+  expect warnings_for("Cholmondeley{ending} Road", list).size == 1
+}
