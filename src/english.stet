@@ -26,6 +26,40 @@ pub fn number_named(word: Str) -> Int? {
   20 + 10 * try tens_names.find_where(name => name == word)
 }
 
+pub type TwoFigures = Int where 1 <= it <= 99
+
+// As in "fifteen" and "forty two".
+pub fn in_words(number: TwoFigures) -> Text {
+  if number < 10 { return digit_names[number] }
+  if number < 20 { return teen_names[number - 10] }
+  tens = tens_names[number / 10 - 2]
+  if number % 10 == 0 { tens } else { "{tens} {digit_names[number % 10]}" }
+}
+
+// Returns "fifteenth" for "15th" and "twentyfirst" for "21st", up to the 99th.
+pub fn ordinal_in_full(word: Str) -> Text? {
+  digits = word.trim_chars(ordinal_letters)
+  if digits.size == word.size { return none }
+  words = in_words(try TwoFigures.of(try digits.to_int()))
+  (first, last) = words.cut(' ')
+  if last is some(digit) { first + ordinal_of(digit) } else { ordinal_of(first) }
+}
+
+const ordinal_letters = ascii_set("stndrh")
+
+fn ordinal_of(number: Str) -> Text {
+  match number {
+    "one" => "first"
+    "two" => "second"
+    "three" => "third"
+    "five" => "fifth"
+    "eight" => "eighth"
+    "nine" => "ninth"
+    "twelve" => "twelfth"
+    else => if number.strip_suffix("y") is some(stem) { "{stem}ieth" } else { "{number}th" }
+  }
+}
+
 pub type NumberRank = teens | tens | scale
 
 // Classifies the number words above nine.

@@ -22,9 +22,6 @@
 ^[fire] f price schwa
 ^[ove]r goat v schwa
 ^[going] g goat kit ng
-^[1st] f nurse s t
-^[2nd] s dress k schwa n d
-^[3rd] th nurse d
 ^[their]$ th square
 ^[ewe]$ y goose
 

@@ -150,7 +150,7 @@ fn owner_of(word: Str) -> Text? {
 fn word_key(word: Str) -> Text {
   plain = plain_form(word)
   if english.digit_named(plain) is some(digit) { return "{digit}" }
-  english.in_full(plain) else plain
+  english.in_full(plain) else english.ordinal_in_full(plain) else plain
 }
 
 fn are_digits(text: Str) -> Bool {

@@ -3,7 +3,7 @@ import ./brigade { Brigade, LocalWord }
 import ./english
 import ./likeness { Word, are_said_alike, confusion }
 import ./sounds { sounds_of }
-import ./tokens { Token, plain_form }
+import ./tokens { Token, plain_form, tokenize }
 
 pub data Phrase { keys: List<Text>, voice: List<Word> }
 
@@ -17,13 +17,19 @@ pub fn voice_of(token: Token, brigade: Brigade) -> List<Word> {
     })
   }
 
-  saying = if token.figure_count() > 0 {
-    token.text
-  } else {
-    brigade.said_as.get(token.key) else token.key
-  }
+  saying = if token.figure_count() > 0 { token.text } else { saying_of(token.key, brigade) }
 
   [Word { key: token.key, sounds: sounds_of_all(saying) }]
+}
+
+// What's listed for Beauchamp goes for "Beauchamps" and "Beauchamp's" too.
+fn saying_of(key: Str, brigade: Brigade) -> Text {
+  if brigade.said_as.get(key) is some(saying) { return saying }
+  if key.strip_suffix("s") is some(stem) and brigade.said_as.get(stem) is some(saying) {
+    return "{saying}s"
+  }
+
+  key
 }
 
 fn sounds_of_all(words: Str) -> List<sounds.Sound> {
@@ -56,7 +62,20 @@ pub fn ends_in_road_type(tokens: [Token]) -> Bool {
   tokens.size >= 2 and english.is_road_type(tokens[tokens.size - 1].key)
 }
 
-data Forms { full: Phrase, short: Phrase? }
+// Returns "Tanker fifty" for Tanker 50, and "Helitak 3 fifteen" for Helitak 315.
+fn with_numbers_in_words(tokens: [Token]) -> List<Token> {
+  tokens.flat_map(token => {
+    pair = token.text.last_bytes(2)
+    if token.is_digits() and pair.to_int() is some(number) and 10 <= number <= 99 {
+      tokenize("{token.text.trim_suffix(pair)} {english.in_words(number)}")
+    } else {
+      [token]
+    }
+  })
+}
+
+// `in_words` has the other two again, for a name with a number that can be said as "fifty" is.
+data Forms { full: Phrase, short: Phrase?, in_words: List<Phrase> }
 
 // `forms` has an item for each of the brigade's words.
 pub type Vocabulary {
@@ -69,9 +88,16 @@ pub type Vocabulary {
   claim every word in @brigade.words { word.tokens.size <= @most_tokens }
 
 fn forms_of(word: LocalWord, brigade: Brigade) -> Forms {
+  var in_words = List<Phrase>()
+  for tokens in [word.tokens[..], shortened(word) else []] {
+    worded = with_numbers_in_words(tokens)
+    if keys_of(worded) != keys_of(tokens) { in_words.push(phrase_of(worded, brigade)) }
+  }
+
   Forms {
     full: phrase_of(word.tokens, brigade),
     short: shortened(word).map(short => phrase_of(short, brigade)),
+    in_words,
   }
 }
 
@@ -145,6 +171,7 @@ pub fn Vocabulary.matches(self, typed: Typed) -> List<Match> {
     or voice.sum(word => word.sounds.size) >= distinctive_size
     or @forms.any(forms => forms.short is some(short) and short.keys == keys)
 
+  has_number_word = keys.any(key => english.number_named(key) is not none)
   var found = List<Match>()
   for position, word in @brigade.words {
     forms = @forms[position]
@@ -157,6 +184,10 @@ pub fn Vocabulary.matches(self, typed: Typed) -> List<Match> {
       } else if could_be_name or word.kind is :call_sign {
         closest = confusion(voice, short.voice)
       }
+    }
+
+    if closest is none and has_number_word and forms.in_words.all(form => form.keys != keys) {
+      closest = forms.in_words.filter_map(form => confusion(voice, form.voice)).min()
     }
 
     if closest is some(difference) { found.push(Match { word: position, difference }) }
