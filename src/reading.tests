@@ -173,3 +173,9 @@ test "but a name that's listed with its s stays a different name" {
     == ["Wood's could be heard as Wood (call sign)"]
   expect warnings_of("go to Bell's Road") != warnings_of("go to Bell Road")
 }
+
+test "a name that isn't listed is repeated back from its start to its end" {
+  expect read_back_of("go to Sector B") == ["Sector B"]
+  expect read_back_of("go to Main St. Over") == ["Main St"]
+  expect said_for("go to Main St. Over") == "go to Main St. | Over"
+}
