@@ -179,3 +179,17 @@ test "a name that isn't listed is repeated back from its start to its end" {
   expect read_back_of("go to Main St. Over") == ["Main St"]
   expect said_for("go to Main St. Over") == "go to Main St. | Over"
 }
+
+test "a name is all that's repeated back, however it ends and whatever follows" {
+  lettered = "ABCDEFGHJKLMNOPQRSTUVWXYZ".char_list().map(letter => "Sector {letter}")
+  for name in lettered
+      + ["North Gate B", "Main St", "Park Dr", "Park Rd Nth", "Mt. Dandenong", "St. Kilda Rd"] {
+    for before in ["", "go to ", "Wait. ", "we will now send to "] {
+      for after in ["", " is safe", ". Over", ". Stay there", ", I say", ". A tree is down"] {
+        expect read_back_of("{before}{name}{after}") == [name]
+      }
+    }
+  }
+}
+
+expect read_back_of("tell Jo I am here") == ["Jo"]
