@@ -405,11 +405,22 @@ fn name_end(tokens: [Token], is_free: [Bool], start: Size, words: [LocalWord]) -
   while end < min(tokens.size, start + most_words_in_name)
       and is_free[end]
       and looks_like_name(tokens[end])
-      and (end == start or can_continue_name(tokens, end)) {
+      // The full stop is part of "St. Kilda", but it ends "Main St."
+      and (end == start
+        or end == start + 1 and can_continue_name(tokens, end)
+        or not starts_clause(tokens, end)) {
     end += 1
   }
 
-  if end == start or end == start + 1 and starts_sentence(tokens, start) { return none }
+  if end == start { return none }
+  if end < tokens.size
+      and is_free[end]
+      and is_label(tokens[end])
+      and not starts_clause(tokens, end) {
+    end += 1
+  }
+
+  if end == start + 1 and starts_sentence(tokens, start) { return none }
   if words.any(word => word.tokens.size == end - start and is_typed_at(tokens, start, word)) {
     return none  // It's a standard word with a capital.
   }
@@ -422,6 +433,11 @@ fn looks_like_name(token: Token) -> Bool {
     and not token.is_capitals()
     and not token.is_number()
     and not english.is_small_word(token.key)
+}
+
+// As in "Sector B".
+fn is_label(token: Token) -> Bool {
+  token.is_single_letter() and token.is_capitals() and token.text != "I" and not token.is_number()
 }
 
 fn starts_sentence(tokens: [Token], at: Size) -> Bool {
