@@ -140,3 +140,8 @@ expect pieces_of("4 21st Street") == "4 | 21st Street"
 test "each letter that's spelled counts towards a piece's length" {
   expect pieces_of("go to grid AB 12") == "go | to grid AB 12"
 }
+
+test "square brackets hold even if they open or close with others" {
+  expect pieces_of("[[a b] c d e f g h]") == "a b] c d e f g h"
+  expect pieces_of("[a b c d e f [g h]]") == "a b c d e f [g h"
+}
