@@ -317,13 +317,29 @@ fn bracketed(tokens: [Token]) -> List<Detail> {
   for at, token in tokens {
     invariant every start in opened { start < at and tokens[start].before.has('[') }
 
-    if token.before.has('[') { opened.push(at) }
-    if token.after.has(']') and opened.pop() is some(start) {
+    if token.before.has('[') { opened.grow_by(unpaired(token.before).opening, at) }
+    if not token.after.has(']') { continue }
+    for _ in 0..unpaired(token.after).closing {
+      start = opened.pop() else break
       found.push(Detail { kind: :bracketed, start, end: at + 1 })
     }
   }
 
   found
+}
+
+data Brackets { closing: Size = 0, opening: Size = 0 }
+
+// Counts the square brackets among these signs, leaving out any empty pair.
+fn unpaired(signs: Str) -> Brackets {
+  var brackets = Brackets {}
+  for byte in signs.bytes {
+    if byte == '[' { brackets.opening += 1 }
+    if byte != ']' { continue }
+    if brackets.opening > 0 { brackets.opening -= 1 } else { brackets.closing += 1 }
+  }
+
+  brackets
 }
 
 // Finds the numbers and the unlisted names among the tokens that aren't in a known detail.
