@@ -182,3 +182,18 @@ test "one failed save doesn't stop the later ones" with scenarios {
     expect holds("b/exercise.json", "First and last")
   })
 }
+
+test "a change that's taken back leaves the script, even if its save failed" with scenarios {
+  with_brigade(() => {
+    editor = open()
+    editor.type_text("Tanker 1")
+    _ = tasks.sleep(1200ms)
+    syncs = each(0..6)
+    main_host().edit_disk(disk => disk.syncs_before_failure = syncs)
+    editor.type_text("2")
+    _ = tasks.sleep(500ms)
+    main_host().edit_disk(disk => disk.syncs_before_failure = none)
+    expect exit_code_after(editor, "\x7f\rq") == 0
+    expect holds("b/exercise-script.txt", "Tanker figures one\n")
+  })
+}
