@@ -69,6 +69,9 @@ pub fn Saved.catch_up(edit self, files: Files, app: App) -> List<Text> {
     path == files.script and contents == app.script().bytes
   }
 
+  // A save that fails may have replaced the script, so after one it isn't known to be of anything.
+  claim io.save never called or io.save returned _ or @script_source is none
+
   var problems = List<Text>()
   exercise = exercise_of(app)
   if @exercise.value != exercise {
