@@ -32,7 +32,7 @@ fn stored<T: Owned>(take value: T?, text: Str?) -> Stored<T> {
 pub type Saved {
   brigade: Stored<Text>,
   exercise: Stored<Exercise>,
-  // The list and the exercise that the script was last written from.
+  // The list and the exercise that the script is sure to have been written from.
   script_source: (Text, Exercise)? = none,
 }
 
@@ -88,6 +88,7 @@ pub fn Saved.catch_up(edit self, files: Files, app: App) -> List<Text> {
 
   source = (app.brigade_text, exercise)
   if app.list_state is :in_use and @script_source != source {
+    @script_source = none
     {
       io.save(files.script, app.script())
       @script_source = source
