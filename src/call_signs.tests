@@ -56,3 +56,8 @@ test "so is one with no number at all" {
     "[call signs]\nWattle Flat Tanker 1",
   )
 }
+
+test "and that doesn't cut a longer name short" {
+  expect_whole("Strike Team Leader", "[call signs]\nStrike Team 1204 Leader")
+  expect_whole("Yarra Glen Control", "[call signs]\nYarra Glen 1")
+}

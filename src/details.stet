@@ -159,8 +159,8 @@ fn variants(tokens: [Token], call_sign: LocalWord, call_signs: [LocalWord]) -> L
     if listed.is_number() { continue }
     for start, token in tokens {
       if token.key == listed.key
-          and variant_end(tokens, start, call_sign.tokens[first..], call_signs) is some(end) {
-        found.push(Detail { kind: :call_sign, start, end })
+          and variant_at(tokens, start, call_sign.tokens[first..], call_signs) is some(detail) {
+        found.push(detail)
       }
     }
   }
@@ -169,8 +169,8 @@ fn variants(tokens: [Token], call_sign: LocalWord, call_signs: [LocalWord]) -> L
 }
 
 // Follows the pattern as far as it matches, which has to be past a number, or all the way to one.
-fn variant_end(tokens: [Token], start: Size, pattern: [Token], call_signs: [LocalWord]) -> Size? {
-  claim if result is some(end) { are_unbroken(tokens, start, end) }
+fn variant_at(tokens: [Token], start: Size, pattern: [Token], call_signs: [LocalWord]) -> Detail? {
+  claim if result is some(detail) { are_unbroken(tokens, detail.start, detail.end) }
 
   var at = start + 1, index = 1, has_number = false
   while at < tokens.size and index < pattern.size and can_continue_name(tokens, at) {
@@ -190,8 +190,11 @@ fn variant_end(tokens: [Token], start: Size, pattern: [Token], call_signs: [Loca
     }
   }
 
+  if has_number { return Detail { kind: :call_sign, start, end: at } }
+
+  // Without its number it's only a name, and may be part of a longer one.
   lacks_only_number = index >= 2 and index < pattern.size and pattern[index].is_number()
-  if has_number or lacks_only_number { at } else { none }
+  if lacks_only_number { Detail { kind: :name, start, end: at } } else { none }
 }
 
 // Whether it could be the letter in "Car 1 Bravo" or "Car 1B".
@@ -353,6 +356,7 @@ fn other_details(tokens: [Token], known: [Detail], words: [LocalWord]) -> List<D
   for detail in known {
     invariant every at, free in is_free { free or is_covered(at, known) }
 
+    if detail.kind is :name { continue }
     for at in detail.start..detail.end { is_free[at] = false }
   }
 
