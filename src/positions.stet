@@ -35,9 +35,11 @@ pub fn position_end(tokens: [Token], start: Size) -> Size? {
   next = if tokens.get(first.end)?.key == "and" { first.end + 1 } else { first.end }
   if next == tokens.size or not is_linked(tokens, first.end) { return none }
 
-  // With no word to end it, the second half is as long as the first.
-  second =
-    try half_at(tokens, next, if first.is_named_first { first.numbers } else { most_numbers })
+  // With no word to end it, the second half is as long as the first, apart from the millions in
+  // "E 345 678 N 5 812 345".
+  has_millions = first.numbers == 2 and tokens.get(next + 1)?.figure_count() == 1
+  most = if first.is_named_first and not has_millions { first.numbers } else { most_numbers }
+  second = try half_at(tokens, next, most)
   are_halves = first.axis != second.axis
     and first.is_named_first == second.is_named_first
     and first.numbers <= second.numbers

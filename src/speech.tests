@@ -78,3 +78,5 @@ test "a size or a duration isn't spelled as a directory's square" {
   expect spoken("5x20L") == "figures five x two zero L"
   expect spoken("1h45") == "figures one h four five"
 }
+
+expect spoken("E 456 678 N 5 812 456").ends_with("eight one two four five six")
