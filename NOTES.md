@@ -2,8 +2,10 @@
 
 ## Open questions about the spec
 - **How short is "short enough to copy down"?** We chose six things to write, where a word, a digit or a spelled letter is one. A map reference, call sign, name or number that's longer stays whole.
-- **What does a map reference look like?** The spec gives no format, so we accept the common Australian ones that README.md lists. Where figures could be one reference or two numbers, as in a bare `123 456`, they stay together.
-- **Which gives way when rules 2 and 4 disagree?** The spec says "never" only of rule 2, so where figures could belong to a reference there's no pause. "Figures" is said between them if anything shows that they're two numbers. Nothing does in `grid 1234 5678`, `12345 67890` or `Tanker seven two crew`, so a writer who means two numbers there has to put a full stop between them.
+- **What does a map reference look like?** The spec gives no format, so we accept the common Australian ones that README.md lists. Where figures could be one reference or two numbers, as in a bare `123 456`, they stay together, unless a unit follows, as in `1400 4000 litres`. A form that we don't know can get a pause, unless it's in square brackets. `144.96, -37.81`, `grid of 123, 456` and `map 8930 Katoomba 12 34 56` do.
+- **What counts as a call sign that isn't listed?** It has to have a listed one's word before its number. So `Wattle Flat 2` isn't one, since it might be two houses at Wattle Flat, and it can get a pause. A single name that starts a sentence, as in `Healesville Tanker 1`, can't be told from "Send", and isn't repeated back with the rest.
+- **Which gives way when rules 2 and 4 disagree?** The spec says "never" only of rule 2, so where figures could belong to a reference there's no pause. "Figures" is said between them if anything shows that they're two numbers. Nothing does in `grid 1234 5678`, `12345 67890`, `grid 12 34 56 20 sheep`, `two three crew` or `Tanker seven two crew`, so a writer who means two numbers there has to put a full stop between them.
+- **Should a listed name with other word breaks warn of itself?** `Tanker one two` warns of Tanker 12, and `Twenty First Street` of 21st Street. It's needless if that's what was meant, but it's the only sign that `Tanker one two crew` was read as Tanker 12, so we kept it.
 - **How alike is "could pass for another"?** Sounds are guessed from spelling, and the threshold was set by judgment. Nobody has tried it over a real radio.
 
 ## Rules that must always hold
@@ -16,18 +18,20 @@
 
 ## Other rules that a user would notice
 - Digits are said one at a time, after "figures", or "time" for 14:30. Numbers typed as words, and ordinals such as 21st, are left as typed.
-- Signs that change a number are said: decimal, minus, dash, slash, percent and the like.
+- Signs that change a number are said: decimal, minus, dash, slash, percent, an angle's minutes and seconds, and the like. A minus has to touch its number, and is only a hyphen straight after a word, so `- 5` and `temp-5` have none.
+- A hyphen between two numbers is said as "dash", except in one such as twenty-five. A comma between digits is said as "comma" in a call sign or a reference, or if there are several, as in `112,114,116`.
 - A comma or a full stop brings a pause, unless it's inside a detail or follows an abbreviation in a name.
-- "To", "for" and other words that sound like digits are kept apart from the number before them.
+- "To", "for", other words that sound like digits, and the brigade's own, such as "tree", are kept apart from the number before them.
 - After a six-figure reference that has a word such as "grid" before it, another number is separate, unless it's long enough to be a northing. After a shorter one, a bare one, or one typed in ones or twos, it may be taken as more of the reference, and a full stop prevents that.
 - Where two numbers have to share a piece, as a sheet's number and its reference do, "figures" is said between them. Groups of the same length in one reference, an easting and its northing, and a latitude and its longitude have nothing between them.
 - A time is kept apart from the figures beside it, and a square bracket between two numbers separates them.
-- In `Pumper five two crew`, the call sign has the longest number that's listed for it. If none is listed, or the clause ends there, as in `Pumper five two, go`, it has all of the digits.
+- In `Pumper five two crew`, the call sign has the longest number that's listed for it. If none is listed, or the clause ends there, as in `Pumper five two, go`, it has all of the digits. In `Helitak 3 3 1`, it has the shortest number that's listed.
+- A listed road or call sign with 's after it is still that name, unless the list has the word with an s too. 5th Avenue is the same name as Fifth Avenue.
 - Roads with like names are compared whatever their type, so Bell Road draws a warning about Bell Street.
 - Only the words that differ are spelled. If those are just a number or a road's type, the offer is to say it twice.
 - A spelling comes in groups of at most six letters, but a word of a call sign is spelled in one go.
 - Accepting an offer applies to that phrase in every message of the exercise, for as long as it draws a warning.
-- Call signs, roads, map references, numbers, capitalized names and anything in square brackets are repeated back, each once. So is an ordinal such as 21st, and a code such as ABC123 or ABC 123 keeps its letters.
+- Call signs, roads, map references, numbers, capitalized names and anything in square brackets are repeated back, each once. So is an ordinal such as 21st, a code such as ABC123 or ABC 123 keeps its letters, and so does Sector B. A name that isn't listed is missed if it's all in capitals, or is one word at the start of a sentence.
 - A message with no letters or digits is left out of the script, and the others keep their numbers.
 - While the brigade's list has a mistake, only its page is shown and the script isn't rewritten. Ctrl-Q quits from there.
 - One editor at a time can have a folder open. It reads the files when it starts, and won't overwrite a list or an exercise that was changed elsewhere since. The script is always overwritten.
