@@ -55,7 +55,6 @@ pub fn degrees_end(tokens: [Token], start: Size) -> Size? {
   claim if result is some(end) { are_unbroken(tokens, start, end) }
 
   spec is_decimal = is_decimal_position(tokens, start)
-  prove if is_decimal { is_latitude(tokens, start) }
   if not is_latitude(tokens, start) { return none }
   middle = angle_end(tokens, start)
 
