@@ -2,6 +2,7 @@
 import ./brigade
 import ./english { digit_names }
 import ./reading { Reading }
+import ./samples { kinglake, repeated_for, said_for }
 import ./tokens { tokenize }
 import ./vocabulary { Vocabulary }
 
@@ -60,4 +61,33 @@ test "so is one with no number at all" {
 test "and that doesn't cut a longer name short" {
   expect_whole("Strike Team Leader", "[call signs]\nStrike Team 1204 Leader")
   expect_whole("Yarra Glen Control", "[call signs]\nYarra Glen 1")
+}
+
+test "a call sign that's listed with no number ends there" {
+  expect repeated_for("Yea Pumper 3 crew on board", kinglake)
+    == ["Yea Pumper", "figures three crew"]
+  expect repeated_for("Yea Pumper 1,000 litres left", kinglake)
+    == ["Yea Pumper", "figures one zero zero zero litres"]
+  expect not said_for("Yea Pumper 1,000 litres left", kinglake).contains("comma")
+}
+
+test "a quantity isn't part of a call sign" {
+  (message, repeated) = each(
+    ("Send a tanker 500 metres north", "figures five zero zero metres"),
+    ("Park the car 200 m from the gate", "figures two zero zero m"),
+    ("Tanker 3.5 km from Ninks Road", "figures three decimal five km | Ninks Road"),
+    ("Pumper 14:30 on scene", "time one four three zero"),
+    ("Pumper 5.5 km out", "figures five decimal five km"),
+  )
+  expect repeated_for(message, kinglake).join(" | ") == repeated
+}
+
+test "any other number still is" {
+  (message, call_sign) = each(
+    ("Yea Pumper 2, go ahead", "Yea Pumper two"),
+    ("Tanker 7 crew are safe", "Tanker seven"),
+    ("Pumper 5 km out", "Pumper five"),
+  )
+  expect repeated_for(message, kinglake) == [call_sign]
+  expect said_for(message, kinglake).starts_with(call_sign)
 }

@@ -9,10 +9,41 @@ pub fn wattle_flat() -> Brigade {
   brigade.parse(brigade_text) catch mistake { panic("{mistake.describe()}") }
 }
 
+// Another brigade's list, with roads that are nearly alike and a call sign that has no number.
+pub const kinglake = """
+  [roads]
+  Back Creek Road
+  Black Creek Road
+  Ridge Road
+  Bridge Road
+  Hill Road
+  Mill Road
+  Ninks Road
+  Bell Road
+  Dell Road
+  Dell Road
+  Sørensen Road
+  Sorenson Road
+  [call signs]
+  Yea Pumper
+  Pumper 5
+  Kinglake Tanker 1
+  Car 1 Alpha
+  """
+
+pub fn vocabulary_of(list: Str) -> Vocabulary {
+  Vocabulary.of(brigade.parse(list) catch mistake { panic("{mistake.describe()}") })
+}
+
 // Returns what this brigade's reader says, with a bar for each pause.
 pub fn said_for(message: Str, list: Str = brigade_text) -> Text {
-  local = Vocabulary.of(brigade.parse(list) catch mistake { panic("{mistake.describe()}") })
+  local = vocabulary_of(list)
   Reading.of(message, local, []).lines(local.brigade.alphabet).join(" | ")
+}
+
+pub fn repeated_for(message: Str, list: Str) -> List<Text> {
+  local = vocabulary_of(list)
+  Reading.of(message, local, []).read_back(local.brigade.alphabet)
 }
 
 // Parts that generated messages are built from. They're few, so that they meet in every order.
