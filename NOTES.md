@@ -26,6 +26,9 @@
 - Where two numbers have to share a piece, as a sheet's number and its reference do, "figures" is said between them. Groups of the same length in one reference, an easting and its northing, and a latitude and its longitude have nothing between them.
 - A time is kept apart from the figures beside it, and a square bracket between two numbers separates them.
 - In `Pumper five two crew`, the call sign has the longest number that's listed for it. If none is listed, or the clause ends there, as in `Pumper five two, go`, it has all of the digits. In `Helitak 3 3 1`, it has the shortest number that's listed.
+- A call sign that's listed with no number, and typed in full, ends there. The exceptions are a number that the list also gives it, and a plain whole number that ends the clause. A listed call sign that's typed in full is never cut, so with Pumper 5 listed, `Yea Pumper 5 crew` keeps its 5.
+- A number that the list doesn't give a call sign is a quantity if it has a decimal point, is a time, or has a unit of measure after it. It's introduced and repeated back like any other number. `%` and `°` are units. "Crew" isn't, nor is the start of a listed name, such as Miles Road. "Point" typed as a word isn't a decimal point.
+- The list gives a number to the call sign that has the most of the words typed before it. With Kinglake Tanker 1 listed, `Tanker 1 km` and `Dixons Creek Tanker 1 km` are call signs. `Kinglake Tanker 2 km` and `Tanker 1.5 km` aren't, even if Yea Tanker 2 is listed.
 - A listed road or call sign with 's after it is still that name, unless the list has the word with an s too. 5th Avenue is the same name as Fifth Avenue.
 - Roads with like names are compared whatever their type, so Bell Road draws a warning about Bell Street.
 - Only the words that differ are spelled. If those are just a number or a road's type, the offer is to say it twice.

@@ -4,8 +4,9 @@ import ./english
 import ./map_references {
   degrees_end, is_announced, is_decimal_position, reference_end, usual_figures,
 }
-import ./numbers { are_unbroken, figures_said, is_break, number_end }
+import ./numbers { are_unbroken, figures_said, is_break, is_digit_by_digit, number_end }
 import ./positions { position_end }
+import ./quantities { listings_before, splits_quantity, stands_apart }
 import ./tokens { Token, can_continue_name, is_glued, starts_clause }
 
 // `bracketed` is whatever the writer put in [square brackets], and `name` is one that isn't listed.
@@ -82,7 +83,8 @@ pub fn find_details(tokens: [Token], words: [LocalWord]) -> List<Detail> {
 
   listed = listed_names(tokens, words)
   call_signs = words.filter(word => word.kind is :call_sign)
-  similar = call_signs.flat_map(word => variants(tokens, word, call_signs))
+  apart = numbers_apart(tokens, call_signs, listed)
+  similar = call_signs.flat_map(word => variants(tokens, word, call_signs, apart))
   named = positions(tokens)
   known = listed + similar + named + references(tokens, listed + named) + bracketed(tokens)
   known + other_details(tokens, known, words)
@@ -116,10 +118,13 @@ spec fn is_exactly_at(tokens: [Token], start: Int, word: LocalWord) -> Bool {
   }
 }
 
-// Whether the word is typed at `start`, whatever its capitals, abbreviations and spacing.
+// Whether the word is typed at `start`, whatever its capitals, abbreviations and spacing. Pumper 5
+// isn't typed in "Pumper 5.5 km".
 pub fn is_typed_at(tokens: [Token], start: Size, word: LocalWord) -> Bool {
   claim if result { start + word.tokens.size <= tokens.size }
-  claim if is_exactly_at(tokens, start, word) { result }
+  claim if is_exactly_at(tokens, start, word) {
+    result or word.kind is :call_sign and splits_quantity(tokens, start + word.tokens.size)
+  }
 
   if start + word.tokens.size > tokens.size { return false }
   for index, listed in word.tokens {
@@ -132,7 +137,7 @@ pub fn is_typed_at(tokens: [Token], start: Size, word: LocalWord) -> Bool {
     }
   }
 
-  true
+  not (word.kind is :call_sign and splits_quantity(tokens, start + word.tokens.size))
 }
 
 fn mentions(tokens: [Token], word: LocalWord, kind: Kind) -> List<Detail> {
@@ -149,9 +154,29 @@ fn mentions(tokens: [Token], word: LocalWord, kind: Kind) -> List<Detail> {
   found
 }
 
+// Returns where each number starts that follows a call sign's words, but isn't that call sign's.
+fn numbers_apart(tokens: [Token], call_signs: [LocalWord], listed: [Detail]) -> List<Size> {
+  var found = List<Size>()
+  for start in 1..tokens.size {
+    if not tokens[start].is_number() and figures_said(tokens, start).is_empty() { continue }
+    listings = listings_before(tokens, start, call_signs)
+    if listings.is_empty() { continue }
+    end = spread_number_end(tokens, start, call_signs)
+      else call_number_end(tokens, start, [], call_signs)
+    if stands_apart(tokens, start, end, listings, listed) { found.push(start) }
+  }
+
+  found
+}
+
 // Finds a call sign where it's shortened or has another number, so that listing "Wattle Flat
 // Tanker 1" also protects "Tanker 7".
-fn variants(tokens: [Token], call_sign: LocalWord, call_signs: [LocalWord]) -> List<Detail> {
+fn variants(
+  tokens: [Token],
+  call_sign: LocalWord,
+  call_signs: [LocalWord],
+  apart: [Size],
+) -> List<Detail> {
   claim have_no_breaks(result, tokens)
 
   var found = List<Detail>()
@@ -159,7 +184,8 @@ fn variants(tokens: [Token], call_sign: LocalWord, call_signs: [LocalWord]) -> L
     if listed.is_number() { continue }
     for start, token in tokens {
       if token.key == listed.key
-          and variant_at(tokens, start, call_sign.tokens[first..], call_signs) is some(detail) {
+          and variant_at(tokens, start, call_sign.tokens[first..], call_signs, apart)
+            is some(detail) {
         found.push(detail)
       }
     }
@@ -169,12 +195,18 @@ fn variants(tokens: [Token], call_sign: LocalWord, call_signs: [LocalWord]) -> L
 }
 
 // Follows the pattern as far as it matches, which has to be past a number, or all the way to one.
-fn variant_at(tokens: [Token], start: Size, pattern: [Token], call_signs: [LocalWord]) -> Detail? {
+fn variant_at(
+  tokens: [Token],
+  start: Size,
+  pattern: [Token],
+  call_signs: [LocalWord],
+  apart: [Size],
+) -> Detail? {
   claim if result is some(detail) { are_unbroken(tokens, detail.start, detail.end) }
 
   var at = start + 1, index = 1, has_number = false
   while at < tokens.size and index < pattern.size and can_continue_name(tokens, at) {
-    if is_break(tokens, at) { break }
+    if is_break(tokens, at) or apart.has(at) { break }
     if pattern[index].is_number() and spread_number_end(tokens, at, call_signs) is some(end) {
       (at, index, has_number) = (end, number_end(pattern, index), true)
     } else if pattern[index].is_number() and could_replace(tokens[at], pattern[index]) {
@@ -226,7 +258,11 @@ fn spread_number_end(tokens: [Token], start: Size, call_signs: [LocalWord]) -> S
     figures.add(said)
     if call_signs.any(listed => is_numbered(listed, tokens[start - 1], figures)) {
       is_spread = not tokens[start].is_number() or at >= number_end(tokens, start)
-      return if is_spread { number_end(tokens, at) } else { none }
+      return if is_spread and not splits_quantity(tokens, at + 1) {
+        number_end(tokens, at)
+      } else {
+        none
+      }
     }
   }
 
@@ -244,7 +280,7 @@ fn call_number_end(tokens: [Token], start: Size, rest: [Token], call_signs: [Loc
   end = number_end(tokens, start)
   if end == start + 1 or end == tokens.size or starts_clause(tokens, end) { return end }
   if rest.first()?.key == tokens[end].key { return end }
-  if tokens[start..end].any(token => token.is_digits() or token.figure_count() == 0) { return end }
+  if not is_digit_by_digit(tokens[start..end]) { return end }
   for shorter in reverse start + 1..=end {
     if call_signs.any(
       listed => is_numbered(listed, tokens[start - 1], figures_of(tokens[start..shorter]))

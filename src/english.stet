@@ -112,6 +112,15 @@ const units = word_set("""
 
 pub fn is_unit(word: Str) -> Bool { units.has(word) }
 
+// These make a number after a call sign a quantity, but don't rule out a map reference.
+const other_measures = word_set("""
+  lt ltr ltrs kl kilolitre kilolitres gallon gallons lpm kilometer kilometers mile miles cm
+  centimetres millimetres yards inches mph knots kgs kilos kilograms tonne tonnes ton tons psi hour
+  hr minute min seconds sec secs days oclock degree deg
+  """)
+
+pub fn is_measure(word: Str) -> Bool { is_unit(word) or other_measures.has(word) }
+
 const road_types = word_set("""
   road street avenue lane drive court crescent highway freeway track trail parade terrace place way
   close grove rise boulevard circuit

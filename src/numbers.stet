@@ -73,6 +73,11 @@ fn continues_number(tokens: [Token], at: Size) -> Bool {
   previous.figure_count() > 0 and not (next is some(word) and is_scale(word))
 }
 
+// As in "five two", which could as well be two numbers.
+pub fn is_digit_by_digit(number: [Token]) -> Bool {
+  number.all(token => not token.is_digits() and token.figure_count() > 0)
+}
+
 // As in "one oh five".
 fn is_oh_between_digits(tokens: [Token], at: Size) -> Bool {
   if at == 0 or tokens[at].key != "oh" { return false }
@@ -83,7 +88,7 @@ fn is_oh_between_digits(tokens: [Token], at: Size) -> Bool {
 }
 
 // Whether it's all that comes between the words of one number.
-fn is_plain_gap(signs: Str) -> Bool { signs == "-" or unicode.trim(signs).is_empty() }
+pub fn is_plain_gap(signs: Str) -> Bool { signs == "-" or unicode.trim(signs).is_empty() }
 
 // "Twenty five" and "a hundred and five" have no room for a digit after the one at `at`.
 fn is_finished(tokens: [Token], at: Size) -> Bool {

@@ -138,3 +138,5 @@ test "and one that isn't listed, unless it's a quantity" {
   call_signs = ["Tanker 7", "Kinglake Pumper 3", "Pumper 3", "Tanker 1,200", "Car 2 Bravo"]
   expect cut_short(call_signs, endings + [" crew are safe", " Miles Road is cut"]) == ""
 }
+
+expect cut_short(["Pumper 5-14:30"], [" on scene"]) == ""
