@@ -1,4 +1,4 @@
-import ./samples { brigade_text, said_for, wattle_flat }
+import ./samples { brigade_text, kinglake, said_for, wattle_flat }
 import ./tokens { as_typed }
 
 fn reading_of(message: Str, accepted: [Text] = []) -> Reading {
@@ -193,3 +193,19 @@ test "a name is all that's repeated back, however it ends and whatever follows" 
 }
 
 expect read_back_of("tell Jo I am here") == ["Jo"]
+
+test "listed roads that are one consonant apart warn of each other" {
+  (first, second) = each(("Back Creek", "Black Creek"), ("Ridge", "Bridge"), ("Hill", "Mill"))
+  for (typed, other) in [(first, second), (second, first)] {
+    expect warnings_of("{typed} Rd", kinglake)
+      == ["{typed} Rd could be heard as {other} Road (road)"]
+  }
+}
+
+test "the offer is to spell the word that differs" {
+  local = Vocabulary.of(brigade.parse(kinglake))
+  expect Reading.of("Back Creek Rd", local, ["back creek road"]).lines(local.brigade.alphabet)
+    == ["Back Creek Rd", "I spell Back: Bravo Alpha Charlie Kilo"]
+}
+
+expect warnings_of(each("Ninks Road", "go back to the black ute on the hill"), kinglake) == []
