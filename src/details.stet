@@ -140,6 +140,15 @@ pub fn is_typed_at(tokens: [Token], start: Size, word: LocalWord) -> Bool {
   not (word.kind is :call_sign and splits_quantity(tokens, start + word.tokens.size))
 }
 
+// Whether these tokens are only part of a listed name, as "Hill Road" is of Red Hill Road.
+pub fn is_in_longer_name(tokens: [Token], start: Size, end: Size, words: [LocalWord]) -> Bool {
+  words.any(word => {
+    word.kind is not :standard_word
+      and word.tokens.size > end - start
+      and any first in max(end - word.tokens.size, 0)..=start { is_typed_at(tokens, first, word) }
+  })
+}
+
 fn mentions(tokens: [Token], word: LocalWord, kind: Kind) -> List<Detail> {
   claim has_mentions(result, tokens, word)
   claim every detail in result { is_mention(detail, tokens, word) }

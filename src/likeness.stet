@@ -63,8 +63,26 @@ fn without_shared_words(first: [Word], second: [Word]) -> ([Word], [Word]) {
   (first[front..first.size - back], second[front..second.size - back])
 }
 
+// Whether changing, adding or dropping one consonant turns one run of sounds into the other.
+pub fn differ_by_consonant(first: [Sound], second: [Sound]) -> Bool {
+  if first.size != second.size { return adds_consonant(first, second) or adds_consonant(second, first) }
+  any at, sound in first {
+    sound != second[at]
+      and not sound.is_vowel()
+      and not second[at].is_vowel()
+      and first[..at] == second[..at]
+      and first[at + 1..] == second[at + 1..]
+  }
+}
+
+fn adds_consonant(shorter: [Sound], longer: [Sound]) -> Bool {
+  longer.size == shorter.size + 1 and any at, sound in longer {
+    not sound.is_vowel() and longer[..at] == shorter[..at] and longer[at + 1..] == shorter[at..]
+  }
+}
+
 // Speech has no spaces, so "a firm" is heard as "affirm" is.
-fn run_on(words: [Word]) -> List<Sound> {
+pub fn run_on(words: [Word]) -> List<Sound> {
   var joined = List<Sound>()
   for word in words { joined.extend(word.sounds) }
   joined.dedup()

@@ -1,8 +1,8 @@
 // How the brigade's words sound, and which of them a phrase could pass for.
 import ./brigade { Brigade, LocalWord }
 import ./english
-import ./likeness { Word, are_said_alike, confusion }
-import ./sounds { sounds_of }
+import ./likeness { Word, are_said_alike, confusion, differ_by_consonant, run_on }
+import ./sounds { Sound, sounds_of }
 import ./tokens { Token, plain_form, tokenize }
 
 pub data Phrase { keys: List<Text>, voice: List<Word> }
@@ -32,7 +32,7 @@ fn saying_of(key: Str, brigade: Brigade) -> Text {
   key
 }
 
-fn sounds_of_all(words: Str) -> List<sounds.Sound> {
+fn sounds_of_all(words: Str) -> List<Sound> {
   plain_form(words).split_in(separators).list().flat_map(sounds_of)
 }
 
@@ -151,6 +151,32 @@ fn is_way_to_type(keys: [Text], word: LocalWord, forms: Forms) -> Bool {
   is_same_word(keys, word)
     or forms.short is some(short) and short.keys == keys
     or word.kind is :standard_word and is_form_of(keys, forms.full.keys)
+}
+
+// Returns the sounds of a road or a call sign, with and without a road's type. Each is given word
+// by word and run on, since "Back Creek" may be said with one k or two.
+fn outlines_of(word: LocalWord, brigade: Brigade) -> List<List<Sound>> {
+  var outlines = List<List<Sound>>()
+  if word.kind is :standard_word { return outlines }
+  stem = if word.kind is :road { shortened(word) } else { none }
+  for tokens in [word.tokens[..], stem else word.tokens[..]] {
+    voice = phrase_of(tokens, brigade).voice
+    outlines.push_unique(voice.flat_map(each => each.sounds))
+    outlines.push_unique(run_on(voice))
+  }
+
+  outlines
+}
+
+fn any_differ_by_consonant(firsts: [List<Sound>], seconds: [List<Sound>]) -> Bool {
+  firsts.any(first => seconds.any(second => differ_by_consonant(first, second)))
+}
+
+// Whether they're two of the brigade's roads or call signs whose sounds differ by one consonant.
+pub spec fn are_one_consonant_apart(word: LocalWord, other: LocalWord, brigade: Brigade) -> Bool {
+  word.kind is not :standard_word
+    and keys_of(word.tokens) != keys_of(other.tokens)
+    and any_differ_by_consonant(outlines_of(word, brigade), outlines_of(other, brigade))
 }
 
 // A word this long is seldom like a road's name by chance, as "well" is like "Bell".
