@@ -15,6 +15,7 @@
 4. Two numbers never run together.
 5. Each piece is short enough to copy down, unless it's one thing that can't be split.
 6. What I typed isn't lost, and a file that can't be read is never overwritten.
+7. Two roads or call signs on my list that are one consonant apart always warn of each other.
 
 ## Other rules that a user would notice
 - Digits are said one at a time, after "figures", or "time" for 14:30. Numbers typed as words, and ordinals such as 21st, are left as typed.
@@ -31,7 +32,8 @@
 - The list gives a number to the call sign that has the most of the words typed before it. With Kinglake Tanker 1 listed, `Tanker 1 km` and `Dixons Creek Tanker 1 km` are call signs. `Kinglake Tanker 2 km` and `Tanker 1.5 km` aren't, even if Yea Tanker 2 is listed.
 - A listed road or call sign with 's after it is still that name, unless the list has the word with an s too. 5th Avenue is the same name as Fifth Avenue.
 - Roads with like names are compared whatever their type, so Bell Road draws a warning about Bell Street.
-- Only the words that differ are spelled. If those are just a number or a road's type, the offer is to say it twice.
+- A listed road or call sign that's typed in full warns of each other listed road or call sign whose guessed sounds differ by one consonant, whether changed, added or dropped. A road's type doesn't matter there either. It isn't typed in full if it's shortened, as in `Back Creek`, or is only part of a longer listed name, as Hill Road is of Red Hill Road.
+- Only the words that differ are spelled. If those are just a number or the type that ends a road's name, the offer is to say it twice.
 - A spelling comes in groups of at most six letters, but a word of a call sign is spelled in one go.
 - Accepting an offer applies to that phrase in every message of the exercise, for as long as it draws a warning.
 - Call signs, roads, map references, numbers, capitalized names and anything in square brackets are repeated back, each once. So is an ordinal such as 21st, a code such as ABC123 or ABC 123 keeps its letters, and so does Sector B. A name that isn't listed is missed if it's all in capitals, or is one word at the start of a sentence.

@@ -84,8 +84,8 @@ const names = """
   Mill Road
   Red Hill Road
   Ridge Road
-  Gold Flat Road
-  Oldflat Road
+  Gold Pitt Road
+  Oldpitt Road
   [call signs]
   Bridge
   Hill Pumper
@@ -105,7 +105,7 @@ test "it warns however the name is typed, and whatever it overlaps" {
     ("[the Hill Road gate]", "Mill Road"),
     ("Ridge Road", "Bridge"),
     ("Bridge, go ahead", "Ridge Road"),
-    ("Gold Flat Road", "Oldflat Road"),
+    ("Gold Pitt Road", "Oldpitt Road"),
     ("Hill Pumper 2, go", "Mill Pumper"),
     ("Hill Pumper 5 crew", "Mill Pumper"),
     ("Hill Tanker twelve", "Mill Tanker 12"),

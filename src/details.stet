@@ -69,7 +69,7 @@ spec fn have_no_breaks(details: [Detail], tokens: [Token]) -> Bool {
 // Details may overlap. In "Mount Bell 1", a road mustn't hide the call sign "Bell 1".
 pub fn find_details(tokens: [Token], words: [LocalWord]) -> List<Detail> {
   claim every word in words {
-    if word.kind is :call_sign { has_mentions(result, tokens, word) }
+    if word.kind is :road | :call_sign { has_mentions(result, tokens, word) }
   }
 
   claim has_positions(result, tokens)
@@ -92,7 +92,7 @@ pub fn find_details(tokens: [Token], words: [LocalWord]) -> List<Detail> {
 
 fn listed_names(tokens: [Token], words: [LocalWord]) -> List<Detail> {
   claim every word in words {
-    if word.kind is :call_sign { has_mentions(result, tokens, word) }
+    if word.kind is :road | :call_sign { has_mentions(result, tokens, word) }
   }
 
   claim every detail in result {
@@ -122,6 +122,10 @@ spec fn is_exactly_at(tokens: [Token], start: Int, word: LocalWord) -> Bool {
 // isn't typed in "Pumper 5.5 km".
 pub fn is_typed_at(tokens: [Token], start: Size, word: LocalWord) -> Bool {
   claim if result { start + word.tokens.size <= tokens.size }
+  claim if result {
+    every index, listed in word.tokens { tokens[start + index].key == listed.key }
+  }
+
   claim if is_exactly_at(tokens, start, word) {
     result or word.kind is :call_sign and splits_quantity(tokens, start + word.tokens.size)
   }

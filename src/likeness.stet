@@ -7,7 +7,7 @@ pub data Word { key: Text, sounds: List<Sound> }
 // Costs are in tenths of a sound that's plainly different.
 const slight = 3
 const noticeable = 5
-const clear = 8
+pub const clear = 8
 const total = 10
 
 // However long two names are, they can be told apart if they differ by more than this.
@@ -65,7 +65,10 @@ fn without_shared_words(first: [Word], second: [Word]) -> ([Word], [Word]) {
 
 // Whether changing, adding or dropping one consonant turns one run of sounds into the other.
 pub fn differ_by_consonant(first: [Sound], second: [Sound]) -> Bool {
-  if first.size != second.size { return adds_consonant(first, second) or adds_consonant(second, first) }
+  if first.size != second.size {
+    return adds_consonant(first, second) or adds_consonant(second, first)
+  }
+
   any at, sound in first {
     sound != second[at]
       and not sound.is_vowel()

@@ -25,11 +25,19 @@ pub fn offer_for(warning: Warning, tokens: [Token], details: [Detail]) -> Offer 
   for at in start..end {
     token = tokens[at]
     is_shared = warning.heard_as.all(rival => rival.tokens.any(other => other.key == token.key))
-    is_type = at > start and english.is_road_type(token.key)
+    is_type = at > start and english.is_road_type(token.key) and not is_in_name(details, at)
     if token.figure_count() == 0 and not is_shared and not is_type { positions.push(at) }
   }
 
   if positions.is_empty() { :say_again } else { :spell(positions) }
+}
+
+// Whether it's a word of the name itself, as Grove is in Old Grove Road.
+fn is_in_name(details: [Detail], at: Size) -> Bool {
+  details.any(
+    detail => detail.kind is :call_sign and detail.has(at)
+      or detail.kind is :road and detail.is_split_at(at + 1)
+  )
 }
 
 // Identifies the risky phrase, so that one choice covers it in every message.

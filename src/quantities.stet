@@ -72,7 +72,7 @@ fn words_shared(typed: [Token], listed: [Token]) -> Size {
 }
 
 // Returns "331" for "3 3 1", "three thirty one" or "three hundred and thirty one", but not "3.31".
-fn figures_in(tokens: [Token], start: Size, end: Size) -> Text {
+pub fn figures_in(tokens: [Token], start: Size, end: Size) -> Text {
   var figures = ""
   for at in start..end {
     token = tokens[at]

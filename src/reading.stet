@@ -2,7 +2,7 @@
 import ./alphabet { Alphabet }
 import ./brigade { LocalWord }
 import ./clarifications { Clarification, clarify, is_faithful, printed_clarification, take_up }
-import ./details { Detail, find_details, has_mentions, is_certain, is_in_longer_name, is_typed_at }
+import ./details { Detail, find_details, has_mentions, is_certain, is_typed_at }
 import ./english
 import ./map_references { is_decimal_position }
 import ./numbers { are_unbroken, are_unmatched, is_break }
@@ -13,8 +13,8 @@ import ./speech {
   Said, copied, copied_apart, is_introduced, printed, say, things_in, to_text, typed, typed_apart,
 }
 import ./tokens { Token, is_glued, make_up, starts_clause, tokenize }
-import ./vocabulary { Vocabulary, are_one_consonant_apart }
-import ./warnings { find_warnings, is_risky, names_rivals, warns_of }
+import ./vocabulary { Vocabulary }
+import ./warnings { find_warnings, is_risky, names_rivals, warns_of, warns_of_slips }
 
 // What's said between two pauses.
 pub data Piece { span: Span, said: List<Said>, clarifications: List<Clarification> }
@@ -92,11 +92,13 @@ pub fn Reading.of(message: Str, vocabulary: Vocabulary, accepted: [Text]) -> Rea
   // A listed road or call sign warns of each other one that's a consonant away.
   claim every word in vocabulary.brigade.words {
     every start in 0..result.tokens.size {
-      every other in vocabulary.brigade.words {
-        if is_named_at(result.tokens, start, word, vocabulary.brigade.words)
-            and are_one_consonant_apart(word, other, vocabulary.brigade) {
-          any risk in result.risks { warns_of(risk.warning, other, start, start + word.tokens.size) }
-        }
+      if word.kind is :road | :call_sign and is_typed_at(result.tokens, start, word) {
+        warns_of_slips(
+          result.risks.map(risk => risk.warning),
+          result.tokens,
+          Span { start, end: start + word.tokens.size },
+          vocabulary.brigade,
+        )
       }
     }
   }
@@ -179,11 +181,6 @@ spec fn is_between_numbers(tokens: [Token], details: [Detail], at: Size) -> Bool
   tokens[at - 1].is_number() and tokens[at].is_number() and any detail in details {
     detail.start == at or detail.end == at and tokens[at].is_digits()
   }
-}
-
-spec fn is_named_at(tokens: [Token], start: Size, word: LocalWord, words: [LocalWord]) -> Bool {
-  is_typed_at(tokens, start, word)
-    and not is_in_longer_name(tokens, start, start + word.tokens.size, words)
 }
 
 spec fn is_never_split(word: LocalWord, tokens: [Token], pieces: [Piece]) -> Bool {

@@ -1,7 +1,8 @@
 // How the brigade's words sound, and which of them a phrase could pass for.
 import ./brigade { Brigade, LocalWord }
 import ./english
-import ./likeness { Word, are_said_alike, confusion, differ_by_consonant, run_on }
+import ./likeness { Word, are_said_alike, clear, confusion, differ_by_consonant, run_on }
+import ./quantities { figures_in }
 import ./sounds { Sound, sounds_of }
 import ./tokens { Token, plain_form, tokenize }
 
@@ -75,7 +76,7 @@ fn with_numbers_in_words(tokens: [Token]) -> List<Token> {
 }
 
 // `in_words` has the other two again, for a name with a number that can be said as "fifty" is.
-data Forms { full: Phrase, short: Phrase?, in_words: List<Phrase> }
+data Forms { full: Phrase, short: Phrase?, in_words: List<Phrase>, outlines: List<List<Sound>> }
 
 // `forms` has an item for each of the brigade's words.
 pub type Vocabulary {
@@ -98,6 +99,7 @@ fn forms_of(word: LocalWord, brigade: Brigade) -> Forms {
     full: phrase_of(word.tokens, brigade),
     short: shortened(word).map(short => phrase_of(short, brigade)),
     in_words,
+    outlines: outlines_of(word, brigade),
   }
 }
 
@@ -168,15 +170,21 @@ fn outlines_of(word: LocalWord, brigade: Brigade) -> List<List<Sound>> {
   outlines
 }
 
-fn any_differ_by_consonant(firsts: [List<Sound>], seconds: [List<Sound>]) -> Bool {
-  firsts.any(first => seconds.any(second => differ_by_consonant(first, second)))
+// Returns how different the names sound, if that's by one consonant.
+fn Forms.slip_to(self, other: Forms) -> Size? {
+  is_near = @outlines.any(first => other.outlines.any(second => differ_by_consonant(first, second)))
+  if is_near and @full.keys != other.full.keys { clear } else { none }
 }
 
-// Whether they're two of the brigade's roads or call signs whose sounds differ by one consonant.
+// Whether they're two roads or call signs whose sounds differ by one consonant.
 pub spec fn are_one_consonant_apart(word: LocalWord, other: LocalWord, brigade: Brigade) -> Bool {
-  word.kind is not :standard_word
-    and keys_of(word.tokens) != keys_of(other.tokens)
-    and any_differ_by_consonant(outlines_of(word, brigade), outlines_of(other, brigade))
+  opaque
+
+  slip_between(word, other, brigade) is not none
+}
+
+fn slip_between(word: LocalWord, other: LocalWord, brigade: Brigade) -> Size? {
+  forms_of(word, brigade).slip_to(forms_of(other, brigade))
 }
 
 // A word this long is seldom like a road's name by chance, as "well" is like "Bell".
@@ -220,6 +228,70 @@ pub fn Vocabulary.matches(self, typed: Typed) -> List<Match> {
   }
 
   found
+}
+
+// Whether there's a match for each name that's one consonant from `word`, among the first `count`.
+pub spec fn has_slips(found: [Match], word: LocalWord, brigade: Brigade, count: Int) -> Bool {
+  every position, other in brigade.words {
+    if position < count and are_one_consonant_apart(word, other, brigade) {
+      any each in found { each.word == position }
+    }
+  }
+}
+
+// If a listed road or call sign is typed, this returns each other one that's a consonant from it.
+pub fn Vocabulary.near_names(self, typed: [Token]) -> List<Match> {
+  require not typed.is_empty()
+  claim every each in result { is_rival(each.word, keys_of(typed), @brigade.words) }
+  claim every word in @brigade.words {
+    if keys_of(typed) == keys_of(word.tokens) {
+      has_slips(result, word, @brigade, @brigade.words.size)
+    }
+  }
+
+  keys = keys_of(typed)
+  var found = List<Match>()
+  for index, word in @brigade.words {
+    invariant every done in @brigade.words[..index] {
+      if keys == keys_of(done.tokens) { has_slips(found, done, @brigade, @brigade.words.size) }
+    }
+
+    if is_same_word(keys, word) or is_reworded(typed, word) { found += @slips_from(index, keys) }
+  }
+
+  found
+}
+
+// `keys` are what was typed for the word at `index`.
+fn Vocabulary.slips_from(self, index: Size, keys: [Text]) -> List<Match> {
+  require index < @brigade.words.size
+  claim every each in result { is_rival(each.word, keys, @brigade.words) }
+  claim if keys == keys_of(@brigade.words[index].tokens) {
+    has_slips(result, @brigade.words[index], @brigade, @brigade.words.size)
+  }
+
+  var found = List<Match>()
+  for position, other in @brigade.words {
+    invariant if keys == keys_of(@brigade.words[index].tokens) {
+      has_slips(found, @brigade.words[index], @brigade, position)
+    }
+
+    prove @forms[index] == forms_of(@brigade.words[index], @brigade)
+    prove @forms[position] == forms_of(other, @brigade)
+    if @forms[index].slip_to(@forms[position]) is some(difference)
+        and not is_same_word(keys, other) {
+      found.push(Match { word: position, difference })
+    }
+  }
+
+  found
+}
+
+// Whether it's the call sign with its number typed another way, as in "Tanker twelve".
+fn is_reworded(typed: [Token], word: LocalWord) -> Bool {
+  word.kind is :call_sign
+    and typed[0].key == word.tokens[0].key
+    and figures_in(typed, 0, typed.size) == figures_in(word.tokens, 0, word.tokens.size)
 }
 
 fn is_same_word(keys: [Text], word: LocalWord) -> Bool {

@@ -1,13 +1,13 @@
 // Finds the parts of a message that could pass for one of the brigade's words.
 import ./brigade { Brigade, LocalWord }
-import ./details { Detail }
+import ./details { Detail, is_in_longer_name }
 import ./english
 import ./likeness { Word }
 import ./pauses { Span }
 import ./tokens { Token, as_typed, can_continue_name, is_glued }
 import ./vocabulary {
-  Match, Phrase, Typed, Vocabulary, confusion_with, ends_in_road_type, is_rival, keys_of, phrase_of,
-  voice_of,
+  Match, Phrase, Typed, Vocabulary, are_one_consonant_apart, confusion_with, ends_in_road_type,
+  is_rival, keys_of, phrase_of, voice_of,
 }
 
 // `heard_as` has the likeliest word first.
@@ -90,8 +90,127 @@ pub fn find_warnings(tokens: [Token], details: [Detail], vocabulary: Vocabulary)
     }
   }
 
-  suspects = without_repeats(find_suspects(tokens, details, vocabulary))
-  grouped(suspects, tokens, vocabulary.brigade.words)
+  claim every detail in details {
+    warns_of_slips(
+      result,
+      tokens,
+      Span { start: detail.start, end: detail.end },
+      vocabulary.brigade,
+    )
+  }
+
+  spans = spans_of(details)
+  suspects = find_suspects(tokens, details, vocabulary) + near_names(tokens, spans, vocabulary)
+  kept = without_repeats(suspects)
+  warnings = grouped(kept, tokens, vocabulary.brigade.words)
+  prove every span in spans { warns_of_slips(warnings, tokens, span, vocabulary.brigade) } by {
+    slips_are_reported(suspects, kept, warnings, tokens, span, vocabulary.brigade)
+  }
+
+  warnings
+}
+
+proof fn slips_are_reported(
+  suspects: [Suspect],
+  kept: [Suspect],
+  warnings: [Warning],
+  tokens: [Token],
+  span: Span,
+  brigade: Brigade,
+) {
+  require has_near_names(suspects, tokens, span, brigade)
+  require every suspect in suspects {
+    any each in kept { each == suspect or each.outranks(suspect) }
+  }
+
+  require every suspect in kept { is_reported(suspect, warnings, brigade.words) }
+  claim warns_of_slips(warnings, tokens, span, brigade)
+}
+
+// Whether the tokens are this word, and aren't only part of a longer name.
+pub spec fn is_whole_name(
+  tokens: [Token],
+  span: Span,
+  word: LocalWord,
+  words: [LocalWord],
+) -> Bool {
+  opaque
+
+  span.start < span.end <= tokens.size
+    and keys_of(tokens[span.start..span.end]) == keys_of(word.tokens)
+    and not is_in_longer_name(tokens, span.start, span.end, words)
+}
+
+pub spec fn warns_of_slips(
+  warnings: [Warning],
+  tokens: [Token],
+  span: Span,
+  brigade: Brigade,
+) -> Bool {
+  every word in brigade.words {
+    if is_whole_name(tokens, span, word, brigade.words) {
+      every other in brigade.words {
+        if are_one_consonant_apart(word, other, brigade) {
+          any warning in warnings { warns_of(warning, other, span.start, span.end) }
+        }
+      }
+    }
+  }
+}
+
+spec fn has_near_names(suspects: [Suspect], tokens: [Token], span: Span, brigade: Brigade) -> Bool {
+  every word in brigade.words {
+    if is_whole_name(tokens, span, word, brigade.words) {
+      every position, other in brigade.words {
+        if are_one_consonant_apart(word, other, brigade) {
+          any each in suspects { each.span == span and each.found.word == position }
+        }
+      }
+    }
+  }
+}
+
+// Judges each listed name that's typed, whatever it overlaps, and more strictly than other text.
+fn near_names(tokens: [Token], spans: [Span], vocabulary: Vocabulary) -> List<Suspect> {
+  claim every suspect in result { has_rival(suspect, tokens, vocabulary.brigade.words) }
+  claim every span in spans { has_near_names(result, tokens, span, vocabulary.brigade) }
+
+  var suspects = List<Suspect>()
+  for at, span in spans {
+    invariant every done in spans[..at] {
+      has_near_names(suspects, tokens, done, vocabulary.brigade)
+    }
+
+    suspects += near_names_at(tokens, span, vocabulary)
+  }
+
+  suspects
+}
+
+fn near_names_at(tokens: [Token], span: Span, vocabulary: Vocabulary) -> List<Suspect> {
+  claim every suspect in result { has_rival(suspect, tokens, vocabulary.brigade.words) }
+  claim has_near_names(result, tokens, span, vocabulary.brigade)
+
+  near = vocabulary.near_names(tokens[span.start..span.end])
+  if near.is_empty() or is_in_longer_name(tokens, span.start, span.end, vocabulary.brigade.words) {
+    return []
+  }
+
+  near.map(found => Suspect { span, found })
+}
+
+// A call sign is found once for each listed one that it's like, but only needs judging once.
+fn spans_of(details: [Detail]) -> List<Span> {
+  claim every detail in details {
+    any span in result { span.start == detail.start and span.end == detail.end }
+  }
+
+  var spans = List<Span>()
+  for detail in details {
+    spans.push_unique(Span { start: detail.start, end: detail.end })
+  }
+
+  spans
 }
 
 // Makes one warning for each phrase.
@@ -137,7 +256,7 @@ fn without_repeats(suspects: [Suspect]) -> List<Suspect> {
       any each in kept { each == done or each.outranks(done) }
     }
 
-    if not kept.any(other => other.outranks(suspect)) { kept.push(suspect) }
+    if not kept.any(other => other.outranks(suspect)) { kept.push_unique(suspect) }
   }
 
   kept

@@ -91,9 +91,14 @@ test "of those names, only the ones that are nearly alike warn of each other" {
   }
 
   expect pairs == [
-    "Stuart/Stuarts", "Pearce/Piers", "Pearces/Pearson", "Howes/Hughes", "Lowes/Rose",
-    "Holmes/Howes", "Reid/Reids", "Whites/Wrights", "Kane/Payne", "Flower/Flowers", "Hall/Halls",
-    "Horse/Shaws", "Horse/Hughes", "Horse/Howes",
+    "Stuart/Stuarts", "Shaw/Shaws", "Moores/Shaws", "Pearce/Piers", "Pearces/Pearson", "Sean/Shaws",
+    "Sean/Shaw", "Kerr/Kerrs", "Howes/Hughes", "Howes/Lowes", "Howes/Rose", "Lowes/Rose",
+    "Knights/Whites", "Knights/Wrights", "Holmes/Howes", "Reid/Reids", "Neil/Peel",
+    "Whites/Wrights", "Kane/Payne", "Kane/Main", "Main/Payne", "Main/Maize", "Tait/Waite",
+    "Boar/Shaw", "Course/Shaws", "Course/Moores", "Course/Horse", "Course/Dawes", "Flower/Flowers",
+    "Hall/Halls", "Hall/Horse", "Halls/Horse", "Halls/Pauls", "Horse/Shaws", "Horse/Hughes",
+    "Horse/Howes", "Horse/Moores", "Rose/Rowe", "Sale/Vale", "Dawes/Shaws", "Dawes/Moores",
+    "Dawes/Horse",
   ]
 }
 
