@@ -1,4 +1,4 @@
-import ./samples { brigade_text, kinglake, said_for, wattle_flat }
+import ./samples { brigade_text, kinglake, repeated_for, said_for, wattle_flat }
 import ./tokens { as_typed }
 
 fn reading_of(message: Str, accepted: [Text] = []) -> Reading {
@@ -209,3 +209,15 @@ test "the offer is to spell the word that differs" {
 }
 
 expect warnings_of(each("Ninks Road", "go back to the black ute on the hill"), kinglake) == []
+
+test "these references are one piece, and one item to repeat back" {
+  (lead, reference) = each(
+    ("Fire is at", "144.8631, -37.8136"),
+    ("Fire is at", "144.8631 -37.8136"),
+    ("Fire is at a", "grid of 123, 456"),
+    ("Our", "lat is -37.5321 and long is 145.3402"),
+    ("Our", "latitude is -37.5321 and longitude is 145.3402"),
+  )
+  expect pieces_of("{lead} {reference}", kinglake).ends_with(reference)
+  expect repeated_for("{lead} {reference}", kinglake).size == 1
+}
