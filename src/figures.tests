@@ -8,40 +8,43 @@ import ./tokens { tokenize }
 import ./vocabulary { Vocabulary }
 
 // Each # stands for a digit.
-table Form         | pattern: Str                    | is_unbreakable: Bool {
-  grid             | "grid ######"                   | true
-  halved_grid      | "GR ### ###"                    | true
-  long_grid        | "grid #### ####"                | true
-  short_grid       | "grid ####"                     | true
-  sheet_and_grid   | "map #### GR ######"            | true
-  sheet_and_halves | "map #### ### ###"              | true
-  bare_grid        | "### ###"                       | true
-  long_bare_grid   | "#### ####"                     | true
-  directory        | "Melway ## K1#"                 | true
-  zone             | "55H 0###### 5######"           | true
-  metres           | "3##### 5######"                | true
-  degrees          | "-3#.####, 14#.####"            | true
-  unsigned_degrees | "3#.## 14#.##"                  | true
-  compass_degrees  | "3#.#° S, 14#.#° E"             | true
-  minutes          | `3#° 1#' 2#" S, 14#° 3#' 4#" E` | true
-  named_degrees    | "lat -3#.### long 14#.###"      | true
-  call_sign        | "Pumper 5"                      | true
-  worded_call_sign | "Pumper five"                   | true
-  other_call_sign  | "Tanker ###"                    | true
-  bracketed        | "[post ###]"                    | true
-  bracketed_count  | "[### mile peg]"                | true
-  digit            | "#"                             | false
-  count            | "## crew"                       | false
-  hundreds         | "### sheep"                     | false
-  thousands        | "#,###"                         | false
-  large            | "#####"                         | false
-  decimal          | "##.# km"                       | false
-  large_decimal    | "1##.# ha"                      | false
-  temperature      | "3#.#°"                         | false
-  early            | "#:1#"                          | false
-  late             | "1#:3#"                         | false
-  worded_count     | "two crew"                      | false
-  long_grass       | "long grass"                    | false
+table Form         | pattern: Str                         | is_unbreakable: Bool {
+  grid             | "grid ######"                        | true
+  halved_grid      | "GR ### ###"                         | true
+  long_grid        | "grid #### ####"                     | true
+  short_grid       | "grid ####"                          | true
+  sheet_and_grid   | "map #### GR ######"                 | true
+  sheet_and_halves | "map #### ### ###"                   | true
+  bare_grid        | "### ###"                            | true
+  long_bare_grid   | "#### ####"                          | true
+  directory        | "Melway ## K1#"                      | true
+  zone             | "55H 0###### 5######"                | true
+  metres           | "3##### 5######"                     | true
+  degrees          | "-3#.####, 14#.####"                 | true
+  reversed_degrees | "14#.####, -3#.####"                 | true
+  worded_degrees   | "lat is -3#.### and long is 14#.###" | true
+  worded_grid      | "grid of ###, ###"                   | true
+  unsigned_degrees | "3#.## 14#.##"                       | true
+  compass_degrees  | "3#.#° S, 14#.#° E"                  | true
+  minutes          | `3#° 1#' 2#" S, 14#° 3#' 4#" E`      | true
+  named_degrees    | "lat -3#.### long 14#.###"           | true
+  call_sign        | "Pumper 5"                           | true
+  worded_call_sign | "Pumper five"                        | true
+  other_call_sign  | "Tanker ###"                         | true
+  bracketed        | "[post ###]"                         | true
+  bracketed_count  | "[### mile peg]"                     | true
+  digit            | "#"                                  | false
+  count            | "## crew"                            | false
+  hundreds         | "### sheep"                          | false
+  thousands        | "#,###"                              | false
+  large            | "#####"                              | false
+  decimal          | "##.# km"                            | false
+  large_decimal    | "1##.# ha"                           | false
+  temperature      | "3#.#°"                              | false
+  early            | "#:1#"                               | false
+  late             | "1#:3#"                              | false
+  worded_count     | "two crew"                           | false
+  long_grass       | "long grass"                         | false
 }
 
 data Written { form: Form, text: Text }

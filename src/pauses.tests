@@ -145,3 +145,16 @@ test "square brackets hold even if they open or close with others" {
   expect pieces_of("[[a b] c d e f g h]") == "a b] c d e f g h"
   expect pieces_of("[a b c d e f [g h]]") == "a b c d e f [g h"
 }
+
+test "positions in a row are told apart by how the first one is written" {
+  expect pieces_of("-37.81, 144.96, -37.82, 144.97") == "37.81, 144.96 | 37.82, 144.97"
+  expect pieces_of("37.812 144.963 37.823 144.974") == "37.812 144.963 | 37.823 144.974"
+  expect pieces_of("-37.8136, 144.9631, 12.5 km") == "37.8136, 144.9631 | 12.5 km"
+  expect pieces_of("120.5, 35.2") == "120.5 | 35.2"
+}
+
+test "a grid or a zone of something else isn't a reference" {
+  message =
+    each("a grid of 4 streets", "a grid of 1000 metres", "a zone of 100, 200 metres", "a map of 3")
+  expect find_details(tokenize(message), []).all(detail => detail.kind is :number)
+}

@@ -28,6 +28,8 @@ const angle_names = [
   ("lat *", "long *"),
   ("lat. *", "lng. *"),
   ("latitude: *", "longitude: *"),
+  ("lat is *", "long is *"),
+  ("latitude is *", "longitude *"),
   ("lat * S", "lon * E"),
   ("S *", "E *"),
   ("S*", "E*"),
@@ -48,6 +50,7 @@ const angles = [
 
 const grid_names = [
   ("easting *", "northing *"),
+  ("easting is *", "northing is *"),
   ("E *", "N *"),
   ("E*", "N*"),
   ("* E", "* N"),
@@ -75,6 +78,37 @@ fn positions(names: [(Str, Str)], figures: [(Str, Str)]) -> List<Text> {
 test "a position is whole, however its halves are named, written, linked and ordered" {
   expect broken(positions(angle_names, angles)) == ""
   expect broken(positions(grid_names, grids)) == ""
+}
+
+test "so is one with no names, whichever half comes first" {
+  var references = List<Text>()
+  for (latitude, longitude) in [
+    ("-37.8136", "144.8631"),
+    ("\u{2212}12.4", "130.8"),
+    ("-42.88°", "147.33°"),
+    ("-37°48'", "144°57'"),
+    ("37.814", "144.863"),
+  ] {
+    for link in [" ", ", ", "; ", " / "] {
+      references += ["{latitude}{link}{longitude}", "{longitude}{link}{latitude}"]
+    }
+  }
+
+  expect broken(references + ["144.8631,-37.8136"]) == ""
+}
+
+test "so is a grid, whatever leads up to its figures" {
+  cue = each("grid", "Grid ref", "grid reference", "map 6528 GR")
+  lead = each(" ", ": ", " is ", " at ", " of ", " OF ")
+  figures = [
+    "123, 456",
+    "123 456",
+    "1234, 5678",
+    "12 34 56",
+    "AB 123 456",
+    "one oh three four oh six",
+  ]
+  expect broken(figures.map(each => "{cue}{lead}{each}")) == ""
 }
 
 test "any square may follow a zone, even if it spells a word" {
