@@ -25,6 +25,8 @@
 - "To", "for", other words that sound like digits, and the brigade's own, such as "tree", are kept apart from the number before them.
 - After a six-figure reference that has a word such as "grid" before it, another number is separate, unless it's long enough to be a northing. After a shorter one, a bare one, or one typed in ones or twos, it may be taken as more of the reference, and a full stop prevents that.
 - Where two numbers have to share a piece, as a sheet's number and its reference do, "figures" is said between them. Groups of the same length in one reference, an easting and its northing, and a latitude and its longitude have nothing between them.
+- A longitude may come before its latitude. The latitude then needs its minus, or else both need three decimal places, so `120.5, 35.2` is two numbers.
+- After "grid of", it takes two groups or six figures to make a reference, so `a grid of 4 streets` isn't one.
 - A time is kept apart from the figures beside it, and a square bracket between two numbers separates them.
 - In `Pumper five two crew`, the call sign has the longest number that's listed for it. If none is listed, or the clause ends there, as in `Pumper five two, go`, it has all of the digits. In `Helitak 3 3 1`, it has the shortest number that's listed.
 - A call sign that's listed with no number, and typed in full, ends there. The exceptions are a number that the list also gives it, and a plain whole number that ends the clause. A listed call sign that's typed in full is never cut, so with Pumper 5 listed, `Yea Pumper 5 crew` keeps its 5.

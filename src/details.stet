@@ -2,9 +2,9 @@
 import ./brigade { LocalWord }
 import ./english
 import ./map_references {
-  degrees_end, is_announced, is_decimal_position, reference_end, usual_figures,
+  degrees_end, is_announced, is_decimal_position, latitude_after, reference_end, usual_figures,
 }
-import ./numbers { are_unbroken, figures_said, is_break, is_digit_by_digit, number_end }
+import ./numbers { are_unbroken, figures_said, has_minus, is_break, is_digit_by_digit, number_end }
 import ./positions { position_end }
 import ./quantities { listings_before, splits_quantity, stands_apart }
 import ./tokens { Token, can_continue_name, is_glued, starts_clause }
@@ -86,7 +86,8 @@ pub fn find_details(tokens: [Token], words: [LocalWord]) -> List<Detail> {
   apart = numbers_apart(tokens, call_signs, listed)
   similar = call_signs.flat_map(word => variants(tokens, word, call_signs, apart))
   named = positions(tokens)
-  known = listed + similar + named + references(tokens, listed + named) + bracketed(tokens)
+  unnamed = references(tokens, listed + named) + reversed_positions(tokens, named)
+  known = listed + similar + named + unnamed + bracketed(tokens)
   known + other_details(tokens, known, words)
 }
 
@@ -355,6 +356,32 @@ fn positions(tokens: [Token]) -> List<Detail> {
     // "E 456 N 450" isn't another one in "123 E 456 N 450 sheep".
     if found.last() is some(last) and start < last.end { continue }
     if position_end(tokens, start) is some(end) {
+      found.push(Detail { kind: :map_reference, start, end })
+    }
+  }
+
+  found
+}
+
+// Finds the positions that start with a longitude, which mustn't be part of one in `named`.
+fn reversed_positions(tokens: [Token], named: [Detail]) -> List<Detail> {
+  claim have_no_breaks(result, tokens)
+
+  var found = List<Detail>(), usual: Detail? = none
+  for start in 0..tokens.size {
+    if found.last() is some(last) and start < last.end { continue }
+    if degrees_end(tokens, start) is some(end) {
+      usual = Detail { kind: :map_reference, start, end }
+    }
+
+    (middle, end) = latitude_after(tokens, start) else continue
+
+    // "144.96, -37.82" isn't a third one in "-37.81, 144.96, -37.82, 144.97".
+    is_between = usual is some(first)
+      and first.has(start)
+      and degrees_end(tokens, middle) is not none
+      and has_minus(tokens, first.start) == has_minus(tokens, middle)
+    if not is_between and not named.any(detail => detail.has(start)) {
       found.push(Detail { kind: :map_reference, start, end })
     }
   }

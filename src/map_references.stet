@@ -1,7 +1,7 @@
 // Recognizes map references. Where figures could be one reference or two numbers, they're taken as
 // a reference, since a pause inside one does more harm.
 import ./english
-import ./numbers { are_unbroken, figures_said, is_break, number_end }
+import ./numbers { are_unbroken, figures_said, has_minus, is_break, number_end }
 import ./positions { is_linked }
 import ./tokens { Token, can_continue_name, is_glued, starts_clause }
 
@@ -67,6 +67,30 @@ pub fn degrees_end(tokens: [Token], start: Size) -> Size? {
   if not is_linked(tokens, middle) or not is_longitude(tokens, middle) { return none }
 
   angle_end(tokens, middle)
+}
+
+// Returns where the latitude starts and ends, if it follows its longitude as in "144.96, -37.81".
+// With no minus, only three decimal places in each show that they aren't just two numbers.
+pub fn latitude_after(tokens: [Token], start: Size) -> (Size, Size)? {
+  require start < tokens.size
+  claim if result is some((_, end)) { are_unbroken(tokens, start, end) }
+
+  if not is_longitude(tokens, start) or is_fraction(tokens, start) { return none }
+  middle = angle_end(tokens, start)
+  if middle == tokens.size or is_break(tokens, middle) or not is_linked(tokens, middle) {
+    return none
+  }
+
+  if not is_latitude(tokens, middle) or tokens[middle].text.size != 2 { return none }
+  if has_minus(tokens, middle) or is_precise(tokens, start) and is_precise(tokens, middle) {
+    (middle, angle_end(tokens, middle))
+  } else {
+    none
+  }
+}
+
+fn is_precise(tokens: [Token], at: Size) -> Bool {
+  at + 1 < tokens.size and is_fraction(tokens, at + 1) and tokens[at + 1].text.size >= 3
 }
 
 fn is_latitude(tokens: [Token], at: Size) -> Bool {
@@ -278,6 +302,9 @@ fn read(tokens: [Token], start: Size, expects_sheet: Bool) -> Reading {
   claim if result.end is some(end) { are_unbroken(tokens, start, end) }
 
   var reading = Reading {}, lead = Lead.word, is_sheet_next = expects_sheet, at = start
+
+  // "A grid of 4 streets" isn't a reference, so what's after "of" only counts once there's enough.
+  var before_of: Reading? = none
   while at < tokens.size and (at == start or can_cross(tokens, at)) {
     invariant are_unbroken(tokens, start, at)
 
@@ -292,6 +319,7 @@ fn read(tokens: [Token], start: Size, expects_sheet: Bool) -> Reading {
         reading.groups.push(group)
       }
 
+      if reading.groups.size >= 2 or reading.is_complete() { before_of = none }
       is_sheet_next = false
       at = group.end
       reading.end = at
@@ -303,6 +331,11 @@ fn read(tokens: [Token], start: Size, expects_sheet: Bool) -> Reading {
     } else if reading.groups.is_empty()
         and is_filler(token.key)
         and not is_zone_square(tokens, at) {
+      at += 1
+    } else if at > start
+        and token.key == "of"
+        and tokens[at - 1].key is "grid" | "reference" | "gr" {
+      before_of = reading
       at += 1
     } else if expects_sheet
         and cue_of(token.key) is some(cue)
@@ -323,7 +356,7 @@ fn read(tokens: [Token], start: Size, expects_sheet: Bool) -> Reading {
     }
   }
 
-  reading
+  before_of else reading
 }
 
 // These may come between a word such as "grid" and its figures.

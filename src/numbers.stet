@@ -73,6 +73,17 @@ fn continues_number(tokens: [Token], at: Size) -> Bool {
   previous.figure_count() > 0 and not (next is some(word) and is_scale(word))
 }
 
+// Whether a minus touches the token at `at`, and isn't just a hyphen after a word.
+pub fn has_minus(tokens: [Token], at: Size) -> Bool {
+  require at < tokens.size
+
+  tokens[at].before.chars.last() is some(sign)
+    and is_minus(sign)
+    and (at == 0 or not is_glued(tokens, at))
+}
+
+pub fn is_minus(sign: Char) -> Bool { sign is '-' | '−' | '–' }
+
 // As in "five two", which could as well be two numbers.
 pub fn is_digit_by_digit(number: [Token]) -> Bool {
   number.all(token => not token.is_digits() and token.figure_count() > 0)

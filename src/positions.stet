@@ -37,7 +37,7 @@ pub fn position_end(tokens: [Token], start: Size) -> Size? {
 
   // With no word to end it, the second half is as long as the first, apart from the millions in
   // "E 345 678 N 5 812 345".
-  has_millions = first.numbers == 2 and tokens.get(next + 1)?.figure_count() == 1
+  has_millions = first.numbers == 2 and tokens.get(after_name(tokens, next))?.figure_count() == 1
   most = if first.is_named_first and not has_millions { first.numbers } else { most_numbers }
   second = try half_at(tokens, next, most)
   are_halves = first.axis != second.axis
@@ -50,7 +50,7 @@ pub fn position_end(tokens: [Token], start: Size) -> Size? {
 
 fn half_at(tokens: [Token], start: Size, most: Int) -> Half? {
   name = axis_before(tokens[start].key)
-  var at = if name is none { start } else { start + 1 }, numbers = 0
+  var at = if name is none { start } else { after_name(tokens, start) }, numbers = 0
   while numbers < most and at < tokens.size and tokens[at].is_digits() {
     if numbers > 0 and starts_clause(tokens, at) { break }
     at = number_end(tokens, at)
@@ -72,6 +72,11 @@ fn half_at(tokens: [Token], start: Size, most: Int) -> Half? {
     numbers,
     end: if compass == axis { at + 1 } else { at },
   }
+}
+
+// A name may have "is" after it, as in "lat is -37.81".
+fn after_name(tokens: [Token], name: Size) -> Size {
+  if tokens.get(name + 1)?.key == "is" { name + 2 } else { name + 1 }
 }
 
 // Some keyboards give º for °.

@@ -2,7 +2,7 @@
 import ./brigade { LocalWord }
 import ./details { Detail }
 import ./english
-import ./numbers { figures_said, is_digit_by_digit, is_plain_gap, is_time, number_end }
+import ./numbers { figures_said, has_minus, is_digit_by_digit, is_plain_gap, is_time, number_end }
 import ./tokens { Token, can_continue_name, starts_clause }
 
 // Whether the number from `start` up to `end` has a decimal point, is a time or has a unit.
@@ -105,14 +105,7 @@ pub fn stands_apart(
   before_name = if names.any(name => name.start == end) { tokens[..end] } else { tokens }
   if is_quantity(before_name, start, end) { return true }
 
+  is_plain = not has_minus(tokens, start) and (end == start + 1 or not tokens[start].is_digits())
   ends_clause = end == tokens.size or starts_clause(tokens, end)
-  listings.any(listing => listing.figures is none)
-    and not (is_plain_whole(tokens[start..end]) and ends_clause)
-}
-
-// Whether it has no minus, and no sign among its digits.
-fn is_plain_whole(number: [Token]) -> Bool {
-  first = number[0]
-  has_minus = first.before != "-" and first.before.chars.last() is some('-' | '−')
-  not has_minus and (number.size == 1 or not first.is_digits())
+  listings.any(listing => listing.figures is none) and not (is_plain and ends_clause)
 }

@@ -4,7 +4,7 @@ import ./alphabet { Alphabet, Letter }
 import ./details { Detail }
 import ./english { Digit }
 import ./map_references { angle_unit, is_grid_letters, is_zone_square }
-import ./numbers { are_unmatched, is_compound, is_time }
+import ./numbers { are_unmatched, is_compound, is_minus, is_time }
 import ./tokens { Token, is_glued }
 
 pub type Said =
@@ -163,8 +163,6 @@ fn lead_in(tokens: [Token], at: Size) -> List<Extra> {
 
   cues
 }
-
-fn is_minus(sign: Char) -> Bool { sign is '-' | '−' | '–' }
 
 fn lead_out(tokens: [Token], details: [Detail], at: Size) -> List<Extra> {
   token = tokens[at]
