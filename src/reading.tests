@@ -221,3 +221,12 @@ test "these references are one piece, and one item to repeat back" {
   expect pieces_of("{lead} {reference}", kinglake).ends_with(reference)
   expect repeated_for("{lead} {reference}", kinglake).size == 1
 }
+
+test "figures is said between degrees and minutes, with no pause" {
+  expect said_for("S37 48.816 E144 57.786", kinglake)
+    == "Sierra three seven figures four eight decimal eight one six "
+      + "Echo one four four figures five seven decimal seven eight six"
+  expect said_for("37 48.816 S 144 57.786 E", kinglake)
+    == "figures three seven figures four eight decimal eight one six Sierra "
+      + "one four four figures five seven decimal seven eight six Echo"
+}
