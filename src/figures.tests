@@ -24,6 +24,8 @@ table Form         | pattern: Str                         | is_unbreakable: Bool
   reversed_degrees | "14#.####, -3#.####"                 | true
   worded_degrees   | "lat is -3#.### and long is 14#.###" | true
   worded_grid      | "grid of ###, ###"                   | true
+  aircraft         | "S3# 4#.### E14# 5#.###"             | true
+  aircraft_after   | "3# 4#.### S 14# 5#.### E"           | true
   unsigned_degrees | "3#.## 14#.##"                       | true
   compass_degrees  | "3#.#° S, 14#.#° E"                  | true
   minutes          | `3#° 1#' 2#" S, 14#° 3#' 4#" E`      | true

@@ -174,10 +174,20 @@ spec fn adds_digit(tokens: [Token], at: Size, alphabet: Alphabet) -> Bool {
     and (english.sounds_like_digit(tokens[at].key) or alphabet.has_digit_word(tokens[at].text))
 }
 
-// Whether there are two numbers here, going by their lengths or by a detail's edge between them.
+// Whether a whole number has a space and then a decimal under 100 after it, as in "37 48.816".
+spec fn could_be_minutes(tokens: [Token], at: Size) -> Bool {
+  0 < at < tokens.size - 1
+    and (every index in at - 1..=at + 1 { tokens[index].is_digits() })
+    and tokens[at - 1].before != "."
+    and tokens[at].before == " "
+    and tokens[at].text.size <= 2
+    and tokens[at + 1].before == "."
+}
+
+// Whether there are two numbers here, going by how they're written or by a detail's edge.
 spec fn is_between_numbers(tokens: [Token], details: [Detail], at: Size) -> Bool {
   if not 0 < at < tokens.size or is_glued(tokens, at) { return false }
-  if are_unmatched(tokens[at - 1], tokens[at]) { return true }
+  if are_unmatched(tokens[at - 1], tokens[at]) or could_be_minutes(tokens, at) { return true }
   tokens[at - 1].is_number() and tokens[at].is_number() and any detail in details {
     detail.start == at or detail.end == at and tokens[at].is_digits()
   }
