@@ -5,7 +5,7 @@ import ./map_references {
   degrees_end, is_announced, is_decimal_position, latitude_after, reference_end, usual_figures,
 }
 import ./numbers { are_unbroken, figures_said, has_minus, is_break, is_digit_by_digit, number_end }
-import ./positions { position_end }
+import ./positions { Position, position_at }
 import ./quantities { listings_before, splits_quantity, stands_apart }
 import ./tokens { Token, can_continue_name, is_glued, starts_clause }
 
@@ -351,13 +351,15 @@ fn references(tokens: [Token], settled: [Detail]) -> List<Detail> {
 fn positions(tokens: [Token]) -> List<Detail> {
   claim have_no_breaks(result, tokens)
 
-  var found = List<Detail>()
+  var found = List<Detail>(), last = Position { end: 0, is_in_degrees: false }
   for start in 0..tokens.size {
-    // "E 456 N 450" isn't another one in "123 E 456 N 450 sheep".
-    if found.last() is some(last) and start < last.end { continue }
-    if position_end(tokens, start) is some(end) {
-      found.push(Detail { kind: :map_reference, start, end })
-    }
+    position = position_at(tokens, start) else continue
+
+    // "E 456 N 450" isn't another one in "123 E 456 N 450 sheep". But "7 S 37.81 E" mustn't hide
+    // the real one in "Tanker 7 S 37.81 E 144.96".
+    if start < last.end and (last.is_in_degrees or not position.is_in_degrees) { continue }
+    found.push(Detail { kind: :map_reference, start, end: position.end })
+    last = position
   }
 
   found

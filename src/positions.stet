@@ -1,5 +1,6 @@
 // Recognizes a position whose two halves say which way they run, such as "lat -37.81 and long
 // 144.96" or "345678 east, 5812345 north". They may come in either order.
+import ./details { Detail }
 import ./numbers { are_unbroken, is_break, number_end }
 import ./tokens { Token, can_continue_name, is_glued, starts_clause }
 
@@ -23,17 +24,33 @@ const most_numbers = 3
 const fewest_figures = 5
 
 // `is_named_first` tells "S 37" from "37 S".
-data Half { axis: Axis, is_named_first: Bool, numbers: Int, end: Size }
+data Half { axis: Axis, is_named_first: Bool, numbers: Int, is_in_degrees: Bool, end: Size }
 
-// Returns where the position that starts at `start` ends, if one does.
-pub fn position_end(tokens: [Token], start: Size) -> Size? {
+// It's in degrees if its figures could be an Australian latitude and longitude.
+pub data Position { end: Size, is_in_degrees: Bool }
+
+// Returns the position that starts at `start`, if one does.
+pub fn position_at(tokens: [Token], start: Size) -> Position? {
   require start < tokens.size
-  claim if result is some(end) { are_unbroken(tokens, start, end) }
+  claim if result is some(position) { are_unbroken(tokens, start, position.end) }
 
   if start > 0 and tokens[start - 1].is_digits() and is_glued(tokens, start) { return none }
+  readings = [named_alike(tokens, start), with_minutes(tokens, start)].filter_map(each => each)
+  position = try readings.max_by(each => each.end)
+  if any at in start + 1..position.end { is_break(tokens, at) } { return none }
+  position
+}
+
+// Returns where the second half would start, if the first ends at `end`.
+fn second_start(tokens: [Token], end: Size) -> Size? {
+  next = if tokens.get(end)?.key == "and" { end + 1 } else { end }
+  if next < tokens.size and is_linked(tokens, end) { next } else { none }
+}
+
+// Both halves have their names in front, or both have them after.
+fn named_alike(tokens: [Token], start: Size) -> Position? {
   first = try half_at(tokens, start, most_numbers)
-  next = if tokens.get(first.end)?.key == "and" { first.end + 1 } else { first.end }
-  if next == tokens.size or not is_linked(tokens, first.end) { return none }
+  next = try second_start(tokens, first.end)
 
   // With no word to end it, the second half is as long as the first, apart from the millions in
   // "E 345 678 N 5 812 345".
@@ -44,13 +61,82 @@ pub fn position_end(tokens: [Token], start: Size) -> Size? {
     and first.is_named_first == second.is_named_first
     and first.numbers <= second.numbers
     and tokens[start..second.end].sum(token => token.figure_count()) >= fewest_figures
-  if not are_halves or any at in start + 1..second.end { is_break(tokens, at) } { return none }
-  second.end
+  if not are_halves { return none }
+  Position { end: second.end, is_in_degrees: first.is_in_degrees and second.is_in_degrees }
+}
+
+// Degrees and decimal minutes show where each half ends, so the names can be anywhere, as in
+// "S37 48.816 144 57.786E" or "37S 48.816 144E 57.786".
+fn with_minutes(tokens: [Token], start: Size) -> Position? {
+  (first_axis, middle) = try half_with_minutes(tokens, start)
+  (second_axis, end) = try half_with_minutes(tokens, try second_start(tokens, middle))
+  if first_axis != second_axis { Position { end, is_in_degrees: true } } else { none }
+}
+
+// Returns its axis and where it ends.
+fn half_with_minutes(tokens: [Token], start: Size) -> (Axis, Size)? {
+  end = start + 4
+  if end > tokens.size or any at in start + 1..end { starts_clause(tokens, at) } { return none }
+  half = tokens[start..end]
+  name = try half.first_where(token => not token.is_digits())
+  axis = try axis_after(name)
+  [degrees, minutes, fraction] = half.filter(token => token.is_digits()) else return none
+  is_angle =
+    could_be_degrees(degrees, axis) and could_be_minutes(minutes) and fraction.before == "."
+  if is_angle { (axis, end) } else { none }
+}
+
+fn could_be_degrees(figures: Token, axis: Axis) -> Bool {
+  match axis {
+    :north_south => figures.text.size <= 2
+    :east_west => figures.text.size == 3 and figures.text[0] == '1'
+  }
+}
+
+fn could_be_minutes(token: Token) -> Bool {
+  token.is_digits() and token.text.size <= 2 and token.before.is_blank()
+}
+
+// Whether a whole number has a space and then a decimal under 100 after it, as in "37 48.816".
+pub spec fn is_whole_then_decimal(tokens: [Token], at: Size) -> Bool {
+  0 < at < tokens.size - 1
+    and (every index in at - 1..=at + 1 { tokens[index].is_digits() })
+    and tokens[at - 1].before != "."
+    and tokens[at].before == " "
+    and tokens[at].text.size <= 2
+    and tokens[at + 1].before == "."
+}
+
+// Whether an angle's minutes or seconds start at `at`, with no sign to show it. Whole ones look
+// like the groups of a grid, so they only count in a reference that's known to be an angle.
+pub fn starts_minutes(tokens: [Token], details: [Detail], at: Size) -> Bool {
+  require at < tokens.size
+  claim if is_whole_then_decimal(tokens, at) { result }
+
+  if at == 0 or not could_be_minutes(tokens[at]) { return false }
+  follows_name = at >= 2
+    and not tokens[at - 1].is_digits()
+    and axis_after(tokens[at - 1]) is not none
+    and tokens[at - 1].before.is_blank()
+  previous = tokens[if follows_name { at - 2 } else { at - 1 }]
+  if not previous.is_digits() or previous.before == "." { return false }
+  if tokens.get(at + 1) is some(next) and next.is_digits() and next.before == "." { return true }
+  not follows_name and details.any(detail => {
+    detail.kind is :map_reference
+      and detail.is_split_at(at)
+      and any index in 0..tokens.size { detail.has(index) and names_angle(tokens[index]) }
+  })
+}
+
+// A grid runs east and north, and never south.
+fn names_angle(token: Token) -> Bool {
+  token.key is "s" | "south" | "lat" | "latitude" | "long" | "lon" | "lng" | "longitude"
 }
 
 fn half_at(tokens: [Token], start: Size, most: Int) -> Half? {
   name = axis_before(tokens[start].key)
-  var at = if name is none { start } else { after_name(tokens, start) }, numbers = 0
+  first = if name is none { start } else { after_name(tokens, start) }
+  var at = first, numbers = 0
   while numbers < most and at < tokens.size and tokens[at].is_digits() {
     if numbers > 0 and starts_clause(tokens, at) { break }
     at = number_end(tokens, at)
@@ -70,6 +156,7 @@ fn half_at(tokens: [Token], start: Size, most: Int) -> Half? {
     axis,
     is_named_first: name is not none,
     numbers,
+    is_in_degrees: could_be_degrees(tokens[first], axis),
     end: if compass == axis { at + 1 } else { at },
   }
 }

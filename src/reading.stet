@@ -8,6 +8,7 @@ import ./map_references { is_decimal_position }
 import ./numbers { are_unbroken, are_unmatched, is_break }
 import ./offers { Risk, offer_for, phrase_key }
 import ./pauses { Span, can_pause_at, cut_into_pieces, is_good_piece, separates_numbers }
+import ./positions { is_whole_then_decimal }
 import ./read_back { Repeat, are_in_order, find_repeats, is_repeated, is_whole }
 import ./speech {
   Said, copied, copied_apart, is_introduced, printed, say, things_in, to_text, typed, typed_apart,
@@ -174,20 +175,10 @@ spec fn adds_digit(tokens: [Token], at: Size, alphabet: Alphabet) -> Bool {
     and (english.sounds_like_digit(tokens[at].key) or alphabet.has_digit_word(tokens[at].text))
 }
 
-// Whether a whole number has a space and then a decimal under 100 after it, as in "37 48.816".
-spec fn could_be_minutes(tokens: [Token], at: Size) -> Bool {
-  0 < at < tokens.size - 1
-    and (every index in at - 1..=at + 1 { tokens[index].is_digits() })
-    and tokens[at - 1].before != "."
-    and tokens[at].before == " "
-    and tokens[at].text.size <= 2
-    and tokens[at + 1].before == "."
-}
-
 // Whether there are two numbers here, going by how they're written or by a detail's edge.
 spec fn is_between_numbers(tokens: [Token], details: [Detail], at: Size) -> Bool {
   if not 0 < at < tokens.size or is_glued(tokens, at) { return false }
-  if are_unmatched(tokens[at - 1], tokens[at]) or could_be_minutes(tokens, at) { return true }
+  if are_unmatched(tokens[at - 1], tokens[at]) or is_whole_then_decimal(tokens, at) { return true }
   tokens[at - 1].is_number() and tokens[at].is_number() and any detail in details {
     detail.start == at or detail.end == at and tokens[at].is_digits()
   }

@@ -5,6 +5,7 @@ import ./details { Detail }
 import ./english { Digit }
 import ./map_references { angle_unit, is_grid_letters, is_zone_square }
 import ./numbers { are_unmatched, is_compound, is_minus, is_time }
+import ./positions { starts_minutes }
 import ./tokens { Token, is_glued }
 
 pub type Said =
@@ -55,6 +56,7 @@ pub fn is_introduced(tokens: [Token], details: [Detail], at: Size) -> Bool {
   require at < tokens.size
 
   token = tokens[at]
+  if starts_minutes(tokens, details, at) { return true }
   if at > 0 and is_glued(tokens, at) { return false }
   if not details.any(detail => detail.is_split_at(at)) { return token.is_digits() }
   if is_time(tokens, at) or at > 0 and are_unmatched(tokens[at - 1], token) { return true }
