@@ -230,3 +230,5 @@ test "figures is said between degrees and minutes, with no pause" {
     == "figures three seven figures four eight decimal eight one six Sierra "
       + "one four four figures five seven decimal seven eight six Echo"
 }
+
+expect warnings_of("Bell Road", kinglake) == ["Bell Road could be heard as Dell Road (road)"]
