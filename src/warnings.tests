@@ -186,3 +186,19 @@ test "how a name is said carries over to each of its endings" {
   list = "[roads]\n{rival} Road\n[said as]\nCholmondeley = chumly"
   expect warnings_for("Cholmondeley{ending} Road", list).size == 1
 }
+
+test "listing every word again changes no warning, however it's written the second time" (
+  parts: FewParts,
+) {
+  names = brigade_text.cut_text("[alphabet]").0
+  message = "{message_of(parts)}, Bell Rd, Pumper 5, Rodger, Del Lane, Firecon"
+  warnings = warnings_for(message)
+  for again in [Text(names), names.upper_ascii(), names.replace(" Road", " Rd")] {
+    expect warnings_for(message, "{brigade_text}\n{again}") == warnings
+  }
+}
+
+test "a road and a call sign with the same name are both named" {
+  expect warnings_for("Bell", "[roads]\nDell\n[call signs]\nDell")
+    == ["Bell could be heard as Dell (road) or Dell (call sign)"]
+}
