@@ -13,9 +13,16 @@ import ./vocabulary {
 // `heard_as` has the likeliest word first.
 pub data Warning { span: Span, heard_as: List<LocalWord> }
 
+// A word that's listed twice is named once, even if it's Dell Road and then Dell Rd.
 pub fn Warning.describe(self, tokens: [Token]) -> Text {
-  rivals = @heard_as.map(word => "{word.name} ({word.kind.label})").join(" or ")
-  "{as_typed(tokens[@span.start..@span.end])} could be heard as {rivals}"
+  var named = Set<(Text, List<Text>)>(), rivals = List<Text>()
+  for word in @heard_as {
+    if named.add((word.kind.label, keys_of(word.tokens))) {
+      rivals.push("{word.name} ({word.kind.label})")
+    }
+  }
+
+  "{as_typed(tokens[@span.start..@span.end])} could be heard as {rivals.join(" or ")}"
 }
 
 data Suspect { span: Span, found: Match }
