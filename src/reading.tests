@@ -232,3 +232,6 @@ test "figures is said between degrees and minutes, with no pause" {
 }
 
 expect warnings_of("Bell Road", kinglake) == ["Bell Road could be heard as Dell Road (road)"]
+
+expect warnings_of("Sørensen Road", kinglake)
+  == ["Sørensen Road could be heard as Sorenson Road (road)"]
