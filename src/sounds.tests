@@ -42,3 +42,7 @@ test "a final s only adds its own sound" {
   name = each("shore", "moore", "weir", "millar", "bailey", "riley", "hall", "kelly", "wattle")
   expect heard("{name}s") == "{heard(name)} s"
 }
+
+test "ø is heard as o, whatever is around it" (before: Text, after: Text) {
+  expect sounds_of("{before}ø{after}") == sounds_of("{before}o{after}")
+}

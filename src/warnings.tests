@@ -202,3 +202,23 @@ test "a road and a call sign with the same name are both named" {
   expect warnings_for("Bell", "[roads]\nDell\n[call signs]\nDell")
     == ["Bell could be heard as Dell (road) or Dell (call sign)"]
 }
+
+test "a name with any kind of o warns of the names that are said like it, and they of it" {
+  mark = each("ø", "Ø", "ǿ", "ö", "Ó")
+  var missed = List<Text>()
+  for line in names_said_alike.lines() {
+    names = line.lower_ascii().words().map(name => Text(name))
+    for name in names.filter(name => name.has('o')) {
+      for other in names.filter(other => other != name) {
+        (first, second) = ("{name.replace("o", mark)} Road", "{other} Road")
+        list = "[roads]\n{first}\n{second}"
+        if warnings_for(first, list) != ["{first} could be heard as {second} (road)"]
+            or warnings_for(second, list) != ["{second} could be heard as {first} (road)"] {
+          missed.push("{first}/{second}")
+        }
+      }
+    }
+  }
+
+  expect missed.join(", ") == ""
+}
