@@ -36,6 +36,7 @@
 - A listed road or call sign with 's after it is still that name, unless the list has the word with an s too. 5th Avenue is the same name as Fifth Avenue.
 - Roads with like names are compared whatever their type, so Bell Road draws a warning about Bell Street.
 - A listed road or call sign that's typed in full warns of each other listed road or call sign whose guessed sounds differ by one consonant, whether changed, added or dropped. A road's type doesn't matter there either. It isn't typed in full if it's shortened, as in `Back Creek`, or is only part of a longer listed name, as Hill Road is of Red Hill Road.
+- An ø is heard as o, but Sørensen and Sorensen are still two names, and warn of each other.
 - A warning names a word once, however often it's listed under one heading. Dell Rd is the same word as Dell Road.
 - Only the words that differ are spelled. If those are just a number or the type that ends a road's name, the offer is to say it twice.
 - A spelling comes in groups of at most six letters, but a word of a call sign is spelled in one go.

@@ -77,9 +77,10 @@ fn parse_rule(line: Str) -> Rule {
   Rule { before, letters, after, sounds }
 }
 
-// Takes one word in lower case. A letter outside the English alphabet has no sound.
+// Takes one word in lower case. A letter outside the English alphabet has no sound, except for ø.
 pub fn sounds_of(word: Str) -> List<Sound> {
-  spelling = if word.strip_prefix("mc") is some(rest) { "mac{rest}" } else { Text(word) }
+  plain = word.replace("ø", "o")
+  spelling = if plain.strip_prefix("mc") is some(rest) { "mac{rest}" } else { plain }
   letters = spelling.bytes
   var sounds = List<Sound>(), at = 0
   while at < letters.size {
