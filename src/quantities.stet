@@ -12,7 +12,13 @@ fn is_quantity(tokens: [Token], start: Size, end: Size) -> Bool {
   is_time(tokens, start)
     or tokens[start + 1..end].any(token => token.before == ".")
     or tokens[end - 1].after.trim().chars.first() is some('%' | '°')
-    or tokens.get(end) is some(next) and is_plain_gap(next.before) and english.is_measure(next.key)
+    or tokens.get(end) is some(next) and is_plain_gap(next.before) and names_unit(next)
+}
+
+// "Lt" is more likely a lieutenant than litres.
+fn names_unit(token: Token) -> Bool {
+  english.is_measure(token.key)
+    and not (token.is_capitalized() and english.is_short_title(token.key))
 }
 
 // Whether the number before `at` is only the start of a quantity, as 5 is in "5.5" and "5,000 L".

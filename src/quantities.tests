@@ -68,8 +68,8 @@ const names = [
 ]
 
 const units = [
-  " km", "km", " m", "m", " metres", "-metre", " Litres", "L", " ha", " minutes", " min", " hour",
-  " miles", " tonnes", " km/h", "%", "°", " pm",
+  " km", "km", " m", "m", " metres", "-metre", " Litres", " lt", "L", " ha", " minutes", " min",
+  " hour", " miles", " tonnes", " km/h", "%", "°", " pm",
 ]
 
 test "a number that isn't listed is a quantity before any unit" {
@@ -136,7 +136,8 @@ test "and one that isn't listed, unless it's a quantity" {
   expect cut_short(["Yea Pumper 3", "Yea Pumper twenty one", "Yea Pumper-3"], endings) == ""
 
   call_signs = ["Tanker 7", "Kinglake Pumper 3", "Pumper 3", "Tanker 1,200", "Car 2 Bravo"]
-  expect cut_short(call_signs, endings + [" crew are safe", " Miles Road is cut"]) == ""
+  expect cut_short(call_signs, endings + [" crew are safe", " Miles Road is cut", " Lt Smith here"])
+    == ""
 }
 
 expect cut_short(["Pumper 5-14:30"], [" on scene"]) == ""
