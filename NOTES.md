@@ -1,12 +1,7 @@
 # Notes
 
 ## Open questions about the spec
-- **How short is "short enough to copy down"?** We chose six things to write, where a word, a digit or a spelled letter is one. A map reference, call sign, name or number that's longer stays whole.
-- **What does a map reference look like?** The spec gives no format, so we accept the common Australian ones that README.md lists. Where figures could be one reference or two numbers, as in a bare `123 456`, they stay together, unless a unit follows, as in `1400 4000 litres`. A form that we don't know can get a pause, unless it's in square brackets. `144.96, -37.81`, `grid of 123, 456` and `map 8930 Katoomba 12 34 56` do.
-- **What counts as a call sign that isn't listed?** It has to have a listed one's word before its number. So `Wattle Flat 2` isn't one, since it might be two houses at Wattle Flat, and it can get a pause. A single name that starts a sentence, as in `Healesville Tanker 1`, can't be told from "Send", and isn't repeated back with the rest.
-- **Which gives way when rules 2 and 4 disagree?** The spec says "never" only of rule 2, so where figures could belong to a reference there's no pause. "Figures" is said between them if anything shows that they're two numbers. Nothing does in `grid 1234 5678`, `12345 67890`, `grid 12 34 56 20 sheep`, `two three crew` or `Tanker seven two crew`, so a writer who means two numbers there has to put a full stop between them.
-- **Should a listed name with other word breaks warn of itself?** `Tanker one two` warns of Tanker 12, and `Twenty First Street` of 21st Street. It's needless if that's what was meant, but it's the only sign that `Tanker one two crew` was read as Tanker 12, so we kept it.
-- **How alike is "could pass for another"?** Sounds are guessed from spelling, and the threshold was set by judgment. Nobody has tried it over a real radio.
+- **Should `Firecom 2, go ahead` be one call sign, where only Firecom is listed?** A call sign with no number needn't end before a plain whole number that ends the clause. We took that as leaving such a number to the rule for unlisted call signs. So `Yea Pumper 2, go ahead` is one where Pumper 5 is listed too, but if no listed call sign has a number after that word, the 2 is repeated back by itself.
 
 ## Rules that must always hold
 1. Every digit and name that I typed is in the spoken version, in the order that I typed it.
@@ -18,6 +13,12 @@
 7. Two roads or call signs on my list that are one consonant apart always warn of each other.
 
 ## Other rules that a user would notice
+- A piece has at most six things to write, where a word, a digit or a spelled letter is one. A map reference, call sign, name or number that's longer stays whole.
+- Where rules 2 and 4 disagree, rule 2 wins: there's no pause where figures could belong to a reference or a call sign. "Figures" is said between them if anything shows that they're two numbers. A bare `123 456` stays together, unless a unit follows, as in `1400 4000 litres`.
+- The list of reference forms in README.md is closed. Any other form can get a pause, unless it's in square brackets.
+- A call sign that isn't listed has to have a word that comes before a listed one's number. A single name that starts a sentence, as in `Healesville Tanker 1`, can't be told from "Send", and isn't repeated back with the rest.
+- A listed name with other word breaks warns of itself: `Tanker one two` of Tanker 12, and `Twenty First Street` of 21st Street. It's the only sign that `Tanker one two crew` was read as Tanker 12.
+- Likeness is judged by sounds that are guessed from spelling, against a threshold that was set by judgment.
 - Digits are said one at a time, after "figures", or "time" for 14:30. Numbers typed as words, and ordinals such as 21st, are left as typed.
 - Signs that change a number are said: decimal, minus, dash, slash, percent, an angle's minutes and seconds, and the like. A minus has to touch its number, and is only a hyphen straight after a word, so `- 5` and `temp-5` have none.
 - A hyphen between two numbers is said as "dash", except in one such as twenty-five. A comma between digits is said as "comma" in a call sign or a reference, or if there are several, as in `112,114,116`.
@@ -31,7 +32,7 @@
 - A time is kept apart from the figures beside it, and a square bracket between two numbers separates them.
 - In `Pumper five two crew`, the call sign has the longest number that's listed for it. If none is listed, or the clause ends there, as in `Pumper five two, go`, it has all of the digits. In `Helitak 3 3 1`, it has the shortest number that's listed.
 - A call sign that's listed with no number, and typed in full, ends there. The exceptions are a number that the list also gives it, and a plain whole number that ends the clause. A listed call sign that's typed in full is never cut, so with Pumper 5 listed, `Yea Pumper 5 crew` keeps its 5.
-- A number that the list doesn't give a call sign is a quantity if it has a decimal point, is a time, or has a unit of measure after it. It's introduced and repeated back like any other number. `%` and `°` are units. "Crew" isn't, nor is the start of a listed name, such as Miles Road. "Point" typed as a word isn't a decimal point.
+- A number that the list doesn't give a call sign is a quantity if it has a decimal point, is a time, or has a unit of measure after it. It's introduced and repeated back like any other number. `%` and `°` are units. "Crew" isn't, nor is "Lt" or the start of a listed name, such as Miles Road. "Point" typed as a word isn't a decimal point.
 - The list gives a number to the call sign that has the most of the words typed before it. With Kinglake Tanker 1 listed, `Tanker 1 km` and `Dixons Creek Tanker 1 km` are call signs. `Kinglake Tanker 2 km` and `Tanker 1.5 km` aren't, even if Yea Tanker 2 is listed.
 - A listed road or call sign with 's after it is still that name, unless the list has the word with an s too. 5th Avenue is the same name as Fifth Avenue.
 - Roads with like names are compared whatever their type, so Bell Road draws a warning about Bell Street.
