@@ -87,6 +87,9 @@ pub fn find_details(tokens: [Token], words: [LocalWord]) -> List<Detail> {
   similar = call_signs.flat_map(word => variants(tokens, word, call_signs, apart))
   named = positions(tokens)
   unnamed = references(tokens, listed + named) + reversed_positions(tokens, named)
+
+  // This step keeps the last claim's proof quick.
+  prove have_no_breaks(similar, tokens) and have_no_breaks(unnamed, tokens)
   known = listed + similar + named + unnamed + bracketed(tokens)
   known + other_details(tokens, known, words)
 }

@@ -134,6 +134,8 @@ pub fn Reading.of(message: Str, vocabulary: Vocabulary, accepted: [Text]) -> Rea
 
   pieces =
     lay_out(tokens, details, risks.filter(risk => risk.is_accepted), vocabulary.brigade.alphabet)
+
+  // Each mention is a detail, and no piece ends inside one. Saying so keeps the proof quick.
   prove every word in vocabulary.brigade.words {
     if word.kind is :call_sign { is_never_split(word, tokens, pieces) }
   } by {

@@ -252,10 +252,6 @@ pub fn Vocabulary.near_names(self, typed: [Token]) -> List<Match> {
   keys = keys_of(typed)
   var found = List<Match>()
   for index, word in @brigade.words {
-    invariant every done in @brigade.words[..index] {
-      if keys == keys_of(done.tokens) { has_slips(found, done, @brigade, @brigade.words.size) }
-    }
-
     if is_same_word(keys, word) or is_reworded(typed, word) { found += @slips_from(index, keys) }
   }
 

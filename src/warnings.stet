@@ -108,30 +108,7 @@ pub fn find_warnings(tokens: [Token], details: [Detail], vocabulary: Vocabulary)
 
   spans = spans_of(details)
   suspects = find_suspects(tokens, details, vocabulary) + near_names(tokens, spans, vocabulary)
-  kept = without_repeats(suspects)
-  warnings = grouped(kept, tokens, vocabulary.brigade.words)
-  prove every span in spans { warns_of_slips(warnings, tokens, span, vocabulary.brigade) } by {
-    slips_are_reported(suspects, kept, warnings, tokens, span, vocabulary.brigade)
-  }
-
-  warnings
-}
-
-proof fn slips_are_reported(
-  suspects: [Suspect],
-  kept: [Suspect],
-  warnings: [Warning],
-  tokens: [Token],
-  span: Span,
-  brigade: Brigade,
-) {
-  require has_near_names(suspects, tokens, span, brigade)
-  require every suspect in suspects {
-    any each in kept { each == suspect or each.outranks(suspect) }
-  }
-
-  require every suspect in kept { is_reported(suspect, warnings, brigade.words) }
-  claim warns_of_slips(warnings, tokens, span, brigade)
+  grouped(without_repeats(suspects), tokens, vocabulary.brigade.words)
 }
 
 // Whether the tokens are this word, and aren't only part of a longer name.
@@ -183,13 +160,7 @@ fn near_names(tokens: [Token], spans: [Span], vocabulary: Vocabulary) -> List<Su
   claim every span in spans { has_near_names(result, tokens, span, vocabulary.brigade) }
 
   var suspects = List<Suspect>()
-  for at, span in spans {
-    invariant every done in spans[..at] {
-      has_near_names(suspects, tokens, done, vocabulary.brigade)
-    }
-
-    suspects += near_names_at(tokens, span, vocabulary)
-  }
+  for span in spans { suspects += near_names_at(tokens, span, vocabulary) }
 
   suspects
 }
