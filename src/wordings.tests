@@ -80,7 +80,19 @@ test "a position is whole, however its halves are named, written, linked and ord
   expect broken(positions(grid_names, grids)) == ""
 }
 
-test "so is one with no names, whichever half comes first" {
+test "a number before a position doesn't take its first letter" {
+  local = Vocabulary.of(Brigade {})
+  lead = each("Tanker 7", "Tanker 12", "Helitak 331")
+  lettered = [("S *", "E *"), ("S*", "E*")]
+  references = positions(lettered, angles) + positions([("E *", "N *"), ("E*", "N*")], grids[1..3])
+  split = references.filter(reference => {
+    Reading.of("{lead} {reference}", local, []).pieces.any(piece => piece.span.start > 2)
+  })
+
+  expect split.join(" | ") == ""
+}
+
+test "a position with no names is whole, whichever half comes first" {
   var references = List<Text>()
   for (latitude, longitude) in [
     ("-37.8136", "144.8631"),
