@@ -354,13 +354,13 @@ fn references(tokens: [Token], settled: [Detail]) -> List<Detail> {
 fn positions(tokens: [Token]) -> List<Detail> {
   claim have_no_breaks(result, tokens)
 
-  var found = List<Detail>(), last = Position { end: 0, is_in_degrees: false }
+  var found = List<Detail>(), last = Position { end: 0, is_likely: false }
   for start in 0..tokens.size {
     position = position_at(tokens, start) else continue
 
     // "E 456 N 450" isn't another one in "123 E 456 N 450 sheep". But "7 S 37.81 E" mustn't hide
     // the real one in "Tanker 7 S 37.81 E 144.96".
-    if start < last.end and (last.is_in_degrees or not position.is_in_degrees) { continue }
+    if start < last.end and (last.is_likely or not position.is_likely) { continue }
     found.push(Detail { kind: :map_reference, start, end: position.end })
     last = position
   }

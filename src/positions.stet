@@ -26,8 +26,9 @@ const fewest_figures = 5
 // `is_named_first` tells "S 37" from "37 S".
 data Half { axis: Axis, is_named_first: Bool, numbers: Int, is_in_degrees: Bool, end: Size }
 
-// It's in degrees if its figures could be an Australian latitude and longitude.
-pub data Position { end: Size, is_in_degrees: Bool }
+// It's likely if its figures fit an Australian latitude and longitude, or an easting and a
+// northing.
+pub data Position { end: Size, is_likely: Bool }
 
 // Returns the position that starts at `start`, if one does.
 pub fn position_at(tokens: [Token], start: Size) -> Position? {
@@ -62,7 +63,14 @@ fn named_alike(tokens: [Token], start: Size) -> Position? {
     and first.numbers <= second.numbers
     and tokens[start..second.end].sum(token => token.figure_count()) >= fewest_figures
   if not are_halves { return none }
-  Position { end: second.end, is_in_degrees: first.is_in_degrees and second.is_in_degrees }
+
+  // A northing has as many figures as its easting, or one more if they're in metres.
+  sizes = [tokens[start..next], tokens[next..second.end]].map(
+    half => half.sum(token => token.figure_count())
+  )
+  is_grid = not tokens[start..second.end].any(names_angle)
+    and (sizes[0] == sizes[1] or sizes.sorted() == [6, 7])
+  Position { end: second.end, is_likely: is_grid or first.is_in_degrees and second.is_in_degrees }
 }
 
 // Degrees and decimal minutes show where each half ends, so the names can be anywhere, as in
@@ -70,7 +78,7 @@ fn named_alike(tokens: [Token], start: Size) -> Position? {
 fn with_minutes(tokens: [Token], start: Size) -> Position? {
   (first_axis, middle) = try half_with_minutes(tokens, start)
   (second_axis, end) = try half_with_minutes(tokens, try second_start(tokens, middle))
-  if first_axis != second_axis { Position { end, is_in_degrees: true } } else { none }
+  if first_axis != second_axis { Position { end, is_likely: true } } else { none }
 }
 
 // Returns its axis and where it ends.
