@@ -1,19 +1,20 @@
 # Notes
 
 ## Open questions about the spec
-- **Should `Firecom 2, go ahead` be one call sign, where only Firecom is listed?** A call sign with no number needn't end before a plain whole number that ends the clause. We took that as leaving such a number to the rule for unlisted call signs. So `Yea Pumper 2, go ahead` is one where Pumper 5 is listed too, but if no listed call sign has a number after that word, the 2 is repeated back by itself.
+- **Is `10AM-2PM` a code?** The ticket only excepts one number with an ending, and a plate such as `1AM-2PM` is written the same way. So we took it for a code, and its letters are said as Alpha Mike and Papa Mike. `10-11AM` and `10AM to 2PM` aren't codes.
 
 ## Rules that must always hold
-1. Every digit and name that I typed is in the spoken version, in the order that I typed it.
-2. A pause never falls inside a map reference or a call sign.
+1. Every digit and name that I typed is in the spoken version, in the order that I typed it. Only a short form on my list is ever replaced, and only by its own full form.
+2. A pause never falls inside a map reference, a call sign or a code.
 3. Each warning names a word from my brigade's list that could be heard instead, and never the very word that I typed.
 4. Two numbers never run together.
 5. Each piece is short enough to copy down, unless it's one thing that can't be split.
 6. What I typed isn't lost, and a file that can't be read is never overwritten.
 7. Two roads or call signs on my list that are one consonant apart always warn of each other.
+8. A word that I've marked is spelled, letter for letter, wherever the message has it.
 
 ## Other rules that a user would notice
-- A piece has at most six things to write, where a word, a digit or a spelled letter is one. A map reference, call sign, name or number that's longer stays whole.
+- A piece has at most six things to write, where a word, a digit or a spelled letter is one. A map reference, call sign, name, code, full form or number that's longer stays whole.
 - Where rules 2 and 4 disagree, rule 2 wins: there's no pause where figures could belong to a reference or a call sign. "Figures" is said between them if anything shows that they're two numbers. A bare `123 456` stays together, unless a unit follows, as in `1400 4000 litres`.
 - The list of reference forms in README.md is closed. Any other form can get a pause, unless it's in square brackets.
 - A call sign that isn't listed has to have a word that comes before a listed one's number. A single name that starts a sentence, as in `Healesville Tanker 1`, can't be told from "Send", and isn't repeated back with the rest.
@@ -31,7 +32,7 @@
 - After "grid of", it takes two groups or six figures to make a reference, so `a grid of 4 streets` isn't one.
 - A time is kept apart from the figures beside it, and a square bracket between two numbers separates them.
 - In `Pumper five two crew`, the call sign has the longest number that's listed for it. If none is listed, or the clause ends there, as in `Pumper five two, go`, it has all of the digits. In `Helitak 3 3 1`, it has the shortest number that's listed.
-- A call sign that's listed with no number, and typed in full, ends there. The exceptions are a number that the list also gives it, and a plain whole number that ends the clause. A listed call sign that's typed in full is never cut, so with Pumper 5 listed, `Yea Pumper 5 crew` keeps its 5.
+- A call sign that's listed with no number, and typed in full, ends there. The exceptions are a number that the list also gives it, and a plain whole number that ends the clause, if a listed call sign has a number after the same word. So `Yea Pumper 2, go ahead` is one call sign where Pumper 5 is listed too, but in `Firecom 2, go ahead` the 2 is repeated back by itself. A listed call sign that's typed in full is never cut, so with Pumper 5 listed, `Yea Pumper 5 crew` keeps its 5.
 - A number that the list doesn't give a call sign is a quantity if it has a decimal point, is a time, or has a unit of measure after it. It's introduced and repeated back like any other number. `%` and `°` are units. "Crew" isn't, nor is "Lt" or the start of a listed name, such as Miles Road. "Point" typed as a word isn't a decimal point.
 - The list gives a number to the call sign that has the most of the words typed before it. With Kinglake Tanker 1 listed, `Tanker 1 km` and `Dixons Creek Tanker 1 km` are call signs. `Kinglake Tanker 2 km` and `Tanker 1.5 km` aren't, even if Yea Tanker 2 is listed.
 - A listed road or call sign with 's after it is still that name, unless the list has the word with an s too. 5th Avenue is the same name as Fifth Avenue.
@@ -42,7 +43,16 @@
 - Only the words that differ are spelled. If those are just a number or the type that ends a road's name, the offer is to say it twice.
 - A spelling comes in groups of at most six letters, but a word of a call sign is spelled in one go.
 - Accepting an offer applies to that phrase in every message of the exercise, for as long as it draws a warning.
-- Call signs, roads, map references, numbers, capitalized names and anything in square brackets are repeated back, each once. So is an ordinal such as 21st, a code such as ABC123 or ABC 123 keeps its letters, and so does Sector B. A name that isn't listed is missed if it's all in capitals, or is one word at the start of a sentence.
+- Call signs, roads, map references, codes, marked words, numbers, capitalized names and anything in square brackets are repeated back, each once. So is an ordinal such as 21st, a plate typed as ABC 123 keeps its letters, and so does Sector B. A name that isn't listed is missed if it's all in capitals, or is one word at the start of a sentence.
+- A short form isn't a whole word in `Tkr1`, `Rd's` or `a.m.`, and an ordinal's ending is never one. A hyphen does end a word, as in `SW-facing`.
+- A word of a full form is letters, with any hyphens or apostrophes. Two full forms that differ only in capitals are two meanings.
+- A name's own short forms are left alone even where it takes another one to make the name, so `St Andrews Cl` is the listed St Andrews Close. The name before an unlisted call sign is part of that call sign.
+- A road or a standard word that's listed with a short form at its end, such as Bell Cl, is the same word when that's in full.
+- The full stop in a name such as `Mt. Dandenong` goes with the short form. Any other stays, and brings a pause.
+- Where rule 4 and a full form disagree, rule 4 wins: `one to one` has the pauses that it would have if it were typed.
+- Where a call sign or a reference takes the start of a code, as in `car 1ABC`, the rest is still a code. A code keeps a decimal part or an 's, and doesn't keep the word after it as a number does. Its letters draw no warning, since they aren't said as a word.
+- A word with 's after it is the same word to mark, but one with other accents isn't. A mark stays with the exercise even while no message has its word.
+- Ordinals such as 21st, and letters that are already said in the alphabet, can't be marked, and aren't spelled again. Each half of `Smith-Jones` is marked by itself, and they're repeated back together.
 - A message with no letters or digits is left out of the script, and the others keep their numbers.
 - While the brigade's list has a mistake, only its page is shown and the script isn't rewritten. Ctrl-Q quits from there.
 - One editor at a time can have a folder open. It reads the files when it starts, and won't overwrite a list or an exercise that was changed elsewhere since. The script is always overwritten.
