@@ -1,5 +1,6 @@
 // Finds the details of a message: the parts that are said without a pause, and repeated back.
 import ./brigade { LocalWord }
+import ./codes { find_codes }
 import ./english
 import ./map_references {
   degrees_end, is_announced, is_decimal_position, latitude_after, reference_end, usual_figures,
@@ -10,7 +11,7 @@ import ./quantities { listings_before, splits_quantity, stands_apart }
 import ./tokens { Token, can_continue_name, is_glued, starts_clause }
 
 // `bracketed` is whatever the writer put in [square brackets], and `name` is one that isn't listed.
-pub type Kind = call_sign | road | map_reference | bracketed | number | name
+pub type Kind = call_sign | road | map_reference | bracketed | code | number | name
 
 // The tokens from `start` up to `end`.
 pub data Detail { kind: Kind, start: Size, end: Size }
@@ -90,7 +91,8 @@ pub fn find_details(tokens: [Token], words: [LocalWord]) -> List<Detail> {
 
   // This step keeps the last claim's proof quick.
   prove have_no_breaks(similar, tokens) and have_no_breaks(unnamed, tokens)
-  known = listed + similar + named + unnamed + bracketed(tokens)
+  settled = listed + similar + named + unnamed + bracketed(tokens)
+  known = settled + find_codes(tokens, settled)
   known + other_details(tokens, known, words)
 }
 
@@ -451,7 +453,7 @@ fn other_details(tokens: [Token], known: [Detail], words: [LocalWord]) -> List<D
     if is_free[start] and tokens[start].is_numeric() {
       end = amount_end(tokens, is_free, start)
       found.push(Detail { kind: :number, start, end })
-    } else if is_free[start] and name_end(tokens, is_free, start, words) is some(after) {
+    } else if is_free[start] and name_end(tokens, is_free, known, start, words) is some(after) {
       end = after
       is_joined = leads_call_sign(tokens, known, end)
       found.push(Detail { kind: :name, start, end: if is_joined { end + 1 } else { end } })
@@ -499,7 +501,13 @@ fn amount_end(tokens: [Token], is_free: [Bool], start: Size) -> Size {
   end + 1
 }
 
-fn name_end(tokens: [Token], is_free: [Bool], start: Size, words: [LocalWord]) -> Size? {
+fn name_end(
+  tokens: [Token],
+  is_free: [Bool],
+  known: [Detail],
+  start: Size,
+  words: [LocalWord],
+) -> Size? {
   claim if result is some(end) { are_unbroken(tokens, start, end) }
 
   var end = start
@@ -515,7 +523,7 @@ fn name_end(tokens: [Token], is_free: [Bool], start: Size, words: [LocalWord]) -
 
   if end == start { return none }
   if end < tokens.size
-      and is_free[end]
+      and (is_free[end] or known.any(detail => detail.kind is :code and detail.start == end))
       and is_label(tokens[end])
       and not starts_clause(tokens, end) {
     end += 1
@@ -536,7 +544,7 @@ fn looks_like_name(token: Token) -> Bool {
     and not english.is_small_word(token.key)
 }
 
-// As in "Sector B".
+// As in "Sector B" and "Sector B2".
 fn is_label(token: Token) -> Bool {
   token.is_single_letter() and token.is_capitals() and token.text != "I" and not token.is_number()
 }

@@ -1,4 +1,5 @@
 // Puts a number beside something that could be copied as more of it.
+import ./alphabet { Alphabet }
 import ./english { Digit }
 import ./samples { said_for }
 import ./tokens { tokenize }
@@ -13,13 +14,25 @@ test "whatever a brigade says for a digit, it isn't said next to a number" (
   own = "z{letters.map(letter => "{Char(letter)}").join("")}x"
   list = "[call signs]\nTanker 1\n[alphabet]\n{digit} = {own}"
   for word in [own, own.upper_ascii(), Text("to"), Text("for")] {
+    spelled = word.char_list().map(letter => Alphabet.standard().word_for(letter)).join(" ")
     for sign in [" ", "-"] {
+      // Capitals that are joined to digits are a code, so they aren't said as that word at all.
+      makes_code = sign == "-" and word == own.upper_ascii()
       for number in ["17", "seventeen", "Tanker 1", "Tanker 7", "grid 123 456"] {
-        expect said_for("{number}{sign}{word} left", list).ends_with(" | {word} left")
+        said = said_for("{number}{sign}{word} left", list)
+        if makes_code and number is not "seventeen" | "grid 123 456" {
+          expect said.replace(" | left", " left") == "{said_for(number, list)} {spelled} left"
+        } else {
+          expect said.ends_with(" | {word} left")
+        }
       }
 
       expect said_for("{word}{sign}seventeen", list) == "{word} | seventeen"
-      expect said_for("{word}{sign}17", list).starts_with("{word} figures ")
+      if makes_code {
+        expect said_for("{word}-17", list) == spelled + said_for("17", list).trim_prefix("figures")
+      } else {
+        expect said_for("{word}{sign}17", list).starts_with("{word} figures ")
+      }
     }
   }
 }

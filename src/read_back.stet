@@ -65,8 +65,8 @@ fn goes_on(tokens: [Token], details: [Detail], at: Size) -> Bool {
   (previous, token) = (tokens[at - 1], tokens[at])
   if token.before.is_empty() or details.any(detail => detail.is_split_at(at)) { return true }
 
-  // A number plate may be typed as "ABC-123" or "ABC 123".
-  token.before is "-" | " "
+  // A number plate may be typed as "ABC 123", which isn't a code.
+  token.before == " "
     and token.is_digits()
     and previous.is_capitals()
     and is_grid_letters(previous)

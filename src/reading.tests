@@ -49,10 +49,10 @@ test "numbers that a pause keeps apart are never said again as one" {
 expect read_back_of("Tanker 1/Tanker 2") == ["Tanker one", "Tanker two"]
 
 test "a code is repeated back with its letters" {
-  expect read_back_of(each("rego ABC123", "rego ABC-123")) == ["ABC one two three"]
+  expect read_back_of(each("rego ABC123", "rego ABC-123")) == ["Alpha Bravo Charlie one two three"]
   expect read_back_of("rego ABC 123") == ["ABC figures one two three"]
-  expect read_back_of("rego 1AB2CD") == ["figures one AB two CD"]
-  expect read_back_of("take the B2") == ["B two"]
+  expect read_back_of("rego 1AB2CD") == ["figures one Alpha Bravo two Charlie Delta"]
+  expect read_back_of("take the B2") == ["Bravo two"]
   expect read_back_of("GO TO 5") == ["figures five"]
   expect read_back_of("5 KM 3 crew") == ["figures five KM", "figures three crew"]
 }

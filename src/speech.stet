@@ -1,12 +1,13 @@
 // Turns tokens into the words that the reader says.
 import unicode
 import ./alphabet { Alphabet, Letter }
+import ./codes { is_spelled_in_code }
 import ./details { Detail }
 import ./english { Digit }
 import ./map_references { angle_unit, is_grid_letters, is_zone_square }
 import ./numbers { are_unmatched, is_compound, is_minus, is_time }
 import ./positions { starts_minutes }
-import ./tokens { Token, is_glued }
+import ./tokens { Token, is_glued, without_possessive }
 
 pub type Said =
   | word(Text)  // said as it was typed
@@ -58,7 +59,10 @@ pub fn is_introduced(tokens: [Token], details: [Detail], at: Size) -> Bool {
   token = tokens[at]
   if starts_minutes(tokens, details, at) { return true }
   if at > 0 and is_glued(tokens, at) { return false }
-  if not details.any(detail => detail.is_split_at(at)) { return token.is_digits() }
+  if not details.any(detail => detail.is_split_at(at)) {
+    return starts_figures(tokens, details, at)
+  }
+
   if is_time(tokens, at) or at > 0 and are_unmatched(tokens[at - 1], token) { return true }
 
   // Digits in words may just go on, as in "Tanker one two" where Tanker 1 is listed too.
@@ -66,6 +70,12 @@ pub fn is_introduced(tokens: [Token], details: [Detail], at: Size) -> Bool {
     and tokens[at - 1].is_number()
     and token.is_number()
     and details.any(detail => detail.start == at or detail.end == at and token.is_digits())
+}
+
+// An ordinal is said as a word, unless it's just some of a code, as in "1ST-2CD".
+fn starts_figures(tokens: [Token], details: [Detail], at: Size) -> Bool {
+  tokens[at].is_digits()
+    or tokens[at].starts_with_digit() and is_spelled_in_code(tokens, details, at)
 }
 
 // How many things a listener has to write down.
@@ -91,7 +101,13 @@ pub fn amount_to_copy(tokens: [Token], details: [Detail], start: Size, end: Size
 }
 
 fn size_of(tokens: [Token], details: [Detail], at: Size) -> Size {
-  if tokens[at].is_digits() or is_code(tokens, details, at) { tokens[at].text.size } else { 1 }
+  token_size(tokens[at], is_said_singly(tokens, details, at))
+}
+
+fn token_size(token: Token, is_said_singly: Bool) -> Size {
+  if not is_said_singly { return 1 }
+  symbols = without_possessive(token.text).size
+  if symbols < token.text.size { symbols + 1 } else { symbols }
 }
 
 // Returns what's said for the tokens from `start` up to `end`.
@@ -112,7 +128,7 @@ pub fn say(tokens: [Token], details: [Detail], start: Size, end: Size) -> List<S
     }
 
     words += extras(lead_in(tokens, at))
-    words += say_token(tokens[at], is_code(tokens, details, at))
+    words += say_token(tokens[at], is_said_singly(tokens, details, at))
     words += extras(lead_out(tokens, details, at))
   }
 
@@ -125,18 +141,29 @@ fn extras(list: [Extra]) -> List<Said> {
   list.map(extra => Said.extra(extra))
 }
 
-// Digits are said one at a time, since "fifteen" and "fifty" sound alike.
-fn say_token(token: Token, is_code: Bool) -> List<Said> {
+fn say_token(token: Token, is_said_singly: Bool) -> List<Said> {
   claim copied(result) == token.text.bytes and copied_apart(result) == token.text.bytes
-  claim things_in(result) == if token.is_digits() or is_code { token.text.size } else { 1 }
+  claim things_in(result) == token_size(token, is_said_singly)
 
-  if token.is_digits() { return token.text.bytes.map(byte => Said.digit(byte - '0')) }
-  if is_code { token.text.bytes.map(byte => Said.letter(byte)) } else { [:word(token.text)] }
+  if not is_said_singly { return [:word(token.text)] }
+  symbols = without_possessive(token.text)
+  var said = symbols.bytes.map(byte => if byte.is_digit() {
+    Said.digit(byte - '0')
+  } else {
+    Said.letter(byte)
+  })
+
+  if symbols.size < token.text.size { said.push(:word(token.text[symbols.size..])) }
+  said
 }
 
-// Whether the token is the letters of a map reference or a call sign, and not a word.
-fn is_code(tokens: [Token], details: [Detail], at: Size) -> Bool {
+// Whether the token is said a symbol at a time, and not as a word. Digits are, since "fifteen" and
+// "fifty" sound alike. So are the letters of a code, a map reference or a call sign.
+pub fn is_said_singly(tokens: [Token], details: [Detail], at: Size) -> Bool {
+  require at < tokens.size
+
   token = tokens[at]
+  if token.is_digits() or is_spelled_in_code(tokens, details, at) { return true }
   if not is_grid_letters(token) and not is_zone_square(tokens, at) { return false }
 
   touches_digits =
@@ -174,7 +201,9 @@ fn lead_out(tokens: [Token], details: [Detail], at: Size) -> List<Extra> {
     return [Extra.cue(unit)] + closing_signs(signs[mark.size..])
   }
 
-  if not is_last and token.is_number() and tokens[at + 1].is_number() {
+  if not is_last
+      and token.is_number()
+      and (tokens[at + 1].is_number() or starts_figures(tokens, details, at + 1)) {
     if signs.trim() is "-" | "–" and not is_compound(tokens, at + 1) { return [:cue("dash")] }
     if is_glued(tokens, at + 1) {
       match signs {

@@ -11,7 +11,7 @@ fn spoken(message: Str) -> Text {
 expect spoken("Tanker 2, take 350 litres.") == "Tanker two, take figures tree five zero litres."
 expect spoken("grid 007 450") == "grid zero zero seven four five zero"
 expect spoken("Melway 45 K12") == "Melway four five Kilo one two"
-expect spoken("I need a 4WD on the 21st") == "I need a figures four WD on the 21st"
+expect spoken("I need a 4WD on the 21st") == "I need a figures four Whiskey Delta on the 21st"
 
 test "a sign that changes a number's meaning is said" {
   expect spoken("2.5 km") == "figures two decimal five km"

@@ -143,8 +143,16 @@ fn key_of(word: Str, owners: Set<Text>) -> Text {
 
 // Returns the key of "Road" for "Road's".
 fn owner_of(word: Str) -> Text? {
-  rest = try (word.strip_suffix("s") else word.strip_suffix("S"))
-  word_key(try (rest.strip_suffix("'") else rest.strip_suffix("’")))
+  owner = without_possessive(word)
+  if owner.size < word.size { word_key(owner) } else { none }
+}
+
+// Returns "Jo" for "Jo's", and any other word as it is.
+pub fn without_possessive(word: Str) -> Str {
+  claim word.starts_with(result)
+
+  rest = word.strip_suffix("s") else word.strip_suffix("S") else return word
+  rest.strip_suffix("'") else rest.strip_suffix("’") else word
 }
 
 fn word_key(word: Str) -> Text {
@@ -172,8 +180,10 @@ pub fn Token.is_number(self) -> Bool {
 pub fn Token.is_numeric(self) -> Bool {
   claim if @text.get(0) is some('0'..='9') { result }
 
-  @is_number() or @text.get(0) is some('0'..='9')
+  @is_number() or @starts_with_digit()
 }
+
+pub fn Token.starts_with_digit(self) -> Bool { @text.get(0) is some('0'..='9') }
 
 // Whether it's an ordinary word that's heard as a digit, as the "to" in "Tanker 1 to base" is.
 pub fn Token.sounds_like_digit(self) -> Bool {
@@ -189,6 +199,16 @@ pub fn Token.is_single_letter(self) -> Bool { @text.size == 1 and @text[0].is_le
 // Whether a full stop after it may just mark it as short, as in "Mt. Misery" or "J. Smith".
 fn Token.is_abbreviation(self) -> Bool {
   @is_single_letter() or english.is_short_title(@text.lower_ascii())
+}
+
+// Whether it's one of the letters in "a.m." or "S.W.".
+pub fn is_initial(tokens: [Token], at: Size) -> Bool {
+  require at < tokens.size
+
+  token = tokens[at]
+  token.is_single_letter()
+    and (token.before == "." and tokens.get(at - 1)?.is_single_letter() == true
+      or token.after == "." and tokens.get(at + 1)?.is_single_letter() == true)
 }
 
 // Whether the token at `at` is written as one with the one before, as in "K12", "north-east",

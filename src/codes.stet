@@ -1,0 +1,98 @@
+// Recognizes codes, such as the plate 1AB-2CD, whose letters are said with the spelling alphabet.
+import ./details { Detail }
+import ./english
+import ./numbers { are_unbroken }
+import ./tokens { Token, is_glued, is_initial, without_possessive }
+
+// `known` has the listed names, map references, call signs and square brackets, whose letters are
+// no code's. A digit of theirs can be, since "car 1ABC" starts as a call sign does.
+pub fn find_codes(tokens: [Token], known: [Detail]) -> List<Detail> {
+  claim every detail in result { are_unbroken(tokens, detail.start, detail.end) }
+
+  var found = List<Detail>(), start = 0
+  while start < tokens.size {
+    end = if is_later_group(tokens, known, start) { start + 1 } else { run_end(tokens, start) }
+    run = tokens[start..end]
+    if run.any(token => token.starts_with_digit())
+        and not is_number_with_ending(run)
+        and any at in start..end { is_code_letters(tokens, at) and not is_taken(known, at) } {
+      found.push(Detail { kind: :code, start, end: figures_end(tokens, end) })
+    }
+
+    start = end
+  }
+
+  found
+}
+
+// The 456 in "grid 123 456-OVER" is spoken for.
+fn is_later_group(tokens: [Token], known: [Detail], at: Size) -> Bool {
+  at > 0
+    and tokens[at - 1].is_number()
+    and tokens[at].is_digits()
+    and known.any(detail => detail.is_split_at(at))
+}
+
+// Returns the position after the capitals and digits that are joined by nothing or by hyphens.
+fn run_end(tokens: [Token], start: Size) -> Size {
+  require start < tokens.size
+  claim start < result <= tokens.size and are_unbroken(tokens, start, result)
+
+  var end = start + 1
+  while end < tokens.size
+      and tokens[end].before is "" | "-"
+      and (every at in end - 1..=end { tokens[at].is_digits() or is_code_letters(tokens, at) }) {
+    end += 1
+  }
+
+  end
+}
+
+// Takes in the rest of the number that a code ends with, as in "V2.5".
+fn figures_end(tokens: [Token], start: Size) -> Size {
+  require 0 < start <= tokens.size
+  claim are_unbroken(tokens, start - 1, result)
+
+  var end = start
+  while end < tokens.size
+      and tokens[end - 1].is_digits()
+      and tokens[end].is_digits()
+      and is_glued(tokens, end) {
+    end += 1
+  }
+
+  end
+}
+
+// The "1ST" of the plate 1ST-2CD is one token, as an ordinal is. The P of "2P.M." is in no code.
+fn is_code_letters(tokens: [Token], at: Size) -> Bool {
+  symbols = without_possessive(tokens[at].text).bytes
+  symbols.all(byte => byte is 'A'..='Z' | '0'..='9')
+    and not tokens[at].is_digits()
+    and not is_initial(tokens, at)
+}
+
+// As in "20L", "2-3PM" and "21ST".
+fn is_number_with_ending(run: [Token]) -> Bool {
+  require not run.is_empty()
+
+  last = run[run.size - 1]
+  run[..run.size - 1].all(token => token.is_digits())
+    and (last.starts_with_digit()
+      or english.is_measure(without_possessive(last.text).lower_ascii()))
+}
+
+fn is_taken(details: [Detail], at: Size) -> Bool {
+  details.any(
+    detail => detail.kind is :road | :call_sign | :map_reference | :bracketed and detail.has(at)
+  )
+}
+
+// Whether the token is letters that are said as a code's.
+pub fn is_spelled_in_code(tokens: [Token], details: [Detail], at: Size) -> Bool {
+  require at < tokens.size
+
+  is_code_letters(tokens, at)
+    and details.any(detail => detail.kind is :code and detail.has(at))
+    and not is_taken(details, at)
+}
