@@ -1,6 +1,7 @@
 // The brigade's own words, read from a list that people write by hand.
 import unicode
 import ./alphabet { Alphabet }
+import ./short_forms { ShortForm }
 import ./tokens { Token, plain_form, tokenize }
 
 // The list that a new brigade starts from.
@@ -19,23 +20,26 @@ pub data Brigade {
   alphabet: Alphabet = Alphabet.standard(),
   // How to say the words that aren't said as they're spelled, by their keys.
   said_as: Map<Text, Text> = Map(),
+  short_forms: List<ShortForm> = [],
 }
 
 pub table Problem | advice: Str {
   no_heading      | "put a heading such as [roads] above this"
-  unknown_heading | "the headings are [roads], [call signs], [standard words], [alphabet] and [said as]"
+  unknown_heading | "the headings are [roads], [call signs], [standard words], [alphabet], [said as] and [short forms]"
   no_name         | "a name needs a letter or a digit"
-  misplaced_pair  | "a line with = belongs under [alphabet] or [said as]"
+  misplaced_pair  | "a line with = belongs under [alphabet], [said as] or [short forms]"
   bad_alphabet    | "write a letter or a digit and its word, as in 9 = niner"
   ambiguous_word  | "the alphabet uses this word twice"
   bad_saying      | "write one word and how it's said, as in Beauchamp = beecham"
+  bad_short_form  | "write letters, and then one to four words with no digits, as in km/h = kilometres per hour"
+  two_meanings    | "this short form already means something else"
 }
 
 pub data Mistake { line_number: Int, problem: Problem }
 
 pub fn Mistake.describe(self) -> Text { "line {@line_number}: {@problem.advice}" }
 
-type Section = names(Kind) | alphabet | said_as
+type Section = names(Kind) | alphabet | said_as | short_forms
 
 table section_headed(heading: Str) -> Section? {
   "[roads]"          => :names(:road)
@@ -43,6 +47,7 @@ table section_headed(heading: Str) -> Section? {
   "[standard words]" => :names(:standard_word)
   "[alphabet]"       => :alphabet
   "[said as]"        => :said_as
+  "[short forms]"    => :short_forms
   else               => none
 }
 
@@ -65,6 +70,7 @@ pub fn parse(text: Str) -> Brigade fails Mistake {
         :names(kind) => brigade.add_name(kind, line)
         :alphabet => alphabet_lines.push((line_number, brigade.add_alphabet_word(line)))
         :said_as => brigade.add_saying(line)
+        :short_forms => brigade.add_short_form(line)
       }
     } catch problem {
       fail Mistake { line_number, problem }
@@ -98,6 +104,16 @@ fn Brigade.add_saying(edit self, line: Str) {
   [token] = tokenize(word) else fail Problem.bad_saying
   if token.is_digits() { fail Problem.bad_saying }
   @said_as[token.key] = plain_form(saying)
+}
+
+fn Brigade.add_short_form(edit self, line: Str) {
+  (short, full) = sides(line) else fail Problem.bad_short_form
+  form = ShortForm.parse(short, full) else fail Problem.bad_short_form
+  if @short_forms.any(other => other.short == form.short and other.full != form.full) {
+    fail Problem.two_meanings
+  }
+
+  @short_forms.push_unique(form)
 }
 
 // Splits a line at its "=", if there's a word after that.

@@ -40,7 +40,53 @@ test "two symbols can swap words, but can't share one" {
   expect parse("[alphabet]\nA = Bravo\nB = Alpha").alphabet.word_for('a') == "Bravo"
 }
 
+fn short_forms_in(list: Str) -> List<Text> {
+  parse(list).short_forms.map(form => "{form.short}={form.full}")
+}
+
+test "a short form is letters with at most one slash, and means one to four words" {
+  expect short_forms_in(
+    "[Short Forms]\nkm/h = kilometres  per hour\nµm=a b-c o'clock é\nl = lane\nL = litres"
+  ) == ["km/h=kilometres per hour", "µm=a b-c o'clock é", "l=lane", "L=litres"]
+}
+
+test "any other line under that heading is a mistake" {
+  line = each(
+    "ha",
+    "ha =",
+    "= hectares",
+    "4WD = four wheel drive",
+    "doz = 12",
+    "half = ½",
+    "m² = square metres",
+    "a/b/c = easy",
+    "km/ = far",
+    "km / h = fast",
+    "S W = south west",
+    "Rd. = Road",
+    "x = a b c d e",
+    "x = y = z",
+    "x = [y]",
+    "x = y, z",
+    "x = y -",
+  )
+  expect parse("[short forms]\n{line}") fails Mistake { line_number: 2, problem: :bad_short_form }
+}
+
+test "a short form can be listed twice, but can't have two meanings" {
+  expect short_forms_in("[short forms]\nL = litres\nL=litres") == ["L=litres"]
+  expect parse("[short forms]\nL = litres\n[roads]\n[short forms]\nL = lane") fails Mistake {
+    line_number: 5,
+    problem: :two_meanings,
+  }
+}
+
+test "a new brigade starts with the common short forms" {
+  listed = parse(template).short_forms.map(form => form.short)
+  expect listed.has(each("Rd", "ha", "km", "km/h", "hrs", "NE", "NW", "SE", "SW"))
+}
+
 test "any line is either read or pointed to" (line: Text) {
-  heading = each("[roads]", "[alphabet]", "[said as]")
+  heading = each("[roads]", "[alphabet]", "[said as]", "[short forms]")
   _ = parse("{heading}\n{line}") catch mistake { expect mistake.line_number >= 2 }
 }

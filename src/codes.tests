@@ -45,6 +45,12 @@ test "a code keeps what belongs with it" {
   expect repeated("the 4WD's tyre") == ["figures four Whiskey Delta 's"]
 }
 
+test "a code's letters aren't said as a word, so they can't be heard as another" {
+  local = vocabulary_of("[standard words]\nAffirm")
+  expect Reading.of("rego AFIRM 123", local, []).risks.size == 1
+  expect Reading.of("rego AFIRM-123", local, []).risks.is_empty()
+}
+
 // In capitals, these are also words, units, numbers and endings.
 const chunks = ["A", "K", "L", "AB", "TO", "SIX", "ST", "PM", "1", "4", "55", "123"]
 

@@ -127,6 +127,17 @@ test "no script is made from a list that has a mistake" with scenarios {
   })
 }
 
+test "a mistake in a short form is shown with its line, and the script is kept" with scenarios {
+  with_brigade(() => {
+    line = each("ha", "4WD = four wheel drive", "doz = 12", "L = lane")
+    write_file("b/brigade.txt", "[short forms]\nL = litres\n{line}\n")
+    write_file("b/exercise-script.txt", "the old script")
+    editor = open()
+    expect shows(editor, "Mend line 3: ") and exit_code_after(editor, "\x11") == 1
+    expect read_file("b/exercise-script.txt") == "the old script"
+  })
+}
+
 test "it says so if there's no terminal" with scenarios {
   with_brigade(() => {
     outcome = run_command("b")

@@ -45,3 +45,22 @@ Ninety
 [said as]
 # Words that aren't said as they're spelled.
 # Beauchamp = beecham
+
+[short forms]
+# These are said in full, if they're typed in exactly these capitals.
+Rd = Road
+Ave = Avenue
+Hwy = Highway
+ha = hectares
+km = kilometres
+km/h = kilometres per hour
+kg = kilograms
+hrs = hours
+mins = minutes
+NE = north east
+NW = north west
+SE = south east
+SW = south west
+# With these, type [St Kilda] and [Sector L] in square brackets.
+# St = Street
+# L = litres

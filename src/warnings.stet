@@ -1,5 +1,6 @@
 // Finds the parts of a message that could pass for one of the brigade's words.
 import ./brigade { Brigade, LocalWord }
+import ./codes { is_spelled_in_code }
 import ./details { Detail, is_in_longer_name }
 import ./english
 import ./likeness { Word }
@@ -43,13 +44,14 @@ spec fn has_rival(suspect: Suspect, tokens: [Token], words: [LocalWord]) -> Bool
 }
 
 // Whether these tokens are a phrase that's worth comparing. It's within one clause, has no
-// figures of a map reference, isn't cut out of a number or a local name, and isn't just words such
-// as "to the".
+// figures of a map reference or letters of a code, isn't cut out of a number or a local name, and
+// isn't just words such as "to the".
 spec fn is_phrase(tokens: [Token], details: [Detail], start: Int, end: Int) -> Bool {
   0 <= start < end <= tokens.size
     and is_edge(tokens, details, start)
     and is_edge(tokens, details, end)
     and (every at in start..end { is_open_to_mishearing(tokens, details, at) })
+    and (every at in start..end { not is_spelled_in_code(tokens, details, at) })
     and (every at in start + 1..end {
       can_continue_name(tokens, at) or not is_edge(tokens, details, at)
     })
@@ -314,7 +316,7 @@ fn suspects_from(
       has_suspects(suspects, tokens, details, start, done, vocabulary.brigade)
     }
 
-    if is_in_reference(tokens, details, last) { break }
+    if is_in_reference(tokens, details, last) or is_spelled_in_code(tokens, details, last) { break }
     if last > start and not can_continue_name(tokens, last) and is_edge(tokens, details, last) {
       break
     }
