@@ -1,6 +1,7 @@
 // These tests run the real main on a simulated machine, where waiting takes no time.
 import tasks
 import extra/tui
+import ./samples { with_short_forms }
 import server/scenarios {
   HostProcess, becomes_true, main_host, power_loss, read_file, read_file_bytes, run_command,
   start_command, write_file,
@@ -41,6 +42,17 @@ test "the messages and choices come back next time, and the script is written" w
     expect holds("b/exercise-script.txt", "I spell Bell: Bravo Echo Lima Lima")
     expect read_file("b/brigade.txt") == roads
     expect shows(open(), "[x] Spell Bell")
+  })
+}
+
+test "the exercise keeps short forms as they were typed, and the script has them in full"
+    with scenarios {
+  with_brigade(() => {
+    write_file("b/brigade.txt", with_short_forms)
+    expect exit_code_after(open(), "Kinglake Tkr 1 to Bell Rd\rq") == 0
+    expect holds("b/exercise.json", "Kinglake Tkr 1 to Bell Rd")
+    expect holds("b/exercise-script.txt", "  [ ] Kinglake Tanker one\n  [ ] Bell Road\n")
+    expect holds("b/exercise-script.txt", "Bell Road could be heard as Dell Road (road)")
   })
 }
 

@@ -4,6 +4,7 @@ import ./brigade { LocalWord }
 import ./clarifications { Clarification, clarify, is_faithful, printed_clarification, take_up }
 import ./details { Detail, find_details, has_mentions, is_certain, is_typed_at }
 import ./english
+import ./expansion { Expansion, expand }
 import ./map_references { is_decimal_position }
 import ./numbers { are_unbroken, are_unmatched, is_break }
 import ./offers { Risk, offer_for, phrase_key }
@@ -21,6 +22,8 @@ import ./warnings { find_warnings, is_risky, names_rivals, warns_of, warns_of_sl
 pub data Piece { span: Span, said: List<Said>, clarifications: List<Clarification> }
 
 pub data Reading {
+  expansion: Expansion,
+  // These are of the message with its short forms in full.
   tokens: List<Token>,
   details: List<Detail>,
   risks: List<Risk>,
@@ -30,9 +33,10 @@ pub data Reading {
 
 // `accepted` has the keys of the risks whose offers have been taken up.
 pub fn Reading.of(message: Str, vocabulary: Vocabulary, accepted: [Text]) -> Reading {
-  // Every letter and digit of the message is said once, in order. Clarifications come on top of
-  // that.
-  claim make_up(result.tokens, message)
+  // Only a listed short form is replaced, and only by its own full form. Every letter and digit is
+  // then said once, in order. Clarifications come on top of that.
+  claim result.expansion.is_of(message, vocabulary.brigade.short_forms)
+  claim make_up(result.tokens, result.expansion.text)
   claim result.pieces.flat_map(piece => copied(piece.said)) == typed(result.tokens)
 
   // Each piece says its own tokens. It's short, has no numbers that run together, and doesn't end
@@ -125,7 +129,8 @@ pub fn Reading.of(message: Str, vocabulary: Vocabulary, accepted: [Text]) -> Rea
   claim every repeat in result.repeats { is_whole(repeat, result.tokens, result.details) }
   claim are_in_order(result.repeats)
 
-  tokens = tokenize(message, vocabulary.brigade.alphabet, vocabulary.owners)
+  expansion = expand(message, vocabulary)
+  tokens = tokenize(expansion.text, vocabulary.brigade.alphabet, vocabulary.owners)
   details = find_details(tokens, vocabulary.brigade.words)
   risks = find_warnings(tokens, details, vocabulary).map(warning => {
     (key, offer) = (phrase_key(warning, tokens), offer_for(warning, tokens, details))
@@ -149,7 +154,7 @@ pub fn Reading.of(message: Str, vocabulary: Vocabulary, accepted: [Text]) -> Rea
   }
 
   repeats = find_repeats(tokens, details)
-  Reading { tokens, details, risks, pieces, repeats }
+  Reading { expansion, tokens, details, risks, pieces, repeats }
 }
 
 spec fn has_no_break(span: Span, tokens: [Token], details: [Detail], words: [LocalWord]) -> Bool {

@@ -31,6 +31,28 @@ pub const kinglake = """
   Car 1 Alpha
   """
 
+// A third list, with short forms.
+pub const with_short_forms = """
+  [roads]
+  Bell Road
+  Dell Road
+  St Andrews Road
+  [call signs]
+  Kinglake Tanker 1
+  Kinglake FCV
+  [short forms]
+  Rd = Road
+  St = Street
+  Tkr = Tanker
+  ha = hectares
+  L = litres
+  SW = south west
+  km = kilometres
+  km/h = kilometres per hour
+  FCV = forward command vehicle
+
+  """
+
 pub fn vocabulary_of(list: Str) -> Vocabulary {
   Vocabulary.of(brigade.parse(list) catch mistake { panic("{mistake.describe()}") })
 }

@@ -1,5 +1,6 @@
 // The brigade's short forms, such as "ha = hectares", and where a message has one.
 import unicode
+import ./tokens { Token, is_initial }
 
 pub data ShortForm { short: Text, full: Text } where has_no_digits(short) and has_no_digits(full)
 
@@ -25,4 +26,44 @@ fn are_letters(text: Str) -> Bool {
 // As in "south-west" and "o'clock".
 fn is_word(text: Str) -> Bool {
   text.split('-').all(part => are_letters(part.replace("'", "").replace("’", "")))
+}
+
+// A short form that's typed, and the position of the token after it.
+pub data Mention { form: ShortForm, end: Size }
+
+// Returns each short form that starts at `start`, as a whole word or straight after a number.
+pub fn mentions_at(tokens: [Token], start: Size, forms: [ShortForm]) -> List<Mention> {
+  require start < tokens.size
+
+  var found = List<Mention>()
+  if is_initial(tokens, start) { return found }
+  token = tokens[start]
+  pair: Text? = if token.after == "/" {
+    tokens.get(start + 1).map(next => token.text + token.after + next.text)
+  } else {
+    none
+  }
+
+  for form in forms {
+    end = if form.short == token.text {
+      start + 1
+    } else if form.short == pair {
+      start + 2
+    } else {
+      continue
+    }
+
+    if follows_number(tokens, start) or end == tokens.size or not tokens[end].before.is_empty() {
+      found.push(Mention { form, end })
+    }
+  }
+
+  found
+}
+
+// As "ha" does in "15ha".
+pub fn follows_number(tokens: [Token], at: Size) -> Bool {
+  require at < tokens.size
+
+  at > 0 and tokens[at].before.is_empty() and tokens[at - 1].is_digits()
 }

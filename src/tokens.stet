@@ -19,6 +19,9 @@ pub data Token {
   after: Text,
 }
 
+// The bytes of a text from `start` up to `end`.
+pub data Extent { start: Size, end: Size }
+
 // Accents count, and so do numerals such as ½.
 pub fn is_letter_or_digit(char: Char) -> Bool {
   char is 'a'..='z' | 'A'..='Z' | '0'..='9'

@@ -3,6 +3,7 @@ import extra/term_ui as ui
 import extra/tui { Editor, Run, Style, StyledRange }
 import ./app { App, Message }
 import ./brigade_page { BrigadePage }
+import ./expansion { typed_extent }
 import ./offers { Risk }
 import ./reading { Reading }
 import ./styles { caution, error, heading, muted, recognized, risky, settled }
@@ -122,6 +123,7 @@ fn Screen.message_editor(edit self) {
 
 // Shows what's kept in one piece, and what's risky.
 fn highlights(reading: Reading) -> List<StyledRange> {
+  swaps = reading.expansion.swaps()
   var ranges = List<StyledRange>()
   for at, token in reading.tokens {
     is_risky = reading.risks.any(
@@ -129,7 +131,14 @@ fn highlights(reading: Reading) -> List<StyledRange> {
     )
     if is_risky or reading.details.any(detail => detail.has(at)) {
       style = if is_risky { risky } else { recognized }
-      ranges.push(StyledRange { start: token.offset, end: token.offset + token.text.size, style })
+      typed = typed_extent(token, swaps)
+
+      // All the words of a full form are shown by its one short form.
+      if edit ranges.last() is some(last) and last.start == typed.start {
+        if is_risky { last.style = style }
+      } else {
+        ranges.push(StyledRange { start: typed.start, end: typed.end, style })
+      }
     }
   }
 

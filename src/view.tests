@@ -1,6 +1,6 @@
 // A Session runs the view with no terminal.
 import ./brigade
-import ./samples { brigade_text }
+import ./samples { brigade_text, with_short_forms }
 
 type Desk { screen: Screen, session: ui.Session }
 
@@ -69,6 +69,19 @@ test "an offer that's accepted applies to every message, until it's turned down"
   expect desk.press("\x1b[A").contains("I spell Bell")
   screen_after = desk.press("w ")
   expect not screen_after.contains("I spell") and screen_after.contains("! 2. avoid")
+}
+
+test "the editor keeps a short form, and colours it for its full form" {
+  var desk = Desk.new(with_short_forms)
+  typed = "15ha SW of Bell Rd, the FCV and Kinglake Tkr 1"
+  screen = desk.press(typed)
+  expect screen.contains("15ha SW of Bell Rd") and screen.contains("• Bell Road")
+  expect desk.texts() == [typed]
+  shown = highlights(desk.screen.app.reading()).map(range => {
+    "{typed[range.start..range.end]}{if range.style == risky { "!" } else { "" }}"
+  })
+
+  expect shown == ["15", "ha", "Bell!", "Rd!", "Kinglake", "Tkr", "1"]
 }
 
 test "one key accepts all of a message's offers" {

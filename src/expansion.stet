@@ -1,0 +1,134 @@
+// Puts a message's short forms in full. The rest of the editor then reads that, as if it were
+// typed.
+import ./details { Detail, find_details }
+import ./short_forms { Mention, ShortForm, follows_number, mentions_at }
+import ./tokens { Extent, Token, tokenize }
+import ./vocabulary { Vocabulary }
+
+// Part of a message, and what's read in its place.
+pub data Stretch { typed: Text, read: Text }
+
+pub data Expansion { stretches: List<Stretch>, text: Text }
+
+// Whether it's the whole message, in order, with nothing changed but listed short forms.
+pub spec fn Expansion.is_of(self, message: Str, forms: [ShortForm]) -> Bool {
+  @is_from(message) and every stretch in @stretches {
+    stretch.read == stretch.typed or any form in forms { puts_in_full(stretch, form) }
+  }
+}
+
+pub spec fn Expansion.is_from(self, message: Str) -> Bool {
+  all_typed(@stretches) == message.bytes
+    and @stretches.flat_map(stretch => stretch.read.bytes) == @text.bytes
+}
+
+spec fn all_typed(stretches: [Stretch]) -> [u8] { stretches.flat_map(each => each.typed.bytes) }
+
+// A space may be added after a number, and a short form may take its own full stop with it.
+spec fn puts_in_full(stretch: Stretch, form: ShortForm) -> Bool {
+  (typed, read) = (stretch.typed.bytes, stretch.read.bytes)
+  (short, full) = (form.short.bytes, form.full.bytes)
+  typed == short and (read == full or read == " ".bytes + full)
+    or typed == short + ".".bytes and (read == full or read == full + " ".bytes)
+}
+
+pub fn expand(message: Str, vocabulary: Vocabulary) -> Expansion {
+  claim result.is_of(message, vocabulary.brigade.short_forms)
+
+  forms = vocabulary.brigade.short_forms
+  tokens = tokenize(message, vocabulary.brigade.alphabet, vocabulary.owners)
+  if every at in 0..tokens.size { mentions_at(tokens, at, forms).is_empty() } {
+    return Expansion { stretches: [unchanged(message)], text: message }
+  }
+
+  replace_forms(tokens, find_details(tokens, vocabulary.brigade.words), forms)
+}
+
+fn unchanged(text: Str) -> Stretch { Stretch { typed: text, read: text } }
+
+fn replace_forms(tokens: [Token], details: [Detail], forms: [ShortForm]) -> Expansion {
+  require not tokens.is_empty()
+
+  var stretches: List<Stretch> = [unchanged(tokens[0].before)], at = 0
+  while at < tokens.size {
+    longest = mentions_at(tokens, at, forms)
+      .filter(mention => not is_left_alone(tokens, details, at, mention.end))
+      .max_by(mention => mention.end)
+    if longest is some(mention) {
+      stretches += in_full(tokens, details, at, mention)
+      at = mention.end
+    } else {
+      stretches.push(unchanged(tokens[at].text + tokens[at].after))
+      at += 1
+    }
+  }
+
+  var text = ""
+  for stretch in stretches { text.add(stretch.read) }
+  Expansion { stretches, text }
+}
+
+// Returns the stretches for a short form and the signs after it.
+fn in_full(tokens: [Token], details: [Detail], start: Size, mention: Mention) -> List<Stretch> {
+  (form, after) = (mention.form, tokens[mention.end - 1].after)
+  if follows_number(tokens, start) {
+    return [Stretch { typed: form.short, read: " " + form.full }, unchanged(after)]
+  }
+
+  // The full stop in "Mt. Dandenong" would end a sentence after "Mount".
+  is_in_name = details.any(detail => detail.kind is :name and detail.is_split_at(mention.end))
+  if is_in_name and after.strip_prefix(".") is some(rest) {
+    read = if rest.is_empty() { form.full + " " } else { form.full }
+    return [Stretch { typed: form.short + ".", read }, unchanged(rest)]
+  }
+
+  [Stretch { typed: form.short, read: form.full }, unchanged(after)]
+}
+
+// Whether a short form from `start` up to `end` is part of something that's said as it's typed.
+fn is_left_alone(tokens: [Token], details: [Detail], start: Size, end: Size) -> Bool {
+  details.any(
+    detail => detail.start < end and start < detail.end and match detail.kind {
+      :map_reference | :call_sign | :bracketed => true
+      :road => end < detail.end
+      // "2SW" is only a number and its short form.
+      :code => end < detail.end
+        or start <= detail.start
+        or not tokens[detail.start..start].all(token => token.is_digits())
+      // "St Andrews" is part of the call sign St Andrews Tanker 2, even if that isn't listed.
+      :name => details.any(other => other.kind is :call_sign and other.start == detail.end - 1)
+      :number => false
+    }
+  )
+}
+
+// Where a short form is in the message, and where its full form is in the text that's read.
+pub data Swap { short: Extent, full: Extent }
+
+pub fn Expansion.swaps(self) -> List<Swap> {
+  var swaps = List<Swap>(), typed = 0, read = 0
+  for stretch in @stretches {
+    if stretch.read != stretch.typed {
+      swaps.push(Swap {
+        short: Extent { start: typed, end: typed + stretch.typed.size },
+        full: Extent { start: read, end: read + stretch.read.size },
+      })
+    }
+
+    typed += stretch.typed.size
+    read += stretch.read.size
+  }
+
+  swaps
+}
+
+// Returns where a token was typed. For a word of a full form, that's where its short form is.
+pub fn typed_extent(token: Token, swaps: [Swap]) -> Extent {
+  var start = token.offset
+  if swaps.last_where(swap => swap.full.start <= token.offset) is some(swap) {
+    if token.offset < swap.full.end { return swap.short }
+    start = swap.short.end + token.offset - swap.full.end
+  }
+
+  Extent { start, end: start + token.text.size }
+}

@@ -1,0 +1,71 @@
+import ./samples { repeated_for, said_for, vocabulary_of, with_short_forms }
+
+// `more` has more lines for the list, which ends under [short forms].
+fn expanded(message: Str, more: Str = "") -> Text {
+  expand(message, vocabulary_of(with_short_forms + more)).text
+}
+
+fn said(message: Str) -> Text { said_for(message, with_short_forms) }
+fn repeated(message: Str) -> List<Text> { repeated_for(message, with_short_forms) }
+
+expect said("Burnt 15ha") == "Burnt figures one five hectares"
+expect said("Bring 20L") == "Bring figures two zero litres"
+expect said("St Andrews Rd") == "St Andrews Road"
+expect said("Send the FCV") == "Send the forward command vehicle"
+expect repeated("rego 1AB-2SW") == ["figures one Alpha Bravo two Sierra Whiskey"]
+
+test "these are read as they would be with no short forms" {
+  message = each(
+    "Ask for Ha Nguyen",
+    "Kinglake FCV",
+    "[St Kilda]",
+    "Melway 45 L12",
+    "2PM",
+    "21ST",
+    "[COVID-19]",
+  )
+  plain = with_short_forms.cut_text("[short forms]").0
+  expect said(message) == said_for(message, plain)
+  expect repeated(message) == repeated_for(message, plain)
+}
+
+test "a short form is a whole word or straight after a number, in its own capitals" {
+  expect expanded("(ha) 2.5ha, 2SW 2-3SW SW-facing")
+    == "(hectares) 2.5 hectares, 2 south west 2-3 south west south west-facing"
+
+  message = each("Shane has HA", "Tkr1", "Main Rd's", "5 a.m.", "the 3rd")
+  expect expanded(message, "m = metres\nrd = road") == message
+}
+
+test "the longest short form wins" {
+  expect expanded("40km/h, km/hr, km / h")
+    == "40 kilometres per hour, kilometres/hr, kilometres / h"
+  expect expanded("40K/H", "K/H = kilometres per hour") == "40 kilometres per hour"
+}
+
+expect expanded("SW Rd", "south = down\nRoad = Rd") == "south west Road"
+
+test "a short form is left alone in a reference, a call sign, a code or square brackets" {
+  message = each(
+    "37.81 S, 144.96 E",
+    "55H SW 123 456",
+    "Kinglake FCV",
+    "send St Kilda Tanker 2",
+    "SW-2",
+    "2SW3",
+    "A-20L",
+    "[20L of ha]",
+  )
+  expect expanded(message, "S = south\nE = east") == message
+}
+
+test "in a listed road, only the last word is put in full" {
+  expect expanded("St Andrews Rd, St Kilda Rd") == "St Andrews Road, Street Kilda Road"
+  expect expanded("St Ives S/R", "S/R = Service Road\n[roads]\nSt Ives S/R")
+    == "St Ives Service Road"
+}
+
+test "a full stop goes with its short form inside a name, and stays anywhere else" {
+  expect expanded(each("to Mt. Dandenong", "to Mt.Dandenong"), "Mt = Mount") == "to Mount Dandenong"
+  expect expanded("to Main St. Over") == "to Main Street. Over"
+}
