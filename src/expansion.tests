@@ -1,4 +1,6 @@
+import ./reading { Reading }
 import ./samples { repeated_for, said_for, vocabulary_of, with_short_forms }
+import ./script { script_text }
 
 // `more` has more lines for the list, which ends under [short forms].
 fn expanded(message: Str, more: Str = "") -> Text {
@@ -68,4 +70,62 @@ test "in a listed road, only the last word is put in full" {
 test "a full stop goes with its short form inside a name, and stays anywhere else" {
   expect expanded(each("to Mt. Dandenong", "to Mt.Dandenong"), "Mt = Mount") == "to Mount Dandenong"
   expect expanded("to Main St. Over") == "to Main Street. Over"
+}
+
+test "a full form is never split by a pause or in the read-back" {
+  speed = "figures one two zero kilometres per hour"
+  expect said("Gusts of up to 120 km/h").ends_with(speed)
+  expect repeated("Gusts of up to 120 km/h") == [speed]
+  expect repeated("Send the FCV") == []
+  for count in 0..=6 {
+    expect said("{"see ".repeat(count)}FCV go on ahead").contains("forward command vehicle")
+  }
+}
+
+test "an offer for part of a full form is carried out straight after all of it" {
+  local = vocabulary_of("[standard words]\nAffirm\n[short forms]\nAC = afirm copy")
+  expect Reading.of("AC thanks", local, ["afirm"]).lines(local.brigade.alphabet)
+    == ["afirm copy", "I spell afirm: Alpha Foxtrot India Romeo Mike", "thanks"]
+}
+
+test "numbers don't run together, even in a full form" {
+  list = "[short forms]\ndoz = twelve\noto = one to one"
+  expect said_for("2doz", list) == "figures two | twelve"
+  expect said_for("oto", list) == "one | to | one"
+}
+
+// Each is typed with a short form and in full. None of these full forms has a place for a pause.
+const wordings = [
+  ("Bell Rd", "Bell Road"),
+  ("St Andrews Rd", "St Andrews Road"),
+  ("Main St", "Main Street"),
+  ("Kinglake Tkr 1", "Kinglake Tanker 1"),
+  ("Tkr", "Tanker"),
+  ("15ha", "15 hectares"),
+  ("400L", "400 litres"),
+  ("km", "kilometres"),
+  ("2", "2"),
+  ("to", "to"),
+  ("go", "go"),
+  (",", ","),
+  ("grid 123 456", "grid 123 456"),
+  ("1AB-2SW", "1AB-2SW"),
+  ("Kinglake FCV", "Kinglake FCV"),
+]
+
+type Picks = List<u8> where it.size <= 8
+
+test "a message is said, cut, warned about and repeated back as if it were typed in full" (
+  picks: Picks,
+) {
+  chosen = picks.map(pick => wordings[pick % wordings.size])
+  short = chosen.map(each => each.0).join(" and ")
+  full = chosen.map(each => each.1).join(" and ")
+  expect script_for(short, with_short_forms)
+    == script_for(full, with_short_forms.cut_text("[short forms]").0)
+}
+
+fn script_for(message: Str, list: Str) -> Text {
+  local = vocabulary_of(list)
+  script_text([Frozen.of(Reading.of(message, local, ["bell road"]))], local.brigade.alphabet)
 }

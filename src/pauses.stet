@@ -25,16 +25,30 @@ table Gap   | bonus: Int {
 pub fn can_pause_at(tokens: [Token], details: [Detail], at: Size) -> Bool {
   require 0 < at < tokens.size
 
-  claim result or is_glued(tokens, at) or any detail in details { detail.start < at < detail.end }
+  claim result
+    or is_glued(tokens, at)
+    or is_inside_full_form(tokens, at)
+    or any detail in details { detail.start < at < detail.end }
 
-  not is_glued(tokens, at) and not details.any(detail => detail.is_split_at(at))
+  not is_glued(tokens, at)
+    and not is_inside_full_form(tokens, at)
+    and not details.any(detail => detail.is_split_at(at))
+}
+
+// Whether a full form holds the token at `at` to the one before. It can't if they'd be copied as
+// one number, as "one to one" would.
+pub fn is_inside_full_form(tokens: [Token], at: Size) -> Bool {
+  0 < at < tokens.size
+    and tokens[at].continues_full_form
+    and not could_run_together(tokens[at - 1], tokens[at])
 }
 
 // Whether a pause is needed before the token at `at`, to keep two numbers apart.
 pub fn separates_numbers(tokens: [Token], details: [Detail], at: Size) -> Bool {
   require 0 < at < tokens.size
 
-  claim if can_pause_at(tokens, details, at)
+  claim if not is_glued(tokens, at)
+      and not details.any(detail => detail.is_split_at(at))
       and tokens[at - 1].is_number()
       and tokens[at].is_number() {
     result
@@ -92,9 +106,10 @@ fn shortest_end(tokens: [Token], details: [Detail], start: Size) -> Size {
 
 pub spec fn is_good_piece(tokens: [Token], details: [Detail], piece: Span) -> Bool {
   piece.start < piece.end <= tokens.size
-    // The pause after it isn't inside a detail.
+    // The pause after it isn't inside a detail or a full form.
     and (piece.end == tokens.size
       or every detail in details { not detail.start < piece.end < detail.end })
+    and not is_inside_full_form(tokens, piece.end)
     // It has no two numbers that could run together, unless they're parts of one thing.
     and (every at in piece.start + 1..piece.end { not separates_numbers(tokens, details, at) })
     // It's short, or else there was nowhere to pause.

@@ -2,19 +2,22 @@
 import ./details { Detail }
 import ./english
 import ./map_references { is_grid_letters }
-import ./pauses { Span }
+import ./pauses { Span, is_inside_full_form }
 import ./speech { Said, copied, say_alone, typed }
 import ./tokens { Token }
 
 pub data Repeat { span: Span, said: List<Said> }
 
-// Whether it says its own tokens, and isn't cut out of a detail or of a code such as ABC123.
+// Whether it says its own tokens, and isn't cut out of a detail, a full form or anything
+// that's written as one, such as abc123.
 pub spec fn is_whole(repeat: Repeat, tokens: [Token], details: [Detail]) -> Bool {
   (start, end) = (repeat.span.start, repeat.span.end)
   start < end <= tokens.size
     and copied(repeat.said) == typed(tokens[start..end])
     and (start == 0 or tokens[start].before != "")
     and (end == tokens.size or tokens[end].before != "")
+    and not is_inside_full_form(tokens, start)
+    and not is_inside_full_form(tokens, end)
     and every detail in details {
       (start == 0 or not detail.is_split_at(start))
         and (end == tokens.size or not detail.is_split_at(end))
@@ -64,6 +67,7 @@ fn goes_on(tokens: [Token], details: [Detail], at: Size) -> Bool {
 
   (previous, token) = (tokens[at - 1], tokens[at])
   if token.before.is_empty() or details.any(detail => detail.is_split_at(at)) { return true }
+  if is_inside_full_form(tokens, at) { return true }
 
   // A number plate may be typed as "ABC 123", which isn't a code.
   token.before == " "

@@ -8,7 +8,9 @@ import ./expansion { Expansion, expand }
 import ./map_references { is_decimal_position }
 import ./numbers { are_unbroken, are_unmatched, is_break }
 import ./offers { Risk, offer_for, phrase_key }
-import ./pauses { Span, can_pause_at, cut_into_pieces, is_good_piece, separates_numbers }
+import ./pauses {
+  Span, can_pause_at, cut_into_pieces, is_good_piece, is_inside_full_form, separates_numbers,
+}
 import ./positions { is_whole_then_decimal }
 import ./read_back { Repeat, are_in_order, find_repeats, is_repeated, is_whole }
 import ./speech {
@@ -40,7 +42,7 @@ pub fn Reading.of(message: Str, vocabulary: Vocabulary, accepted: [Text]) -> Rea
   claim result.pieces.flat_map(piece => copied(piece.said)) == typed(result.tokens)
 
   // Each piece says its own tokens. It's short, has no numbers that run together, and doesn't end
-  // inside a detail.
+  // inside a detail or a full form.
   claim every piece in result.pieces { is_sound(piece, result.tokens, result.details) }
 
   // No piece ends inside one of the brigade's call signs.
@@ -130,7 +132,8 @@ pub fn Reading.of(message: Str, vocabulary: Vocabulary, accepted: [Text]) -> Rea
   claim are_in_order(result.repeats)
 
   expansion = expand(message, vocabulary)
-  tokens = tokenize(expansion.text, vocabulary.brigade.alphabet, vocabulary.owners)
+  full_forms = expansion.swaps().map(swap => swap.full)
+  tokens = tokenize(expansion.text, vocabulary.brigade.alphabet, vocabulary.owners, full_forms)
   details = find_details(tokens, vocabulary.brigade.words)
   risks = find_warnings(tokens, details, vocabulary).map(warning => {
     (key, offer) = (phrase_key(warning, tokens), offer_for(warning, tokens, details))
@@ -236,7 +239,11 @@ fn lay_out(
     every each in piece.clarifications { is_faithful(each, tokens, alphabet) }
   }
 
-  spans = cut_into_pieces(tokens, details, accepted.map(risk => risk.warning.span.end))
+  spans = cut_into_pieces(
+    tokens,
+    details,
+    accepted.map(risk => after_full_form(tokens, risk.warning.span.end)),
+  )
   var pieces = List<Piece>()
   for index, span in spans {
     invariant pieces.flat_map(piece => copied(piece.said))
@@ -256,6 +263,12 @@ fn lay_out(
   }
 
   pieces
+}
+
+fn after_full_form(tokens: [Token], at: Size) -> Size {
+  var end = at
+  while is_inside_full_form(tokens, end) { end += 1 }
+  end
 }
 
 fn Piece.lines(self, alphabet: Alphabet) -> List<Text> {

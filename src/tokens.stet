@@ -12,6 +12,8 @@ pub data Token {
   digit: Digit?,
   // Whether it's the brigade's word for a letter, such as Kilo.
   names_letter: Bool,
+  // Whether it's part of the same full form as the token before it.
+  continues_full_form: Bool,
   // Its byte offset in the message.
   offset: Size,
   // The spaces and signs between it and its neighbours.
@@ -44,11 +46,13 @@ spec fn joined(tokens: [Token]) -> [u8] {
   tokens.flat_map(token => token.text.bytes + token.after.bytes)
 }
 
-// `owners` has the keys of the words that are the same word with 's after them.
+// `owners` has the keys of the words that are the same word with 's after them, and
+// `full_forms` says where the message had a short form.
 pub fn tokenize(
   message: Str,
   alphabet: Alphabet = Alphabet.standard(),
   owners: Set<Text> = Set(),
+  full_forms: [Extent] = [],
 ) -> List<Token> {
   claim make_up(result, message)
 
@@ -73,12 +77,16 @@ pub fn tokenize(
 
     text = rest[..token_size(rest)]
     after = leading_signs(rest[text.size..])
+    offset = message.size - rest.size
+    continues_full_form = tokens.last() is some(last)
+      and full_forms.any(form => form.start <= last.offset and offset < form.end)
     tokens.push(Token {
       text,
       key: key_of(text, owners),
       digit: alphabet.digit_for(text),
       names_letter: alphabet.has_letter_word(text),
-      offset: message.size - rest.size,
+      continues_full_form,
+      offset,
       before,
       after,
     })
