@@ -1,5 +1,6 @@
 // Puts a message's short forms in full. The rest of the editor then reads that, as if it were
 // typed.
+import ./brigade { LocalWord }
 import ./details { Detail, find_details }
 import ./short_forms { Mention, ShortForm, follows_number, mentions_at }
 import ./tokens { Extent, Token, tokenize }
@@ -37,16 +38,58 @@ pub fn expand(message: Str, vocabulary: Vocabulary) -> Expansion {
 
   forms = vocabulary.brigade.short_forms
   tokens = tokenize(message, vocabulary.brigade.alphabet, vocabulary.owners)
-  if every at in 0..tokens.size { mentions_at(tokens, at, forms).is_empty() } {
+  var starts = List<Size>()
+  for at in 0..tokens.size {
+    if not mentions_at(tokens, at, forms).is_empty() { starts.push(at) }
+  }
+
+  if starts.is_empty() {
     return Expansion { stretches: [unchanged(message)], text: message }
   }
 
-  replace_forms(tokens, find_details(tokens, vocabulary.brigade.words), forms)
+  details = find_details(tokens, vocabulary.brigade.words)
+  replace_forms(tokens, details, forms, kept_by_names(starts, tokens, details, vocabulary))
+}
+
+// "St Andrews Cl" is only seen to be St Andrews Close once its Cl is in full. So this tries the
+// message without replacing the short forms that could be a name's own, and returns those that are.
+fn kept_by_names(
+  starts: [Size],
+  tokens: [Token],
+  details: [Detail],
+  vocabulary: Vocabulary,
+) -> List<Size> {
+  brigade = vocabulary.brigade
+  doubtful = starts.filter(at => brigade.words.any(word => would_keep(word, tokens[at])))
+  if doubtful.is_empty() or doubtful.size == starts.size { return [] }
+
+  trial = replace_forms(tokens, details, brigade.short_forms, doubtful)
+  (tried, swaps) = (tokenize(trial.text, brigade.alphabet, vocabulary.owners), trial.swaps())
+  found = find_details(tried, brigade.words)
+  offsets = tried.map(token => typed_extent(token, swaps).start)
+  doubtful.filter(at => {
+    offsets.find(tokens[at].offset) is some(place) and is_left_alone(tried, found, place, place + 1)
+  })
+}
+
+// Whether it's a word of this call sign, or of this road but not its last.
+fn would_keep(word: LocalWord, typed: Token) -> Bool {
+  match word.kind {
+    :call_sign => word.tokens.any(listed => listed.key == typed.key)
+    :road => word.tokens[..word.tokens.size - 1].any(listed => listed.key == typed.key)
+    :standard_word => false
+  }
 }
 
 fn unchanged(text: Str) -> Stretch { Stretch { typed: text, read: text } }
 
-fn replace_forms(tokens: [Token], details: [Detail], forms: [ShortForm]) -> Expansion {
+// `kept` has more positions at which to leave a short form alone.
+fn replace_forms(
+  tokens: [Token],
+  details: [Detail],
+  forms: [ShortForm],
+  kept: [Size],
+) -> Expansion {
   require not tokens.is_empty()
 
   var stretches: List<Stretch> = [unchanged(tokens[0].before)], at = 0
@@ -54,7 +97,7 @@ fn replace_forms(tokens: [Token], details: [Detail], forms: [ShortForm]) -> Expa
     longest = mentions_at(tokens, at, forms)
       .filter(mention => not is_left_alone(tokens, details, at, mention.end))
       .max_by(mention => mention.end)
-    if longest is some(mention) {
+    if longest is some(mention) and not kept.has(at) {
       stretches += in_full(tokens, details, at, mention)
       at = mention.end
     } else {

@@ -67,6 +67,16 @@ test "in a listed road, only the last word is put in full" {
     == "St Ives Service Road"
 }
 
+test "a name keeps its own short forms, even if it takes another to make the name" {
+  more = "Cl = Close\nMt = Mount\nSES = State Emergency Service\n"
+    + "[roads]\nSt Ives Close\n[call signs]\nSES Tanker 1\nMount Taylor Tanker 3"
+  expect expanded("15ha at St Ives Cl and Main St", more)
+    == "15 hectares at St Ives Close and Main Street"
+  expect expanded("SES Tkr 1, SES Tkr 7, call the SES", more)
+    == "SES Tanker 1, SES Tanker 7, call the State Emergency Service"
+  expect expanded("Mt. Taylor Tkr 3", more) == "Mt. Taylor Tanker 3"
+}
+
 test "a full stop goes with its short form inside a name, and stays anywhere else" {
   expect expanded(each("to Mt. Dandenong", "to Mt.Dandenong"), "Mt = Mount") == "to Mount Dandenong"
   expect expanded("to Main St. Over") == "to Main Street. Over"
