@@ -1,8 +1,9 @@
 // The brigade's own words, read from a list that people write by hand.
 import unicode
 import ./alphabet { Alphabet }
-import ./short_forms { ShortForm }
+import ./short_forms { ShortForm, ending_in_full }
 import ./tokens { Token, plain_form, tokenize }
+import ./vocabulary { keys_of }
 
 // The list that a new brigade starts from.
 pub const template: Str = embed "new_brigade.txt"
@@ -13,7 +14,10 @@ pub table Kind  | label: Str {
   standard_word | "standard word"
 }
 
-pub data LocalWord { kind: Kind, name: Text, tokens: List<Token> } where tokens.size > 0
+// A name that ends in a short form is two of these, as "Bell Cl" and as "Bell Close". Each has the
+// other's keys in `twin`.
+pub data LocalWord { kind: Kind, name: Text, tokens: List<Token>, twin: List<Text>? = none }
+  where tokens.size > 0
 
 pub data Brigade {
   words: List<LocalWord> = [],
@@ -81,7 +85,22 @@ pub fn parse(text: Str) -> Brigade fails Mistake {
     fail Mistake { line_number: found.0, problem: :ambiguous_word }
   }
 
+  brigade.add_twins()
   brigade
+}
+
+// A message's Bell Cl is read as Bell Close, which still has to be the road that's listed.
+fn Brigade.add_twins(edit self) {
+  var twins = List<LocalWord>()
+  for edit word in @words {
+    if word.kind is :call_sign { continue }
+    tokens = tokenize(ending_in_full(word.tokens, @short_forms) else continue)
+    if keys_of(tokens) == keys_of(word.tokens) { continue }
+    twins.push(LocalWord { ..word, tokens, twin: keys_of(word.tokens) })
+    word.twin = keys_of(tokens)
+  }
+
+  @words += twins
 }
 
 fn Brigade.add_name(edit self, kind: Kind, name: Str) {

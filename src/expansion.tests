@@ -77,6 +77,28 @@ test "a name keeps its own short forms, even if it takes another to make the nam
   expect expanded("Mt. Taylor Tkr 3", more) == "Mt. Taylor Tanker 3"
 }
 
+fn warnings_of(message: Str, list: Str) -> List<Text> {
+  reading = Reading.of(message, vocabulary_of(list), [])
+  reading.risks.map(risk => risk.warning.describe(reading.tokens))
+}
+
+test "a road that's listed with a short form is still that road when it's in full" {
+  (short, full) = each(("Cl", "Close"), ("Cres", "Crest"), ("SW", "south west"), ("Wy", "Way"))
+  list = "[roads]\nRidge {short}\nBridge {short}\n[short forms]\n{short} = {full}"
+  for (typed, read) in [(short, full), (full, full), (short.lower_ascii(), short.lower_ascii())] {
+    expect repeated_for("ridge {typed}", list) == ["ridge {read}"]
+    expect warnings_of("ridge {typed}", list)
+      == ["ridge {read} could be heard as Bridge {short} (road)"]
+  }
+}
+
+test "a standard word in full doesn't warn of its own short form" {
+  expect warnings_of(
+    "Rgr",
+    "[standard words]\nRgr\n[short forms]\nRgr = Roger\n[said as]\nRgr = roger",
+  ) == []
+}
+
 test "a full stop goes with its short form inside a name, and stays anywhere else" {
   expect expanded(each("to Mt. Dandenong", "to Mt.Dandenong"), "Mt = Mount") == "to Mount Dandenong"
   expect expanded("to Main St. Over") == "to Main Street. Over"

@@ -1,6 +1,6 @@
 // The brigade's short forms, such as "ha = hectares", and where a message has one.
 import unicode
-import ./tokens { Token, is_initial }
+import ./tokens { Token, as_typed, is_initial }
 
 pub data ShortForm { short: Text, full: Text } where has_no_digits(short) and has_no_digits(full)
 
@@ -59,6 +59,18 @@ pub fn mentions_at(tokens: [Token], start: Size, forms: [ShortForm]) -> List<Men
   }
 
   found
+}
+
+// Returns a name with its last word in full, if that's a short form.
+pub fn ending_in_full(name: [Token], forms: [ShortForm]) -> Text? {
+  for start in max(name.size - 2, 0)..name.size {
+    if mentions_at(name, start, forms).first_where(each => each.end == name.size) is some(mention) {
+      gap = if follows_number(name, start) { " " } else { name[start].before[..] }
+      return "{as_typed(name[..start])}{gap}{mention.form.full}"
+    }
+  }
+
+  none
 }
 
 // As "ha" does in "15ha".

@@ -76,7 +76,13 @@ fn with_numbers_in_words(tokens: [Token]) -> List<Token> {
 }
 
 // `in_words` has the other two again, for a name with a number that can be said as "fifty" is.
-data Forms { full: Phrase, short: Phrase?, in_words: List<Phrase>, outlines: List<List<Sound>> }
+data Forms {
+  full: Phrase,
+  twin: List<Text>?,
+  short: Phrase?,
+  in_words: List<Phrase>,
+  outlines: List<List<Sound>>,
+}
 
 // `forms` has an item for each of the brigade's words.
 pub type Vocabulary {
@@ -97,6 +103,7 @@ fn forms_of(word: LocalWord, brigade: Brigade) -> Forms {
 
   Forms {
     full: phrase_of(word.tokens, brigade),
+    twin: word.twin,
     short: shortened(word).map(short => phrase_of(short, brigade)),
     in_words,
     outlines: outlines_of(word, brigade),
@@ -140,6 +147,7 @@ pub fn confusion_with(phrase: Phrase, word: LocalWord, brigade: Brigade) -> Size
   claim if word.kind is :road | :call_sign
       and phrase.keys.size == word.tokens.size
       and phrase.keys != keys_of(word.tokens)
+      and word.twin != phrase.keys
       and are_said_alike(phrase.voice, phrase_of(word.tokens, brigade).voice) {
     result == 0
   }
@@ -151,6 +159,7 @@ pub fn confusion_with(phrase: Phrase, word: LocalWord, brigade: Brigade) -> Size
 
 fn is_way_to_type(keys: [Text], word: LocalWord, forms: Forms) -> Bool {
   is_same_word(keys, word)
+    or word.twin is some(twin) and twin == keys
     or forms.short is some(short) and short.keys == keys
     or word.kind is :standard_word and is_form_of(keys, forms.full.keys)
 }
@@ -173,7 +182,7 @@ fn outlines_of(word: LocalWord, brigade: Brigade) -> List<List<Sound>> {
 // Returns how different the names sound, if that's by one consonant.
 fn Forms.slip_to(self, other: Forms) -> Size? {
   is_near = @outlines.any(first => other.outlines.any(second => differ_by_consonant(first, second)))
-  if is_near and @full.keys != other.full.keys { clear } else { none }
+  if is_near and @full.keys != other.full.keys and @twin != other.full.keys { clear } else { none }
 }
 
 // Whether they're two roads or call signs whose sounds differ by one consonant.

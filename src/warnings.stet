@@ -19,7 +19,7 @@ pub fn Warning.describe(self, tokens: [Token]) -> Text {
   var named = Set<(Text, List<Text>)>(), rivals = List<Text>()
   for word in @heard_as {
     if named.add((word.kind.label, keys_of(word.tokens))) {
-      rivals.push("{word.name} ({word.kind.label})")
+      rivals.push_unique("{word.name} ({word.kind.label})")
     }
   }
 
