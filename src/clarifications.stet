@@ -1,4 +1,4 @@
-// Carries out the offers that were accepted.
+// Carries out the offers that were accepted, and spells the words that are marked.
 import ./alphabet { Alphabet }
 import ./details { Detail }
 import ./offers { Risk, spelling, spells }
@@ -6,7 +6,7 @@ import ./pauses { Span }
 import ./speech { Said, copied, printed, say_alone, to_text, typed }
 import ./tokens { Token }
 
-// What's said after a piece, to make a risky part of it clear.
+// What's said after a piece, to make a risky or a marked part of it clear.
 pub type Clarification = spelling(at: Size, lines: List<Text>) | repetition(Span, List<Said>)
 
 // Whether it gives the very letters and digits that it's about.
@@ -18,12 +18,14 @@ pub spec fn is_faithful(clarification: Clarification, tokens: [Token], alphabet:
   }
 }
 
-// Whether they do all that was offered.
-pub spec fn take_up(clarifications: [Clarification], risk: Risk) -> Bool {
+pub spec fn spell(clarifications: [Clarification], at: Int) -> Bool {
+  any each in clarifications { each is :spelling(spelled, _) and spelled == at }
+}
+
+// Whether they do all that was offered. A word that's marked is spelled for that reason instead.
+pub spec fn take_up(clarifications: [Clarification], risk: Risk, marked: [Size]) -> Bool {
   match risk.offer {
-    :spell(positions) => every at in positions {
-      any each in clarifications { each is :spelling(spelled, _) and spelled == at }
-    }
+    :spell(positions) => every at in positions { marked.has(at) or spell(clarifications, at) }
     :say_again => any each in clarifications {
       each is :repetition(span, _) and span == risk.warning.span
     }
@@ -31,22 +33,28 @@ pub spec fn take_up(clarifications: [Clarification], risk: Risk) -> Bool {
   }
 }
 
+// Returns what's said after the piece. `risks` are those that end in it, and `marked` has the
+// position of each marked word in the message.
 pub fn clarify(
   tokens: [Token],
   details: [Detail],
+  piece: Span,
   risks: [Risk],
+  marked: [Size],
   alphabet: Alphabet,
 ) -> List<Clarification> {
   claim every each in result { is_faithful(each, tokens, alphabet) }
-  claim every risk in risks { take_up(result, risk) }
+  claim every risk in risks { take_up(result, risk, marked) }
+  claim every at in marked { spell(result, at) == (piece.start <= at < piece.end) }
 
   var clarifications = List<Clarification>()
   for risk in risks {
     span = risk.warning.span
     match risk.offer {
       :spell(positions) => for at in positions {
-        is_call_sign = details.any(detail => detail.kind is :call_sign and detail.has(at))
-        clarifications.push_unique(:spelling(at, spelling(tokens[at].text, alphabet, is_call_sign)))
+        if not marked.has(at) {
+          clarifications.push_unique(spelling_at(tokens, details, at, alphabet))
+        }
       }
       :say_again =>
         clarifications.push(:repetition(span, say_alone(tokens, details, span.start, span.end)))
@@ -54,7 +62,25 @@ pub fn clarify(
     }
   }
 
+  for at in piece.start..piece.end {
+    if not marked.has(at) { continue }
+
+    // The words are spelled in the order that they're said, before anything is said again.
+    place = clarifications.find_where(each => not (each is :spelling(other, _) and other < at))
+    clarifications.insert(
+      place else clarifications.size,
+      spelling_at(tokens, details, at, alphabet),
+    )
+  }
+
   clarifications
+}
+
+fn spelling_at(tokens: [Token], details: [Detail], at: Size, alphabet: Alphabet) -> Clarification {
+  claim result is :spelling(spelled, _) and spelled == at and is_faithful(result, tokens, alphabet)
+
+  is_call_sign = details.any(detail => detail.kind is :call_sign and detail.has(at))
+  :spelling(at, spelling(tokens[at].text, alphabet, is_call_sign))
 }
 
 pub spec fn printed_clarification(clarification: Clarification, alphabet: Alphabet) -> [[u8]] {

@@ -61,6 +61,7 @@ fn gap_at(tokens: [Token], details: [Detail], wanted: [Size], at: Size) -> Gap {
   require 0 < at <= tokens.size
   claim (result is :forbidden) == (at < tokens.size and not can_pause_at(tokens, details, at))
   claim if at == tokens.size or separates_numbers(tokens, details, at) { result is :required }
+  claim if wanted.has(at) { result is :required | :forbidden }
 
   if at == tokens.size { return :required }
   if not can_pause_at(tokens, details, at) { return :forbidden }
@@ -92,7 +93,7 @@ fn would_be_alone(tokens: [Token], details: [Detail], start: Size) -> Bool {
 }
 
 // Returns the first place after `start` where a piece may end.
-fn shortest_end(tokens: [Token], details: [Detail], start: Size) -> Size {
+pub fn shortest_end(tokens: [Token], details: [Detail], start: Size) -> Size {
   require start < tokens.size
   claim start < result <= tokens.size
   claim result == tokens.size or can_pause_at(tokens, details, result)
@@ -124,10 +125,18 @@ pub spec fn run_up_to(pieces: [Span], end: Int) -> Bool {
   }) and end == if pieces.is_empty() { 0 } else { pieces[pieces.size - 1].end }
 }
 
+// Whether it runs past none of these places, unless a pause isn't allowed there.
+pub spec fn heeds(piece: Span, tokens: [Token], details: [Detail], wanted: [Size]) -> Bool {
+  every at in 1..tokens.size {
+    if piece.start < at < piece.end and wanted.has(at) { not can_pause_at(tokens, details, at) }
+  }
+}
+
 // `wanted` has more places to pause at, where that's allowed.
 pub fn cut_into_pieces(tokens: [Token], details: [Detail], wanted: [Size]) -> List<Span> {
   claim run_up_to(result, tokens.size)
   claim every piece in result { is_good_piece(tokens, details, piece) }
+  claim every piece in result { heeds(piece, tokens, details, wanted) }
 
   var pieces = List<Span>(), start = 0
   while start < tokens.size {
@@ -143,6 +152,7 @@ pub fn cut_into_pieces(tokens: [Token], details: [Detail], wanted: [Size]) -> Li
 fn piece_end(tokens: [Token], details: [Detail], wanted: [Size], start: Size) -> Size {
   require start < tokens.size
   claim is_good_piece(tokens, details, Span { start, end: result })
+  claim heeds(Span { start, end: result }, tokens, details, wanted)
 
   var best = shortest_end(tokens, details, start)
   var end = best, best_score = Int.min_value()

@@ -32,21 +32,21 @@ pub spec fn are_in_order(repeats: [Repeat]) -> Bool {
   every at in 1..repeats.size { repeats[at - 1].span.end <= repeats[at].span.start }
 }
 
-// Details that overlap are repeated as one.
-pub fn find_repeats(tokens: [Token], details: [Detail]) -> List<Repeat> {
+// Details that overlap are repeated as one. `marked` has the positions of more words to repeat.
+pub fn find_repeats(tokens: [Token], details: [Detail], marked: [Size]) -> List<Repeat> {
   claim every repeat in result { is_whole(repeat, tokens, details) }
   claim are_in_order(result)
   claim every at in 0..tokens.size {
-    if is_in_detail(details, at) { is_repeated(at, result) }
+    if is_in_detail(details, at) or marked.has(at) { is_repeated(at, result) }
   }
 
   var repeats = List<Repeat>(), start = 0
   while start < tokens.size {
-    invariant start == 0 or start == tokens.size or not goes_on(tokens, details, start)
+    invariant start == 0 or start == tokens.size or not goes_on(tokens, details, marked, start)
 
     var end = start + 1
-    while end < tokens.size and goes_on(tokens, details, end) { end += 1 }
-    if any at in start..end { is_in_detail(details, at) } {
+    while end < tokens.size and goes_on(tokens, details, marked, end) { end += 1 }
+    if any at in start..end { is_in_detail(details, at) or marked.has(at) } {
       repeats.push(Repeat {
         span: Span { start, end },
         said: say_alone(tokens, details, start, end),
@@ -62,12 +62,16 @@ pub fn find_repeats(tokens: [Token], details: [Detail]) -> List<Repeat> {
 fn is_in_detail(details: [Detail], at: Size) -> Bool { details.any(detail => detail.has(at)) }
 
 // Whether the token at `at` can't be repeated without the one before it.
-fn goes_on(tokens: [Token], details: [Detail], at: Size) -> Bool {
+fn goes_on(tokens: [Token], details: [Detail], marked: [Size], at: Size) -> Bool {
   require 0 < at < tokens.size
 
   (previous, token) = (tokens[at - 1], tokens[at])
   if token.before.is_empty() or details.any(detail => detail.is_split_at(at)) { return true }
   if is_inside_full_form(tokens, at) { return true }
+
+  // SMITH-JONES is one name, though it isn't recognized in capitals.
+  is_hyphenated = token.before == "-" and not previous.is_numeric() and not token.is_numeric()
+  if is_hyphenated and (marked.has(at - 1) or marked.has(at)) { return true }
 
   // A number plate may be typed as "ABC 123", which isn't a code.
   token.before == " "

@@ -1,15 +1,19 @@
 // The spoken version of one message.
 import ./alphabet { Alphabet }
 import ./brigade { LocalWord }
-import ./clarifications { Clarification, clarify, is_faithful, printed_clarification, take_up }
+import ./clarifications {
+  Clarification, clarify, is_faithful, printed_clarification, spell, take_up,
+}
 import ./details { Detail, find_details, has_mentions, is_certain, is_typed_at }
 import ./english
 import ./expansion { Expansion, expand }
 import ./map_references { is_decimal_position }
+import ./marks { find_marked, is_word, mark_for }
 import ./numbers { are_unbroken, are_unmatched, is_break }
 import ./offers { Risk, offer_for, phrase_key }
 import ./pauses {
   Span, can_pause_at, cut_into_pieces, is_good_piece, is_inside_full_form, separates_numbers,
+  shortest_end,
 }
 import ./positions { is_whole_then_decimal }
 import ./read_back { Repeat, are_in_order, find_repeats, is_repeated, is_whole }
@@ -29,12 +33,20 @@ pub data Reading {
   tokens: List<Token>,
   details: List<Detail>,
   risks: List<Risk>,
+  // The positions of the words that are marked.
+  marked: List<Size>,
   pieces: List<Piece>,
   repeats: List<Repeat>,
 }
 
-// `accepted` has the keys of the risks whose offers have been taken up.
-pub fn Reading.of(message: Str, vocabulary: Vocabulary, accepted: [Text]) -> Reading {
+// `accepted` has the keys of the risks whose offers have been taken up, and `marks` has the words
+// that are to be spelled anyway.
+pub fn Reading.of(
+  message: Str,
+  vocabulary: Vocabulary,
+  accepted: [Text],
+  marks: [Text] = [],
+) -> Reading {
   // Only a listed short form is replaced, and only by its own full form. Every letter and digit is
   // then said once, in order. Clarifications come on top of that.
   claim result.expansion.is_of(message, vocabulary.brigade.short_forms)
@@ -112,7 +124,18 @@ pub fn Reading.of(message: Str, vocabulary: Vocabulary, accepted: [Text]) -> Rea
 
   // An offer that's accepted is carried out, with the letters and digits that were typed.
   claim every risk in result.risks {
-    if risk.is_accepted { is_clarified(risk, result.pieces) }
+    if risk.is_accepted { is_clarified(risk, result.pieces, result.marked) }
+  }
+
+  // A word that's marked is spelled at the first chance and after no other piece, and is repeated
+  // back.
+  claim every at, token in result.tokens {
+    result.marked.has(at)
+      == (marks.has(mark_for(token)) and is_word(result.tokens, result.details, at))
+  }
+
+  claim every at in result.marked {
+    is_spelled(at, result.tokens, result.details, result.pieces) and is_repeated(at, result.repeats)
   }
 
   claim every piece in result.pieces {
@@ -140,8 +163,14 @@ pub fn Reading.of(message: Str, vocabulary: Vocabulary, accepted: [Text]) -> Rea
     Risk { warning, key, offer, is_accepted: accepted.has(key) and offer is not :already_paused }
   })
 
-  pieces =
-    lay_out(tokens, details, risks.filter(risk => risk.is_accepted), vocabulary.brigade.alphabet)
+  marked = find_marked(tokens, details, marks)
+  pieces = lay_out(
+    tokens,
+    details,
+    risks.filter(risk => risk.is_accepted),
+    marked,
+    vocabulary.brigade.alphabet,
+  )
 
   // Each mention is a detail, and no piece ends inside one. Saying so keeps the proof quick.
   prove every word in vocabulary.brigade.words {
@@ -156,8 +185,8 @@ pub fn Reading.of(message: Str, vocabulary: Vocabulary, accepted: [Text]) -> Rea
     breaks_get_pauses(piece.span, tokens, details, vocabulary.brigade.words)
   }
 
-  repeats = find_repeats(tokens, details)
-  Reading { expansion, tokens, details, risks, pieces, repeats }
+  repeats = find_repeats(tokens, details, marked)
+  Reading { expansion, tokens, details, risks, marked, pieces, repeats }
 }
 
 spec fn has_no_break(span: Span, tokens: [Token], details: [Detail], words: [LocalWord]) -> Bool {
@@ -216,10 +245,23 @@ spec fn is_sound(piece: Piece, tokens: [Token], details: [Detail]) -> Bool {
 }
 
 // Whether it's done straight after the piece in which the risky phrase ends.
-spec fn is_clarified(risk: Risk, pieces: [Piece]) -> Bool {
+spec fn is_clarified(risk: Risk, pieces: [Piece], marked: [Size]) -> Bool {
   any piece in pieces {
     piece.span.start < risk.warning.span.end <= piece.span.end
-      and take_up(piece.clarifications, risk)
+      and take_up(piece.clarifications, risk, marked)
+  }
+}
+
+// Whether the word is spelled after its own piece alone, which ends as soon after it as it may.
+spec fn is_spelled(at: Int, tokens: [Token], details: [Detail], pieces: [Piece]) -> Bool {
+  (any piece in pieces { piece.span.start <= at < piece.span.end })
+    and every piece in pieces { spells_own(piece, at, tokens, details) }
+}
+
+spec fn spells_own(piece: Piece, at: Int, tokens: [Token], details: [Detail]) -> Bool {
+  if not piece.span.start <= at < piece.span.end { return not spell(piece.clarifications, at) }
+  spell(piece.clarifications, at) and every later in 1..tokens.size {
+    if at < later < piece.span.end { not can_pause_at(tokens, details, later) }
   }
 }
 
@@ -227,30 +269,31 @@ fn lay_out(
   tokens: [Token],
   details: [Detail],
   accepted: [Risk],
+  marked: [Size],
   alphabet: Alphabet,
 ) -> List<Piece> {
   claim result.flat_map(piece => copied(piece.said)) == typed(tokens)
   claim every piece in result { is_sound(piece, tokens, details) }
   claim every risk in accepted {
-    if 0 < risk.warning.span.end <= tokens.size { is_clarified(risk, result) }
+    if 0 < risk.warning.span.end <= tokens.size { is_clarified(risk, result, marked) }
   }
+
+  claim every at in marked { is_spelled(at, tokens, details, result) }
 
   claim every piece in result {
     every each in piece.clarifications { is_faithful(each, tokens, alphabet) }
   }
 
-  spans = cut_into_pieces(
-    tokens,
-    details,
-    accepted.map(risk => after_full_form(tokens, risk.warning.span.end)),
-  )
+  wanted = accepted.map(risk => after_full_form(tokens, risk.warning.span.end))
+    + marked.map(at => shortest_end(tokens, details, at))
+  spans = cut_into_pieces(tokens, details, wanted)
   var pieces = List<Piece>()
   for index, span in spans {
     invariant pieces.flat_map(piece => copied(piece.said))
       == typed(tokens[..if index == 0 { 0 } else { spans[index - 1].end }])
     invariant every risk in accepted {
       if index > 0 and 0 < risk.warning.span.end <= spans[index - 1].end {
-        is_clarified(risk, pieces)
+        is_clarified(risk, pieces, marked)
       }
     }
 
@@ -258,7 +301,7 @@ fn lay_out(
     pieces.push(Piece {
       span,
       said: say(tokens, details, span.start, span.end),
-      clarifications: clarify(tokens, details, ending_here, alphabet),
+      clarifications: clarify(tokens, details, span, ending_here, marked, alphabet),
     })
   }
 
