@@ -1,5 +1,6 @@
 // What the volunteer is working on. This module knows nothing about the screen.
 import ./brigade { Brigade, Mistake }
+import ./marks { mark_for }
 import ./reading { Reading }
 import ./script { script_text }
 import ./speech { copied, typed }
@@ -12,8 +13,8 @@ pub type Message { pub readonly text: Text, pub readonly reading: Frozen<Reading
   claim @reading.expansion.is_from(@text) and make_up(@reading.tokens, @reading.expansion.text)
   claim @reading.pieces.flat_map(piece => copied(piece.said)) == typed(@reading.tokens)
 
-fn Message.new(text: Str, vocabulary: Vocabulary, accepted: [Text]) -> Message {
-  Message { text, reading: Frozen.of(Reading.of(text, vocabulary, accepted)) }
+fn Message.new(text: Str, vocabulary: Vocabulary, accepted: [Text], marks: [Text]) -> Message {
+  Message { text, reading: Frozen.of(Reading.of(text, vocabulary, accepted, marks)) }
 }
 
 // A deleted message, and the place to put it back.
@@ -30,16 +31,23 @@ pub type App {
   pub readonly selected: Size = 0,
   // The keys of the risks whose offers have been taken up.
   pub readonly accepted: List<Text> = [],
+  // The words that are spelled wherever they're typed.
+  pub readonly marks: List<Text> = [],
   deleted: List<Deleted> = [],
 }
   // There's always a message to type into.
   claim @selected < @messages.size
 
-pub fn App.new(brigade_text: Str, texts: [Text], take accepted: List<Text>) -> App {
+pub fn App.new(
+  brigade_text: Str,
+  texts: [Text],
+  take accepted: List<Text>,
+  take marks: List<Text> = [],
+) -> App {
   vocabulary = Frozen.of(Vocabulary.of(Brigade {}))
-  var messages = texts.map(text => Message.new(text, vocabulary, accepted))
-  if messages.is_empty() { messages.push(Message.new("", vocabulary, accepted)) }
-  var app = App { brigade_text, vocabulary, messages, accepted }
+  var messages = texts.map(text => Message.new(text, vocabulary, accepted, marks))
+  if messages.is_empty() { messages.push(Message.new("", vocabulary, accepted, marks)) }
+  var app = App { brigade_text, vocabulary, messages, accepted, marks }
   app.use_brigade_list()
   app
 }
@@ -61,7 +69,9 @@ pub fn App.use_brigade_list(edit self) {
 
   @list_state = :in_use
   @vocabulary = Frozen.of(Vocabulary.of(parsed))
-  for edit message in @messages { message = Message.new(message.text, @vocabulary, @accepted) }
+  for edit message in @messages {
+    message = Message.new(message.text, @vocabulary, @accepted, @marks)
+  }
 }
 
 pub fn App.is_untouched(self) -> Bool {
@@ -73,7 +83,7 @@ pub fn App.text(self) -> Str { @messages[@selected].text }
 pub fn App.reading(self) -> Frozen<Reading> { @messages[@selected].reading }
 
 pub fn App.set_text(edit self, text: Str) {
-  @messages[@selected] = Message.new(text, @vocabulary, @accepted)
+  @messages[@selected] = Message.new(text, @vocabulary, @accepted, @marks)
 }
 
 pub fn App.select(edit self, position: Size) {
@@ -85,14 +95,17 @@ pub fn App.select(edit self, position: Size) {
 // Starts a message after the selected one, unless that's still blank.
 pub fn App.add_message(edit self) {
   if @text().is_blank() { return }
-  @messages.insert(@selected + 1, Message.new("", @vocabulary, @accepted))
+  @messages.insert(@selected + 1, Message.new("", @vocabulary, @accepted, @marks))
   @selected += 1
 }
 
 pub fn App.delete_message(edit self) {
   text = @messages.remove(@selected).text
   if not text.is_blank() { @deleted.push(Deleted { position: @selected, text }) }
-  if @messages.is_empty() { @messages.push(Message.new("", @vocabulary, @accepted)) }
+  if @messages.is_empty() {
+    @messages.push(Message.new("", @vocabulary, @accepted, @marks))
+  }
+
   @selected = min(@selected, @messages.size - 1)
 }
 
@@ -102,7 +115,7 @@ pub fn App.undelete(edit self) {
   last = @deleted.pop() else return
   if @messages.size == 1 and @messages[0].text.is_blank() { @messages.clear() }
   @selected = min(last.position, @messages.size)
-  @messages.insert(@selected, Message.new(last.text, @vocabulary, @accepted))
+  @messages.insert(@selected, Message.new(last.text, @vocabulary, @accepted, @marks))
 }
 
 pub fn App.move_up(edit self) {
@@ -123,7 +136,18 @@ pub fn App.set_accepted(edit self, key: Str, is_accepted: Bool) {
   if is_accepted { @accepted.push(key) }
   for edit message in @messages {
     if message.reading.risks.any(risk => risk.key == key) {
-      message = Message.new(message.text, @vocabulary, @accepted)
+      message = Message.new(message.text, @vocabulary, @accepted, @marks)
+    }
+  }
+}
+
+// Has a word spelled, or no longer spelled, in every message.
+pub fn App.set_marked(edit self, mark: Str, is_marked: Bool) {
+  @marks.retain(other => other != mark)
+  if is_marked { @marks.push(mark) }
+  for edit message in @messages {
+    if message.reading.tokens.any(token => mark_for(token) == mark) {
+      message = Message.new(message.text, @vocabulary, @accepted, @marks)
     }
   }
 }

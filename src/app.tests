@@ -10,8 +10,11 @@ table Wording | text: Str {
 table LocalList  | text: Str {
   rivals         | "[roads]\nBell Road\nDell Road\n[call signs]\nPumper 5\nPumper 9"
   other_alphabet | "[roads]\nBell Road\nBill Road\n[alphabet]\nB = Baker"
+  short_forms    | "[roads]\nBell Road\nDell Road\n[short forms]\nRd = Road"
   empty          | ""
 }
+
+type Word = bell | road | rd
 
 type Step =
   | write(Wording)
@@ -23,6 +26,7 @@ type Step =
   | move_down
   | accept_all
   | turn_down_bell
+  | mark(Word, Bool)
   | use_list(LocalList)
 
 fn App.take_step(edit self, step: Step) {
@@ -36,6 +40,7 @@ fn App.take_step(edit self, step: Step) {
     :move_down => @move_down()
     :accept_all => @accept_all()
     :turn_down_bell => @set_accepted("bell road", false)
+    :mark(word, is_marked) => @set_marked(word.name, is_marked)
     :use_list(list) => {
       @set_brigade_text(list.text)
       @use_brigade_list()
@@ -58,7 +63,7 @@ test "the script is always the one that reopening the exercise would give" (step
   var app = sample_app()
   for step in steps {
     app.take_step(step)
-    expect app.script() == App.new(app.brigade_text, app.texts(), app.accepted).script()
+    expect app.script() == App.new(app.brigade_text, app.texts(), app.accepted, app.marks).script()
   }
 }
 

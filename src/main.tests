@@ -56,6 +56,21 @@ test "the exercise keeps short forms as they were typed, and the script has them
   })
 }
 
+test "an exercise from before there were marks still opens" with scenarios {
+  with_brigade(() => {
+    write_file("b/exercise.json", `{"messages": ["Bell Road"], "accepted": ["bell road"]}`)
+    expect shows(open(), "[x] Spell Bell")
+  })
+}
+
+test "an exercise's marks are loaded, and kept when it's saved" with scenarios {
+  with_brigade(() => {
+    write_file("b/exercise.json", `{"messages": ["Ask for Jo"], "marks": ["jo"]}`)
+    expect exit_code_after(open(), "nJO is safe\rq") == 0
+    expect holds("b/exercise-script.txt", "I spell JO") and holds("b/exercise.json", `"jo"`)
+  })
+}
+
 test "a new folder gets a list, and each exercise has its own files" with scenarios {
   with_brigade(() => {
     expect exit_code_after(open("new spring"), "First\rq") == 0

@@ -14,11 +14,15 @@ pub fn Files.inside(folder: Path, exercise: Str) -> Files {
   }
 }
 
-data Exercise { messages: List<Text>, accepted: List<Text> = [] }
+data Exercise { messages: List<Text>, accepted: List<Text> = [], marks: List<Text> = [] }
 Exercise is Json { is_saved = true }
 
 fn exercise_of(app: App) -> Exercise {
-  Exercise { messages: app.messages.map(message => message.text), accepted: app.accepted }
+  Exercise {
+    messages: app.messages.map(message => message.text),
+    accepted: app.accepted,
+    marks: app.marks,
+  }
 }
 
 // `value` is what the file is sure to hold, and `known` is each of the contents that this editor
@@ -50,7 +54,7 @@ pub fn load(files: Files) -> (App, Saved) fails Unreadable {
   }
 
   start = exercise else Exercise { messages: [] }
-  app = App.new(list else brigade.template, start.messages, start.accepted)
+  app = App.new(list else brigade.template, start.messages, start.accepted, start.marks)
   (app, Saved { brigade: stored(list, brigade_text), exercise: stored(exercise, exercise_text) })
 }
 
