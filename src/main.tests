@@ -56,6 +56,19 @@ test "the exercise keeps short forms as they were typed, and the script has them
   })
 }
 
+test "a word is still marked next time, and unmarking it restores the script" with scenarios {
+  with_brigade(() => {
+    expect exit_code_after(open(), "Kowalczyk called\rnKOWALCZYK is safe\rq") == 0
+    before = read_file("b/exercise-script.txt")
+    expect exit_code_after(open(), "p q") == 0
+    expect holds("b/exercise-script.txt", "I spell KOWALCZYK:")
+    editor = open()
+    editor.type_text("p")
+    expect shows(editor, "[x] Kowalczyk")
+    expect exit_code_after(editor, " q") == 0 and read_file("b/exercise-script.txt") == before
+  })
+}
+
 test "an exercise from before there were marks still opens" with scenarios {
   with_brigade(() => {
     write_file("b/exercise.json", `{"messages": ["Bell Road"], "accepted": ["bell road"]}`)

@@ -34,3 +34,19 @@ pub fn find_marked(tokens: [Token], details: [Detail], marks: [Text]) -> List<Si
 
   found
 }
+
+// A word that can be marked, as it's first typed.
+pub data Choice { text: Text, mark: Text }
+
+// Returns a message's words, once each and in order.
+pub fn choices_in(tokens: [Token], details: [Detail]) -> List<Choice> {
+  var choices = List<Choice>(), seen = Set<Text>()
+  for at, token in tokens {
+    mark = mark_for(token)
+    if is_word(tokens, details, at) and seen.add(mark) {
+      choices.push(Choice { text: token.text, mark })
+    }
+  }
+
+  choices
+}

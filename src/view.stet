@@ -4,11 +4,16 @@ import extra/tui { Editor, Run, Style, StyledRange }
 import ./app { App, Message }
 import ./brigade_page { BrigadePage }
 import ./expansion { typed_extent }
+import ./marks { Choice, choices_in }
 import ./offers { Risk }
 import ./reading { Reading }
 import ./styles { caution, error, heading, muted, recognized, risky, settled }
 
-type Page = messages | script(lines: Frozen<List<Text>>) | brigade(BrigadePage)
+type Page =
+  | messages
+  | words(Frozen<List<Choice>>)
+  | script(lines: Frozen<List<Text>>)
+  | brigade(BrigadePage)
 
 pub type Screen {
   pub app: App,
@@ -17,6 +22,7 @@ pub type Screen {
   // Holds the cursor and the undo steps for the selected message.
   editor: Editor = Editor.new([]),
   selected_warning: Size = 0,
+  selected_word: Size = 0,
 }
 
 pub fn Screen.new(take app: App) -> Screen {
@@ -55,13 +61,22 @@ fn Screen.script_page(edit self, lines: [Text]) {
 fn Screen.messages_page(edit self) {
   ui.row(height: :fill, () => {
     ui.column(width: :fill, () => {
-      @message_list()
-      @message_editor()
-      @warning_list()
+      if copy @page is :words(choices) {
+        @word_list(choices)
+      } else {
+        @message_list()
+        @message_editor()
+        @warning_list()
+      }
     })
 
     spoken_version(@app)
   })
+
+  if @page is :words(_) and ui.is_pressed(:escape, help: "back") {
+    @page = :messages
+    ui.focus("messages")
+  }
 
   if @app.is_untouched() { ui.autofocus("editor") }
   if ui.is_pressed(:char('b'), help: "brigade") { @page = :brigade(BrigadePage.new(@app)) }
@@ -85,6 +100,13 @@ fn Screen.message_list(edit self) {
     }
 
     if ui.is_pressed(:char('w'), help: "warnings") { ui.focus("warnings") }
+    if ui.is_pressed(:char('p'), help: "spell") {
+      reading = @app.reading()
+      @page = :words(Frozen.of(choices_in(reading.tokens, reading.details)))
+      @selected_word = 0
+      ui.focus("words")
+    }
+
     if ui.is_pressed(:char('d'), help: "delete") { @app.delete_message() }
     if @app.can_undelete() and ui.is_pressed(:char('u'), help: "undo") { @app.undelete() }
     if ui.is_pressed(:char('[')) { @app.move_up() }
@@ -184,6 +206,23 @@ fn warning_row(risk: Risk, reading: Reading) {
 
   ui.text(risk.warning.describe(reading.tokens))
   ui.label("  {offer}", style: if risk.is_open() { caution } else { settled })
+}
+
+fn Screen.word_list(edit self, choices: [Choice]) {
+  ui.panel("Words to spell in message {@app.selected + 1}", height: :fill, padding: (1, 0), () => {
+    if choices.is_empty() { ui.text("This message has no words.", style: muted) }
+    @selected_word = ui.list("words", choices.size, @selected_word, position => {
+      choice = choices[position]
+      ui.label("{if @app.marks.has(choice.mark) { "[x]" } else { "[ ]" }} {choice.text}")
+    })
+
+    if choices.get(@selected_word) is some(choice) {
+      is_marked = @app.marks.has(choice.mark)
+      if ui.is_pressed(:char(' '), help: if is_marked { "unmark" } else { "mark" }) {
+        @app.set_marked(choice.mark, not is_marked)
+      }
+    }
+  })
 }
 
 fn spoken_version(app: App) {

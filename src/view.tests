@@ -90,6 +90,56 @@ test "one key accepts all of a message's offers" {
   expect screen.contains("I say again: Pumper nine") and screen.contains("I spell Mill")
 }
 
+// Returns the rows of the list of words.
+fn words_on(screen: Str) -> List<Text> {
+  screen.lines()
+    .filter_map(line => line.find('[').map(at => Text(line[at..].cut_text("│").0.trim())))
+}
+
+const down = "\x1b[B"
+
+test "p lists a message's words once each, in full, and without figures or codes" {
+  var desk = Desk.new(with_short_forms)
+  expect words_on(desk.press("Caller is Siobhan Kowalczyk on 2 Bell Rd\rp"))
+    == ["Caller", "is", "Siobhan", "Kowalczyk", "on", "Bell", "Road"].map(word => "[ ] {word}")
+  expect words_on(desk.press("\x1bnGo SW, GO 1AB-2SW ½ 21st Melway 45 K12\rp"))
+    == ["[ ] Go", "[ ] south", "[ ] west", "[ ] Melway"]
+  expect desk.press("\x1bn12\rp ").contains("This message has no words.")
+}
+
+test "a word that's marked is spelled at once, in every message, until it's unmarked" {
+  var desk = Desk.new(with_short_forms)
+  _ = desk.press("KOWALCZYK is safe\rnCaller is Siobhan Kowalczyk on 2 Bell Rd\r")
+  before = desk.screen.app.script()
+  screen = desk.press("p{down}{down}{down}{down}\x1b[A ")
+  expect screen.contains("[x] Kowalczyk") and screen.contains("I spell Kowalczyk: /")
+  _ = desk.press("\x1b")
+  first = desk.press("\x1b[A")
+  expect first.contains("I spell KOWALCZYK: /") and first.contains("• KOWALCZYK")
+  expect first.contains("Nothing here is like another")
+  expect words_on(desk.press("p")) == ["[x] KOWALCZYK", "[ ] is", "[ ] safe"]
+  _ = desk.press(" ")
+  expect desk.screen.app.script() == before
+}
+
+test "marks and offers are turned on and off separately" {
+  var desk = Desk.new(with_short_forms)
+  spelling = "I spell Bell:"
+  expect desk.press("Bell Rd\rp \x1b").contains("[ ] Spell Bell")
+  expect desk.press("w ").count(spelling) == 1
+  expect desk.press(" ").count(spelling) == 1
+  expect desk.press(" \x1bp ").count(spelling) == 1
+  expect desk.press("\x1bw ").count(spelling) == 0
+}
+
+test "all of the list's keys are shown in 80 columns" {
+  var desk = Desk.new()
+  screen = desk.press("first\rnsecond\rd")
+  for key in ["enter edit", "p spell", "u undo", "b brigade", "s script", "q quit"] {
+    expect screen.replace("\n", " ").contains(key)
+  }
+}
+
 test "the script page has every message" {
   var desk = Desk.new()
   screen = desk.press("Tanker 1, go\rnTanker 2, stay\rs")
