@@ -3,7 +3,7 @@
 import ./brigade { LocalWord }
 import ./details { Detail, find_details }
 import ./short_forms { Mention, ShortForm, follows_number, mentions_at }
-import ./tokens { Extent, Token, tokenize }
+import ./tokens { Extent, Token, joined, tokenize }
 import ./vocabulary { Vocabulary }
 
 // Part of a message, and what's read in its place.
@@ -13,17 +13,22 @@ pub data Expansion { stretches: List<Stretch>, text: Text }
 
 // Whether it's the whole message, in order, with nothing changed but listed short forms.
 pub spec fn Expansion.is_of(self, message: Str, forms: [ShortForm]) -> Bool {
-  @is_from(message) and every stretch in @stretches {
+  @is_from(message) and change_only(@stretches, forms)
+}
+
+spec fn change_only(stretches: [Stretch], forms: [ShortForm]) -> Bool {
+  every stretch in stretches {
     stretch.read == stretch.typed or any form in forms { puts_in_full(stretch, form) }
   }
 }
 
 pub spec fn Expansion.is_from(self, message: Str) -> Bool {
-  all_typed(@stretches) == message.bytes
-    and @stretches.flat_map(stretch => stretch.read.bytes) == @text.bytes
+  all_typed(@stretches) == message.bytes and all_read(@stretches) == @text.bytes
 }
 
 spec fn all_typed(stretches: [Stretch]) -> [u8] { stretches.flat_map(each => each.typed.bytes) }
+
+spec fn all_read(stretches: [Stretch]) -> [u8] { stretches.flat_map(each => each.read.bytes) }
 
 // A space may be added after a number, and a short form may take its own full stop with it.
 spec fn puts_in_full(stretch: Stretch, form: ShortForm) -> Bool {
@@ -91,13 +96,21 @@ fn replace_forms(
   kept: [Size],
 ) -> Expansion {
   require not tokens.is_empty()
+  claim all_typed(result.stretches) == tokens[0].before.bytes + joined(tokens)
+  claim all_read(result.stretches) == result.text.bytes and change_only(result.stretches, forms)
 
   var stretches: List<Stretch> = [unchanged(tokens[0].before)], at = 0
   while at < tokens.size {
+    invariant at <= tokens.size
+    invariant all_typed(stretches) == tokens[0].before.bytes + joined(tokens[..at])
+    invariant change_only(stretches, forms)
+
     longest = mentions_at(tokens, at, forms)
       .filter(mention => not is_left_alone(tokens, details, at, mention.end))
       .max_by(mention => mention.end)
     if longest is some(mention) and not kept.has(at) {
+      prove mention.is_at(tokens, at) and forms.has(mention.form)
+      prove joined(tokens[..mention.end]) == joined(tokens[..at]) + joined(tokens[at..mention.end])
       stretches += in_full(tokens, details, at, mention)
       at = mention.end
     } else {
@@ -113,6 +126,11 @@ fn replace_forms(
 
 // Returns the stretches for a short form and the signs after it.
 fn in_full(tokens: [Token], details: [Detail], start: Size, mention: Mention) -> List<Stretch> {
+  claim all_typed(result) == mention.form.short.bytes + tokens[mention.end - 1].after.bytes
+  claim every stretch in result {
+    stretch.read == stretch.typed or puts_in_full(stretch, mention.form)
+  }
+
   (form, after) = (mention.form, tokens[mention.end - 1].after)
   if follows_number(tokens, start) {
     return [Stretch { typed: form.short, read: " " + form.full }, unchanged(after)]

@@ -111,11 +111,18 @@ pub spec fn is_good_piece(tokens: [Token], details: [Detail], piece: Span) -> Bo
     and (piece.end == tokens.size
       or every detail in details { not detail.start < piece.end < detail.end })
     and not is_inside_full_form(tokens, piece.end)
+    // Nor is it inside what's joined as a code is, whether or not that was taken for one.
+    and (piece.end == tokens.size or not is_joined(tokens[piece.end - 1], tokens[piece.end]))
     // It has no two numbers that could run together, unless they're parts of one thing.
     and (every at in piece.start + 1..piece.end { not separates_numbers(tokens, details, at) })
     // It's short, or else there was nowhere to pause.
     and (total_size(tokens, details, piece.start, piece.end) <= 6
       or every at in piece.start + 1..piece.end { not can_pause_at(tokens, details, at) })
+}
+
+// The "to" in "4-to-6" has to be kept apart, so the joins of such a word don't count.
+spec fn is_joined(first: Token, second: Token) -> Bool {
+  second.before is "" | "-" and not first.sounds_like_digit() and not second.sounds_like_digit()
 }
 
 // Whether the pieces follow one another, from the first token up to `end`.

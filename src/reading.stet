@@ -12,7 +12,7 @@ import ./marks { find_marked, is_word, mark_for }
 import ./numbers { are_unbroken, are_unmatched, is_break }
 import ./offers { Risk, offer_for, phrase_key }
 import ./pauses {
-  Span, can_pause_at, cut_into_pieces, is_good_piece, is_inside_full_form, separates_numbers,
+  Span, can_pause_at, cut_into_pieces, heeds, is_good_piece, is_inside_full_form, separates_numbers,
   shortest_end,
 }
 import ./positions { is_whole_then_decimal }
@@ -254,14 +254,20 @@ spec fn is_clarified(risk: Risk, pieces: [Piece], marked: [Size]) -> Bool {
 
 // Whether the word is spelled after its own piece alone, which ends as soon after it as it may.
 spec fn is_spelled(at: Int, tokens: [Token], details: [Detail], pieces: [Piece]) -> Bool {
+  opaque
+
   (any piece in pieces { piece.span.start <= at < piece.span.end })
     and every piece in pieces { spells_own(piece, at, tokens, details) }
 }
 
 spec fn spells_own(piece: Piece, at: Int, tokens: [Token], details: [Detail]) -> Bool {
   if not piece.span.start <= at < piece.span.end { return not spell(piece.clarifications, at) }
-  spell(piece.clarifications, at) and every later in 1..tokens.size {
-    if at < later < piece.span.end { not can_pause_at(tokens, details, later) }
+  spell(piece.clarifications, at) and ends_soon_after(piece.span, at, tokens, details)
+}
+
+spec fn ends_soon_after(span: Span, at: Int, tokens: [Token], details: [Detail]) -> Bool {
+  every later in 1..tokens.size {
+    if span.start <= at < later < span.end { not can_pause_at(tokens, details, later) }
   }
 }
 
@@ -272,6 +278,7 @@ fn lay_out(
   marked: [Size],
   alphabet: Alphabet,
 ) -> List<Piece> {
+  require every at in marked { at < tokens.size }
   claim result.flat_map(piece => copied(piece.said)) == typed(tokens)
   claim every piece in result { is_sound(piece, tokens, details) }
   claim every risk in accepted {
@@ -295,6 +302,20 @@ fn lay_out(
       if index > 0 and 0 < risk.warning.span.end <= spans[index - 1].end {
         is_clarified(risk, pieces, marked)
       }
+    }
+
+    invariant every at in marked {
+      if index > 0 and at < spans[index - 1].end {
+        any piece in pieces { piece.span.start <= at < piece.span.end }
+      }
+    }
+
+    invariant every at in marked {
+      every piece in pieces { spells_own(piece, at, tokens, details) }
+    }
+
+    prove every at in marked { ends_soon_after(span, at, tokens, details) } by {
+      prove wanted.has(shortest_end(tokens, details, at))
     }
 
     ending_here = accepted.filter(risk => span.start < risk.warning.span.end <= span.end)

@@ -1,6 +1,6 @@
 // The brigade's short forms, such as "ha = hectares", and where a message has one.
 import unicode
-import ./tokens { Token, as_typed, is_initial }
+import ./tokens { Token, as_typed, is_initial, joined }
 
 pub data ShortForm { short: Text, full: Text } where has_no_digits(short) and has_no_digits(full)
 
@@ -31,9 +31,16 @@ fn is_word(text: Str) -> Bool {
 // A short form that's typed, and the position of the token after it.
 pub data Mention { form: ShortForm, end: Size }
 
+// Whether the tokens from `start` are the short form, letter for letter.
+pub spec fn Mention.is_at(self, tokens: [Token], start: Int) -> Bool {
+  0 <= start < @end <= tokens.size
+    and joined(tokens[start..@end]) == @form.short.bytes + tokens[@end - 1].after.bytes
+}
+
 // Returns each short form that starts at `start`, as a whole word or straight after a number.
 pub fn mentions_at(tokens: [Token], start: Size, forms: [ShortForm]) -> List<Mention> {
   require start < tokens.size
+  claim every mention in result { forms.has(mention.form) and mention.is_at(tokens, start) }
 
   var found = List<Mention>()
   if is_initial(tokens, start) { return found }

@@ -42,7 +42,7 @@ pub spec fn make_up(tokens: [Token], message: Str) -> Bool {
     and tokens[0].before.bytes + joined(tokens) == message.bytes
 }
 
-spec fn joined(tokens: [Token]) -> [u8] {
+pub spec fn joined(tokens: [Token]) -> [u8] {
   tokens.flat_map(token => token.text.bytes + token.after.bytes)
 }
 

@@ -73,6 +73,8 @@ pub spec fn is_risky(
   word: LocalWord,
   brigade: Brigade,
 ) -> Bool {
+  opaque
+
   is_phrase(tokens, details, start, end)
     and end - start <= word.tokens.size + 1
     and confusion_of(tokens[start..end], word, brigade) is not none
