@@ -1,7 +1,9 @@
 // Strings together the words and signs that the recognizers look for, in any order. Random text
 // hardly ever has them.
+import ./expansion { typed_extent }
+import ./marks { choices_in }
 import ./reading { Reading }
-import ./samples { wattle_flat }
+import ./samples { brigade_text, vocabulary_of, wattle_flat }
 import ./script { script_text }
 import ./vocabulary { Vocabulary }
 
@@ -52,6 +54,11 @@ const words = [
   "Bell",
   "Road's",
   "St",
+  "Tkr",
+  "km/h",
+  "SW",
+  "1ST",
+  "WD's",
   "é",
   "²",
   "\u{301}",
@@ -63,11 +70,47 @@ const gaps = [
 
 type Picks = List<(u8, u8)> where it.size <= 12
 
+fn message_of(picks: Picks) -> Text {
+  picks.map(((gap, word)) => "{gaps[gap % gaps.size]}{words[word % words.size]}").join("")
+}
+
 // The claims only cover a layout that finishes.
 test "any such message is laid out, with every offer accepted, and doesn't panic" (picks: Picks) {
-  message = picks.map(((gap, word)) => "{gaps[gap % gaps.size]}{words[word % words.size]}").join("")
+  message = message_of(picks)
   local = Vocabulary.of(wattle_flat())
   offered = Reading.of(message, local, []).risks.map(risk => risk.key)
   script = script_text([Frozen.of(Reading.of(message, local, offered))], local.brigade.alphabet)
   expect script.is_empty() == picks.is_empty()
+}
+
+const short_forms = """
+  [short forms]
+  Tkr = Tanker
+  km/h = kilometres per hour
+  SW = south-west
+  St = Street
+  Wattle = Old Wattle
+  S = south
+  K = thousand
+  x = one to one
+  é = É
+  """
+
+test "so is one with short forms and every word marked, and each word is found where it was typed" (
+  picks: Picks,
+) {
+  (message, local) = (message_of(picks), vocabulary_of(brigade_text + short_forms))
+  plain = Reading.of(message, local, [])
+  marks = choices_in(plain.tokens, plain.details).map(choice => choice.mark)
+  reading = Reading.of(message, local, plain.risks.map(risk => risk.key), marks)
+  expect script_text([Frozen.of(reading)], local.brigade.alphabet).is_empty() == picks.is_empty()
+
+  swaps = reading.expansion.swaps()
+  for token in reading.tokens {
+    extent = typed_extent(token, swaps)
+    typed = message[extent.start..extent.end]
+    expect typed == token.text or local.brigade.short_forms.any(form => {
+      form.short == typed.trim_suffix(".") and form.full.contains(token.text)
+    })
+  }
 }

@@ -24,6 +24,7 @@ def sentence():
     return (
         f"Tanker {rng.randint(1, 99)} {rng.randint(1000, 9999)} litres are needed on {rng.choice(roads)}"
         f" near grid {rng.randint(100, 999)} {rng.randint(100, 999)}, so tell {name()} when you arrive."
+        f" Burnt {rng.randint(1, 99)}ha, and rego {rng.randint(1, 9)}AB-{rng.randint(1, 9)}SW is there."
     )
 
 
@@ -36,11 +37,12 @@ def wait_for(text):
 roads = [f"{name()} {rng.choice(['Road', 'Lane', 'Creek Track'])}" for _ in range(2000)]
 call_signs = [f"{name()} Tanker {number}" for number in range(1, 100)]
 messages = [sentence() for _ in range(200)] + [" ".join(sentence() for _ in range(100))]
+short_forms = ["ha = hectares", "SW = south west", *(f"{name().upper()} = unused" for _ in range(500))]
 os.mkdir("brigade")
 with open("brigade/brigade.txt", "w") as file:
-    file.write("\n".join(["[roads]", *roads, "[call signs]", *call_signs]))
+    file.write("\n".join(["[roads]", *roads, "[call signs]", *call_signs, "[short forms]", *short_forms]))
 with open("brigade/exercise.json", "w") as file:
-    json.dump({"messages": messages}, file)
+    json.dump({"messages": messages, "marks": ["arrive"]}, file)
 
 started = time.monotonic()
 keyboard, terminal = pty.openpty()
@@ -62,3 +64,5 @@ with open("brigade/exercise-script.txt") as file:
 heard = [str(DIGITS.index(word)) for word in re.findall(r"\w+", spoken) if word in DIGITS]
 assert heard == re.findall(r"\d", " ".join(messages))
 assert "back to base" in spoken
+for said in ["hectares", "Sierra Whiskey", "I spell arrive:"]:
+    assert spoken.count(said) == " ".join(messages).count("rego"), said
