@@ -44,14 +44,14 @@
 - A spelling comes in groups of at most six letters, but a word of a call sign is spelled in one go.
 - Accepting an offer applies to that phrase in every message of the exercise, for as long as it draws a warning.
 - Call signs, roads, map references, codes, marked words, numbers, capitalized names and anything in square brackets are repeated back, each once. So is an ordinal such as 21st, a plate typed as ABC 123 keeps its letters, and so does Sector B. A name that isn't listed is missed if it's all in capitals, or is one word at the start of a sentence.
-- A short form isn't a whole word in `Tkr1`, `Rd's` or `a.m.`, and an ordinal's ending is never one. A hyphen does end a word, as in `SW-facing`.
+- A short form isn't a whole word in `Tkr1` or `a.m.`, and an ordinal's ending is never one. A hyphen or an 's does end a word, as in `SW-facing` and `Bell Rd's`.
 - A word of a full form is letters, with any hyphens or apostrophes. Two full forms that differ only in capitals are two meanings.
 - A name's own short forms are left alone even where it takes another one to make the name, so `St Andrews Cl` is the listed St Andrews Close. The name before an unlisted call sign is part of that call sign.
 - A road or a standard word that's listed with a short form at its end, such as Bell Cl, is the same word when that's in full.
 - The full stop in a name such as `Mt. Dandenong` goes with the short form. Any other stays, and brings a pause.
 - Where rule 4 and a full form disagree, rule 4 wins: `one to one` has the pauses that it would have if it were typed.
-- Where a call sign or a reference takes the start of a code, as in `car 1ABC`, the rest is still a code. A code keeps a decimal part or an 's, and doesn't keep the word after it as a number does. Its letters draw no warning, since they aren't said as a word.
-- A word with 's after it is the same word to mark, but one with other accents isn't. A mark stays with the exercise even while no message has its word.
+- Where a call sign or a reference takes the start of a code, as in `car 1ABC`, the rest is still a code, unless that's a later group of figures, as in `grid 123 456-OVER`. A code keeps a decimal part or an 's, and doesn't keep the word after it as a number does. Its letters draw no warning, since they aren't said as a word.
+- A word with 's after it is the same word to mark, but one with other accents isn't. A mark on FCV doesn't apply where that's said in full. A mark stays with the exercise even while no message has its word.
 - Ordinals such as 21st, and letters that are already said in the alphabet, can't be marked, and aren't spelled again. Each half of `Smith-Jones` is marked by itself, and they're repeated back together.
 - A message with no letters or digits is left out of the script, and the others keep their numbers.
 - While the brigade's list has a mistake, only its page is shown and the script isn't rewritten. Ctrl-Q quits from there.

@@ -5,6 +5,7 @@ import ./marks { choices_in }
 import ./reading { Reading }
 import ./samples { brigade_text, vocabulary_of, wattle_flat }
 import ./script { script_text }
+import ./tokens { without_possessive }
 import ./vocabulary { Vocabulary }
 
 const words = [
@@ -55,6 +56,7 @@ const words = [
   "Road's",
   "St",
   "Tkr",
+  "Tkr's",
   "km/h",
   "SW",
   "1ST",
@@ -110,7 +112,7 @@ test "so is one with short forms and every word marked, and each word is found w
     extent = typed_extent(token, swaps)
     typed = message[extent.start..extent.end]
     expect typed == token.text or local.brigade.short_forms.any(form => {
-      form.short == typed.trim_suffix(".") and form.full.contains(token.text)
+      form.short == typed.trim_suffix(".") and form.full.contains(without_possessive(token.text))
     })
   }
 }

@@ -124,14 +124,15 @@ fn replace_forms(
   Expansion { stretches, text }
 }
 
-// Returns the stretches for a short form and the signs after it.
+// Returns the stretches for a short form and what comes between it and the next token.
 fn in_full(tokens: [Token], details: [Detail], start: Size, mention: Mention) -> List<Stretch> {
-  claim all_typed(result) == mention.form.short.bytes + tokens[mention.end - 1].after.bytes
+  claim all_typed(result)
+    == mention.form.short.bytes + mention.ending.bytes + tokens[mention.end - 1].after.bytes
   claim every stretch in result {
     stretch.read == stretch.typed or puts_in_full(stretch, mention.form)
   }
 
-  (form, after) = (mention.form, tokens[mention.end - 1].after)
+  (form, after) = (mention.form, mention.ending + tokens[mention.end - 1].after)
   if follows_number(tokens, start) {
     return [Stretch { typed: form.short, read: " " + form.full }, unchanged(after)]
   }

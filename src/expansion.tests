@@ -35,8 +35,13 @@ test "a short form is a whole word or straight after a number, in its own capita
   expect expanded("(ha) 2.5ha, 2SW 2-3SW SW-facing")
     == "(hectares) 2.5 hectares, 2 south west 2-3 south west south west-facing"
 
-  message = each("Shane has HA", "Tkr1", "Main Rd's", "5 a.m.", "the 3rd")
+  message = each("Shane has HA", "Tkr1", "5 a.m.", "the 3rd")
   expect expanded(message, "m = metres\nrd = road") == message
+}
+
+test "a short form with 's after it is still that short form" {
+  expect said("Bell Rd's end") == "Bell Road's end" and repeated("Bell Rd's end") == ["Bell Road's"]
+  expect expanded("the Tkr’s crew, Kinglake FCV's crew") == "the Tanker’s crew, Kinglake FCV's crew"
 }
 
 test "the longest short form wins" {

@@ -1,6 +1,6 @@
 // The brigade's short forms, such as "ha = hectares", and where a message has one.
 import unicode
-import ./tokens { Token, as_typed, is_initial, joined }
+import ./tokens { Token, as_typed, is_initial, joined, without_possessive }
 
 pub data ShortForm { short: Text, full: Text } where has_no_digits(short) and has_no_digits(full)
 
@@ -28,13 +28,14 @@ fn is_word(text: Str) -> Bool {
   text.split('-').all(part => are_letters(part.replace("'", "").replace("’", "")))
 }
 
-// A short form that's typed, and the position of the token after it.
-pub data Mention { form: ShortForm, end: Size }
+// A short form that's typed, any 's that it has, and the position of the token after it.
+pub data Mention { form: ShortForm, ending: Text, end: Size }
 
 // Whether the tokens from `start` are the short form, letter for letter.
 pub spec fn Mention.is_at(self, tokens: [Token], start: Int) -> Bool {
   0 <= start < @end <= tokens.size
-    and joined(tokens[start..@end]) == @form.short.bytes + tokens[@end - 1].after.bytes
+    and joined(tokens[start..@end])
+      == @form.short.bytes + @ending.bytes + tokens[@end - 1].after.bytes
 }
 
 // Returns each short form that starts at `start`, as a whole word or straight after a number.
@@ -44,24 +45,20 @@ pub fn mentions_at(tokens: [Token], start: Size, forms: [ShortForm]) -> List<Men
 
   var found = List<Mention>()
   if is_initial(tokens, start) { return found }
-  token = tokens[start]
-  pair: Text? = if token.after == "/" {
-    tokens.get(start + 1).map(next => token.text + token.after + next.text)
-  } else {
-    none
-  }
-
-  for form in forms {
-    end = if form.short == token.text {
-      start + 1
-    } else if form.short == pair {
-      start + 2
+  most = if tokens[start].after == "/" { 2 } else { 1 }
+  for end in start + 1..=min(start + most, tokens.size) {
+    leads_number = end < tokens.size and tokens[end].before.is_empty()
+    if leads_number and not follows_number(tokens, start) { continue }
+    first = tokens[start]
+    typed = if end == start + 1 {
+      first.text
     } else {
-      continue
+      first.text + first.after + tokens[start + 1].text
     }
 
-    if follows_number(tokens, start) or end == tokens.size or not tokens[end].before.is_empty() {
-      found.push(Mention { form, end })
+    short = without_possessive(typed)
+    if forms.first_where(form => form.short == short) is some(form) {
+      found.push(Mention { form, ending: typed[short.size..], end })
     }
   }
 
@@ -73,7 +70,7 @@ pub fn ending_in_full(name: [Token], forms: [ShortForm]) -> Text? {
   for start in max(name.size - 2, 0)..name.size {
     if mentions_at(name, start, forms).first_where(each => each.end == name.size) is some(mention) {
       gap = if follows_number(name, start) { " " } else { name[start].before[..] }
-      return "{as_typed(name[..start])}{gap}{mention.form.full}"
+      return "{as_typed(name[..start])}{gap}{mention.form.full}{mention.ending}"
     }
   }
 
