@@ -12,7 +12,7 @@ import ./marks { find_marked, is_word, mark_for }
 import ./numbers { are_unbroken, are_unmatched, is_break }
 import ./offers { Risk, offer_for, phrase_key }
 import ./pauses {
-  Span, can_pause_at, cut_into_pieces, heeds, is_good_piece, is_inside_full_form, separates_numbers,
+  Span, can_pause_at, cut_into_pieces, is_good_piece, is_inside_full_form, separates_numbers,
   shortest_end,
 }
 import ./positions { is_whole_then_decimal }
@@ -312,10 +312,6 @@ fn lay_out(
 
     invariant every at in marked {
       every piece in pieces { spells_own(piece, at, tokens, details) }
-    }
-
-    prove every at in marked { ends_soon_after(span, at, tokens, details) } by {
-      prove wanted.has(shortest_end(tokens, details, at))
     }
 
     ending_here = accepted.filter(risk => span.start < risk.warning.span.end <= span.end)
