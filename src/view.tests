@@ -132,6 +132,14 @@ test "marks and offers are turned on and off separately" {
   expect desk.press("\x1bw ").count(spelling) == 0
 }
 
+test "Esc comes back to the list of messages, wherever you go from the words" {
+  var desk = Desk.new()
+  _ = desk.press("{each("Ask for Jo", "")}\rp")
+  _ = desk.press(each("", "\t", "s", "b"))
+  expect desk.press("\x1b").contains("Messages")
+  expect desk.session.focused_name() == "messages" or desk.screen.app.is_untouched()
+}
+
 test "all of the list's keys are shown in 80 columns" {
   var desk = Desk.new()
   screen = desk.press("first\rnsecond\rd")
