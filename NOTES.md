@@ -1,20 +1,21 @@
 # Notes
 
 ## Open questions about the spec
-- **Is `10AM-2PM` a code?** The ticket only excepts one number with an ending, and a plate such as `1AM-2PM` is written the same way. So we took it for a code, and its letters are said as Alpha Mike and Papa Mike. `10-11AM` and `10AM to 2PM` aren't codes.
+- **Should a bar make a pause inside a call sign or a map reference?** The ticket says that the piece ends at the bar, and only excepts square brackets. But SPEC.md and rule 2 forbid that pause, so in `Tanker | 1` and `grid 123 | 456` the bar is only a space.
 
 ## Rules that must always hold
 1. Every digit and name that I typed is in the spoken version, in the order that I typed it. Only a short form on my list is ever replaced, and only by its own full form.
-2. A pause never falls inside a map reference, a call sign or a code.
+2. A pause never falls inside a map reference, a call sign or a code, even at a bar.
 3. Each warning names a word from my brigade's list that could be heard instead, and never the very word that I typed.
 4. Two numbers never run together.
 5. Each piece is short enough to copy down, unless it's one thing that can't be split.
 6. What I typed isn't lost, and a file that can't be read is never overwritten.
 7. Two roads or call signs on my list that are one consonant apart always warn of each other.
 8. A word that I've marked is spelled, letter for letter, wherever the message has it.
+9. A bar in a message is never said or printed in the script, and never changes a warning or what's repeated back.
 
 ## Other rules that a user would notice
-- A piece has at most six things to write, where a word, a digit or a spelled letter is one. A map reference, call sign, name, code, full form or number that's longer stays whole.
+- A piece has at most six things to write, where a word, a digit or a spelled letter is one. A map reference, call sign, name, code, full form or number that's longer stays whole, unless a bar cuts it.
 - Where rules 2 and 4 disagree, rule 2 wins: there's no pause where figures could belong to a reference or a call sign. "Figures" is said between them if anything shows that they're two numbers. A bare `123 456` stays together, unless a unit follows, as in `1400 4000 litres`.
 - The list of reference forms in README.md is closed. Any other form can get a pause, unless it's in square brackets.
 - A call sign that isn't listed has to have a word that comes before a listed one's number. A single name that starts a sentence, as in `Healesville Tanker 1`, can't be told from "Send", and isn't repeated back with the rest.
@@ -53,6 +54,11 @@
 - Where a call sign or a reference takes the start of a code, as in `car 1ABC`, the rest is still a code, unless that's a later group of figures, as in `grid 123 456-OVER`. A code keeps a decimal part or an 's, and doesn't keep the word after it as a number does. Its letters draw no warning, since they aren't said as a word.
 - A word with 's after it is the same word to mark, but one with other accents isn't. A mark on FCV doesn't apply where that's said in full. A mark stays with the exercise even while no message has its word.
 - Ordinals such as 21st, and letters that are already said in the alphabet, can't be marked, and aren't spelled again. Each half of `Smith-Jones` is marked by itself, and they're repeated back together.
+- A run of bars and the spaces around them counts as one space, so `ABC | 123` is repeated back as `ABC 123` is. Like a space, it ends a word, a number or a code, so `1AB|2CD` is two codes.
+- A bar is only a space in a call sign that's typed without its number, as in `Kinglake | Tanker`, and in the name that leads one, as in `send Dixons | Creek Tanker 1`. It's also only a space just inside square brackets, as in `go [| now]`, but a bracket that isn't closed holds nothing.
+- A sign that's said stays on its own side of a bar, so `Smith | & Jones` pauses before "and", and `20 | %` before "percent". Punctuation stays with the word that it would go with anyway, and so do the dash between two numbers and a map reference's last `°`.
+- Where a bar cuts a name, a marked word is spelled after its own part of it. An accepted offer is still carried out after the whole phrase.
+- `10AM-2PM` is a code, as a plate such as `1AM-2PM` is. `10-11AM` isn't.
 - A message with no letters or digits is left out of the script, and the others keep their numbers.
 - While the brigade's list has a mistake, only its page is shown and the script isn't rewritten. Ctrl-Q quits from there.
 - One editor at a time can have a folder open. It reads the files when it starts, and won't overwrite a list or an exercise that was changed elsewhere since. The script is always overwritten.
