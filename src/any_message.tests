@@ -1,6 +1,5 @@
 // Strings together the words and signs that the recognizers look for, in any order. Random text
 // hardly ever has them.
-import ./expansion { typed_extent }
 import ./marks { choices_in }
 import ./reading { Reading }
 import ./samples { brigade_text, vocabulary_of, wattle_flat }
@@ -107,10 +106,8 @@ test "so is one with short forms and every word marked, and each word is found w
   reading = Reading.of(message, local, plain.risks.map(risk => risk.key), marks)
   expect script_text([Frozen.of(reading)], local.brigade.alphabet).is_empty() == picks.is_empty()
 
-  swaps = reading.expansion.swaps()
-  for token in reading.tokens {
-    extent = typed_extent(token, swaps)
-    typed = message[extent.start..extent.end]
+  for at, extent in reading.typed_extents() {
+    (token, typed) = (reading.tokens[at], message[extent.start..extent.end])
     expect typed == token.text or local.brigade.short_forms.any(form => {
       form.short == typed.trim_suffix(".") and form.full.contains(without_possessive(token.text))
     })

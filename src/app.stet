@@ -10,7 +10,9 @@ import ./vocabulary { Vocabulary }
 // The screen copies the App at each key, so what's large is frozen, and shared between the copies.
 pub type Message { pub readonly text: Text, pub readonly reading: Frozen<Reading> }
   // The reading that's kept is of the text as it is now.
-  claim @reading.expansion.is_from(@text) and make_up(@reading.tokens, @reading.expansion.text)
+  claim @reading.without_bars.is_from(@text)
+  claim @reading.expansion.is_from(@reading.without_bars.text)
+  claim make_up(@reading.tokens, @reading.expansion.text)
   claim @reading.pieces.flat_map(piece => copied(piece.said)) == typed(@reading.tokens)
 
 fn Message.new(text: Str, vocabulary: Vocabulary, accepted: [Text], marks: [Text]) -> Message {

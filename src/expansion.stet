@@ -71,7 +71,7 @@ fn kept_by_names(
   trial = replace_forms(tokens, details, brigade.short_forms, doubtful)
   (tried, swaps) = (tokenize(trial.text, brigade.alphabet, vocabulary.owners), trial.swaps())
   found = find_details(tried, brigade.words)
-  offsets = tried.map(token => typed_extent(token, swaps).start)
+  offsets = tried.map(token => typed_extent(token.extent(), swaps).start)
   doubtful.filter(at => {
     offsets.find(tokens[at].offset) is some(place) and is_left_alone(tried, found, place, place + 1)
   })
@@ -86,7 +86,15 @@ fn would_keep(word: LocalWord, typed: Token) -> Bool {
   }
 }
 
-fn unchanged(text: Str) -> Stretch { Stretch { typed: text, read: text } }
+pub fn unchanged(text: Str) -> Stretch { Stretch { typed: text, read: text } }
+
+pub fn joined_up(take stretches: List<Stretch>) -> Expansion {
+  claim result.stretches == old stretches and all_read(result.stretches) == result.text.bytes
+
+  var text = ""
+  for stretch in stretches { text.add(stretch.read) }
+  Expansion { stretches, text }
+}
 
 // `kept` has more positions at which to leave a short form alone.
 fn replace_forms(
@@ -119,9 +127,7 @@ fn replace_forms(
     }
   }
 
-  var text = ""
-  for stretch in stretches { text.add(stretch.read) }
-  Expansion { stretches, text }
+  joined_up(stretches)
 }
 
 // Returns the stretches for a short form and what comes between it and the next token.
@@ -164,16 +170,17 @@ fn is_left_alone(tokens: [Token], details: [Detail], start: Size, end: Size) -> 
   )
 }
 
-// Where a short form is in the message, and where its full form is in the text that's read.
-pub data Swap { short: Extent, full: Extent }
+// Where something that was replaced is in the message, and where its replacement is in the text
+// that's read.
+pub data Swap { typed: Extent, read: Extent }
 
 pub fn Expansion.swaps(self) -> List<Swap> {
   var swaps = List<Swap>(), typed = 0, read = 0
   for stretch in @stretches {
     if stretch.read != stretch.typed {
       swaps.push(Swap {
-        short: Extent { start: typed, end: typed + stretch.typed.size },
-        full: Extent { start: read, end: read + stretch.read.size },
+        typed: Extent { start: typed, end: typed + stretch.typed.size },
+        read: Extent { start: read, end: read + stretch.read.size },
       })
     }
 
@@ -184,13 +191,10 @@ pub fn Expansion.swaps(self) -> List<Swap> {
   swaps
 }
 
-// Returns where a token was typed. For a word of a full form, that's where its short form is.
-pub fn typed_extent(token: Token, swaps: [Swap]) -> Extent {
-  var start = token.offset
-  if swaps.last_where(swap => swap.full.start <= token.offset) is some(swap) {
-    if token.offset < swap.full.end { return swap.short }
-    start = swap.short.end + token.offset - swap.full.end
-  }
-
-  Extent { start, end: start + token.text.size }
+// Returns where a word was typed. For a word of a full form, that's where its short form is.
+pub fn typed_extent(word: Extent, swaps: [Swap]) -> Extent {
+  swap = swaps.last_where(each => each.read.start <= word.start) else return word
+  if word.start < swap.read.end { return swap.typed }
+  shift = swap.typed.end - swap.read.end
+  Extent { start: word.start + shift, end: word.end + shift }
 }

@@ -1,12 +1,13 @@
 // The spoken version of one message.
 import ./alphabet { Alphabet }
+import ./bars { take_out_bars }
 import ./brigade { LocalWord }
 import ./clarifications {
   Clarification, clarify, is_faithful, printed_clarification, spell, take_up,
 }
 import ./details { Detail, find_details, has_mentions, is_certain, is_typed_at }
 import ./english
-import ./expansion { Expansion, expand }
+import ./expansion { Expansion, expand, typed_extent }
 import ./map_references { is_decimal_position }
 import ./marks { find_marked, is_word, mark_for }
 import ./numbers { are_unbroken, are_unmatched, is_break }
@@ -20,7 +21,7 @@ import ./read_back { Repeat, are_in_order, find_repeats, is_repeated, is_whole }
 import ./speech {
   Said, copied, copied_apart, is_introduced, printed, say, things_in, to_text, typed, typed_apart,
 }
-import ./tokens { Token, is_glued, make_up, starts_clause, tokenize }
+import ./tokens { Extent, Token, is_glued, make_up, starts_clause, tokenize }
 import ./vocabulary { Vocabulary }
 import ./warnings { find_warnings, is_risky, names_rivals, warns_of, warns_of_slips }
 
@@ -28,8 +29,10 @@ import ./warnings { find_warnings, is_risky, names_rivals, warns_of, warns_of_sl
 pub data Piece { span: Span, said: List<Said>, clarifications: List<Clarification> }
 
 pub data Reading {
+  // The message has its bars taken out, and then its short forms put in full.
+  without_bars: Expansion,
   expansion: Expansion,
-  // These are of the message with its short forms in full.
+  // These are of the text that comes of that.
   tokens: List<Token>,
   details: List<Detail>,
   risks: List<Risk>,
@@ -49,7 +52,8 @@ pub fn Reading.of(
 ) -> Reading {
   // Only a listed short form is replaced, and only by its own full form. Every letter and digit is
   // then said once, in order. Clarifications come on top of that.
-  claim result.expansion.is_of(message, vocabulary.brigade.short_forms)
+  claim result.without_bars.is_from(message)
+  claim result.expansion.is_of(result.without_bars.text, vocabulary.brigade.short_forms)
   claim make_up(result.tokens, result.expansion.text)
   claim result.pieces.flat_map(piece => copied(piece.said)) == typed(result.tokens)
 
@@ -154,8 +158,9 @@ pub fn Reading.of(
   claim every repeat in result.repeats { is_whole(repeat, result.tokens, result.details) }
   claim are_in_order(result.repeats)
 
-  expansion = expand(message, vocabulary)
-  full_forms = expansion.swaps().map(swap => swap.full)
+  without_bars = take_out_bars(message)
+  expansion = expand(without_bars.text, vocabulary)
+  full_forms = expansion.swaps().map(swap => swap.read)
   tokens = tokenize(expansion.text, vocabulary.brigade.alphabet, vocabulary.owners, full_forms)
   details = find_details(tokens, vocabulary.brigade.words)
   risks = find_warnings(tokens, details, vocabulary).map(warning => {
@@ -186,7 +191,7 @@ pub fn Reading.of(
   }
 
   repeats = find_repeats(tokens, details, marked)
-  Reading { expansion, tokens, details, risks, marked, pieces, repeats }
+  Reading { without_bars, expansion, tokens, details, risks, marked, pieces, repeats }
 }
 
 spec fn has_no_break(span: Span, tokens: [Token], details: [Detail], words: [LocalWord]) -> Bool {
@@ -352,6 +357,12 @@ pub fn Reading.lines(self, alphabet: Alphabet) -> List<Text> {
   for piece in @pieces { lines += piece.lines(alphabet) }
 
   lines
+}
+
+// Returns where each token is in the message as it was typed.
+pub fn Reading.typed_extents(self) -> List<Extent> {
+  (short_forms, bars) = (@expansion.swaps(), @without_bars.swaps())
+  @tokens.map(token => typed_extent(typed_extent(token.extent(), short_forms), bars))
 }
 
 // Returns each pair of neighbours that a pause keeps from running together, as in "2 / 4000".

@@ -176,6 +176,8 @@ fn are_digits(text: Str) -> Bool {
   not text.is_empty() and text.bytes.all(byte => byte.is_digit())
 }
 
+pub fn Token.extent(self) -> Extent { Extent { start: @offset, end: @offset + @text.size } }
+
 pub fn Token.is_digits(self) -> Bool { are_digits(@text) }
 
 // Returns how many figures it stands for: 3 for "123", 1 for "five" and 0 for any other word.

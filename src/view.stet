@@ -3,7 +3,6 @@ import extra/term_ui as ui
 import extra/tui { Editor, Run, Style, StyledRange }
 import ./app { App, Message }
 import ./brigade_page { BrigadePage }
-import ./expansion { typed_extent }
 import ./marks { Choice, choices_in }
 import ./offers { Risk }
 import ./reading { Reading }
@@ -145,15 +144,13 @@ fn Screen.message_editor(edit self) {
 
 // Shows what's kept in one piece, and what's risky.
 fn highlights(reading: Reading) -> List<StyledRange> {
-  swaps = reading.expansion.swaps()
   var ranges = List<StyledRange>()
-  for at, token in reading.tokens {
+  for at, typed in reading.typed_extents() {
     is_risky = reading.risks.any(
       risk => risk.is_open() and risk.warning.span.start <= at < risk.warning.span.end
     )
     if is_risky or reading.details.any(detail => detail.has(at)) {
       style = if is_risky { risky } else { recognized }
-      typed = typed_extent(token, swaps)
 
       // All the words of a full form are shown by its one short form.
       if edit ranges.last() is some(last) and last.start == typed.start {

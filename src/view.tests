@@ -84,6 +84,15 @@ test "the editor keeps a short form, and colours it for its full form" {
   expect shown == ["15", "ha", "Bell!", "Rd!", "Kinglake", "Tkr", "1"]
 }
 
+test "the editor keeps a bar, and colours the right words after it" {
+  var desk = Desk.new(with_short_forms)
+  typed = "15ha | | near Bell|Rd  | Tkr 1"
+  screen = desk.press(typed)
+  expect screen.contains(typed) and screen.contains("• Bell Road") and desk.texts() == [typed]
+  expect highlights(desk.screen.app.reading()).map(range => Text(typed[range.start..range.end]))
+    == ["15", "ha", "Bell", "Rd", "Tkr", "1"]
+}
+
 test "one key accepts all of a message's offers" {
   var desk = Desk.new()
   screen = desk.press("Pumper 9 to Mill Lane\ta")
@@ -105,6 +114,12 @@ test "p lists a message's words once each, in full, and without figures or codes
   expect words_on(desk.press("\x1bnGo SW, GO 1AB-2SW ½ 21st Melway 45 K12\rp"))
     == ["[ ] Go", "[ ] south", "[ ] west", "[ ] Melway"]
   expect desk.press("\x1bn12\rp ").contains("This message has no words.")
+}
+
+test "p doesn't list a bar" {
+  var desk = Desk.new(with_short_forms)
+  expect words_on(desk.press("Caller is Siobhan | Kowalczyk\rp"))
+    == ["Caller", "is", "Siobhan", "Kowalczyk"].map(word => "[ ] {word}")
 }
 
 test "a word that's marked is spelled at once, in every message, until it's unmarked" {
