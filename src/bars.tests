@@ -7,6 +7,10 @@ fn reading_of(message: Str, accepted: [Text] = [], marks: [Text] = []) -> Readin
   Reading.of(message, vocabulary_of(with_short_forms), accepted, marks)
 }
 
+fn pieces(message: Str, accepted: [Text] = [], marks: [Text] = []) -> List<Text> {
+  reading_of(message, accepted, marks).lines(Alphabet.standard())
+}
+
 fn repeated(message: Str) -> List<Text> { repeated_for(message, with_short_forms) }
 
 fn warnings_of(message: Str) -> List<Text> {
@@ -32,4 +36,66 @@ expect warnings_of(each("Go to Bell | Rd", "Go to Bell|Rd"))
 test "a message that's only a bar is left out of the script" {
   readings = ["|", "Go"].map(message => Frozen.of(reading_of(message)))
   expect script_text(readings, Alphabet.standard()) == "MESSAGE 2\n\n    Go\n"
+}
+
+test "a piece ends at a bar" {
+  expect pieces("The house | is not safe to enter") == ["The house", "is not safe to enter"]
+  expect pieces("Gusts of up to | 120 km/h")
+    == ["Gusts of up to", "figures one two zero kilometres per hour"]
+  expect pieces(each("Go|now", "Go | | now")) == ["Go", "now"]
+}
+
+test "even in a name or a road, or between a number and its unit" {
+  expect pieces("Caller is Siobhan | Kowalczyk") == ["Caller is Siobhan", "Kowalczyk"]
+  expect pieces("Go to Bell | Rd") == ["Go to Bell", "Road"]
+  expect pieces(each("Bring 4000 | L", "Bring 4000|L"))
+    == ["Bring figures four zero zero zero", "litres"]
+  expect pieces("SW|FCV|SW") == ["south west", "forward command vehicle", "south west"]
+}
+
+test "a long stretch is still cut, and leaves no word by itself before a bar" {
+  expect pieces("Wait | until the bomber has made its last drop")
+    == ["Wait", "until the bomber has made", "its last drop"]
+  expect pieces("red red red red red red red | go") == ["red red red red red", "red red", "go"]
+}
+
+test "a bar adds nothing where there's a pause anyway" {
+  expect pieces("Stop. | Go back") == ["Stop.", "Go back"]
+  expect pieces("| Go now |") == ["Go now"]
+  expect pieces("red red red red red red 2 | 3 crew") == pieces("red red red red red red 2 3 crew")
+}
+
+test "a bar in square brackets is only a space" {
+  expect pieces("[block 4 | row 9]") == ["block four row nine"]
+  expect pieces(each("go [| on] now", "go [on |] now", "go [|] on now", "[go [on] | now]"))
+    == ["go on now"]
+  expect pieces(each("[go] | [on]", "go [| on", "go |] on")) == ["go", "on"]
+}
+
+test "so is one in a call sign or a map reference" {
+  message = each(
+    "Kinglake | Tkr 1",
+    "Kinglake Tanker | 1",
+    "Kinglake | FCV",
+    "tanker|7",
+    "Kinglake | Tanker",
+    "send Dixons | Creek | Tanker 1",
+    "grid | 123 | 456",
+    "123|456",
+    "Melway 45 | K12",
+    "-37.8136, | 144.9631",
+    "S37 | 48.816 | E144|57.786",
+  )
+  expect pieces(message) == pieces(message.replace(" | ", " ").replace("|", " "))
+  expect pieces(message).size == 1
+}
+
+expect pieces("send | Tanker 1 | now") == ["send", "Tanker one", "now"]
+
+test "an offer is still accepted, and a word is spelled once" {
+  offered = reading_of("Go to Bell Rd").risks.map(risk => risk.key)
+  bell = "I spell Bell: Bravo Echo Lima Lima"
+  expect pieces("Go to Bell | Rd", offered) == ["Go to Bell", "Road", bell]
+  expect pieces("Go to Bell | Rd now", offered, ["bell"]) == ["Go to Bell", bell, "Road", "now"]
+  expect pieces("Go to Bell | Rd now", [], ["bell"]) == ["Go to Bell", bell, "Road now"]
 }

@@ -10,8 +10,9 @@ import ./positions { Position, position_at }
 import ./quantities { listings_before, splits_quantity, stands_apart }
 import ./tokens { Token, can_continue_name, is_glued, starts_clause }
 
-// `bracketed` is whatever the writer put in [square brackets], and `name` is one that isn't listed.
-pub type Kind = call_sign | road | map_reference | bracketed | code | number | name
+// `bracketed` is whatever the writer put in [square brackets], `name` is one that isn't listed, and
+// `unnumbered` is a call sign that's typed without its number.
+pub type Kind = call_sign | road | map_reference | bracketed | code | number | name | unnumbered
 
 // The tokens from `start` up to `end`.
 pub data Detail { kind: Kind, start: Size, end: Size }
@@ -20,6 +21,20 @@ pub fn Detail.has(self, at: Int) -> Bool { @start <= at < @end }
 
 // Whether a pause before the token at `at` would fall inside it.
 pub fn Detail.is_split_at(self, at: Int) -> Bool { @start < at < @end }
+
+// Whether this name says whose call sign follows, as "St Andrews" does in "St Andrews Tanker 2".
+pub fn Detail.is_start_of_call_sign(self, details: [Detail]) -> Bool {
+  details.any(other => other.kind is :call_sign and other.start == @end - 1)
+}
+
+// Whether the writer may put a pause in it with a bar.
+pub fn Detail.gives_way_to_bar(self, details: [Detail]) -> Bool {
+  match @kind {
+    :road | :number => true
+    :name => not @is_start_of_call_sign(details)
+    :call_sign | :unnumbered | :map_reference | :code | :bracketed => false
+  }
+}
 
 // A run of capitalized words is more likely a heading than one name if it's longer than this.
 const most_words_in_name = 4
@@ -243,9 +258,9 @@ fn variant_at(
 
   if has_number { return Detail { kind: :call_sign, start, end: at } }
 
-  // Without its number it's only a name, and may be part of a longer one.
+  // Without its number it's read like a name, and may be part of a longer one.
   lacks_only_number = index >= 2 and index < pattern.size and pattern[index].is_number()
-  if lacks_only_number { Detail { kind: :name, start, end: at } } else { none }
+  if lacks_only_number { Detail { kind: :unnumbered, start, end: at } } else { none }
 }
 
 // Whether it could be the letter in "Car 1 Bravo" or "Car 1B".
@@ -439,7 +454,7 @@ fn other_details(tokens: [Token], known: [Detail], words: [LocalWord]) -> List<D
   for detail in known {
     invariant every at, free in is_free { free or is_covered(at, known) }
 
-    if detail.kind is :name { continue }
+    if detail.kind is :name | :unnumbered { continue }
     for at in detail.start..detail.end { is_free[at] = false }
   }
 

@@ -144,7 +144,8 @@ fn in_full(tokens: [Token], details: [Detail], start: Size, mention: Mention) ->
   }
 
   // The full stop in "Mt. Dandenong" would end a sentence after "Mount".
-  is_in_name = details.any(detail => detail.kind is :name and detail.is_split_at(mention.end))
+  is_in_name =
+    details.any(detail => detail.kind is :name | :unnumbered and detail.is_split_at(mention.end))
   if is_in_name and after.strip_prefix(".") is some(rest) {
     read = if rest.is_empty() { form.full + " " } else { form.full }
     return [Stretch { typed: form.short + ".", read }, unchanged(rest)]
@@ -164,7 +165,7 @@ fn is_left_alone(tokens: [Token], details: [Detail], start: Size, end: Size) -> 
         or start <= detail.start
         or not tokens[detail.start..start].all(token => token.is_digits())
       // "St Andrews" is part of the call sign St Andrews Tanker 2, even if that isn't listed.
-      :name => details.any(other => other.kind is :call_sign and other.start == detail.end - 1)
+      :name | :unnumbered => detail.is_start_of_call_sign(details)
       :number => false
     }
   )

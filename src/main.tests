@@ -56,6 +56,16 @@ test "the exercise keeps short forms as they were typed, and the script has them
   })
 }
 
+test "a message still has its bar next time, and the script has a pause there" with scenarios {
+  with_brigade(() => {
+    typed = "The house | is not safe to enter"
+    expect exit_code_after(open(), "{typed}\rq") == 0 and holds("b/exercise.json", typed)
+    expect read_file("b/exercise-script.txt")
+      == "MESSAGE 1\n\n    {"The house".pad_end(48)} (pause)\n    is not safe to enter\n"
+    expect shows(open(), "1. {typed}")
+  })
+}
+
 test "a word is still marked next time, and unmarking it restores the script" with scenarios {
   with_brigade(() => {
     expect exit_code_after(open(), "Kowalczyk called\rnKOWALCZYK is safe\rq") == 0

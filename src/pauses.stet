@@ -22,6 +22,7 @@ table Gap   | bonus: Int {
   required  | 0
 }
 
+// Whether the editor may put a pause of its own before the token at `at`.
 pub fn can_pause_at(tokens: [Token], details: [Detail], at: Size) -> Bool {
   require 0 < at < tokens.size
 
@@ -33,6 +34,16 @@ pub fn can_pause_at(tokens: [Token], details: [Detail], at: Size) -> Bool {
   not is_glued(tokens, at)
     and not is_inside_full_form(tokens, at)
     and not details.any(detail => detail.is_split_at(at))
+}
+
+// Whether the writer has asked for a pause before the token at `at`, and may have one. `bars` has
+// the position of each token that follows a bar.
+pub fn pauses_at_bar(tokens: [Token], details: [Detail], bars: [Size], at: Size) -> Bool {
+  0 < at < tokens.size
+    and bars.has(at)
+    and not is_glued(tokens, at)
+    and not is_inside_full_form(tokens, at)
+    and details.all(detail => not detail.is_split_at(at) or detail.gives_way_to_bar(details))
 }
 
 // Whether a full form holds the token at `at` to the one before. It can't if they'd be copied as
@@ -57,19 +68,24 @@ pub fn separates_numbers(tokens: [Token], details: [Detail], at: Size) -> Bool {
   can_pause_at(tokens, details, at) and could_run_together(tokens[at - 1], tokens[at])
 }
 
-fn gap_at(tokens: [Token], details: [Detail], wanted: [Size], at: Size) -> Gap {
+// Whether there has to be a pause before the token at `at`, even with no bar.
+fn needs_pause(tokens: [Token], details: [Detail], wanted: [Size], at: Size) -> Bool {
+  can_pause_at(tokens, details, at)
+    and (separates_numbers(tokens, details, at) or starts_clause(tokens, at) or wanted.has(at))
+}
+
+fn gap_at(tokens: [Token], details: [Detail], bars: [Size], wanted: [Size], at: Size) -> Gap {
   require 0 < at <= tokens.size
-  claim (result is :forbidden) == (at < tokens.size and not can_pause_at(tokens, details, at))
+  claim (result is :forbidden) == not can_end_at(tokens, details, bars, at)
+  claim if pauses_at_bar(tokens, details, bars, at) { result is :required }
   claim if at == tokens.size or separates_numbers(tokens, details, at) { result is :required }
   claim if wanted.has(at) { result is :required | :forbidden }
 
-  if at == tokens.size { return :required }
+  if at == tokens.size or pauses_at_bar(tokens, details, bars, at) { return :required }
   if not can_pause_at(tokens, details, at) { return :forbidden }
-  if separates_numbers(tokens, details, at) or starts_clause(tokens, at) or wanted.has(at) {
-    return :required
-  }
-
-  if english.is_leading_word(tokens[at - 1].key) or would_be_alone(tokens, details, at) {
+  if needs_pause(tokens, details, wanted, at) { return :required }
+  if english.is_leading_word(tokens[at - 1].key)
+      or would_be_alone(tokens, details, bars, wanted, at) {
     return :awkward
   }
 
@@ -82,39 +98,63 @@ fn gap_at(tokens: [Token], details: [Detail], wanted: [Size], at: Size) -> Gap {
 }
 
 // Whether a piece that started at `start` could only be one word long.
-fn would_be_alone(tokens: [Token], details: [Detail], start: Size) -> Bool {
+fn would_be_alone(
+  tokens: [Token],
+  details: [Detail],
+  bars: [Size],
+  wanted: [Size],
+  start: Size,
+) -> Bool {
   require start < tokens.size
 
   next = start + 1
   if next == tokens.size { return true }
+
+  // A bar where there has to be a pause anyway mustn't move the pauses before it.
+  if pauses_at_bar(tokens, details, bars, next) and not needs_pause(tokens, details, wanted, next) {
+    return true
+  }
+
   can_pause_at(tokens, details, next)
     and (starts_clause(tokens, next)
-      or amount_to_copy(tokens, details, start, shortest_end(tokens, details, next)) > most_to_copy)
+      or amount_to_copy(tokens, details, start, shortest_end(tokens, details, bars, next))
+        > most_to_copy)
+}
+
+fn can_end_at(tokens: [Token], details: [Detail], bars: [Size], at: Size) -> Bool {
+  require 0 < at <= tokens.size
+
+  at == tokens.size or can_pause_at(tokens, details, at) or pauses_at_bar(tokens, details, bars, at)
 }
 
 // Returns the first place after `start` where a piece may end.
-pub fn shortest_end(tokens: [Token], details: [Detail], start: Size) -> Size {
+pub fn shortest_end(tokens: [Token], details: [Detail], bars: [Size], start: Size) -> Size {
   require start < tokens.size
   claim start < result <= tokens.size
-  claim result == tokens.size or can_pause_at(tokens, details, result)
-  claim every at in start + 1..result { not can_pause_at(tokens, details, at) }
+  claim can_end_at(tokens, details, bars, result)
+  claim every at in start + 1..result { not can_end_at(tokens, details, bars, at) }
 
   var end = start + 1
-  while end < tokens.size and not can_pause_at(tokens, details, end) { end += 1 }
+  while not can_end_at(tokens, details, bars, end) { end += 1 }
 
   end
 }
 
-pub spec fn is_good_piece(tokens: [Token], details: [Detail], piece: Span) -> Bool {
+pub spec fn is_good_piece(tokens: [Token], details: [Detail], bars: [Size], piece: Span) -> Bool {
   piece.start < piece.end <= tokens.size
-    // The pause after it isn't inside a detail or a full form.
-    and (piece.end == tokens.size
-      or every detail in details { not detail.start < piece.end < detail.end })
+    // The pause after it isn't inside a full form. It's only inside a detail at a bar, and then
+    // only in a name, a road or a number.
+    and (piece.end == tokens.size or every detail in details {
+      not detail.start < piece.end < detail.end
+        or bars.has(piece.end) and detail.gives_way_to_bar(details)
+    })
     and not is_inside_full_form(tokens, piece.end)
     // Nor is it inside what's joined as a code is, whether or not that was taken for one.
     and (piece.end == tokens.size or not is_joined(tokens[piece.end - 1], tokens[piece.end]))
     // It has no two numbers that could run together, unless they're parts of one thing.
     and (every at in piece.start + 1..piece.end { not separates_numbers(tokens, details, at) })
+    // It doesn't run past a bar at which it may end.
+    and (every at in piece.start + 1..piece.end { not pauses_at_bar(tokens, details, bars, at) })
     // It's short, or else there was nowhere to pause.
     and (total_size(tokens, details, piece.start, piece.end) <= 6
       or every at in piece.start + 1..piece.end { not can_pause_at(tokens, details, at) })
@@ -140,14 +180,19 @@ pub spec fn heeds(piece: Span, tokens: [Token], details: [Detail], wanted: [Size
 }
 
 // `wanted` has more places to pause at, where that's allowed.
-pub fn cut_into_pieces(tokens: [Token], details: [Detail], wanted: [Size]) -> List<Span> {
+pub fn cut_into_pieces(
+  tokens: [Token],
+  details: [Detail],
+  wanted: [Size],
+  bars: [Size] = [],
+) -> List<Span> {
   claim run_up_to(result, tokens.size)
-  claim every piece in result { is_good_piece(tokens, details, piece) }
+  claim every piece in result { is_good_piece(tokens, details, bars, piece) }
   claim every piece in result { heeds(piece, tokens, details, wanted) }
 
   var pieces = List<Span>(), start = 0
   while start < tokens.size {
-    end = piece_end(tokens, details, wanted, start)
+    end = piece_end(tokens, details, bars, wanted, start)
     pieces.push(Span { start, end })
     start = end
   }
@@ -156,17 +201,23 @@ pub fn cut_into_pieces(tokens: [Token], details: [Detail], wanted: [Size]) -> Li
 }
 
 // Returns the best place to pause before the piece gets too long, or else the first that's allowed.
-fn piece_end(tokens: [Token], details: [Detail], wanted: [Size], start: Size) -> Size {
+fn piece_end(
+  tokens: [Token],
+  details: [Detail],
+  bars: [Size],
+  wanted: [Size],
+  start: Size,
+) -> Size {
   require start < tokens.size
-  claim is_good_piece(tokens, details, Span { start, end: result })
+  claim is_good_piece(tokens, details, bars, Span { start, end: result })
   claim heeds(Span { start, end: result }, tokens, details, wanted)
 
-  var best = shortest_end(tokens, details, start)
+  var best = shortest_end(tokens, details, bars, start)
   var end = best, best_score = Int.min_value()
   while amount_to_copy(tokens, details, start, end) <= most_to_copy {
     invariant every at in start + 1..end { not separates_numbers(tokens, details, at) }
 
-    gap = gap_at(tokens, details, wanted, end)
+    gap = gap_at(tokens, details, bars, wanted, end)
     score = amount_to_copy(tokens, details, start, end) + gap.bonus
     if gap is :required { return end }
     if gap is not :forbidden and score >= best_score { (best, best_score) = (end, score) }

@@ -1,6 +1,6 @@
 // The spoken version of one message.
 import ./alphabet { Alphabet }
-import ./bars { take_out_bars }
+import ./bars { find_bars, take_out_bars }
 import ./brigade { LocalWord }
 import ./clarifications {
   Clarification, clarify, is_faithful, printed_clarification, spell, take_up,
@@ -38,6 +38,8 @@ pub data Reading {
   risks: List<Risk>,
   // The positions of the words that are marked.
   marked: List<Size>,
+  // The positions of the tokens that follow a bar, apart from a bar in square brackets.
+  bars: List<Size>,
   pieces: List<Piece>,
   repeats: List<Repeat>,
 }
@@ -58,8 +60,8 @@ pub fn Reading.of(
   claim result.pieces.flat_map(piece => copied(piece.said)) == typed(result.tokens)
 
   // Each piece says its own tokens. It's short, has no numbers that run together, and doesn't end
-  // inside a detail or a full form.
-  claim every piece in result.pieces { is_sound(piece, result.tokens, result.details) }
+  // inside a full form, or inside a detail unless that gives way to a bar.
+  claim every piece in result.pieces { is_sound(piece, result.tokens, result.details, result.bars) }
 
   // No piece ends inside one of the brigade's call signs.
   claim every word in vocabulary.brigade.words {
@@ -169,9 +171,11 @@ pub fn Reading.of(
   })
 
   marked = find_marked(tokens, details, marks)
+  bars = find_bars(without_bars, expansion, tokens)
   pieces = lay_out(
     tokens,
     details,
+    bars,
     risks.filter(risk => risk.is_accepted),
     marked,
     vocabulary.brigade.alphabet,
@@ -181,17 +185,17 @@ pub fn Reading.of(
   prove every word in vocabulary.brigade.words {
     if word.kind is :call_sign { is_never_split(word, tokens, pieces) }
   } by {
-    mentions_stay_whole(word, tokens, details, pieces)
+    mentions_stay_whole(word, tokens, details, bars, pieces)
   }
 
   prove every piece in pieces {
     has_no_break(piece.span, tokens, details, vocabulary.brigade.words)
   } by {
-    breaks_get_pauses(piece.span, tokens, details, vocabulary.brigade.words)
+    breaks_get_pauses(piece.span, tokens, details, bars, vocabulary.brigade.words)
   }
 
   repeats = find_repeats(tokens, details, marked)
-  Reading { without_bars, expansion, tokens, details, risks, marked, pieces, repeats }
+  Reading { without_bars, expansion, tokens, details, risks, marked, bars, pieces, repeats }
 }
 
 spec fn has_no_break(span: Span, tokens: [Token], details: [Detail], words: [LocalWord]) -> Bool {
@@ -202,8 +206,14 @@ spec fn has_no_break(span: Span, tokens: [Token], details: [Detail], words: [Loc
   }
 }
 
-proof fn breaks_get_pauses(span: Span, tokens: [Token], details: [Detail], words: [LocalWord]) {
-  require is_good_piece(tokens, details, span)
+proof fn breaks_get_pauses(
+  span: Span,
+  tokens: [Token],
+  details: [Detail],
+  bars: [Size],
+  words: [LocalWord],
+) {
+  require is_good_piece(tokens, details, bars, span)
   require every detail in details {
     is_certain(detail, tokens, words) or are_unbroken(tokens, detail.start, detail.end)
   }
@@ -236,13 +246,19 @@ spec fn is_never_split(word: LocalWord, tokens: [Token], pieces: [Piece]) -> Boo
   }
 }
 
-proof fn mentions_stay_whole(word: LocalWord, tokens: [Token], details: [Detail], pieces: [Piece]) {
-  require every piece in pieces { is_sound(piece, tokens, details) }
+proof fn mentions_stay_whole(
+  word: LocalWord,
+  tokens: [Token],
+  details: [Detail],
+  bars: [Size],
+  pieces: [Piece],
+) {
+  require every piece in pieces { is_sound(piece, tokens, details, bars) }
   claim if has_mentions(details, tokens, word) { is_never_split(word, tokens, pieces) }
 }
 
-spec fn is_sound(piece: Piece, tokens: [Token], details: [Detail]) -> Bool {
-  is_good_piece(tokens, details, piece.span)
+spec fn is_sound(piece: Piece, tokens: [Token], details: [Detail], bars: [Size]) -> Bool {
+  is_good_piece(tokens, details, bars, piece.span)
     and copied(piece.said) == typed(tokens[piece.span.start..piece.span.end])
     and copied_apart(piece.said) == typed_apart(tokens, details, piece.span.start, piece.span.end)
     and (things_in(piece.said) <= 6
@@ -279,13 +295,14 @@ spec fn ends_soon_after(span: Span, at: Int, tokens: [Token], details: [Detail])
 fn lay_out(
   tokens: [Token],
   details: [Detail],
+  bars: [Size],
   accepted: [Risk],
   marked: [Size],
   alphabet: Alphabet,
 ) -> List<Piece> {
   require every at in marked { at < tokens.size }
   claim result.flat_map(piece => copied(piece.said)) == typed(tokens)
-  claim every piece in result { is_sound(piece, tokens, details) }
+  claim every piece in result { is_sound(piece, tokens, details, bars) }
   claim every risk in accepted {
     if 0 < risk.warning.span.end <= tokens.size { is_clarified(risk, result, marked) }
   }
@@ -297,8 +314,8 @@ fn lay_out(
   }
 
   wanted = accepted.map(risk => after_full_form(tokens, risk.warning.span.end))
-    + marked.map(at => shortest_end(tokens, details, at))
-  spans = cut_into_pieces(tokens, details, wanted)
+    + marked.map(at => shortest_end(tokens, details, bars, at))
+  spans = cut_into_pieces(tokens, details, wanted, bars)
   var pieces = List<Piece>()
   for index, span in spans {
     invariant pieces.flat_map(piece => copied(piece.said))
