@@ -1,7 +1,15 @@
 // A bar, |, asks for a pause. For everything else it's a space, so it's taken out before the
 // message is read.
+import unicode
+import ./details { Detail }
 import ./expansion { Expansion, Stretch, joined_up, typed_extent, unchanged }
-import ./tokens { Token }
+import ./speech { Extra, closing_signs, name_of }
+import ./tokens { Token, is_stop, leading_signs }
+
+// `at` is the position of the token after the bar, and `signs` is what's typed between the two.
+pub data Bar { at: Size, signs: Text }
+
+pub fn has_bar_before(bars: [Bar], at: Size) -> Bool { bars.any(bar => bar.at == at) }
 
 const space = ascii_set(" ")
 const space_or_bar = ascii_set(" |")
@@ -22,12 +30,13 @@ pub fn take_out_bars(message: Str) -> Expansion {
   joined_up(stretches)
 }
 
-// Returns the position of each token that has a bar before it. `expansion` is of the text without
-// the bars, and the tokens are its own.
-pub fn find_bars(without_bars: Expansion, expansion: Expansion, tokens: [Token]) -> List<Size> {
+// Leaves out the bars in square brackets. `expansion` is of the text without the bars, and the
+// tokens are its own.
+pub fn find_bars(without_bars: Expansion, expansion: Expansion, tokens: [Token]) -> List<Bar> {
   swaps = expansion.swaps()
-  outside_brackets(without_bars).map(offset => {
-    tokens.partition_point(token => typed_extent(token.extent(), swaps).start < offset)
+  outside_brackets(without_bars).map(offset => Bar {
+    at: tokens.partition_point(token => typed_extent(token.extent(), swaps).start < offset),
+    signs: leading_signs(without_bars.text[offset..]),
   })
 }
 
@@ -45,4 +54,31 @@ fn outside_brackets(without_bars: Expansion) -> List<Size> {
   }
 
   found
+}
+
+// A sign with a space after it is said with the word before it, but the & in "Smith | & Jones" has
+// to wait for the pause. These are the signs that do. They start the next piece, unless there's a
+// pause after them too.
+pub data LateSigns { extras: List<Extra> = [], stand_alone: Bool = false }
+
+// Returns those for the piece that ends at `end`.
+pub fn late_signs(tokens: [Token], details: [Detail], bars: [Bar], end: Size) -> LateSigns {
+  bar = bars.first_where(each => each.at == end) else return LateSigns {}
+  is_last = end == tokens.size
+  closing = if is_last {
+    bar.signs[..]
+  } else {
+    unicode.split_suffix_where(bar.signs, sign => not sign.is_space()).0
+  }
+
+  signs = unicode.split_prefix_where(closing, sign => name_of(sign) is none).1
+  if signs.starts_with("°")
+      and details.any(each => each.kind is :map_reference and each.end == end) {
+    return LateSigns {}
+  }
+
+  LateSigns {
+    extras: closing_signs(signs),
+    stand_alone: is_last or signs.chars.any(is_stop) or bars.count(each => each.at == end) > 1,
+  }
 }

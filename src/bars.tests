@@ -99,3 +99,22 @@ test "an offer is still accepted, and a word is spelled once" {
   expect pieces("Go to Bell | Rd now", offered, ["bell"]) == ["Go to Bell", bell, "Road", "now"]
   expect pieces("Go to Bell | Rd now", [], ["bell"]) == ["Go to Bell", bell, "Road now"]
 }
+
+test "a sign that's said stays on its own side of a bar" {
+  expect pieces(each("Smith | & Jones", "Smith|&Jones")) == ["Smith", "and Jones"]
+  expect pieces("Smith & | Jones") == ["Smith and", "Jones"]
+  expect pieces("Stop. | & wait") == ["Stop.", "and wait"]
+  expect pieces("20 | % of it") == ["figures two zero", "percent of it"]
+  expect repeated("20 | % of it") == ["figures two zero percent"]
+}
+
+test "it's said by itself if there's a pause after it too" {
+  expect pieces("20 | %") == ["figures two zero", "percent"]
+  expect pieces("20 | %, windy") == ["figures two zero", "percent,", "windy"]
+  expect pieces("20 | % | windy") == ["figures two zero", "percent", "windy"]
+}
+
+test "punctuation, a dash between numbers and a reference's last sign don't move" {
+  message = each("Go |, now", "Go now |.", "10 | - 20", "-37.81°, 144.96 | °")
+  expect pieces(message) == pieces(message.replace("|", ""))
+}

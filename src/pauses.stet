@@ -1,4 +1,5 @@
 // Cuts a message into pieces that are short enough to copy down.
+import ./bars { Bar, has_bar_before }
 import ./details { Detail }
 import ./english
 import ./numbers { could_run_together }
@@ -36,11 +37,10 @@ pub fn can_pause_at(tokens: [Token], details: [Detail], at: Size) -> Bool {
     and not details.any(detail => detail.is_split_at(at))
 }
 
-// Whether the writer has asked for a pause before the token at `at`, and may have one. `bars` has
-// the position of each token that follows a bar.
-pub fn pauses_at_bar(tokens: [Token], details: [Detail], bars: [Size], at: Size) -> Bool {
+// Whether the writer has asked for a pause before the token at `at`, and may have one.
+pub fn pauses_at_bar(tokens: [Token], details: [Detail], bars: [Bar], at: Size) -> Bool {
   0 < at < tokens.size
-    and bars.has(at)
+    and has_bar_before(bars, at)
     and not is_glued(tokens, at)
     and not is_inside_full_form(tokens, at)
     and details.all(detail => not detail.is_split_at(at) or detail.gives_way_to_bar(details))
@@ -74,7 +74,7 @@ fn needs_pause(tokens: [Token], details: [Detail], wanted: [Size], at: Size) -> 
     and (separates_numbers(tokens, details, at) or starts_clause(tokens, at) or wanted.has(at))
 }
 
-fn gap_at(tokens: [Token], details: [Detail], bars: [Size], wanted: [Size], at: Size) -> Gap {
+fn gap_at(tokens: [Token], details: [Detail], bars: [Bar], wanted: [Size], at: Size) -> Gap {
   require 0 < at <= tokens.size
   claim (result is :forbidden) == not can_end_at(tokens, details, bars, at)
   claim if pauses_at_bar(tokens, details, bars, at) { result is :required }
@@ -101,7 +101,7 @@ fn gap_at(tokens: [Token], details: [Detail], bars: [Size], wanted: [Size], at: 
 fn would_be_alone(
   tokens: [Token],
   details: [Detail],
-  bars: [Size],
+  bars: [Bar],
   wanted: [Size],
   start: Size,
 ) -> Bool {
@@ -121,14 +121,14 @@ fn would_be_alone(
         > most_to_copy)
 }
 
-fn can_end_at(tokens: [Token], details: [Detail], bars: [Size], at: Size) -> Bool {
+fn can_end_at(tokens: [Token], details: [Detail], bars: [Bar], at: Size) -> Bool {
   require 0 < at <= tokens.size
 
   at == tokens.size or can_pause_at(tokens, details, at) or pauses_at_bar(tokens, details, bars, at)
 }
 
 // Returns the first place after `start` where a piece may end.
-pub fn shortest_end(tokens: [Token], details: [Detail], bars: [Size], start: Size) -> Size {
+pub fn shortest_end(tokens: [Token], details: [Detail], bars: [Bar], start: Size) -> Size {
   require start < tokens.size
   claim start < result <= tokens.size
   claim can_end_at(tokens, details, bars, result)
@@ -140,13 +140,13 @@ pub fn shortest_end(tokens: [Token], details: [Detail], bars: [Size], start: Siz
   end
 }
 
-pub spec fn is_good_piece(tokens: [Token], details: [Detail], bars: [Size], piece: Span) -> Bool {
+pub spec fn is_good_piece(tokens: [Token], details: [Detail], bars: [Bar], piece: Span) -> Bool {
   piece.start < piece.end <= tokens.size
     // The pause after it isn't inside a full form. It's only inside a detail at a bar, and then
     // only in a name, a road or a number.
     and (piece.end == tokens.size or every detail in details {
       not detail.start < piece.end < detail.end
-        or bars.has(piece.end) and detail.gives_way_to_bar(details)
+        or has_bar_before(bars, piece.end) and detail.gives_way_to_bar(details)
     })
     and not is_inside_full_form(tokens, piece.end)
     // Nor is it inside what's joined as a code is, whether or not that was taken for one.
@@ -184,7 +184,7 @@ pub fn cut_into_pieces(
   tokens: [Token],
   details: [Detail],
   wanted: [Size],
-  bars: [Size] = [],
+  bars: [Bar] = [],
 ) -> List<Span> {
   claim run_up_to(result, tokens.size)
   claim every piece in result { is_good_piece(tokens, details, bars, piece) }
@@ -201,13 +201,7 @@ pub fn cut_into_pieces(
 }
 
 // Returns the best place to pause before the piece gets too long, or else the first that's allowed.
-fn piece_end(
-  tokens: [Token],
-  details: [Detail],
-  bars: [Size],
-  wanted: [Size],
-  start: Size,
-) -> Size {
+fn piece_end(tokens: [Token], details: [Detail], bars: [Bar], wanted: [Size], start: Size) -> Size {
   require start < tokens.size
   claim is_good_piece(tokens, details, bars, Span { start, end: result })
   claim heeds(Span { start, end: result }, tokens, details, wanted)

@@ -1,6 +1,6 @@
 // The spoken version of one message.
 import ./alphabet { Alphabet }
-import ./bars { find_bars, take_out_bars }
+import ./bars { Bar, find_bars, late_signs, take_out_bars }
 import ./brigade { LocalWord }
 import ./clarifications {
   Clarification, clarify, is_faithful, printed_clarification, spell, take_up,
@@ -19,14 +19,21 @@ import ./pauses {
 import ./positions { is_whole_then_decimal }
 import ./read_back { Repeat, are_in_order, find_repeats, is_repeated, is_whole }
 import ./speech {
-  Said, copied, copied_apart, is_introduced, printed, say, things_in, to_text, typed, typed_apart,
+  Extra, Said, copied, copied_apart, extras, is_introduced, printed, say, shift_signs, things_in,
+  to_text, typed, typed_apart,
 }
 import ./tokens { Extent, Token, is_glued, make_up, starts_clause, tokenize }
 import ./vocabulary { Vocabulary }
 import ./warnings { find_warnings, is_risky, names_rivals, warns_of, warns_of_slips }
 
 // What's said between two pauses.
-pub data Piece { span: Span, said: List<Said>, clarifications: List<Clarification> }
+pub data Piece {
+  span: Span,
+  said: List<Said>,
+  clarifications: List<Clarification>,
+  // Signs that are said by themselves after that, as in "20 | %".
+  lone_signs: List<Said>,
+}
 
 pub data Reading {
   // The message has its bars taken out, and then its short forms put in full.
@@ -38,8 +45,7 @@ pub data Reading {
   risks: List<Risk>,
   // The positions of the words that are marked.
   marked: List<Size>,
-  // The positions of the tokens that follow a bar, apart from a bar in square brackets.
-  bars: List<Size>,
+  bars: List<Bar>,
   pieces: List<Piece>,
   repeats: List<Repeat>,
 }
@@ -210,7 +216,7 @@ proof fn breaks_get_pauses(
   span: Span,
   tokens: [Token],
   details: [Detail],
-  bars: [Size],
+  bars: [Bar],
   words: [LocalWord],
 ) {
   require is_good_piece(tokens, details, bars, span)
@@ -250,15 +256,16 @@ proof fn mentions_stay_whole(
   word: LocalWord,
   tokens: [Token],
   details: [Detail],
-  bars: [Size],
+  bars: [Bar],
   pieces: [Piece],
 ) {
   require every piece in pieces { is_sound(piece, tokens, details, bars) }
   claim if has_mentions(details, tokens, word) { is_never_split(word, tokens, pieces) }
 }
 
-spec fn is_sound(piece: Piece, tokens: [Token], details: [Detail], bars: [Size]) -> Bool {
+spec fn is_sound(piece: Piece, tokens: [Token], details: [Detail], bars: [Bar]) -> Bool {
   is_good_piece(tokens, details, bars, piece.span)
+    and copied(piece.lone_signs).is_empty()
     and copied(piece.said) == typed(tokens[piece.span.start..piece.span.end])
     and copied_apart(piece.said) == typed_apart(tokens, details, piece.span.start, piece.span.end)
     and (things_in(piece.said) <= 6
@@ -295,7 +302,7 @@ spec fn ends_soon_after(span: Span, at: Int, tokens: [Token], details: [Detail])
 fn lay_out(
   tokens: [Token],
   details: [Detail],
-  bars: [Size],
+  bars: [Bar],
   accepted: [Risk],
   marked: [Size],
   alphabet: Alphabet,
@@ -316,7 +323,7 @@ fn lay_out(
   wanted = accepted.map(risk => after_full_form(tokens, risk.warning.span.end))
     + marked.map(at => shortest_end(tokens, details, bars, at))
   spans = cut_into_pieces(tokens, details, wanted, bars)
-  var pieces = List<Piece>()
+  var pieces = List<Piece>(), first_signs = List<Extra>()
   for index, span in spans {
     invariant pieces.flat_map(piece => copied(piece.said))
       == typed(tokens[..if index == 0 { 0 } else { spans[index - 1].end }])
@@ -337,11 +344,15 @@ fn lay_out(
     }
 
     ending_here = accepted.filter(risk => span.start < risk.warning.span.end <= span.end)
+    late = late_signs(tokens, details, bars, span.end)
     pieces.push(Piece {
       span,
-      said: say(tokens, details, span.start, span.end),
+      said: shift_signs(first_signs, say(tokens, details, span.start, span.end), late.extras.size),
       clarifications: clarify(tokens, details, span, ending_here, marked, alphabet),
+      lone_signs: if late.stand_alone { extras(late.extras) } else { [] },
     })
+
+    first_signs = if late.stand_alone { [] } else { late.extras }
   }
 
   pieces
@@ -358,12 +369,14 @@ fn Piece.lines(self, alphabet: Alphabet) -> List<Text> {
 
   var lines: List<Text> = [to_text(@said, alphabet)]
   for clarification in @clarifications { lines += clarification.lines(alphabet) }
+  if not @lone_signs.is_empty() { lines.push(to_text(@lone_signs, alphabet)) }
   lines
 }
 
 spec fn printed_lines(piece: Piece, alphabet: Alphabet) -> [[u8]] {
   [printed(piece.said, alphabet)]
     + piece.clarifications.flat_map(each => printed_clarification(each, alphabet))
+    + if piece.lone_signs.is_empty() { [] } else { [printed(piece.lone_signs, alphabet)] }
 }
 
 // The reader pauses after each of these.

@@ -135,7 +135,24 @@ pub fn say(tokens: [Token], details: [Detail], start: Size, end: Size) -> List<S
   words
 }
 
-fn extras(list: [Extra]) -> List<Said> {
+// Returns the words with other signs before them, and without the last `count`, which are signs
+// too.
+pub fn shift_signs(first: [Extra], words: [Said], count: Size) -> List<Said> {
+  claim copied(result) == copied(words) and copied_apart(result) == copied_apart(words)
+  claim things_in(result) == things_in(words)
+
+  var said = extras(first) + words
+  for _ in 0..count {
+    invariant copied(said) == copied(words) and copied_apart(said) == copied_apart(words)
+    invariant things_in(said) == things_in(words)
+
+    if said.pop() is not some(:extra(_)) { panic("the signs after a bar end its piece") }
+  }
+
+  said
+}
+
+pub fn extras(list: [Extra]) -> List<Said> {
   claim copied(result).is_empty() and copied_apart(result).is_empty() and things_in(result) == 0
 
   list.map(extra => Said.extra(extra))
@@ -237,7 +254,7 @@ fn marks_thousands(tokens: [Token], details: [Detail], at: Size) -> Bool {
     and not details.any(detail => detail.kind is :call_sign | :map_reference and detail.has(at))
 }
 
-fn closing_signs(signs: Str) -> List<Extra> {
+pub fn closing_signs(signs: Str) -> List<Extra> {
   signs.char_list().filter_map(sign => {
     if name_of(sign) is some(name) {
       Extra.cue(name)
@@ -271,7 +288,7 @@ fn split_signs(tokens: [Token], at: Size) -> (Str, Str) {
 // A minus or a point after one of these can only be the next number's.
 const before_signs = ascii_set("([,:;=~<>/")
 
-table name_of(sign: Char) -> Text? {
+pub table name_of(sign: Char) -> Text? {
   '%'  => "percent"
   '°'  => "degrees"
   '/'  => "slash"

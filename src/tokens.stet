@@ -98,7 +98,7 @@ pub fn tokenize(
   tokens
 }
 
-fn leading_signs(text: Str) -> Text {
+pub fn leading_signs(text: Str) -> Text {
   claim text.starts_with(result) and has_only_signs(result)
 
   var signs = ""
@@ -261,7 +261,7 @@ pub fn can_continue_name(tokens: [Token], at: Size) -> Bool {
     or tokens[at - 1].is_abbreviation() and tokens[at].before.trim() == "."
 }
 
-fn is_stop(char: Char) -> Bool { char is ',' | '.' | ';' | ':' | '?' | '!' | '…' | '—' | '\n' }
+pub fn is_stop(char: Char) -> Bool { char is ',' | '.' | ';' | ':' | '?' | '!' | '…' | '—' | '\n' }
 
 // Returns these neighbouring tokens as they were typed.
 pub fn as_typed(tokens: [Token]) -> Text {
