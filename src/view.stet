@@ -40,7 +40,19 @@ pub fn Screen.show(edit self) {
   }
 
   for problem in @save_problems { ui.text("Not saved: {problem}", style: error) }
-  ui.key_help()
+  help_line()
+}
+
+// The widget only lists shortcuts, and a bar is typed like any other character.
+fn help_line() {
+  if not ui.has_focus("editor") { return ui.key_help() }
+  ui.row(gap: 2, () => {
+    ui.key_help()
+    ui.styled_text([
+      Run { text: "|", style: heading },
+      Run { text: " makes a pause", style: muted },
+    ])
+  })
 }
 
 fn Screen.script_page(edit self, lines: [Text]) {

@@ -163,6 +163,15 @@ test "all of the list's keys are shown in 80 columns" {
   }
 }
 
+test "the help line says what a bar does, but only while a message is being typed" {
+  var desk = Desk.new()
+  for keys in ["", "Go|now", "\r\r"] {
+    expect desk.press(keys).lines().last() == "escape done  | makes a pause"
+  }
+
+  expect not desk.press(each("\r", "\t", "\rp", "\rs", "\rb")).contains("makes a pause")
+}
+
 test "the script page has every message" {
   var desk = Desk.new()
   screen = desk.press("Tanker 1, go\rnTanker 2, stay\rs")
