@@ -4,6 +4,7 @@ import ./marks { choices_in }
 import ./reading { Reading }
 import ./samples { brigade_text, vocabulary_of, wattle_flat }
 import ./script { script_text }
+import ./speech { Said }
 import ./tokens { without_possessive }
 import ./vocabulary { Vocabulary }
 
@@ -112,4 +113,48 @@ test "so is one with short forms and every word marked, and each word is found w
       form.short == typed.trim_suffix(".") and form.full.contains(without_possessive(token.text))
     })
   }
+}
+
+const signs = [
+  "", "", "", "", "", "", "", "", "", "", "", "", "&", "%", "°", "/", "-", ".", ",", "[", "]",
+]
+
+const bar_runs = [" ", "|", " | ", "| ", " |", "||", " |  | "]
+
+// Each has a sign, a run of bars, a gap and a word.
+type BarredPicks = List<(u8, u8, u8, u8)> where it.size <= 10
+
+// Returns a message with bars, and the same one with a space for each run of them.
+fn barred_and_plain(picks: BarredPicks) -> (Text, Text) {
+  var barred = "", plain = ""
+  for (sign, run, gap, word) in picks {
+    bars = bar_runs[run % bar_runs.size]
+    rest = gaps[gap % gaps.size].trim_start() + words[word % words.size]
+    for part in [signs[sign % signs.size], rest[..]] {
+      if part.is_empty() { continue }
+      barred.add(bars + part)
+      plain.add(" " + part)
+    }
+  }
+
+  (barred, plain)
+}
+
+// Returns the words that are said, apart from spellings and repetitions.
+fn said_in(reading: Reading) -> List<Said> {
+  reading.pieces.flat_map(piece => piece.said + piece.lone_signs)
+}
+
+test "bars are never printed, and change nothing but the pauses" (picks: BarredPicks) {
+  (barred, plain) = barred_and_plain(picks)
+  local = vocabulary_of(brigade_text + short_forms)
+  offered = Reading.of(plain, local, []).risks.map(risk => risk.key)
+  (with_bars, without) =
+    (Reading.of(barred, local, offered, ["bell"]), Reading.of(plain, local, offered, ["bell"]))
+  expect said_in(with_bars) == said_in(without)
+  expect with_bars.pieces.flat_map(piece => piece.clarifications).size
+    == without.pieces.flat_map(piece => piece.clarifications).size
+  expect (with_bars.tokens, with_bars.risks, with_bars.repeats, with_bars.separations())
+    == (without.tokens, without.risks, without.repeats, without.separations())
+  expect not script_text([Frozen.of(with_bars)], local.brigade.alphabet).has('|')
 }

@@ -102,3 +102,28 @@ test "any text makes a script that's safe to print" (message: Text, accepts: Boo
   script = script_for(["Bell{message}Road 5 {message}"], accepts)
   expect not script.chars.any(char => char != '\n' and char.is_unsafe_to_print())
 }
+
+test "a listener hears a pause at each bar, unless it's in a call sign or a reference" (
+  parts: List<Part>,
+  accepts: Bool,
+) {
+  // The commas keep one part from being taken for more of another.
+  message = parts.map(part => part.text.replace(" ", " | ")).join(", and ")
+  pieces = copy_down(script_for([message], accepts))
+  expect pieces.join("") == as_copied(message)
+
+  var pauses: List<Int> = [0], at = 0
+  for piece in pieces { pauses.push(pauses[pauses.size - 1] + piece.size) }
+  for part in parts {
+    for index, word in part.text.words().list() {
+      if index > 0 { expect pauses.has(at) != part.is_unbreakable }
+      at += as_copied(word).size
+    }
+
+    at += "and".size
+  }
+}
+
+test "no text gets a bar into the script" (first: Text, second: Text) {
+  expect not script_for(["{first}|{second}|Bell|Road {first}|"], true).has('|')
+}

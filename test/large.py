@@ -22,8 +22,8 @@ def name():
 
 def sentence():
     return (
-        f"Tanker {rng.randint(1, 99)} {rng.randint(1000, 9999)} litres are needed on {rng.choice(roads)}"
-        f" near grid {rng.randint(100, 999)} {rng.randint(100, 999)}, so tell {name()} when you arrive."
+        f"Tanker {rng.randint(1, 99)} {rng.randint(1000, 9999)} litres | are needed on {rng.choice(roads)}"
+        f" near grid {rng.randint(100, 999)} {rng.randint(100, 999)}, so tell|{name()} when you arrive."
         f" Burnt {rng.randint(1, 99)}ha, and rego {rng.randint(1, 9)}AB-{rng.randint(1, 9)}SW is there."
     )
 
@@ -63,6 +63,7 @@ with open("brigade/exercise-script.txt") as file:
     spoken = " ".join(line for line in file if line.startswith("    "))
 heard = [str(DIGITS.index(word)) for word in re.findall(r"\w+", spoken) if word in DIGITS]
 assert heard == re.findall(r"\d", " ".join(messages))
-assert "back to base" in spoken
+assert "back to base" in spoken and "|" not in spoken
+assert len(re.findall(r"so tell +\(pause\)", spoken)) == " ".join(messages).count("tell|")
 for said in ["hectares", "Sierra Whiskey", "I spell arrive:"]:
     assert spoken.count(said) == " ".join(messages).count("rego"), said
