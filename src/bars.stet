@@ -2,7 +2,7 @@
 // message is read.
 import unicode
 import ./details { Detail }
-import ./expansion { Expansion, Stretch, joined_up, typed_extent, unchanged }
+import ./expansion { Expansion, Stretch, all_read, all_typed, joined_up, typed_extent, unchanged }
 import ./speech { Extra, closing_signs, name_of }
 import ./tokens { Token, is_stop, leading_signs }
 
@@ -14,11 +14,36 @@ pub fn has_bar_before(bars: [Bar], at: Size) -> Bool { bars.any(bar => bar.at ==
 const space = ascii_set(" ")
 const space_or_bar = ascii_set(" |")
 
+// Whether it's the whole message, in order, with no bar left and nothing changed but bars and the
+// spaces around them.
+pub spec fn has_bars_out(without_bars: Expansion, message: Str) -> Bool {
+  without_bars.is_from(message)
+    and not without_bars.text.has('|')
+    and every stretch in without_bars.stretches { only_loses_bars(stretch) }
+}
+
+spec fn is_unchanged(without_bars: Expansion) -> Bool {
+  every stretch in without_bars.stretches { stretch.read == stretch.typed }
+}
+
+spec fn only_loses_bars(stretch: Stretch) -> Bool {
+  if not stretch.typed.has('|') { return stretch.read == stretch.typed }
+  stretch.read == " " and every byte in stretch.typed.bytes { byte is ' ' | '|' }
+}
+
 // Some things are only recognized with a single space in them, as "ABC 123" is. So a run of bars
 // and the spaces around it become just one.
 pub fn take_out_bars(message: Str) -> Expansion {
+  claim has_bars_out(result, message)
+  claim if not message.has('|') { result.text == message and is_unchanged(result) }
+
   var stretches = List<Stretch>(), rest = message
   while rest.find('|') is some(bar) {
+    invariant all_typed(stretches) + rest.bytes == message.bytes
+    invariant not all_read(stretches).has('|')
+    invariant every stretch in stretches { only_loses_bars(stretch) }
+    invariant message.has('|') or stretches.is_empty()
+
     start = rest[..bar].trim_end_chars(space).size
     end = rest.bytes.skip(bar, space_or_bar)
     stretches.push(unchanged(rest[..start]))
@@ -33,6 +58,8 @@ pub fn take_out_bars(message: Str) -> Expansion {
 // Leaves out the bars in square brackets. `expansion` is of the text without the bars, and the
 // tokens are its own.
 pub fn find_bars(without_bars: Expansion, expansion: Expansion, tokens: [Token]) -> List<Bar> {
+  claim if is_unchanged(without_bars) { result.is_empty() }
+
   swaps = expansion.swaps()
   outside_brackets(without_bars).map(offset => Bar {
     at: tokens.partition_point(token => typed_extent(token.extent(), swaps).start < offset),
@@ -42,6 +69,8 @@ pub fn find_bars(without_bars: Expansion, expansion: Expansion, tokens: [Token])
 
 // Returns the offset of each space that was a bar, unless a pair of square brackets holds it.
 fn outside_brackets(without_bars: Expansion) -> List<Size> {
+  claim if is_unchanged(without_bars) { result.is_empty() }
+
   var found = List<Size>(), found_before_opening = List<Size>(), offset = 0
   for stretch in without_bars.stretches {
     if stretch.read != stretch.typed { found.push(offset) }

@@ -44,7 +44,9 @@ pub spec fn has_mentions(details: [Detail], tokens: [Token], word: LocalWord) ->
   every start in 0..tokens.size {
     if is_typed_at(tokens, start, word) {
       any detail in details {
-        detail.start == start and detail.end == start + word.tokens.size
+        detail.start == start
+          and detail.end == start + word.tokens.size
+          and (word.kind is not :call_sign or detail.kind is :call_sign)
       }
     }
   }
@@ -54,7 +56,9 @@ pub spec fn has_mentions(details: [Detail], tokens: [Token], word: LocalWord) ->
 pub spec fn has_positions(details: [Detail], tokens: [Token]) -> Bool {
   every start in 0..tokens.size {
     if is_decimal_position(tokens, start) {
-      any detail in details { detail.start == start and detail.end >= start + 4 }
+      any detail in details {
+        detail.kind is :map_reference and detail.start == start and detail.end >= start + 4
+      }
     }
   }
 }
@@ -175,7 +179,7 @@ pub fn is_in_longer_name(tokens: [Token], start: Size, end: Size, words: [LocalW
 }
 
 fn mentions(tokens: [Token], word: LocalWord, kind: Kind) -> List<Detail> {
-  claim has_mentions(result, tokens, word)
+  claim if word.kind is not :call_sign or kind is :call_sign { has_mentions(result, tokens, word) }
   claim every detail in result { is_mention(detail, tokens, word) }
 
   var found = List<Detail>()

@@ -26,9 +26,9 @@ pub spec fn Expansion.is_from(self, message: Str) -> Bool {
   all_typed(@stretches) == message.bytes and all_read(@stretches) == @text.bytes
 }
 
-spec fn all_typed(stretches: [Stretch]) -> [u8] { stretches.flat_map(each => each.typed.bytes) }
+pub spec fn all_typed(stretches: [Stretch]) -> [u8] { stretches.flat_map(each => each.typed.bytes) }
 
-spec fn all_read(stretches: [Stretch]) -> [u8] { stretches.flat_map(each => each.read.bytes) }
+pub spec fn all_read(stretches: [Stretch]) -> [u8] { stretches.flat_map(each => each.read.bytes) }
 
 // A space may be added after a number, and a short form may take its own full stop with it.
 spec fn puts_in_full(stretch: Stretch, form: ShortForm) -> Bool {

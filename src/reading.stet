@@ -1,6 +1,6 @@
 // The spoken version of one message.
 import ./alphabet { Alphabet }
-import ./bars { Bar, find_bars, late_signs, take_out_bars }
+import ./bars { Bar, find_bars, has_bars_out, late_signs, take_out_bars }
 import ./brigade { LocalWord }
 import ./clarifications {
   Clarification, clarify, is_faithful, printed_clarification, spell, take_up,
@@ -58,9 +58,14 @@ pub fn Reading.of(
   accepted: [Text],
   marks: [Text] = [],
 ) -> Reading {
-  // Only a listed short form is replaced, and only by its own full form. Every letter and digit is
-  // then said once, in order. Clarifications come on top of that.
-  claim result.without_bars.is_from(message)
+  // Each run of bars becomes a space. Apart from that only a listed short form is replaced, and
+  // only by its own full form. Every letter and digit is then said once, in order. Clarifications
+  // come on top of that.
+  claim has_bars_out(result.without_bars, message)
+  claim if not message.has('|') {
+    result.without_bars.text == message and result.bars.is_empty()
+  }
+
   claim result.expansion.is_of(result.without_bars.text, vocabulary.brigade.short_forms)
   claim make_up(result.tokens, result.expansion.text)
   claim result.pieces.flat_map(piece => copied(piece.said)) == typed(result.tokens)
@@ -68,6 +73,24 @@ pub fn Reading.of(
   // Each piece says its own tokens. It's short, has no numbers that run together, and doesn't end
   // inside a full form, or inside a detail unless that gives way to a bar.
   claim every piece in result.pieces { is_sound(piece, result.tokens, result.details, result.bars) }
+
+  // Wherever the bars are, nothing but a name, a road or a number is ever cut.
+  claim every piece in result.pieces {
+    every detail in result.details {
+      if piece.span.end < result.tokens.size and detail.is_split_at(piece.span.end) {
+        detail.kind is :name | :road | :number
+      }
+    }
+  }
+
+  // A piece only runs past a bar inside something else, or where there's no space.
+  claim every piece in result.pieces {
+    every bar in result.bars {
+      if piece.span.start < bar.at < piece.span.end {
+        is_held(result.tokens, result.details, bar.at)
+      }
+    }
+  }
 
   // No piece ends inside one of the brigade's call signs.
   claim every word in vocabulary.brigade.words {
@@ -204,6 +227,39 @@ pub fn Reading.of(
   Reading { without_bars, expansion, tokens, details, risks, marked, bars, pieces, repeats }
 }
 
+// Bars never change what's recognized, warned of or repeated back, or which words are marked.
+pub proof fn bars_only_pause(
+  message: Str,
+  vocabulary: Vocabulary,
+  accepted: [Text],
+  marks: [Text],
+) {
+  claim if Reading.of(message, vocabulary, accepted, marks) returns barred {
+    if Reading.of(barred.without_bars.text, vocabulary, accepted, marks) returns plain {
+      have_same_findings(barred, plain)
+    }
+  }
+}
+
+spec fn have_same_findings(first: Reading, second: Reading) -> Bool {
+  first.tokens == second.tokens
+    and first.details == second.details
+    and first.risks == second.risks
+    and first.marked == second.marked
+    and first.repeats == second.repeats
+}
+
+spec fn is_held(tokens: [Token], details: [Detail], at: Size) -> Bool {
+  0 < at < tokens.size
+    and (is_glued(tokens, at) or is_inside_full_form(tokens, at) or any detail in details {
+      detail.is_split_at(at) and match detail.kind {
+        :road | :number => false
+        :name => any other in details { other.kind is :call_sign and other.start == detail.end - 1 }
+        :call_sign | :unnumbered | :map_reference | :code | :bracketed => true
+      }
+    })
+}
+
 spec fn has_no_break(span: Span, tokens: [Token], details: [Detail], words: [LocalWord]) -> Bool {
   every at in 1..tokens.size {
     if span.start < at < span.end and is_break(tokens, at) {
@@ -260,7 +316,9 @@ proof fn mentions_stay_whole(
   pieces: [Piece],
 ) {
   require every piece in pieces { is_sound(piece, tokens, details, bars) }
-  claim if has_mentions(details, tokens, word) { is_never_split(word, tokens, pieces) }
+  claim if word.kind is :call_sign and has_mentions(details, tokens, word) {
+    is_never_split(word, tokens, pieces)
+  }
 }
 
 spec fn is_sound(piece: Piece, tokens: [Token], details: [Detail], bars: [Bar]) -> Bool {
