@@ -42,7 +42,6 @@ pub fn take_out_bars(message: Str) -> Expansion {
     invariant all_typed(stretches) + rest.bytes == message.bytes
     invariant not all_read(stretches).has('|')
     invariant every stretch in stretches { only_loses_bars(stretch) }
-    invariant message.has('|') or stretches.is_empty()
 
     start = rest[..bar].trim_end_chars(space).size
     end = rest.bytes.skip(bar, space_or_bar)

@@ -109,6 +109,7 @@ fn replace_forms(
 
   var stretches: List<Stretch> = [unchanged(tokens[0].before)], at = 0
   while at < tokens.size {
+    // The stretches so far are the message, up to the token at `at`.
     invariant at <= tokens.size
     invariant all_typed(stretches) == tokens[0].before.bytes + joined(tokens[..at])
     invariant change_only(stretches, forms)
