@@ -90,6 +90,11 @@ test "so is one in a call sign or a map reference" {
   expect pieces(message).size == 1
 }
 
+test "a full stop makes the pause where a bar is taken to be in one of those" {
+  expect pieces(each("400 | 500", "tell Jo | Tanker 1")).size == 1
+  expect pieces(each("400. 500", "tell Jo. Tanker 1")).size == 2
+}
+
 expect pieces("send | Tanker 1 | now") == ["send", "Tanker one", "now"]
 
 test "an offer is still accepted, and a word is spelled once" {
