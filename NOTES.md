@@ -1,7 +1,7 @@
 # Notes
 
 ## Open questions about the spec
-- **Should a bar make a pause inside a call sign or a map reference?** The ticket says that the piece ends at the bar, and only excepts square brackets. But SPEC.md and rule 2 forbid that pause, so in `Tanker | 1` and `grid 123 | 456` the bar is only a space.
+None.
 
 ## Rules that must always hold
 1. Every digit and name that I typed is in the spoken version, in the order that I typed it. Only a short form on my list is ever replaced, and only by its own full form.
