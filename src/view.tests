@@ -208,3 +208,20 @@ test "no keys crash the screen, at any size" (choices: List<u8>, columns: u8, ro
     _ = desk.press("")
   }
 }
+
+test "Ctrl-S and Ctrl-R do nothing in a message" {
+  var desk = Desk.new()
+  before = desk.press("first\rnGo to Bell Road")
+  expect desk.press(each("\x13", "\x12")) == before
+  expect desk.press(" and wait there").contains("│ Go to Bell Road and wait there")
+  _ = desk.press("\r")
+  expect desk.texts() == ["first", "Go to Bell Road and wait there"]
+}
+
+test "or on the brigade's page" {
+  var desk = Desk.new(brigade.template)
+  before = desk.press("first\rb")
+  expect desk.press(each("\x13", "\x12")) == before
+  _ = desk.press("Dell Road\r\x1b")
+  expect desk.screen.app.vocabulary.brigade.words.any(word => word.name == "Dell Road")
+}
