@@ -1,4 +1,5 @@
 // A Session runs the view with no terminal.
+import extra/tui
 import ./brigade
 import ./samples { brigade_text, with_short_forms }
 
@@ -224,4 +225,54 @@ test "or on the brigade's page" {
   expect desk.press(each("\x13", "\x12")) == before
   _ = desk.press("Dell Road\r\x1b")
   expect desk.screen.app.vocabulary.brigade.words.any(word => word.name == "Dell Road")
+}
+
+fn every_key() -> List<tui.Key> {
+  var keys: List<tui.Key> = [
+    :enter,
+    :tab,
+    :backspace,
+    :escape,
+    :up,
+    :down,
+    :left,
+    :right,
+    :home,
+    :end,
+    :page_up,
+    :page_down,
+    :insert,
+    :delete,
+  ]
+  for number in 1..=12 { keys.push(:function(number)) }
+  for byte in u8(' ')..='~' { keys.push(:char(Char(byte))) }
+  keys
+}
+
+// Returns what has been typed into the input with that name.
+fn Desk.typed_in(self, input: Str) -> Text {
+  if input == "editor" { @screen.app.text() } else { @screen.app.brigade_text }
+}
+
+test "no key hides what's being edited, or loses what's then typed into it" {
+  (input, keys) = each(("editor", "Stay"), ("editor", "Stay\nput"), ("brigade", "Stay\rb"))
+  mods = each(tui.Mods.all)
+  var harmful = List<tui.Key>()
+  for key in every_key() {
+    // This gives the terminal back to the shell, and a Session can't be resumed.
+    if key == :char('z') and mods is :ctrl { continue }
+
+    var desk = Desk.new("[roads]\nBell Road\n")
+    _ = desk.press(keys)
+    desk.session.send_event(:key(key, mods))
+    screen = desk.press("")
+    if desk.session.has_quit() or desk.session.focused_name() != input { continue }
+    is_in_view = desk.typed_in(input).lines().all(line => screen.contains("│ {line}"))
+    if not (is_in_view and desk.press("zulu").contains("zulu"))
+        or not desk.typed_in(input).contains("zulu") {
+      harmful.push(key)
+    }
+  }
+
+  expect harmful == []
 }
