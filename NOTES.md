@@ -1,7 +1,7 @@
 # Notes
 
 ## Open questions about the spec
-None.
+- **Should Ctrl-Z do nothing too?** It suspends the editor, as it does other terminal programs, so the text is out of sight until `fg`. That's taken as leaving the editor, and not as breaking rule 10.
 
 ## Rules that must always hold
 1. Every digit and name that I typed is in the spoken version, in the order that I typed it. Only a short form on my list is ever replaced, and only by its own full form.
@@ -13,6 +13,7 @@ None.
 7. Two roads or call signs on my list that are one consonant apart always warn of each other.
 8. A word that I've marked is spelled, letter for letter, wherever the message has it.
 9. A bar in a message is never said or printed in the script, and never changes a warning or what's repeated back.
+10. No key hides my text, or makes the editor throw away what I then type into it.
 
 ## Other rules that a user would notice
 - A piece has at most six things to write, where a word, a digit or a spelled letter is one. A map reference, call sign, name, code, full form or number that's longer stays whole, unless a bar cuts it.
@@ -62,5 +63,6 @@ None.
 - A message with no letters or digits is left out of the script, and the others keep their numbers.
 - While the brigade's list has a mistake, only its page is shown and the script isn't rewritten. Ctrl-Q quits from there.
 - One editor at a time can have a folder open. It reads the files when it starts, and won't overwrite a list or an exercise that was changed elsewhere since. The script is always overwritten.
+- Ctrl-S and Ctrl-R do nothing.
 - Work is saved every half second and at the end, even after Ctrl-C. What can't be saved is printed at the end, and the exit code is 1.
 - Deleted messages can be brought back until the editor is closed.

@@ -32,6 +32,9 @@ pub fn Screen.new(take app: App) -> Screen {
 
 // This runs again after every key or timer, so change the state only inside a handler.
 pub fn Screen.show(edit self) {
+  // An input would search its history at these keys, in place of showing and editing its text.
+  ui.intercept_keys(event => event is :key(:char('s' | 'r'), :ctrl))
+
   if edit @page is :brigade(page) {
     if page.show(edit @app) { @page = :messages }
   } else {
