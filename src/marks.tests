@@ -86,3 +86,6 @@ test "a listener hears each marked word spelled once for each time that it's typ
   expect reading.details == plain.details
   expect reading.risks.map(risk => risk.warning) == plain.risks.map(risk => risk.warning)
 }
+
+expect said("Caller is Søren", ["søren"])
+  == "Caller is Søren | I spell Søren: Sierra Oscar Romeo Echo November"
