@@ -43,6 +43,7 @@
 - An ø is heard as o, but Sørensen and Sorensen are still two names, and warn of each other.
 - A warning names a word once, however often it's listed under one heading. Dell Rd is the same word as Dell Road.
 - Only the words that differ are spelled. If those are just a number or the type that ends a road's name, the offer is to say it twice.
+- A letter is spelled without its accent or stroke, so ø is Oscar and ł is Lima. æ, œ and ß are spelled as two letters. One with no like in English, such as þ, is left as it is.
 - A spelling comes in groups of at most six letters, but a word of a call sign is spelled in one go.
 - Accepting an offer applies to that phrase in every message of the exercise, for as long as it draws a warning.
 - Call signs, roads, map references, codes, marked words, numbers, capitalized names and anything in square brackets are repeated back, each once. So is an ordinal such as 21st, a plate typed as ABC 123 keeps its letters, and so does Sector B. A name that isn't listed is missed if it's all in capitals, or is one word at the start of a sentence.

@@ -1,4 +1,5 @@
 // What the editor offers to do about a warning, and the lines that it adds if that's accepted.
+import text_search
 import ./alphabet { Alphabet }
 import ./details { Detail }
 import ./english
@@ -108,8 +109,9 @@ fn names_in(word: Str, alphabet: Alphabet) -> List<Text> {
   word.char_list().flat_map(without_accent).map(char => name_of(char, alphabet))
 }
 
+// Folding takes the stroke off ø and ł too, and makes two letters of æ and ß.
 fn without_accent(char: Char) -> List<Char> {
-  if char is '\'' | '’' { ['\''] } else { plain_form("{char}").char_list() }
+  if char is '\'' | '’' { ['\''] } else { text_search.fold(plain_form("{char}")).char_list() }
 }
 
 fn name_of(char: Char, alphabet: Alphabet) -> Text {

@@ -4,6 +4,8 @@ fn spelled(word: Str, is_call_sign: Bool = false) -> List<Text> {
 
 expect spelled("Bell") == ["I spell Bell: Bravo Echo Lima Lima"]
 expect spelled("O'Bé") == ["I spell O'Bé: Oscar apostrophe Bravo Echo"]
+expect spelled("ØłĐæ") == ["I spell ØłĐæ: Oscar Lima Delta Alpha Echo"]
+expect spelled("Weiß") == ["I spell Weiß: Whiskey Echo India Sierra Sierra"]
 expect spelled("Firecom") == ["I spell Firecom:", "Foxtrot India Romeo Echo", "Charlie Oscar Mike"]
 
 expect spelled("Firecom", is_call_sign: true)
