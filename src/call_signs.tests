@@ -91,3 +91,14 @@ test "any other number still is" {
   expect repeated_for(message, kinglake) == [call_sign]
   expect said_for(message, kinglake).starts_with(call_sign)
 }
+
+test "another brigade's call sign is whole, even if its name ends as a listed one does" {
+  (message, call_sign) = each(
+    ("Proceed at once to meet Kangaroo Flat Tanker 1", "Kangaroo Flat Tanker one"),
+    ("meet Kangaroo | Flat Tanker 1", "Kangaroo Flat Tanker one"),
+    ("Please go and tell Yea Tanker No. 1", "Yea Tanker No. one"),
+    ("Send Wattle Flat Tanker 1", "Wattle Flat Tanker one"),
+  )
+  expect repeated_for(message) == [call_sign]
+  expect said_for(message).ends_with(call_sign)
+}

@@ -63,7 +63,7 @@ pub fn said_for(message: Str, list: Str = brigade_text) -> Text {
   Reading.of(message, local, []).lines(local.brigade.alphabet).join(" | ")
 }
 
-pub fn repeated_for(message: Str, list: Str) -> List<Text> {
+pub fn repeated_for(message: Str, list: Str = brigade_text) -> List<Text> {
   local = vocabulary_of(list)
   Reading.of(message, local, []).read_back(local.brigade.alphabet)
 }
