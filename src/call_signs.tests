@@ -102,3 +102,24 @@ test "another brigade's call sign is whole, even if its name ends as a listed on
   expect repeated_for(message) == [call_sign]
   expect said_for(message).ends_with(call_sign)
 }
+
+test "a call sign is whole, however much of a listed name its brigade shares" {
+  place = each("Yea", "Kangaroo", "Big Kangaroo", "Flat Rock", "Wattle Glen")
+  shared = each("", " Flat", " Flat North", " Upper Wattle Flat North")
+  number = each("1", "7", "No. 1", "no 7", "number one", "#1")
+  expect_whole("{place}{shared} Tanker {number}", "[call signs]\nWattle Flat North Tanker 1")
+}
+
+test "a name of two words or more is whole at the start of a sentence too" {
+  name = each("Kangaroo Ground", "Kangaroo Flat", "Wattle Glen", "North Wattle Flat")
+  lead = each("", "Wait. ")
+  expect repeated_for("{lead}{name} Tanker 1 is here") == ["{name} Tanker one"]
+}
+
+test "but the word before a call sign that's typed in full is no part of it" {
+  call_sign = each("Wattle Flat Tanker", "Wattle Flat Tanker No.")
+  expect repeated_for("Send {call_sign} 1") == ["{call_sign} one"]
+  expect repeated_for("tell Jo {call_sign} 1 is here") == ["Jo", "{call_sign} one"]
+  expect repeated_for("tell Jo Firecom is here") == ["Jo", "Firecom"]
+  expect repeated_for("Send Tanker No. 1") == ["Tanker No. one"]
+}
