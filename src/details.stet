@@ -9,6 +9,7 @@ import ./numbers { are_unbroken, figures_said, has_minus, is_break, is_digit_by_
 import ./positions { Position, position_at }
 import ./quantities { listings_before, splits_quantity, stands_apart }
 import ./tokens { Token, can_continue_name, is_glued, starts_clause }
+import ./vocabulary { keys_of }
 
 // `bracketed` is whatever the writer put in [square brackets], `name` is one that isn't listed, and
 // `unnumbered` is a call sign that's typed without its number.
@@ -474,7 +475,7 @@ fn other_details(tokens: [Token], known: [Detail], words: [LocalWord]) -> List<D
       found.push(Detail { kind: :number, start, end })
     } else if is_free[start] and name_end(tokens, is_free, known, start, words) is some(after) {
       end = after
-      is_joined = leads_call_sign(tokens, known, end)
+      is_joined = leads_call_sign(tokens, known, end, words)
       found.push(Detail { kind: :name, start, end: if is_joined { end + 1 } else { end } })
     }
 
@@ -485,12 +486,28 @@ fn other_details(tokens: [Token], known: [Detail], words: [LocalWord]) -> List<D
 }
 
 // Whether a name that ends here says whose call sign follows, as in "Dixons Creek Tanker 1".
-fn leads_call_sign(tokens: [Token], known: [Detail], end: Size) -> Bool {
+fn leads_call_sign(tokens: [Token], known: [Detail], end: Size, words: [LocalWord]) -> Bool {
   0 < end < tokens.size - 1
     and not tokens[end].is_number()
-    and tokens[end + 1].is_number()
     and not starts_clause(tokens, end)
     and known.any(detail => detail.kind is :call_sign and detail.start == end)
+    and (is_number_next(tokens, end)
+      or english.qualifies_place(tokens[end - 1].key)
+      or not starts_as_listed(tokens[end..], words))
+}
+
+// As after the Tanker of "Tanker 1" and "Tanker No. 1".
+fn is_number_next(tokens: [Token], at: Size) -> Bool {
+  tokens.get(at + 1) is some(next)
+    and (next.is_number() or next.digit is not none or next.key is "no" | "number")
+}
+
+// "Wattle Flat Tanker 1" already says whose it is, but "Flat Tanker 1" could be Kangaroo Flat's.
+fn starts_as_listed(typed: [Token], words: [LocalWord]) -> Bool {
+  words.any(word => {
+    first = word.tokens.first_items(2)
+    word.kind is :call_sign and keys_of(first) == keys_of(typed.first_items(first.size))
+  })
 }
 
 // A number keeps the word that it counts, as in "4000 litres" or "3 crew".
@@ -548,7 +565,16 @@ fn name_end(
     end += 1
   }
 
-  if end == start + 1 and starts_sentence(tokens, start) { return none }
+  // One word that starts a sentence could be "Send", but "Kangaroo Flat" is two even if a call
+  // sign has taken the second.
+  if end == start + 1
+      and starts_sentence(tokens, start)
+      and not (leads_call_sign(tokens, known, end, words)
+        and looks_like_name(tokens[end])
+        and not is_number_next(tokens, end)) {
+    return none
+  }
+
   if words.any(word => word.tokens.size == end - start and is_typed_at(tokens, start, word)) {
     return none  // It's a standard word with a capital.
   }

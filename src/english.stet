@@ -137,6 +137,11 @@ const leading_words = word_set("""
 // Whether it leads into the words after it, as "the", "at" and "and" do.
 pub fn is_leading_word(word: Str) -> Bool { leading_words.has(word) }
 
+const place_qualifiers = word_set("north south east west upper lower old new big little mount")
+
+// Whether it makes one place's name into another's, as in "North Wattle Flat".
+pub fn qualifies_place(word: Str) -> Bool { place_qualifiers.has(word) }
+
 // As in "south west".
 pub fn are_one_direction(first: Str, second: Str) -> Bool {
   first is "north" | "south" and second is "east" | "west"
