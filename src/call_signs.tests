@@ -123,3 +123,11 @@ test "but the word before a call sign that's typed in full is no part of it" {
   expect repeated_for("tell Jo Firecom is here") == ["Jo", "Firecom"]
   expect repeated_for("Send Tanker No. 1") == ["Tanker No. one"]
 }
+
+test "standard words that start a sentence are no part of the call sign after them" {
+  expect said_for("Mayday Mayday Mayday | Tanker 1") == "Mayday Mayday Mayday | Tanker one"
+  message =
+    each("Mayday Mayday Mayday | Tanker 1", "Mayday Mayday Mayday Tanker 1", "Red Flag | Tanker 1")
+  expect repeated_for(message) == ["Tanker one"]
+  expect repeated_for("Red Hill Tanker 1 is here") == ["Red Hill Tanker one"]
+}

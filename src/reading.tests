@@ -235,3 +235,5 @@ expect warnings_of("Bell Road", kinglake) == ["Bell Road could be heard as Dell 
 
 expect warnings_of("Sørensen Road", kinglake)
   == ["Sørensen Road could be heard as Sorenson Road (road)"]
+
+expect repeated_for("ETA 14:30 over") == ["ETA time one four tree zero"]
