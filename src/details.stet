@@ -463,6 +463,7 @@ fn other_details(tokens: [Token], known: [Detail], words: [LocalWord]) -> List<D
     for at in detail.start..detail.end { is_free[at] = false }
   }
 
+  openings = opening_words(tokens, is_free, known, words)
   var found = List<Detail>(), start = 0
   while start < tokens.size {
     invariant every at, token in tokens {
@@ -473,7 +474,9 @@ fn other_details(tokens: [Token], known: [Detail], words: [LocalWord]) -> List<D
     if is_free[start] and tokens[start].is_numeric() {
       end = amount_end(tokens, is_free, start)
       found.push(Detail { kind: :number, start, end })
-    } else if is_free[start] and name_end(tokens, is_free, known, start, words) is some(after) {
+    } else if is_free[start]
+        and not openings.has(start)
+        and name_end(tokens, is_free, known, start, words) is some(after) {
       end = after
       is_joined = leads_call_sign(tokens, known, end, words)
       found.push(Detail { kind: :name, start, end: if is_joined { end + 1 } else { end } })
@@ -483,6 +486,38 @@ fn other_details(tokens: [Token], known: [Detail], words: [LocalWord]) -> List<D
   }
 
   found
+}
+
+// Returns the positions of the standard words that start a sentence and run on into a call sign, as
+// in "Mayday Mayday Tanker 1". They look like a name, but don't say whose call sign it is.
+fn opening_words(
+  tokens: [Token],
+  is_free: [Bool],
+  known: [Detail],
+  words: [LocalWord],
+) -> List<Size> {
+  var found = List<Size>()
+  for start in 0..tokens.size {
+    if not starts_sentence(tokens, start) { continue }
+    end = standard_words_end(tokens, start, words)
+    if end == start or end == tokens.size or starts_clause(tokens, end) { continue }
+    if known.any(each => each.kind is :call_sign | :unnumbered and start < each.start <= end)
+        or name_end(tokens, is_free, known, end, words) is some(after)
+          and leads_call_sign(tokens, known, after, words) {
+      for at in start..end { found.push(at) }
+    }
+  }
+
+  found
+}
+
+// Returns the position after any standard words that come one after another from `start`.
+fn standard_words_end(tokens: [Token], start: Size, words: [LocalWord]) -> Size {
+  var end = start
+  loop {
+    typed = words.filter(word => word.kind is :standard_word and is_typed_at(tokens, end, word))
+    end += typed.map(word => word.tokens.size).max() else return end
+  }
 }
 
 // Whether a name that ends here says whose call sign follows, as in "Dixons Creek Tanker 1".
@@ -526,6 +561,7 @@ fn amount_end(tokens: [Token], is_free: [Bool], start: Size) -> Size {
     and not starts_clause(tokens, end)
     and not next.is_numeric()
     and not next.sounds_like_digit()
+    and not (next.key == "over" and end + 1 == tokens.size)
     and (is_glued(tokens, end)
       or english.is_unit(next.key)
       or not english.is_small_word(next.key) and not looks_like_name(next))
