@@ -2,7 +2,7 @@
 import ./brigade
 import ./english { digit_names }
 import ./reading { Reading }
-import ./samples { kinglake, repeated_for, said_for }
+import ./samples { kinglake, repeated_for, said_for, with_litres }
 import ./tokens { tokenize }
 import ./vocabulary { Vocabulary }
 
@@ -130,4 +130,22 @@ test "standard words that start a sentence are no part of the call sign after th
     each("Mayday Mayday Mayday | Tanker 1", "Mayday Mayday Mayday Tanker 1", "Red Flag | Tanker 1")
   expect repeated_for(message) == ["Tanker one"]
   expect repeated_for("Red Hill Tanker 1 is here") == ["Red Hill Tanker one"]
+}
+
+test "a call sign keeps its letter, even if that's also a word or a unit" {
+  expect said_for("Tell them that Car 1 A is at the gate").contains("Car one Alpha")
+  expect repeated_for("Tell them that Car 1 A is at the gate") == ["Car one Alpha"]
+  (letter, word) = each(("I", "India"), ("L", "Lima"), ("M", "Mike"), ("X-ray", "X-ray"))
+  expect said_for("Car 1 {letter}, go ahead", with_litres) == "Car one {word}, | go ahead"
+  expect repeated_for("Car 1 {letter}, go ahead", with_litres) == ["Car one {word}"]
+}
+
+test "except for an I that leads a word, and a unit after a number that isn't listed" {
+  expect repeated_for("Car 1 I need water") == ["Car one"]
+  expect repeated_for("Car 20 L", with_litres) == ["figures two zero litres"]
+}
+
+test "X-ray is a letter in a reference too" {
+  expect said_for("Melway 45 X-ray 12") == "Melway four five X-ray one two"
+  expect repeated_for("Melway 45 X-ray 12") == ["Melway four five X-ray one two"]
 }

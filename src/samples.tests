@@ -9,6 +9,8 @@ pub fn wattle_flat() -> Brigade {
   brigade.parse(brigade_text) catch mistake { panic("{mistake.describe()}") }
 }
 
+pub const with_litres = "{brigade_text}[short forms]\nL = litres\n"
+
 // Another brigade's list, with roads that are nearly alike and a call sign that has no number.
 pub const kinglake = """
   [roads]
