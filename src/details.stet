@@ -1,4 +1,5 @@
 // Finds the details of a message: the parts that are said without a pause, and repeated back.
+import unicode
 import ./brigade { LocalWord }
 import ./codes { find_codes }
 import ./english
@@ -7,7 +8,7 @@ import ./map_references {
 }
 import ./numbers { are_unbroken, figures_said, has_minus, is_break, is_digit_by_digit, number_end }
 import ./positions { Position, position_at }
-import ./quantities { listings_before, splits_quantity, stands_apart }
+import ./quantities { figures_in, listings_before, splits_quantity, stands_apart }
 import ./tokens { Token, can_continue_name, is_glued, starts_clause }
 import ./vocabulary { keys_of }
 
@@ -252,6 +253,10 @@ fn variant_at(
       index = number_end(pattern, index)
       at = call_number_end(tokens, at, pattern[index..], call_signs)
       has_number = true
+    } else if has_number
+        and could_be_pronoun(tokens, at)
+        and not lists_letter_i(pattern[..=index], tokens[start..at]) {
+      break
     } else if tokens[at].key == pattern[index].key or has_number and is_call_letter(tokens[at]) {
       (at, index) = (at + 1, index + 1)
     } else if not has_number and tokens[at].key is "no" | "number" {
@@ -268,13 +273,27 @@ fn variant_at(
   if lacks_only_number { Detail { kind: :unnumbered, start, end: at } } else { none }
 }
 
-// Whether it could be the letter in "Car 1 Bravo" or "Car 1B".
+// Whether it could be the letter in "Car 1 Bravo" or "Car 1B". The number in "Car 20 L" has already
+// been found to stand apart.
 fn is_call_letter(token: Token) -> Bool {
-  token.names_letter
-    or token.is_single_letter()
-      and token.is_capitals()
-      and not english.is_unit(token.key)
-      and (token.before.is_empty() or not english.is_small_word(token.key))
+  token.names_letter or token.is_single_letter() and token.is_capitals()
+}
+
+// As in "Car 1 I need water". A capital on the next line starts a new sentence.
+fn could_be_pronoun(tokens: [Token], at: Size) -> Bool {
+  [token, next, ..] = tokens[at..] else return false
+  token.text == "I"
+    and not token.before.is_empty()
+    and unicode.trim(next.before).is_empty()
+    and not next.starts_with_digit()
+    and not (next.before.has('\n') and next.is_capitalized())
+}
+
+// Whether `listed` is what has been typed so far, and then the letter I.
+fn lists_letter_i(listed: [Token], typed: [Token]) -> Bool {
+  last = listed.size - 1
+  listed[last].key is "i" | "india"
+    and figures_in(listed, 0, last) == figures_in(typed, 0, typed.size)
 }
 
 // Returns where a listed number ends, if it's typed as several, as 331 is in "Helitak 3 3 1" and
@@ -621,13 +640,17 @@ fn name_end(
 fn looks_like_name(token: Token) -> Bool {
   token.is_capitalized()
     and not token.is_capitals()
+    and not token.is_x_ray()
     and not token.is_number()
     and not english.is_small_word(token.key)
 }
 
 // As in "Sector B" and "Sector B2".
 fn is_label(token: Token) -> Bool {
-  token.is_single_letter() and token.is_capitals() and token.text != "I" and not token.is_number()
+  (token.is_single_letter() or token.is_x_ray())
+    and token.is_capitalized()
+    and token.text != "I"
+    and not token.is_number()
 }
 
 fn starts_sentence(tokens: [Token], at: Size) -> Bool {

@@ -77,10 +77,12 @@ fn kept_by_names(
   })
 }
 
-// Whether it's a word of this call sign, or of this road but not its last.
+// Whether it's a word or a letter of this call sign, or a word of this road but not its last.
 fn would_keep(word: LocalWord, typed: Token) -> Bool {
   match word.kind {
     :call_sign => word.tokens.any(listed => listed.key == typed.key)
+      or typed.is_single_letter()
+        and word.tokens[..word.tokens.size - 1].any(listed => listed.is_number())
     :road => word.tokens[..word.tokens.size - 1].any(listed => listed.key == typed.key)
     :standard_word => false
   }

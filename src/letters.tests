@@ -43,10 +43,16 @@ test "but an I that leads a word is that word, unless it's listed" {
   expect unlike_bravo(message) == ["I"]
   list = "[call signs]\nCar 1 {each("I", "India")}"
   expect unlike_bravo(message, list) == []
-  expect unlike_bravo("Car 2 * need water", list) == ["I"]
+  expect repeated_for("Car 2 I need water", list) == ["Car two"]
 }
 
 expect unlike_bravo("Car 20 *, go ahead") == ["L", "M"]
+
+test "a letter that's a short form is still the letter after another short form" {
+  list = "{with_litres}Cr = Car"
+  expect unlike_bravo("Cr 1 *, go ahead", list) == []
+  expect repeated_for("Cr 20 L", list) == ["figures two zero litres"]
+}
 
 test "a word on the next line is only straight after an I if it has no capital" {
   expect repeated_for("Car 1 I\nneed water") == ["Car one"]

@@ -115,7 +115,11 @@ fn without_accent(char: Char) -> List<Char> {
 }
 
 fn name_of(char: Char, alphabet: Alphabet) -> Text {
-  if char == '\'' { "apostrophe" } else { alphabet.word_for(char) }
+  match char {
+    '\'' => "apostrophe"
+    '-' => "hyphen"
+    else => alphabet.word_for(char)
+  }
 }
 
 // A warning, and what's offered for it.

@@ -5,6 +5,7 @@ fn spelled(word: Str, is_call_sign: Bool = false) -> List<Text> {
 expect spelled("Bell") == ["I spell Bell: Bravo Echo Lima Lima"]
 expect spelled("O'Bé") == ["I spell O'Bé: Oscar apostrophe Bravo Echo"]
 expect spelled("ØłĐæ") == ["I spell ØłĐæ: Oscar Lima Delta Alpha Echo"]
+expect spelled("X-ray") == ["I spell X-ray: X-ray hyphen Romeo Alpha Yankee"]
 expect spelled("Weiß") == ["I spell Weiß: Whiskey Echo India Sierra Sierra"]
 expect spelled("Firecom") == ["I spell Firecom:", "Foxtrot India Romeo Echo", "Charlie Oscar Mike"]
 

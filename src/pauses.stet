@@ -84,7 +84,10 @@ fn gap_at(tokens: [Token], details: [Detail], bars: [Bar], wanted: [Size], at: S
   if at == tokens.size or pauses_at_bar(tokens, details, bars, at) { return :required }
   if not can_pause_at(tokens, details, at) { return :forbidden }
   if needs_pause(tokens, details, wanted, at) { return :required }
-  if english.is_leading_word(tokens[at - 1].key)
+
+  // The A of "Car 1 A" doesn't lead into the next word.
+  ends_call_sign = details.any(detail => detail.kind is :call_sign and detail.end == at)
+  if english.is_leading_word(tokens[at - 1].key) and not ends_call_sign
       or would_be_alone(tokens, details, bars, wanted, at) {
     return :awkward
   }

@@ -75,7 +75,7 @@ pub fn tokenize(
     invariant every token in tokens { has_only_signs(token.after) }
     invariant tokens.is_empty() or before == tokens[tokens.size - 1].after
 
-    text = rest[..token_size(rest)]
+    text = rest[..token_size(rest, is_joined: not tokens.is_empty() and before is "" | "-")]
     after = leading_signs(rest[text.size..])
     offset = message.size - rest.size
     continues_full_form = tokens.last() is some(last)
@@ -84,7 +84,7 @@ pub fn tokenize(
       text,
       key: key_of(text, owners),
       digit: alphabet.digit_for(text),
-      names_letter: alphabet.has_letter_word(text),
+      names_letter: alphabet.has_letter_word(text) or text.equals_no_case_ascii("x-ray"),
       continues_full_form,
       offset,
       before,
@@ -116,8 +116,9 @@ fn leading_letters(text: Str) -> Str {
   unicode.split_prefix_where(text, char => is_letter_or_digit(char) and char is not '0'..='9').0
 }
 
-// Returns the size of the first token. "21st" and "O'Brien's" are one each, and "K12" is two.
-fn token_size(text: Str) -> Size {
+// Returns the size of the first token. "21st", "X-ray" and "O'Brien's" are one each, and "K12" is
+// two. `is_joined` is whether there's nothing, or only a hyphen, between it and the one before.
+fn token_size(text: Str, is_joined: Bool) -> Size {
   digits = unicode.split_prefix_where(text, char => char is '0'..='9').0
   if not digits.is_empty() {
     suffix = leading_letters(text[digits.size..])
@@ -125,13 +126,26 @@ fn token_size(text: Str) -> Size {
     return if is_ordinal { digits.size + suffix.size } else { digits.size }
   }
 
-  var size = leading_letters(text).size
+  var size = if starts_with_x_ray(text, is_joined) {
+    "X-ray".size
+  } else {
+    leading_letters(text).size
+  }
+
   loop {
     rest = text[size..].strip_prefix("'") else text[size..].strip_prefix("’") else return size
     more = leading_letters(rest)
     if more.is_empty() { return size }
     size = text.size - rest.size + more.size
   }
+}
+
+// The X-RAY in the code 1X-RAY or X-RAY-1 is just four letters.
+fn starts_with_x_ray(text: Str, is_joined: Bool) -> Bool {
+  rest = text.strip_prefix("X-") else text.strip_prefix("x-") else return false
+  ray = leading_letters(rest)
+  is_in_code = ray == "RAY" and (is_joined or rest.get(ray.size) is some('-' | '0'..='9'))
+  ray.equals_no_case_ascii("ray") and not is_in_code
 }
 
 // Returns a word in lower case, with no accents or apostrophes.
@@ -167,7 +181,7 @@ pub fn without_possessive(word: Str) -> Str {
 }
 
 fn word_key(word: Str) -> Text {
-  plain = plain_form(word)
+  plain = plain_form(word).replace("-", " ")
   if english.digit_named(plain) is some(digit) { return "{digit}" }
   english.in_full(plain) else english.ordinal_in_full(plain) else plain
 }
@@ -208,6 +222,8 @@ pub fn Token.is_capitalized(self) -> Bool { unicode.is_upper(@text.char_list()[0
 pub fn Token.is_capitals(self) -> Bool { @text.bytes.all(byte => byte is 'A'..='Z') }
 
 pub fn Token.is_single_letter(self) -> Bool { @text.size == 1 and @text[0].is_letter() }
+
+pub fn Token.is_x_ray(self) -> Bool { @key == "x ray" }
 
 // Whether a full stop after it may just mark it as short, as in "Mt. Misery" or "J. Smith".
 fn Token.is_abbreviation(self) -> Bool {
