@@ -1,3 +1,4 @@
+import ./samples { repeated_for, said_for, with_litres }
 import ./tokens { as_typed, tokenize }
 
 fn reference_in(message: Str) -> Text? {
@@ -116,3 +117,25 @@ test "a sum or a measure isn't a reference, but a square is" (
 
 expect reference_in(each("50x200", "50 m 200")) is none
 expect reference_in("55h0345678 5812345") == "55h0345678 5812345"
+
+test "a plate after a square is no part of the reference" {
+  message = "Melway 45 K12{each(" ", ", ", " | ")}ABC123"
+  expect repeated_for(message)
+    == ["Melway four five Kilo one two", "Alpha Bravo Charlie one two tree"]
+  expect said_for(message).contains(" | Alpha")
+}
+
+test "nor is a call sign's number before a position" {
+  position = "S37 48.816 E144 57.786"
+  expect repeated_for("Wattle Flat Tanker 1 {position}")
+    == repeated_for("Wattle Flat Tanker 1, {position}")
+  expect said_for("Wattle Flat Tanker 1 {position}").starts_with("Wattle Flat Tanker one | Sierra")
+}
+
+test "nor are the numbers on each side of a full stop" {
+  (short, full) = ("Used 50L. 120 km travelled", "Used 50 litres. 120 km travelled")
+  expect said_for(short, with_litres) == said_for(full, with_litres)
+  expect repeated_for(short, with_litres) == repeated_for(full, with_litres)
+}
+
+expect repeated_for("rego 1GR-2SW") == ["figures one Golf Romeo two Sierra Whiskey"]
