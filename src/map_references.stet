@@ -19,7 +19,8 @@ table cue_of(key: Str) -> Cue? {
   else                                   => none
 }
 
-// These give a position to a hundred metres, and to one.
+// These give a position to a kilometre, to a hundred metres, and to one.
+const fewest_figures = 4
 pub const usual_figures = 6
 const most_figures = 10
 
@@ -257,15 +258,18 @@ fn Reading.figures(self) -> Int { @groups.sum(group => group.figures) }
 
 fn Reading.is_complete(self) -> Bool { @figures() >= usual_figures }
 
+// Whether it ends in a street directory's square, such as K12.
+fn Reading.ends_square(self, lead: Lead) -> Bool {
+  lead is :letter and @groups.last() is some(last) and last.figures <= 2
+}
+
 // `lead` is what came just before the groups.
 fn Reading.takes(self, next: Group, lead: Lead) -> Bool {
   last = @groups.last()
     else return lead is not :sheet(_) or next.figures >= 3 or lead == :sheet(next.figures)
 
-  // A street directory's square, such as K12, has nothing after it.
-  if lead is :letter and last.figures <= 2 { return false }
-
-  // Nor has a whole northing or longitude.
+  // A square has no more figures after it, and nor has a whole northing or longitude.
+  if @ends_square(lead) { return false }
   if lead is :second_half and (last.figures >= 5 or last.is_longitude) { return false }
 
   // After a zone, six figures are only an easting.
@@ -303,8 +307,9 @@ fn read(tokens: [Token], start: Size, expects_sheet: Bool) -> Reading {
 
   var reading = Reading {}, lead = Lead.word, is_sheet_next = expects_sheet, at = start
 
-  // "A grid of 4 streets" isn't a reference, so what's after "of" only counts once there's enough.
-  var before_of: Reading? = none
+  // "A grid of 4 streets" isn't a reference, and "grid 1234 ABC123" ends in a plate. So what's
+  // after "of", or after such letters, only counts once there's enough.
+  var before_doubt: Reading? = none
   while at < tokens.size and (at == start or can_cross(tokens, at)) {
     invariant are_unbroken(tokens, start, at)
 
@@ -319,7 +324,7 @@ fn read(tokens: [Token], start: Size, expects_sheet: Bool) -> Reading {
         reading.groups.push(group)
       }
 
-      if reading.groups.size >= 2 or reading.is_complete() { before_of = none }
+      if reading.groups.size >= 2 or reading.is_complete() { before_doubt = none }
       is_sheet_next = false
       at = group.end
       reading.end = at
@@ -335,7 +340,7 @@ fn read(tokens: [Token], start: Size, expects_sheet: Bool) -> Reading {
     } else if at > start
         and token.key == "of"
         and tokens[at - 1].key is "grid" | "reference" | "gr" {
-      before_of = reading
+      before_doubt = reading
       at += 1
     } else if expects_sheet
         and cue_of(token.key) is some(cue)
@@ -346,9 +351,14 @@ fn read(tokens: [Token], start: Size, expects_sheet: Bool) -> Reading {
       at += 1
     } else if expects_sheet
         and (is_grid_letters(token) or token.names_letter or is_zone_square(tokens, at))
-        and not reading.is_complete() {
-      reading.groups.clear()
+        and not reading.is_complete()
+        and (not reading.ends_square(lead) or is_square(tokens, at)) {
       lead = if token.is_single_letter() or token.names_letter { :letter } else { :letters }
+      if lead is :letters and reading.figures() >= fewest_figures and before_doubt is none {
+        before_doubt = reading
+      }
+
+      reading.groups.clear()
       is_sheet_next = false
       at += 1
     } else {
@@ -356,7 +366,16 @@ fn read(tokens: [Token], start: Size, expects_sheet: Bool) -> Reading {
     }
   }
 
-  before_of else reading
+  before_doubt else reading
+}
+
+// Whether it's like the K13 in "Melway 45 K12 K13", and isn't a word or the start of a plate.
+fn is_square(tokens: [Token], at: Size) -> Bool {
+  [letter, figures, ..] = tokens[at..] else return false
+  (letter.names_letter
+      or letter.is_single_letter() and (letter.is_capitals() or figures.before.is_empty()))
+    and 1 <= figures.figure_count() <= 2
+    and tokens.get(at + 2)?.before != ""
 }
 
 // These may come between a word such as "grid" and its figures.
