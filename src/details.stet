@@ -4,9 +4,12 @@ import ./brigade { LocalWord }
 import ./codes { find_codes }
 import ./english
 import ./map_references {
-  degrees_end, is_announced, is_decimal_position, latitude_after, reference_end, usual_figures,
+  degrees_end, is_announced, is_decimal_position, is_zone, latitude_after, reference_end,
+  usual_figures,
 }
-import ./numbers { are_unbroken, figures_said, has_minus, is_break, is_digit_by_digit, number_end }
+import ./numbers {
+  are_unbroken, figures_said, has_minus, is_break, is_digit_by_digit, is_time, number_end,
+}
 import ./positions { Position, position_at }
 import ./quantities { figures_in, listings_before, splits_quantity, stands_apart }
 import ./tokens { Token, can_continue_name, is_glued, starts_clause }
@@ -107,8 +110,9 @@ pub fn find_details(tokens: [Token], words: [LocalWord]) -> List<Detail> {
   call_signs = words.filter(word => word.kind is :call_sign)
   apart = numbers_apart(tokens, call_signs, listed)
   similar = call_signs.flat_map(word => variants(tokens, word, call_signs, apart))
-  named = positions(tokens)
-  unnamed = references(tokens, listed + named) + reversed_positions(tokens, named)
+  leading = numbers_before_positions(tokens, listed + similar)
+  named = positions(tokens, leading)
+  unnamed = references(tokens, listed + named, leading) + reversed_positions(tokens, named)
 
   // This step keeps the last claim's proof quick.
   prove have_no_breaks(similar, tokens) and have_no_breaks(unnamed, tokens)
@@ -365,7 +369,27 @@ fn could_replace(typed: Token, listed: Token) -> Bool {
   typed.is_number() and typed.figure_count() <= max(3, listed.figure_count())
 }
 
-fn references(tokens: [Token], settled: [Detail]) -> List<Detail> {
+// Returns where each whole number or time starts that only seems to have a position's first letter,
+// as the 1 does in "Tanker 1 S37 48.816 E144 57.786". `names` has the roads and call signs.
+fn numbers_before_positions(tokens: [Token], names: [Detail]) -> List<Size> {
+  var found = List<Size>()
+  for start, token in tokens {
+    end = start + if is_time(tokens, start) { 2 } else { 1 }
+    next = tokens.get(end) else continue
+    if not token.is_digits() or next.is_digits() or position_at(tokens, end)?.is_likely != true {
+      continue
+    }
+
+    could_belong =
+      position_at(tokens, start)?.is_likely == true or is_zone(token) and next.key == "e"
+    if not could_belong or names.any(name => name.is_split_at(start)) { found.push(start) }
+  }
+
+  found
+}
+
+// No reference starts at a position in `leading`.
+fn references(tokens: [Token], settled: [Detail], leading: [Size]) -> List<Detail> {
   claim has_positions(result, tokens) and have_no_breaks(result, tokens)
 
   var found = List<Detail>(), announced_until = 0
@@ -378,6 +402,7 @@ fn references(tokens: [Token], settled: [Detail]) -> List<Detail> {
 
     // The 331 in "Helitak 331 123 456" is spoken for.
     if token.is_digits() and settled.any(detail => detail.is_split_at(start)) { continue }
+    if leading.has(start) { continue }
 
     // Nor is "456 400" a pair in "grid 123 456 400 sheep". But in a bare "100 123 456", either pair
     // could be the reference, so both count. So does an easting in metres with its northing.
@@ -392,15 +417,16 @@ fn references(tokens: [Token], settled: [Detail]) -> List<Detail> {
   found
 }
 
-fn positions(tokens: [Token]) -> List<Detail> {
+fn positions(tokens: [Token], leading: [Size]) -> List<Detail> {
   claim have_no_breaks(result, tokens)
 
   var found = List<Detail>(), last = Position { end: 0, is_likely: false }
   for start in 0..tokens.size {
+    if leading.has(start) { continue }
     position = position_at(tokens, start) else continue
 
-    // "E 456 N 450" isn't another one in "123 E 456 N 450 sheep". But "7 S 37.81 E" mustn't hide
-    // the real one in "Tanker 7 S 37.81 E 144.96".
+    // "E 456 N 450" isn't another one in "123 E 456 N 450 sheep". But "7.5 S 37.81 E" mustn't
+    // hide the real one in "7.5 S 37.81 E 144.96".
     if start < last.end and (last.is_likely or not position.is_likely) { continue }
     found.push(Detail { kind: :map_reference, start, end: position.end })
     last = position

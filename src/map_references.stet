@@ -144,12 +144,14 @@ fn starts_with_sheet(tokens: [Token], start: Size) -> Bool {
   if letters.key == "x" or is_measure and next.figure_count() < usual_figures { return false }
 
   is_square = sheet.text.size <= 3 and letters.is_single_letter() and next.before.is_empty()
-  is_australian_zone = sheet.text.to_int() is some(46..=59)
+  is_australian_zone = is_zone(sheet)
     and (not letters.is_single_letter() or letters.key is "f" | "g" | "h" | "j" | "k" | "l")
   is_square
     or is_australian_zone and (next.figure_count() >= 3 or is_grid_letters(next))
     or is_zone_square(tokens, start + 2)
 }
+
+pub fn is_zone(token: Token) -> Bool { token.text.to_int() is some(46..=59) }
 
 // With no word to announce it, a reference has to be a pair, such as "123 456".
 fn bare_pair_end(tokens: [Token], start: Size) -> Size? {
@@ -402,7 +404,7 @@ pub fn is_grid_letters(token: Token) -> Bool {
 pub fn is_zone_square(tokens: [Token], at: Size) -> Bool {
   if at < 2 { return false }
   [zone, band, square, figures, ..] = tokens[at - 2..] else return false
-  zone.text.to_int() is some(46..=59)
+  is_zone(zone)
     and band.before.is_empty()
     and band.key is "g" | "h" | "j" | "k"
     and square.text.size == 2

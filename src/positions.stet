@@ -126,6 +126,7 @@ pub fn starts_minutes(tokens: [Token], details: [Detail], at: Size) -> Bool {
     and not tokens[at - 1].is_digits()
     and axis_after(tokens[at - 1]) is not none
     and tokens[at - 1].before.is_blank()
+    and not starts_reference(details, at - 1)
   previous = tokens[if follows_name { at - 2 } else { at - 1 }]
   if not previous.is_digits() or previous.before == "." { return false }
   if tokens.get(at + 1) is some(next) and next.is_digits() and next.before == "." { return true }
@@ -134,6 +135,12 @@ pub fn starts_minutes(tokens: [Token], details: [Detail], at: Size) -> Bool {
       and detail.is_split_at(at)
       and any index in 0..tokens.size { detail.has(index) and names_angle(tokens[index]) }
   })
+}
+
+// Whether one starts at `at`, and nothing before it goes on into that.
+fn starts_reference(details: [Detail], at: Size) -> Bool {
+  details.any(detail => detail.kind is :map_reference and detail.start == at)
+    and not details.any(detail => detail.is_split_at(at))
 }
 
 // A grid runs east and north, and never south.
