@@ -29,7 +29,7 @@
 - Digits are said one at a time, after "figures", or "time" for 14:30. Numbers typed as words, and ordinals such as 21st, are left as typed.
 - Signs that change a number are said: decimal, minus, dash, slash, percent, an angle's minutes and seconds, and the like. A minus has to touch its number, and is only a hyphen straight after a word, so `- 5` and `temp-5` have none.
 - A hyphen between two numbers is said as "dash", except in one such as twenty-five. A comma between digits is said as "comma" in a call sign or a reference, or if there are several, as in `112,114,116`.
-- A comma or a full stop brings a pause, unless it's inside a detail or follows an abbreviation in a name.
+- A comma or a full stop brings a pause, unless it's inside a detail or follows an abbreviation in a name. A full stop and a space after a single letter end a reference, as in `zone B. 20 people`, unless the letter is the p of a page or names a half of a position.
 - "To", "for", other words that sound like digits, and the brigade's own, such as "tree", are kept apart from the number before them.
 - After a six-figure reference that has a word such as "grid" before it, another number is separate, unless it's long enough to be a northing. After a shorter one, a bare one, or one typed in ones or twos, it may be taken as more of the reference, and a full stop prevents that.
 - After a street directory's square, a reference only goes on with another square, as in `Melway 45 K12 K13`. After a four-figure one, it only takes in more letters if two groups or six figures follow them.

@@ -2,7 +2,7 @@
 // a reference, since a pause inside one does more harm.
 import ./english
 import ./numbers { are_unbroken, figures_said, has_minus, is_break, number_end }
-import ./positions { is_linked }
+import ./positions { is_linked, position_at }
 import ./tokens { Token, can_continue_name, is_glued, starts_clause }
 
 // What a word says will come next: the number of a page or a zone, a position, or the second half
@@ -138,6 +138,7 @@ fn starts_with_sheet(tokens: [Token], start: Size) -> Bool {
   }
 
   if is_minutes_or_seconds(tokens, start) or is_fraction(tokens, start) { return false }
+  if not can_cross(tokens, start + 2) { return false }
 
   // "4x4", "1h45" and "1m80" are sums and measures.
   is_measure = letters.text is "h" | "m" and letters.before.is_empty() and next.before.is_empty()
@@ -387,8 +388,18 @@ fn is_filler(key: Str) -> Bool {
 
 // A reference goes on after a comma or a colon, but not into the next sentence.
 fn can_cross(tokens: [Token], at: Size) -> Bool {
-  if is_break(tokens, at) { return false }
+  if is_break(tokens, at) or ends_in_letter(tokens, at) { return false }
   can_continue_name(tokens, at) or tokens[at].before.bytes.any(byte => byte is ',' | ':')
+}
+
+// Whether a sentence ends just before `at`, as "Go to zone B." does. The full stops in "Melway p.
+// 45" and "E. 345678 N. 5812345" only show that a word is shortened.
+fn ends_in_letter(tokens: [Token], at: Size) -> Bool {
+  tokens[at - 1].is_single_letter()
+    and tokens[at].before.trim() == "."
+    and starts_clause(tokens, at)
+    and tokens[at - 1].text != "p"
+    and position_at(tokens, at - 1) is none
 }
 
 pub fn is_grid_letters(token: Token) -> Bool {
