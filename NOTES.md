@@ -59,6 +59,7 @@
 - A road or a standard word that's listed with a short form at its end, such as Bell Cl, is the same word when that's in full.
 - The full stop in a name such as `Mt. Dandenong` goes with the short form. Any other stays, and brings a pause.
 - Where rule 4 and a full form disagree, rule 4 wins: `one to one` has the pauses that it would have if it were typed.
+- A word such as GR or MAP announces no reference where it's joined to more of a code, as in `1GR-2SW` and `GR-2SW`, unless six figures come next.
 - Where a call sign or a reference takes the start of a code, as in `car 1ABC`, the rest is still a code, unless that's a later group of figures, as in `grid 123 456-OVER`. A code keeps a decimal part or an 's, and doesn't keep the word after it as a number does. Its letters draw no warning, since they aren't said as a word.
 - A word with 's after it is the same word to mark, but one with other accents isn't. A mark on FCV doesn't apply where that's said in full. A mark stays with the exercise even while no message has its word.
 - Ordinals such as 21st, and letters that are already said in the alphabet, can't be marked, and aren't spelled again. Each half of `Smith-Jones` is marked by itself, and they're repeated back together.

@@ -127,7 +127,29 @@ fn angle_end(tokens: [Token], start: Size) -> Size {
 
 // Whether what's at `start` says that a reference follows, and isn't just some figures.
 pub fn is_announced(tokens: [Token], start: Size) -> Bool {
-  cue_of(tokens[start].key) is some(:sheet | :position) or starts_with_sheet(tokens, start)
+  cue_of(tokens[start].key) is some(:sheet | :position) and not is_in_plate(tokens, start)
+    or starts_with_sheet(tokens, start)
+}
+
+// Whether a word such as GR is only some of a code, as in "1GR-2SW" and "GR-2SW". It isn't if six
+// figures follow, as in "6528GR123456".
+fn is_in_plate(tokens: [Token], at: Size) -> Bool {
+  [cue, next, ..] = tokens[at..] else return false
+  if not cue.is_capitals() or cue.text.size > 3 { return false }
+
+  leads_symbols = next.before is "" | "-"
+  follows_symbols = tokens.get(at - 1) is some(previous)
+    and (previous.is_digits() or previous.is_capitals())
+    and (cue.before == "" or cue.before == "-" and leads_symbols)
+  has_more_letters = leads_symbols
+    and next.is_digits()
+    and tokens.get(at + 2) is some(letters)
+    and letters.before is "" | "-"
+    and is_grid_letters(letters)
+    and not letters.is_single_letter()
+  (follows_symbols or has_more_letters)
+    and next.figure_count() < usual_figures
+    and bare_pair_end(tokens, at + 1) is none
 }
 
 // Whether it starts as "45 K12" or "55H 0345678 5812345" does.

@@ -52,7 +52,7 @@ test "no reference goes on past the full stop after a letter" {
 
 test "a word such as GR is spelled when it's just some of a plate" {
   cue = each("GR", "MGR", "REF", "MAP", "MGA", "UBD", "UTM", "LAT")
-  plate = each("1*-2SW", "1*2SW", "1*23", "AB-*2", "1AB-2*", "12-*-34").replace("*", cue)
+  plate = each("1*-2SW", "1*2SW", "1*23", "1*-2S3", "AB-*2", "1AB-2*", "12-*-34").replace("*", cue)
   for typed in [plate, Text("GR-2SW"), Text("GR12AB")] {
     symbols = typed.replace("-", "").char_list().map(char => Alphabet.standard().word_for(char))
     expect repeated_for("rego {typed} 5 crew", "").map(item => item.replace("figures ", ""))
@@ -65,6 +65,7 @@ test "what does belong to a reference still stays with it" {
     "Melway 45 K12 K13",
     "Melway 2A K12",
     "Melway X9 K12",
+    "MAP2A K12",
     "grid 55 HCU 123 456",
     "grid 6528 AB 123 456",
     "grid E. 345678 N. 5812345",
