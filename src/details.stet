@@ -5,7 +5,7 @@ import ./codes { find_codes }
 import ./english
 import ./map_references {
   degrees_end, is_announced, is_decimal_position, is_zone, latitude_after, reference_end,
-  usual_figures,
+  starts_code, usual_figures,
 }
 import ./numbers {
   are_unbroken, figures_said, has_minus, is_break, is_digit_by_digit, is_time, number_end,
@@ -403,6 +403,11 @@ fn references(tokens: [Token], settled: [Detail], leading: [Size]) -> List<Detai
     // The 331 in "Helitak 331 123 456" is spoken for.
     if token.is_digits() and settled.any(detail => detail.is_split_at(start)) { continue }
     if leading.has(start) { continue }
+
+    // So is the 12 in "Melway 45 K12 A123BC".
+    if token.is_digits() and start + 1 == announced_until and starts_code(tokens, start + 1) {
+      continue
+    }
 
     // Nor is "456 400" a pair in "grid 123 456 400 sheep". But in a bare "100 123 456", either pair
     // could be the reference, so both count. So does an easting in metres with its northing.

@@ -355,7 +355,8 @@ fn read(tokens: [Token], start: Size, expects_sheet: Bool) -> Reading {
       reading.end = at
     } else if reading.groups.last() is some(last)
         and last.figures >= 3
-        and is_compass_letter(token) {
+        and is_compass_letter(token)
+        and not (reading.is_complete() and starts_code(tokens, at)) {
       at += 1
       reading.end = at
     } else if reading.groups.is_empty()
@@ -401,6 +402,15 @@ fn is_square(tokens: [Token], at: Size) -> Bool {
       or letter.is_single_letter() and (letter.is_capitals() or figures.before.is_empty()))
     and 1 <= figures.figure_count() <= 2
     and tokens.get(at + 2)?.before != ""
+}
+
+// Whether it's a letter that's written with the few figures after it, and apart from those before.
+pub fn starts_code(tokens: [Token], at: Size) -> Bool {
+  [letter, figures, ..] = tokens[at..] else return false
+  letter.is_single_letter()
+    and letter.before != ""
+    and figures.before == ""
+    and 1 <= figures.figure_count() <= fewest_figures
 }
 
 // These may come between a word such as "grid" and its figures.

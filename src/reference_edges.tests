@@ -28,6 +28,7 @@ test "a plate is no part of the reference before it" {
   plates = ["ABC123", "ABC-123", "AB12CD", "ZZ1234"]
   expect run_on(references, [" ", ", ", " | "], plates) == []
   expect run_on(references[..4], [" ", ", "], ["A123BC", "A12BC", "ABC 123", "a 5000 L tank"]) == []
+  expect run_on(["grid 123 456", "GR 123456"], [" "], ["A123BC", "E123AB", "N12"]) == []
 }
 
 test "a call sign's number or a time is no part of the position after it" {
