@@ -139,3 +139,13 @@ test "nor are the numbers on each side of a full stop" {
 }
 
 expect repeated_for("rego 1GR-2SW") == ["figures one Golf Romeo two Sierra Whiskey"]
+
+test "two references that are joined by a dash or a slash aren't regrouped" {
+  (sign, word) = each(("-", "dash"), ("/", "slash"))
+  (first, second) = ("grid one two tree four five six", "figures one two four four five seven")
+  expect said_for("Fire from grid 123 456{sign}124 457") == "Fire from | {first} {word} | {second}"
+  expect repeated_for("Fire from grid 123 456{sign}124 457") == [first, second]
+  expect said_for("Fire from 123 456{sign}124 457").count("|") == 1
+  expect said_for("Fire from 123 456{sign}124 457").starts_with("Fire from | ")
+  expect repeated_for("grid 123{sign}456") == ["grid one two tree {word} four five six"]
+}
