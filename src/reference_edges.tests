@@ -81,3 +81,44 @@ test "what does belong to a reference still stays with it" {
   expect said_for("we are now at {reference}").ends_with(item)
   expect not item.contains("Golf")
 }
+
+type Half = Int where 0 <= it <= 999
+
+// Each * stands for three figures.
+const six_figure_forms = [
+  "grid * *", "grid **", "GR**", "grid ref *, *", "map 6528 * *", "map 652 GR * *", "55H BE * *",
+  "* *", "**",
+]
+
+fn filled(form: Str, east: Half, north: Half) -> Text {
+  (start, rest) = form.cut('*')
+  start + east.zero_pad(3) + (rest else "").replace("*", north.zero_pad(3))
+}
+
+test "six-figure references are read the same with or without spaces around what joins them" (
+  halves: [Half; 6],
+  picks: [u8; 4],
+) {
+  references = [0, 1, 2].map(at => {
+    filled(six_figure_forms[picks[at] % six_figure_forms.size], halves[2 * at], halves[2 * at + 1])
+  })
+
+  sign = ["-", "–", "/"][picks[3] % 3]
+  for count in 2..=3 {
+    tight = "Fire from {references[..count].join(sign)} is out"
+    spaced = "Fire from {references[..count].join(" {sign} ")} is out"
+    expect (tight, said_for(tight), repeated_for(tight))
+      == (tight, said_for(spaced), repeated_for(spaced))
+  }
+}
+
+test "a dash inside a reference, a decimal or a quantity still brings no pause" {
+  joined = each(
+    ("grid 123-456 124-457 125-458 126-459", 4),
+    ("-37.813600-144963", 1),
+    ("100000-200000 litres", 1),
+    ("houses 100, 200-300, 400", 1),
+  )
+  expect said_for(joined.0).count("dash") == joined.1
+  expect not said_for(joined.0).contains("dash |") and not said_for(joined.0).contains("dash fig")
+}
