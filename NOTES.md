@@ -34,6 +34,7 @@
 - After a six-figure reference that has a word such as "grid" before it, another number is separate, unless it's long enough to be a northing. After a shorter one, a bare one, or one typed in ones or twos, it may be taken as more of the reference, and a full stop prevents that.
 - After a street directory's square, a reference only goes on with another square, as in `Melway 45 K12 K13`. After a four-figure one, it only takes in more letters if two groups or six figures follow them.
 - A call sign's number, a time or a whole number is no part of a position whose first letter comes next, unless it could be the zone, as in `55 E 345678 N 5812345`.
+- A dash or a slash with six figures on each side is read as if it had spaces around it. With no word such as "grid", each side has to be written as `123 456` or `123456`, with no unit after it.
 - Where two numbers have to share a piece, as a sheet's number and its reference do, "figures" is said between them. Groups of the same length in one reference, an easting and its northing, and a latitude and its longitude have nothing between them.
 - "Figures" is said between an angle's degrees and minutes, and its minutes and seconds, unless a sign or a word such as "degrees" comes between them. With decimal minutes, as in `S37 48.816 E144 57.786`, each half's S or E may be before, between or after its numbers.
 - A longitude may come before its latitude. The latitude then needs its minus, or else both need three decimal places, so `120.5, 35.2` is two numbers.

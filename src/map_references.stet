@@ -19,6 +19,8 @@ table cue_of(key: Str) -> Cue? {
   else                                   => none
 }
 
+pub fn is_cue(token: Token) -> Bool { cue_of(token.key) is not none }
+
 // These give a position to a kilometre, to a hundred metres, and to one.
 const fewest_figures = 4
 pub const usual_figures = 6

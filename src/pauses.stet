@@ -2,6 +2,7 @@
 import ./bars { Bar, has_bar_before }
 import ./details { Detail }
 import ./english
+import ./joins { joins_references }
 import ./numbers { could_run_together }
 import ./speech { amount_to_copy, total_size }
 import ./tokens { Token, is_glued, starts_clause }
@@ -153,7 +154,7 @@ pub spec fn is_good_piece(tokens: [Token], details: [Detail], bars: [Bar], piece
     })
     and not is_inside_full_form(tokens, piece.end)
     // Nor is it inside what's joined as a code is, whether or not that was taken for one.
-    and (piece.end == tokens.size or not is_joined(tokens[piece.end - 1], tokens[piece.end]))
+    and (piece.end == tokens.size or not is_joined(tokens, piece.end))
     // It has no two numbers that could run together, unless they're parts of one thing.
     and (every at in piece.start + 1..piece.end { not separates_numbers(tokens, details, at) })
     // It doesn't run past a bar at which it may end.
@@ -163,9 +164,13 @@ pub spec fn is_good_piece(tokens: [Token], details: [Detail], bars: [Bar], piece
       or every at in piece.start + 1..piece.end { not can_pause_at(tokens, details, at) })
 }
 
-// The "to" in "4-to-6" has to be kept apart, so the joins of such a word don't count.
-spec fn is_joined(first: Token, second: Token) -> Bool {
-  second.before is "" | "-" and not first.sounds_like_digit() and not second.sounds_like_digit()
+// The "to" in "4-to-6" has to be kept apart, so the joins of such a word don't count. Nor does a
+// hyphen between two references.
+spec fn is_joined(tokens: [Token], at: Size) -> Bool {
+  0 < at < tokens.size
+    and (tokens[at].before == "" or tokens[at].before == "-" and not joins_references(tokens, at))
+    and not tokens[at - 1].sounds_like_digit()
+    and not tokens[at].sounds_like_digit()
 }
 
 // Whether the pieces follow one another, from the first token up to `end`.

@@ -4,6 +4,7 @@ import ./alphabet { Alphabet, Letter }
 import ./codes { is_spelled_in_code }
 import ./details { Detail }
 import ./english { Digit }
+import ./joins { joins_references }
 import ./map_references { angle_unit, is_grid_letters, is_zone_square }
 import ./numbers { are_unmatched, is_compound, is_minus, is_time }
 import ./positions { starts_minutes }
@@ -233,7 +234,7 @@ fn lead_out(tokens: [Token], details: [Detail], at: Size) -> List<Extra> {
     }
   }
 
-  if signs == "-" and not is_last { return [] }
+  if signs == "-" and not is_last and not joins_references(tokens, at + 1) { return [] }
   if signs == "/"
       and not is_last
       and english.is_unit(token.key)

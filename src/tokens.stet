@@ -2,6 +2,7 @@
 import unicode
 import ./alphabet { Alphabet }
 import ./english { Digit }
+import ./joins { joins_references }
 
 // A word or a run of digits, as it was typed.
 pub data Token {
@@ -254,7 +255,8 @@ pub fn is_glued(tokens: [Token], at: Size) -> Bool {
 
   are_both_digits = previous.is_digits() and token.is_digits()
   match token.before[..] {
-    "" | "-" | "–" | "/" | "'" | "’" | "°" => true
+    "" | "'" | "’" | "°" => true
+    "-" | "–" | "/" => not joins_references(tokens, at)
     "." => are_both_digits or previous.is_abbreviation()
     ":" => are_both_digits
     "," => are_both_digits and previous.text.size <= 3 and token.text.size == 3
