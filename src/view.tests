@@ -257,13 +257,14 @@ fn Desk.typed_in(self, input: Str) -> Text {
 test "no key hides what's being edited, or loses what's then typed into it" {
   (input, keys) = each(("editor", "Stay"), ("editor", "Stay\nput"), ("brigade", "Stay\rb"))
   mods = each(tui.Mods.all)
-  var harmful = List<tui.Key>()
+  var ready = Desk.new("[roads]\nBell Road\n"), harmful = List<tui.Key>()
+  ready.session.resize((40, 14))
+  _ = ready.press(keys)
   for key in every_key() {
     // This gives the terminal back to the shell, and a Session can't be resumed.
     if key == :char('z') and mods is :ctrl { continue }
 
-    var desk = Desk.new("[roads]\nBell Road\n")
-    _ = desk.press(keys)
+    var desk = copy ready
     desk.session.send_event(:key(key, mods))
     screen = desk.press("")
     if desk.session.has_quit() or desk.session.focused_name() != input { continue }
