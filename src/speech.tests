@@ -80,3 +80,10 @@ test "a size or a duration isn't spelled as a directory's square" {
 }
 
 expect spoken("E 456 678 N 5 812 456").ends_with("eight one two four five six")
+
+test "dash is said between the ends of a range with units" {
+  expect spoken("Go 5km-10km") == "Go figures five km dash one zero km"
+  expect spoken("Closed 10am-2pm") == "Closed figures one zero am dash two pm"
+  expect spoken("10AM-2PM") == "figures one zero Alpha Mike two Papa Mike"
+  expect spoken("20L-30L") == "figures two zero Lima tree zero Lima"
+}
