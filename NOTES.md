@@ -14,6 +14,7 @@
 8. A word that I've marked is spelled, letter for letter, wherever the message has it.
 9. A bar in a message is never said or printed in the script, and never changes a warning or what's repeated back.
 10. No key hides my text, or makes the editor throw away what I then type into it.
+11. The two ends of a range never run together.
 
 ## Other rules that a user would notice
 - A piece has at most six things to write, where a word, a digit or a spelled letter is one. A map reference, call sign, name, code, full form or number that's longer stays whole, unless a bar cuts it.
@@ -29,6 +30,7 @@
 - Digits are said one at a time, after "figures", or "time" for 14:30. Numbers typed as words, and ordinals such as 21st, are left as typed.
 - Signs that change a number are said: decimal, minus, dash, slash, percent, an angle's minutes and seconds, and the like. A minus has to touch its number, and is only a hyphen straight after a word, so `- 5` and `temp-5` have none.
 - A hyphen between two numbers is said as "dash", except in one such as twenty-five. A comma between digits is said as "comma" in a call sign or a reference, or if there are several, as in `112,114,116`.
+- "Dash" is also said in a range with a unit, a sign, a month or an ordinal, such as `5km-10km`, `10%-20%`, `10 Jan-12 Feb` or `21st-23rd`. If the dash has spaces, both ends need a unit or the same word, so `5 minutes - 3 crew` has none. The two ends are repeated back as two items.
 - A comma or a full stop brings a pause, unless it's inside a detail or follows an abbreviation in a name. A full stop and a space after a single letter end a reference, as in `zone B. 20 people`, unless the letter is the p of a page or names a half of a position.
 - "To", "for", other words that sound like digits, and the brigade's own, such as "tree", are kept apart from the number before them.
 - After a six-figure reference that has a word such as "grid" before it, another number is separate, unless it's long enough to be a northing. After a shorter one, a bare one, or one typed in ones or twos, it may be taken as more of the reference, and a full stop prevents that.
@@ -68,7 +70,7 @@
 - A bar is only a space in a call sign that's typed without its number, as in `Kinglake | Tanker`, and in the name that leads one, as in `send Dixons | Creek Tanker 1`. It's also only a space just inside square brackets, as in `go [| now]`, but a bracket that isn't closed holds nothing.
 - A sign that's said stays on its own side of a bar, so `Smith | & Jones` pauses before "and", and `20 | %` before "percent". Punctuation stays with the word that it would go with anyway, and so do the dash between two numbers and a map reference's last `°`.
 - Where a bar cuts a name, a marked word is spelled after its own part of it. An accepted offer is still carried out after the whole phrase.
-- `10AM-2PM` is a code, as a plate such as `1AM-2PM` is. `10-11AM` isn't.
+- `10AM-2PM` and `20L-30L` are codes, as a plate such as `1AM-2PM` is. `10-11AM` isn't, and nor is a range that's only partly written as one, such as `10 AM-2 PM` or `1.5L-2.5L`.
 - A message with no letters or digits is left out of the script, and the others keep their numbers.
 - While the brigade's list has a mistake, only its page is shown and the script isn't rewritten. Ctrl-Q quits from there.
 - One editor at a time can have a folder open. It reads the files when it starts, and won't overwrite a list or an exercise that was changed elsewhere since. The script is always overwritten.

@@ -3,7 +3,7 @@
 import unicode
 import ./details { Detail }
 import ./expansion { Expansion, Stretch, all_read, all_typed, joined_up, typed_extent, unchanged }
-import ./speech { Extra, closing_signs, name_of }
+import ./speech { Extra, closing_signs, lead_out, name_of }
 import ./tokens { Token, is_stop, leading_signs }
 
 // `at` is the position of the token after the bar, and `signs` is what's typed between the two.
@@ -106,7 +106,7 @@ pub fn late_signs(tokens: [Token], details: [Detail], bars: [Bar], end: Size) ->
   }
 
   LateSigns {
-    extras: closing_signs(signs),
+    extras: lead_out(tokens, details, end - 1).last_items(closing_signs(signs).size),
     stand_alone: is_last or signs.chars.any(is_stop) or bars.count(each => each.at == end) > 1,
   }
 }

@@ -110,6 +110,7 @@ test "a sign that's said stays on its own side of a bar" {
   expect pieces("Smith & | Jones") == ["Smith and", "Jones"]
   expect pieces("Stop. | & wait") == ["Stop.", "and wait"]
   expect pieces("20 | % of it") == ["figures two zero", "percent of it"]
+  expect pieces("10 | % - 20%") == ["figures one zero", "percent dash figures two zero percent"]
   expect repeated("20 | % of it") == ["figures two zero percent"]
 }
 

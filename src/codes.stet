@@ -2,6 +2,7 @@
 import ./details { Detail }
 import ./english
 import ./numbers { are_unbroken }
+import ./ranges { range_at }
 import ./tokens { Token, is_glued, is_initial, without_possessive }
 
 // `known` has the listed names, map references, call signs and square brackets, whose letters are
@@ -15,6 +16,7 @@ pub fn find_codes(tokens: [Token], known: [Detail]) -> List<Detail> {
     run = tokens[start..end]
     if run.any(token => token.starts_with_digit())
         and not is_number_with_ending(run)
+        and not is_middle_of_range(tokens, start, end)
         and any at in start..end { is_code_letters(tokens, at) and not is_taken(known, at) } {
       found.push(Detail { kind: :code, start, end: figures_end(tokens, end) })
     }
@@ -80,6 +82,15 @@ fn is_number_with_ending(run: [Token]) -> Bool {
   run[..run.size - 1].all(token => token.is_digits())
     and (last.starts_with_digit()
       or english.is_measure(without_possessive(last.text).lower_ascii()))
+}
+
+// As the "AM-2" of "10 AM-2 PM" and the "5L-2" of "1.5L-2.5L" are. All of "10AM-2PM" is a code.
+fn is_middle_of_range(tokens: [Token], start: Size, end: Size) -> Bool {
+  any at in start + 1..end {
+    range_at(tokens, at) is some(range)
+      and range.is_sure
+      and (range.start < start or end < range.end)
+  }
 }
 
 fn is_taken(details: [Detail], at: Size) -> Bool {

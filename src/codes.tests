@@ -18,7 +18,7 @@ test "a number with only a unit or an ending isn't a code" {
   expect said("2P.M.") == "figures two P. M."
   expect said("2.5KM") == "figures two decimal five KM"
   expect said("5-MINUTE") == "figures five MINUTE"
-  expect said("21ST") == "21ST" and said("21-22ND") == "figures two one 22ND"
+  expect said("21ST") == "21ST" and said("21-22ND") == "figures two one dash 22ND"
 }
 
 test "nor is anything in a listed name, a reference, a call sign or square brackets" {

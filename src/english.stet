@@ -121,6 +121,13 @@ const other_measures = word_set("""
 
 pub fn is_measure(word: Str) -> Bool { is_unit(word) or other_measures.has(word) }
 
+const months = word_set("""
+  jan january feb february mar march apr april may jun june jul july aug august sep sept september
+  oct october nov november dec december
+  """)
+
+pub fn is_month(word: Str) -> Bool { months.has(word) }
+
 const road_types = word_set("""
   road street avenue lane drive court crescent highway freeway track trail parade terrace place way
   close grove rise boulevard circuit

@@ -3,6 +3,7 @@
 import ./english
 import ./numbers { are_unbroken, figures_said, has_minus, is_break, number_end }
 import ./positions { is_linked, position_at }
+import ./ranges { range_at }
 import ./tokens { Token, can_continue_name, is_glued, starts_clause }
 
 // What a word says will come next: the number of a page or a zone, a position, or the second half
@@ -162,7 +163,9 @@ fn starts_with_sheet(tokens: [Token], start: Size) -> Bool {
   }
 
   if is_minutes_or_seconds(tokens, start) or is_fraction(tokens, start) { return false }
-  if not can_cross(tokens, start + 2) { return false }
+  if not can_cross(tokens, start + 2) or range_at(tokens, start + 2)?.is_sure == true {
+    return false
+  }
 
   // "4x4", "1h45" and "1m80" are sums and measures.
   is_measure = letters.text is "h" | "m" and letters.before.is_empty() and next.before.is_empty()

@@ -8,6 +8,7 @@ import ./joins { joins_references }
 import ./map_references { angle_unit, is_grid_letters, is_zone_square }
 import ./numbers { are_unmatched, is_compound, is_minus, is_time }
 import ./positions { starts_minutes }
+import ./ranges { range_at }
 import ./tokens { Token, is_glued, without_possessive }
 
 pub type Said =
@@ -211,7 +212,7 @@ fn lead_in(tokens: [Token], at: Size) -> List<Extra> {
   cues
 }
 
-fn lead_out(tokens: [Token], details: [Detail], at: Size) -> List<Extra> {
+pub fn lead_out(tokens: [Token], details: [Detail], at: Size) -> List<Extra> {
   token = tokens[at]
   is_last = at + 1 == tokens.size
   signs = if is_last { token.after[..] } else { split_signs(tokens, at + 1).0 }
@@ -234,6 +235,11 @@ fn lead_out(tokens: [Token], details: [Detail], at: Size) -> List<Extra> {
     }
   }
 
+  if not is_last and is_second_end(tokens, details, at + 1) {
+    return closing_signs(signs)
+      .map(sign => if sign is :closing('-' | '–') { :cue("dash") } else { sign })
+  }
+
   if signs == "-" and not is_last and not joins_references(tokens, at + 1) { return [] }
   if signs == "/"
       and not is_last
@@ -243,6 +249,17 @@ fn lead_out(tokens: [Token], details: [Detail], at: Size) -> List<Extra> {
   }
 
   closing_signs(signs)
+}
+
+// Whether a range's second end starts at `at`. The hyphen in 10AM-2PM or Tanker-2 is no range's,
+// but "50°-100°" could as well be a range as a position.
+fn is_second_end(tokens: [Token], details: [Detail], at: Size) -> Bool {
+  if range_at(tokens, at) is none { return false }
+  tokens[at - 1].is_digits()
+    or not details.any(
+      detail => detail.kind is :call_sign | :road | :map_reference | :code
+        and detail.is_split_at(at)
+    )
 }
 
 // Whether the comma after these digits is sure to be like the one in "4,000". It may not be in
