@@ -5,7 +5,7 @@
 
 ## Rules that must always hold
 1. Every digit and name that I typed is in the spoken version, in the order that I typed it. Only a short form on my list is ever replaced, and only by its own full form.
-2. A pause never falls inside a map reference, a call sign or a code, even at a bar.
+2. A pause never falls inside a map reference, a call sign or a code, even at a bar or a line break.
 3. Each warning names a word from my brigade's list that could be heard instead, and never the very word that I typed.
 4. Two numbers never run together.
 5. Each piece is short enough to copy down, unless it's one thing that can't be split.
@@ -31,6 +31,7 @@
 - Signs that change a number are said: decimal, minus, dash, slash, percent, an angle's minutes and seconds, and the like. A minus has to touch its number, and is only a hyphen straight after a word, so `- 5` and `temp-5` have none.
 - A hyphen between two numbers is said as "dash", except in one such as twenty-five. A comma between digits is said as "comma" in a call sign or a reference, or if there are several, as in `112,114,116`.
 - "Dash" is also said in a range with a unit, a sign, a month or an ordinal, such as `5km-10km`, `10%-20%`, `10 Jan-12 Feb` or `21st-23rd`. If the dash has spaces, both ends need a unit or the same word, so `5 minutes - 3 crew` has none. The two ends are repeated back as two items.
+- A line break is only a space where a space would be inside a call sign or a map reference, and so is a blank line. Any other ends a sentence, so one word that starts a line isn't taken for a name.
 - A comma or a full stop brings a pause, unless it's inside a detail or follows an abbreviation in a name. A full stop and a space after a single letter end a reference, as in `zone B. 20 people`, unless the letter is the p of a page or names a half of a position.
 - "To", "for", other words that sound like digits, and the brigade's own, such as "tree", are kept apart from the number before them.
 - After a six-figure reference that has a word such as "grid" before it, another number is separate, unless it's long enough to be a northing. After a shorter one, a bare one, or one typed in ones or twos, it may be taken as more of the reference, and a full stop prevents that.

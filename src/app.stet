@@ -1,5 +1,6 @@
 // What the volunteer is working on. This module knows nothing about the screen.
 import ./brigade { Brigade, Mistake }
+import ./line_breaks { differ_only_in_wrapping }
 import ./marks { mark_for }
 import ./reading { Reading }
 import ./script { script_text }
@@ -11,7 +12,8 @@ import ./vocabulary { Vocabulary }
 pub type Message { pub readonly text: Text, pub readonly reading: Frozen<Reading> }
   // The reading that's kept is of the text as it is now.
   claim @reading.without_bars.is_from(@text)
-  claim @reading.expansion.is_from(@reading.without_bars.text)
+  claim differ_only_in_wrapping(@reading.unwrapped, @reading.without_bars.text)
+  claim @reading.expansion.is_from(@reading.unwrapped)
   claim make_up(@reading.tokens, @reading.expansion.text)
   claim @reading.pieces.flat_map(piece => copied(piece.said)) == typed(@reading.tokens)
 

@@ -562,7 +562,7 @@ fn opening_words(
 }
 
 // Returns the position after any standard words that come one after another from `start`.
-fn standard_words_end(tokens: [Token], start: Size, words: [LocalWord]) -> Size {
+pub fn standard_words_end(tokens: [Token], start: Size, words: [LocalWord]) -> Size {
   var end = start
   loop {
     typed = words.filter(word => word.kind is :standard_word and is_typed_at(tokens, end, word))

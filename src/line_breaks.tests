@@ -86,7 +86,9 @@ test "a reference or a call sign is read the same, wherever it's wrapped" (gaps:
 }
 
 test "even at every space, and before a line that would change it" {
-  expect changed_by_wrapping([1], "send ", each("", " now", "\nHectares burnt: 20")) == []
+  expect changed_by_wrapping([1], "send ", each("", " now", "\nGo now")) == []
+  expect changed_by_wrapping([1], "send ", "\nHectares burnt: 20")
+    == ["Tanker\n7", "Tkr\n7", "Tanker\ntwenty\none"]  // With a space too, these are quantities.
   expect repeated_for("send Yea Pumper\n2\nGo now", list) == ["Yea Pumper two"]
 }
 

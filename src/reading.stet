@@ -8,6 +8,7 @@ import ./clarifications {
 import ./details { Detail, find_details, has_mentions, is_certain, is_typed_at }
 import ./english
 import ./expansion { Expansion, expand, typed_extent }
+import ./line_breaks { differ_only_in_wrapping, unwrap_details }
 import ./map_references { is_decimal_position }
 import ./marks { find_marked, is_word, mark_for }
 import ./numbers { are_unbroken, are_unmatched, is_break }
@@ -36,8 +37,10 @@ pub data Piece {
 }
 
 pub data Reading {
-  // The message has its bars taken out, and then its short forms put in full.
+  // The message has its bars taken out, some line breaks made into spaces, and then its short forms
+  // put in full.
   without_bars: Expansion,
+  unwrapped: Text,
   expansion: Expansion,
   // These are of the text that comes of that.
   tokens: List<Token>,
@@ -58,15 +61,16 @@ pub fn Reading.of(
   accepted: [Text],
   marks: [Text] = [],
 ) -> Reading {
-  // Each run of bars becomes a space. Apart from that only a listed short form is replaced, and
-  // only by its own full form. Every letter and digit is then said once, in order. Clarifications
-  // come on top of that.
+  // Each run of bars becomes a space, and so may a line break. Apart from that only a listed short
+  // form is replaced, and only by its own full form. Every letter and digit is then said once, in
+  // order. Clarifications come on top of that.
   claim has_bars_out(result.without_bars, message)
   claim if not message.has('|') {
     result.without_bars.text == message and result.bars.is_empty()
   }
 
-  claim result.expansion.is_of(result.without_bars.text, vocabulary.brigade.short_forms)
+  claim differ_only_in_wrapping(result.unwrapped, result.without_bars.text)
+  claim result.expansion.is_of(result.unwrapped, vocabulary.brigade.short_forms)
   claim make_up(result.tokens, result.expansion.text)
   claim result.pieces.flat_map(piece => copied(piece.said)) == typed(result.tokens)
 
@@ -190,7 +194,8 @@ pub fn Reading.of(
   claim are_in_order(result.repeats)
 
   without_bars = take_out_bars(message)
-  expansion = expand(without_bars.text, vocabulary)
+  unwrapped = unwrap_details(without_bars.text, vocabulary)
+  expansion = expand(unwrapped, vocabulary)
   full_forms = expansion.swaps().map(swap => swap.read)
   tokens = tokenize(expansion.text, vocabulary.brigade.alphabet, vocabulary.owners, full_forms)
   details = find_details(tokens, vocabulary.brigade.words)
@@ -224,7 +229,18 @@ pub fn Reading.of(
   }
 
   repeats = find_repeats(tokens, details, marked)
-  Reading { without_bars, expansion, tokens, details, risks, marked, bars, pieces, repeats }
+  Reading {
+    without_bars,
+    unwrapped,
+    expansion,
+    tokens,
+    details,
+    risks,
+    marked,
+    bars,
+    pieces,
+    repeats,
+  }
 }
 
 // Bars never change what's recognized, warned of or repeated back, or which words are marked.
