@@ -1,7 +1,7 @@
 // Recognizes codes, such as the plate 1AB-2CD, whose letters are said with the spelling alphabet.
 import ./details { Detail }
 import ./english
-import ./numbers { are_unbroken }
+import ./numbers { are_unbroken, is_break }
 import ./ranges { range_at }
 import ./tokens { Token, is_glued, is_initial, without_possessive }
 
@@ -43,6 +43,7 @@ fn run_end(tokens: [Token], start: Size) -> Size {
   var end = start + 1
   while end < tokens.size
       and tokens[end].before is "" | "-"
+      and not is_break(tokens, end)
       and (every at in end - 1..=end { tokens[at].is_digits() or is_code_letters(tokens, at) }) {
     end += 1
   }
