@@ -35,7 +35,12 @@ pub fn position_at(tokens: [Token], start: Size) -> Position? {
   require start < tokens.size
   claim if result is some(position) { are_unbroken(tokens, start, position.end) }
 
-  if start > 0 and tokens[start - 1].is_digits() and is_glued(tokens, start) { return none }
+  // It can't start inside a number or at the S of "37S", but it can at the E of "K12/E 345678".
+  follows_sign = not tokens[start].is_digits() and tokens[start].before is "-" | "/"
+  if start > 0 and tokens[start - 1].is_digits() and is_glued(tokens, start) and not follows_sign {
+    return none
+  }
+
   readings = [named_alike(tokens, start), with_minutes(tokens, start)].filter_map(each => each)
   position = try readings.max_by(each => each.end)
   if any at in start + 1..position.end { is_break(tokens, at) } { return none }

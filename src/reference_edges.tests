@@ -45,6 +45,12 @@ test "a call sign's number or a time is no part of the position after it" {
   expect run_on(["Helitak 331"], [" "], ["E 123 N 456"], list) == []
 }
 
+test "nor is the number that a dash or a slash joins to it" {
+  position = "E 345678 N 5812345"
+  message = "{each("Melway 45 K12", "Tanker 1")}{each("-", "/")}{position}"
+  expect repeated_for(message).last() == repeated_for(position).last()
+}
+
 test "no reference goes on past the full stop after a letter" {
   firsts = ["Used 50L", "Used 50 L", "Used 50 KG", "Go to zone B", "Go to zone E", "See map B"]
   seconds = ["120 km travelled", "20 people are there", "14 Bell Road is on fire", "AB123 is there"]
