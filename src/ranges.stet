@@ -36,7 +36,7 @@ pub fn range_at(tokens: [Token], at: Size) -> Range? {
   repeats_word = tokens.get(after)?.key == tokens[unit].key and tokens[first].before != "-"
   is_range = repeats_word
     or if is_spaced {
-      has_unit_at(tokens, unit) and has_second_unit
+      is_one_unit(tokens, unit, at) and has_second_unit
     } else {
       is_one_unit(tokens, unit, at) or has_second_unit
     }

@@ -96,6 +96,7 @@ test "a hyphen that's in a name, a code or a list isn't a range's" {
     "50L-100L",
     "grid 123E-456N",
     "ETA 5 minutes - 3 crew",
+    "bring 20L of foam - 5 km to go",
     "- 5 km\n- 10 km",
     "Done 5 km. - 10 km to go",
   )
