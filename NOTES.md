@@ -23,7 +23,7 @@
 - A call sign that isn't listed has to have a word that comes before a listed one's number. A single name that starts a sentence, as in `Healesville Tanker 1`, can't be told from "Send", and isn't repeated back with the rest.
 - The name before a call sign is part of it, as in `Kangaroo Flat Tanker 1`, unless the call sign starts with a listed one's own name. Then it's only part of it if it ends in a word such as North, Upper or Old, so `tell Jo Wattle Flat Tanker 1` has two items.
 - Standard words that start a sentence are no part of the call sign after them, unless it's listed so, and aren't repeated back. An "over" that ends the message is no part of the number before it.
-- An I is listed if the call sign is listed with that number and I or India. A word is straight after an I if only spaces come between them, and it isn't on a new line with a capital. The I of `Car 1I` is always a letter.
+- An I is listed if the call sign is listed with that number and I or India. A word is straight after an I if only spaces come between them, and it isn't on a new line with a capital. The I of `Car 1I` is always a letter, and the A of `A.M.` never is.
 - X-ray is one word, except in a code such as `1X-RAY`, and is a letter whatever the brigade says for X.
 - A listed name with other word breaks warns of itself: `Tanker one two` of Tanker 12, and `Twenty First Street` of 21st Street. It's the only sign that `Tanker one two crew` was read as Tanker 12.
 - Likeness is judged by sounds that are guessed from spelling, against a threshold that was set by judgment.

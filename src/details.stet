@@ -12,7 +12,7 @@ import ./numbers {
 }
 import ./positions { Position, position_at }
 import ./quantities { figures_in, listings_before, splits_quantity, stands_apart }
-import ./tokens { Token, can_continue_name, is_glued, starts_clause }
+import ./tokens { Token, can_continue_name, is_glued, is_initial, starts_clause }
 import ./vocabulary { keys_of }
 
 // `bracketed` is whatever the writer put in [square brackets], `name` is one that isn't listed, and
@@ -261,7 +261,7 @@ fn variant_at(
         and could_be_pronoun(tokens, at)
         and not lists_letter_i(pattern[..=index], tokens[start..at]) {
       break
-    } else if tokens[at].key == pattern[index].key or has_number and is_call_letter(tokens[at]) {
+    } else if tokens[at].key == pattern[index].key or has_number and is_call_letter(tokens, at) {
       (at, index) = (at + 1, index + 1)
     } else if not has_number and tokens[at].key is "no" | "number" {
       at += 1
@@ -279,8 +279,10 @@ fn variant_at(
 
 // Whether it could be the letter in "Car 1 Bravo" or "Car 1B". The number in "Car 20 L" has already
 // been found to stand apart.
-fn is_call_letter(token: Token) -> Bool {
-  token.names_letter or token.is_single_letter() and token.is_capitals()
+fn is_call_letter(tokens: [Token], at: Size) -> Bool {
+  token = tokens[at]
+  token.names_letter
+    or token.is_single_letter() and token.is_capitals() and not is_initial(tokens, at)
 }
 
 // As in "Car 1 I need water". A capital on the next line starts a new sentence.

@@ -59,6 +59,9 @@ test "a word on the next line is only straight after an I if it has no capital" 
   expect repeated_for("Car 1 I\nGo ahead") == ["Car one India"]
 }
 
+expect repeated_for("Car 1 Xray, go ahead") == ["Car one Xray"]
+expect said_for("left the car 2 A.M.") == "left the car two A. M."
+
 test "X-ray is a letter whatever the brigade says for X" {
   list = "[call signs]\nCar 1 Alpha\n[alphabet]\nX = {each("Xray", "Xerxes")}"
   expect repeated_for("Car 1 X-ray, go ahead", list) == ["Car one X-ray"]

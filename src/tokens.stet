@@ -85,7 +85,7 @@ pub fn tokenize(
       text,
       key: key_of(text, owners),
       digit: alphabet.digit_for(text),
-      names_letter: alphabet.has_letter_word(text) or text.equals_no_case_ascii("x-ray"),
+      names_letter: alphabet.has_letter_word(text) or text.lower_ascii() is "x-ray" | "xray",
       continues_full_form,
       offset,
       before,
