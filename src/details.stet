@@ -4,7 +4,7 @@ import ./brigade { LocalWord }
 import ./codes { find_codes }
 import ./english
 import ./map_references {
-  degrees_end, is_announced, is_decimal_position, is_zone, latitude_after, reference_end,
+  degrees_end, is_announced, is_decimal_position, is_square, is_zone, latitude_after, reference_end,
   starts_code, usual_figures,
 }
 import ./numbers {
@@ -406,8 +406,11 @@ fn references(tokens: [Token], settled: [Detail], leading: [Size]) -> List<Detai
     if token.is_digits() and settled.any(detail => detail.is_split_at(start)) { continue }
     if leading.has(start) { continue }
 
-    // So is the 12 in "Melway 45 K12 A123BC".
-    if token.is_digits() and start + 1 == announced_until and starts_code(tokens, start + 1) {
+    // So is the 12 in "Melway 45 K12 A123BC", but the 45 in "grid 1234 45 K12" could be a page.
+    if token.is_digits()
+        and start + 1 == announced_until
+        and starts_code(tokens, start + 1)
+        and not (token.text.size <= 2 and is_square(tokens, start + 1)) {
       continue
     }
 

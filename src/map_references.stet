@@ -401,7 +401,7 @@ fn read(tokens: [Token], start: Size, expects_sheet: Bool) -> Reading {
 }
 
 // Whether it's like the K13 in "Melway 45 K12 K13", and isn't a word or the start of a plate.
-fn is_square(tokens: [Token], at: Size) -> Bool {
+pub fn is_square(tokens: [Token], at: Size) -> Bool {
   [letter, figures, ..] = tokens[at..] else return false
   (letter.names_letter
       or letter.is_single_letter() and (letter.is_capitals() or figures.before.is_empty()))

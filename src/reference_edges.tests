@@ -72,6 +72,7 @@ test "what does belong to a reference still stays with it" {
     "Melway 45 K12 K13",
     "Melway 2A K12",
     "Melway X9 K12",
+    "grid 1234 45 K12",
     "MAP2A K12",
     "grid 55 HCU 123 456",
     "grid 6528 AB 123 456",
