@@ -437,7 +437,12 @@ fn positions(tokens: [Token], leading: [Size]) -> List<Detail> {
 
     // "E 456 N 450" isn't another one in "123 E 456 N 450 sheep". But "7.5 S 37.81 E" mustn't
     // hide the real one in "7.5 S 37.81 E 144.96".
-    if start < last.end and (last.is_likely or not position.is_likely) { continue }
+    // Nor may "123456 E 345678 N" hide the one that ends in a northing such as 5812345.
+    has_northing = position.is_likely and tokens[position.end - 1].figure_count() > usual_figures
+    if start < last.end and (last.is_likely or not position.is_likely) and not has_northing {
+      continue
+    }
+
     found.push(Detail { kind: :map_reference, start, end: position.end })
     last = position
   }

@@ -92,6 +92,12 @@ test "even at every space, and before a line that would change it" {
   expect repeated_for("send Yea Pumper\n2\nGo now", list) == ["Yea Pumper two"]
 }
 
+test "a position isn't cut by the figures that end the line before" {
+  position = "E 345678 N 5812345"
+  expect said_for("{each("GR123456", "-37.8136, 144.9631")}\n{position}")
+    .ends_with(said_for(position))
+}
+
 test "any other line break is still a pause" {
   (first, second) = each(
     ("Go to grid 123 456", "Tanker 7 is close"),
