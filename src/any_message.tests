@@ -61,13 +61,19 @@ const words = [
   "SW",
   "1ST",
   "WD's",
+  "X-ray",
+  "I",
+  "GR",
+  "km",
+  "Mayday",
   "é",
   "²",
   "\u{301}",
 ]
 
 const gaps = [
-  " ", " ", " ", " ", "", "-", " -", ".", ". ", ",", ", ", ":", "°", "'", "\"", "[", "] ",
+  " ", " ", " ", " ", "", "-", " -", ".", ". ", ",", ", ", ":", "°", "'", "\"", "[", "] ", "\n",
+  "/", "%-", " - ",
 ]
 
 type Picks = List<(u8, u8)> where it.size <= 12

@@ -9,6 +9,7 @@ import re
 import struct
 import subprocess
 import termios
+import textwrap
 import time
 
 DIGITS = "zero one two three four five six seven eight nine".split()
@@ -37,6 +38,7 @@ def wait_for(text):
 roads = [f"{name()} {rng.choice(['Road', 'Lane', 'Creek Track'])}" for _ in range(2000)]
 call_signs = [f"{name()} Tanker {number}" for number in range(1, 100)]
 messages = [sentence() for _ in range(200)] + [" ".join(sentence() for _ in range(100))]
+messages.append(textwrap.fill(" ".join(sentence() for _ in range(100)), 72, break_on_hyphens=False))
 short_forms = ["ha = hectares", "SW = south west", *(f"{name().upper()} = unused" for _ in range(500))]
 os.mkdir("brigade")
 with open("brigade/brigade.txt", "w") as file:
@@ -64,6 +66,7 @@ with open("brigade/exercise-script.txt") as file:
 heard = [str(DIGITS.index(word)) for word in re.findall(r"\w+", spoken) if word in DIGITS]
 assert heard == re.findall(r"\d", " ".join(messages))
 assert "back to base" in spoken and "|" not in spoken
-assert len(re.findall(r"so tell +\(pause\)", spoken)) == " ".join(messages).count("tell|")
+assert len(re.findall(r"grid(?: (?:%s)){6}" % "|".join(DIGITS), spoken)) == " ".join(messages).count("grid")
+assert len(re.findall(r"tell +\(pause\)", spoken)) == " ".join(messages).count("tell|")
 for said in ["hectares", "Sierra Whiskey", "I spell arrive:"]:
     assert spoken.count(said) == " ".join(messages).count("rego"), said
