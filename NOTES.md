@@ -21,7 +21,7 @@
 - Where rules 2 and 4 disagree, rule 2 wins: there's no pause where figures could belong to a reference or a call sign. "Figures" is said between them if anything shows that they're two numbers. A bare `123 456` stays together, unless a unit follows, as in `1400 4000 litres`.
 - The list of reference forms in README.md is closed. Any other form can get a pause, unless it's in square brackets.
 - A call sign that isn't listed has to have a word that comes before a listed one's number. A single name that starts a sentence, as in `Healesville Tanker 1`, can't be told from "Send", and isn't repeated back with the rest.
-- The name before a call sign is part of it, as in `Kangaroo Flat Tanker 1`, unless the call sign starts with a listed one's own name. Then it's only part of it if it ends in a word such as North, Upper or Old, so `tell Jo Wattle Flat Tanker 1` has two items.
+- The name before a call sign is part of it, as in `Kangaroo Flat Tanker 1`, unless the call sign starts with a listed one's own name. Then it's only part of it if it ends in a word such as North, Upper or Old, so `tell Jo Wattle Flat Tanker 1` has two items. `Send Flat Tanker 1` can't be told from Kangaroo Flat's, and is one.
 - Standard words that start a sentence are no part of the call sign after them, unless it's listed so, and aren't repeated back. An "over" that ends the message is no part of the number before it.
 - An I is listed if the call sign is listed with that number and I or India. A word is straight after an I if only spaces come between them, and it isn't on a new line with a capital. The I of `Car 1I` is always a letter, and the A of `A.M.` never is.
 - X-ray is one word, except in a code such as `1X-RAY`, and is a letter whatever the brigade says for X.

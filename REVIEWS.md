@@ -1,5 +1,7 @@
 # Reviews
 
+Since these were written, bugs 1 and 3 of the first review and bugs 1 to 5 of the second have been mended, and an ø is spelled. The rest stand.
+
 ## 2027-01-09, of 9139513
 
 **Tried, all through the built program:**
