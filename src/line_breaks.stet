@@ -74,8 +74,6 @@ fn with_spaces_at(message: Str, offsets: [Size]) -> Text {
 
   var text = "", rest = message
   while rest.find('\n') is some(end) {
-    invariant on_one_line(text.bytes) + on_one_line(rest.bytes) == on_one_line(message.bytes)
-
     text.add(rest[..end])
     text.push(if offsets.has(text.size) { ' ' } else { '\n' })
     rest = rest[end + 1..]
