@@ -1,14 +1,12 @@
 // Draws call signs, types each in the ways that a writer might, and moves it along a message.
-import ./brigade
 import ./english { digit_names }
 import ./reading { Reading }
-import ./samples { kinglake, repeated_for, said_for, with_litres }
+import ./samples { kinglake, repeated_for, said_for, vocabulary_of, with_litres }
 import ./tokens { tokenize }
-import ./vocabulary { Vocabulary }
 
 // Wherever it falls in a piece, it has no pause in it, and is all that's repeated back.
 fn expect_whole(call_sign: Str, list: Str) {
-  local = Vocabulary.of(brigade.parse(list))
+  local = vocabulary_of(list)
   for start in 1..=7 {
     end = start + tokenize(call_sign).size
     reading = Reading.of("{"send ".repeat(start)}{call_sign} off back home today", local, [])

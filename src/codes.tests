@@ -1,54 +1,53 @@
 import ./reading { Reading }
-import ./samples { kinglake, repeated_for, said_for, vocabulary_of }
-
-fn said(message: Str) -> Text { said_for(message, kinglake) }
-fn repeated(message: Str) -> List<Text> { repeated_for(message, kinglake) }
+import ./samples { kinglake, repeated_for, said_for, vocabulary_of, warnings_for }
 
 test "a code is one piece and one item, with its letters in the alphabet" {
   plate = "figures one Alpha Bravo two Sierra Whiskey"
-  expect said("rego 1AB-2SW") == "rego | {plate}"
-  expect repeated(each("rego 1AB-2SW", "rego 1AB-2SW heading north")) == [plate]
-  expect said("ABC-123") == "Alpha Bravo Charlie one two three"
+  expect said_for("rego 1AB-2SW", kinglake) == "rego | {plate}"
+  expect repeated_for(each("rego 1AB-2SW", "rego 1AB-2SW heading north"), kinglake) == [plate]
+  expect said_for("ABC-123", kinglake) == "Alpha Bravo Charlie one two three"
 }
 
 expect said_for("B2", "[alphabet]\nB = Baker") == "Baker two"
 
 test "a number with only a unit or an ending isn't a code" {
-  expect said("2PM") == "figures two PM" and said("2-3PM") == "figures two dash three PM"
-  expect said("2P.M.") == "figures two P. M."
-  expect said("2.5KM") == "figures two decimal five KM"
-  expect said("5-MINUTE") == "figures five MINUTE"
-  expect said("21ST") == "21ST" and said("21-22ND") == "figures two one dash 22ND"
+  expect said_for("2PM", kinglake) == "figures two PM"
+    and said_for("2-3PM", kinglake) == "figures two dash three PM"
+  expect said_for("2P.M.", kinglake) == "figures two P. M."
+  expect said_for("2.5KM", kinglake) == "figures two decimal five KM"
+  expect said_for("5-MINUTE", kinglake) == "figures five MINUTE"
+  expect said_for("21ST", kinglake) == "21ST"
+    and said_for("21-22ND", kinglake) == "figures two one dash 22ND"
 }
 
 test "nor is anything in a listed name, a reference, a call sign or square brackets" {
   expect said_for("C512 Road", "[roads]\nC512 Road") == "C five one two Road"
-  expect said("GR123456") == "GR one two three four five six"
-  expect said("grid 123 456-OVER") == "grid one two three four five six OVER"
-  expect said("TANKER-1") == "TANKER one"
-  expect said("[COVID-19]") == "COVID one nine"
+  expect said_for("GR123456", kinglake) == "GR one two three four five six"
+  expect said_for("grid 123 456-OVER", kinglake) == "grid one two three four five six OVER"
+  expect said_for("TANKER-1", kinglake) == "TANKER one"
+  expect said_for("[COVID-19]", kinglake) == "COVID one nine"
 }
 
 test "a call sign or a reference that takes the start of a code doesn't hide the rest" {
-  expect repeated("the car 1ABC") == ["car one Alpha Bravo Charlie"]
-  expect repeated("rego 1A2BCD") == ["figures one Alpha two Bravo Charlie Delta"]
+  expect repeated_for("the car 1ABC", kinglake) == ["car one Alpha Bravo Charlie"]
+  expect repeated_for("rego 1A2BCD", kinglake) == ["figures one Alpha two Bravo Charlie Delta"]
 }
 
 test "an ordinal's ending may be just some of a code" {
-  expect said("1ST-2RD") == "figures one Sierra Tango two Romeo Delta"
-  expect said("A2-1ST") == "Alpha two dash one Sierra Tango"
+  expect said_for("1ST-2RD", kinglake) == "figures one Sierra Tango two Romeo Delta"
+  expect said_for("A2-1ST", kinglake) == "Alpha two dash one Sierra Tango"
 }
 
 test "a code keeps what belongs with it" {
-  expect repeated("use V2.5 now") == ["Victor two decimal five"]
-  expect repeated("Sector B2 is safe") == ["Sector Bravo two"]
-  expect repeated("the 4WD's tyre") == ["figures four Whiskey Delta 's"]
+  expect repeated_for("use V2.5 now", kinglake) == ["Victor two decimal five"]
+  expect repeated_for("Sector B2 is safe", kinglake) == ["Sector Bravo two"]
+  expect repeated_for("the 4WD's tyre", kinglake) == ["figures four Whiskey Delta 's"]
 }
 
 test "a code's letters aren't said as a word, so they can't be heard as another" {
-  local = vocabulary_of("[standard words]\nAffirm")
-  expect Reading.of("rego AFIRM 123", local, []).risks.size == 1
-  expect Reading.of("rego AFIRM-123", local, []).risks.is_empty()
+  list = "[standard words]\nAffirm"
+  expect warnings_for("rego AFIRM 123", list).size == 1
+  expect warnings_for("rego AFIRM-123", list).is_empty()
 }
 
 // In capitals, these are also words, units, numbers and endings.

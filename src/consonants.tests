@@ -1,12 +1,11 @@
 // Lists two names that are a consonant apart, and types each in the ways that a writer might.
 import ./likeness { differ_by_consonant }
-import ./reading { Reading }
-import ./samples { vocabulary_of }
+import ./samples { reading_for }
 import ./sounds { Sound, sounds_of }
 
 // Returns each warning, and after it the words that the editor offers to spell.
 fn offers_for(message: Str, list: Str) -> List<Text> {
-  reading = Reading.of(message, vocabulary_of(list), [])
+  reading = reading_for(message, list)
   reading.risks.map(risk => {
     spelled = if risk.offer is :spell(positions) { positions[..] } else { [] }
     words = spelled.map(at => reading.tokens[at].text).join(" ")

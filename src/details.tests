@@ -1,4 +1,3 @@
-import ./brigade
 import ./samples { wattle_flat }
 import ./tokens { as_typed, tokenize }
 

@@ -1,5 +1,7 @@
 import ./reading { Reading }
-import ./samples { repeated_for, said_for, vocabulary_of, with_short_forms }
+import ./samples {
+  lines_for, repeated_for, said_for, vocabulary_of, warnings_for, with_short_forms,
+}
 import ./script { script_text }
 
 // `more` has more lines for the list, which ends under [short forms].
@@ -7,14 +9,13 @@ fn expanded(message: Str, more: Str = "") -> Text {
   expand(message, vocabulary_of(with_short_forms + more)).text
 }
 
-fn said(message: Str) -> Text { said_for(message, with_short_forms) }
-fn repeated(message: Str) -> List<Text> { repeated_for(message, with_short_forms) }
+expect said_for("Burnt 15ha", with_short_forms) == "Burnt figures one five hectares"
+expect said_for("Bring 20L", with_short_forms) == "Bring figures two zero litres"
+expect said_for("St Andrews Rd", with_short_forms) == "St Andrews Road"
+expect said_for("Send the FCV", with_short_forms) == "Send the forward command vehicle"
 
-expect said("Burnt 15ha") == "Burnt figures one five hectares"
-expect said("Bring 20L") == "Bring figures two zero litres"
-expect said("St Andrews Rd") == "St Andrews Road"
-expect said("Send the FCV") == "Send the forward command vehicle"
-expect repeated("rego 1AB-2SW") == ["figures one Alpha Bravo two Sierra Whiskey"]
+expect repeated_for("rego 1AB-2SW", with_short_forms)
+  == ["figures one Alpha Bravo two Sierra Whiskey"]
 
 test "these are read as they would be with no short forms" {
   message = each(
@@ -27,8 +28,8 @@ test "these are read as they would be with no short forms" {
     "[COVID-19]",
   )
   plain = with_short_forms.cut_text("[short forms]").0
-  expect said(message) == said_for(message, plain)
-  expect repeated(message) == repeated_for(message, plain)
+  expect said_for(message, with_short_forms) == said_for(message, plain)
+  expect repeated_for(message, with_short_forms) == repeated_for(message, plain)
 }
 
 test "a short form is a whole word or straight after a number, in its own capitals" {
@@ -40,7 +41,8 @@ test "a short form is a whole word or straight after a number, in its own capita
 }
 
 test "a short form with 's after it is still that short form" {
-  expect said("Bell Rd's end") == "Bell Road's end" and repeated("Bell Rd's end") == ["Bell Road's"]
+  expect said_for("Bell Rd's end", with_short_forms) == "Bell Road's end"
+    and repeated_for("Bell Rd's end", with_short_forms) == ["Bell Road's"]
   expect expanded("the Tkr’s crew, Kinglake FCV's crew") == "the Tanker’s crew, Kinglake FCV's crew"
 }
 
@@ -82,23 +84,18 @@ test "a name keeps its own short forms, even if it takes another to make the nam
   expect expanded("Mt. Taylor Tkr 3", more) == "Mt. Taylor Tanker 3"
 }
 
-fn warnings_of(message: Str, list: Str) -> List<Text> {
-  reading = Reading.of(message, vocabulary_of(list), [])
-  reading.risks.map(risk => risk.warning.describe(reading.tokens))
-}
-
 test "a road that's listed with a short form is still that road when it's in full" {
   (short, full) = each(("Cl", "Close"), ("Cres", "Crest"), ("SW", "south west"), ("Wy", "Way"))
   list = "[roads]\nRidge {short}\nBridge {short}\n[short forms]\n{short} = {full}"
   for (typed, read) in [(short, full), (full, full), (short.lower_ascii(), short.lower_ascii())] {
     expect repeated_for("ridge {typed}", list) == ["ridge {read}"]
-    expect warnings_of("ridge {typed}", list)
+    expect warnings_for("ridge {typed}", list)
       == ["ridge {read} could be heard as Bridge {short} (road)"]
   }
 }
 
 test "a standard word in full doesn't warn of its own short form" {
-  expect warnings_of(
+  expect warnings_for(
     "Rgr",
     "[standard words]\nRgr\n[short forms]\nRgr = Roger\n[said as]\nRgr = roger",
   ) == []
@@ -111,17 +108,18 @@ test "a full stop goes with its short form inside a name, and stays anywhere els
 
 test "a full form is never split by a pause or in the read-back" {
   speed = "figures one two zero kilometres per hour"
-  expect said("Gusts of up to 120 km/h").ends_with(speed)
-  expect repeated("Gusts of up to 120 km/h") == [speed]
-  expect repeated("Send the FCV") == []
+  expect said_for("Gusts of up to 120 km/h", with_short_forms).ends_with(speed)
+  expect repeated_for("Gusts of up to 120 km/h", with_short_forms) == [speed]
+  expect repeated_for("Send the FCV", with_short_forms) == []
   for count in 0..=6 {
-    expect said("{"see ".repeat(count)}FCV go on ahead").contains("forward command vehicle")
+    expect said_for("{"see ".repeat(count)}FCV go on ahead", with_short_forms)
+      .contains("forward command vehicle")
   }
 }
 
 test "an offer for part of a full form is carried out straight after all of it" {
-  local = vocabulary_of("[standard words]\nAffirm\n[short forms]\nAC = afirm copy")
-  expect Reading.of("AC thanks", local, ["afirm"]).lines(local.brigade.alphabet)
+  list = "[standard words]\nAffirm\n[short forms]\nAC = afirm copy"
+  expect lines_for("AC thanks", list, accepted: ["afirm"])
     == ["afirm copy", "I spell afirm: Alpha Foxtrot India Romeo Mike", "thanks"]
 }
 
@@ -158,11 +156,11 @@ test "a message is said, cut, warned about and repeated back as if it were typed
   chosen = picks.map(pick => wordings[pick % wordings.size])
   short = chosen.map(each => each.0).join(" and ")
   full = chosen.map(each => each.1).join(" and ")
-  expect script_for(short, with_short_forms)
-    == script_for(full, with_short_forms.cut_text("[short forms]").0)
+  expect script_spelling_bell(short, with_short_forms)
+    == script_spelling_bell(full, with_short_forms.cut_text("[short forms]").0)
 }
 
-fn script_for(message: Str, list: Str) -> Text {
+fn script_spelling_bell(message: Str, list: Str) -> Text {
   local = vocabulary_of(list)
   script_text([Frozen.of(Reading.of(message, local, ["bell road"]))], local.brigade.alphabet)
 }

@@ -1,6 +1,6 @@
 // Puts each letter, as a capital and as its word, wherever a call sign or a reference can have one.
 import ./alphabet { Alphabet }
-import ./samples { repeated_for, said_for, with_litres }
+import ./samples { heard_for, repeated_for, said_for, with_litres }
 
 // Returns the ways to type a letter that aren't read as B is, in the place of the *.
 fn unlike_bravo(message: Str, list: Str = with_litres) -> List<Text> {
@@ -13,18 +13,14 @@ fn unlike_bravo(message: Str, list: Str = with_litres) -> List<Text> {
       (word.lower_ascii(), Text("Bravo"), word.lower_ascii()),
       (word.upper_ascii(), Text("Bravo"), word.upper_ascii()),
     ] {
-      if heard(message.replace("*", typed), list)
-          != heard(message.replace("*", bravo), list).replace("Bravo", said) {
+      if heard_for(message.replace("*", typed), list)
+          != heard_for(message.replace("*", bravo), list).replace("Bravo", said) {
         unlike.push(typed)
       }
     }
   }
 
   unlike
-}
-
-fn heard(message: Str, list: Str) -> Text {
-  "{said_for(message, list)} {repeated_for(message, list)}"
 }
 
 test "any letter is read as B is" {

@@ -1,5 +1,4 @@
-import ./reading { Reading }
-import ./samples { brigade_text, repeated_for, said_for, vocabulary_of }
+import ./samples { brigade_text, heard_for, repeated_for, said_for }
 
 test "a line break doesn't cut a reference or a call sign" {
   message = "Crew is trapped at grid 123\n456 and Tanker\n7 is close"
@@ -58,13 +57,6 @@ const unbreakable = [
 
 const line_breaks = [" ", "\n", " \n", "\r\n", "\n  ", "\n\n", " |\n"]
 
-// Returns the pieces, the items to repeat back and the offers.
-fn heard(message: Str) -> (List<Text>, List<Text>, List<Text>) {
-  local = vocabulary_of(list)
-  (reading, alphabet) = (Reading.of(message, local, []), local.brigade.alphabet)
-  (reading.lines(alphabet), reading.read_back(alphabet), reading.risks.map(risk => risk.key))
-}
-
 // Returns the references and call signs that are read differently when they're wrapped.
 fn changed_by_wrapping(gaps: [u8], before: Str, after: Str) -> List<Text> {
   unbreakable.filter_map(whole => {
@@ -77,7 +69,11 @@ fn changed_by_wrapping(gaps: [u8], before: Str, after: Str) -> List<Text> {
       wrapped.add(word)
     }
 
-    if heard(before + wrapped + after) != heard(before + whole + after) { wrapped } else { none }
+    if heard_for(before + wrapped + after, list) != heard_for(before + whole + after, list) {
+      wrapped
+    } else {
+      none
+    }
   })
 }
 

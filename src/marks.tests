@@ -1,19 +1,10 @@
-import ./alphabet { Alphabet }
 import ./reading { Reading }
-import ./samples { Part, message_of, vocabulary_of, wattle_flat, with_short_forms }
+import ./samples {
+  Part, message_of, reading_for, repeated_for, said_for, wattle_flat, with_short_forms,
+}
 import ./vocabulary { Vocabulary }
 
-fn reading_of(message: Str, marks: [Text], accepted: [Text] = []) -> Reading {
-  Reading.of(message, vocabulary_of(with_short_forms), accepted, marks)
-}
-
-fn said(message: Str, marks: [Text], accepted: [Text] = []) -> Text {
-  reading_of(message, marks, accepted).lines(Alphabet.standard()).join(" | ")
-}
-
-fn repeated(message: Str, marks: [Text]) -> List<Text> {
-  reading_of(message, marks).read_back(Alphabet.standard())
-}
+const list = with_short_forms
 
 const jo = "I spell Jo: Juliet Oscar"
 const bell = "I spell Bell: Bravo Echo Lima Lima"
@@ -21,47 +12,53 @@ const road = "I spell Road: Romeo Oscar Alpha Delta"
 
 test "a marked word is spelled after the name that holds it, and repeated back with that" {
   message = "Caller is Siobhan Kowalczyk on 2 Bell Rd"
-  expect said(message, ["kowalczyk"]).starts_with(
+  expect said_for(message, list, marks: ["kowalczyk"]).starts_with(
     "Caller is Siobhan Kowalczyk | I spell Kowalczyk: | Kilo Oscar Whiskey Alpha Lima | "
       + "Charlie Zulu Yankee Kilo | on"
   )
-  expect repeated(message, ["kowalczyk"]) == ["Siobhan Kowalczyk", "figures two", "Bell Road"]
+  expect repeated_for(message, list, marks: ["kowalczyk"])
+    == ["Siobhan Kowalczyk", "figures two", "Bell Road"]
 }
 
 test "it's spelled and repeated back whatever its capitals, and isn't a warning" {
-  expect said("KOWALCZYK is safe", ["kowalczyk"]).starts_with("KOWALCZYK | I spell KOWALCZYK: |")
-  expect repeated("KOWALCZYK is safe", ["kowalczyk"]) == ["KOWALCZYK"]
-  expect reading_of("KOWALCZYK is safe", ["kowalczyk"]).risks.is_empty()
+  expect said_for("KOWALCZYK is safe", list, marks: ["kowalczyk"])
+    .starts_with("KOWALCZYK | I spell KOWALCZYK: |")
+  expect repeated_for("KOWALCZYK is safe", list, marks: ["kowalczyk"]) == ["KOWALCZYK"]
+  expect reading_for("KOWALCZYK is safe", list, marks: ["kowalczyk"]).risks.is_empty()
 }
 
 test "the spelling comes straight after anything else that can't be split" {
-  expect said("Kinglake Tanker 1 go ahead", ["kinglake"])
+  expect said_for("Kinglake Tanker 1 go ahead", list, marks: ["kinglake"])
     == "Kinglake Tanker one | I spell Kinglake: Kilo India November Golf Lima Alpha Kilo Echo | go ahead"
-  expect said("[Jo at home] now", ["jo"]) == "Jo at home | {jo} | now"
-  expect said("go SW now", ["south"])
+  expect said_for("[Jo at home] now", list, marks: ["jo"]) == "Jo at home | {jo} | now"
+  expect said_for("go SW now", list, marks: ["south"])
     == "go south west | I spell south: Sierra Oscar Uniform Tango Hotel | now"
-  expect repeated("go SW now", ["south"]) == ["south west"]
-  expect repeated("SMITH-JONES is safe", [each("smith", "jones")]) == ["SMITH JONES"]
+  expect repeated_for("go SW now", list, marks: ["south"]) == ["south west"]
+  expect repeated_for("SMITH-JONES is safe", list, marks: [each("smith", "jones")])
+    == ["SMITH JONES"]
 }
 
-expect said("Jo said Jo is safe", ["jo"]) == "Jo | {jo} | said Jo | {jo} | is safe"
+expect said_for("Jo said Jo is safe", list, marks: ["jo"]) == "Jo | {jo} | said Jo | {jo} | is safe"
 
 test "a mark goes by a word's letters" {
-  expect said("Jo's car", ["jo"]) == "Jo's | I spell Jo's: Juliet Oscar apostrophe Sierra | car"
-  expect reading_of("O'Brien O’BRIEN OBrien", ["o'brien"]).marked == [0, 1]
-  expect reading_of("Zoë ZOE\u{308} Zoe", ["zoë"]).marked == [0, 1]
-  expect reading_of("two 2 Saint Street", ["two", "saint"]).marked == [0, 2]
+  expect said_for("Jo's car", list, marks: ["jo"])
+    == "Jo's | I spell Jo's: Juliet Oscar apostrophe Sierra | car"
+  expect reading_for("O'Brien O’BRIEN OBrien", list, marks: ["o'brien"]).marked == [0, 1]
+  expect reading_for("Zoë ZOE\u{308} Zoe", list, marks: ["zoë"]).marked == [0, 1]
+  expect reading_for("two 2 Saint Street", list, marks: ["two", "saint"]).marked == [0, 2]
 }
 
-expect said("JO-12", ["jo"]) == "Juliet Oscar one two"
+expect said_for("JO-12", list, marks: ["jo"]) == "Juliet Oscar one two"
 
 test "a word is spelled once, and in its turn, if an offer spells it too" {
-  expect said("Bell Rd", ["bell"], ["bell road"]) == "Bell Road | {bell}"
-  expect said("Bell Rd", ["road"], ["bell road"]) == "Bell Road | {bell} | {road}"
+  expect said_for("Bell Rd", list, accepted: ["bell road"], marks: ["bell"]) == "Bell Road | {bell}"
+  expect said_for("Bell Rd", list, accepted: ["bell road"], marks: ["road"])
+    == "Bell Road | {bell} | {road}"
 
   // This one isn't listed, so there can be a pause before the offer's phrase ends.
-  expect said("Bell lane", [], ["bell lane"]) == "Bell lane | {bell}"
-  expect said("Bell lane", ["bell"], ["bell lane"]) == "Bell | {bell} | lane"
+  expect said_for("Bell lane", list, accepted: ["bell lane"]) == "Bell lane | {bell}"
+  expect said_for("Bell lane", list, accepted: ["bell lane"], marks: ["bell"])
+    == "Bell | {bell} | lane"
 }
 
 type Parts = List<Part> where it.size <= 6
@@ -87,5 +84,5 @@ test "a listener hears each marked word spelled once for each time that it's typ
   expect reading.risks.map(risk => risk.warning) == plain.risks.map(risk => risk.warning)
 }
 
-expect said("Caller is Søren", ["søren"])
+expect said_for("Caller is Søren", list, marks: ["søren"])
   == "Caller is Søren | I spell Søren: Sierra Oscar Romeo Echo November"

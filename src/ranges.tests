@@ -58,7 +58,7 @@ fn run_together(low: Number, high: Number) -> List<Text> {
       // A dash with spaces may be just punctuation, unless the ends are alike.
       if dash == " - " and first != second { continue }
       said = Reading.of("about {start}{dash}{end}", local, []).lines(local.brigade.alphabet)
-      if said.join(" ").split_text(" dash ").map(figures_in) != [start, end].map(figures_in) {
+      if said.join(" ").split_text(" dash ").map(digits_in) != [start, end].map(digits_in) {
         wrong.push("{start}{dash}{end}")
       }
     }
@@ -67,7 +67,7 @@ fn run_together(low: Number, high: Number) -> List<Text> {
   wrong
 }
 
-fn figures_in(text: Str) -> Text {
+fn digits_in(text: Str) -> Text {
   tokenize(text.replace("tree", "3"))
     .map(word => if word.figure_count() > 0 { word.key } else { word.text })
     .join("")

@@ -1,64 +1,58 @@
-import ./samples { brigade_text, kinglake, repeated_for, said_for, wattle_flat }
-import ./tokens { as_typed }
-
-fn reading_of(message: Str, accepted: [Text] = []) -> Reading {
-  Reading.of(message, Vocabulary.of(wattle_flat()), accepted)
+import ./samples {
+  brigade_text, kinglake, lines_for, pieces_for, reading_for, repeated_for, said_for, warnings_for,
+  wattle_flat,
 }
 
-fn lines_of(message: Str, accepted: [Text] = []) -> List<Text> {
-  reading_of(message, accepted).lines(Alphabet.standard())
-}
-
-fn read_back_of(message: Str) -> List<Text> { reading_of(message).read_back(Alphabet.standard()) }
-
-expect lines_of("Tanker 2 4000 litres needed at grid 123 456.") == [
+expect lines_for("Tanker 2 4000 litres needed at grid 123 456.") == [
   "Tanker two",
   "figures four zero zero zero litres",
   "needed at",
-  "grid one two three four five six.",
+  "grid one two tree four five six.",
 ]
 
 test "each detail is repeated back once, with its sign and without the sentence's punctuation" {
-  expect read_back_of(`Tanker 2, it is -2° ("Old Coach Road"), 5%. Tanker 2, go.`)
+  expect repeated_for(`Tanker 2, it is -2° ("Old Coach Road"), 5%. Tanker 2, go.`)
     == ["Tanker two", "figures minus two degrees", "Old Coach Road", "figures five percent"]
 }
 
-expect lines_of("...").is_empty() and read_back_of("All is well.").is_empty()
+expect lines_for("...").is_empty() and repeated_for("All is well.").is_empty()
 
-expect reading_of("Tanker 2 4000 litres, 3 to go, 4, 5").separations() == ["2 / 4000", "3 / to"]
+expect reading_for("Tanker 2 4000 litres, 3 to go, 4, 5").separations() == ["2 / 4000", "3 / to"]
 
 test "a name is spelled once it has been said, and only if that was accepted" {
-  expect lines_of("Bell Rd is cut") == ["Bell Rd is cut"]
-  expect lines_of("Bell Rd is cut", ["bell road"])
+  expect lines_for("Bell Rd is cut") == ["Bell Rd is cut"]
+  expect lines_for("Bell Rd is cut", accepted: ["bell road"])
     == ["Bell Rd", "I spell Bell: Bravo Echo Lima Lima", "is cut"]
 }
 
 test "it's spelled with the brigade's own alphabet" {
-  local = brigade.parse("[roads]\nBell Road\nDell Road\n[alphabet]\nB = Baker\nL = Love")
-  reading = Reading.of("Bell Road", Vocabulary.of(local), ["bell road"])
-  expect reading.lines(local.alphabet) == ["Bell Road", "I spell Bell: Baker Echo Love Love"]
+  list = "[roads]\nBell Road\nDell Road\n[alphabet]\nB = Baker\nL = Love"
+  expect lines_for("Bell Road", list, accepted: ["bell road"])
+    == ["Bell Road", "I spell Bell: Baker Echo Love Love"]
 }
 
-expect lines_of("Pumper 5, go", ["pumper 5"]) == ["Pumper five,", "I say again: Pumper five", "go"]
+expect lines_for("Pumper 5, go", accepted: ["pumper 5"])
+  == ["Pumper five,", "I say again: Pumper five", "go"]
 
 test "numbers that a pause keeps apart are never said again as one" {
-  expect not reading_of("Tanker 1 2 hurt").risks[0].is_open()
-  expect lines_of("Tanker 1 2 hurt", ["tanker 1 2"]) == ["Tanker one", "figures two hurt"]
+  expect not reading_for("Tanker 1 2 hurt").risks[0].is_open()
+  expect lines_for("Tanker 1 2 hurt", accepted: ["tanker 1 2"])
+    == ["Tanker one", "figures two hurt"]
 }
 
-expect read_back_of("Tanker 1/Tanker 2") == ["Tanker one", "Tanker two"]
+expect repeated_for("Tanker 1/Tanker 2") == ["Tanker one", "Tanker two"]
 
 test "a code is repeated back with its letters" {
-  expect read_back_of(each("rego ABC123", "rego ABC-123")) == ["Alpha Bravo Charlie one two three"]
-  expect read_back_of("rego ABC 123") == ["ABC figures one two three"]
-  expect read_back_of("rego 1AB2CD") == ["figures one Alpha Bravo two Charlie Delta"]
-  expect read_back_of("take the B2") == ["Bravo two"]
-  expect read_back_of("GO TO 5") == ["figures five"]
-  expect read_back_of("5 KM 3 crew") == ["figures five KM", "figures three crew"]
+  expect repeated_for(each("rego ABC123", "rego ABC-123")) == ["Alpha Bravo Charlie one two tree"]
+  expect repeated_for("rego ABC 123") == ["ABC figures one two tree"]
+  expect repeated_for("rego 1AB2CD") == ["figures one Alpha Bravo two Charlie Delta"]
+  expect repeated_for("take the B2") == ["Bravo two"]
+  expect repeated_for("GO TO 5") == ["figures five"]
+  expect repeated_for("5 KM 3 crew") == ["figures five KM", "figures tree crew"]
 }
 
-expect read_back_of("burnt on the 21st") == ["21st"]
-expect read_back_of("at [the old [7 mile] peg]") == ["the old seven mile peg"]
+expect repeated_for("burnt on the 21st") == ["21st"]
+expect repeated_for("at [the old [7 mile] peg]") == ["the old seven mile peg"]
 
 test "a number is kept apart from a word that the brigade says for a digit" {
   expect said_for("Tanker 1 tree down") == "Tanker one | tree down"
@@ -81,14 +75,6 @@ test "something is said between numbers that only a sign keeps apart" {
 
 expect said_for("one hundred and two three crew") == "one hundred and two | three crew"
 
-// Returns the pieces as they were typed, with a bar for each pause.
-fn pieces_of(message: Str, list: Str = brigade_text) -> Text {
-  reading = Reading.of(message, Vocabulary.of(brigade.parse(list)), [])
-  reading.pieces
-    .map(piece => as_typed(reading.tokens[piece.span.start..piece.span.end]))
-    .join(" | ")
-}
-
 test "a position stays whole when its halves are named" {
   position = each(
     "37.8136 south, 144.9631 east",
@@ -102,7 +88,7 @@ test "a position stays whole when its halves are named" {
     "345 678 mE 5 812 345 mN",
     "37.8136; 144.9631",
   )
-  expect pieces_of("we are now at {position}") == "we are now at | {position}"
+  expect pieces_for("we are now at {position}") == "we are now at | {position}"
 }
 
 test "a reference stays whole when it's typed as it's said" {
@@ -117,7 +103,7 @@ test "a reference stays whole when it's typed as it's said" {
     "55H BE 123 456",
     "55h cu 123 456",
   )
-  expect pieces_of("we are now at {reference}").ends_with(reference)
+  expect pieces_for("we are now at {reference}").ends_with(reference)
 }
 
 const aircraft = "[call signs]\nHelitak 331\nStrike Team 0812\n"
@@ -130,24 +116,20 @@ test "a call sign stays whole when its number is typed as it's said" {
     "Strike Team 08 12",
     "Tanker one oh five",
   )
-  expect pieces_of("we will now send {call_sign}", brigade_text + aircraft).ends_with(call_sign)
+  expect pieces_for("we will now send {call_sign}", brigade_text + aircraft).ends_with(call_sign)
 }
 
 test "so does one with another letter or brigade, or with no number" {
   call_sign = each("Car 2 Bravo", "Dixons Creek Tanker 1", "wattle flat tanker")
-  expect pieces_of("we will now send {call_sign} home today").contains(call_sign)
-  expect read_back_of("send {call_sign}").size == 1
-}
-
-fn warnings_of(message: Str, list: Str = brigade_text) -> List<Text> {
-  reading = Reading.of(message, Vocabulary.of(brigade.parse(list)), [])
-  reading.risks.map(risk => risk.warning.describe(reading.tokens))
+  expect pieces_for("we will now send {call_sign} home today").contains(call_sign)
+  expect repeated_for("send {call_sign}").size == 1
 }
 
 test "a name with 's after it is still that name" {
-  expect warnings_of("use Firecom's channel") == []
-  expect warnings_of("at Mill Lane's end") == ["Mill Lane's could be heard as Mills Lane (road)"]
-  expect pieces_of("go and get wattle flat control's own map now").contains("wattle flat control's")
+  expect warnings_for("use Firecom's channel") == []
+  expect warnings_for("at Mill Lane's end") == ["Mill Lane's could be heard as Mills Lane (road)"]
+  expect pieces_for("go and get wattle flat control's own map now")
+    .contains("wattle flat control's")
 }
 
 test "putting 's after any listed name changes no pause, detail or warning" {
@@ -169,14 +151,14 @@ test "putting 's after any listed name changes no pause, detail or warning" {
 }
 
 test "but a name that's listed with its s stays a different name" {
-  expect warnings_of("call Wood's", "[call signs]\nWood\nWoods")
+  expect warnings_for("call Wood's", "[call signs]\nWood\nWoods")
     == ["Wood's could be heard as Wood (call sign)"]
-  expect warnings_of("go to Bell's Road") != warnings_of("go to Bell Road")
+  expect warnings_for("go to Bell's Road") != warnings_for("go to Bell Road")
 }
 
 test "a name that isn't listed is repeated back from its start to its end" {
-  expect read_back_of("go to Sector B") == ["Sector B"]
-  expect read_back_of("go to Main St. Over") == ["Main St"]
+  expect repeated_for("go to Sector B") == ["Sector B"]
+  expect repeated_for("go to Main St. Over") == ["Main St"]
   expect said_for("go to Main St. Over") == "go to Main St. | Over"
 }
 
@@ -186,29 +168,28 @@ test "a name is all that's repeated back, however it ends and whatever follows" 
       + ["North Gate B", "Main St", "Park Dr", "Park Rd Nth", "Mt. Dandenong", "St. Kilda Rd"] {
     for before in ["", "go to ", "Wait. ", "we will now send to "] {
       for after in ["", " is safe", ". Over", ". Stay there", ", I say", ". A tree is down"] {
-        expect read_back_of("{before}{name}{after}") == [name]
+        expect repeated_for("{before}{name}{after}") == [name]
       }
     }
   }
 }
 
-expect read_back_of("tell Jo I am here") == ["Jo"]
+expect repeated_for("tell Jo I am here") == ["Jo"]
 
 test "listed roads that are one consonant apart warn of each other" {
   (first, second) = each(("Back Creek", "Black Creek"), ("Ridge", "Bridge"), ("Hill", "Mill"))
   for (typed, other) in [(first, second), (second, first)] {
-    expect warnings_of("{typed} Rd", kinglake)
+    expect warnings_for("{typed} Rd", kinglake)
       == ["{typed} Rd could be heard as {other} Road (road)"]
   }
 }
 
 test "the offer is to spell the word that differs" {
-  local = Vocabulary.of(brigade.parse(kinglake))
-  expect Reading.of("Back Creek Rd", local, ["back creek road"]).lines(local.brigade.alphabet)
+  expect lines_for("Back Creek Rd", kinglake, accepted: ["back creek road"])
     == ["Back Creek Rd", "I spell Back: Bravo Alpha Charlie Kilo"]
 }
 
-expect warnings_of(each("Ninks Road", "go back to the black ute on the hill"), kinglake) == []
+expect warnings_for(each("Ninks Road", "go back to the black ute on the hill"), kinglake) == []
 
 test "these references are one piece, and one item to repeat back" {
   (lead, reference) = each(
@@ -218,7 +199,7 @@ test "these references are one piece, and one item to repeat back" {
     ("Our", "lat is -37.5321 and long is 145.3402"),
     ("Our", "latitude is -37.5321 and longitude is 145.3402"),
   )
-  expect pieces_of("{lead} {reference}", kinglake).ends_with(reference)
+  expect pieces_for("{lead} {reference}", kinglake).ends_with(reference)
   expect repeated_for("{lead} {reference}", kinglake).size == 1
 }
 
@@ -231,9 +212,9 @@ test "figures is said between degrees and minutes, with no pause" {
       + "one four four figures five seven decimal seven eight six Echo"
 }
 
-expect warnings_of("Bell Road", kinglake) == ["Bell Road could be heard as Dell Road (road)"]
+expect warnings_for("Bell Road", kinglake) == ["Bell Road could be heard as Dell Road (road)"]
 
-expect warnings_of("Sørensen Road", kinglake)
+expect warnings_for("Sørensen Road", kinglake)
   == ["Sørensen Road could be heard as Sorenson Road (road)"]
 
 expect repeated_for("ETA 14:30 over") == ["ETA time one four tree zero"]

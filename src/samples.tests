@@ -1,6 +1,7 @@
-// A brigade and messages for the tests to share.
+// The brigades, messages and helpers that the tests share.
 import ./brigade { Brigade }
 import ./reading { Reading }
+import ./tokens { as_typed }
 import ./vocabulary { Vocabulary }
 
 pub const brigade_text: Str = embed "../example/brigade.txt"
@@ -59,15 +60,53 @@ pub fn vocabulary_of(list: Str) -> Vocabulary {
   Vocabulary.of(brigade.parse(list) catch mistake { panic("{mistake.describe()}") })
 }
 
-// Returns what this brigade's reader says, with a bar for each pause.
-pub fn said_for(message: Str, list: Str = brigade_text) -> Text {
-  local = vocabulary_of(list)
-  Reading.of(message, local, []).lines(local.brigade.alphabet).join(" | ")
+// The helpers from here on read one message for the brigade with that list.
+pub fn reading_for(
+  message: Str,
+  list: Str = brigade_text,
+  accepted: [Text] = [],
+  marks: [Text] = [],
+) -> Reading {
+  Reading.of(message, vocabulary_of(list), accepted, marks)
 }
 
-pub fn repeated_for(message: Str, list: Str = brigade_text) -> List<Text> {
+// Returns what the reader says, with a line for each pause.
+pub fn lines_for(
+  message: Str,
+  list: Str = brigade_text,
+  accepted: [Text] = [],
+  marks: [Text] = [],
+) -> List<Text> {
   local = vocabulary_of(list)
-  Reading.of(message, local, []).read_back(local.brigade.alphabet)
+  Reading.of(message, local, accepted, marks).lines(local.brigade.alphabet)
+}
+
+// The same, with a bar for each pause.
+pub fn said_for(
+  message: Str,
+  list: Str = brigade_text,
+  accepted: [Text] = [],
+  marks: [Text] = [],
+) -> Text {
+  lines_for(message, list, accepted, marks).join(" | ")
+}
+
+// Returns the pieces as they were typed, with a bar for each pause.
+pub fn pieces_for(message: Str, list: Str = brigade_text) -> Text {
+  reading = reading_for(message, list)
+  reading.pieces
+    .map(piece => as_typed(reading.tokens[piece.span.start..piece.span.end]))
+    .join(" | ")
+}
+
+pub fn repeated_for(message: Str, list: Str = brigade_text, marks: [Text] = []) -> List<Text> {
+  local = vocabulary_of(list)
+  Reading.of(message, local, [], marks).read_back(local.brigade.alphabet)
+}
+
+pub fn warnings_for(message: Str, list: Str = brigade_text) -> List<Text> {
+  reading = reading_for(message, list)
+  reading.risks.map(risk => risk.warning.describe(reading.tokens))
 }
 
 // Parts that generated messages are built from. They're few, so that they meet in every order.
@@ -99,3 +138,10 @@ pub table Part       | text: Str                                 | is_unbreakabl
 }
 
 pub fn message_of(parts: [Part]) -> Text { parts.map(part => part.text).join(" ") }
+
+// Returns the pieces, the items to repeat back and the offers, to compare two wordings by.
+pub fn heard_for(message: Str, list: Str) -> Text {
+  local = vocabulary_of(list)
+  (reading, alphabet) = (Reading.of(message, local, []), local.brigade.alphabet)
+  "{reading.lines(alphabet)} {reading.read_back(alphabet)} {reading.risks.map(risk => risk.key)}"
+}

@@ -1,13 +1,6 @@
-import ./brigade
 import ./details { find_details }
-import ./samples { Part, brigade_text, message_of }
+import ./samples { Part, brigade_text, message_of, vocabulary_of, warnings_for }
 import ./tokens { tokenize }
-
-fn warnings_for(message: Str, list: Str = brigade_text) -> List<Text> {
-  (found, local) = (tokenize(message), Vocabulary.of(brigade.parse(list)))
-  find_warnings(found, find_details(found, local.brigade.words), local)
-    .map(warning => warning.describe(found))
-}
 
 test "a warning names the local word that could be heard instead" {
   (message, warning) = each(
@@ -79,7 +72,7 @@ test "roads that are said alike warn of each other, however they're spelled" {
 
 test "of those names, only the ones that are nearly alike warn of each other" {
   names = names_said_alike.lines().filter_map(line => line.words().first())
-  local = Vocabulary.of(brigade.parse("[roads]\n" + names.map(name => "{name} Road").join("\n")))
+  local = vocabulary_of("[roads]\n" + names.map(name => "{name} Road").join("\n"))
   var pairs = List<Text>()
   for name in names {
     found = tokenize("{name} Road")
