@@ -1,7 +1,9 @@
 // Draws call signs, types each in the ways that a writer might, and moves it along a message.
 import ./english { digit_names }
 import ./reading { Reading }
-import ./samples { kinglake, repeated_for, said_for, vocabulary_of, with_litres }
+import ./samples {
+  brigade_text, kinglake, pieces_for, repeated_for, said_for, vocabulary_of, with_litres,
+}
 import ./tokens { tokenize }
 
 // Wherever it falls in a piece, it has no pause in it, and is all that's repeated back.
@@ -143,7 +145,21 @@ test "except for an I that leads a word, and a unit after a number that isn't li
   expect repeated_for("Car 20 L", with_litres) == ["figures two zero litres"]
 }
 
-test "X-ray is a letter in a reference too" {
-  expect said_for("Melway 45 X-ray 12") == "Melway four five X-ray one two"
-  expect repeated_for("Melway 45 X-ray 12") == ["Melway four five X-ray one two"]
+const aircraft = "[call signs]\nHelitak 331\nStrike Team 0812\n"
+
+test "a call sign stays whole when its number is typed as it's said" {
+  call_sign = each(
+    "Helitak three thirty one",
+    "Helitak 3 3 1",
+    "Helitak tree tree one",
+    "Strike Team 08 12",
+    "Tanker one oh five",
+  )
+  expect pieces_for("we will now send {call_sign}", brigade_text + aircraft).ends_with(call_sign)
+}
+
+test "so does one with another letter or brigade, or with no number" {
+  call_sign = each("Car 2 Bravo", "Dixons Creek Tanker 1", "wattle flat tanker")
+  expect pieces_for("we will now send {call_sign} home today").contains(call_sign)
+  expect repeated_for("send {call_sign}").size == 1
 }

@@ -82,3 +82,12 @@ fn spoken_symbols(line: Str) -> List<Text> {
     .filter(word => word is not "figures" | "dash" | "see" | "parked" | "here")
     .map(word => Text(word))
 }
+
+test "a code is repeated back with its letters" {
+  expect repeated_for(each("rego ABC123", "rego ABC-123")) == ["Alpha Bravo Charlie one two tree"]
+  expect repeated_for("rego ABC 123") == ["ABC figures one two tree"]
+  expect repeated_for("rego 1AB2CD") == ["figures one Alpha Bravo two Charlie Delta"]
+  expect repeated_for("take the B2") == ["Bravo two"]
+  expect repeated_for("GO TO 5") == ["figures five"]
+  expect repeated_for("5 KM 3 crew") == ["figures five KM", "figures tree crew"]
+}

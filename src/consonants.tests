@@ -1,6 +1,6 @@
 // Lists two names that are a consonant apart, and types each in the ways that a writer might.
 import ./likeness { differ_by_consonant }
-import ./samples { reading_for }
+import ./samples { kinglake, lines_for, reading_for, warnings_for }
 import ./sounds { Sound, sounds_of }
 
 // Returns each warning, and after it the words that the editor offers to spell.
@@ -117,3 +117,18 @@ test "other text isn't held to that" {
   expect offers_for(each("up the hill", "Red Hill Road", "Gill Road", "Hill Tanker 7"), names) == []
   expect offers_for("Ridge Road", "[roads]\nRidge Road\n[standard words]\nBridge") == []
 }
+
+test "listed roads that are one consonant apart warn of each other" {
+  (first, second) = each(("Back Creek", "Black Creek"), ("Ridge", "Bridge"), ("Hill", "Mill"))
+  for (typed, other) in [(first, second), (second, first)] {
+    expect warnings_for("{typed} Rd", kinglake)
+      == ["{typed} Rd could be heard as {other} Road (road)"]
+  }
+}
+
+test "the offer is to spell the word that differs" {
+  expect lines_for("Back Creek Rd", kinglake, accepted: ["back creek road"])
+    == ["Back Creek Rd", "I spell Back: Bravo Alpha Charlie Kilo"]
+}
+
+expect warnings_for(each("Ninks Road", "go back to the black ute on the hill"), kinglake) == []

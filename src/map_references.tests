@@ -1,4 +1,4 @@
-import ./samples { repeated_for, said_for, with_litres }
+import ./samples { kinglake, pieces_for, repeated_for, said_for, with_litres }
 import ./tokens { as_typed, tokenize }
 
 fn reference_in(message: Str) -> Text? {
@@ -148,4 +148,36 @@ test "two references that are joined by a dash or a slash aren't regrouped" {
   expect said_for("Fire from 123 456{sign}124 457").count("|") == 1
   expect said_for("Fire from 123 456{sign}124 457").starts_with("Fire from | ")
   expect repeated_for("grid 123{sign}456") == ["grid one two tree {word} four five six"]
+}
+
+test "a reference stays whole when it's typed as it's said" {
+  reference = each(
+    "grid one oh three four oh six",
+    "grid one two tree four five six",
+    "grid one twenty three four fifty six",
+    "grid double one three four five six",
+    "Melway 45 Kilo 12",
+    "grid coordinates 123, 456",
+    "grid position 12 34 56",
+    "55H BE 123 456",
+    "55h cu 123 456",
+  )
+  expect pieces_for("we are now at {reference}").ends_with(reference)
+}
+
+test "these references are one piece, and one item to repeat back" {
+  (lead, reference) = each(
+    ("Fire is at", "144.8631, -37.8136"),
+    ("Fire is at", "144.8631 -37.8136"),
+    ("Fire is at a", "grid of 123, 456"),
+    ("Our", "lat is -37.5321 and long is 145.3402"),
+    ("Our", "latitude is -37.5321 and longitude is 145.3402"),
+  )
+  expect pieces_for("{lead} {reference}", kinglake).ends_with(reference)
+  expect repeated_for("{lead} {reference}", kinglake).size == 1
+}
+
+test "X-ray is a letter in a reference too" {
+  expect said_for("Melway 45 X-ray 12") == "Melway four five X-ray one two"
+  expect repeated_for("Melway 45 X-ray 12") == ["Melway four five X-ray one two"]
 }

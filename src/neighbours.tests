@@ -102,3 +102,24 @@ test "a number in words that's finished doesn't take the next one" {
   if "{hundreds}{tens}{next}" == "three" { return }
   expect said_for("{hundreds}{tens}two {next}").ends_with("two | {next}")
 }
+
+test "a number is kept apart from a word that the brigade says for a digit" {
+  expect said_for("Tanker 1 tree down") == "Tanker one | tree down"
+  expect said_for("1 tree") == "figures one | tree"
+  expect said_for("a tree two km up") == "a tree | two km up"
+  expect said_for("4-to-6 crew") == "figures four | to figures six crew"
+}
+
+test "something is said between numbers that only a sign keeps apart" {
+  expect said_for("two-three crew") == "two dash three crew"
+  expect said_for("twenty-thirty") == "twenty dash thirty"
+  expect said_for("two (three) crew") == "two | (three) crew"
+  expect said_for(`37°48'19"`) == "figures tree seven degrees four eight minutes one nine seconds"
+  expect said_for("12'6") == "figures one two apostrophe six"
+  expect said_for("112,114,116") == "figures one one two comma one one four comma one one six"
+  expect said_for("Tanker 1,200") == "Tanker one comma two zero zero"
+  expect said_for("grid 124 456,400") == "grid one two four four five six comma four zero zero"
+  expect said_for("tanker 14:15") == "tanker time one four one five"
+}
+
+expect said_for("one hundred and two three crew") == "one hundred and two | three crew"

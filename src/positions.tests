@@ -1,6 +1,6 @@
 // Writes a position as an aircraft gives it, with its letters in each place that they could be.
 import ./reading { Reading }
-import ./samples { vocabulary_of }
+import ./samples { kinglake, pieces_for, said_for, vocabulary_of }
 import ./tokens { tokenize }
 import ./vocabulary { Vocabulary }
 
@@ -98,4 +98,29 @@ test "the groups of a grid aren't taken for degrees and minutes" {
   local = vocabulary_of("")
   message = each("grid 12 34 56 78", "E 12 34 N 56 78", "easting 12 34 northing 56 78")
   expect copies(Reading.of(message, local, []), local) == ["12345678"]
+}
+
+test "a position stays whole when its halves are named" {
+  position = each(
+    "37.8136 south, 144.9631 east",
+    "lat -37.81 and long 144.96",
+    "lat. -37.81 lng. 144.96",
+    "long 144.96 lat -37.81",
+    "easting 123 and northing 456",
+    "E 345678 N 5812345",
+    "37 48 49 S 144 57 47 E",
+    "37 degrees 48 minutes south 144 degrees 57 minutes east",
+    "345 678 mE 5 812 345 mN",
+    "37.8136; 144.9631",
+  )
+  expect pieces_for("we are now at {position}") == "we are now at | {position}"
+}
+
+test "figures is said between degrees and minutes, with no pause" {
+  expect said_for("S37 48.816 E144 57.786", kinglake)
+    == "Sierra three seven figures four eight decimal eight one six "
+      + "Echo one four four figures five seven decimal seven eight six"
+  expect said_for("37 48.816 S 144 57.786 E", kinglake)
+    == "figures three seven figures four eight decimal eight one six Sierra "
+      + "one four four figures five seven decimal seven eight six Echo"
 }

@@ -46,3 +46,5 @@ test "an over that ends the message changes nothing that's repeated back" {
 }
 
 expect repeated_for("we are 3 over the limit") == ["figures tree over"]
+
+expect repeated_for("ETA 14:30 over") == ["ETA time one four tree zero"]

@@ -1,5 +1,8 @@
 import ./details { find_details }
-import ./samples { Part, brigade_text, message_of, vocabulary_of, warnings_for }
+import ./reading { Reading }
+import ./samples {
+  Part, brigade_text, kinglake, message_of, pieces_for, vocabulary_of, warnings_for, wattle_flat,
+}
 import ./tokens { tokenize }
 
 test "a warning names the local word that could be heard instead" {
@@ -215,3 +218,39 @@ test "a name with any kind of o warns of the names that are said like it, and th
 
   expect missed.join(", ") == ""
 }
+
+test "a name with 's after it is still that name" {
+  expect warnings_for("use Firecom's channel") == []
+  expect warnings_for("at Mill Lane's end") == ["Mill Lane's could be heard as Mills Lane (road)"]
+  expect pieces_for("go and get wattle flat control's own map now")
+    .contains("wattle flat control's")
+}
+
+test "putting 's after any listed name changes no pause, detail or warning" {
+  local = Vocabulary.of(wattle_flat())
+  for word in local.brigade.words {
+    if word.kind is :standard_word or word.tokens.last()?.is_digits() == true { continue }
+    for name in [word.name, word.name.lower_ascii(), word.name.replace(" Road", " Rd")] {
+      for count in 1..=6 {
+        lead = "see ".repeat(count)
+        plain = Reading.of("{lead}{name} own map now", local, [])
+        for ending in ["'s", "’s", "'S"] {
+          owning = Reading.of("{lead}{name}{ending} own map now", local, [])
+          expect (name, owning.details, owning.risks) == (name, plain.details, plain.risks)
+          expect owning.pieces.map(piece => piece.span) == plain.pieces.map(piece => piece.span)
+        }
+      }
+    }
+  }
+}
+
+test "but a name that's listed with its s stays a different name" {
+  expect warnings_for("call Wood's", "[call signs]\nWood\nWoods")
+    == ["Wood's could be heard as Wood (call sign)"]
+  expect warnings_for("go to Bell's Road") != warnings_for("go to Bell Road")
+}
+
+expect warnings_for("Bell Road", kinglake) == ["Bell Road could be heard as Dell Road (road)"]
+
+expect warnings_for("Sørensen Road", kinglake)
+  == ["Sørensen Road could be heard as Sorenson Road (road)"]
