@@ -83,7 +83,7 @@ fn message_of(picks: Picks) -> Text {
 }
 
 // The claims only cover a layout that finishes.
-test "any such message is laid out, with every offer accepted, and doesn't panic" (picks: Picks) {
+test "a random message is laid out, with every offer accepted, and doesn't panic" (picks: Picks) {
   message = message_of(picks)
   local = Vocabulary.of(wattle_flat())
   offered = Reading.of(message, local, []).risks.map(risk => risk.key)
@@ -104,7 +104,7 @@ const short_forms = """
   é = É
   """
 
-test "so is one with short forms and every word marked, and each word is found where it was typed" (
+test "a random message with short forms and marks is laid out, and each word is traced back" (
   picks: Picks,
 ) {
   (message, local) = (message_of(picks), vocabulary_of(brigade_text + short_forms))

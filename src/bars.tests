@@ -33,7 +33,7 @@ test "a piece ends at a bar" {
   expect lines_for(each("Go|now", "Go | | now"), list) == ["Go", "now"]
 }
 
-test "even in a name or a road, or between a number and its unit" {
+test "a bar makes a pause in a name or a road, and between a number and its unit" {
   expect lines_for("Caller is Siobhan | Kowalczyk", list) == ["Caller is Siobhan", "Kowalczyk"]
   expect lines_for("Go to Bell | Rd", list) == ["Go to Bell", "Road"]
   expect lines_for(each("Bring 4000 | L", "Bring 4000|L"), list)
@@ -41,7 +41,7 @@ test "even in a name or a road, or between a number and its unit" {
   expect lines_for("SW|FCV|SW", list) == ["south west", "forward command vehicle", "south west"]
 }
 
-test "a long stretch is still cut, and leaves no word by itself before a bar" {
+test "a long stretch between bars is cut, and leaves no word by itself before a bar" {
   expect lines_for("Wait | until the bomber has made its last drop", list)
     == ["Wait", "until the bomber has made", "its last drop"]
   expect lines_for("red red red red red red red | go", list)
@@ -62,7 +62,7 @@ test "a bar in square brackets is only a space" {
   expect lines_for(each("[go] | [on]", "go [| on", "go |] on"), list) == ["go", "on"]
 }
 
-test "so is one in a call sign or a map reference" {
+test "a bar in a call sign or a map reference is only a space" {
   message = each(
     "Kinglake | Tkr 1",
     "Kinglake Tanker | 1",
@@ -80,14 +80,14 @@ test "so is one in a call sign or a map reference" {
   expect lines_for(message, list).size == 1
 }
 
-test "a full stop makes the pause where a bar is taken to be in one of those" {
+test "a full stop makes the pause where a bar is taken to be in a call sign or a reference" {
   expect lines_for(each("400 | 500", "tell Jo | Tanker 1"), list).size == 1
   expect lines_for(each("400. 500", "tell Jo. Tanker 1"), list).size == 2
 }
 
 expect lines_for("send | Tanker 1 | now", list) == ["send", "Tanker one", "now"]
 
-test "an offer is still accepted, and a word is spelled once" {
+test "an offer is carried out in a phrase that a bar cuts, and a word is spelled once" {
   offered = reading_for("Go to Bell Rd", list).risks.map(risk => risk.key)
   bell = "I spell Bell: Bravo Echo Lima Lima"
   expect lines_for("Go to Bell | Rd", list, accepted: offered) == ["Go to Bell", "Road", bell]
@@ -106,13 +106,13 @@ test "a sign that's said stays on its own side of a bar" {
   expect repeated_for("20 | % of it", list) == ["figures two zero percent"]
 }
 
-test "it's said by itself if there's a pause after it too" {
+test "a sign between a bar and another pause is said by itself" {
   expect lines_for("20 | %", list) == ["figures two zero", "percent"]
   expect lines_for("20 | %, windy", list) == ["figures two zero", "percent,", "windy"]
   expect lines_for("20 | % | windy", list) == ["figures two zero", "percent", "windy"]
 }
 
-test "punctuation, a dash between numbers and a reference's last sign don't move" {
+test "a bar doesn't move punctuation, a dash between numbers or a reference's last sign" {
   message = each("Go |, now", "Go now |.", "10 | - 20", "-37.81°, 144.96 | °")
   expect lines_for(message, list) == lines_for(message.replace("|", ""), list)
 }

@@ -1,4 +1,4 @@
-test "it reads each section" {
+test "each section of the list is read" {
   brigade = parse("""
     # A comment
     [Roads]
@@ -50,7 +50,7 @@ test "a short form is letters with at most one slash, and means one to four word
   ) == ["km/h=kilometres per hour", "µm=a b-c o'clock é", "l=lane", "L=litres"]
 }
 
-test "any other line under that heading is a mistake" {
+test "a line under [short forms] is a mistake unless it has letters and one to four words" {
   line = each(
     "ha",
     "ha =",
@@ -86,7 +86,7 @@ test "a new brigade starts with the common short forms" {
   expect listed.has(each("Rd", "ha", "km", "km/h", "hrs", "NE", "NW", "SE", "SW"))
 }
 
-test "any line is either read or pointed to" (line: Text) {
+test "any line of the list is either read or pointed to as a mistake" (line: Text) {
   heading = each("[roads]", "[alphabet]", "[said as]", "[short forms]")
   _ = parse("{heading}\n{line}") catch mistake { expect mistake.line_number >= 2 }
 }

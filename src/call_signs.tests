@@ -51,14 +51,14 @@ test "a call sign is whole with any of its parts changed or left out" {
   expect_whole("{place}Tanker {number}{letter}", "[call signs]\nWattle Flat Tanker 1 Alpha")
 }
 
-test "so is one with no number at all" {
+test "a call sign that's typed without its number is whole" {
   expect_whole(
     each("Wattle Flat Tanker", "wattle flat tanker", "WATTLE FLAT TANKER"),
     "[call signs]\nWattle Flat Tanker 1",
   )
 }
 
-test "and that doesn't cut a longer name short" {
+test "a call sign that's typed without its number doesn't cut a longer name short" {
   expect_whole("Strike Team Leader", "[call signs]\nStrike Team 1204 Leader")
   expect_whole("Yarra Glen Control", "[call signs]\nYarra Glen 1")
 }
@@ -82,7 +82,7 @@ test "a quantity isn't part of a call sign" {
   expect repeated_for(message, kinglake).join(" | ") == repeated
 }
 
-test "any other number still is" {
+test "a number that's listed, or isn't a quantity, is part of its call sign" {
   (message, call_sign) = each(
     ("Yea Pumper 2, go ahead", "Yea Pumper two"),
     ("Tanker 7 crew are safe", "Tanker seven"),
@@ -110,13 +110,13 @@ test "a call sign is whole, however much of a listed name its brigade shares" {
   expect_whole("{place}{shared} Tanker {number}", "[call signs]\nWattle Flat North Tanker 1")
 }
 
-test "a name of two words or more is whole at the start of a sentence too" {
+test "a brigade's name of two words or more stays with its call sign at the start of a sentence" {
   name = each("Kangaroo Ground", "Kangaroo Flat", "Wattle Glen", "North Wattle Flat")
   lead = each("", "Wait. ")
   expect repeated_for("{lead}{name} Tanker 1 is here") == ["{name} Tanker one"]
 }
 
-test "but the word before a call sign that's typed in full is no part of it" {
+test "the word before a call sign that's typed in full is no part of it" {
   call_sign = each("Wattle Flat Tanker", "Wattle Flat Tanker No.")
   expect repeated_for("Send {call_sign} 1") == ["{call_sign} one"]
   expect repeated_for("tell Jo {call_sign} 1 is here") == ["Jo", "{call_sign} one"]
@@ -140,7 +140,7 @@ test "a call sign keeps its letter, even if that's also a word or a unit" {
   expect repeated_for("Car 1 {letter}, go ahead", with_litres) == ["Car one {word}"]
 }
 
-test "except for an I that leads a word, and a unit after a number that isn't listed" {
+test "a call sign takes no I that leads a word, and no unit after a number that isn't listed" {
   expect repeated_for("Car 1 I need water") == ["Car one"]
   expect repeated_for("Car 20 L", with_litres) == ["figures two zero litres"]
 }
@@ -158,7 +158,7 @@ test "a call sign stays whole when its number is typed as it's said" {
   expect pieces_for("we will now send {call_sign}", brigade_text + aircraft).ends_with(call_sign)
 }
 
-test "so does one with another letter or brigade, or with no number" {
+test "a call sign stays whole with another letter or brigade, or with no number" {
   call_sign = each("Car 2 Bravo", "Dixons Creek Tanker 1", "wattle flat tanker")
   expect pieces_for("we will now send {call_sign} home today").contains(call_sign)
   expect repeated_for("send {call_sign}").size == 1

@@ -6,7 +6,7 @@ test "a name is spelled once it has been said, and only if that was accepted" {
     == ["Bell Rd", "I spell Bell: Bravo Echo Lima Lima", "is cut"]
 }
 
-test "it's spelled with the brigade's own alphabet" {
+test "a risky name is spelled with the brigade's own alphabet" {
   list = "[roads]\nBell Road\nDell Road\n[alphabet]\nB = Baker\nL = Love"
   expect lines_for("Bell Road", list, accepted: ["bell road"])
     == ["Bell Road", "I spell Bell: Baker Echo Love Love"]

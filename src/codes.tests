@@ -20,7 +20,7 @@ test "a number with only a unit or an ending isn't a code" {
     and said_for("21-22ND", kinglake) == "figures two one dash 22ND"
 }
 
-test "nor is anything in a listed name, a reference, a call sign or square brackets" {
+test "nothing in a listed name, a reference, a call sign or square brackets is a code" {
   expect said_for("C512 Road", "[roads]\nC512 Road") == "C five one two Road"
   expect said_for("GR123456", kinglake) == "GR one two three four five six"
   expect said_for("grid 123 456-OVER", kinglake) == "grid one two three four five six OVER"

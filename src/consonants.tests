@@ -96,7 +96,7 @@ const names = """
   Fridge
   """
 
-test "it warns however the name is typed, and whatever it overlaps" {
+test "a listed name warns of one a consonant away, however it's typed and whatever it overlaps" {
   (message, rival) = each(
     ("HILL RD", "Mill Road"),
     ("at hill road's end", "Mill Road"),
@@ -113,7 +113,7 @@ test "it warns however the name is typed, and whatever it overlaps" {
   expect offers_for(message, names).any(offer => offer.contains("{rival} ("))
 }
 
-test "other text isn't held to that" {
+test "only listed roads and call signs, typed in full, warn of names that are a consonant away" {
   expect offers_for(each("up the hill", "Red Hill Road", "Gill Road", "Hill Tanker 7"), names) == []
   expect offers_for("Ridge Road", "[roads]\nRidge Road\n[standard words]\nBridge") == []
 }
@@ -126,7 +126,7 @@ test "listed roads that are one consonant apart warn of each other" {
   }
 }
 
-test "the offer is to spell the word that differs" {
+test "the offer for names that are a consonant apart is to spell the word that differs" {
   expect lines_for("Back Creek Rd", kinglake, accepted: ["back creek road"])
     == ["Back Creek Rd", "I spell Back: Bravo Alpha Charlie Kilo"]
 }

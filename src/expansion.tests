@@ -17,7 +17,7 @@ expect said_for("Send the FCV", with_short_forms) == "Send the forward command v
 expect repeated_for("rego 1AB-2SW", with_short_forms)
   == ["figures one Alpha Bravo two Sierra Whiskey"]
 
-test "these are read as they would be with no short forms" {
+test "what only looks like a short form is read as it would be with none listed" {
   message = each(
     "Ask for Ha Nguyen",
     "Kinglake FCV",

@@ -125,7 +125,7 @@ fn call_signs() -> Vocabulary {
   Vocabulary.of(Brigade { words: wattle_flat().words.filter(word => word.kind is :call_sign) })
 }
 
-test "any two forms can be told apart, and neither is split" {
+test "any two references or numbers can be told apart, and neither is split" {
   var rng = random.new(1)
   local = call_signs()
   for first in Form.all {
@@ -135,7 +135,10 @@ test "any two forms can be told apart, and neither is split" {
 
 type Forms = List<Form> where it.size <= 6
 
-test "so can any run of forms, whatever their figures" (forms: Forms, seed: u64) {
+test "any run of references and numbers can be told apart, whatever their figures" (
+  forms: Forms,
+  seed: u64,
+) {
   var rng = random.new(seed)
   expect_clear(write(forms, edit rng), call_signs())
 }

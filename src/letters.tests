@@ -34,7 +34,7 @@ test "any letter is read as B is" {
   expect unlike_bravo(message) == []
 }
 
-test "but an I that leads a word is that word, unless it's listed" {
+test "an I that leads a word isn't a call sign's letter, unless it's listed" {
   message = "Tell them that Car 1 * is here"
   expect unlike_bravo(message) == ["I"]
   list = "[call signs]\nCar 1 {each("I", "India")}"
@@ -63,7 +63,7 @@ test "X-ray is a letter whatever the brigade says for X" {
   expect repeated_for("Car 1 X-ray, go ahead", list) == ["Car one X-ray"]
 }
 
-test "elsewhere it's no name by itself, and is some of a code like any other capitals" {
+test "X-ray is no name by itself, and is some of a code like any other capitals" {
   expect repeated_for("he needs an X-ray now") == []
   expect repeated_for("rego {each("1X-RAY", "1-X-RAY")}")
     == ["figures one X-ray Romeo Alpha Yankee"]

@@ -6,7 +6,7 @@ fn are_alike(first: Str, second: Str) -> Bool {
   confusion(phrase(first), phrase(second)) is not none
 }
 
-test "these could be misheard" {
+test "words with near sounds could be misheard for each other" {
   (first, second) = each(
     ("bell road", "dell road"),
     ("bell", "bill"),
@@ -26,7 +26,7 @@ test "these could be misheard" {
   expect are_alike(first, second) and are_alike(second, first)
 }
 
-test "these are safely different" {
+test "words with distant sounds aren't taken for each other" {
   (first, second) = each(
     ("bell road", "hill road"),
     ("stringybark creek road", "ironbark creek road"),

@@ -81,7 +81,7 @@ test "a reference or a call sign is read the same, wherever it's wrapped" (gaps:
   expect changed_by_wrapping(gaps, "Burnt 20 L SW\nof here | so send ", " off home\nGo now") == []
 }
 
-test "even at every space, and before a line that would change it" {
+test "a reference or a call sign is read the same when it's wrapped at every space" {
   expect changed_by_wrapping([1], "send ", each("", " now", "\nGo now")) == []
   expect changed_by_wrapping([1], "send ", "\nHectares burnt: 20")
     == ["Tanker\n7", "Tkr\n7", "Tanker\ntwenty\none"]  // With a space too, these are quantities.
@@ -94,7 +94,7 @@ test "a position isn't cut by the figures that end the line before" {
     .ends_with(said_for(position))
 }
 
-test "any other line break is still a pause" {
+test "a line break outside a reference or a call sign is a pause" {
   (first, second) = each(
     ("Go to grid 123 456", "Tanker 7 is close"),
     ("send Tanker 1", "2 crew are hurt"),

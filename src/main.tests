@@ -188,7 +188,7 @@ test "a mistake in a short form is shown with its line, and the script is kept" 
   })
 }
 
-test "it says so if there's no terminal" with scenarios {
+test "the editor says so if there's no terminal" with scenarios {
   with_brigade(() => {
     outcome = run_command("b")
     expect outcome.exit_code == 1 and outcome.stderr.contains("can't use the terminal")

@@ -125,14 +125,14 @@ test "a plate after a square is no part of the reference" {
   expect said_for(message).contains(" | Alpha")
 }
 
-test "nor is a call sign's number before a position" {
+test "a call sign's number is no part of the position after it" {
   position = "S37 48.816 E144 57.786"
   expect repeated_for("Wattle Flat Tanker 1 {position}")
     == repeated_for("Wattle Flat Tanker 1, {position}")
   expect said_for("Wattle Flat Tanker 1 {position}").starts_with("Wattle Flat Tanker one | Sierra")
 }
 
-test "nor are the numbers on each side of a full stop" {
+test "the numbers on each side of a full stop aren't one reference" {
   (short, full) = ("Used 50L. 120 km travelled", "Used 50 litres. 120 km travelled")
   expect said_for(short, with_litres) == said_for(full, with_litres)
   expect repeated_for(short, with_litres) == repeated_for(full, with_litres)
@@ -165,7 +165,7 @@ test "a reference stays whole when it's typed as it's said" {
   expect pieces_for("we are now at {reference}").ends_with(reference)
 }
 
-test "these references are one piece, and one item to repeat back" {
+test "a reference that's reversed, or has of or is in it, is one piece and one item" {
   (lead, reference) = each(
     ("Fire is at", "144.8631, -37.8136"),
     ("Fire is at", "144.8631 -37.8136"),
@@ -177,7 +177,7 @@ test "these references are one piece, and one item to repeat back" {
   expect repeated_for("{lead} {reference}", kinglake).size == 1
 }
 
-test "X-ray is a letter in a reference too" {
+test "X-ray is a letter in a reference" {
   expect said_for("Melway 45 X-ray 12") == "Melway four five X-ray one two"
   expect repeated_for("Melway 45 X-ray 12") == ["Melway four five X-ray one two"]
 }

@@ -20,14 +20,14 @@ test "a marked word is spelled after the name that holds it, and repeated back w
     == ["Siobhan Kowalczyk", "figures two", "Bell Road"]
 }
 
-test "it's spelled and repeated back whatever its capitals, and isn't a warning" {
+test "a marked word is spelled and repeated back whatever its capitals, and isn't a warning" {
   expect said_for("KOWALCZYK is safe", list, marks: ["kowalczyk"])
     .starts_with("KOWALCZYK | I spell KOWALCZYK: |")
   expect repeated_for("KOWALCZYK is safe", list, marks: ["kowalczyk"]) == ["KOWALCZYK"]
   expect reading_for("KOWALCZYK is safe", list, marks: ["kowalczyk"]).risks.is_empty()
 }
 
-test "the spelling comes straight after anything else that can't be split" {
+test "a marked word's spelling comes straight after whatever holds it and can't be split" {
   expect said_for("Kinglake Tanker 1 go ahead", list, marks: ["kinglake"])
     == "Kinglake Tanker one | I spell Kinglake: Kilo India November Golf Lima Alpha Kilo Echo | go ahead"
   expect said_for("[Jo at home] now", list, marks: ["jo"]) == "Jo at home | {jo} | now"

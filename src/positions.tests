@@ -72,7 +72,7 @@ test "degrees and minutes are copied apart, in one piece, wherever the letters a
   ) == ""
 }
 
-test "so are whole minutes, and seconds" {
+test "degrees, whole minutes and seconds are copied apart, in one piece" {
   (first, second) = each(("48", "57"), ("48 49", "57 47"), ("48 49.2", "57 47.1"))
   expect miscopied(
     Angle { letter: "S", degrees: "37", parts: [first] },
@@ -83,7 +83,7 @@ test "so are whole minutes, and seconds" {
   ) == ""
 }
 
-test "and those of a half that's named by a word, or is by itself" {
+test "degrees and minutes are copied apart in a half that's named by a word, or is by itself" {
   local = vocabulary_of("")
   (message, copied) = each(
     ("lat -37 48.816 long 144 57.786", "37 48.816144 57.786"),

@@ -83,7 +83,7 @@ test "a number that isn't listed is a quantity before any unit" {
 type Hour = Int where 0 <= it <= 23
 type Minute = Int where 0 <= it <= 59
 
-test "so is a decimal or a time, even if it starts as a listed number does" (
+test "a decimal or a time is a quantity, even if it starts as a listed number does" (
   hour: Hour,
   minute: Minute,
 ) {
@@ -95,7 +95,7 @@ test "so is a decimal or a time, even if it starts as a listed number does" (
   expect run_on(names, rests) == ""
 }
 
-test "a number that's only listed for another call sign doesn't count" {
+test "a call sign doesn't keep a number just because it's listed for another" {
   expect run_on(["Kinglake Tanker"], ["12 km out", "twelve km out"]) == ""
   expect run_on(["Toolangi Tanker"], ["1 km out", "one km out"]) == ""
   expect run_on(["Yea Pumper"], ["2 km out", "2 crew", "two crew"]) == ""
@@ -131,7 +131,7 @@ test "a call sign keeps a number that the list gives it, however it's typed" {
   expect cut_short(call_signs, ["", " crew are safe", " km out", " minutes away"]) == ""
 }
 
-test "and one that isn't listed, unless it's a quantity" {
+test "a call sign keeps a number that isn't listed, unless it's a quantity" {
   endings = ["", ", go", ". Minutes count", ", km 3", "?"]
   expect cut_short(["Yea Pumper 3", "Yea Pumper twenty one", "Yea Pumper-3"], endings) == ""
 

@@ -81,7 +81,9 @@ test "the two ends of a range never run together" (low: Number, high: Number) {
   expect run_together(low, high) == []
 }
 
-test "even if the first could be a zone" { expect run_together(50, 100) == [] }
+test "the ends of a range don't run together when the first could be a zone" {
+  expect run_together(50, 100) == []
+}
 
 expect said_for("five km-ten km") == "five km dash ten km"
 

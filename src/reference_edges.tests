@@ -45,7 +45,7 @@ test "a call sign's number or a time is no part of the position after it" {
   expect run_on(["Helitak 331"], [" "], ["E 123 N 456"], list) == []
 }
 
-test "nor is the number that a dash or a slash joins to it" {
+test "a number that a dash or a slash joins to a position is no part of it" {
   position = "E 345678 N 5812345"
   message = "{each("Melway 45 K12", "Tanker 1")}{each("-", "/")}{position}"
   expect repeated_for(message).last() == repeated_for(position).last()

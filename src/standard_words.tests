@@ -32,7 +32,7 @@ test "a call sign is the same after any run of standard words, and a bar parts t
   }
 }
 
-test "they're part of one that's listed with them, and of a name that leads none" {
+test "standard words are part of a call sign that's listed with them, or of a name that leads none" {
   list = "{brigade_text}\n[call signs]\nRed Flag Tanker 4"
   expect repeated_for("Mayday Red Flag Tanker 4", list) == ["Red Flag Tanker four"]
   expect repeated_for("Roger Smith is safe") == ["Roger Smith"]

@@ -219,7 +219,7 @@ test "Ctrl-S and Ctrl-R do nothing in a message" {
   expect desk.texts() == ["first", "Go to Bell Road and wait there"]
 }
 
-test "or on the brigade's page" {
+test "Ctrl-S and Ctrl-R do nothing on the brigade's page" {
   var desk = Desk.new(brigade.template)
   before = desk.press("first\rb")
   expect desk.press(each("\x13", "\x12")) == before

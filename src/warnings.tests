@@ -21,7 +21,7 @@ test "a warning names the local word that could be heard instead" {
   expect warnings_for(message) == [warning]
 }
 
-test "an unlisted name is compared too, and the likeliest word comes first" {
+test "an unlisted name is compared with the list, and the likeliest word comes first" {
   expect warnings_for("go to Del Lane")
     == ["Del Lane could be heard as Dell Road (road) or Bell Road (road)"]
 }
@@ -73,7 +73,7 @@ test "roads that are said alike warn of each other, however they're spelled" {
   expect missed.join(" ") == ""
 }
 
-test "of those names, only the ones that are nearly alike warn of each other" {
+test "among many real names, only the ones that are nearly alike warn of each other" {
   names = names_said_alike.lines().filter_map(line => line.words().first())
   local = vocabulary_of("[roads]\n" + names.map(name => "{name} Road").join("\n"))
   var pairs = List<Text>()
@@ -126,7 +126,7 @@ test "a number is compared as the reader will say it" {
     == ["4th Street could be heard as Forth Street (road)"]
 }
 
-test "so is a name that's under [said as], when it has an s" {
+test "a name under [said as] is compared as it's said, even with 's after it" {
   expect warnings_for("use Beauchamp's Road").join("").contains("Beecham Track")
 }
 
@@ -244,7 +244,7 @@ test "putting 's after any listed name changes no pause, detail or warning" {
   }
 }
 
-test "but a name that's listed with its s stays a different name" {
+test "a name with 's is a different name if the list has it with an s" {
   expect warnings_for("call Wood's", "[call signs]\nWood\nWoods")
     == ["Wood's could be heard as Wood (call sign)"]
   expect warnings_for("go to Bell's Road") != warnings_for("go to Bell Road")

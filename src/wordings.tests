@@ -109,7 +109,7 @@ test "a position with no names is whole, whichever half comes first" {
   expect broken(references + ["144.8631,-37.8136"]) == ""
 }
 
-test "so is a grid, whatever leads up to its figures" {
+test "a grid is whole, whatever leads up to its figures" {
   cue = each("grid", "Grid ref", "grid reference", "map 6528 GR")
   lead = each(" ", ": ", " is ", " at ", " of ", " OF ")
   figures = [
