@@ -1,7 +1,7 @@
 // A bar, |, asks for a pause. For everything else it's a space, so it's taken out before the
 // message is read.
 import unicode
-import ./details { Detail }
+import ./details { Detail, follows_detail }
 import ./expansion { Expansion, Stretch, all_read, all_typed, joined_up, typed_extent, unchanged }
 import ./speech { Extra, closing_signs, lead_out, name_of }
 import ./tokens { Token, is_stop, leading_signs }
@@ -100,8 +100,7 @@ pub fn late_signs(tokens: [Token], details: [Detail], bars: [Bar], end: Size) ->
   }
 
   signs = unicode.split_prefix_where(closing, sign => name_of(sign) is none).1
-  if signs.starts_with("°")
-      and details.any(each => each.kind is :map_reference and each.end == end) {
+  if signs.starts_with("°") and follows_detail(details, end, [:map_reference]) {
     return LateSigns {}
   }
 

@@ -1,6 +1,6 @@
 // Carries out the offers that were accepted, and spells the words that are marked.
 import ./alphabet { Alphabet }
-import ./details { Detail }
+import ./details { Detail, is_in_detail }
 import ./offers { Risk, spelling, spells }
 import ./pauses { Span }
 import ./speech { Said, copied, printed, say_alone, to_text, typed }
@@ -79,7 +79,7 @@ pub fn clarify(
 fn spelling_at(tokens: [Token], details: [Detail], at: Size, alphabet: Alphabet) -> Clarification {
   claim result is :spelling(spelled, _) and spelled == at and is_faithful(result, tokens, alphabet)
 
-  is_call_sign = details.any(detail => detail.kind is :call_sign and detail.has(at))
+  is_call_sign = is_in_detail(details, at, [:call_sign])
   :spelling(at, spelling(tokens[at].text, alphabet, is_call_sign))
 }
 

@@ -1,5 +1,5 @@
 // Recognizes codes, such as the plate 1AB-2CD, whose letters are said with the spelling alphabet.
-import ./details { Detail }
+import ./details { Detail, cuts_detail, is_in_detail }
 import ./english
 import ./numbers { are_unbroken, is_break }
 import ./ranges { range_at }
@@ -29,10 +29,7 @@ pub fn find_codes(tokens: [Token], known: [Detail]) -> List<Detail> {
 
 // The 456 in "grid 123 456-OVER" is spoken for.
 fn is_later_group(tokens: [Token], known: [Detail], at: Size) -> Bool {
-  at > 0
-    and tokens[at - 1].is_number()
-    and tokens[at].is_digits()
-    and known.any(detail => detail.is_split_at(at))
+  at > 0 and tokens[at - 1].is_number() and tokens[at].is_digits() and cuts_detail(known, at)
 }
 
 // Returns the position after the capitals and digits that are joined by nothing or by hyphens.
@@ -95,16 +92,12 @@ fn is_middle_of_range(tokens: [Token], start: Size, end: Size) -> Bool {
 }
 
 fn is_taken(details: [Detail], at: Size) -> Bool {
-  details.any(
-    detail => detail.kind is :road | :call_sign | :map_reference | :bracketed and detail.has(at)
-  )
+  is_in_detail(details, at, [:road, :call_sign, :map_reference, :bracketed])
 }
 
 // Whether the token is letters that are said as a code's.
 pub fn is_spelled_in_code(tokens: [Token], details: [Detail], at: Size) -> Bool {
   require at < tokens.size
 
-  is_code_letters(tokens, at)
-    and details.any(detail => detail.kind is :code and detail.has(at))
-    and not is_taken(details, at)
+  is_code_letters(tokens, at) and is_in_detail(details, at, [:code]) and not is_taken(details, at)
 }

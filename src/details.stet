@@ -27,9 +27,29 @@ pub fn Detail.has(self, at: Int) -> Bool { @start <= at < @end }
 // Whether a pause before the token at `at` would fall inside it.
 pub fn Detail.is_split_at(self, at: Int) -> Bool { @start < at < @end }
 
+// Whether a detail of one of these kinds holds the token at `at`.
+pub fn is_in_detail(details: [Detail], at: Int, kinds: [Kind] = Kind.all) -> Bool {
+  details.any(detail => detail.has(at) and kinds.has(detail.kind))
+}
+
+// Whether a pause before the token at `at` would fall inside a detail of one of these kinds.
+pub fn cuts_detail(details: [Detail], at: Int, kinds: [Kind] = Kind.all) -> Bool {
+  details.any(detail => detail.is_split_at(at) and kinds.has(detail.kind))
+}
+
+// Whether a detail of one of these kinds starts with the token at `at`.
+pub fn starts_detail(details: [Detail], at: Int, kinds: [Kind] = Kind.all) -> Bool {
+  details.any(detail => detail.start == at and kinds.has(detail.kind))
+}
+
+// Whether a detail of one of these kinds ends just before the token at `at`.
+pub fn follows_detail(details: [Detail], at: Int, kinds: [Kind] = Kind.all) -> Bool {
+  details.any(detail => detail.end == at and kinds.has(detail.kind))
+}
+
 // Whether this name says whose call sign follows, as "St Andrews" does in "St Andrews Tanker 2".
 pub fn Detail.is_start_of_call_sign(self, details: [Detail]) -> Bool {
-  details.any(other => other.kind is :call_sign and other.start == @end - 1)
+  starts_detail(details, @end - 1, [:call_sign])
 }
 
 // Whether the writer may put a pause in it with a bar.
@@ -384,7 +404,7 @@ fn numbers_before_positions(tokens: [Token], names: [Detail]) -> List<Size> {
 
     could_belong =
       position_at(tokens, start)?.is_likely == true or is_zone(token) and next.key == "e"
-    if not could_belong or names.any(name => name.is_split_at(start)) { found.push(start) }
+    if not could_belong or cuts_detail(names, start) { found.push(start) }
   }
 
   found
@@ -403,7 +423,7 @@ fn references(tokens: [Token], settled: [Detail], leading: [Size]) -> List<Detai
     }
 
     // The 331 in "Helitak 331 123 456" is spoken for.
-    if token.is_digits() and settled.any(detail => detail.is_split_at(start)) { continue }
+    if token.is_digits() and cuts_detail(settled, start) { continue }
     if leading.has(start) { continue }
 
     // So is the 12 in "Melway 45 K12 A123BC", but the 45 in "grid 1234 45 K12" could be a page.
@@ -468,7 +488,7 @@ fn reversed_positions(tokens: [Token], named: [Detail]) -> List<Detail> {
       and first.has(start)
       and degrees_end(tokens, middle) is not none
       and has_minus(tokens, first.start) == has_minus(tokens, middle)
-    if not is_between and not named.any(detail => detail.has(start)) {
+    if not is_between and not is_in_detail(named, start) {
       found.push(Detail { kind: :map_reference, start, end })
     }
   }
@@ -585,7 +605,7 @@ fn leads_call_sign(tokens: [Token], known: [Detail], end: Size, words: [LocalWor
   0 < end < tokens.size - 1
     and not tokens[end].is_number()
     and not starts_clause(tokens, end)
-    and known.any(detail => detail.kind is :call_sign and detail.start == end)
+    and starts_detail(known, end, [:call_sign])
     and (is_number_next(tokens, end)
       or english.qualifies_place(tokens[end - 1].key)
       or not starts_as_listed(tokens[end..], words))
@@ -655,7 +675,7 @@ fn name_end(
 
   if end == start { return none }
   if end < tokens.size
-      and (is_free[end] or known.any(detail => detail.kind is :code and detail.start == end))
+      and (is_free[end] or starts_detail(known, end, [:code]))
       and is_label(tokens[end])
       and not starts_clause(tokens, end) {
     end += 1

@@ -1,7 +1,7 @@
 // Puts a message's short forms in full. The rest of the editor then reads that, as if it were
 // typed.
 import ./brigade { LocalWord }
-import ./details { Detail, find_details }
+import ./details { Detail, cuts_detail, find_details }
 import ./short_forms { Mention, ShortForm, follows_number, mentions_at }
 import ./tokens { Extent, Token, joined, tokenize }
 import ./vocabulary { Vocabulary }
@@ -147,8 +147,7 @@ fn in_full(tokens: [Token], details: [Detail], start: Size, mention: Mention) ->
   }
 
   // The full stop in "Mt. Dandenong" would end a sentence after "Mount".
-  is_in_name =
-    details.any(detail => detail.kind is :name | :unnumbered and detail.is_split_at(mention.end))
+  is_in_name = cuts_detail(details, mention.end, [:name, :unnumbered])
   if is_in_name and after.strip_prefix(".") is some(rest) {
     read = if rest.is_empty() { form.full + " " } else { form.full }
     return [Stretch { typed: form.short + ".", read }, unchanged(rest)]

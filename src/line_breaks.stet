@@ -1,8 +1,8 @@
 // A line break ends a sentence, unless it's in a call sign or a map reference, as it may be in a
 // wrapped email. Those breaks are made into spaces before the message is read.
-import ./details { Detail, find_details, standard_words_end }
+import ./details { find_details, standard_words_end }
 import ./expansion { expand, typed_extent }
-import ./tokens { Token, tokenize }
+import ./tokens { tokenize }
 import ./vocabulary { Vocabulary }
 
 // Whether the texts are the same, byte for byte, but for line breaks and spaces.

@@ -1,7 +1,7 @@
 // What the editor offers to do about a warning, and the lines that it adds if that's accepted.
 import text_search
 import ./alphabet { Alphabet }
-import ./details { Detail }
+import ./details { Detail, cuts_detail, is_in_detail }
 import ./english
 import ./pauses { most_to_copy, separates_numbers }
 import ./tokens { Token, plain_form }
@@ -35,10 +35,7 @@ pub fn offer_for(warning: Warning, tokens: [Token], details: [Detail]) -> Offer 
 
 // Whether it's a word of the name itself, as Grove is in Old Grove Road.
 fn is_in_name(details: [Detail], at: Size) -> Bool {
-  details.any(
-    detail => detail.kind is :call_sign and detail.has(at)
-      or detail.kind is :road and detail.is_split_at(at + 1)
-  )
+  is_in_detail(details, at, [:call_sign]) or cuts_detail(details, at + 1, [:road])
 }
 
 // Identifies the risky phrase, so that one choice covers it in every message.

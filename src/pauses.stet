@@ -1,6 +1,6 @@
 // Cuts a message into pieces that are short enough to copy down.
 import ./bars { Bar, has_bar_before }
-import ./details { Detail }
+import ./details { Detail, cuts_detail, follows_detail }
 import ./english
 import ./joins { joins_references }
 import ./numbers { could_run_together }
@@ -33,9 +33,7 @@ pub fn can_pause_at(tokens: [Token], details: [Detail], at: Size) -> Bool {
     or is_inside_full_form(tokens, at)
     or any detail in details { detail.start < at < detail.end }
 
-  not is_glued(tokens, at)
-    and not is_inside_full_form(tokens, at)
-    and not details.any(detail => detail.is_split_at(at))
+  not is_glued(tokens, at) and not is_inside_full_form(tokens, at) and not cuts_detail(details, at)
 }
 
 // Whether the writer has asked for a pause before the token at `at`, and may have one.
@@ -87,7 +85,7 @@ fn gap_at(tokens: [Token], details: [Detail], bars: [Bar], wanted: [Size], at: S
   if needs_pause(tokens, details, wanted, at) { return :required }
 
   // The A of "Car 1 A" doesn't lead into the next word.
-  ends_call_sign = details.any(detail => detail.kind is :call_sign and detail.end == at)
+  ends_call_sign = follows_detail(details, at, [:call_sign])
   if english.is_leading_word(tokens[at - 1].key) and not ends_call_sign
       or would_be_alone(tokens, details, bars, wanted, at) {
     return :awkward
@@ -95,7 +93,7 @@ fn gap_at(tokens: [Token], details: [Detail], bars: [Bar], wanted: [Size], at: S
 
   if english.are_one_direction(tokens[at - 1].key, tokens[at].key) { return :awkward }
   starts_phrase = english.is_leading_word(tokens[at].key)
-  ends_detail = details.any(detail => detail.end == at)
+  ends_detail = follows_detail(details, at)
   if starts_phrase and ends_detail { return :ideal }
   if starts_phrase or ends_detail { return :natural }
   if tokens[at - 1].is_capitalized() and tokens[at].is_capitalized() { :awkward } else { :plain }

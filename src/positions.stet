@@ -1,6 +1,6 @@
 // Recognizes a position whose two halves say which way they run, such as "lat -37.81 and long
 // 144.96" or "345678 east, 5812345 north". They may come in either order.
-import ./details { Detail }
+import ./details { Detail, cuts_detail, starts_detail }
 import ./numbers { are_unbroken, is_break, number_end }
 import ./tokens { Token, can_continue_name, is_glued, starts_clause }
 
@@ -144,8 +144,7 @@ pub fn starts_minutes(tokens: [Token], details: [Detail], at: Size) -> Bool {
 
 // Whether one starts at `at`, and nothing before it goes on into that.
 fn starts_reference(details: [Detail], at: Size) -> Bool {
-  details.any(detail => detail.kind is :map_reference and detail.start == at)
-    and not details.any(detail => detail.is_split_at(at))
+  starts_detail(details, at, [:map_reference]) and not cuts_detail(details, at)
 }
 
 // A grid runs east and north, and never south.

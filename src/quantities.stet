@@ -1,6 +1,6 @@
 // Tells a call sign's own number from a quantity that happens to follow it.
 import ./brigade { LocalWord }
-import ./details { Detail }
+import ./details { Detail, starts_detail }
 import ./english
 import ./numbers { figures_said, has_minus, is_digit_by_digit, is_plain_gap, is_time, number_end }
 import ./tokens { Token, can_continue_name, starts_clause }
@@ -108,7 +108,7 @@ pub fn stands_apart(
   if listings.any(listing => listing.figures == figures) { return false }
 
   // There's no unit in "Tanker 7 Miles Road".
-  before_name = if names.any(name => name.start == end) { tokens[..end] } else { tokens }
+  before_name = if starts_detail(names, end) { tokens[..end] } else { tokens }
   if is_quantity(before_name, start, end) { return true }
 
   is_plain = not has_minus(tokens, start) and (end == start + 1 or not tokens[start].is_digits())

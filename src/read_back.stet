@@ -1,5 +1,5 @@
 // Chooses what the listener is asked to repeat back.
-import ./details { Detail }
+import ./details { Detail, cuts_detail, is_in_detail }
 import ./english
 import ./map_references { is_grid_letters }
 import ./pauses { Span, is_inside_full_form }
@@ -59,14 +59,12 @@ pub fn find_repeats(tokens: [Token], details: [Detail], marked: [Size]) -> List<
   repeats
 }
 
-fn is_in_detail(details: [Detail], at: Size) -> Bool { details.any(detail => detail.has(at)) }
-
 // Whether the token at `at` can't be repeated without the one before it.
 fn goes_on(tokens: [Token], details: [Detail], marked: [Size], at: Size) -> Bool {
   require 0 < at < tokens.size
 
   (previous, token) = (tokens[at - 1], tokens[at])
-  if token.before.is_empty() or details.any(detail => detail.is_split_at(at)) { return true }
+  if token.before.is_empty() or cuts_detail(details, at) { return true }
   if is_inside_full_form(tokens, at) { return true }
 
   // SMITH-JONES is one name, though it isn't recognized in capitals.

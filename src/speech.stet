@@ -2,7 +2,7 @@
 import unicode
 import ./alphabet { Alphabet, Letter }
 import ./codes { is_spelled_in_code }
-import ./details { Detail }
+import ./details { Detail, cuts_detail, follows_detail, is_in_detail, starts_detail }
 import ./english { Digit }
 import ./joins { joins_references }
 import ./map_references { angle_unit, is_grid_letters, is_zone_square }
@@ -61,9 +61,7 @@ pub fn is_introduced(tokens: [Token], details: [Detail], at: Size) -> Bool {
   token = tokens[at]
   if starts_minutes(tokens, details, at) { return true }
   if at > 0 and is_glued(tokens, at) { return false }
-  if not details.any(detail => detail.is_split_at(at)) {
-    return starts_figures(tokens, details, at)
-  }
+  if not cuts_detail(details, at) { return starts_figures(tokens, details, at) }
 
   if is_time(tokens, at) or at > 0 and are_unmatched(tokens[at - 1], token) { return true }
 
@@ -71,7 +69,7 @@ pub fn is_introduced(tokens: [Token], details: [Detail], at: Size) -> Bool {
   at > 0
     and tokens[at - 1].is_number()
     and token.is_number()
-    and details.any(detail => detail.start == at or detail.end == at and token.is_digits())
+    and (starts_detail(details, at) or follows_detail(details, at) and token.is_digits())
 }
 
 // An ordinal is said as a word, unless it's just some of a code, as in "1ST-2CD".
@@ -187,8 +185,8 @@ pub fn is_said_singly(tokens: [Token], details: [Detail], at: Size) -> Bool {
 
   touches_digits =
     token.before.is_empty() and at > 0 or token.after.is_empty() and at + 1 < tokens.size
-  is_in_call_sign = details.any(detail => detail.kind is :call_sign and detail.has(at))
-  is_in_reference = details.any(detail => detail.kind is :map_reference and detail.has(at))
+  is_in_call_sign = is_in_detail(details, at, [:call_sign])
+  is_in_reference = is_in_detail(details, at, [:map_reference])
   is_in_reference or is_in_call_sign and (token.is_single_letter() or touches_digits)
 }
 
@@ -256,10 +254,7 @@ pub fn lead_out(tokens: [Token], details: [Detail], at: Size) -> List<Extra> {
 fn is_second_end(tokens: [Token], details: [Detail], at: Size) -> Bool {
   if range_at(tokens, at) is none { return false }
   tokens[at - 1].is_digits()
-    or not details.any(
-      detail => detail.kind is :call_sign | :road | :map_reference | :code
-        and detail.is_split_at(at)
-    )
+    or not cuts_detail(details, at, [:call_sign, :road, :map_reference, :code])
 }
 
 // Whether the comma after these digits is sure to be like the one in "4,000". It may not be in
@@ -269,7 +264,7 @@ fn marks_thousands(tokens: [Token], details: [Detail], at: Size) -> Bool {
 
   tokens[at].before != ","
     and not (at + 2 < tokens.size and tokens[at + 2].before == "," and is_glued(tokens, at + 2))
-    and not details.any(detail => detail.kind is :call_sign | :map_reference and detail.has(at))
+    and not is_in_detail(details, at, [:call_sign, :map_reference])
 }
 
 pub fn closing_signs(signs: Str) -> List<Extra> {

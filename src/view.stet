@@ -3,6 +3,7 @@ import extra/term_ui as ui
 import extra/tui { Editor, Run, Style, StyledRange }
 import ./app { App, Message }
 import ./brigade_page { BrigadePage }
+import ./details { is_in_detail }
 import ./marks { Choice, choices_in }
 import ./offers { Risk }
 import ./reading { Reading }
@@ -164,7 +165,7 @@ fn highlights(reading: Reading) -> List<StyledRange> {
     is_risky = reading.risks.any(
       risk => risk.is_open() and risk.warning.span.start <= at < risk.warning.span.end
     )
-    if is_risky or reading.details.any(detail => detail.has(at)) {
+    if is_risky or is_in_detail(reading.details, at) {
       style = if is_risky { risky } else { recognized }
 
       // All the words of a full form are shown by its one short form.

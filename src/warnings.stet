@@ -1,7 +1,7 @@
 // Finds the parts of a message that could pass for one of the brigade's words.
 import ./brigade { Brigade, LocalWord }
 import ./codes { is_spelled_in_code }
-import ./details { Detail, is_in_longer_name }
+import ./details { Detail, cuts_detail, is_in_detail, is_in_longer_name }
 import ./english
 import ./likeness { Word }
 import ./pauses { Span }
@@ -355,13 +355,13 @@ fn suspects_from(
 fn is_edge(tokens: [Token], details: [Detail], at: Size) -> Bool {
   if at == 0 or at == tokens.size { return true }
   if tokens[at - 1].is_digits() and tokens[at].is_digits() and is_glued(tokens, at) { return false }
-  not details.any(detail => detail.kind is :road | :call_sign and detail.is_split_at(at))
+  not cuts_detail(details, at, [:road, :call_sign])
 }
 
 // A reference is said a figure at a time, apart from any word such as "fifteen" that was typed.
 fn is_in_reference(tokens: [Token], details: [Detail], at: Size) -> Bool {
-  details.any(detail => detail.kind is :map_reference and detail.has(at))
-    and not details.any(detail => detail.kind is :road | :call_sign and detail.has(at))
+  is_in_detail(details, at, [:map_reference])
+    and not is_in_detail(details, at, [:road, :call_sign])
     and english.number_rank(tokens[at].key) is none
 }
 
