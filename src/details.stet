@@ -1,19 +1,19 @@
 // Finds the details of a message: the parts that are said without a pause, and repeated back.
-import unicode
+import ./brackets { find_bracketed, is_in_brackets }
 import ./brigade { LocalWord }
+import ./call_signs { find_call_signs, is_number_next, leads_call_sign }
 import ./codes { find_codes }
 import ./english
+import ./listed_names {
+  find_listed_names, has_mentions, is_mention, is_typed_at, standard_words_end,
+}
 import ./map_references {
   degrees_end, is_announced, is_decimal_position, is_square, is_zone, latitude_after, reference_end,
   starts_code, usual_figures,
 }
-import ./numbers {
-  are_unbroken, figures_said, has_minus, is_break, is_digit_by_digit, is_time, number_end,
-}
+import ./numbers { are_unbroken, has_minus, is_time, number_end }
 import ./positions { Position, position_at }
-import ./quantities { figures_in, listings_before, splits_quantity, stands_apart }
-import ./tokens { Token, can_continue_name, is_glued, is_initial, starts_clause }
-import ./vocabulary { keys_of }
+import ./tokens { Token, can_continue_name, is_glued, starts_clause }
 
 // `bracketed` is whatever the writer put in [square brackets], `name` is one that isn't listed, and
 // `unnumbered` is a call sign that's typed without its number.
@@ -64,19 +64,6 @@ pub fn Detail.gives_way_to_bar(self, details: [Detail]) -> Bool {
 // A run of capitalized words is more likely a heading than one name if it's longer than this.
 const most_words_in_name = 4
 
-// Whether each place where the word is typed is one of the details.
-pub spec fn has_mentions(details: [Detail], tokens: [Token], word: LocalWord) -> Bool {
-  every start in 0..tokens.size {
-    if is_typed_at(tokens, start, word) {
-      any detail in details {
-        detail.start == start
-          and detail.end == start + word.tokens.size
-          and (word.kind is not :call_sign or detail.kind is :call_sign)
-      }
-    }
-  }
-}
-
 // Whether each latitude is in one detail with its longitude.
 pub spec fn has_positions(details: [Detail], tokens: [Token]) -> Bool {
   every start in 0..tokens.size {
@@ -93,21 +80,11 @@ pub spec fn is_certain(detail: Detail, tokens: [Token], words: [LocalWord]) -> B
   is_in_brackets(detail, tokens) or any word in words { is_mention(detail, tokens, word) }
 }
 
-spec fn is_in_brackets(detail: Detail, tokens: [Token]) -> Bool {
-  detail.start < detail.end <= tokens.size
-    and tokens[detail.start].before.has('[')
-    and tokens[detail.end - 1].after.has(']')
-}
-
-spec fn is_mention(detail: Detail, tokens: [Token], word: LocalWord) -> Bool {
-  is_typed_at(tokens, detail.start, word) and detail.end == detail.start + word.tokens.size
-}
-
 pub spec fn is_covered(at: Int, details: [Detail]) -> Bool {
   any detail in details { detail.start <= at < detail.end }
 }
 
-spec fn have_no_breaks(details: [Detail], tokens: [Token]) -> Bool {
+pub spec fn have_no_breaks(details: [Detail], tokens: [Token]) -> Bool {
   every detail in details { are_unbroken(tokens, detail.start, detail.end) }
 }
 
@@ -126,269 +103,17 @@ pub fn find_details(tokens: [Token], words: [LocalWord]) -> List<Detail> {
     is_certain(detail, tokens, words) or are_unbroken(tokens, detail.start, detail.end)
   }
 
-  listed = listed_names(tokens, words)
-  call_signs = words.filter(word => word.kind is :call_sign)
-  apart = numbers_apart(tokens, call_signs, listed)
-  similar = call_signs.flat_map(word => variants(tokens, word, call_signs, apart))
+  listed = find_listed_names(tokens, words)
+  similar = find_call_signs(tokens, words, listed)
   leading = numbers_before_positions(tokens, listed + similar)
   named = positions(tokens, leading)
   unnamed = references(tokens, listed + named, leading) + reversed_positions(tokens, named)
 
   // This step keeps the last claim's proof quick.
   prove have_no_breaks(similar, tokens) and have_no_breaks(unnamed, tokens)
-  settled = listed + similar + named + unnamed + bracketed(tokens)
+  settled = listed + similar + named + unnamed + find_bracketed(tokens)
   known = settled + find_codes(tokens, settled)
   known + other_details(tokens, known, words)
-}
-
-fn listed_names(tokens: [Token], words: [LocalWord]) -> List<Detail> {
-  claim every word in words {
-    if word.kind is :road | :call_sign { has_mentions(result, tokens, word) }
-  }
-
-  claim every detail in result {
-    any word in words { is_mention(detail, tokens, word) }
-  }
-
-  var found = List<Detail>()
-  for word in words {
-    match word.kind {
-      :road => found += mentions(tokens, word, :road)
-      :call_sign => found += mentions(tokens, word, :call_sign)
-      :standard_word => {}
-    }
-  }
-
-  found
-}
-
-spec fn is_exactly_at(tokens: [Token], start: Int, word: LocalWord) -> Bool {
-  0 <= start <= tokens.size - word.tokens.size and every index, listed in word.tokens {
-    tokens[start + index].key == listed.key
-      and (index == 0 or tokens[start + index].before == listed.before)
-  }
-}
-
-// Whether the word is typed at `start`, whatever its capitals, abbreviations and spacing. Pumper 5
-// isn't typed in "Pumper 5.5 km".
-pub fn is_typed_at(tokens: [Token], start: Size, word: LocalWord) -> Bool {
-  claim if result { start + word.tokens.size <= tokens.size }
-  claim if result {
-    every index, listed in word.tokens { tokens[start + index].key == listed.key }
-  }
-
-  claim if is_exactly_at(tokens, start, word) {
-    result or word.kind is :call_sign and splits_quantity(tokens, start + word.tokens.size)
-  }
-
-  if start + word.tokens.size > tokens.size { return false }
-  for index, listed in word.tokens {
-    at = start + index
-    if tokens[at].key != listed.key { return false }
-    if index > 0
-        and not can_continue_name(tokens, at)
-        and tokens[at].before.trim() != listed.before.trim() {
-      return false
-    }
-  }
-
-  not (word.kind is :call_sign and splits_quantity(tokens, start + word.tokens.size))
-}
-
-// Whether these tokens are only part of a listed name, as "Hill Road" is of Red Hill Road.
-pub fn is_in_longer_name(tokens: [Token], start: Size, end: Size, words: [LocalWord]) -> Bool {
-  words.any(word => {
-    word.kind is not :standard_word
-      and word.tokens.size > end - start
-      and any first in max(end - word.tokens.size, 0)..=start { is_typed_at(tokens, first, word) }
-  })
-}
-
-fn mentions(tokens: [Token], word: LocalWord, kind: Kind) -> List<Detail> {
-  claim if word.kind is not :call_sign or kind is :call_sign { has_mentions(result, tokens, word) }
-  claim every detail in result { is_mention(detail, tokens, word) }
-
-  var found = List<Detail>()
-  for start in 0..tokens.size {
-    if is_typed_at(tokens, start, word) {
-      found.push(Detail { kind, start, end: start + word.tokens.size })
-    }
-  }
-
-  found
-}
-
-// Returns where each number starts that follows a call sign's words, but isn't that call sign's.
-fn numbers_apart(tokens: [Token], call_signs: [LocalWord], listed: [Detail]) -> List<Size> {
-  var found = List<Size>()
-  for start in 1..tokens.size {
-    if not tokens[start].is_number() and figures_said(tokens, start).is_empty() { continue }
-    listings = listings_before(tokens, start, call_signs)
-    if listings.is_empty() { continue }
-    end = spread_number_end(tokens, start, call_signs)
-      else call_number_end(tokens, start, [], call_signs)
-    if stands_apart(tokens, start, end, listings, listed) { found.push(start) }
-  }
-
-  found
-}
-
-// Finds a call sign where it's shortened or has another number, so that listing "Wattle Flat
-// Tanker 1" also protects "Tanker 7".
-fn variants(
-  tokens: [Token],
-  call_sign: LocalWord,
-  call_signs: [LocalWord],
-  apart: [Size],
-) -> List<Detail> {
-  claim have_no_breaks(result, tokens)
-
-  var found = List<Detail>()
-  for first, listed in call_sign.tokens {
-    if listed.is_number() { continue }
-    for start, token in tokens {
-      if token.key == listed.key
-          and variant_at(tokens, start, call_sign.tokens[first..], call_signs, apart)
-            is some(detail) {
-        found.push(detail)
-      }
-    }
-  }
-
-  found
-}
-
-// Follows the pattern as far as it matches, which has to be past a number, or all the way to one.
-fn variant_at(
-  tokens: [Token],
-  start: Size,
-  pattern: [Token],
-  call_signs: [LocalWord],
-  apart: [Size],
-) -> Detail? {
-  claim if result is some(detail) { are_unbroken(tokens, detail.start, detail.end) }
-
-  var at = start + 1, index = 1, has_number = false
-  while at < tokens.size and index < pattern.size and can_continue_name(tokens, at) {
-    if is_break(tokens, at) or apart.has(at) { break }
-    if pattern[index].is_number() and spread_number_end(tokens, at, call_signs) is some(end) {
-      (at, index, has_number) = (end, number_end(pattern, index), true)
-    } else if pattern[index].is_number() and could_replace(tokens[at], pattern[index]) {
-      index = number_end(pattern, index)
-      at = call_number_end(tokens, at, pattern[index..], call_signs)
-      has_number = true
-    } else if has_number
-        and could_be_pronoun(tokens, at)
-        and not lists_letter_i(pattern[..=index], tokens[start..at]) {
-      break
-    } else if tokens[at].key == pattern[index].key or has_number and is_call_letter(tokens, at) {
-      (at, index) = (at + 1, index + 1)
-    } else if not has_number and tokens[at].key is "no" | "number" {
-      at += 1
-    } else {
-      break
-    }
-  }
-
-  if has_number { return Detail { kind: :call_sign, start, end: at } }
-
-  // Without its number it's read like a name, and may be part of a longer one.
-  lacks_only_number = index >= 2 and index < pattern.size and pattern[index].is_number()
-  if lacks_only_number { Detail { kind: :unnumbered, start, end: at } } else { none }
-}
-
-// Whether it could be the letter in "Car 1 Bravo" or "Car 1B". The number in "Car 20 L" has already
-// been found to stand apart.
-fn is_call_letter(tokens: [Token], at: Size) -> Bool {
-  token = tokens[at]
-  token.names_letter
-    or token.is_single_letter() and token.is_capitals() and not is_initial(tokens, at)
-}
-
-// As in "Car 1 I need water". A capital on the next line starts a new sentence.
-fn could_be_pronoun(tokens: [Token], at: Size) -> Bool {
-  [token, next, ..] = tokens[at..] else return false
-  token.text == "I"
-    and not token.before.is_empty()
-    and unicode.trim(next.before).is_empty()
-    and not next.starts_with_digit()
-    and not (next.before.has('\n') and next.is_capitalized())
-}
-
-// Whether `listed` is what has been typed so far, and then the letter I.
-fn lists_letter_i(listed: [Token], typed: [Token]) -> Bool {
-  last = listed.size - 1
-  listed[last].key is "i" | "india"
-    and figures_in(listed, 0, last) == figures_in(typed, 0, typed.size)
-}
-
-// Returns where a listed number ends, if it's typed as several, as 331 is in "Helitak 3 3 1" and
-// "Helitak three thirty one". The shortest counts, so "Tanker 1 2 crew" is still for Tanker 1.
-fn spread_number_end(tokens: [Token], start: Size, call_signs: [LocalWord]) -> Size? {
-  require 0 < start < tokens.size
-  claim if result is some(end) {
-    start < end <= tokens.size and are_unbroken(tokens, start, end)
-  }
-
-  var figures = ""
-  for at in start..tokens.size {
-    invariant are_unbroken(tokens, start, at)
-
-    said = figures_said(tokens, at)
-    if said.is_empty() or at > start and (starts_clause(tokens, at) or is_break(tokens, at)) {
-      break
-    }
-
-    figures.add(said)
-    if call_signs.any(listed => is_numbered(listed, tokens[start - 1], figures)) {
-      is_spread = not tokens[start].is_number() or at >= number_end(tokens, start)
-      return if is_spread and not splits_quantity(tokens, at + 1) {
-        number_end(tokens, at)
-      } else {
-        none
-      }
-    }
-  }
-
-  none
-}
-
-// Returns where a call sign's number ends. `rest` is what's listed after that.
-//
-// Digits that are typed as words have nothing between them to show this. So in "Pumper five two
-// crew" it's the longest number that's listed, but "Pumper five two, go" is for Pumper 52.
-fn call_number_end(tokens: [Token], start: Size, rest: [Token], call_signs: [LocalWord]) -> Size {
-  require 0 < start < tokens.size
-  claim start < result <= tokens.size and are_unbroken(tokens, start, result)
-
-  end = number_end(tokens, start)
-  if end == start + 1 or end == tokens.size or starts_clause(tokens, end) { return end }
-  if rest.first()?.key == tokens[end].key { return end }
-  if not is_digit_by_digit(tokens[start..end]) { return end }
-  for shorter in reverse start + 1..=end {
-    if call_signs.any(
-      listed => is_numbered(listed, tokens[start - 1], figures_of(tokens[start..shorter]))
-    ) {
-      return shorter
-    }
-  }
-
-  end
-}
-
-// Whether that number follows that word in the call sign.
-fn is_numbered(call_sign: LocalWord, word: Token, figures: Str) -> Bool {
-  listed = call_sign.tokens
-  any at in 1..listed.size {
-    listed[at - 1].key == word.key and figures_of(listed[at..number_end(listed, at)]) == figures
-  }
-}
-
-fn figures_of(number: [Token]) -> Text { number.map(token => token.key).join("") }
-
-// "Give the tanker 4000 litres" has no call sign in it.
-fn could_replace(typed: Token, listed: Token) -> Bool {
-  typed.is_number() and typed.figure_count() <= max(3, listed.figure_count())
 }
 
 // Returns where each whole number or time starts that only seems to have a position's first letter,
@@ -496,38 +221,6 @@ fn reversed_positions(tokens: [Token], named: [Detail]) -> List<Detail> {
   found
 }
 
-fn bracketed(tokens: [Token]) -> List<Detail> {
-  claim every detail in result { is_in_brackets(detail, tokens) }
-
-  var found = List<Detail>(), opened = List<Size>()
-  for at, token in tokens {
-    invariant every start in opened { start < at and tokens[start].before.has('[') }
-
-    if token.before.has('[') { opened.grow_by(unpaired(token.before).opening, at) }
-    if not token.after.has(']') { continue }
-    for _ in 0..unpaired(token.after).closing {
-      start = opened.pop() else break
-      found.push(Detail { kind: :bracketed, start, end: at + 1 })
-    }
-  }
-
-  found
-}
-
-data Brackets { closing: Size = 0, opening: Size = 0 }
-
-// Counts the square brackets among these signs, leaving out any empty pair.
-fn unpaired(signs: Str) -> Brackets {
-  var brackets = Brackets {}
-  for byte in signs.bytes {
-    if byte == '[' { brackets.opening += 1 }
-    if byte != ']' { continue }
-    if brackets.opening > 0 { brackets.opening -= 1 } else { brackets.closing += 1 }
-  }
-
-  brackets
-}
-
 // Finds the numbers and the unlisted names among the tokens that aren't in a known detail.
 fn other_details(tokens: [Token], known: [Detail], words: [LocalWord]) -> List<Detail> {
   claim have_no_breaks(result, tokens)
@@ -589,40 +282,6 @@ fn opening_words(
   }
 
   found
-}
-
-// Returns the position after any standard words that come one after another from `start`.
-pub fn standard_words_end(tokens: [Token], start: Size, words: [LocalWord]) -> Size {
-  var end = start
-  loop {
-    typed = words.filter(word => word.kind is :standard_word and is_typed_at(tokens, end, word))
-    end += typed.map(word => word.tokens.size).max() else return end
-  }
-}
-
-// Whether a name that ends here says whose call sign follows, as in "Dixons Creek Tanker 1".
-fn leads_call_sign(tokens: [Token], known: [Detail], end: Size, words: [LocalWord]) -> Bool {
-  0 < end < tokens.size - 1
-    and not tokens[end].is_number()
-    and not starts_clause(tokens, end)
-    and starts_detail(known, end, [:call_sign])
-    and (is_number_next(tokens, end)
-      or english.qualifies_place(tokens[end - 1].key)
-      or not starts_as_listed(tokens[end..], words))
-}
-
-// As after the Tanker of "Tanker 1" and "Tanker No. 1".
-fn is_number_next(tokens: [Token], at: Size) -> Bool {
-  tokens.get(at + 1) is some(next)
-    and (next.is_number() or next.digit is not none or next.key is "no" | "number")
-}
-
-// "Wattle Flat Tanker 1" already says whose it is, but "Flat Tanker 1" could be Kangaroo Flat's.
-fn starts_as_listed(typed: [Token], words: [LocalWord]) -> Bool {
-  words.any(word => {
-    first = word.tokens.first_items(2)
-    word.kind is :call_sign and keys_of(first) == keys_of(typed.first_items(first.size))
-  })
 }
 
 // A number keeps the word that it counts, as in "4000 litres" or "3 crew".

@@ -100,6 +100,9 @@ pub fn is_short_title(word: Str) -> Bool {
   word is "mt" | "st" | "mr" | "mrs" | "ms" | "dr" | "no" | "nth" | "sth" | "capt" | "lt" | "ref"
 }
 
+// As the "No." of "Tanker No. 2" is.
+pub fn is_number_label(word: Str) -> Bool { word is "no" | "number" }
+
 // Whether it sounds like a digit, as the "to" in "Tanker 1 to base" does.
 pub fn sounds_like_digit(word: Str) -> Bool {
   word is "oh" | "won" | "to" | "too" | "for" | "fore" | "ate"

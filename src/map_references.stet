@@ -420,7 +420,7 @@ pub fn starts_code(tokens: [Token], at: Size) -> Bool {
 
 // These may come between a word such as "grid" and its figures.
 fn is_filler(key: Str) -> Bool {
-  key is "is" | "at" | "no" | "number" | "pg" | "position" | "square"
+  key is "is" | "at" | "pg" | "position" | "square" or english.is_number_label(key)
 }
 
 // A reference goes on after a comma or a colon, but not into the next sentence.

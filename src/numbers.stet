@@ -137,6 +137,22 @@ pub fn figures_said(tokens: [Token], at: Size) -> Text {
   if has_digit_next and continues_number(tokens, at + 1) { "{number / 10}" } else { "{number}" }
 }
 
+// Returns "331" for "3 3 1", "three thirty one" or "three hundred and thirty one", but not "3.31".
+pub fn figures_in(tokens: [Token], start: Size, end: Size) -> Text {
+  var figures = ""
+  for at in start..end {
+    token = tokens[at]
+    if at > start and token.is_digits() { figures.add(token.before.trim().trim_prefix(",")) }
+    said = figures_said(tokens, at)
+    if token.key != "and" {
+      figures.add(if said.is_empty() { token.key } else { said })
+    }
+  }
+
+  (hundreds, rest) = figures.cut_text("hundred")
+  if rest is some(tens) { hundreds + tens.pad_start(2, '0') } else { hundreds }
+}
+
 fn is_tens(token: Token) -> Bool { english.number_rank(token.key) is some(:tens) }
 
 fn is_scale(token: Token) -> Bool { english.number_rank(token.key) is some(:scale) }

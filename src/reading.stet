@@ -5,10 +5,11 @@ import ./brigade { LocalWord }
 import ./clarifications {
   Clarification, clarify, is_faithful, printed_clarification, spell, take_up,
 }
-import ./details { Detail, find_details, has_mentions, is_certain, is_typed_at }
+import ./details { Detail, find_details, is_certain }
 import ./english
 import ./expansion { Expansion, expand, typed_extent }
 import ./line_breaks { differ_only_in_wrapping, unwrap_details }
+import ./listed_names { has_mentions, is_typed_at }
 import ./map_references { is_decimal_position }
 import ./marks { find_marked, is_word, mark_for }
 import ./numbers { are_unbroken, are_unmatched, is_break }

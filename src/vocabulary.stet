@@ -2,7 +2,7 @@
 import ./brigade { Brigade, LocalWord }
 import ./english
 import ./likeness { Word, are_said_alike, clear, confusion, differ_by_consonant, run_on }
-import ./quantities { figures_in }
+import ./numbers { figures_in }
 import ./sounds { Sound, sounds_of }
 import ./tokens { Token, plain_form, tokenize }
 

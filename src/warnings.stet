@@ -1,9 +1,10 @@
 // Finds the parts of a message that could pass for one of the brigade's words.
 import ./brigade { Brigade, LocalWord }
 import ./codes { is_spelled_in_code }
-import ./details { Detail, cuts_detail, is_in_detail, is_in_longer_name }
+import ./details { Detail, cuts_detail, is_in_detail }
 import ./english
 import ./likeness { Word }
+import ./listed_names { is_in_longer_name }
 import ./pauses { Span }
 import ./tokens { Token, as_typed, can_continue_name, is_glued }
 import ./vocabulary {
