@@ -8,11 +8,12 @@ import ./listed_names {
   find_listed_names, has_mentions, is_mention, is_typed_at, standard_words_end,
 }
 import ./map_references {
-  degrees_end, is_announced, is_decimal_position, is_square, is_zone, latitude_after, reference_end,
-  starts_code, usual_figures,
+  degrees_end, is_announced, is_decimal_position, is_square, latitude_after, reference_end,
+  starts_code,
 }
 import ./numbers { are_unbroken, has_minus, is_time, number_end }
 import ./positions { Position, position_at }
+import ./reference_words { is_zone, usual_figures }
 import ./tokens { Token, can_continue_name, is_glued, starts_clause }
 
 // `bracketed` is whatever the writer put in [square brackets], `name` is one that isn't listed, and

@@ -1,6 +1,10 @@
 // Finds a dash or a slash that's between two six-figure references, and not inside one number.
+//
+// `is_glued` asks this, so that every later step reads such a sign as if it had spaces around it.
+// The recognizers are built on `is_glued`, so they can't be asked here what a reference is. This
+// module counts the figures for itself, and shares only `reference_words` with them.
 import ./english
-import ./map_references { is_cue, is_zone_square, usual_figures }
+import ./reference_words { is_cue, is_zone_square, usual_figures }
 import ./tokens { Token }
 
 // As in "12 34 56".

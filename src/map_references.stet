@@ -4,28 +4,11 @@ import ./english
 import ./numbers { are_unbroken, figures_said, has_minus, is_break, number_end }
 import ./positions { is_linked, position_at }
 import ./ranges { range_at }
-import ./tokens { Token, can_continue_name, is_glued, starts_clause }
-
-// What a word says will come next: the number of a page or a zone, a position, or the second half
-// of a position.
-type Cue = sheet | position | second_half
-
-table cue_of(key: Str) -> Cue? {
-  "map" or "page" or "sheet" or "zone" or "melway" or "melways" or "ubd" => :sheet
-  "mga" or "mgrs" or "utm"               => :sheet
-  "grid" or "reference" or "gr" or "mgr" => :position
-  "coordinates" or "coords"              => :position
-  "easting" or "eastings" or "lat" or "latitude" => :position
-  "northing" or "northings" or "long" or "lon" or "longitude" => :second_half
-  else                                   => none
+import ./reference_words {
+  cue_of, fewest_figures, is_compass_letter, is_filler, is_grid_letters, is_zone, is_zone_square,
+  most_figures, usual_figures,
 }
-
-pub fn is_cue(token: Token) -> Bool { cue_of(token.key) is not none }
-
-// These give a position to a kilometre, to a hundred metres, and to one.
-const fewest_figures = 4
-pub const usual_figures = 6
-const most_figures = 10
+import ./tokens { Token, can_continue_name, is_glued, starts_clause }
 
 // Returns the position after the map reference that starts at `start`, if one does.
 pub fn reference_end(tokens: [Token], start: Size) -> Size? {
@@ -178,8 +161,6 @@ fn starts_with_sheet(tokens: [Token], start: Size) -> Bool {
     or is_australian_zone and (next.figure_count() >= 3 or is_grid_letters(next))
     or is_zone_square(tokens, start + 2)
 }
-
-pub fn is_zone(token: Token) -> Bool { token.text.to_int() is some(46..=59) }
 
 // With no word to announce it, a reference has to be a pair, such as "123 456".
 fn bare_pair_end(tokens: [Token], start: Size) -> Size? {
@@ -418,11 +399,6 @@ pub fn starts_code(tokens: [Token], at: Size) -> Bool {
     and 1 <= figures.figure_count() <= fewest_figures
 }
 
-// These may come between a word such as "grid" and its figures.
-fn is_filler(key: Str) -> Bool {
-  key is "is" | "at" | "pg" | "position" | "square" or english.is_number_label(key)
-}
-
 // A reference goes on after a comma or a colon, but not into the next sentence.
 fn can_cross(tokens: [Token], at: Size) -> Bool {
   if is_break(tokens, at) or ends_in_letter(tokens, at) { return false }
@@ -437,35 +413,4 @@ fn ends_in_letter(tokens: [Token], at: Size) -> Bool {
     and starts_clause(tokens, at)
     and tokens[at - 1].text != "p"
     and position_at(tokens, at - 1) is none
-}
-
-pub fn is_grid_letters(token: Token) -> Bool {
-  token.is_single_letter()
-    or token.text.size <= 3
-      and token.is_capitals()
-      and not english.is_small_word(token.key)
-      and cue_of(token.key) is none
-}
-
-// Whether it's the square in "55H BE 123 456" or "55h cu 123 456", which would otherwise be a word.
-// After "50L", it's likelier to be one.
-pub fn is_zone_square(tokens: [Token], at: Size) -> Bool {
-  if at < 2 { return false }
-  [zone, band, square, figures, ..] = tokens[at - 2..] else return false
-  is_zone(zone)
-    and band.before.is_empty()
-    and band.key is "g" | "h" | "j" | "k"
-    and square.text.size == 2
-    and square.text.bytes.all(byte => byte.is_letter())
-    and (if square.is_capitals() {
-      band.is_capitals()
-    } else {
-      not english.is_small_word(square.key)
-    })
-    and figures.figure_count() >= 3
-}
-
-fn is_compass_letter(token: Token) -> Bool {
-  token.text is "N" | "S" | "E" | "W" | "mE" | "mN"
-    or token.key is "n" | "s" | "e" | "w" and token.before.is_empty()
 }

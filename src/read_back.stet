@@ -1,8 +1,8 @@
 // Chooses what the listener is asked to repeat back.
 import ./details { Detail, cuts_detail, is_in_detail }
 import ./english
-import ./map_references { is_grid_letters }
 import ./pauses { Span, is_inside_full_form }
+import ./reference_words { is_grid_letters }
 import ./speech { Said, copied, say_alone, typed }
 import ./tokens { Token }
 

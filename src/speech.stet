@@ -5,10 +5,11 @@ import ./codes { is_spelled_in_code }
 import ./details { Detail, cuts_detail, follows_detail, is_in_detail, starts_detail }
 import ./english { Digit }
 import ./joins { joins_references }
-import ./map_references { angle_unit, is_grid_letters, is_zone_square }
+import ./map_references { angle_unit }
 import ./numbers { are_unmatched, is_compound, is_minus, is_time }
 import ./positions { starts_minutes }
 import ./ranges { range_at }
+import ./reference_words { is_grid_letters, is_zone_square }
 import ./tokens { Token, is_glued, without_possessive }
 
 pub type Said =

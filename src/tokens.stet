@@ -242,7 +242,8 @@ pub fn is_initial(tokens: [Token], at: Size) -> Bool {
 }
 
 // Whether the token at `at` is written as one with the one before, as in "K12", "north-east",
-// "2.5" and "4,000".
+// "2.5" and "4,000". The two references in "123 456-124 457" aren't, or they'd be read as having
+// the number 456-124 in the middle.
 pub fn is_glued(tokens: [Token], at: Size) -> Bool {
   require 0 < at < tokens.size
 
