@@ -7,12 +7,9 @@ import ./english
 import ./listed_names {
   find_listed_names, has_mentions, is_mention, is_typed_at, standard_words_end,
 }
-import ./map_references {
-  degrees_end, is_announced, is_decimal_position, is_square, latitude_after, reference_end,
-  starts_code,
-}
+import ./map_references { is_announced, is_square, reference_end, starts_code }
 import ./numbers { are_unbroken, has_minus, is_time, number_end }
-import ./positions { Position, position_at }
+import ./positions { Position, degrees_end, is_decimal_position, latitude_after, named_position_at }
 import ./reference_words { is_zone, usual_figures }
 import ./tokens { Token, can_continue_name, is_glued, starts_clause }
 
@@ -124,12 +121,14 @@ fn numbers_before_positions(tokens: [Token], names: [Detail]) -> List<Size> {
   for start, token in tokens {
     end = start + if is_time(tokens, start) { 2 } else { 1 }
     next = tokens.get(end) else continue
-    if not token.is_digits() or next.is_digits() or position_at(tokens, end)?.is_likely != true {
+    if not token.is_digits()
+        or next.is_digits()
+        or named_position_at(tokens, end)?.is_likely != true {
       continue
     }
 
     could_belong =
-      position_at(tokens, start)?.is_likely == true or is_zone(token) and next.key == "e"
+      named_position_at(tokens, start)?.is_likely == true or is_zone(token) and next.key == "e"
     if not could_belong or cuts_detail(names, start) { found.push(start) }
   }
 
@@ -179,7 +178,7 @@ fn positions(tokens: [Token], leading: [Size]) -> List<Detail> {
   var found = List<Detail>(), last = Position { end: 0, is_likely: false }
   for start in 0..tokens.size {
     if leading.has(start) { continue }
-    position = position_at(tokens, start) else continue
+    position = named_position_at(tokens, start) else continue
 
     // "E 456 N 450" isn't another one in "123 E 456 N 450 sheep". But "7.5 S 37.81 E" mustn't
     // hide the real one in "7.5 S 37.81 E 144.96".

@@ -1,14 +1,15 @@
 // Recognizes map references. Where figures could be one reference or two numbers, they're taken as
 // a reference, since a pause inside one does more harm.
+import ./angles { group_end, is_fraction, is_latitude, is_longitude, is_minutes_or_seconds }
 import ./english
-import ./numbers { are_unbroken, figures_said, has_minus, is_break, number_end }
-import ./positions { is_linked, position_at }
+import ./numbers { are_unbroken, figures_said }
+import ./positions { can_cross, degrees_end }
 import ./ranges { range_at }
 import ./reference_words {
   cue_of, fewest_figures, is_compass_letter, is_filler, is_grid_letters, is_zone, is_zone_square,
   most_figures, usual_figures,
 }
-import ./tokens { Token, can_continue_name, is_glued, starts_clause }
+import ./tokens { Token, starts_clause }
 
 // Returns the position after the map reference that starts at `start`, if one does.
 pub fn reference_end(tokens: [Token], start: Size) -> Size? {
@@ -19,96 +20,6 @@ pub fn reference_end(tokens: [Token], start: Size) -> Size? {
   if is_announced(tokens, start) { return read(tokens, start, expects_sheet: true).end }
 
   bare_pair_end(tokens, start)
-}
-
-// Whether four runs of digits are written as "-37.81, 144.96" is, with or without its minus and its
-// comma. After a sign such as °, the first two could be the minutes of an angle instead.
-pub spec fn is_decimal_position(tokens: [Token], start: Int) -> Bool {
-  0 <= start <= tokens.size - 4
-    and (every at in start..start + 4 { tokens[at].is_digits() })
-    and tokens[start].before.trim() is not "°" | "'" | "’" | "′"
-    and tokens[start].text.size == 2
-    and tokens[start + 1].before == "."
-    and tokens[start + 2].before is " " | ", "
-    and tokens[start + 2].text.size == 3
-    and tokens[start + 2].text[0] == '1'
-    and tokens[start + 3].before == "."
-}
-
-// Returns the position after a latitude and its longitude, such as "-37.81, 144.96".
-pub fn degrees_end(tokens: [Token], start: Size) -> Size? {
-  require start < tokens.size
-  claim if is_decimal_position(tokens, start) { result is some(end) and end >= start + 4 }
-  claim if result is some(end) { are_unbroken(tokens, start, end) }
-
-  spec is_decimal = is_decimal_position(tokens, start)
-  if not is_latitude(tokens, start) { return none }
-  middle = angle_end(tokens, start)
-
-  // The latitude is its first two tokens. Saying why keeps the proof quick.
-  prove if is_decimal { middle == start + 2 } by {
-    prove is_glued(tokens, start + 1) and not is_glued(tokens, start + 2)
-  }
-
-  if middle == tokens.size or is_break(tokens, middle) { return none }
-  if not is_linked(tokens, middle) or not is_longitude(tokens, middle) { return none }
-
-  angle_end(tokens, middle)
-}
-
-// Returns where the latitude starts and ends, if it follows its longitude as in "144.96, -37.81".
-// With no minus, only three decimal places in each show that they aren't just two numbers.
-pub fn latitude_after(tokens: [Token], start: Size) -> (Size, Size)? {
-  require start < tokens.size
-  claim if result is some((_, end)) { are_unbroken(tokens, start, end) }
-
-  if not is_longitude(tokens, start) or is_fraction(tokens, start) { return none }
-  middle = angle_end(tokens, start)
-  if middle == tokens.size or is_break(tokens, middle) or not is_linked(tokens, middle) {
-    return none
-  }
-
-  if not is_latitude(tokens, middle) or tokens[middle].text.size != 2 { return none }
-  if has_minus(tokens, middle) or is_precise(tokens, start) and is_precise(tokens, middle) {
-    (middle, angle_end(tokens, middle))
-  } else {
-    none
-  }
-}
-
-fn is_precise(tokens: [Token], at: Size) -> Bool {
-  at + 1 < tokens.size and is_fraction(tokens, at + 1) and tokens[at + 1].text.size >= 3
-}
-
-fn is_latitude(tokens: [Token], at: Size) -> Bool {
-  token = tokens[at]
-  token.is_digits()
-    and token.text.size <= 2
-    and (is_angle(tokens, at) or token.before.ends_with("-") and (at == 0 or token.before != "-"))
-    and not is_minutes_or_seconds(tokens, at)
-}
-
-fn is_longitude(tokens: [Token], at: Size) -> Bool {
-  token = tokens[at]
-  token.is_digits() and token.text.size == 3 and token.text[0] == '1' and is_angle(tokens, at)
-}
-
-fn is_angle(tokens: [Token], at: Size) -> Bool {
-  tokens[at].after.starts_with("°") or at + 1 < tokens.size and is_fraction(tokens, at + 1)
-}
-
-// Whether it comes after a decimal point.
-fn is_fraction(tokens: [Token], at: Size) -> Bool {
-  at > 0 and tokens[at].before == "." and tokens[at - 1].is_digits() and tokens[at].is_digits()
-}
-
-fn angle_end(tokens: [Token], start: Size) -> Size {
-  end = figures_end(tokens, start)
-  if end < tokens.size and can_cross(tokens, end) and is_compass_letter(tokens[end]) {
-    return end + 1
-  }
-
-  end
 }
 
 // Whether what's at `start` says that a reference follows, and isn't just some figures.
@@ -194,7 +105,7 @@ data Group {
 }
 
 fn group_at(tokens: [Token], start: Size) -> Group {
-  end = figures_end(tokens, start)
+  end = group_end(tokens, start)
   Group {
     figures: if tokens[start].is_digits() {
       tokens[start..end].sum(token => token.figure_count())
@@ -207,47 +118,6 @@ fn group_at(tokens: [Token], start: Size) -> Group {
     follows_comma: tokens[start].before.has(','),
     end,
   }
-}
-
-fn figures_end(tokens: [Token], start: Size) -> Size {
-  require start < tokens.size
-  claim start < result <= tokens.size and are_unbroken(tokens, start, result)
-  claim if tokens[start].is_digits() and number_end(tokens, start) returns first {
-    result == first or first < result and is_minutes_or_seconds(tokens, first)
-  }
-
-  var end = if tokens[start].is_digits() { number_end(tokens, start) } else { start + 1 }
-  while end < tokens.size and is_minutes_or_seconds(tokens, end) and not is_break(tokens, end) {
-    end = number_end(tokens, end)
-  }
-
-  end
-}
-
-// Only whole degrees have minutes, so "2.5° 30 sheep" has none, and only those have seconds.
-fn is_minutes_or_seconds(tokens: [Token], at: Size) -> Bool {
-  token = tokens[at]
-  token.is_digits()
-    and token.text.size <= 2
-    and at > 0
-    and (token.before.trim() == "°"
-      or token.before.trim() is "'" | "’" | "′" and tokens[at - 1].before.trim() == "°")
-    and tokens[at - 1].is_digits()
-    and not is_fraction(tokens, at - 1)
-}
-
-// Returns the mark after an angle's minutes or seconds, and what's said for it.
-pub fn angle_unit(tokens: [Token], at: Size) -> (Text, Text)? {
-  require at < tokens.size
-
-  whole = if is_fraction(tokens, at) { at - 1 } else { at }
-  if not is_minutes_or_seconds(tokens, whole) { return none }
-  mark = try tokens[at].after.chars.first()
-  if tokens[whole].before.trim() == "°" {
-    return if mark is '\'' | '’' | '′' { ("{mark}", "minutes") } else { none }
-  }
-
-  if mark is '"' | '”' | '\u{2033}' { ("{mark}", "seconds") } else { none }
 }
 
 // An easting in metres has six figures and its northing has seven, so long groups needn't match.
@@ -397,20 +267,4 @@ pub fn starts_code(tokens: [Token], at: Size) -> Bool {
     and letter.before != ""
     and figures.before == ""
     and 1 <= figures.figure_count() <= fewest_figures
-}
-
-// A reference goes on after a comma or a colon, but not into the next sentence.
-fn can_cross(tokens: [Token], at: Size) -> Bool {
-  if is_break(tokens, at) or ends_in_letter(tokens, at) { return false }
-  can_continue_name(tokens, at) or tokens[at].before.bytes.any(byte => byte is ',' | ':')
-}
-
-// Whether a sentence ends just before `at`, as "Go to zone B." does. The full stops in "Melway p.
-// 45" and "E. 345678 N. 5812345" only show that a word is shortened.
-fn ends_in_letter(tokens: [Token], at: Size) -> Bool {
-  tokens[at - 1].is_single_letter()
-    and tokens[at].before.trim() == "."
-    and starts_clause(tokens, at)
-    and tokens[at - 1].text != "p"
-    and position_at(tokens, at - 1) is none
 }

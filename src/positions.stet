@@ -1,10 +1,79 @@
-// Recognizes a position whose two halves say which way they run, such as "lat -37.81 and long
-// 144.96" or "345678 east, 5812345 north". They may come in either order.
+// Recognizes a position by its two halves, which may come in either order. They're either bare
+// degrees, as in "-37.81, 144.96", or say which way they run, as in "lat -37.81 and long 144.96"
+// and "345678 east, 5812345 north".
+import ./angles {
+  Axis, could_be_degrees, could_be_minutes, group_end, is_fraction, is_latitude, is_longitude,
+  is_precise,
+}
 import ./details { Detail, cuts_detail, starts_detail }
-import ./numbers { are_unbroken, is_break, number_end }
+import ./numbers { are_unbroken, has_minus, is_break, number_end }
+import ./reference_words { is_compass_letter }
 import ./tokens { Token, can_continue_name, is_glued, starts_clause }
 
-type Axis = north_south | east_west
+// Whether four runs of digits are written as "-37.81, 144.96" is, with or without its minus and its
+// comma. After a sign such as °, the first two could be the minutes of an angle instead.
+pub spec fn is_decimal_position(tokens: [Token], start: Int) -> Bool {
+  0 <= start <= tokens.size - 4
+    and (every at in start..start + 4 { tokens[at].is_digits() })
+    and tokens[start].before.trim() is not "°" | "'" | "’" | "′"
+    and tokens[start].text.size == 2
+    and tokens[start + 1].before == "."
+    and tokens[start + 2].before is " " | ", "
+    and tokens[start + 2].text.size == 3
+    and tokens[start + 2].text[0] == '1'
+    and tokens[start + 3].before == "."
+}
+
+// Returns the position after a latitude and its longitude, such as "-37.81, 144.96".
+pub fn degrees_end(tokens: [Token], start: Size) -> Size? {
+  require start < tokens.size
+  claim if is_decimal_position(tokens, start) { result is some(end) and end >= start + 4 }
+  claim if result is some(end) { are_unbroken(tokens, start, end) }
+
+  spec is_decimal = is_decimal_position(tokens, start)
+  if not is_latitude(tokens, start) { return none }
+  middle = angle_end(tokens, start)
+
+  // The latitude is its first two tokens. Saying why keeps the proof quick.
+  prove if is_decimal { middle == start + 2 } by {
+    prove is_glued(tokens, start + 1) and not is_glued(tokens, start + 2)
+  }
+
+  if not could_start_other_half(tokens, middle) or not is_longitude(tokens, middle) { return none }
+
+  angle_end(tokens, middle)
+}
+
+// Returns where the latitude starts and ends, if it follows its longitude as in "144.96, -37.81".
+// With no minus, only three decimal places in each show that they aren't just two numbers.
+pub fn latitude_after(tokens: [Token], start: Size) -> (Size, Size)? {
+  require start < tokens.size
+  claim if result is some((_, end)) { are_unbroken(tokens, start, end) }
+
+  if not is_longitude(tokens, start) or is_fraction(tokens, start) { return none }
+  middle = angle_end(tokens, start)
+  if not could_start_other_half(tokens, middle) { return none }
+  if not is_latitude(tokens, middle) or tokens[middle].text.size != 2 { return none }
+  if has_minus(tokens, middle) or is_precise(tokens, start) and is_precise(tokens, middle) {
+    (middle, angle_end(tokens, middle))
+  } else {
+    none
+  }
+}
+
+fn could_start_other_half(tokens: [Token], at: Size) -> Bool {
+  at < tokens.size and not is_break(tokens, at) and is_linked(tokens, at, between_halves)
+}
+
+// An angle may have its letter after it, as in "37.8 S".
+fn angle_end(tokens: [Token], start: Size) -> Size {
+  end = group_end(tokens, start)
+  if end < tokens.size and can_cross(tokens, end) and is_compass_letter(tokens[end]) {
+    return end + 1
+  }
+
+  end
+}
 
 table axis_before(key: Str) -> Axis? {
   "lat" or "latitude" or "northing" or "northings" or "n" or "s" => :north_south
@@ -30,8 +99,8 @@ data Half { axis: Axis, is_named_first: Bool, numbers: Int, is_in_degrees: Bool,
 // northing.
 pub data Position { end: Size, is_likely: Bool }
 
-// Returns the position that starts at `start`, if one does.
-pub fn position_at(tokens: [Token], start: Size) -> Position? {
+// Returns the position with named halves that starts at `start`, if one does.
+pub fn named_position_at(tokens: [Token], start: Size) -> Position? {
   require start < tokens.size
   claim if result is some(position) { are_unbroken(tokens, start, position.end) }
 
@@ -50,7 +119,7 @@ pub fn position_at(tokens: [Token], start: Size) -> Position? {
 // Returns where the second half would start, if the first ends at `end`.
 fn second_start(tokens: [Token], end: Size) -> Size? {
   next = if tokens.get(end)?.key == "and" { end + 1 } else { end }
-  if next < tokens.size and is_linked(tokens, end) { next } else { none }
+  if next < tokens.size and is_linked(tokens, end, between_halves) { next } else { none }
 }
 
 // Both halves have their names in front, or both have them after.
@@ -97,17 +166,6 @@ fn half_with_minutes(tokens: [Token], start: Size) -> (Axis, Size)? {
   is_angle =
     could_be_degrees(degrees, axis) and could_be_minutes(minutes) and fraction.before == "."
   if is_angle { (axis, end) } else { none }
-}
-
-fn could_be_degrees(figures: Token, axis: Axis) -> Bool {
-  match axis {
-    :north_south => figures.text.size <= 2
-    :east_west => figures.text.size == 3 and figures.text[0] == '1'
-  }
-}
-
-fn could_be_minutes(token: Token) -> Bool {
-  token.is_digits() and token.text.size <= 2 and token.before.is_blank()
 }
 
 // Whether a whole number has a space and then a decimal under 100 after it, as in "37 48.816".
@@ -190,9 +248,31 @@ fn is_angle_unit(token: Token) -> Bool {
   token.text == "\u{ba}" or token.key is "degrees" | "deg" | "minutes" | "min" | "seconds" | "sec"
 }
 
-// Any punctuation may come between the halves, except the end of a sentence.
-pub fn is_linked(tokens: [Token], at: Size) -> Bool {
+// The punctuation that a position goes on across between its halves, and that any reference does
+// between its other parts.
+const between_halves = ascii_set(",:;")
+const between_parts = ascii_set(",:")
+
+// Whether the token at `at` goes on from the one before, as in a name or across one of these marks.
+fn is_linked(tokens: [Token], at: Size, marks: AsciiSet) -> Bool {
   require 0 < at < tokens.size
 
-  can_continue_name(tokens, at) or tokens[at].before.bytes.any(byte => byte is ',' | ':' | ';')
+  can_continue_name(tokens, at) or tokens[at].before.bytes.any(byte => marks.has(byte))
+}
+
+// Whether a reference can go on into the token at `at`. It never goes into the next sentence.
+pub fn can_cross(tokens: [Token], at: Size) -> Bool {
+  not is_break(tokens, at)
+    and not ends_in_letter(tokens, at)
+    and is_linked(tokens, at, between_parts)
+}
+
+// Whether a sentence ends just before `at`, as "Go to zone B." does. The full stops in "Melway p.
+// 45" and "E. 345678 N. 5812345" only show that a word is shortened.
+fn ends_in_letter(tokens: [Token], at: Size) -> Bool {
+  tokens[at - 1].is_single_letter()
+    and tokens[at].before.trim() == "."
+    and starts_clause(tokens, at)
+    and tokens[at - 1].text != "p"
+    and named_position_at(tokens, at - 1) is none
 }

@@ -10,7 +10,6 @@ import ./english
 import ./expansion { Expansion, expand, typed_extent }
 import ./line_breaks { differ_only_in_wrapping, unwrap_details }
 import ./listed_names { has_mentions, is_typed_at }
-import ./map_references { is_decimal_position }
 import ./marks { find_marked, is_word, mark_for }
 import ./numbers { are_unbroken, are_unmatched, is_break }
 import ./offers { Risk, offer_for, phrase_key }
@@ -18,7 +17,7 @@ import ./pauses {
   Span, can_pause_at, cut_into_pieces, is_good_piece, is_inside_full_form, separates_numbers,
   shortest_end,
 }
-import ./positions { is_whole_then_decimal }
+import ./positions { is_decimal_position, is_whole_then_decimal }
 import ./read_back { Repeat, are_in_order, find_repeats, is_repeated, is_whole }
 import ./speech {
   Extra, Said, copied, copied_apart, extras, is_introduced, printed, say, shift_signs, things_in,

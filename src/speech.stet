@@ -1,11 +1,11 @@
 // Turns tokens into the words that the reader says.
 import unicode
 import ./alphabet { Alphabet, Letter }
+import ./angles { angle_unit }
 import ./codes { is_spelled_in_code }
 import ./details { Detail, cuts_detail, follows_detail, is_in_detail, starts_detail }
 import ./english { Digit }
 import ./joins { joins_references }
-import ./map_references { angle_unit }
 import ./numbers { are_unmatched, is_compound, is_minus, is_time }
 import ./positions { starts_minutes }
 import ./ranges { range_at }
