@@ -6,8 +6,8 @@ import ./numbers { are_unbroken, figures_said }
 import ./positions { can_cross, degrees_end }
 import ./ranges { range_at }
 import ./reference_words {
-  cue_of, fewest_figures, is_compass_letter, is_filler, is_grid_letters, is_zone, is_zone_square,
-  most_figures, usual_figures,
+  Cue, cue_of, fewest_figures, is_compass_letter, is_filler, is_grid_letters, is_zone,
+  is_zone_square, most_figures, usual_figures,
 }
 import ./tokens { Token, starts_clause }
 
@@ -17,7 +17,9 @@ pub fn reference_end(tokens: [Token], start: Size) -> Size? {
   claim if result is some(end) { are_unbroken(tokens, start, end) }
 
   if degrees_end(tokens, start) is some(end) { return end }
-  if is_announced(tokens, start) { return read(tokens, start, expects_sheet: true).end }
+  if is_announced(tokens, start) {
+    return read_parts(tokens, start, is_announced: true).sure_end()
+  }
 
   bare_pair_end(tokens, start)
 }
@@ -76,9 +78,9 @@ fn starts_with_sheet(tokens: [Token], start: Size) -> Bool {
 // With no word to announce it, a reference has to be a pair, such as "123 456".
 fn bare_pair_end(tokens: [Token], start: Size) -> Size? {
   if not tokens[start].is_digits() { return none }
-  reading = read(tokens, start, expects_sheet: false)
-  [first, second] = reading.groups else return none
-  end = try reading.end
+  progress = read_parts(tokens, start, is_announced: false)
+  [first, second] = progress.groups else return none
+  end = try progress.sure_end()
   is_amount =
     tokens.get(end) is some(next) and english.is_unit(next.key) and not starts_clause(tokens, end)
   is_list = second.follows_comma and second.figures < 5
@@ -132,29 +134,130 @@ fn Group.pairs_with(self, next: Group) -> Bool {
   @figures == next.figures and @is_plain == next.is_plain
 }
 
-// How much of a reference has been read. `groups` has the figures since its last word or letters.
-data Reading { groups: List<Group> = [], end: Size? = none }
+// What a reference is made of.
+type Part = figures(Group) | compass_letter | letters(Lead) | cue(Cue) | filler | of
 
-fn Reading.figures(self) -> Int { @groups.sum(group => group.figures) }
+// What came just before some figures.
+type Lead = word | second_half | sheet(figures: Size) | letter | letters
 
-fn Reading.is_complete(self) -> Bool { @figures() >= usual_figures }
+// "A grid of 4 streets" isn't a reference, and "grid 1234 ABC123" ends in a plate. So what's after
+// "of", or after such letters, only counts once there's enough. Until then it ends at `end`.
+data Doubt { end: Size? }
 
-// Whether it ends in a street directory's square, such as K12.
-fn Reading.ends_square(self, lead: Lead) -> Bool {
-  lead is :letter and @groups.last() is some(last) and last.figures <= 2
+// How much of a reference has been read.
+data Progress {
+  is_announced: Bool,
+  is_sheet_next: Bool,
+  lead: Lead = :word,
+  // The figures since `lead`.
+  groups: List<Group> = [],
+  // The position after the last figures, and any compass letter of theirs.
+  end: Size? = none,
+  doubt: Doubt? = none,
 }
 
-// `lead` is what came just before the groups.
-fn Reading.takes(self, next: Group, lead: Lead) -> Bool {
+fn read_parts(tokens: [Token], start: Size, is_announced: Bool) -> Progress {
+  claim if result.sure_end() is some(end) { are_unbroken(tokens, start, end) }
+
+  var progress = Progress { is_announced, is_sheet_next: is_announced }, at = start
+  while at < tokens.size and (at == start or can_cross(tokens, at)) {
+    invariant are_unbroken(tokens, start, at)
+
+    part = progress.part_at(tokens, at) else break
+    at = if part is :figures(group) { group.end } else { at + 1 }
+    progress.add(part, at)
+  }
+
+  progress
+}
+
+// Returns the part that starts at `at`, if the reference goes on there.
+fn Progress.part_at(self, tokens: [Token], at: Size) -> Part? {
+  token = tokens[at]
+  if token.figure_count() > 0 or @takes_word(tokens, at) {
+    group = group_at(tokens, at)
+    starts_another = @end is not none and degrees_end(tokens, at) is not none
+    return if @takes_group(group) and not starts_another { :figures(group) } else { none }
+  }
+
+  if @takes_compass_letter(tokens, at) { return :compass_letter }
+
+  // With nothing to announce it, a reference is only figures and their compass letters.
+  if not @is_announced { return none }
+  if @groups.is_empty() and is_filler(token.key) and not is_zone_square(tokens, at) {
+    return :filler
+  }
+
+  if token.key == "of" and tokens.get(at - 1)?.key is some("grid" | "reference" | "gr") {
+    return :of
+  }
+
+  if cue_of(token.key) is some(cue) and (cue is :second_half or @groups.is_empty()) {
+    return :cue(cue)
+  }
+
+  if not @takes_letters(tokens, at) { return none }
+  :letters(if token.is_single_letter() or token.names_letter { :letter } else { :letters })
+}
+
+// `end` is the position after the part.
+fn Progress.add(edit self, part: Part, end: Size) {
+  match part {
+    :figures(group) => @add_group(group)
+    :compass_letter => @end = end
+    :letters(lead) => {
+      could_be_plate = lead is :letters and @figures() >= fewest_figures
+      if could_be_plate and @doubt is none { @doubt = Doubt { end: @end } }
+      @start_after(lead, is_sheet_next: false)
+    }
+    :cue(:second_half) => @start_after(:second_half, is_sheet_next: false)
+    :cue(cue) => @start_after(:word, is_sheet_next: cue is :sheet)
+    :of => @doubt = Doubt { end: @end }
+    :filler => {}
+  }
+}
+
+fn Progress.add_group(edit self, group: Group) {
+  if @is_sheet_next and group.figures < usual_figures {
+    @lead = :sheet(group.figures)
+  } else {
+    @groups.push(group)
+  }
+
+  if @groups.size >= 2 or @is_complete() { @doubt = none }
+  @is_sheet_next = false
+  @end = group.end
+}
+
+fn Progress.start_after(edit self, lead: Lead, is_sheet_next: Bool) {
+  @lead = lead
+  @groups.clear()
+  @is_sheet_next = is_sheet_next
+}
+
+fn Progress.sure_end(self) -> Size? {
+  if @doubt is some(doubt) { doubt.end } else { @end }
+}
+
+fn Progress.figures(self) -> Int { @groups.sum(group => group.figures) }
+
+fn Progress.is_complete(self) -> Bool { @figures() >= usual_figures }
+
+// Whether it ends in a street directory's square, such as K12.
+fn Progress.ends_square(self) -> Bool {
+  @lead is :letter and @groups.last() is some(last) and last.figures <= 2
+}
+
+fn Progress.takes_group(self, next: Group) -> Bool {
   last = @groups.last()
-    else return lead is not :sheet(_) or next.figures >= 3 or lead == :sheet(next.figures)
+    else return @lead is not :sheet(_) or next.figures >= 3 or @lead == :sheet(next.figures)
 
   // A square has no more figures after it, and nor has a whole northing or longitude.
-  if @ends_square(lead) { return false }
-  if lead is :second_half and (last.figures >= 5 or last.is_longitude) { return false }
+  if @ends_square() { return false }
+  if @lead is :second_half and (last.figures >= 5 or last.is_longitude) { return false }
 
   // After a zone, six figures are only an easting.
-  has_zone = lead is :letter | :sheet(2)
+  has_zone = @lead is :letter | :sheet(2)
   if has_zone and @groups.size == 1 and last.figures == 6 and next.is_plain and next.figures >= 5 {
     return true
   }
@@ -166,7 +269,7 @@ fn Reading.takes(self, next: Group, lead: Lead) -> Bool {
       and (next.is_plain or could_have_fraction)
       and not @is_complete()
       and not next.follows_comma
-    return could_be_unfinished and (lead is :word | :second_half or next.figures >= 5)
+    return could_be_unfinished and (@lead is :word | :second_half or next.figures >= 5)
   }
 
   if last.figures <= 2 { return @figures() < most_figures }
@@ -174,81 +277,27 @@ fn Reading.takes(self, next: Group, lead: Lead) -> Bool {
 }
 
 // Whether a word such as "oh" or "twenty" is more of a reference that's typed as it's said.
-fn Reading.takes_word(self, tokens: [Token], at: Size) -> Bool {
-  at > 0
+fn Progress.takes_word(self, tokens: [Token], at: Size) -> Bool {
+  @is_announced
+    and at > 0
     and not tokens[at - 1].is_digits()
     and not figures_said(tokens, at).is_empty()
     and (not @is_complete() or @figures() % 2 == 1 or tokens[at].key == "oh")
 }
 
-type Lead = word | second_half | sheet(figures: Size) | letter | letters
+// As after the figures of "345678 E". A letter after a whole reference may start a code instead.
+fn Progress.takes_compass_letter(self, tokens: [Token], at: Size) -> Bool {
+  @groups.last() is some(last)
+    and last.figures >= 3
+    and is_compass_letter(tokens[at])
+    and not (@is_complete() and starts_code(tokens, at))
+}
 
-fn read(tokens: [Token], start: Size, expects_sheet: Bool) -> Reading {
-  claim if result.end is some(end) { are_unbroken(tokens, start, end) }
-
-  var reading = Reading {}, lead = Lead.word, is_sheet_next = expects_sheet, at = start
-
-  // "A grid of 4 streets" isn't a reference, and "grid 1234 ABC123" ends in a plate. So what's
-  // after "of", or after such letters, only counts once there's enough.
-  var before_doubt: Reading? = none
-  while at < tokens.size and (at == start or can_cross(tokens, at)) {
-    invariant are_unbroken(tokens, start, at)
-
-    token = tokens[at]
-    if token.figure_count() > 0 or expects_sheet and reading.takes_word(tokens, at) {
-      group = group_at(tokens, at)
-      starts_another = reading.end is not none and degrees_end(tokens, at) is not none
-      if starts_another or not reading.takes(group, lead) { break }
-      if is_sheet_next and group.figures < usual_figures {
-        lead = :sheet(group.figures)
-      } else {
-        reading.groups.push(group)
-      }
-
-      if reading.groups.size >= 2 or reading.is_complete() { before_doubt = none }
-      is_sheet_next = false
-      at = group.end
-      reading.end = at
-    } else if reading.groups.last() is some(last)
-        and last.figures >= 3
-        and is_compass_letter(token)
-        and not (reading.is_complete() and starts_code(tokens, at)) {
-      at += 1
-      reading.end = at
-    } else if reading.groups.is_empty()
-        and is_filler(token.key)
-        and not is_zone_square(tokens, at) {
-      at += 1
-    } else if at > start
-        and token.key == "of"
-        and tokens[at - 1].key is "grid" | "reference" | "gr" {
-      before_doubt = reading
-      at += 1
-    } else if expects_sheet
-        and cue_of(token.key) is some(cue)
-        and (cue is :second_half or reading.groups.is_empty()) {
-      reading.groups.clear()
-      lead = if cue is :second_half { :second_half } else { :word }
-      is_sheet_next = cue is :sheet
-      at += 1
-    } else if expects_sheet
-        and (is_grid_letters(token) or token.names_letter or is_zone_square(tokens, at))
-        and not reading.is_complete()
-        and (not reading.ends_square(lead) or is_square(tokens, at)) {
-      lead = if token.is_single_letter() or token.names_letter { :letter } else { :letters }
-      if lead is :letters and reading.figures() >= fewest_figures and before_doubt is none {
-        before_doubt = reading
-      }
-
-      reading.groups.clear()
-      is_sheet_next = false
-      at += 1
-    } else {
-      break
-    }
-  }
-
-  before_doubt else reading
+// As the K of "Melway 45 K12" and the BE of "55H BE 123 456".
+fn Progress.takes_letters(self, tokens: [Token], at: Size) -> Bool {
+  (is_grid_letters(tokens[at]) or tokens[at].names_letter or is_zone_square(tokens, at))
+    and not @is_complete()
+    and (not @ends_square() or is_square(tokens, at))
 }
 
 // Whether it's like the K13 in "Melway 45 K12 K13", and isn't a word or the start of a plate.
