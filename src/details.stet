@@ -7,10 +7,8 @@ import ./english
 import ./listed_names {
   find_listed_names, has_mentions, is_mention, is_typed_at, standard_words_end,
 }
-import ./map_references { is_announced, is_square, reference_end, starts_code }
-import ./numbers { are_unbroken, has_minus, is_time, number_end }
-import ./positions { Position, degrees_end, is_decimal_position, latitude_after, named_position_at }
-import ./reference_words { is_zone, usual_figures }
+import ./map_references { find_map_references, has_positions }
+import ./numbers { are_unbroken, number_end }
 import ./tokens { Token, can_continue_name, is_glued, starts_clause }
 
 // `bracketed` is whatever the writer put in [square brackets], `name` is one that isn't listed, and
@@ -62,17 +60,6 @@ pub fn Detail.gives_way_to_bar(self, details: [Detail]) -> Bool {
 // A run of capitalized words is more likely a heading than one name if it's longer than this.
 const most_words_in_name = 4
 
-// Whether each latitude is in one detail with its longitude.
-pub spec fn has_positions(details: [Detail], tokens: [Token]) -> Bool {
-  every start in 0..tokens.size {
-    if is_decimal_position(tokens, start) {
-      any detail in details {
-        detail.kind is :map_reference and detail.start == start and detail.end >= start + 4
-      }
-    }
-  }
-}
-
 // Whether the writer put all of it in square brackets, or it's one of the brigade's names.
 pub spec fn is_certain(detail: Detail, tokens: [Token], words: [LocalWord]) -> Bool {
   is_in_brackets(detail, tokens) or any word in words { is_mention(detail, tokens, word) }
@@ -102,123 +89,11 @@ pub fn find_details(tokens: [Token], words: [LocalWord]) -> List<Detail> {
   }
 
   listed = find_listed_names(tokens, words)
-  similar = find_call_signs(tokens, words, listed)
-  leading = numbers_before_positions(tokens, listed + similar)
-  named = positions(tokens, leading)
-  unnamed = references(tokens, listed + named, leading) + reversed_positions(tokens, named)
-
-  // This step keeps the last claim's proof quick.
-  prove have_no_breaks(similar, tokens) and have_no_breaks(unnamed, tokens)
-  settled = listed + similar + named + unnamed + find_bracketed(tokens)
+  call_signs = find_call_signs(tokens, words, listed)
+  references = find_map_references(tokens, listed, call_signs)
+  settled = listed + call_signs + references + find_bracketed(tokens)
   known = settled + find_codes(tokens, settled)
   known + other_details(tokens, known, words)
-}
-
-// Returns where each whole number or time starts that only seems to have a position's first letter,
-// as the 1 does in "Tanker 1 S37 48.816 E144 57.786". `names` has the roads and call signs.
-fn numbers_before_positions(tokens: [Token], names: [Detail]) -> List<Size> {
-  var found = List<Size>()
-  for start, token in tokens {
-    end = start + if is_time(tokens, start) { 2 } else { 1 }
-    next = tokens.get(end) else continue
-    if not token.is_digits()
-        or next.is_digits()
-        or named_position_at(tokens, end)?.is_likely != true {
-      continue
-    }
-
-    could_belong =
-      named_position_at(tokens, start)?.is_likely == true or is_zone(token) and next.key == "e"
-    if not could_belong or cuts_detail(names, start) { found.push(start) }
-  }
-
-  found
-}
-
-// No reference starts at a position in `leading`.
-fn references(tokens: [Token], settled: [Detail], leading: [Size]) -> List<Detail> {
-  claim has_positions(result, tokens) and have_no_breaks(result, tokens)
-
-  var found = List<Detail>(), announced_until = 0
-  for start, token in tokens {
-    // A latitude and its longitude stay together, whatever else the latitude could belong to.
-    if degrees_end(tokens, start) is some(end) {
-      found.push(Detail { kind: :map_reference, start, end })
-      continue
-    }
-
-    // The 331 in "Helitak 331 123 456" is spoken for.
-    if token.is_digits() and cuts_detail(settled, start) { continue }
-    if leading.has(start) { continue }
-
-    // So is the 12 in "Melway 45 K12 A123BC", but the 45 in "grid 1234 45 K12" could be a page.
-    if token.is_digits()
-        and start + 1 == announced_until
-        and starts_code(tokens, start + 1)
-        and not (token.text.size <= 2 and is_square(tokens, start + 1)) {
-      continue
-    }
-
-    // Nor is "456 400" a pair in "grid 123 456 400 sheep". But in a bare "100 123 456", either pair
-    // could be the reference, so both count. So does an easting in metres with its northing.
-    has_cue = is_announced(tokens, start)
-    could_start = has_cue or start >= announced_until or token.figure_count() >= usual_figures
-    if could_start and reference_end(tokens, start) is some(end) {
-      found.push(Detail { kind: :map_reference, start, end })
-      if has_cue { announced_until = max(announced_until, end) }
-    }
-  }
-
-  found
-}
-
-fn positions(tokens: [Token], leading: [Size]) -> List<Detail> {
-  claim have_no_breaks(result, tokens)
-
-  var found = List<Detail>(), last = Position { end: 0, is_likely: false }
-  for start in 0..tokens.size {
-    if leading.has(start) { continue }
-    position = named_position_at(tokens, start) else continue
-
-    // "E 456 N 450" isn't another one in "123 E 456 N 450 sheep". But "7.5 S 37.81 E" mustn't
-    // hide the real one in "7.5 S 37.81 E 144.96".
-    // Nor may "123456 E 345678 N" hide the one that ends in a northing such as 5812345.
-    has_northing = position.is_likely and tokens[position.end - 1].figure_count() > usual_figures
-    if start < last.end and (last.is_likely or not position.is_likely) and not has_northing {
-      continue
-    }
-
-    found.push(Detail { kind: :map_reference, start, end: position.end })
-    last = position
-  }
-
-  found
-}
-
-// Finds the positions that start with a longitude, which mustn't be part of one in `named`.
-fn reversed_positions(tokens: [Token], named: [Detail]) -> List<Detail> {
-  claim have_no_breaks(result, tokens)
-
-  var found = List<Detail>(), usual: Detail? = none
-  for start in 0..tokens.size {
-    if found.last() is some(last) and start < last.end { continue }
-    if degrees_end(tokens, start) is some(end) {
-      usual = Detail { kind: :map_reference, start, end }
-    }
-
-    (middle, end) = latitude_after(tokens, start) else continue
-
-    // "144.96, -37.82" isn't a third one in "-37.81, 144.96, -37.82, 144.97".
-    is_between = usual is some(first)
-      and first.has(start)
-      and degrees_end(tokens, middle) is not none
-      and has_minus(tokens, first.start) == has_minus(tokens, middle)
-    if not is_between and not is_in_detail(named, start) {
-      found.push(Detail { kind: :map_reference, start, end })
-    }
-  }
-
-  found
 }
 
 // Finds the numbers and the unlisted names among the tokens that aren't in a known detail.

@@ -1,319 +1,155 @@
-// Recognizes map references. Where figures could be one reference or two numbers, they're taken as
-// a reference, since a pause inside one does more harm.
-import ./angles { group_end, is_fraction, is_latitude, is_longitude, is_minutes_or_seconds }
-import ./english
-import ./numbers { are_unbroken, figures_said }
-import ./positions { can_cross, degrees_end }
-import ./ranges { range_at }
-import ./reference_words {
-  Cue, cue_of, fewest_figures, is_compass_letter, is_filler, is_grid_letters, is_zone,
-  is_zone_square, most_figures, usual_figures,
+// Finds a message's map references, and settles which count where they overlap. Where figures could
+// be one reference or two numbers, they're taken as a reference, since a pause inside one does more
+// harm.
+import ./details { Detail, cuts_detail, have_no_breaks, is_in_detail }
+import ./grids { announced_end, bare_pair_end, is_announced, is_square, starts_code }
+import ./numbers { are_unbroken, has_minus, is_time }
+import ./positions { Position, degrees_end, is_decimal_position, latitude_after, named_position_at }
+import ./reference_words { is_zone, usual_figures }
+import ./tokens { Token }
+
+// Whether each latitude is in one detail with its longitude.
+pub spec fn has_positions(details: [Detail], tokens: [Token]) -> Bool {
+  every start in 0..tokens.size {
+    if is_decimal_position(tokens, start) {
+      any detail in details {
+        detail.kind is :map_reference and detail.start == start and detail.end >= start + 4
+      }
+    }
+  }
 }
-import ./tokens { Token, starts_clause }
+
+// `listed` has the names that are typed as they're listed, and `call_signs` has the other call
+// signs.
+pub fn find_map_references(
+  tokens: [Token],
+  listed: [Detail],
+  call_signs: [Detail],
+) -> List<Detail> {
+  claim has_positions(result, tokens) and have_no_breaks(result, tokens)
+
+  false_starts = numbers_before_positions(tokens, listed + call_signs)
+  named = named_positions(tokens, false_starts)
+  named
+    + grids_and_degrees(tokens, listed + named, false_starts)
+    + reversed_positions(tokens, named)
+}
+
+// Returns where each whole number or time starts that only seems to have a position's first letter,
+// as the 1 does in "Tanker 1 S37 48.816 E144 57.786". `names` has the roads and call signs.
+fn numbers_before_positions(tokens: [Token], names: [Detail]) -> List<Size> {
+  var found = List<Size>()
+  for start, token in tokens {
+    end = start + if is_time(tokens, start) { 2 } else { 1 }
+    next = tokens.get(end) else continue
+    if not token.is_digits()
+        or next.is_digits()
+        or named_position_at(tokens, end)?.is_likely != true {
+      continue
+    }
+
+    could_belong =
+      named_position_at(tokens, start)?.is_likely == true or is_zone(token) and next.key == "e"
+    if not could_belong or cuts_detail(names, start) { found.push(start) }
+  }
+
+  found
+}
+
+// Finds the positions whose halves say which way they run.
+fn named_positions(tokens: [Token], false_starts: [Size]) -> List<Detail> {
+  claim have_no_breaks(result, tokens)
+
+  var found = List<Detail>(), last = Position { end: 0, is_likely: false }
+  for start in 0..tokens.size {
+    if false_starts.has(start) { continue }
+    position = named_position_at(tokens, start) else continue
+
+    // "E 456 N 450" isn't another one in "123 E 456 N 450 sheep". But "7.5 S 37.81 E" mustn't
+    // hide the real one in "7.5 S 37.81 E 144.96".
+    // Nor may "123456 E 345678 N" hide the one that ends in a northing such as 5812345.
+    has_northing = position.is_likely and tokens[position.end - 1].figure_count() > usual_figures
+    if start < last.end and (last.is_likely or not position.is_likely) and not has_northing {
+      continue
+    }
+
+    found.push(Detail { kind: :map_reference, start, end: position.end })
+    last = position
+  }
+
+  found
+}
+
+// `settled` has the details whose later figures can't start one.
+fn grids_and_degrees(tokens: [Token], settled: [Detail], false_starts: [Size]) -> List<Detail> {
+  claim has_positions(result, tokens) and have_no_breaks(result, tokens)
+
+  var found = List<Detail>(), announced_until = 0
+  for start, token in tokens {
+    // A latitude and its longitude stay together, whatever else the latitude could belong to.
+    if degrees_end(tokens, start) is some(end) {
+      found.push(Detail { kind: :map_reference, start, end })
+      continue
+    }
+
+    // The 331 in "Helitak 331 123 456" is spoken for.
+    if token.is_digits() and cuts_detail(settled, start) { continue }
+    if false_starts.has(start) { continue }
+
+    // So is the 12 in "Melway 45 K12 A123BC", but the 45 in "grid 1234 45 K12" could be a page.
+    if token.is_digits()
+        and start + 1 == announced_until
+        and starts_code(tokens, start + 1)
+        and not (token.text.size <= 2 and is_square(tokens, start + 1)) {
+      continue
+    }
+
+    // Nor is "456 400" a pair in "grid 123 456 400 sheep". But in a bare "100 123 456", either pair
+    // could be the reference, so both count. So does an easting in metres with its northing.
+    has_cue = is_announced(tokens, start)
+    could_start = has_cue or start >= announced_until or token.figure_count() >= usual_figures
+    if could_start and reference_end(tokens, start) is some(end) {
+      found.push(Detail { kind: :map_reference, start, end })
+      if has_cue { announced_until = max(announced_until, end) }
+    }
+  }
+
+  found
+}
 
 // Returns the position after the map reference that starts at `start`, if one does.
-pub fn reference_end(tokens: [Token], start: Size) -> Size? {
+fn reference_end(tokens: [Token], start: Size) -> Size? {
   require start < tokens.size
   claim if result is some(end) { are_unbroken(tokens, start, end) }
 
   if degrees_end(tokens, start) is some(end) { return end }
-  if is_announced(tokens, start) {
-    return read_parts(tokens, start, is_announced: true).sure_end()
-  }
+  if is_announced(tokens, start) { return announced_end(tokens, start) }
 
   bare_pair_end(tokens, start)
 }
 
-// Whether what's at `start` says that a reference follows, and isn't just some figures.
-pub fn is_announced(tokens: [Token], start: Size) -> Bool {
-  cue_of(tokens[start].key) is some(:sheet | :position) and not is_in_plate(tokens, start)
-    or starts_with_sheet(tokens, start)
-}
+// Finds the positions that start with a longitude, which mustn't be part of one in `named`.
+fn reversed_positions(tokens: [Token], named: [Detail]) -> List<Detail> {
+  claim have_no_breaks(result, tokens)
 
-// Whether a word such as GR is only some of a code, as in "1GR-2SW" and "GR-2SW". It isn't if six
-// figures follow, as in "6528GR123456".
-fn is_in_plate(tokens: [Token], at: Size) -> Bool {
-  [cue, next, ..] = tokens[at..] else return false
-  if not cue.is_capitals() or cue.text.size > 3 { return false }
-
-  leads_symbols = next.before is "" | "-"
-  follows_symbols = tokens.get(at - 1) is some(previous)
-    and (previous.is_digits() or previous.is_capitals())
-    and (cue.before == "" or cue.before == "-" and leads_symbols)
-  has_more_letters = leads_symbols
-    and next.is_digits()
-    and tokens.get(at + 2) is some(letters)
-    and letters.before is "" | "-"
-    and is_grid_letters(letters)
-    and not letters.is_single_letter()
-  (follows_symbols or has_more_letters)
-    and next.figure_count() < usual_figures
-    and bare_pair_end(tokens, at + 1) is none
-}
-
-// Whether it starts as "45 K12" or "55H 0345678 5812345" does.
-fn starts_with_sheet(tokens: [Token], start: Size) -> Bool {
-  [sheet, letters, next, ..] = tokens[start..] else return false
-  if not sheet.is_digits() or not is_grid_letters(letters) or starts_clause(tokens, start + 1) {
-    return false
-  }
-
-  if is_minutes_or_seconds(tokens, start) or is_fraction(tokens, start) { return false }
-  if not can_cross(tokens, start + 2) or range_at(tokens, start + 2)?.is_sure == true {
-    return false
-  }
-
-  // "4x4", "1h45" and "1m80" are sums and measures.
-  is_measure = letters.text is "h" | "m" and letters.before.is_empty() and next.before.is_empty()
-  if letters.key == "x" or is_measure and next.figure_count() < usual_figures { return false }
-
-  is_square = sheet.text.size <= 3 and letters.is_single_letter() and next.before.is_empty()
-  is_australian_zone = is_zone(sheet)
-    and (not letters.is_single_letter() or letters.key is "f" | "g" | "h" | "j" | "k" | "l")
-  is_square
-    or is_australian_zone and (next.figure_count() >= 3 or is_grid_letters(next))
-    or is_zone_square(tokens, start + 2)
-}
-
-// With no word to announce it, a reference has to be a pair, such as "123 456".
-fn bare_pair_end(tokens: [Token], start: Size) -> Size? {
-  if not tokens[start].is_digits() { return none }
-  progress = read_parts(tokens, start, is_announced: false)
-  [first, second] = progress.groups else return none
-  end = try progress.sure_end()
-  is_amount =
-    tokens.get(end) is some(next) and english.is_unit(next.key) and not starts_clause(tokens, end)
-  is_list = second.follows_comma and second.figures < 5
-  if first.figures >= 3
-      and first.is_plain
-      and first.pairs_with(second)
-      and second.figures >= first.figures
-      and not is_amount
-      and not is_list {
-    end
-  } else {
-    none
-  }
-}
-
-// Some figures that are written together, such as "123", "37.8136" or "37° 48'".
-data Group {
-  figures: Size,
-  is_plain: Bool,
-  is_latitude: Bool,
-  is_longitude: Bool,
-  follows_comma: Bool,
-  end: Size,
-}
-
-fn group_at(tokens: [Token], start: Size) -> Group {
-  end = group_end(tokens, start)
-  Group {
-    figures: if tokens[start].is_digits() {
-      tokens[start..end].sum(token => token.figure_count())
-    } else {
-      figures_said(tokens, start).size
-    },
-    is_plain: end == start + 1,
-    is_latitude: is_latitude(tokens, start),
-    is_longitude: is_longitude(tokens, start),
-    follows_comma: tokens[start].before.has(','),
-    end,
-  }
-}
-
-// An easting in metres has six figures and its northing has seven, so long groups needn't match.
-// Before anything shorter, six figures are a whole reference.
-fn Group.pairs_with(self, next: Group) -> Bool {
-  if next.is_longitude and @is_latitude { return true }
-  if @is_plain and @figures == usual_figures { return next.figures > usual_figures }
-  if @figures >= 5 and next.figures >= 5 {
-    return next.is_plain or not @is_plain or next.figures > usual_figures
-  }
-
-  @figures == next.figures and @is_plain == next.is_plain
-}
-
-// What a reference is made of.
-type Part = figures(Group) | compass_letter | letters(Lead) | cue(Cue) | filler | of
-
-// What came just before some figures.
-type Lead = word | second_half | sheet(figures: Size) | letter | letters
-
-// "A grid of 4 streets" isn't a reference, and "grid 1234 ABC123" ends in a plate. So what's after
-// "of", or after such letters, only counts once there's enough. Until then it ends at `end`.
-data Doubt { end: Size? }
-
-// How much of a reference has been read.
-data Progress {
-  is_announced: Bool,
-  is_sheet_next: Bool,
-  lead: Lead = :word,
-  // The figures since `lead`.
-  groups: List<Group> = [],
-  // The position after the last figures, and any compass letter of theirs.
-  end: Size? = none,
-  doubt: Doubt? = none,
-}
-
-fn read_parts(tokens: [Token], start: Size, is_announced: Bool) -> Progress {
-  claim if result.sure_end() is some(end) { are_unbroken(tokens, start, end) }
-
-  var progress = Progress { is_announced, is_sheet_next: is_announced }, at = start
-  while at < tokens.size and (at == start or can_cross(tokens, at)) {
-    invariant are_unbroken(tokens, start, at)
-
-    part = progress.part_at(tokens, at) else break
-    at = if part is :figures(group) { group.end } else { at + 1 }
-    progress.add(part, at)
-  }
-
-  progress
-}
-
-// Returns the part that starts at `at`, if the reference goes on there.
-fn Progress.part_at(self, tokens: [Token], at: Size) -> Part? {
-  token = tokens[at]
-  if token.figure_count() > 0 or @takes_word(tokens, at) {
-    group = group_at(tokens, at)
-    starts_another = @end is not none and degrees_end(tokens, at) is not none
-    return if @takes_group(group) and not starts_another { :figures(group) } else { none }
-  }
-
-  if @takes_compass_letter(tokens, at) { return :compass_letter }
-
-  // With nothing to announce it, a reference is only figures and their compass letters.
-  if not @is_announced { return none }
-  if @groups.is_empty() and is_filler(token.key) and not is_zone_square(tokens, at) {
-    return :filler
-  }
-
-  if token.key == "of" and tokens.get(at - 1)?.key is some("grid" | "reference" | "gr") {
-    return :of
-  }
-
-  if cue_of(token.key) is some(cue) and (cue is :second_half or @groups.is_empty()) {
-    return :cue(cue)
-  }
-
-  if not @takes_letters(tokens, at) { return none }
-  :letters(if token.is_single_letter() or token.names_letter { :letter } else { :letters })
-}
-
-// `end` is the position after the part.
-fn Progress.add(edit self, part: Part, end: Size) {
-  match part {
-    :figures(group) => @add_group(group)
-    :compass_letter => @end = end
-    :letters(lead) => {
-      could_be_plate = lead is :letters and @figures() >= fewest_figures
-      if could_be_plate and @doubt is none { @doubt = Doubt { end: @end } }
-      @start_after(lead, is_sheet_next: false)
+  var found = List<Detail>(), usual: Detail? = none
+  for start in 0..tokens.size {
+    if found.last() is some(last) and start < last.end { continue }
+    if degrees_end(tokens, start) is some(end) {
+      usual = Detail { kind: :map_reference, start, end }
     }
-    :cue(:second_half) => @start_after(:second_half, is_sheet_next: false)
-    :cue(cue) => @start_after(:word, is_sheet_next: cue is :sheet)
-    :of => @doubt = Doubt { end: @end }
-    :filler => {}
-  }
-}
 
-fn Progress.add_group(edit self, group: Group) {
-  if @is_sheet_next and group.figures < usual_figures {
-    @lead = :sheet(group.figures)
-  } else {
-    @groups.push(group)
-  }
+    (middle, end) = latitude_after(tokens, start) else continue
 
-  if @groups.size >= 2 or @is_complete() { @doubt = none }
-  @is_sheet_next = false
-  @end = group.end
-}
-
-fn Progress.start_after(edit self, lead: Lead, is_sheet_next: Bool) {
-  @lead = lead
-  @groups.clear()
-  @is_sheet_next = is_sheet_next
-}
-
-fn Progress.sure_end(self) -> Size? {
-  if @doubt is some(doubt) { doubt.end } else { @end }
-}
-
-fn Progress.figures(self) -> Int { @groups.sum(group => group.figures) }
-
-fn Progress.is_complete(self) -> Bool { @figures() >= usual_figures }
-
-// Whether it ends in a street directory's square, such as K12.
-fn Progress.ends_square(self) -> Bool {
-  @lead is :letter and @groups.last() is some(last) and last.figures <= 2
-}
-
-fn Progress.takes_group(self, next: Group) -> Bool {
-  last = @groups.last()
-    else return @lead is not :sheet(_) or next.figures >= 3 or @lead == :sheet(next.figures)
-
-  // A square has no more figures after it, and nor has a whole northing or longitude.
-  if @ends_square() { return false }
-  if @lead is :second_half and (last.figures >= 5 or last.is_longitude) { return false }
-
-  // After a zone, six figures are only an easting.
-  has_zone = @lead is :letter | :sheet(2)
-  if has_zone and @groups.size == 1 and last.figures == 6 and next.is_plain and next.figures >= 5 {
-    return true
+    // "144.96, -37.82" isn't a third one in "-37.81, 144.96, -37.82, 144.97".
+    is_between = usual is some(first)
+      and first.has(start)
+      and degrees_end(tokens, middle) is not none
+      and has_minus(tokens, first.start) == has_minus(tokens, middle)
+    if not is_between and not is_in_detail(named, start) {
+      found.push(Detail { kind: :map_reference, start, end })
+    }
   }
 
-  // A mistyped reference, such as "grid 123 45", stays together too.
-  if not last.pairs_with(next) {
-    could_have_fraction = last.figures is 2 | 3  // as in "lat 37 48.81"
-    could_be_unfinished = last.is_plain
-      and (next.is_plain or could_have_fraction)
-      and not @is_complete()
-      and not next.follows_comma
-    return could_be_unfinished and (@lead is :word | :second_half or next.figures >= 5)
-  }
-
-  if last.figures <= 2 { return @figures() < most_figures }
-  @groups.size == 1 or not @groups[@groups.size - 2].pairs_with(last)
-}
-
-// Whether a word such as "oh" or "twenty" is more of a reference that's typed as it's said.
-fn Progress.takes_word(self, tokens: [Token], at: Size) -> Bool {
-  @is_announced
-    and at > 0
-    and not tokens[at - 1].is_digits()
-    and not figures_said(tokens, at).is_empty()
-    and (not @is_complete() or @figures() % 2 == 1 or tokens[at].key == "oh")
-}
-
-// As after the figures of "345678 E". A letter after a whole reference may start a code instead.
-fn Progress.takes_compass_letter(self, tokens: [Token], at: Size) -> Bool {
-  @groups.last() is some(last)
-    and last.figures >= 3
-    and is_compass_letter(tokens[at])
-    and not (@is_complete() and starts_code(tokens, at))
-}
-
-// As the K of "Melway 45 K12" and the BE of "55H BE 123 456".
-fn Progress.takes_letters(self, tokens: [Token], at: Size) -> Bool {
-  (is_grid_letters(tokens[at]) or tokens[at].names_letter or is_zone_square(tokens, at))
-    and not @is_complete()
-    and (not @ends_square() or is_square(tokens, at))
-}
-
-// Whether it's like the K13 in "Melway 45 K12 K13", and isn't a word or the start of a plate.
-pub fn is_square(tokens: [Token], at: Size) -> Bool {
-  [letter, figures, ..] = tokens[at..] else return false
-  (letter.names_letter
-      or letter.is_single_letter() and (letter.is_capitals() or figures.before.is_empty()))
-    and 1 <= figures.figure_count() <= 2
-    and tokens.get(at + 2)?.before != ""
-}
-
-// Whether it's a letter that's written with the few figures after it, and apart from those before.
-pub fn starts_code(tokens: [Token], at: Size) -> Bool {
-  [letter, figures, ..] = tokens[at..] else return false
-  letter.is_single_letter()
-    and letter.before != ""
-    and figures.before == ""
-    and 1 <= figures.figure_count() <= fewest_figures
+  found
 }
