@@ -1,4 +1,4 @@
-import ./details { find_details }
+import ./recognition { find_details }
 import ./tokens { tokenize }
 
 type Mark = word | open | close

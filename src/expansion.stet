@@ -1,7 +1,8 @@
 // Puts a message's short forms in full. The rest of the editor then reads that, as if it were
 // typed.
 import ./brigade { LocalWord }
-import ./details { Detail, cuts_detail, find_details }
+import ./details { Detail, cuts_detail }
+import ./recognition { find_details }
 import ./short_forms { Mention, ShortForm, follows_number, mentions_at }
 import ./tokens { Extent, Token, joined, tokenize }
 import ./vocabulary { Vocabulary }

@@ -1,8 +1,8 @@
 // A line break ends a sentence, unless it's in a call sign or a map reference, as it may be in a
 // wrapped email. Those breaks are made into spaces before the message is read.
-import ./details { find_details }
 import ./expansion { expand, typed_extent }
 import ./listed_names { standard_words_end }
+import ./recognition { find_details }
 import ./tokens { tokenize }
 import ./vocabulary { Vocabulary }
 

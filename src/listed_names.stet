@@ -90,6 +90,11 @@ pub fn is_typed_at(tokens: [Token], start: Size, word: LocalWord) -> Bool {
   not (word.kind is :call_sign and splits_quantity(tokens, start + word.tokens.size))
 }
 
+// Whether these tokens are the whole of one of the brigade's words.
+pub fn is_listed(tokens: [Token], start: Size, end: Size, words: [LocalWord]) -> Bool {
+  words.any(word => word.tokens.size == end - start and is_typed_at(tokens, start, word))
+}
+
 // Whether these tokens are only part of a listed name, as "Hill Road" is of Red Hill Road.
 pub fn is_in_longer_name(tokens: [Token], start: Size, end: Size, words: [LocalWord]) -> Bool {
   words.any(word => {

@@ -1,5 +1,5 @@
 import ./brigade { LocalWord }
-import ./details { find_details }
+import ./recognition { find_details }
 import ./samples { Part, message_of, pieces_for, wattle_flat }
 import ./tokens { tokenize }
 

@@ -63,7 +63,7 @@ fn cut_short(call_signs: [Str], rests: [Str]) -> Text {
   wrong.join(" | ")
 }
 
-const names = [
+const without_numbers = [
   "Yea Pumper", "Pumper", "Kinglake Tanker", "a tanker", "the car", "Helitak", "Strike Team",
 ]
 
@@ -77,7 +77,7 @@ test "a number that isn't listed is a quantity before any unit" {
   rests = units
     .filter(unit => number[0].is_digit() or not unit[0].is_letter())
     .map(unit => "{number}{unit} north")
-  expect run_on(names, rests) == ""
+  expect run_on(without_numbers, rests) == ""
 }
 
 type Hour = Int where 0 <= it <= 23
@@ -92,7 +92,7 @@ test "a decimal or a time is a quantity, even if it starts as a listed number do
     rests += [number, "{number}, go", "{number} on scene"]
   }
 
-  expect run_on(names, rests) == ""
+  expect run_on(without_numbers, rests) == ""
 }
 
 test "a call sign doesn't keep a number just because it's listed for another" {

@@ -5,7 +5,7 @@ import ./brigade { LocalWord }
 import ./clarifications {
   Clarification, clarify, is_faithful, printed_clarification, spell, take_up,
 }
-import ./details { Detail, find_details, is_certain }
+import ./details { Detail }
 import ./english
 import ./expansion { Expansion, expand, typed_extent }
 import ./line_breaks { differ_only_in_wrapping, unwrap_details }
@@ -19,6 +19,7 @@ import ./pauses {
 }
 import ./positions { is_decimal_position, is_whole_then_decimal }
 import ./read_back { Repeat, are_in_order, find_repeats, is_repeated, is_whole }
+import ./recognition { find_details, is_certain }
 import ./speech {
   Extra, Said, copied, copied_apart, extras, is_introduced, printed, say, shift_signs, things_in,
   to_text, typed, typed_apart,

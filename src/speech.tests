@@ -1,4 +1,4 @@
-import ./details { find_details }
+import ./recognition { find_details }
 import ./samples { wattle_flat }
 import ./tokens { tokenize }
 

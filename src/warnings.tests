@@ -1,5 +1,5 @@
-import ./details { find_details }
 import ./reading { Reading }
+import ./recognition { find_details }
 import ./samples {
   Part, brigade_text, kinglake, message_of, pieces_for, vocabulary_of, warnings_for, wattle_flat,
 }
