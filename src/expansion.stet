@@ -1,7 +1,7 @@
 // Puts a message's short forms in full. The rest of the editor then reads that, as if it were
 // typed.
 import ./brigade { LocalWord }
-import ./details { Detail, cuts_detail }
+import ./details { Detail, cuts_detail, starts_detail }
 import ./recognition { find_details }
 import ./short_forms { Mention, ShortForm, follows_number, mentions_at }
 import ./tokens { Extent, Token, joined, tokenize }
@@ -148,7 +148,7 @@ fn in_full(tokens: [Token], details: [Detail], start: Size, mention: Mention) ->
   }
 
   // The full stop in "Mt. Dandenong" would end a sentence after "Mount".
-  is_in_name = cuts_detail(details, mention.end, [:name, :unnumbered])
+  is_in_name = cuts_detail(details, mention.end, [:name, :leading_name, :unnumbered])
   if is_in_name and after.strip_prefix(".") is some(rest) {
     read = if rest.is_empty() { form.full + " " } else { form.full }
     return [Stretch { typed: form.short + ".", read }, unchanged(rest)]
@@ -168,8 +168,10 @@ fn is_left_alone(tokens: [Token], details: [Detail], start: Size, end: Size) -> 
         or start <= detail.start
         or not tokens[detail.start..start].all(token => token.is_digits())
       // "St Andrews" is part of the call sign St Andrews Tanker 2, even if that isn't listed.
-      :name | :unnumbered => detail.is_start_of_call_sign(details)
-      :number => false
+      :leading_name => true
+      // So is a call sign with no number, if another starts at its last word.
+      :unnumbered => starts_detail(details, detail.end - 1, [:call_sign])
+      :name | :number => false
     }
   )
 }

@@ -61,10 +61,9 @@ fn unwrap_some(message: Str, offsets: [Size], vocabulary: Vocabulary) -> Text {
         :call_sign | :unnumbered | :map_reference => true
         // Standard words that start a line are no part of a call sign, as at the start of a
         // sentence.
-        :name => detail.is_start_of_call_sign(details)
-          and not (line_starts.has(detail.start)
-            and at <= standard_words_end(tokens, detail.start, vocabulary.brigade.words))
-        :road | :number | :code | :bracketed => false
+        :leading_name => not (line_starts.has(detail.start)
+          and at <= standard_words_end(tokens, detail.start, vocabulary.brigade.words))
+        :name | :road | :number | :code | :bracketed => false
       }
     )
   }))

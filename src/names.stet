@@ -16,7 +16,15 @@ pub data Leftovers { tokens: [Token], known: [Detail], is_free: [Bool], words: [
 // Returns the name that starts at `start`, if one does.
 pub fn Leftovers.name_at(self, start: Size) -> Detail? {
   end = try @name_end(start)
-  Detail { kind: :name, start, end: if @leads_call_sign(end) { end + 1 } else { end } }
+  if @leads_call_sign(end) { return Detail.leading_name(start, call_sign: end) }
+
+  // The label in "Sector B2X" starts a call sign if B2 is listed.
+  label = end - 1
+  if starts_detail(@known, label, [:call_sign]) {
+    return Detail.leading_name(start, call_sign: label)
+  }
+
+  Detail { kind: :name, start, end }
 }
 
 // Capitals make a name, unless there's another reason for them. One word that starts a sentence

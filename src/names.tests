@@ -1,4 +1,4 @@
-import ./samples { repeated_for, said_for }
+import ./samples { pieces_for, repeated_for, said_for }
 
 test "a name that isn't listed is repeated back from its start to its end" {
   expect repeated_for("go to Sector B") == ["Sector B"]
@@ -19,3 +19,8 @@ test "a name is all that's repeated back, however it ends and whatever follows" 
 }
 
 expect repeated_for("tell Jo I am here") == ["Jo"]
+
+test "a bar doesn't part a name from the call sign that its label starts" {
+  expect pieces_for("go to Sector | B2X", "[call signs]\nB 2") == "go to Sector B2X"
+  expect pieces_for("go to Sector | B2X", "") == "go to Sector | B2X"
+}

@@ -42,7 +42,7 @@ pub fn pauses_at_bar(tokens: [Token], details: [Detail], bars: [Bar], at: Size) 
     and has_bar_before(bars, at)
     and not is_glued(tokens, at)
     and not is_inside_full_form(tokens, at)
-    and details.all(detail => not detail.is_split_at(at) or detail.gives_way_to_bar(details))
+    and details.all(detail => not detail.is_split_at(at) or detail.gives_way_to_bar())
 }
 
 // Whether a full form holds the token at `at` to the one before. It can't if they'd be copied as
@@ -148,7 +148,7 @@ pub spec fn is_good_piece(tokens: [Token], details: [Detail], bars: [Bar], piece
     // only in a name, a road or a number.
     and (piece.end == tokens.size or every detail in details {
       not detail.start < piece.end < detail.end
-        or has_bar_before(bars, piece.end) and detail.gives_way_to_bar(details)
+        or has_bar_before(bars, piece.end) and detail.gives_way_to_bar()
     })
     and not is_inside_full_form(tokens, piece.end)
     // Nor is it inside what's joined as a code is, whether or not that was taken for one.

@@ -5,7 +5,7 @@ import ./brigade { LocalWord }
 import ./clarifications {
   Clarification, clarify, is_faithful, printed_clarification, spell, take_up,
 }
-import ./details { Detail }
+import ./details { Detail, runs_into_call_sign }
 import ./english
 import ./expansion { Expansion, expand, typed_extent }
 import ./line_breaks { differ_only_in_wrapping, unwrap_details }
@@ -270,8 +270,8 @@ spec fn is_held(tokens: [Token], details: [Detail], at: Size) -> Bool {
   0 < at < tokens.size
     and (is_glued(tokens, at) or is_inside_full_form(tokens, at) or any detail in details {
       detail.is_split_at(at) and match detail.kind {
-        :road | :number => false
-        :name => any other in details { other.kind is :call_sign and other.start == detail.end - 1 }
+        :name | :road | :number => false
+        :leading_name => runs_into_call_sign(detail, details)
         :call_sign | :unnumbered | :map_reference | :code | :bracketed => true
       }
     })

@@ -4,7 +4,7 @@ import ./brackets { find_bracketed, is_in_brackets }
 import ./brigade { LocalWord }
 import ./call_signs { find_call_signs }
 import ./codes { find_codes }
-import ./details { Detail, have_no_breaks, is_covered }
+import ./details { Detail, have_no_breaks, is_covered, lead_call_signs }
 import ./listed_names { find_listed_names, has_mentions, is_mention }
 import ./map_references { find_map_references, has_positions }
 import ./names { Leftovers }
@@ -27,6 +27,8 @@ pub fn find_details(tokens: [Token], words: [LocalWord]) -> List<Detail> {
     is_certain(detail, tokens, words) or are_unbroken(tokens, detail.start, detail.end)
   }
 
+  claim lead_call_signs(result, result)
+
   listed = find_listed_names(tokens, words)
   call_signs = find_call_signs(tokens, words, listed)
   references = find_map_references(tokens, listed, call_signs)
@@ -42,7 +44,7 @@ pub spec fn is_certain(detail: Detail, tokens: [Token], words: [LocalWord]) -> B
 
 // Finds the numbers and the unlisted names among the tokens that aren't in a known detail.
 fn numbers_and_names(tokens: [Token], known: [Detail], words: [LocalWord]) -> List<Detail> {
-  claim have_no_breaks(result, tokens)
+  claim have_no_breaks(result, tokens) and lead_call_signs(result, known)
   claim every at, token in tokens {
     if token.is_numeric() { is_covered(at, known) or is_covered(at, result) }
   }

@@ -340,7 +340,7 @@ fn suspects_from(
       phrase: Phrase { keys: keys_of(words), voice },
       stem: if has_stem { voice[..voice.size - 1] } else { none },
       is_name: details.any(
-        detail => detail.kind is :name | :unnumbered | :road | :call_sign
+        detail => detail.kind is :name | :leading_name | :unnumbered | :road | :call_sign
           and detail.start <= start
           and end <= detail.end
       ),
