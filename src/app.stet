@@ -1,6 +1,6 @@
 // What the volunteer is working on. This module knows nothing about the screen.
 import ./brigade { Brigade, Mistake }
-import ./line_breaks { differ_only_in_wrapping }
+import ./line_breaks { is_unwrapping_of }
 import ./marks { mark_for }
 import ./reading { Reading }
 import ./script { script_text }
@@ -12,8 +12,8 @@ import ./vocabulary { Vocabulary }
 pub type Message { pub readonly text: Text, pub readonly reading: Frozen<Reading> }
   // The reading that's kept is of the text as it is now.
   claim @reading.without_bars.is_from(@text)
-  claim differ_only_in_wrapping(@reading.unwrapped, @reading.without_bars.text)
-  claim @reading.expansion.is_from(@reading.unwrapped)
+  claim is_unwrapping_of(@reading.unwrapped, @reading.without_bars.text)
+  claim @reading.expansion.is_from(@reading.unwrapped.text)
   claim make_up(@reading.tokens, @reading.expansion.text)
   claim @reading.pieces.flat_map(piece => copied(piece.said)) == typed(@reading.tokens)
 

@@ -2,7 +2,7 @@
 // message is read.
 import unicode
 import ./details { Detail, follows_detail }
-import ./expansion { Expansion, Stretch, all_read, all_typed, joined_up, typed_extent, unchanged }
+import ./rewrites { Rewrite, Stretch, all_read, all_typed, unchanged }
 import ./speech { Extra, closing_signs, lead_out, name_of }
 import ./tokens { Token, is_stop, leading_signs }
 
@@ -16,13 +16,13 @@ const space_or_bar = ascii_set(" |")
 
 // Whether it's the whole message, in order, with no bar left and nothing changed but bars and the
 // spaces around them.
-pub spec fn has_bars_out(without_bars: Expansion, message: Str) -> Bool {
+pub spec fn has_bars_out(without_bars: Rewrite, message: Str) -> Bool {
   without_bars.is_from(message)
     and not without_bars.text.has('|')
     and every stretch in without_bars.stretches { only_loses_bars(stretch) }
 }
 
-spec fn is_unchanged(without_bars: Expansion) -> Bool {
+spec fn is_unchanged(without_bars: Rewrite) -> Bool {
   every stretch in without_bars.stretches { stretch.read == stretch.typed }
 }
 
@@ -33,7 +33,7 @@ spec fn only_loses_bars(stretch: Stretch) -> Bool {
 
 // Some things are only recognized with a single space in them, as "ABC 123" is. So a run of bars
 // and the spaces around it become just one.
-pub fn take_out_bars(message: Str) -> Expansion {
+pub fn take_out_bars(message: Str) -> Rewrite {
   claim has_bars_out(result, message)
   claim if not message.has('|') { result.text == message and is_unchanged(result) }
 
@@ -51,23 +51,23 @@ pub fn take_out_bars(message: Str) -> Expansion {
   }
 
   stretches.push(unchanged(rest))
-  joined_up(stretches)
+  Rewrite.of(stretches)
 }
 
 // Leaves out the bars in square brackets. `expansion` is of the text without the bars, and the
 // tokens are its own.
-pub fn find_bars(without_bars: Expansion, expansion: Expansion, tokens: [Token]) -> List<Bar> {
+pub fn find_bars(without_bars: Rewrite, expansion: Rewrite, tokens: [Token]) -> List<Bar> {
   claim if is_unchanged(without_bars) { result.is_empty() }
 
-  swaps = expansion.swaps()
+  typed = expansion.trace_back(tokens.map(token => token.extent()))
   outside_brackets(without_bars).map(offset => Bar {
-    at: tokens.partition_point(token => typed_extent(token.extent(), swaps).start < offset),
+    at: typed.partition_point(word => word.start < offset),
     signs: leading_signs(without_bars.text[offset..]),
   })
 }
 
 // Returns the offset of each space that was a bar, unless a pair of square brackets holds it.
-fn outside_brackets(without_bars: Expansion) -> List<Size> {
+fn outside_brackets(without_bars: Rewrite) -> List<Size> {
   claim if is_unchanged(without_bars) { result.is_empty() }
 
   var found = List<Size>(), found_before_opening = List<Size>(), offset = 0

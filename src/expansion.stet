@@ -3,18 +3,14 @@
 import ./brigade { LocalWord }
 import ./details { Detail, cuts_detail, starts_detail }
 import ./recognition { find_details }
+import ./rewrites { Rewrite, Stretch, all_read, all_typed, unchanged }
 import ./short_forms { Mention, ShortForm, follows_number, mentions_at }
-import ./tokens { Extent, Token, joined, tokenize }
+import ./tokens { Token, joined, tokenize }
 import ./vocabulary { Vocabulary }
 
-// Part of a message, and what's read in its place.
-pub data Stretch { typed: Text, read: Text }
-
-pub data Expansion { stretches: List<Stretch>, text: Text }
-
 // Whether it's the whole message, in order, with nothing changed but listed short forms.
-pub spec fn Expansion.is_of(self, message: Str, forms: [ShortForm]) -> Bool {
-  @is_from(message) and change_only(@stretches, forms)
+pub spec fn is_expansion_of(expansion: Rewrite, message: Str, forms: [ShortForm]) -> Bool {
+  expansion.is_from(message) and change_only(expansion.stretches, forms)
 }
 
 spec fn change_only(stretches: [Stretch], forms: [ShortForm]) -> Bool {
@@ -22,14 +18,6 @@ spec fn change_only(stretches: [Stretch], forms: [ShortForm]) -> Bool {
     stretch.read == stretch.typed or any form in forms { puts_in_full(stretch, form) }
   }
 }
-
-pub spec fn Expansion.is_from(self, message: Str) -> Bool {
-  all_typed(@stretches) == message.bytes and all_read(@stretches) == @text.bytes
-}
-
-pub spec fn all_typed(stretches: [Stretch]) -> [u8] { stretches.flat_map(each => each.typed.bytes) }
-
-pub spec fn all_read(stretches: [Stretch]) -> [u8] { stretches.flat_map(each => each.read.bytes) }
 
 // A space may be added after a number, and a short form may take its own full stop with it.
 spec fn puts_in_full(stretch: Stretch, form: ShortForm) -> Bool {
@@ -39,8 +27,8 @@ spec fn puts_in_full(stretch: Stretch, form: ShortForm) -> Bool {
     or typed == short + ".".bytes and (read == full or read == full + " ".bytes)
 }
 
-pub fn expand(message: Str, vocabulary: Vocabulary) -> Expansion {
-  claim result.is_of(message, vocabulary.brigade.short_forms)
+pub fn expand(message: Str, vocabulary: Vocabulary) -> Rewrite {
+  claim is_expansion_of(result, message, vocabulary.brigade.short_forms)
 
   forms = vocabulary.brigade.short_forms
   tokens = tokenize(message, vocabulary.brigade.alphabet, vocabulary.owners)
@@ -50,7 +38,7 @@ pub fn expand(message: Str, vocabulary: Vocabulary) -> Expansion {
   }
 
   if starts.is_empty() {
-    return Expansion { stretches: [unchanged(message)], text: message }
+    return Rewrite { stretches: [unchanged(message)], text: message }
   }
 
   details = find_details(tokens, vocabulary.brigade.words)
@@ -70,9 +58,9 @@ fn kept_by_names(
   if doubtful.is_empty() or doubtful.size == starts.size { return [] }
 
   trial = replace_forms(tokens, details, brigade.short_forms, doubtful)
-  (tried, swaps) = (tokenize(trial.text, brigade.alphabet, vocabulary.owners), trial.swaps())
+  tried = tokenize(trial.text, brigade.alphabet, vocabulary.owners)
   found = find_details(tried, brigade.words)
-  offsets = tried.map(token => typed_extent(token.extent(), swaps).start)
+  offsets = trial.trace_back(tried.map(token => token.extent())).map(word => word.start)
   doubtful.filter(at => {
     offsets.find(tokens[at].offset) is some(place) and is_left_alone(tried, found, place, place + 1)
   })
@@ -89,23 +77,8 @@ fn would_keep(word: LocalWord, typed: Token) -> Bool {
   }
 }
 
-pub fn unchanged(text: Str) -> Stretch { Stretch { typed: text, read: text } }
-
-pub fn joined_up(take stretches: List<Stretch>) -> Expansion {
-  claim result.stretches == old stretches and all_read(result.stretches) == result.text.bytes
-
-  var text = ""
-  for stretch in stretches { text.add(stretch.read) }
-  Expansion { stretches, text }
-}
-
 // `kept` has more positions at which to leave a short form alone.
-fn replace_forms(
-  tokens: [Token],
-  details: [Detail],
-  forms: [ShortForm],
-  kept: [Size],
-) -> Expansion {
+fn replace_forms(tokens: [Token], details: [Detail], forms: [ShortForm], kept: [Size]) -> Rewrite {
   require not tokens.is_empty()
   claim all_typed(result.stretches) == tokens[0].before.bytes + joined(tokens)
   claim all_read(result.stretches) == result.text.bytes and change_only(result.stretches, forms)
@@ -131,7 +104,7 @@ fn replace_forms(
     }
   }
 
-  joined_up(stretches)
+  Rewrite.of(stretches)
 }
 
 // Returns the stretches for a short form and what comes between it and the next token.
@@ -174,33 +147,4 @@ fn is_left_alone(tokens: [Token], details: [Detail], start: Size, end: Size) -> 
       :name | :number => false
     }
   )
-}
-
-// Where something that was replaced is in the message, and where its replacement is in the text
-// that's read.
-pub data Swap { typed: Extent, read: Extent }
-
-pub fn Expansion.swaps(self) -> List<Swap> {
-  var swaps = List<Swap>(), typed = 0, read = 0
-  for stretch in @stretches {
-    if stretch.read != stretch.typed {
-      swaps.push(Swap {
-        typed: Extent { start: typed, end: typed + stretch.typed.size },
-        read: Extent { start: read, end: read + stretch.read.size },
-      })
-    }
-
-    typed += stretch.typed.size
-    read += stretch.read.size
-  }
-
-  swaps
-}
-
-// Returns where a word was typed. For a word of a full form, that's where its short form is.
-pub fn typed_extent(word: Extent, swaps: [Swap]) -> Extent {
-  swap = swaps.last_where(each => each.read.start <= word.start) else return word
-  if word.start < swap.read.end { return swap.typed }
-  shift = swap.typed.end - swap.read.end
-  Extent { start: word.start + shift, end: word.end + shift }
 }

@@ -1,34 +1,37 @@
 // A line break ends a sentence, unless it's in a call sign or a map reference, as it may be in a
 // wrapped email. Those breaks are made into spaces before the message is read.
-import ./expansion { expand, typed_extent }
+import ./expansion { expand }
 import ./listed_names { standard_words_end }
 import ./recognition { find_details }
+import ./rewrites { Rewrite, Stretch, all_typed, unchanged }
 import ./tokens { tokenize }
 import ./vocabulary { Vocabulary }
 
-// Whether the texts are the same, byte for byte, but for line breaks and spaces.
-pub spec fn differ_only_in_wrapping(first: Str, second: Str) -> Bool {
-  on_one_line(first.bytes) == on_one_line(second.bytes)
+// Whether it's the whole message, in order, with nothing changed but line breaks into spaces.
+pub spec fn is_unwrapping_of(unwrapped: Rewrite, message: Str) -> Bool {
+  unwrapped.is_from(message) and every stretch in unwrapped.stretches { only_loses_break(stretch) }
 }
 
-spec fn on_one_line(bytes: [u8]) -> [u8] {
-  bytes.map(byte => if byte == '\n' { u8(' ') } else { byte })
+spec fn only_loses_break(stretch: Stretch) -> Bool {
+  stretch.read == stretch.typed or stretch.typed == "\n" and stretch.read == " "
 }
 
-pub fn unwrap_details(message: Str, vocabulary: Vocabulary) -> Text {
-  claim differ_only_in_wrapping(result, message)
+pub fn unwrap_details(message: Str, vocabulary: Vocabulary) -> Rewrite {
+  claim is_unwrapping_of(result, message)
 
-  var text = unwrap_some(message, line_breaks_in(message), vocabulary)
+  var inside = breaks_in_details(message, line_breaks_in(message), vocabulary)
 
   // One break can hide what another is in. "Yea Pumper 2" is only a call sign while a break still
   // ends its clause. So each that's left is also tried with its neighbours as they are.
-  left = line_breaks_in(text)
-  if left.size < 2 { return text }
-  for parity in 0..2 {
-    text = unwrap_some(text, left.chunks(2).filter_map(pair => pair.get(parity)), vocabulary)
+  left = line_breaks_in(message).filter(offset => not inside.has(offset))
+  if left.size >= 2 {
+    for parity in 0..2 {
+      tried = left.chunks(2).filter_map(pair => pair.get(parity))
+      inside += breaks_in_details(with_spaces_at(message, inside).text, tried, vocabulary)
+    }
   }
 
-  text
+  with_spaces_at(message, inside)
 }
 
 fn line_breaks_in(text: Str) -> List<Size> {
@@ -40,21 +43,18 @@ fn line_breaks_in(text: Str) -> List<Size> {
   offsets
 }
 
-// Tries spaces for the line breaks at these offsets, and keeps those that are then in a call sign
+// Tries spaces for the line breaks at these offsets, and returns those that are then in a call sign
 // or a map reference.
-fn unwrap_some(message: Str, offsets: [Size], vocabulary: Vocabulary) -> Text {
-  claim differ_only_in_wrapping(result, message)
-
-  if offsets.is_empty() { return message }
-  trial = expand(with_spaces_at(message, offsets), vocabulary)
+fn breaks_in_details(message: Str, offsets: [Size], vocabulary: Vocabulary) -> List<Size> {
+  if offsets.is_empty() { return [] }
+  trial = expand(with_spaces_at(message, offsets).text, vocabulary)
   tokens = tokenize(trial.text, vocabulary.brigade.alphabet, vocabulary.owners)
   details = find_details(tokens, vocabulary.brigade.words)
-  swaps = trial.swaps()
-  starts = tokens.map(token => typed_extent(token.extent(), swaps).start)
+  starts = trial.trace_back(tokens.map(token => token.extent())).map(word => word.start)
   line_starts =
     line_breaks_in(message).map(offset => starts.partition_point(start => start < offset))
 
-  with_spaces_at(message, offsets.filter(offset => {
+  offsets.filter(offset => {
     at = starts.partition_point(start => start < offset)
     details.any(
       detail => detail.is_split_at(at) and match detail.kind {
@@ -66,18 +66,23 @@ fn unwrap_some(message: Str, offsets: [Size], vocabulary: Vocabulary) -> Text {
         :name | :road | :number | :code | :bracketed => false
       }
     )
-  }))
+  })
 }
 
-fn with_spaces_at(message: Str, offsets: [Size]) -> Text {
-  claim differ_only_in_wrapping(result, message)
+fn with_spaces_at(message: Str, offsets: [Size]) -> Rewrite {
+  claim is_unwrapping_of(result, message)
 
-  var text = "", rest = message
+  var stretches = List<Stretch>(), rest = message
   while rest.find('\n') is some(end) {
-    text.add(rest[..end])
-    text.push(if offsets.has(text.size) { ' ' } else { '\n' })
+    invariant all_typed(stretches) + rest.bytes == message.bytes
+    invariant every stretch in stretches { only_loses_break(stretch) }
+
+    offset = message.size - rest.size + end
+    stretches.push(unchanged(rest[..end]))
+    stretches.push(Stretch { typed: "\n", read: if offsets.has(offset) { " " } else { "\n" } })
     rest = rest[end + 1..]
   }
 
-  text + rest
+  stretches.push(unchanged(rest))
+  Rewrite.of(stretches)
 }

@@ -7,8 +7,8 @@ import ./clarifications {
 }
 import ./details { Detail, runs_into_call_sign }
 import ./english
-import ./expansion { Expansion, expand, typed_extent }
-import ./line_breaks { differ_only_in_wrapping, unwrap_details }
+import ./expansion { expand, is_expansion_of }
+import ./line_breaks { is_unwrapping_of, unwrap_details }
 import ./listed_names { has_mentions, is_typed_at }
 import ./marks { find_marked, is_word, mark_for }
 import ./numbers { are_unbroken, are_unmatched, is_break }
@@ -20,6 +20,7 @@ import ./pauses {
 import ./positions { is_decimal_position, is_whole_then_decimal }
 import ./read_back { Repeat, are_in_order, find_repeats, is_repeated, is_whole }
 import ./recognition { find_details, is_certain }
+import ./rewrites { Rewrite }
 import ./speech {
   Extra, Said, copied, copied_apart, extras, is_introduced, printed, say, shift_signs, things_in,
   to_text, typed, typed_apart,
@@ -40,9 +41,9 @@ pub data Piece {
 pub data Reading {
   // The message has its bars taken out, some line breaks made into spaces, and then its short forms
   // put in full.
-  without_bars: Expansion,
-  unwrapped: Text,
-  expansion: Expansion,
+  without_bars: Rewrite,
+  unwrapped: Rewrite,
+  expansion: Rewrite,
   // These are of the text that comes of that.
   tokens: List<Token>,
   details: List<Detail>,
@@ -70,8 +71,8 @@ pub fn Reading.of(
     result.without_bars.text == message and result.bars.is_empty()
   }
 
-  claim differ_only_in_wrapping(result.unwrapped, result.without_bars.text)
-  claim result.expansion.is_of(result.unwrapped, vocabulary.brigade.short_forms)
+  claim is_unwrapping_of(result.unwrapped, result.without_bars.text)
+  claim is_expansion_of(result.expansion, result.unwrapped.text, vocabulary.brigade.short_forms)
   claim make_up(result.tokens, result.expansion.text)
   claim result.pieces.flat_map(piece => copied(piece.said)) == typed(result.tokens)
 
@@ -196,7 +197,7 @@ pub fn Reading.of(
 
   without_bars = take_out_bars(message)
   unwrapped = unwrap_details(without_bars.text, vocabulary)
-  expansion = expand(unwrapped, vocabulary)
+  expansion = expand(unwrapped.text, vocabulary)
   full_forms = expansion.swaps().map(swap => swap.read)
   tokens = tokenize(expansion.text, vocabulary.brigade.alphabet, vocabulary.owners, full_forms)
   details = find_details(tokens, vocabulary.brigade.words)
@@ -466,8 +467,8 @@ pub fn Reading.lines(self, alphabet: Alphabet) -> List<Text> {
 
 // Returns where each token is in the message as it was typed.
 pub fn Reading.typed_extents(self) -> List<Extent> {
-  (short_forms, bars) = (@expansion.swaps(), @without_bars.swaps())
-  @tokens.map(token => typed_extent(typed_extent(token.extent(), short_forms), bars))
+  words = @tokens.map(token => token.extent())
+  @without_bars.trace_back(@unwrapped.trace_back(@expansion.trace_back(words)))
 }
 
 // Returns each pair of neighbours that a pause keeps from running together, as in "2 / 4000".
