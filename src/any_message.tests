@@ -113,7 +113,7 @@ test "a random message with short forms and marks is laid out, and each word is 
   reading = Reading.of(message, local, plain.risks.map(risk => risk.key), marks)
   expect script_text([Frozen.of(reading)], local.brigade.alphabet).is_empty() == picks.is_empty()
 
-  for at, extent in reading.typed_extents() {
+  for at, extent in reading.typed_extents {
     (token, typed) = (reading.tokens[at], message[extent.start..extent.end])
     expect typed == token.text or local.brigade.short_forms.any(form => {
       form.short == typed.trim_suffix(".") and form.full.contains(without_possessive(token.text))

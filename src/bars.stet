@@ -2,6 +2,7 @@
 // message is read.
 import unicode
 import ./details { Detail, follows_detail }
+import ./recognition { Recognition }
 import ./rewrites { Rewrite, Stretch, all_read, all_typed, unchanged }
 import ./speech { Extra, closing_signs, lead_out, name_of }
 import ./tokens { Token, is_stop, leading_signs }
@@ -54,14 +55,13 @@ pub fn take_out_bars(message: Str) -> Rewrite {
   Rewrite.of(stretches)
 }
 
-// Leaves out the bars in square brackets. `expansion` is of the text without the bars, and the
-// tokens are its own.
-pub fn find_bars(without_bars: Rewrite, expansion: Rewrite, tokens: [Token]) -> List<Bar> {
+// Leaves out the bars in square brackets. `found` is of the text without the bars, whose offsets
+// stay the same when a line break becomes a space.
+pub fn find_bars(without_bars: Rewrite, found: Recognition) -> List<Bar> {
   claim if is_unchanged(without_bars) { result.is_empty() }
 
-  typed = expansion.trace_back(tokens.map(token => token.extent()))
   outside_brackets(without_bars).map(offset => Bar {
-    at: typed.partition_point(word => word.start < offset),
+    at: found.token_from(offset),
     signs: leading_signs(without_bars.text[offset..]),
   })
 }

@@ -2,10 +2,10 @@
 // typed.
 import ./brigade { LocalWord }
 import ./details { Detail, cuts_detail, starts_detail }
-import ./recognition { find_details }
+import ./recognition { Recognition }
 import ./rewrites { Rewrite, Stretch, all_read, all_typed, unchanged }
 import ./short_forms { Mention, ShortForm, follows_number, mentions_at }
-import ./tokens { Token, joined, tokenize }
+import ./tokens { Token, joined }
 import ./vocabulary { Vocabulary }
 
 // Whether it's the whole message, in order, with nothing changed but listed short forms.
@@ -27,42 +27,35 @@ spec fn puts_in_full(stretch: Stretch, form: ShortForm) -> Bool {
     or typed == short + ".".bytes and (read == full or read == full + " ".bytes)
 }
 
-pub fn expand(message: Str, vocabulary: Vocabulary) -> Rewrite {
-  claim is_expansion_of(result, message, vocabulary.brigade.short_forms)
+// Returns what's recognized in the message once its short forms are in full.
+pub fn expand(message: Str, vocabulary: Vocabulary) -> Recognition {
+  claim is_expansion_of(result.expansion, message, vocabulary.brigade.short_forms)
 
   forms = vocabulary.brigade.short_forms
-  tokens = tokenize(message, vocabulary.brigade.alphabet, vocabulary.owners)
+  typed = Recognition.of(Rewrite.of([unchanged(message)]), vocabulary)
   var starts = List<Size>()
-  for at in 0..tokens.size {
-    if not mentions_at(tokens, at, forms).is_empty() { starts.push(at) }
+  for at in 0..typed.tokens.size {
+    if not mentions_at(typed.tokens, at, forms).is_empty() { starts.push(at) }
   }
 
-  if starts.is_empty() {
-    return Rewrite { stretches: [unchanged(message)], text: message }
-  }
-
-  details = find_details(tokens, vocabulary.brigade.words)
-  replace_forms(tokens, details, forms, kept_by_names(starts, tokens, details, vocabulary))
+  if starts.is_empty() { return typed }
+  kept = kept_by_names(starts, typed, vocabulary)
+  Recognition.of(replace_forms(typed.tokens, typed.details, forms, kept), vocabulary)
 }
 
 // "St Andrews Cl" is only seen to be St Andrews Close once its Cl is in full. So this tries the
 // message without replacing the short forms that could be a name's own, and returns those that are.
-fn kept_by_names(
-  starts: [Size],
-  tokens: [Token],
-  details: [Detail],
-  vocabulary: Vocabulary,
-) -> List<Size> {
+fn kept_by_names(starts: [Size], typed: Recognition, vocabulary: Vocabulary) -> List<Size> {
+  tokens = typed.tokens
   brigade = vocabulary.brigade
   doubtful = starts.filter(at => brigade.words.any(word => would_keep(word, tokens[at])))
   if doubtful.is_empty() or doubtful.size == starts.size { return [] }
 
-  trial = replace_forms(tokens, details, brigade.short_forms, doubtful)
-  tried = tokenize(trial.text, brigade.alphabet, vocabulary.owners)
-  found = find_details(tried, brigade.words)
-  offsets = trial.trace_back(tried.map(token => token.extent())).map(word => word.start)
+  trial =
+    Recognition.of(replace_forms(tokens, typed.details, brigade.short_forms, doubtful), vocabulary)
   doubtful.filter(at => {
-    offsets.find(tokens[at].offset) is some(place) and is_left_alone(tried, found, place, place + 1)
+    trial.typed_extents.find_where(word => word.start == tokens[at].offset) is some(place)
+      and is_left_alone(trial.tokens, trial.details, place, place + 1)
   })
 }
 

@@ -6,7 +6,7 @@ import ./script { script_text }
 
 // `more` has more lines for the list, which ends under [short forms].
 fn expanded(message: Str, more: Str = "") -> Text {
-  expand(message, vocabulary_of(with_short_forms + more)).text
+  expand(message, vocabulary_of(with_short_forms + more)).expansion.text
 }
 
 expect said_for("Burnt 15ha", with_short_forms) == "Burnt figures one five hectares"

@@ -2,9 +2,7 @@
 // wrapped email. Those breaks are made into spaces before the message is read.
 import ./expansion { expand }
 import ./listed_names { standard_words_end }
-import ./recognition { find_details }
 import ./rewrites { Rewrite, Stretch, all_typed, unchanged }
-import ./tokens { tokenize }
 import ./vocabulary { Vocabulary }
 
 // Whether it's the whole message, in order, with nothing changed but line breaks into spaces.
@@ -48,21 +46,16 @@ fn line_breaks_in(text: Str) -> List<Size> {
 fn breaks_in_details(message: Str, offsets: [Size], vocabulary: Vocabulary) -> List<Size> {
   if offsets.is_empty() { return [] }
   trial = expand(with_spaces_at(message, offsets).text, vocabulary)
-  tokens = tokenize(trial.text, vocabulary.brigade.alphabet, vocabulary.owners)
-  details = find_details(tokens, vocabulary.brigade.words)
-  starts = trial.trace_back(tokens.map(token => token.extent())).map(word => word.start)
-  line_starts =
-    line_breaks_in(message).map(offset => starts.partition_point(start => start < offset))
-
+  line_starts = line_breaks_in(message).map(offset => trial.token_from(offset))
   offsets.filter(offset => {
-    at = starts.partition_point(start => start < offset)
-    details.any(
+    at = trial.token_from(offset)
+    trial.details.any(
       detail => detail.is_split_at(at) and match detail.kind {
         :call_sign | :unnumbered | :map_reference => true
         // Standard words that start a line are no part of a call sign, as at the start of a
         // sentence.
-        :leading_name => not (line_starts.has(detail.start)
-          and at <= standard_words_end(tokens, detail.start, vocabulary.brigade.words))
+        :leading_name => not line_starts.has(detail.start)
+          or at > standard_words_end(trial.tokens, detail.start, vocabulary.brigade.words)
         :name | :road | :number | :code | :bracketed => false
       }
     )

@@ -19,13 +19,13 @@ import ./pauses {
 }
 import ./positions { is_decimal_position, is_whole_then_decimal }
 import ./read_back { Repeat, are_in_order, find_repeats, is_repeated, is_whole }
-import ./recognition { find_details, is_certain }
+import ./recognition { Recognition, is_certain }
 import ./rewrites { Rewrite }
 import ./speech {
   Extra, Said, copied, copied_apart, extras, is_introduced, printed, say, shift_signs, things_in,
   to_text, typed, typed_apart,
 }
-import ./tokens { Extent, Token, is_glued, make_up, starts_clause, tokenize }
+import ./tokens { Extent, Token, is_glued, make_up, starts_clause }
 import ./vocabulary { Vocabulary }
 import ./warnings { find_warnings, is_risky, names_rivals, warns_of, warns_of_slips }
 
@@ -46,6 +46,8 @@ pub data Reading {
   expansion: Rewrite,
   // These are of the text that comes of that.
   tokens: List<Token>,
+  // Where each token is in the message as it was typed.
+  typed_extents: List<Extent>,
   details: List<Detail>,
   risks: List<Risk>,
   // The positions of the words that are marked.
@@ -197,17 +199,16 @@ pub fn Reading.of(
 
   without_bars = take_out_bars(message)
   unwrapped = unwrap_details(without_bars.text, vocabulary)
-  expansion = expand(unwrapped.text, vocabulary)
-  full_forms = expansion.swaps().map(swap => swap.read)
-  tokens = tokenize(expansion.text, vocabulary.brigade.alphabet, vocabulary.owners, full_forms)
-  details = find_details(tokens, vocabulary.brigade.words)
+  found = expand(unwrapped.text, vocabulary)
+  bars = find_bars(without_bars, found)
+  typed_extents = without_bars.trace_back(unwrapped.trace_back(found.typed_extents))
+  Recognition { expansion, tokens, details, .. } = take found
   risks = find_warnings(tokens, details, vocabulary).map(warning => {
     (key, offer) = (phrase_key(warning, tokens), offer_for(warning, tokens, details))
     Risk { warning, key, offer, is_accepted: accepted.has(key) and offer is not :already_paused }
   })
 
   marked = find_marked(tokens, details, marks)
-  bars = find_bars(without_bars, expansion, tokens)
   pieces = lay_out(
     tokens,
     details,
@@ -236,6 +237,7 @@ pub fn Reading.of(
     unwrapped,
     expansion,
     tokens,
+    typed_extents,
     details,
     risks,
     marked,
@@ -463,12 +465,6 @@ pub fn Reading.lines(self, alphabet: Alphabet) -> List<Text> {
   for piece in @pieces { lines += piece.lines(alphabet) }
 
   lines
-}
-
-// Returns where each token is in the message as it was typed.
-pub fn Reading.typed_extents(self) -> List<Extent> {
-  words = @tokens.map(token => token.extent())
-  @without_bars.trace_back(@unwrapped.trace_back(@expansion.trace_back(words)))
 }
 
 // Returns each pair of neighbours that a pause keeps from running together, as in "2 / 4000".

@@ -1,5 +1,4 @@
-// Finds all of a message's details. The surer kinds come first, and the rest are found in what
-// those leave.
+// Splits a message up and finds its details. Every step that needs those gets them from here.
 import ./brackets { find_bracketed, is_in_brackets }
 import ./brigade { LocalWord }
 import ./call_signs { find_call_signs }
@@ -10,8 +9,34 @@ import ./map_references { find_map_references, has_positions }
 import ./names { Leftovers }
 import ./numbers { are_unbroken }
 import ./quantities { amount_end }
-import ./tokens { Token }
+import ./rewrites { Rewrite }
+import ./tokens { Extent, Token, tokenize }
+import ./vocabulary { Vocabulary }
 
+pub data Recognition {
+  // The tokens are of this one's text.
+  expansion: Rewrite,
+  tokens: List<Token>,
+  details: List<Detail>,
+  // Where each token was before its short form, if any, was put in full.
+  typed_extents: List<Extent>,
+}
+
+pub fn Recognition.of(take expansion: Rewrite, vocabulary: Vocabulary) -> Recognition {
+  full_forms = expansion.swaps().map(swap => swap.read)
+  tokens = tokenize(expansion.text, vocabulary.brigade.alphabet, vocabulary.owners, full_forms)
+  details = find_details(tokens, vocabulary.brigade.words)
+  typed_extents = expansion.trace_back(tokens.map(token => token.extent()))
+  Recognition { expansion, tokens, details, typed_extents }
+}
+
+// Returns the position of the first token that was typed at this offset or after it.
+pub fn Recognition.token_from(self, offset: Size) -> Size {
+  @typed_extents.partition_point(word => word.start < offset)
+}
+
+// The surer kinds come first, and the rest are found in what those leave.
+//
 // Details may overlap. In "Mount Bell 1", a road mustn't hide the call sign "Bell 1".
 pub fn find_details(tokens: [Token], words: [LocalWord]) -> List<Detail> {
   claim every word in words {

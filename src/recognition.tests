@@ -1,5 +1,5 @@
 import ./samples { wattle_flat }
-import ./tokens { as_typed, tokenize }
+import ./tokens { as_typed }
 
 // Returns the details in order, with those that overlap made into one.
 fn merged(details: [Detail]) -> List<Detail> {

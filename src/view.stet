@@ -161,7 +161,7 @@ fn Screen.message_editor(edit self) {
 // Shows what's kept in one piece, and what's risky.
 fn highlights(reading: Reading) -> List<StyledRange> {
   var ranges = List<StyledRange>()
-  for at, typed in reading.typed_extents() {
+  for at, typed in reading.typed_extents {
     is_risky = reading.risks.any(
       risk => risk.is_open() and risk.warning.span.start <= at < risk.warning.span.end
     )
