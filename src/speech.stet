@@ -212,42 +212,55 @@ fn lead_in(tokens: [Token], at: Size) -> List<Extra> {
 }
 
 pub fn lead_out(tokens: [Token], details: [Detail], at: Size) -> List<Extra> {
-  token = tokens[at]
-  is_last = at + 1 == tokens.size
-  signs = if is_last { token.after[..] } else { split_signs(tokens, at + 1).0 }
+  next = at + 1
+  signs = if next == tokens.size { tokens[at].after[..] } else { split_signs(tokens, next).0 }
   if angle_unit(tokens, at) is some((mark, unit)) {
     return [Extra.cue(unit)] + closing_signs(signs[mark.size..])
   }
 
-  if not is_last
-      and token.is_number()
-      and (tokens[at + 1].is_number() or starts_figures(tokens, details, at + 1)) {
-    if signs.trim() is "-" | "–" and not is_compound(tokens, at + 1) { return [:cue("dash")] }
-    if is_glued(tokens, at + 1) {
-      match signs {
-        "." => return [:cue("decimal")]
-        ":" => return if is_time(tokens, at) { [] } else { [:cue("colon")] }
-        "," => return if marks_thousands(tokens, details, at) { [] } else { [:cue("comma")] }
-        "'" | "’" => return [:cue("apostrophe")]
-        else => {}
-      }
+  if next == tokens.size { return closing_signs(signs) }
+  if are_both_numbers(tokens, details, next) and is_glued(tokens, next) {
+    match signs {
+      "." => return [:cue("decimal")]
+      ":" => return if is_time(tokens, at) { [] } else { [:cue("colon")] }
+      "," => return if marks_thousands(tokens, details, at) { [] } else { [:cue("comma")] }
+      "'" | "’" => return [:cue("apostrophe")]
+      else => {}
     }
   }
 
-  if not is_last and is_second_end(tokens, details, at + 1) {
-    return closing_signs(signs)
-      .map(sign => if sign is :closing('-' | '–') { :cue("dash") } else { sign })
-  }
-
-  if signs == "-" and not is_last and not joins_references(tokens, at + 1) { return [] }
-  if signs == "/"
-      and not is_last
-      and english.is_unit(token.key)
-      and not tokens[at + 1].is_digits() {
+  if signs == "/" and english.is_unit(tokens[at].key) and not tokens[next].is_digits() {
     return [:cue("per")]
   }
 
-  closing_signs(signs)
+  closing_signs(signs).filter_map(sign => {
+    if sign is :closing('-' | '–') {
+      said_for_hyphen(tokens, details, next, signs, sign)
+    } else {
+      sign
+    }
+  })
+}
+
+// Returns what's said or shown for a hyphen among the `signs` before the token at `at`. It's "dash"
+// between numbers, and nothing where it only joins words, as in "north-east" and "twenty-five".
+fn said_for_hyphen(
+  tokens: [Token],
+  details: [Detail],
+  at: Size,
+  signs: Str,
+  hyphen: Extra,
+) -> Extra? {
+  parts_numbers = signs.trim() is "-" | "–"
+    and are_both_numbers(tokens, details, at)
+    and not is_compound(tokens, at)
+  if parts_numbers or is_second_end(tokens, details, at) { return :cue("dash") }
+  if signs == "-" and not joins_references(tokens, at) { none } else { hyphen }
+}
+
+// Whether the token at `at` and the one before it are both said as numbers.
+fn are_both_numbers(tokens: [Token], details: [Detail], at: Size) -> Bool {
+  tokens[at - 1].is_number() and (tokens[at].is_number() or starts_figures(tokens, details, at))
 }
 
 // Whether a range's second end starts at `at`. The hyphen in 10AM-2PM or Tanker-2 is no range's,
