@@ -18,7 +18,7 @@ pub fn find_codes(tokens: [Token], known: [Detail]) -> List<Detail> {
         and not is_number_with_ending(run)
         and not is_middle_of_range(tokens, start, end)
         and any at in start..end { is_code_letters(tokens, at) and not is_taken(known, at) } {
-      found.push(Detail { kind: :code, start, end: figures_end(tokens, end) })
+      found.push(Detail { kind: :code, start, end: glued_digits_end(tokens, end) })
     }
 
     start = end
@@ -49,7 +49,7 @@ fn run_end(tokens: [Token], start: Size) -> Size {
 }
 
 // Takes in the rest of the number that a code ends with, as in "V2.5".
-fn figures_end(tokens: [Token], start: Size) -> Size {
+fn glued_digits_end(tokens: [Token], start: Size) -> Size {
   require 0 < start <= tokens.size
   claim are_unbroken(tokens, start - 1, result)
 
@@ -79,7 +79,7 @@ fn is_number_with_ending(run: [Token]) -> Bool {
   last = run[run.size - 1]
   run[..run.size - 1].all(token => token.is_digits())
     and (last.starts_with_digit()
-      or english.is_measure(without_possessive(last.text).lower_ascii()))
+      or english.is_any_unit(without_possessive(last.text).lower_ascii()))
 }
 
 // As the "AM-2" of "10 AM-2 PM" and the "5L-2" of "1.5L-2.5L" are. All of "10AM-2PM" is a code.

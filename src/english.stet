@@ -108,21 +108,23 @@ pub fn sounds_like_digit(word: Str) -> Bool {
   word is "oh" | "won" | "to" | "too" | "for" | "fore" | "ate"
 }
 
-const units = word_set("""
+const common_units = word_set("""
   l litre litres liter liters m metre metres meter meters km kms kilometre kilometres kmh kph ha
   hectare hectares acre acres kg kpa mm feet ft hours hrs minutes mins am pm degrees percent
   """)
 
-pub fn is_unit(word: Str) -> Bool { units.has(word) }
+// Only these are sure enough to show that figures are an amount and not a map reference, as in
+// "1400 4000 litres".
+pub fn is_common_unit(word: Str) -> Bool { common_units.has(word) }
 
-// These make a number after a call sign a quantity, but don't rule out a map reference.
-const other_measures = word_set("""
+const other_units = word_set("""
   lt ltr ltrs kl kilolitre kilolitres gallon gallons lpm kilometer kilometers mile miles cm
   centimetres millimetres yards inches mph knots kgs kilos kilograms tonne tonnes ton tons psi hour
   hr minute min seconds sec secs days oclock degree deg
   """)
 
-pub fn is_measure(word: Str) -> Bool { is_unit(word) or other_measures.has(word) }
+// Any of these makes a number after a call sign a quantity.
+pub fn is_any_unit(word: Str) -> Bool { is_common_unit(word) or other_units.has(word) }
 
 const months = word_set("""
   jan january feb february mar march apr april may jun june jul july aug august sep sept september

@@ -75,8 +75,9 @@ pub fn bare_pair_end(tokens: [Token], start: Size) -> Size? {
   progress = read_parts(tokens, start, is_announced: false)
   [first, second] = progress.groups else return none
   end = try progress.sure_end()
-  is_amount =
-    tokens.get(end) is some(next) and english.is_unit(next.key) and not starts_clause(tokens, end)
+  is_amount = tokens.get(end) is some(next)
+    and english.is_common_unit(next.key)
+    and not starts_clause(tokens, end)
   is_list = second.follows_comma and second.figures < 5
   if first.figures >= 3
       and first.is_plain

@@ -61,7 +61,7 @@ fn has_six_figures_at(tokens: [Token], start: Size, has_cue: Bool) -> Bool {
   any end in start + 1..=min(start + most_groups, tokens.size) {
     are_six_figures(tokens[start..end], has_cue)
       and not goes_on_from_figures(tokens, end)
-      and (has_cue or not (tokens.get(end) is some(next) and english.is_unit(next.key)))
+      and (has_cue or not (tokens.get(end) is some(next) and english.is_common_unit(next.key)))
   }
 }
 

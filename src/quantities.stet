@@ -11,12 +11,12 @@ pub fn is_quantity(tokens: [Token], start: Size, end: Size) -> Bool {
   is_time(tokens, start)
     or tokens[start + 1..end].any(token => token.before == ".")
     or tokens[end - 1].after.trim().chars.first() is some('%' | '°')
-    or tokens.get(end) is some(next) and is_plain_gap(next.before) and names_unit(next)
+    or tokens.get(end) is some(next) and is_plain_gap(next.before) and could_be_unit(next)
 }
 
 // "Lt" is more likely a lieutenant than litres.
-fn names_unit(token: Token) -> Bool {
-  english.is_measure(token.key)
+fn could_be_unit(token: Token) -> Bool {
+  english.is_any_unit(token.key)
     and not (token.is_capitalized() and english.is_short_title(token.key))
 }
 
@@ -47,7 +47,7 @@ pub fn amount_end(tokens: [Token], is_free: [Bool], start: Size) -> Size {
     and not next.sounds_like_digit()
     and not (next.key == "over" and end + 1 == tokens.size)
     and (is_glued(tokens, end)
-      or english.is_unit(next.key)
+      or english.is_common_unit(next.key)
       or not english.is_small_word(next.key) and not looks_like_name(next))
   if not is_counted { return end }
   if end + 1 < tokens.size and tokens[end + 1].before == "/" and not tokens[end + 1].is_number() {

@@ -46,7 +46,7 @@ pub fn range_at(tokens: [Token], at: Size) -> Range? {
     start,
     end: if repeats_word or has_second_unit { after + 1 } else { after },
     is_sure: repeats_word
-      or names_unit(tokens[unit]) and has_second_unit and names_unit(tokens[after]),
+      or is_unit_or_month(tokens[unit]) and has_second_unit and is_unit_or_month(tokens[after]),
   }
 }
 
@@ -84,7 +84,7 @@ fn is_glued_to_figures(tokens: [Token], at: Size) -> Bool {
 fn has_unit_at(tokens: [Token], at: Size) -> Bool {
   at < tokens.size
     and not tokens[at].is_numeric()
-    and (is_glued(tokens, at) or not starts_clause(tokens, at) and names_unit(tokens[at]))
+    and (is_glued(tokens, at) or not starts_clause(tokens, at) and is_unit_or_month(tokens[at]))
 }
 
 // As "km", "m/s" and a full form such as "kilometres per hour" are.
@@ -93,6 +93,7 @@ fn is_one_unit(tokens: [Token], start: Size, end: Size) -> Bool {
     and every at in start + 1..end { is_glued(tokens, at) or tokens[at].continues_full_form }
 }
 
-fn names_unit(token: Token) -> Bool {
-  english.is_measure(token.key) or english.is_month(token.key) or token.key is "g" | "h" | "t"
+// One of these letters is only taken for a unit in a range.
+fn is_unit_or_month(token: Token) -> Bool {
+  english.is_any_unit(token.key) or english.is_month(token.key) or token.key is "g" | "h" | "t"
 }

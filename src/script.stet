@@ -62,11 +62,11 @@ fn section(number: Int, reading: Reading, alphabet: Alphabet) -> Text {
   var cautions = List<Text>()
   for risk in reading.risks { cautions.push_unique(risk.warning.describe(reading.tokens)) }
   if not cautions.is_empty() { text.add("\n  Listen carefully:\n") }
-  for caution in cautions { text.add("   !  {on_one_line(caution)}\n") }
+  for caution in cautions { text.add("   !  {printable(caution)}\n") }
   text
 }
 
-fn on_one_line(text: Str) -> Text {
+fn printable(text: Str) -> Text {
   text.char_list()
     .map(char => if char.is_unsafe_to_print() or char.is_space() { " " } else { "{char}" })
     .join("")

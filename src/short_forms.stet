@@ -13,7 +13,7 @@ const most_words = 4
 pub fn ShortForm.parse(short: Str, full: Str) -> ShortForm? {
   (runs, words) = (short.split('/').list(), unicode.words(full))
   if runs.size > 2 or not runs.all(are_letters) { return none }
-  if not 1 <= words.size <= most_words or not words.all(is_word) { return none }
+  if not 1 <= words.size <= most_words or not words.all(is_full_form_word) { return none }
   ShortForm { short, full: words.join(" ") }
 }
 
@@ -24,7 +24,7 @@ fn are_letters(text: Str) -> Bool {
 }
 
 // As in "south-west" and "o'clock".
-fn is_word(text: Str) -> Bool {
+fn is_full_form_word(text: Str) -> Bool {
   text.split('-').all(part => are_letters(part.replace("'", "").replace("’", "")))
 }
 

@@ -102,10 +102,10 @@ pub fn amount_to_copy(tokens: [Token], details: [Detail], start: Size, end: Size
 }
 
 fn size_of(tokens: [Token], details: [Detail], at: Size) -> Size {
-  token_size(tokens[at], is_said_singly(tokens, details, at))
+  things_in_token(tokens[at], is_said_singly(tokens, details, at))
 }
 
-fn token_size(token: Token, is_said_singly: Bool) -> Size {
+fn things_in_token(token: Token, is_said_singly: Bool) -> Size {
   if not is_said_singly { return 1 }
   symbols = without_possessive(token.text).size
   if symbols < token.text.size { symbols + 1 } else { symbols }
@@ -161,7 +161,7 @@ pub fn extras(list: [Extra]) -> List<Said> {
 
 fn say_token(token: Token, is_said_singly: Bool) -> List<Said> {
   claim copied(result) == token.text.bytes and copied_apart(result) == token.text.bytes
-  claim things_in(result) == token_size(token, is_said_singly)
+  claim things_in(result) == things_in_token(token, is_said_singly)
 
   if not is_said_singly { return [:word(token.text)] }
   symbols = without_possessive(token.text)
@@ -229,7 +229,7 @@ pub fn lead_out(tokens: [Token], details: [Detail], at: Size) -> List<Extra> {
     }
   }
 
-  if signs == "/" and english.is_unit(tokens[at].key) and not tokens[next].is_digits() {
+  if signs == "/" and english.is_common_unit(tokens[at].key) and not tokens[next].is_digits() {
     return [:cue("per")]
   }
 

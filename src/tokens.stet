@@ -76,7 +76,7 @@ pub fn tokenize(
     invariant every token in tokens { has_only_signs(token.after) }
     invariant tokens.is_empty() or before == tokens[tokens.size - 1].after
 
-    text = rest[..token_size(rest, is_joined: not tokens.is_empty() and before is "" | "-")]
+    text = rest[..first_token_size(rest, is_joined: not tokens.is_empty() and before is "" | "-")]
     after = leading_signs(rest[text.size..])
     offset = message.size - rest.size
     continues_full_form = tokens.last() is some(last)
@@ -117,9 +117,9 @@ fn leading_letters(text: Str) -> Str {
   unicode.split_prefix_where(text, char => is_letter_or_digit(char) and char is not '0'..='9').0
 }
 
-// Returns the size of the first token. "21st", "X-ray" and "O'Brien's" are one each, and "K12" is
-// two. `is_joined` is whether there's nothing, or only a hyphen, between it and the one before.
-fn token_size(text: Str, is_joined: Bool) -> Size {
+// "21st", "X-ray" and "O'Brien's" are one token each, and "K12" is two. `is_joined` is whether
+// there's nothing, or only a hyphen, between the first token and the one before it.
+fn first_token_size(text: Str, is_joined: Bool) -> Size {
   digits = unicode.split_prefix_where(text, char => char is '0'..='9').0
   if not digits.is_empty() {
     suffix = leading_letters(text[digits.size..])
