@@ -1,9 +1,10 @@
 // Carries out the offers that were accepted, and spells the words that are marked.
 import ./alphabet { Alphabet }
 import ./details { Detail, is_in_detail }
-import ./offers { Risk, spelling, spells }
+import ./offers { Risk }
 import ./pauses { Span }
 import ./speech { Said, copied, printed, say_alone, to_text, typed }
+import ./spelling { spelling, spells }
 import ./tokens { Token }
 
 // What's said after a piece, to make a risky or a marked part of it clear.
