@@ -29,7 +29,7 @@ pub type ListState = in_use | edited | faulty(Mistake)
 
 pub type App {
   pub readonly brigade_text: Text,
-  pub readonly list_state: ListState = :edited,
+  pub readonly list_state: ListState,
   pub readonly vocabulary: Frozen<Vocabulary>,
   pub readonly messages: List<Message>,
   pub readonly selected: Size = 0,
@@ -48,12 +48,17 @@ pub fn App.new(
   take accepted: List<Text>,
   take marks: List<Text> = [],
 ) -> App {
-  vocabulary = Frozen.of(Vocabulary.of(Brigade {}))
+  // Each message needs a reading, so an empty brigade stands in for a list that has a mistake.
+  var list_state = ListState.in_use
+  parsed = brigade.parse(brigade_text) catch mistake {
+    list_state = :faulty(mistake)
+    Brigade {}
+  }
+
+  vocabulary = Frozen.of(Vocabulary.of(parsed))
   var messages = texts.map(text => Message.new(text, vocabulary, accepted, marks))
   if messages.is_empty() { messages.push(Message.new("", vocabulary, accepted, marks)) }
-  var app = App { brigade_text, vocabulary, messages, accepted, marks }
-  app.use_brigade_list()
-  app
+  App { brigade_text, list_state, vocabulary, messages, accepted, marks }
 }
 
 pub fn App.set_brigade_text(edit self, text: Str) {

@@ -75,3 +75,10 @@ test "nothing but typing changes what has been typed" (steps: List<Step>) {
     if step is not :write(_) { expect app.work() == before }
   }
 }
+
+test "an exercise that's opened with a faulty list is checked against it once it's mended" {
+  var app = App.new("Bell Road", [Text(Wording.bell.text), Text(Wording.both.text)], [])
+  expect app.list_state == :faulty(Mistake { line_number: 1, problem: :no_heading })
+  app.take_step(:use_list(:rivals))
+  expect app.list_state == :in_use and app.script() == sample_app().script()
+}
