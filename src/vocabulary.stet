@@ -75,12 +75,16 @@ fn with_numbers_in_words(tokens: [Token]) -> List<Token> {
   })
 }
 
-// `in_words` has the other two again, for a name with a number that can be said as "fifty" is.
+// The ways in which one of the brigade's words may be typed or heard.
 data Forms {
   full: Phrase,
+  // Its keys with its last word the other way, if that has a short form.
   twin: List<Text>?,
+  // As "Bell" is for Bell Road.
   short: Phrase?,
+  // `full` and `short` again, for a name with a number that can be said as "fifty" is.
   in_words: List<Phrase>,
+  // Its sounds, for finding the names that are one consonant from it.
   outlines: List<List<Sound>>,
 }
 
