@@ -9,7 +9,7 @@ pub spec fn is_in_brackets(detail: Detail, tokens: [Token]) -> Bool {
 }
 
 pub fn find_bracketed(tokens: [Token]) -> List<Detail> {
-  claim every detail in result { is_in_brackets(detail, tokens) }
+  claim every detail in result { detail.kind is :bracketed and is_in_brackets(detail, tokens) }
 
   var found = List<Detail>(), opened = List<Size>()
   for at, token in tokens {

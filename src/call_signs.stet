@@ -15,6 +15,7 @@ import ./vocabulary { keys_of }
 // Flat Tanker 1" also protects "Tanker 7". `listed` has the names that are typed as they're listed.
 pub fn find_call_signs(tokens: [Token], words: [LocalWord], listed: [Detail]) -> List<Detail> {
   claim have_no_breaks(result, tokens)
+  claim every detail in result { detail.kind is :call_sign | :unnumbered }
 
   call_signs = words.filter(word => word.kind is :call_sign)
   apart = numbers_apart(tokens, call_signs, listed)
@@ -29,6 +30,7 @@ fn variants(
   apart: [Size],
 ) -> List<Detail> {
   claim have_no_breaks(result, tokens)
+  claim every detail in result { detail.kind is :call_sign | :unnumbered }
 
   var found = List<Detail>()
   for first, listed in call_sign.tokens {

@@ -9,6 +9,7 @@ import ./tokens { Token, is_glued, is_initial, without_possessive }
 // no code's. A digit of theirs can be, since "car 1ABC" starts as a call sign does.
 pub fn find_codes(tokens: [Token], known: [Detail]) -> List<Detail> {
   claim every detail in result { are_unbroken(tokens, detail.start, detail.end) }
+  claim every detail in result { detail.kind is :code }
 
   var found = List<Detail>(), start = 0
   while start < tokens.size {

@@ -157,6 +157,8 @@ fn read_parts(tokens: [Token], start: Size, is_announced: Bool) -> Progress {
   var progress = Progress { is_announced, is_sheet_next: is_announced }, at = start
   while at < tokens.size and (at == start or can_cross(tokens, at)) {
     invariant are_unbroken(tokens, start, at)
+    invariant if progress.end is some(end) { end <= at }
+    invariant if progress.sure_end() is some(end) { end <= at }
 
     part = progress.part_at(tokens, at) else break
     at = if part is :figures(group) { group.end } else { at + 1 }

@@ -28,7 +28,7 @@ pub fn find_listed_names(tokens: [Token], words: [LocalWord]) -> List<Detail> {
   }
 
   claim every detail in result {
-    any word in words { is_mention(detail, tokens, word) }
+    detail.kind is :road | :call_sign and any word in words { is_mention(detail, tokens, word) }
   }
 
   var found = List<Detail>()

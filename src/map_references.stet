@@ -27,6 +27,7 @@ pub fn find_map_references(
   call_signs: [Detail],
 ) -> List<Detail> {
   claim has_positions(result, tokens) and have_no_breaks(result, tokens)
+  claim every detail in result { detail.kind is :map_reference }
 
   false_starts = numbers_before_positions(tokens, listed + call_signs)
   named = named_positions(tokens, false_starts)
