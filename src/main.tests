@@ -1,7 +1,7 @@
 // These tests run the real main on a simulated machine, where waiting takes no time.
 import tasks
 import extra/tui
-import ./samples { with_short_forms }
+import ./samples { brigade_text, with_short_forms }
 import server/scenarios {
   HostProcess, becomes_true, main_host, power_loss, read_file, read_file_bytes, run_command,
   start_command, write_file,
@@ -34,6 +34,19 @@ fn exit_code_after(editor: HostProcess, keys: Str) -> Int? {
 
 fn holds(path: Str, text: Str) -> Bool {
   read_file(path) is some(contents) and contents.contains(text)
+}
+
+const readme: Str = embed "../README.md"
+
+test "the example in README.md writes the script that it shows" with scenarios {
+  message = "Tanker 2 4000 litres to Bell Rd, grid 123 456. Over."
+  with_brigade(() => {
+    write_file("b/brigade.txt", brigade_text)
+    expect exit_code_after(open("b practice"), "{message}\t q") == 0
+    script = read_file("b/practice-script.txt") else panic("there's no script")
+    indented = script.lines().map(line => if line.is_empty() { "" } else { "    {line}" })
+    expect readme.contains("`{message}`") and readme.contains(indented.join("\n"))
+  })
 }
 
 test "the messages and choices come back next time, and the script is written" with scenarios {
