@@ -26,7 +26,7 @@ These are the ones that neither SPEC.md nor README.md gives.
 - Digits are said one at a time, after "figures", or "time" for 14:30. Numbers typed as words, and ordinals such as 21st, are said as typed.
 - Signs that change a number are said: decimal, minus, dash, slash, percent, an angle's minutes and seconds, and the like. A comma between digits is said as "comma" in a call sign or a reference, or if there are several, as in `112,114,116`.
 - A hyphen between two numbers is said as "dash", except in one such as twenty-five. So is the one in a range with a sign or a month, such as `10%-20%` or `10 Jan-12 Feb`. If such a range's dash has spaces, both ends need a unit or the same word, so `5 minutes - 3 crew` has none. Its two ends are repeated back as two items.
-- Where rule 2 keeps two numbers in one piece, "figures" is said between them if anything shows that they're two, as it is after a sheet's number. Groups of the same length in one reference, an easting and its northing, and a latitude and its longitude have nothing between them.
+- Where rules 2 and 4 disagree, rule 2 wins. "Figures" is then said between the numbers if anything shows that they're two, as it is after a sheet's number. Groups of the same length in one reference, an easting and its northing, and a latitude and its longitude have nothing between them.
 - "Figures" is said between an angle's degrees and minutes, and its minutes and seconds, unless a sign or a word such as "degrees" comes between them.
 
 ### Call signs
