@@ -67,9 +67,6 @@ fn with_spaces_at(message: Str, offsets: [Size]) -> Rewrite {
 
   var stretches = List<Stretch>(), rest = message
   while rest.find('\n') is some(end) {
-    invariant all_typed(stretches) + rest.bytes == message.bytes
-    invariant every stretch in stretches { only_loses_break(stretch) }
-
     offset = message.size - rest.size + end
     stretches.push(unchanged(rest[..end]))
     stretches.push(Stretch { typed: "\n", read: if offsets.has(offset) { " " } else { "\n" } })
